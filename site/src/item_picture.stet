@@ -1,0 +1,18 @@
+import icons { Icon }
+import ../../share/catalog { Kind }
+import ../../src/items { Item }
+
+pub view ItemPicture(item: Item) {
+  <div class="picture"><KindIcon kind={item.description.kind}/></div>
+}
+
+view KindIcon(kind: Kind) {
+  match kind {
+    :letters => <Icon name={icons.mails}/>
+    :diary => <Icon name={icons.book_open_text}/>
+    :portrait => <Icon name={icons.square_user_round}/>
+    :photographs => <Icon name={icons.images}/>
+    :document => <Icon name={icons.scroll_text}/>
+    :heirloom => <Icon name={icons.gem}/>
+  }
+}
