@@ -2,6 +2,7 @@
 // test the user themselves.
 import calls
 import server/backend { User }
+import ../share/tree { Tree }
 import ./roles
 import ./state { Item, State }
 
@@ -19,3 +20,5 @@ pub fn viewer(_db: State, user: User) -> Viewer {
 }
 
 pub fn items(db: State, _viewer: Viewer) -> Map<Int, Item> { db.items.all().to_map() }
+
+pub fn tree(db: State, _viewer: Viewer) -> Tree { db.tree() }

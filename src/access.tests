@@ -39,7 +39,7 @@ fn set_up_users(name: Str) -> Customer {
   Customer {
     people: [user],
     staff: [copy historian],
-    staff_only: ["/_calls/people/*", "/_calls/items/add"],
+    staff_only: ["/_calls/ancestry/*", "/_calls/people/*", "/_calls/items/add"],
     refused: [(signed_out, "/_calls/account/me"), (leaver, "/_calls/items/* /_calls/people/*")],
   }
 }

@@ -4,6 +4,7 @@ import server/members
 import server/saved_state
 import server/store
 import ../share/catalog { Description }
+import ../share/tree { Person, Tree }
 import ./roles { Role }
 
 // A form shows the message that follows each `where`.
@@ -15,11 +16,15 @@ pub data Item { description: Description }
 pub type State {
   // By user id. Show these to others, and not email addresses.
   pub names: store.Table<Text, UserName> = store.Table(),
+  pub people: store.Table<Int, Person> = store.Table(),  // by number in the tree
+  pub last_person: Int = 0,
   pub items: store.Table<Int, Item> = store.Table(),  // by catalog number
   pub last_item: Int = 0,
 }
 
 pub State is store.Tables
+
+pub fn State.tree(self) -> Tree { Tree { people: @people.all().to_map() } }
 
 pub const database = saved_state.Database<State>.new()
 
@@ -41,13 +46,21 @@ pub State is saved_state.Stored {
   // This runs after every change, whichever mutation, job or sign-up made it. If a rule is broken,
   // nothing is saved.
   fn rules(before: State, after: State, edit tx: saved_state.Tx) {
-    State { names, items, last_item: _ } = after
+    State { names, people, last_person: _, items, last_item: _ } = after
     is_historian = roles.is_historian(tx.role)
 
     only_own_name = names.all_changes(before.names, (account, _, _) => account == tx.user_id)
     tx.guard_rule("only the historian names someone else", only_own_name or is_historian)
 
+    same_tree = people.all_changes(before.people, (_, _, _) => false)
     same_items = items.all_changes(before.items, (_, _, _) => false)
-    tx.guard_rule("only the historian records the items", same_items or is_historian)
+    tx.guard_rule(
+      "only the historian records the tree and the items",
+      is_historian or (same_tree and same_items),
+    )
+    tx.guard_rule(
+      "everyone descends from the shared ancestors",
+      same_tree or after.tree().is_sound(),
+    )
   }
 }

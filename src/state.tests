@@ -17,9 +17,18 @@ test "only the historian names someone else" {
     == "only the historian names someone else"
 }
 
-test "only the historian records the items" {
+test "only the historian records the tree and the items" {
   diary = Item { description: Description { title: "Diary" } }
   expect broken_by("historian", State {}, db => db.items.put(1, diary)) is none
   expect broken_by("ann", State {}, db => db.items.put(1, diary))
-    == "only the historian records the items"
+    == "only the historian records the tree and the items"
+}
+
+test "everyone descends from the shared ancestors" {
+  (edith, stray) = (Person { name: "Edith" }, Person { name: "Stray", parents: [9] })
+  expect broken_by("historian", State {}, db => db.people.put(1, edith)) is none
+  expect broken_by("ann", State {}, db => db.people.put(1, edith))
+    == "only the historian records the tree and the items"
+  expect broken_by("historian", State {}, db => db.people.put(1, stray))
+    == "everyone descends from the shared ancestors"
 }

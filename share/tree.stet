@@ -1,0 +1,61 @@
+// The family tree. Its top is one entry for the shared ancestors, and everyone else descends from
+// them. Those who married in aren't recorded, so only a child of two cousins has two parents here.
+import json { Json }
+
+// Each generation can double the lines that lead to someone, so there has to be a limit.
+pub const max_generations = 12
+
+pub type Name = Text
+  where not it.is_blank() and it.char_count() <= 100, "Enter a name of up to 100 characters."
+
+pub type Years = Text where it.char_count() <= 40, "Keep the years to 40 characters."
+
+pub data Person { name: Name, years: Years = "", parents: List<Int> = [] } where parents.size <= 2
+
+// The family is sent the whole of a Person, so nothing private belongs in one.
+pub Person is Json
+
+// A line of descent: people's numbers, from the shared ancestors down.
+pub type Line = List<Int>
+
+pub data Tree { people: Map<Int, Person> = Map() }  // by number
+
+// Such as "Rose Hale (1921–2004)". Families reuse names, so a choice of people shows this.
+pub fn Person.label(self) -> Text {
+  if @years.is_blank() { @name } else { "{@name} ({@years})" }
+}
+
+pub fn Tree.name_of(self, number: Int) -> Text {
+  @people.get(number)?.name else panic("that person isn't in the tree")
+}
+
+pub fn Tree.children_of(self, number: Int) -> List<Int> {
+  @people.keys().filter(child => @parents_of(child).has(number))
+}
+
+fn Tree.parents_of(self, number: Int) -> List<Int> { @people.get(number)?.parents else [] }
+
+// Whether everyone descends from one entry at the top, within `max_generations`. Someone whose
+// parent is missing is never reached, and nor is someone who is their own ancestor.
+pub fn Tree.is_sound(self) -> Bool {
+  var reached = Set<Int>()
+  for _ in 0..max_generations {
+    reached =
+      Set.of(@people.keys().filter(number => @parents_of(number).all(it => reached.has(it))))
+  }
+
+  reached.size == @people.size and @people.count((_, person) => person.parents.is_empty()) <= 1
+}
+
+// Every line that leads to someone, beginning with those through their first parent.
+pub fn Tree.lines_to(self, number: Int) -> List<Line> {
+  person = @people.get(number) else return []
+  if person.parents.is_empty() { return [[number]] }
+
+  var lines = List<Line>()
+  for parent in person.parents {
+    for line in @lines_to(parent) { lines.push(line + [number]) }
+  }
+
+  lines
+}

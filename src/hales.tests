@@ -1,0 +1,43 @@
+// The family that the scenes share. Its branches differ in size, and two of its cousins married.
+//
+//     1 Josiah and Edith ┬ 2 Arthur ┬ 5 Ann ── 10 Flo
+//                        │          ├ 6 Bo
+//                        │          └ 7 Cy ─┐
+//                        ├ 3 Rose ─── 8 Di ─┴─ 11 Gus
+//                        └ 4 Walter ─ 9 Ed
+import server/scenarios { TestClient }
+import ../share/catalog { Description }
+import ./account { signed_in }
+import ./ancestry { Details }
+import ./items
+
+// Records the tree and four items, and returns the historian.
+pub fn record_hales() -> TestClient {
+  historian = signed_in("historian")
+  for details in [
+    Details { name: "Josiah and Edith" },
+    Details { name: "Arthur", parent: "1" },
+    Details { name: "Rose", parent: "1" },
+    Details { name: "Walter", parent: "1" },
+    Details { name: "Ann", parent: "2" },
+    Details { name: "Bo", parent: "2" },
+    Details { name: "Cy", parent: "2" },
+    Details { name: "Di", parent: "3" },
+    Details { name: "Ed", parent: "4" },
+    Details { name: "Flo", parent: "5" },
+    Details { name: "Gus", parent: "7", second_parent: "8" },
+  ] {
+    _ = historian.send(Server.ancestry.add(details))
+  }
+
+  for description in [
+    Description { title: "War letters", dates: "1916" },
+    Description { title: "Edith's diary", kind: :diary },
+    Description { title: "Oil portrait", kind: :portrait },
+    Description { title: "Pocket watch", kind: :heirloom },
+  ] {
+    _ = historian.send(Server.items.add(description))
+  }
+
+  historian
+}
