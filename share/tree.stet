@@ -59,3 +59,14 @@ pub fn Tree.lines_to(self, number: Int) -> List<Line> {
 
   lines
 }
+
+// Every line in the tree, with parents before their children.
+pub fn Tree.all_lines(self) -> List<Line> {
+  @people.keys().flat_map(number => @lines_to(number)).sorted()
+}
+
+// Such as "1.4.9".
+pub fn line_key(line: [Int]) -> Text { line.map(number => "{number}").join(".") }
+
+// Whoever a line leads to.
+pub fn end_of(line: [Int]) -> Int { line.last() else panic("a line is never empty") }

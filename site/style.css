@@ -39,3 +39,7 @@ fieldset[name=code] { display: contents }
 .catalog p { font-size: .875rem }
 .picture { display: grid; place-items: center; width: 100%; aspect-ratio: 16 / 10; border-radius: 3px; background: var(--paper); color: var(--muted-foreground) }
 .picture svg { width: 2.5rem; height: 2.5rem; stroke-width: 1 }
+
+/* The tree */
+.beside { display: grid; grid-template-columns: repeat(auto-fit, minmax(min(20rem, 100%), 1fr)); gap: 1.5rem; align-items: start }
+.outline { max-height: 75vh; padding: .5rem; border: 1px solid var(--border); border-radius: var(--radius); background: var(--card) }

@@ -1,4 +1,6 @@
+import test_tabs { css }
 import server/scenarios
+import ./account { signed_in }
 import ./family
 import ./hales { record_hales }
 import ./main { play }
@@ -42,5 +44,37 @@ test "someone is removed only once they have no children" with scenarios {
     historian.send(Server.ancestry.remove(9, Seen.of("Ed")))
     historian.send(removing_walter)
     expect historian.send(Server.family.get()).tree.children_of(1) == [2, 3]
+  })
+}
+
+// ## Through the page
+
+test "the historian starts a tree, adds a child and removes them" with scenarios, test_tabs {
+  play(() => {
+    tab = signed_in("historian").open_tab("/tree")
+    tab.click("Record the shared ancestors")
+    tab.type("Name", "Edith")
+    tab.click("Add to the tree")
+    tab.click("Add a child")
+    tab.type("Name", "Rose")
+    tab.click("Add to the tree")
+    expect tab.texts(css("[role=treeitem]")) == ["Edith", "Rose"]
+
+    tab.click(css("[role=treeitem]", text: "Rose"))
+    tab.click("Remove")
+    tab.click("Remove them")
+    expect tab.texts(css("[role=treeitem]")) == ["Edith"]
+  })
+}
+
+test "someone who is given a second parent is shown under both" with scenarios, test_tabs {
+  play(() => {
+    tab = record_hales().open_tab("/tree?line=1.2.5.10")
+    tab.click("Edit")
+    tab.type("Second parent", "Ed, child")
+    tab.click(css("[role=option]", text: "Ed, child of Walter"))
+    tab.click("Save")
+    expect tab.texts(css("[role=treeitem]")).join(", ")
+      == "Josiah and Edith, Arthur, Ann, Flo, Bo, Cy, Gus, Rose, Di, Gus, Walter, Ed, Flo"
   })
 }

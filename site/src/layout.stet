@@ -36,6 +36,7 @@ pub view Shell(children: view()) in Layout {
       <nav>
         <a href="/" aria-current={current("")}><Icon name={icons.house}/>"Home"</a>
         if @me.is_historian {
+          <a href="/tree" aria-current={current("tree")}><Icon name={icons.network}/>"Tree"</a>
           <a href="/items" aria-current={current("items")}><Icon name={icons.archive}/>"Items"</a>
           <a href="/people" aria-current={current("people")}><Icon name={icons.users}/>"People"</a>
         }

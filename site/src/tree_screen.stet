@@ -1,0 +1,70 @@
+// The family tree, beside whoever is selected in it.
+import extra/tree_view
+import extra/viewers/trees
+import ../../share/tree { Line, end_of, line_key }
+import ../../src/account
+import ../../src/family { Family }
+import ./layout { Shell }
+import ./person_form { NewPersonDialog }
+import ./person_panel { PersonPanel }
+
+view TreeScreen(edit line: Text = "") at "/tree" in Shell {
+  live me = await Server.account.me()
+  live everyone = await Server.family.get()
+  live lines = @everyone.tree.all_lines()
+  live selected = @lines.first_where(it => line_key(it) == @line) else @lines.first()
+  var is_starting = false
+
+  <title>"The family tree"</title>
+  <h1>"The family tree"</h1>
+  if @selected is some(selected) {
+    <div class="beside">
+      <Outline
+        everyone={@everyone}
+        lines={@lines}
+        selected={line_key(selected)}
+        on.select={@line = value}
+      />
+      <PersonPanel
+        everyone={@everyone}
+        line={selected}
+        may_edit={@me.is_historian}
+        key={line_key(selected)}
+      />
+    </div>
+  } else {
+    <div class="empty">
+      <p>"The tree begins with the ancestors that everyone shares."</p>
+      <button class="primary" on.click={@is_starting = true}>"Record the shared ancestors"</button>
+    </div>
+  }
+  if @is_starting {
+    <NewPersonDialog title="The shared ancestors" parent={none} on.close={@is_starting = false}/>
+  }
+}
+
+// Someone who descends through two lines has a row in each.
+view Outline(everyone: Family, lines: [Line], selected: Str, on.select: Text) {
+  var closed = Set<Text>()
+  live keys = lines.map(line => line_key(line))
+  live open = @keys.filter(key => not @closed.has(key))
+  live content = trees.from_records(lines, line => row_for(everyone, line), parent_key)
+  live outline = tree_view.tree(
+    @content,
+    selected: selected,
+    open: @open,
+    selects_branches: true,
+    on.select: on.select(value),
+    on.open: @closed = Set.of(lines.filter_map(parent_key).filter(key => not value.has(key))),
+  )
+
+  <tree_view.Rows tree={@outline} label="Descendants" class="outline"/>
+}
+
+fn row_for(everyone: Family, line: Line) -> trees.Item {
+  trees.Item { id: line_key(line), label: everyone.tree.name_of(end_of(line)) }
+}
+
+fn parent_key(line: Line) -> Text? {
+  if line.size > 1 { line_key(line[..line.size - 1]) } else { none }
+}
