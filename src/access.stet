@@ -4,19 +4,27 @@ import calls
 import server/backend { User }
 import ../share/tree { Tree }
 import ./roles
-import ./state { Item, State }
+import ./state { Item, Place, State }
 
 // Someone who may see the family's papers. Only `viewer` makes one, so a query can't skip the
 // check.
-pub check Viewer { pub readonly account: Text, pub readonly is_historian: Bool }
+pub check Viewer {
+  pub readonly account: Text,
+  pub readonly place: Place?,
+  pub readonly is_historian: Bool,
+}
 
-pub fn viewer(_db: State, user: User) -> Viewer {
-  is_historian = roles.is_historian(user.role)
-  if not is_historian {
+pub fn viewer(db: State, user: User) -> Viewer {
+  (place, is_historian) = (db.places.get(user.id), roles.is_historian(user.role))
+  if place is none and not is_historian {
     fail calls.forbidden("This is for the family. The historian hasn't placed you in the tree yet.")
   }
 
-  Viewer { account: user.id, is_historian }
+  Viewer { account: user.id, place, is_historian }
+}
+
+pub fn Viewer.own_place(self) -> Place {
+  @place else fail calls.forbidden("You need a place in the tree to take part.")
 }
 
 pub fn items(db: State, _viewer: Viewer) -> Map<Int, Item> { db.items.all().to_map() }

@@ -2,6 +2,7 @@ import server/access_test { Customer }
 import server/scenarios { anonymous }
 import server/two_worlds
 import ./account { joined, signed_in }
+import ./hales { cousin, record_hales }
 import ./main { play }
 import ./people { invited }
 
@@ -20,12 +21,12 @@ test "each route keeps users apart" with scenarios {
 test "only the historian can tell what a member's email address is" with scenarios {
   set_time_limit(5m)
   two_worlds.run(play, worlds => {
-    (historian, (bo, _)) = (signed_in("historian"), invited("bo"))
+    (historian, bo) = (record_hales(), cousin("bo", [1, 2, 6]))
     _ = worlds.secretly_either(
       owner: historian,
       outsiders: [bo, anonymous()],
-      () => historian.post_call(Server.people.invite("Ann", "ann@example.com")),
-      () => historian.post_call(Server.people.invite("Ann", "amy@example.com")),
+      () => historian.post_call(Server.people.invite("ann@example.com", 5)),
+      () => historian.post_call(Server.people.invite("amy@example.com", 5)),
     )
   })
 }

@@ -2,18 +2,34 @@
 import calls
 import server/backend { Password, Session, User }
 import ../share/joining { anyone_may_join }
+import ../share/tree { Line }
 import ./account_mail
 import ./roles
 import ./state { database, State }
 
 pub type UserName = state.UserName
 
-pub fn name_of(db: State, user_id: Str) -> Text { db.names.get(user_id) else "" }
+// Once someone has a place, they go by their name in the tree.
+pub fn name_of(db: State, account: Str) -> Text {
+  if db.places.get(account) is some(place) and db.people.get(place.person) is some(person) {
+    return person.name
+  }
 
-pub data Me { name: Text, is_historian: Bool }
+  db.names.get(account) else ""
+}
+
+// `person` is their number in the tree, and `message` is one that the historian hasn't dealt with.
+pub data Me { name: Text, is_historian: Bool, person: Int?, confirmed_line: Line?, message: Text? }
 
 export query me(user: User, db: State) -> Me {
-  Me { name: name_of(db, user.id), is_historian: roles.is_historian(user.role) }
+  place = db.places.get(user.id)
+  Me {
+    name: name_of(db, user.id),
+    is_historian: roles.is_historian(user.role),
+    person: place?.person,
+    confirmed_line: place?.confirmed_line,
+    message: db.messages.get(user.id),
+  }
 }
 
 // The page calls this twice: the first call mails a code, and the second brings it. Without that, a

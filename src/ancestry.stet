@@ -50,6 +50,10 @@ export mutation remove(_historian: Staff, edit db: State, number: Int, seen_labe
     fail calls.invalid("{person.name} has children in the tree. Move or remove them first.")
   }
 
+  if db.account_of(number) is not none {
+    fail calls.invalid("{person.name} has an account. Take back their place first.")
+  }
+
   db.people.remove(number)
 }
 

@@ -7,9 +7,12 @@
 //                        └ 4 Walter ─ 9 Ed
 import server/scenarios { TestClient }
 import ../share/catalog { Description }
+import ../share/tree { Line, end_of }
 import ./account { signed_in }
 import ./ancestry { Details }
 import ./items
+import ./people { invited }
+import ./places
 
 // Records the tree and four items, and returns the historian.
 pub fn record_hales() -> TestClient {
@@ -40,4 +43,11 @@ pub fn record_hales() -> TestClient {
   }
 
   historian
+}
+
+// Invites whoever is at the end of this line, and has them confirm it.
+pub fn cousin(name: Str, line: Line) -> TestClient {
+  (client, _) = invited(name, person: end_of(line))
+  client.send(Server.places.confirm_descent(line))
+  client
 }

@@ -7,9 +7,8 @@ import server/backend { After, Staff, Tx }
 import server/members
 import server/password_reset
 import ./account
-import ./account { UserName }
 import ./account_mail
-import ./roles
+import ./places
 import ./roles { Role }
 import ./state { database, State }
 
@@ -30,17 +29,24 @@ pub data Account {
   name: Text,
   email: Text,
   role: Role,
+  person: Int?,
+  message: Text?,
+  has_confirmed: Bool,
   is_invited: Bool,
   is_disabled: Bool,
   may_change: Bool,
 }
 
 export query list(staff: Staff) -> List<Account> {
+  db = database.state()
   database.members().list().items.map(member => Account {
     id: member.id,
-    name: account.name_of(database.state(), member.id),
+    name: account.name_of(db, member.id),
     email: member.name,
     role: roles.with_rank(member.role),
+    person: db.places.get(member.id)?.person,
+    message: db.messages.get(member.id),
+    has_confirmed: db.places.get(member.id)?.confirmed_line is not none,
     is_invited: member.invited,
     is_disabled: member.disabled,
     may_change: member.id != staff.id,
@@ -50,17 +56,18 @@ export query list(staff: Staff) -> List<Account> {
 // Adds a member, and mails them a link. Until they've used it, inviting them again sends a new one.
 // Checking the mail settings needs a port, which a transaction can't use. So this returns `After`,
 // and Invitation's `save` is the transaction.
-export mutation invite(_: Staff, name: UserName, email: Text) -> After<Invitation, ()> {
+export mutation invite(_: Staff, email: Text, person: Int?) -> After<Invitation, ()> {
   account_mail.check_can_send()
-  After(Invitation { name, email })
+  After(Invitation { email, person })
 }
 
-data Invitation { name: UserName, email: Text }
+data Invitation { email: Text, person: Int? }
 
 Invitation is backend.Change {
   fn save(self, staff: Staff, edit db: State, edit tx: Tx) {
     member = password_reset.invite(edit tx, @email, members.as_staff(staff), database)
-    db.names.put(member.id, @name)
+    db.names.put(member.id, "Guest")
+    if @person is some(person) { places.place(edit db, member.id, person) }
   }
 }
 
@@ -68,6 +75,7 @@ Invitation is backend.Change {
 export mutation withdraw(staff: Staff, edit db: State, edit tx: Tx, id: Text) {
   members.withdraw_invitation(edit tx, id, members.as_staff(staff), database)
   db.names.remove(id)
+  db.places.remove(id)
 }
 
 export mutation set_role(staff: Staff, edit _db: State, edit tx: Tx, id: Text, role: Role) {

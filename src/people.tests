@@ -7,9 +7,9 @@ import ./reset
 import ./roles { Role }
 
 // Returns someone whom the historian has invited, and their account's id.
-pub fn invited(name: Str, role: Role = :member) -> (TestClient, Text) {
+pub fn invited(name: Str, role: Role = :member, person: Int? = none) -> (TestClient, Text) {
   (historian, since) = (signed_in("historian"), checkpoint())
-  historian.send(Server.people.invite(name, "{name}@example.com"))
+  historian.send(Server.people.invite("{name}@example.com", person))
   anonymous().send(Server.reset.set_password(mailed_code(name, since), "a-password"))
   id = id_of(historian, name)
   if role is :historian { historian.send(Server.people.set_role(id, role)) }
@@ -25,7 +25,6 @@ test "the historian invites a helper, promotes and demotes them, and disables th
     with scenarios, test_tabs {
   play(() => {
     (office, since) = (signed_in("historian").open_tab("/people"), checkpoint())
-    office.type("Their name", "ann")
     office.type("Their email", "ann@example.com")
     office.click("Invite")
     anonymous().send(Server.reset.set_password(mailed_code("ann", since), "a-password"))

@@ -7,6 +7,7 @@ import ./ancestry
 import ./family
 import ./items
 import ./people
+import ./places
 import ./reset
 import ./state { database }
 
@@ -24,6 +25,7 @@ pub fn add(edit router: backend.Router) {
   family.add_routes(edit router)
   items.add_routes(edit router)
   people.add_routes(edit router)
+  places.add_routes(edit router)
   reset.add_routes(edit router)
   backend.add_sign_out(edit router, database)
   router.background(() => account_mail.send_codes(database))

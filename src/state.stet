@@ -4,7 +4,7 @@ import server/members
 import server/saved_state
 import server/store
 import ../share/catalog { Description }
-import ../share/tree { Person, Tree }
+import ../share/tree { Line, Person, Tree }
 import ./roles { Role }
 
 // A form shows the message that follows each `where`.
@@ -13,9 +13,22 @@ pub type UserName = Text
 
 pub data Item { description: Description }
 
+pub type Message = Text
+  where not it.is_blank() and it.char_count() <= 1_000, "Write a message of up to 1,000 characters."
+
+// The historian says which person an account is, and the account's owner confirms the line.
+pub data Place { person: Int, confirmed_line: Line? = none }
+
+pub data PlaceIndexes { person: store.Index<Int> }
+
+pub PlaceIndexes is store.Indexes<Text, Place> {
+  fn add_keys(edit self, _account: Text, place: Place) { @person.add_unique(place.person) }
+}
+
 pub type State {
-  // By user id. Show these to others, and not email addresses.
-  pub names: store.Table<Text, UserName> = store.Table(),
+  pub names: store.Table<Text, UserName> = store.Table(),  // by account, as given on joining
+  pub messages: store.Table<Text, Message> = store.Table(),  // to the historian, by account
+  pub places: store.Table<Text, Place, store.InMemory, PlaceIndexes> = store.Table(),  // by account
   pub people: store.Table<Int, Person> = store.Table(),  // by number in the tree
   pub last_person: Int = 0,
   pub items: store.Table<Int, Item> = store.Table(),  // by catalog number
@@ -25,6 +38,8 @@ pub type State {
 pub State is store.Tables
 
 pub fn State.tree(self) -> Tree { Tree { people: @people.all().to_map() } }
+
+pub fn State.account_of(self, person: Int) -> Text? { @places.find(it => it.person, person)?.0 }
 
 pub const database = saved_state.Database<State>.new()
 
@@ -46,11 +61,26 @@ pub State is saved_state.Stored {
   // This runs after every change, whichever mutation, job or sign-up made it. If a rule is broken,
   // nothing is saved.
   fn rules(before: State, after: State, edit tx: saved_state.Tx) {
-    State { names, people, last_person: _, items, last_item: _ } = after
+    State { names, messages, places, people, last_person: _, items, last_item: _ } = after
     is_historian = roles.is_historian(tx.role)
 
     only_own_name = names.all_changes(before.names, (account, _, _) => account == tx.user_id)
     tx.guard_rule("only the historian names someone else", only_own_name or is_historian)
+
+    only_own_message = messages.all_changes(before.messages, (account, _, message) => {
+      account == tx.user_id or (is_historian and message is none)
+    })
+
+    tx.guard_rule("nobody writes to the historian in another's name", only_own_message)
+
+    same_persons = places.all_changes(before.places, (_, was, now) => was?.person == now?.person)
+    tx.guard_rule("only the historian gives out places", is_historian or same_persons)
+
+    only_own_descent = places.all_changes(before.places, (account, _, place) => {
+      account == tx.user_id or place?.confirmed_line is none
+    })
+
+    tx.guard_rule("nobody confirms another's descent", only_own_descent)
 
     same_tree = people.all_changes(before.people, (_, _, _) => false)
     same_items = items.all_changes(before.items, (_, _, _) => false)

@@ -32,3 +32,22 @@ test "everyone descends from the shared ancestors" {
   expect broken_by("historian", State {}, db => db.people.put(1, stray))
     == "everyone descends from the shared ancestors"
 }
+
+test "nobody writes to the historian in another's name" {
+  expect broken_by("ann", State {}, db => db.messages.put("ann", "Hello")) is none
+  expect broken_by(each("bo", "historian"), State {}, db => db.messages.put("ann", "Hello"))
+    == "nobody writes to the historian in another's name"
+}
+
+test "the historian gives a place, and its holder confirms the descent" {
+  var before = State {}
+  before.places.put("ann", Place { person: 2 })
+  expect broken_by("historian", before, db => db.places.put("bo", Place { person: 3 })) is none
+  expect broken_by("ann", before, db => db.places.put("ann", Place { person: 3 }))
+    == "only the historian gives out places"
+
+  confirmed = Place { person: 2, confirmed_line: [1, 2] }
+  expect broken_by("ann", before, db => db.places.put("ann", confirmed)) is none
+  expect broken_by("historian", before, db => db.places.put("ann", confirmed))
+    == "nobody confirms another's descent"
+}

@@ -1,0 +1,62 @@
+import tasks
+import server/scenarios
+import ./account { joined }
+import ./family
+import ./hales { cousin, record_hales }
+import ./main { play }
+import ./people { id_of }
+
+test "a newcomer sees the family only while they have a place" with scenarios {
+  play(() => {
+    (historian, ann) = (record_hales(), joined("ann"))
+    id = id_of(historian, "ann")
+    expect ann.send(Server.family.get()) fails e and e.kind is :forbidden
+    expect ann.send(Server.places.give(id, 5)) fails e and e.kind is :forbidden
+    expect ann.send(Server.places.confirm_descent([1, 2, 5])) fails e and e.kind is :forbidden
+
+    historian.send(Server.places.give(id, 5))
+    expect ann.send(Server.family.get()).tree.people.size == 11
+    expect historian.send(Server.places.give(id, 6)) fails e
+      and e.message.contains("already has a place")
+
+    historian.send(Server.places.take_back(id, Seen.of(5)))
+    expect ann.send(Server.family.get()) fails e and e.kind is :forbidden
+  })
+}
+
+test "of three accounts that are given one place at once, one gets it" with scenarios {
+  play(() => {
+    historian = record_hales()
+    names: List<Text> = ["ann", "annie", "anna"]
+    for name in names { _ = joined(name) }
+    ids = names.map(name => id_of(historian, name))
+    replies = tasks.map_index(3, i => historian.post_call(Server.places.give(ids[i], 5)))
+    expect replies.count(reply => reply.status() == 200) == 1
+    expect replies.count(reply => reply.contains("Ann already has an account.")) == 2
+  })
+}
+
+test "nobody is placed as the shared ancestors, or removed while they have an account"
+    with scenarios {
+  play(() => {
+    (historian, _) = (record_hales(), cousin("bo", [1, 2, 6]))
+    expect historian.send(Server.people.invite("edith@example.com", 1)) fails e
+      and e.message.contains("Choose a descendant")
+    expect historian.send(Server.ancestry.remove(6, Seen.of("Bo"))) fails e
+      and e.message.contains("Bo has an account")
+  })
+}
+
+test "a cousin confirms one of their own lines, and no other" with scenarios {
+  play(() => {
+    (_, gus) = (record_hales(), cousin("gus", [1, 2, 7, 11]))
+    wrong_lines: List<Line> = [[], [11], [1, 11], [1, 4, 9], [1, 4, 9, 11]]
+    for line in wrong_lines {
+      expect gus.send(Server.places.confirm_descent(line)) fails e
+        and e.message.contains("isn't your line")
+    }
+
+    gus.send(Server.places.confirm_descent([1, 3, 8, 11]))
+    expect gus.send(Server.account.me()).confirmed_line is some([1, 3, 8, 11])
+  })
+}
