@@ -33,6 +33,11 @@ pub fn Tree.children_of(self, number: Int) -> List<Int> {
   @people.keys().filter(child => @parents_of(child).has(number))
 }
 
+// Everyone but the shared ancestors.
+pub fn Tree.descendants(self) -> List<Int> {
+  @people.keys().filter(number => not @parents_of(number).is_empty())
+}
+
 fn Tree.parents_of(self, number: Int) -> List<Int> { @people.get(number)?.parents else [] }
 
 // Whether everyone descends from one entry at the top, within `max_generations`. Someone whose

@@ -16,6 +16,7 @@ h1 { font-size: 2rem }
 h2 { font-size: 1.3rem }
 main { overflow-wrap: break-word }
 .lead { max-width: 42rem; font-size: 1.1rem; line-height: 1.6; color: var(--muted-foreground) }
+.prose { max-width: 42rem; white-space: pre-line; line-height: 1.6 }
 .short { max-width: 36rem }
 .pair { display: grid; grid-template-columns: repeat(auto-fit, minmax(10rem, 1fr)); gap: 1rem; align-items: start }
 
@@ -43,3 +44,5 @@ fieldset[name=code] { display: contents }
 /* The tree */
 .beside { display: grid; grid-template-columns: repeat(auto-fit, minmax(min(20rem, 100%), 1fr)); gap: 1.5rem; align-items: start }
 .outline { max-height: 75vh; padding: .5rem; border: 1px solid var(--border); border-radius: var(--radius); background: var(--card) }
+.descent { display: flex; flex-wrap: wrap; gap: .5rem 1rem; align-items: center; justify-content: space-between; padding: .75rem 1rem; border-radius: var(--radius); background: var(--paper) }
+.descent p { font-family: var(--font-heading); font-size: 1.1rem }

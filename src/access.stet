@@ -14,13 +14,20 @@ pub check Viewer {
   pub readonly is_historian: Bool,
 }
 
+pub fn is_family(db: State, user: User) -> Bool {
+  db.places.has(user.id) or roles.is_historian(user.role)
+}
+
 pub fn viewer(db: State, user: User) -> Viewer {
-  (place, is_historian) = (db.places.get(user.id), roles.is_historian(user.role))
-  if place is none and not is_historian {
+  if not is_family(db, user) {
     fail calls.forbidden("This is for the family. The historian hasn't placed you in the tree yet.")
   }
 
-  Viewer { account: user.id, place, is_historian }
+  Viewer {
+    account: user.id,
+    place: db.places.get(user.id),
+    is_historian: roles.is_historian(user.role),
+  }
 }
 
 pub fn Viewer.own_place(self) -> Place {

@@ -3,6 +3,7 @@ import calls
 import server/backend { Password, Session, User }
 import ../share/joining { anyone_may_join }
 import ../share/tree { Line }
+import ./access
 import ./account_mail
 import ./roles
 import ./state { database, State }
@@ -19,12 +20,20 @@ pub fn name_of(db: State, account: Str) -> Text {
 }
 
 // `person` is their number in the tree, and `message` is one that the historian hasn't dealt with.
-pub data Me { name: Text, is_historian: Bool, person: Int?, confirmed_line: Line?, message: Text? }
+pub data Me {
+  name: Text,
+  is_family: Bool,
+  is_historian: Bool,
+  person: Int?,
+  confirmed_line: Line?,
+  message: Text?,
+}
 
 export query me(user: User, db: State) -> Me {
   place = db.places.get(user.id)
   Me {
     name: name_of(db, user.id),
+    is_family: access.is_family(db, user),
     is_historian: roles.is_historian(user.role),
     person: place?.person,
     confirmed_line: place?.confirmed_line,

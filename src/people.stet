@@ -3,6 +3,7 @@
 //
 // Nothing here sets a password or an address, since whoever can do that can sign in as anyone, and
 // read what's private to them. People choose their own passwords, by a link that's mailed to them.
+import fields
 import server/backend { After, Staff, Tx }
 import server/members
 import server/password_reset
@@ -24,6 +25,15 @@ pub fn add_first_historian() {
   )
 }
 
+// Those who need the historian's attention come first.
+pub table Progress | label: Str {
+  unplaced         | "No place in the tree"
+  invited          | "Invited"
+  placed           | "Descent not confirmed"
+  confirmed        | "Descent confirmed"
+  disabled         | "Disabled"
+}
+
 pub data Account {
   key id: Text,
   name: Text,
@@ -31,10 +41,17 @@ pub data Account {
   role: Role,
   person: Int?,
   message: Text?,
-  has_confirmed: Bool,
-  is_invited: Bool,
-  is_disabled: Bool,
+  progress: Progress,
   may_change: Bool,
+}
+
+pub Account is fields.Fields
+
+fn progress_of(db: State, member: members.Member) -> Progress {
+  if member.disabled { return :disabled }
+  if member.invited { return :invited }
+  place = db.places.get(member.id) else return :unplaced
+  if place.confirmed_line is none { :placed } else { :confirmed }
 }
 
 export query list(staff: Staff) -> List<Account> {
@@ -46,9 +63,7 @@ export query list(staff: Staff) -> List<Account> {
     role: roles.with_rank(member.role),
     person: db.places.get(member.id)?.person,
     message: db.messages.get(member.id),
-    has_confirmed: db.places.get(member.id)?.confirmed_line is not none,
-    is_invited: member.invited,
-    is_disabled: member.disabled,
+    progress: progress_of(db, member),
     may_change: member.id != staff.id,
   })
 }

@@ -25,16 +25,21 @@ test "the historian invites a helper, promotes and demotes them, and disables th
     with scenarios, test_tabs {
   play(() => {
     (office, since) = (signed_in("historian").open_tab("/people"), checkpoint())
+    office.click("Invite a relative")
     office.type("Their email", "ann@example.com")
     office.click("Invite")
     anonymous().send(Server.reset.set_password(mailed_code("ann", since), "a-password"))
 
     ann = signed_in("ann")
-    office.click("Make ann@example.com historian")
+    office.click("Actions for ann@example.com")
+    office.click("Make a historian")
+    office.click("Yes, make them one")
     expect ann.send(Server.people.list()).size == 2
-    office.click("Make ann@example.com member")
+    office.click("Actions for ann@example.com")
+    office.click("Remove as historian")
     expect ann.send(Server.people.list()) fails e and e.kind is :forbidden
-    office.click("Disable ann@example.com")
+    office.click("Actions for ann@example.com")
+    office.click("Disable the account")
     expect ann.send(Server.people.list()) fails e and e.kind is :signed_out
   })
 }

@@ -54,7 +54,7 @@ export mutation take_back(
   _historian: Staff,
   edit db: State,
   account: Text,
-  seen_person: Seen<Int>,
+  seen_person: Seen<Int?>,
 ) {
   current = db.places.get(account) else return
   seen_person.check_unchanged(current.person)

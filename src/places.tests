@@ -1,10 +1,11 @@
 import tasks
-import server/scenarios
+import test_tabs { css }
+import server/scenarios { becomes_true }
 import ./account { joined }
 import ./family
 import ./hales { cousin, record_hales }
 import ./main { play }
-import ./people { id_of }
+import ./people { id_of, invited }
 
 test "a newcomer sees the family only while they have a place" with scenarios {
   play(() => {
@@ -19,7 +20,7 @@ test "a newcomer sees the family only while they have a place" with scenarios {
     expect historian.send(Server.places.give(id, 6)) fails e
       and e.message.contains("already has a place")
 
-    historian.send(Server.places.take_back(id, Seen.of(5)))
+    historian.send(Server.places.take_back(id, Seen.of(some(5))))
     expect ann.send(Server.family.get()) fails e and e.kind is :forbidden
   })
 }
@@ -57,6 +58,41 @@ test "a cousin confirms one of their own lines, and no other" with scenarios {
     }
 
     gus.send(Server.places.confirm_descent([1, 3, 8, 11]))
+    expect gus.send(Server.account.me()).confirmed_line is some([1, 3, 8, 11])
+  })
+}
+
+// ## Through the page
+
+test "a newcomer introduces herself, is given a place and confirms her descent"
+    with scenarios, test_tabs {
+  play(() => {
+    (historian, ann) = (record_hales(), joined("ann").open_tab("/"))
+    ann.type("Message to the historian", "I'm Arthur's eldest.")
+    ann.click("Send")
+
+    office = historian.open_tab("/people")
+    expect office.is_visible("I'm Arthur's eldest.")
+    office.click("Give ann a place")
+    office.type("Their place in the tree", "Ann, ch")
+    office.click(css("[role=option]", text: "Ann, child of Arthur"))
+    office.click("Give this place")
+    expect not office.is_visible("I'm Arthur's eldest.")
+      and office.is_visible("Descent not confirmed")
+
+    expect becomes_true(15s, () => ann.is_visible("Josiah and Edith › Arthur › Ann"))
+    ann.click("Confirm Josiah and Edith › Arthur › Ann")
+    expect becomes_true(15s, () => office.is_visible("Descent confirmed"))
+  })
+}
+
+test "a child of two cousins is offered both lines" with scenarios, test_tabs {
+  play(() => {
+    (_, (gus, _)) = (record_hales(), invited("gus", person: 11))
+    tab = gus.open_tab("/")
+    tab.click("Confirm Josiah and Edith › Arthur › Cy › Gus")
+    tab.click("Confirm Josiah and Edith › Rose › Di › Gus")
+    expect tab.texts(css(".descent .badge")) == ["Confirmed"]
     expect gus.send(Server.account.me()).confirmed_line is some([1, 3, 8, 11])
   })
 }

@@ -35,9 +35,11 @@ pub view Shell(children: view()) in Layout {
       <a class="brand" href="/"><Icon name={icons.scroll_text}/>"Family Papers"</a>
       <nav>
         <a href="/" aria-current={current("")}><Icon name={icons.house}/>"Home"</a>
-        if @me.is_historian {
+        if @me.is_family {
           <a href="/tree" aria-current={current("tree")}><Icon name={icons.network}/>"Tree"</a>
           <a href="/items" aria-current={current("items")}><Icon name={icons.archive}/>"Items"</a>
+        }
+        if @me.is_historian {
           <a href="/people" aria-current={current("people")}><Icon name={icons.users}/>"People"</a>
         }
       </nav>

@@ -1,62 +1,84 @@
-// The staff's list of accounts. For anyone else the query is refused, and they get the error page.
+// The historian's list of accounts. For anyone else the query is refused.
+import calls
+import extra/data_table { DataTable }
+import ../../src/family
 import ../../src/people { Account }
-import ../../src/roles { Role }
-import ./layout { Field, Shell }
+import ../../src/places
+import ./account_menu { AccountMenu }
+import ./layout { Shell }
+import ./person_form { options_for }
+import ./place_forms { InviteDialog, PlaceDialog }
 
 view PeopleScreen() at "/people" in Shell {
-  live everyone = await Server.people.list()
+  live accounts = await Server.people.list()
+  live everyone = await Server.family.get()
+  live free_places = options_for(
+    @everyone.tree,
+    @everyone.tree.descendants().filter(number => not @accounts.any(it => it.person == number)),
+  )
+  live columns = [
+    data_table.column("name", "Name"),
+    data_table.column("email", "Email"),
+    data_table.column("progress", "Progress"),
+    data_table.actions_column("Actions"),
+  ]
+  live table =
+    data_table.table(@accounts, account => account.id, @columns, default_sort: "progress,name")
+  var is_inviting = false
+  var placing: Account? = none
 
   <title>"People"</title>
-  <h1>"People"</h1>
-  <ul class="list">
-    for person in @everyone { <PersonRow person={person}/> }
-  </ul>
-  <h2>"Invite someone"</h2>
-  <form
-    class="card"
-    on.submit={
-      await Server.people.invite(form)
-      form.reset()
+  <header>
+    <hgroup>
+      <h1>"People"</h1>
+      <p>"Relatives see the family's papers once you've given them their place in the tree."</p>
+    </hgroup>
+    <button class="primary" on.click={@is_inviting = true}>"Invite a relative"</button>
+  </header>
+  for account in @accounts {
+    if account.message is some(message) {
+      <MessageCard account={account} message={message} on.place={@placing = account}/>
     }
-  >
-    <Field label="Their email" name="email" type="email" required autocomplete="off"/>
-    <button class="primary">"Invite"</button>
-  </form>
+  }
+  <DataTable table={@table} label="People">
+    view cell(account, field) {
+      match field {
+        "name" => {
+          "{account.name} "
+          if account.role is :historian { <span class="badge">"Historian"</span> }
+        }
+        "progress" => <span class="status" class.warning={account.progress is :unplaced}>
+          {account.progress.label}
+        </span>
+        "actions" => <AccountMenu account={account} on.place={@placing = account}/>
+        else => "{account.email}"
+      }
+    }
+  </DataTable>
+  if @is_inviting {
+    <InviteDialog free_places={@free_places} on.close={@is_inviting = false}/>
+  }
+  if @placing is some(placing) {
+    <PlaceDialog account={placing} free_places={@free_places} on.close={@placing = none}/>
+  }
 }
 
-view PersonRow(person: Account) {
-  <li tabindex="-1">
-    <div>
-      "{person.name} ({person.email})"
-      <small>
-        {person.role.name}
-        if person.is_invited { ", invited" }
-      </small>
-    </div>
-    if person.may_change {
-      for role in Role.all.filter(it => it != person.role) key role {
-        <button
-          aria-label="Make {person.email} {role.name}"
-          on.click={await Server.people.set_role(person.id, role)}
-        >
-          "Make {role.name}"
-        </button>
+view MessageCard(account: Account, message: Text, on.place) {
+  live decision = calls.deciding_on(message)
+
+  <article class="card stack">
+    <p><strong>{account.name}</strong> <span class="muted">" ({account.email}) writes:"</span></p>
+    <blockquote class="prose">{message}</blockquote>
+    <div class="row">
+      if account.person is none {
+        <button on.click={on.place()}>"Give {account.name} a place"</button>
       }
-      verb = if person.is_disabled { "Enable" } else { "Disable" }
       <button
-        aria-label="{verb} {person.email}"
-        on.click={await Server.people.set_disabled(person.id, not person.is_disabled)}
+        class="ghost"
+        on.click={await Server.places.dismiss_message(account.id, @decision.seen)}
       >
-        {verb}
+        "Dismiss the message"
       </button>
-      if person.is_invited {
-        <button
-          aria-label="Delete {person.email}"
-          on.click={await Server.people.withdraw(person.id)}
-        >
-          "Delete"
-        </button>
-      }
-    }
-  </li>
+    </div>
+  </article>
 }
