@@ -46,3 +46,11 @@ fieldset[name=code] { display: contents }
 .outline { max-height: 75vh; padding: .5rem; border: 1px solid var(--border); border-radius: var(--radius); background: var(--card) }
 .descent { display: flex; flex-wrap: wrap; gap: .5rem 1rem; align-items: center; justify-content: space-between; padding: .75rem 1rem; border-radius: var(--radius); background: var(--paper) }
 .descent p { font-family: var(--font-heading); font-size: 1.1rem }
+
+/* Things to do */
+.steps { display: grid; gap: 1.75rem; max-width: 46rem; padding: 0; list-style: none }
+.steps > li { display: grid; grid-template-columns: auto minmax(0, 1fr); gap: 1rem; margin: 0; --gap: .5rem }
+.steps h3 { font-size: 1.15rem; line-height: 2rem }
+.step-mark { display: grid; place-items: center; width: 2rem; height: 2rem; border: 1px solid var(--input); border-radius: 50%; font-family: var(--font-heading) }
+.done > .step-mark { border-color: var(--primary); background: var(--primary); color: var(--primary-foreground) }
+.inline-form { display: flex; flex-flow: row wrap; gap: .75rem; align-items: end }

@@ -4,7 +4,7 @@ import calls
 import server/backend { User }
 import ../share/tree { Tree }
 import ./roles
-import ./state { Item, Place, State }
+import ./state { Draw, Item, Place, State }
 
 // Someone who may see the family's papers. Only `viewer` makes one, so a query can't skip the
 // check.
@@ -37,3 +37,4 @@ pub fn Viewer.own_place(self) -> Place {
 pub fn items(db: State, _viewer: Viewer) -> Map<Int, Item> { db.items.all().to_map() }
 
 pub fn tree(db: State, _viewer: Viewer) -> Tree { db.tree() }
+pub fn draw(db: State, _viewer: Viewer) -> Draw? { db.draw() }

@@ -1,7 +1,8 @@
 // The historian records the family tree.
 import calls { Edit, Seen }
-import server/backend { Staff }
+import server/backend { Staff, Tx }
 import ../share/tree { Name, Person, Years, max_generations }
+import ./schedule
 import ./state { State }
 
 // A person as the historian's form has them. Each parent is a number, in the text that a
@@ -27,7 +28,8 @@ export query details(_historian: Staff, db: State, number: Int) -> Details {
 }
 
 // Returns the new person's number. The shared ancestors are the one entry with no parent.
-export mutation add(_historian: Staff, edit db: State, details: Details) -> Int {
+export mutation add(_historian: Staff, edit db: State, edit tx: Tx, details: Details) -> Int {
+  schedule.check_not_closed(db, tx.now)
   db.last_person += 1
   save(edit db, db.last_person, details)
   db.last_person
@@ -36,14 +38,23 @@ export mutation add(_historian: Staff, edit db: State, details: Details) -> Int 
 export mutation update(
   _historian: Staff,
   edit db: State,
+  edit tx: Tx,
   number: Int,
   change: Edit<Details>,
 ) -> Details {
+  schedule.check_not_closed(db, tx.now)
   save(edit db, number, change.over(Details(find(db, number))))
   Details(find(db, number))
 }
 
-export mutation remove(_historian: Staff, edit db: State, number: Int, seen_label: Seen<Text>) {
+export mutation remove(
+  _historian: Staff,
+  edit db: State,
+  edit tx: Tx,
+  number: Int,
+  seen_label: Seen<Text>,
+) {
+  schedule.check_not_closed(db, tx.now)
   person = find(db, number)
   seen_label.check_unchanged(person.label())
   if not db.tree().children_of(number).is_empty() {

@@ -13,6 +13,7 @@ import ./ancestry { Details }
 import ./items
 import ./people { invited }
 import ./places
+import ./schedule
 
 // Records the tree and four items, and returns the historian.
 pub fn record_hales() -> TestClient {
@@ -50,4 +51,10 @@ pub fn cousin(name: Str, line: Line) -> TestClient {
   (client, _) = invited(name, person: end_of(line))
   client.send(Server.places.confirm_descent(line))
   client
+}
+
+pub const week = 168h
+
+pub fn open_entries(historian: TestClient) {
+  historian.send(Server.schedule.open(Clock.now() + week))
 }

@@ -1,7 +1,8 @@
 // The catalog of letters, portraits and heirlooms.
-import server/backend { Staff, User }
+import server/backend { Staff, Tx, User }
 import ../share/catalog { Description }
 import ./access
+import ./schedule
 import ./state { State }
 
 pub data Item { key number: Int, description: Description }
@@ -12,7 +13,13 @@ export query list(user: User, db: State) -> List<Item> {
 }
 
 // Returns the item's number, which no other item has had.
-export mutation add(_historian: Staff, edit db: State, description: Description) -> Int {
+export mutation add(
+  _historian: Staff,
+  edit db: State,
+  edit tx: Tx,
+  description: Description,
+) -> Int {
+  schedule.check_not_closed(db, tx.now)
   db.last_item += 1
   db.items.insert(db.last_item, state.Item { description })
   db.last_item

@@ -5,6 +5,7 @@ import server/backend { Staff, Tx, User }
 import ../share/tree { Line }
 import ./access
 import ./ancestry
+import ./schedule
 import ./state { Place, State }
 
 pub type Message = state.Message
@@ -53,17 +54,20 @@ pub fn place(edit db: State, account: Str, person: Int) {
 export mutation take_back(
   _historian: Staff,
   edit db: State,
+  edit tx: Tx,
   account: Text,
   seen_person: Seen<Int?>,
 ) {
   current = db.places.get(account) else return
   seen_person.check_unchanged(current.person)
+  if current.confirmed_line is not none { schedule.check_not_closed(db, tx.now) }
   db.places.remove(account)
 }
 
 // Someone who descends through two lines confirms the one that they'll enter through.
 export mutation confirm_descent(user: User, edit db: State, edit tx: Tx, line: Line) {
   person = access.viewer(db, user).own_place().person
+  schedule.check_not_closed(db, tx.now)
   if not db.tree().lines_to(person).has(line) {
     fail calls.invalid("That isn't your line in the tree as it stands now.")
   }

@@ -1,6 +1,9 @@
-// What the server saves, and the rules that it follows. Rows are held in memory, and each change is
-// synced to a log on disk before the reply is sent.
+// What the server saves. Rows are held in memory, and each change is synced to a log on disk before
+// the reply is sent. rules.stet says how they may change.
+part rules
+
 import server/members
+import server/private_rows { Private }
 import server/saved_state
 import server/store
 import ../share/catalog { Description }
@@ -25,6 +28,17 @@ pub PlaceIndexes is store.Indexes<Text, Place> {
   fn add_keys(edit self, _account: Text, place: Place) { @person.add_unique(place.person) }
 }
 
+// A draw exists from the moment that entries open.
+pub data Draw { closes_at: Moment, seal: Text, seed: Private<Text>, made: Made? = none }
+
+// When the draw was made, and its seed, which is public from then on.
+pub data Made { at: Moment, seed: Text }
+
+// No account has this id, so the sealed seed is nobody's to read.
+pub const seed_owner = "the draw"
+
+const the_draw = 1
+
 pub type State {
   pub names: store.Table<Text, UserName> = store.Table(),  // by account, as given on joining
   pub messages: store.Table<Text, Message> = store.Table(),  // to the historian, by account
@@ -33,6 +47,9 @@ pub type State {
   pub last_person: Int = 0,
   pub items: store.Table<Int, Item> = store.Table(),  // by catalog number
   pub last_item: Int = 0,
+
+  // This has at most one row. It's a table so that a job can wait for its closing time.
+  pub draws: store.Table<Int, Draw> = store.Table(),
 }
 
 pub State is store.Tables
@@ -40,6 +57,14 @@ pub State is store.Tables
 pub fn State.tree(self) -> Tree { Tree { people: @people.all().to_map() } }
 
 pub fn State.account_of(self, person: Int) -> Text? { @places.find(it => it.person, person)?.0 }
+
+pub fn State.draw(self) -> Draw? { @draws.get(the_draw) }
+pub fn State.put_draw(edit self, take draw: Draw) { @draws.put(the_draw, draw) }
+
+// Once the draw is made, entries stay closed even if the machine's clock is set back.
+pub fn State.is_closed(self, now: Moment) -> Bool {
+  @draw() is some(draw) and (draw.closes_at <= now or draw.made is not none)
+}
 
 pub const database = saved_state.Database<State>.new()
 
@@ -58,39 +83,9 @@ pub State is saved_state.Stored {
   keeps_jobs = true
   staff_role = Role.historian.rank()  // The lowest rank for an export that takes `Staff`.
 
-  // This runs after every change, whichever mutation, job or sign-up made it. If a rule is broken,
-  // nothing is saved.
   fn rules(before: State, after: State, edit tx: saved_state.Tx) {
-    State { names, messages, places, people, last_person: _, items, last_item: _ } = after
-    is_historian = roles.is_historian(tx.role)
-
-    only_own_name = names.all_changes(before.names, (account, _, _) => account == tx.user_id)
-    tx.guard_rule("only the historian names someone else", only_own_name or is_historian)
-
-    only_own_message = messages.all_changes(before.messages, (account, _, message) => {
-      account == tx.user_id or (is_historian and message is none)
-    })
-
-    tx.guard_rule("nobody writes to the historian in another's name", only_own_message)
-
-    same_persons = places.all_changes(before.places, (_, was, now) => was?.person == now?.person)
-    tx.guard_rule("only the historian gives out places", is_historian or same_persons)
-
-    only_own_descent = places.all_changes(before.places, (account, _, place) => {
-      account == tx.user_id or place?.confirmed_line is none
-    })
-
-    tx.guard_rule("nobody confirms another's descent", only_own_descent)
-
-    same_tree = people.all_changes(before.people, (_, _, _) => false)
-    same_items = items.all_changes(before.items, (_, _, _) => false)
-    tx.guard_rule(
-      "only the historian records the tree and the items",
-      is_historian or (same_tree and same_items),
-    )
-    tx.guard_rule(
-      "everyone descends from the shared ancestors",
-      same_tree or after.tree().is_sound(),
-    )
+    account_rules(before, after, edit tx)
+    recording_rules(before, after, edit tx)
+    draw_rules(before, after, edit tx)
   }
 }

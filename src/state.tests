@@ -51,3 +51,49 @@ test "the historian gives a place, and its holder confirms the descent" {
   expect broken_by("historian", before, db => db.places.put("ann", confirmed))
     == "nobody confirms another's descent"
 }
+
+// Ann has confirmed her descent, and entries close this long after the time of each change.
+fn closing_in(time_left: Duration) -> State {
+  var db = State {}
+  db.people.put(1, Person { name: "Edith" })
+  db.people.put(2, Person { name: "Ann", parents: [1] })
+  db.items.put(1, Item { description: Description { title: "Diary" } })
+  db.places.put("ann", Place { person: 2, confirmed_line: [1, 2] })
+  db.put_draw(Draw {
+    closes_at: Moment.epoch() + time_left,
+    seal: "seal",
+    seed: Private(seed_owner, "seed"),
+  })
+
+  db
+}
+
+fn edit_draw(edit db: State, change: fn(edit Draw)) { _ = db.draws.update(the_draw, change) }
+
+test "everything freezes at the very moment that entries close" {
+  time_left = each(1ms, 0ms)
+  before = closing_in(time_left)
+  expected: Text? = if time_left == 0ms { "everything freezes when entries close" } else { none }
+  expect broken_by("historian", before, db => db.people.put(1, Person { name: "Edie" })) == expected
+  expect broken_by("historian", before, db => db.items.remove(1)) == expected
+  expect broken_by("historian", before, db => db.places.remove("ann")) == expected
+  expect broken_by("historian", before, db => edit_draw(edit db, draw => draw.closes_at += 1h))
+    == expected
+}
+
+test "only the historian sets the closing time" {
+  expect broken_by("ann", closing_in(1h), db => edit_draw(edit db, draw => draw.closes_at += 1h))
+    == "only the historian sets the closing time"
+}
+
+test "the sealed seed never changes" {
+  (before, rule) = (closing_in(1h), "the sealed seed never changes")
+  expect broken_by(
+    "historian",
+    before,
+    db => edit_draw(edit db, draw => draw.seed = Private(seed_owner, "luckier")),
+  ) == rule
+  expect broken_by("historian", before, db => edit_draw(edit db, draw => draw.seal = "other"))
+    == rule
+  expect broken_by("historian", before, db => db.draws.remove(the_draw)) == rule
+}

@@ -1,8 +1,11 @@
 // The first screen, which says what each person has to do next.
 import ../../src/account { Me }
 import ../../src/family
+import ../../src/schedule { Status }
 import ./descent { Descent, Introduction }
+import ./historian_steps { HistorianSteps }
 import ./layout { Shell }
+import ./schedule_forms { in_full }
 
 view Home() at "/" in Shell {
   live me = await Server.account.me()
@@ -20,10 +23,26 @@ view Home() at "/" in Shell {
 // A newcomer would be refused these queries, so they can't be the screen's own.
 view FamilyHome(me: Me) {
   live loaded_family = Server.family.get()
+  live loaded_status = Server.schedule.status()
 
   everyone = @loaded_family else return
+  status = @loaded_status else return
 
-  if me.person is some(person) {
-    <Descent me={me} family_tree={everyone.tree} lines={everyone.tree.lines_to(person)}/>
+  <p class="lead">{news(status)}</p>
+  if status.phase is :preparing | :open {
+    if me.person is some(person) {
+      <Descent me={me} family_tree={everyone.tree} lines={everyone.tree.lines_to(person)}/>
+    }
+    if me.is_historian { <HistorianSteps everyone={everyone} status={status}/> }
+  }
+}
+
+fn news(status: Status) -> Text {
+  closing = status.closes_at.map(in_full) else ""
+  match status.phase {
+    :preparing => "The tree and the items are being recorded. Entries haven't opened yet."
+    :open => "Entries close on {closing}. The draw is made at that moment, once."
+    :closed => "Entries have closed, and the draw is being made."
+    :drawn => "Entries closed on {closing}, and the draw has been made."
   }
 }

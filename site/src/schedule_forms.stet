@@ -1,0 +1,38 @@
+// Where the historian opens entries, and changes when they close.
+import calls
+import locale
+import widgets/dialog
+import ../../src/schedule
+import ./layout { Field }
+
+// In the reader's own time zone.
+pub fn in_full(at: Moment) -> Text { locale.date_time(at, date_style: :full) }
+
+pub view OpeningForm() {
+  fn open(closes_at: Moment) {
+    detail = "They'll close on {in_full(closes_at)}. The draw is then made among whoever has entered, and can't be made again."
+    if await dialog.confirm("Open entries?", detail: detail, accept: "Open them") {
+      await Server.schedule.open(closes_at)
+    }
+  }
+
+  <form class="inline-form" on.submit={await open(form)}>
+    <Field label="Entries close" name="closes_at" type="datetime-local" required/>
+    <button class="primary">"Open entries"</button>
+  </form>
+}
+
+pub view ClosingForm(closes_at: Moment) {
+  live decision = calls.deciding_on(closes_at)
+
+  <form
+    class="inline-form"
+    on.submit={
+      await Server.schedule.move_closing(@decision.seen, form)
+      form.reset()
+    }
+  >
+    <Field label="A new closing time" name="closes_at" type="datetime-local" required/>
+    <button>"Move the closing time"</button>
+  </form>
+}

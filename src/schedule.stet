@@ -1,0 +1,97 @@
+// When entries open and close.
+import calls { Seen }
+import codec
+import server/backend { After, Now, Staff, Tx, User }
+import server/private_rows { Private }
+import ../share/seal { seal_of }
+import ./access
+import ./state { Draw, State }
+
+// The draw is usually made within a moment of closing, so `closed` is seldom seen.
+pub type Phase = preparing | open | closed | drawn
+
+// The closing time and the seal are none while the historian is preparing.
+pub data Status { phase: Phase, closes_at: Moment? = none, seal: Text? = none }
+
+// People plan around the closing time, so it can't be brought forward at less notice than this.
+const least_notice = 72h
+
+export query status(user: User, db: State, now: Now) -> Status {
+  draw = access.draw(db, access.viewer(db, user)) else return Status { phase: :preparing }
+  phase: Phase = if draw.made is not none {
+    :drawn
+  } else if db.is_closed(now) {
+    :closed
+  } else {
+    :open
+  }
+
+  Status { phase, closes_at: draw.closes_at, seal: draw.seal }
+}
+
+// The seed is chosen here, before anyone has entered. A transaction can't draw random numbers, so
+// Opening's `save` is the transaction.
+export mutation open(_historian: Staff, closes_at: Moment) -> After<Opening, ()> {
+  After(Opening { closes_at, seed: codec.hex(Random.bytes(32)) })
+}
+
+data Opening { closes_at: Moment, seed: Text }
+
+Opening is backend.Change {
+  fn save(self, _historian: Staff, edit db: State, edit tx: Tx) {
+    if db.draw() is not none {
+      fail calls.invalid("Entries have already been opened. There's only one draw.")
+    }
+
+    if db.people.size() < 2 or db.items.size() == 0 {
+      fail calls.invalid("Record the tree and at least one item before you open entries.")
+    }
+
+    check_ahead(@closes_at, tx.now)
+    db.put_draw(Draw {
+      closes_at: @closes_at,
+      seal: seal_of(@seed),
+      seed: Private(state.seed_owner, @seed),
+    })
+  }
+}
+
+export mutation move_closing(
+  _historian: Staff,
+  edit db: State,
+  edit tx: Tx,
+  seen: Seen<Moment>,
+  closes_at: Moment,
+) {
+  draw = open_draw(db, tx.now)
+  seen.check_unchanged(draw.closes_at)
+  check_ahead(closes_at, tx.now)
+  if closes_at < draw.closes_at and closes_at < tx.now + least_notice {
+    fail calls.invalid(
+      "To close sooner, give the family at least three days' notice.",
+      field: "closes_at",
+    )
+  }
+
+  db.put_draw(Draw { ..draw, closes_at })
+}
+
+fn check_ahead(closes_at: Moment, now: Moment) {
+  if closes_at <= now {
+    fail calls.invalid("That time has already passed.", field: "closes_at")
+  }
+}
+
+pub fn check_not_closed(db: State, now: Moment) {
+  if db.is_closed(now) {
+    fail calls.invalid(
+      "Entries have closed, so the tree, the items and the rankings can no longer be changed."
+    )
+  }
+}
+
+// Returns the draw if entries are open, and otherwise says why they aren't.
+pub fn open_draw(db: State, now: Moment) -> Draw {
+  check_not_closed(db, now)
+  db.draw() else fail calls.invalid("Entries haven't opened yet.")
+}
