@@ -37,8 +37,14 @@ fieldset[name=code] { display: contents }
 .catalog { display: grid; grid-template-columns: repeat(auto-fill, minmax(min(14rem, 45%), 1fr)); gap: 1rem; padding: 0; list-style: none }
 .catalog > li { position: relative; display: flex; flex-direction: column; gap: .35rem; margin: 0; padding: .75rem }
 .catalog h2 { margin-top: .4rem; font-size: 1.1rem; line-height: 1.3 }
+.catalog h2 a { color: inherit; text-decoration: none }
+.catalog h2 a::after { content: ""; position: absolute; inset: 0 }
+.catalog > li:hover { border-color: var(--primary) }
 .catalog p { font-size: .875rem }
 .picture { display: grid; place-items: center; width: 100%; aspect-ratio: 16 / 10; border-radius: 3px; background: var(--paper); color: var(--muted-foreground) }
+img.picture { object-fit: cover }
+.plate { background: var(--paper) }
+.plate img { width: 100%; max-height: 75vh; object-fit: contain }
 .picture svg { width: 2.5rem; height: 2.5rem; stroke-width: 1 }
 
 /* The tree */

@@ -36,5 +36,6 @@ pub fn Viewer.own_place(self) -> Place {
 
 pub fn items(db: State, _viewer: Viewer) -> Map<Int, Item> { db.items.all().to_map() }
 
+pub fn item(db: State, _viewer: Viewer, number: Int) -> Item { db.item(number) }
 pub fn tree(db: State, _viewer: Viewer) -> Tree { db.tree() }
 pub fn draw(db: State, _viewer: Viewer) -> Draw? { db.draw() }

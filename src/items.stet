@@ -1,15 +1,28 @@
 // The catalog of letters, portraits and heirlooms.
+import calls { Edit, Seen }
 import server/backend { Staff, Tx, User }
 import ../share/catalog { Description }
 import ./access
 import ./schedule
 import ./state { State }
 
-pub data Item { key number: Int, description: Description }
+// `photo_version` is none if there's no photograph.
+pub data Item { key number: Int, description: Description, photo_version: Int? }
+
+fn Item.new(number: Int, saved: state.Item) -> Item {
+  Item {
+    number,
+    description: saved.description,
+    photo_version: saved.photo.map(_ => saved.photo_version),
+  }
+}
 
 export query list(user: User, db: State) -> List<Item> {
-  access.items(db, access.viewer(db, user))
-    .map((number, saved) => Item { number, description: saved.description })
+  access.items(db, access.viewer(db, user)).map((number, saved) => Item(number, saved))
+}
+
+export query one(user: User, db: State, number: Int) -> Item {
+  Item(number, access.item(db, access.viewer(db, user), number))
 }
 
 // Returns the item's number, which no other item has had.
@@ -23,4 +36,32 @@ export mutation add(
   db.last_item += 1
   db.items.insert(db.last_item, state.Item { description })
   db.last_item
+}
+
+export mutation update(
+  _historian: Staff,
+  edit db: State,
+  edit tx: Tx,
+  number: Int,
+  change: Edit<Description>,
+) -> Description {
+  schedule.check_not_closed(db, tx.now)
+  saved = db.item(number)
+  description = change.over(saved.description)
+  db.items.put(number, state.Item { ..saved, description })
+  description
+}
+
+// This doesn't look at the rankings, so it can't tell the historian whether the item was wanted.
+// They skip a removed item when they're read.
+export mutation remove(
+  _historian: Staff,
+  edit db: State,
+  edit tx: Tx,
+  number: Int,
+  seen: Seen<Description>,
+) {
+  schedule.check_not_closed(db, tx.now)
+  seen.check_unchanged(db.item(number).description)
+  db.items.remove(number)
 }

@@ -1,7 +1,9 @@
 import test_tabs { css }
-import server/scenarios { anonymous, kill, start }
+import server/scenarios { anonymous, kill, start, wait }
 import ./account { joined, signed_in }
+import ./hales { cousin, open_entries, record_hales, week }
 import ./main { play }
+import ./photos
 
 test "an item is recorded once, even if it's sent again after the server is killed" with scenarios {
   play(() => {
@@ -35,5 +37,63 @@ test "the historian records an item, but not without a title" with scenarios, te
     tab.click("Add to the catalog")
     expect tab.texts(css(".catalog h2")) == ["Edith's diary"]
     expect tab.is_visible("No. 1 · Diary, 1916")
+  })
+}
+
+test "the historian corrects one item and removes another, whose number isn't used again"
+    with scenarios, test_tabs {
+  play(() => {
+    historian = record_hales()
+    tab = historian.open_tab("/items/1")
+    tab.click("Edit")
+    tab.type("Title", "Letters from the Somme")
+    tab.click("Save")
+    tab.visit("/items/4")
+    tab.click("Remove")
+    tab.click("Remove it")
+    expect tab.texts(css(".catalog h2"))
+      == ["Letters from the Somme", "Edith's diary", "Oil portrait"]
+    expect historian.send(Server.items.add(Description { title: "Bible" })) == 5
+  })
+}
+
+pub fn upload_of(contents: Str) -> calls.Upload<8_000_000> {
+  calls.Upload {
+    client_file_name: "a.gif",
+    client_content_type: "image/gif",
+    bytes: concat([contents]),
+  }
+}
+
+pub const gif = "GIF89a and then a picture"
+
+test "a photograph has to be a picture, and only the family sees it" with scenarios {
+  play(() => {
+    (historian, ann) = (record_hales(), cousin("ann", [1, 2, 5]))
+    expect historian.send(Server.photos.set(1, upload_of("<script>"))) fails e
+      and e.message.contains("Choose a picture")
+    expect ann.send(Server.photos.set(1, upload_of(gif))) fails e and e.kind is :forbidden
+    historian.send(Server.photos.set(1, upload_of(gif)))
+    expect ann.send(Server.items.one(1)).photo_version == 1
+    expect ann.get("/photos/1").contains(gif)
+    expect joined("mal").get("/photos/1").status() == 403
+    expect anonymous().get("/photos/1").status() == 401
+  })
+}
+
+test "an item can't be changed or removed once entries close" with scenarios {
+  play(() => {
+    historian = record_hales()
+    open_entries(historian)
+    wait(week)
+    (saved, closed) = (historian.send(Server.items.one(1)).description, "Entries have closed")
+    expect historian.send(Server.items.update(1, Edit.of(saved, Description {
+      title: "Bills",
+    }))) fails e and e.message.contains(closed)
+
+    expect historian.send(Server.items.remove(1, Seen.of(saved))) fails e
+      and e.message.contains(closed)
+    expect historian.send(Server.photos.set(1, upload_of(gif))) fails e
+      and e.message.contains(closed)
   })
 }

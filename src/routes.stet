@@ -1,12 +1,14 @@
 // The server's routes.
 import server/backend
 import server/http
+import server/verbs { Verbs }
 import ./account
 import ./account_mail
 import ./ancestry
 import ./family
 import ./items
 import ./people
+import ./photos
 import ./places
 import ./reset
 import ./schedule
@@ -26,9 +28,11 @@ pub fn add(edit router: backend.Router) {
   family.add_routes(edit router)
   items.add_routes(edit router)
   people.add_routes(edit router)
+  photos.add_routes(edit router)
   places.add_routes(edit router)
   reset.add_routes(edit router)
   schedule.add_routes(edit router)
+  router.stream("GET /photos/:number", photos.send)
   backend.add_sign_out(edit router, database)
   router.background(() => account_mail.send_codes(database))
   router.background(() => account_mail.send_links(database))

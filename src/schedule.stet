@@ -3,12 +3,10 @@ import calls { Seen }
 import codec
 import server/backend { After, Now, Staff, Tx, User }
 import server/private_rows { Private }
+import ../share/phase { Phase }
 import ../share/seal { seal_of }
 import ./access
 import ./state { Draw, State }
-
-// The draw is usually made within a moment of closing, so `closed` is seldom seen.
-pub type Phase = preparing | open | closed | drawn
 
 // The closing time and the seal are none while the historian is preparing.
 pub data Status { phase: Phase, closes_at: Moment? = none, seal: Text? = none }

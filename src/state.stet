@@ -2,6 +2,8 @@
 // the reply is sent. rules.stet says how they may change.
 part rules
 
+import calls
+import server/backend_uploads { SavedFile }
 import server/members
 import server/private_rows { Private }
 import server/saved_state
@@ -14,7 +16,8 @@ import ./roles { Role }
 pub type UserName = Text
   where not it.is_blank() and it.char_count() <= 100, "Enter a name of up to 100 characters."
 
-pub data Item { description: Description }
+// `photo_version` goes in the photograph's address, so that an open page notices a new one.
+pub data Item { description: Description, photo: SavedFile? = none, photo_version: Int = 0 }
 
 pub type Message = Text
   where not it.is_blank() and it.char_count() <= 1_000, "Write a message of up to 1,000 characters."
@@ -58,6 +61,10 @@ pub fn State.tree(self) -> Tree { Tree { people: @people.all().to_map() } }
 
 pub fn State.account_of(self, person: Int) -> Text? { @places.find(it => it.person, person)?.0 }
 
+pub fn State.item(self, number: Int) -> Item {
+  @items.get(number) else fail calls.not_found("That item isn't in the catalog.")
+}
+
 pub fn State.draw(self) -> Draw? { @draws.get(the_draw) }
 pub fn State.put_draw(edit self, take draw: Draw) { @draws.put(the_draw, draw) }
 
@@ -81,6 +88,7 @@ pub const store_options: saved_state.Options = saved_state.Options {
 pub State is saved_state.Stored {
   keeps_members = true
   keeps_jobs = true
+  keeps_files = true
   staff_role = Role.historian.rank()  // The lowest rank for an export that takes `Staff`.
 
   fn rules(before: State, after: State, edit tx: saved_state.Tx) {

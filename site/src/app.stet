@@ -1,10 +1,11 @@
 // The page. Each screen is a view with an address.
 import calls { CallError }
 import site
-import ./layout { Layout }
 import ./account_screen
 import ./home_screen
+import ./item_screen
 import ./items_screen
+import ./layout { Layout }
 import ./people_screen
 import ./reset_screens
 import ./sign_in { Welcome }

@@ -29,7 +29,7 @@ view FamilyHome(me: Me) {
   status = @loaded_status else return
 
   <p class="lead">{news(status)}</p>
-  if status.phase is :preparing | :open {
+  if not status.phase.is_frozen {
     if me.person is some(person) {
       <Descent me={me} family_tree={everyone.tree} lines={everyone.tree.lines_to(person)}/>
     }

@@ -2,7 +2,7 @@
 import editing { Draft }
 import widgets/dialog
 import ../../share/catalog { Description, Kind }
-import ../../src/items
+import ../../src/items { Item }
 import ./layout { Field }
 
 pub view NewItemDialog(on.close) {
@@ -22,6 +22,28 @@ pub view NewItemDialog(on.close) {
       <footer>
         <button type="button" on.click={on.close()}>"Cancel"</button>
         <button class="primary">"Add to the catalog"</button>
+      </footer>
+    </form>
+  </dialog.Dialog>
+}
+
+pub view EditItemDialog(item: Item, on.close) {
+  var draft = Draft.of(item.description)
+
+  <dialog.Dialog aria-label="Edit the item" on.close={on.close()}>
+    <form
+      edits={edit @draft}
+      key={item.number}
+      on.submit={
+        await Server.items.update(item.number, form)
+        on.close()
+      }
+    >
+      <h2>"Edit the item"</h2>
+      <DescriptionFields draft={edit @draft}/>
+      <footer>
+        <button type="button" on.click={on.close()}>"Cancel"</button>
+        <button class="primary">"Save"</button>
       </footer>
     </form>
   </dialog.Dialog>

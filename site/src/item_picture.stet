@@ -2,8 +2,13 @@ import icons { Icon }
 import ../../share/catalog { Kind }
 import ../../src/items { Item }
 
+// An item's photograph, or else a drawing of its kind.
 pub view ItemPicture(item: Item) {
-  <div class="picture"><KindIcon kind={item.description.kind}/></div>
+  if item.photo_version is some(version) {
+    <img class="picture" src="/photos/{item.number}?version={version}" alt="" loading="lazy"/>
+  } else {
+    <div class="picture"><KindIcon kind={item.description.kind}/></div>
+  }
 }
 
 view KindIcon(kind: Kind) {

@@ -31,7 +31,7 @@ view ItemsScreen() at "/items" in Shell {
 view ItemCard(item: Item) {
   <li class="card">
     <ItemPicture item={item}/>
-    <h2>{item.description.title}</h2>
+    <h2><a href="/items/{item.number}">{item.description.title}</a></h2>
     <p class="muted">"No. {item.number} · {item.description.summary()}"</p>
   </li>
 }

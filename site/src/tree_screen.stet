@@ -4,12 +4,14 @@ import extra/viewers/trees
 import ../../share/tree { Line, end_of, line_key }
 import ../../src/account
 import ../../src/family { Family }
+import ../../src/schedule
 import ./layout { Shell }
 import ./person_form { NewPersonDialog }
 import ./person_panel { PersonPanel }
 
 view TreeScreen(edit line: Text = "") at "/tree" in Shell {
   live me = await Server.account.me()
+  live status = await Server.schedule.status()
   live everyone = await Server.family.get()
   live lines = @everyone.tree.all_lines()
   live selected = @lines.first_where(it => line_key(it) == @line) else @lines.first()
@@ -28,7 +30,7 @@ view TreeScreen(edit line: Text = "") at "/tree" in Shell {
       <PersonPanel
         everyone={@everyone}
         line={selected}
-        may_edit={@me.is_historian}
+        may_edit={@me.is_historian and not @status.phase.is_frozen}
         key={line_key(selected)}
       />
     </div>

@@ -1,0 +1,76 @@
+// One item, with its photograph and its story.
+import calls
+import router
+import uploads
+import extra/zoomable { Zoomable }
+import widgets/dialog
+import ../../src/account
+import ../../src/items { Item }
+import ../../src/photos
+import ../../src/schedule
+import ./item_form { EditItemDialog }
+import ./item_picture { ItemPicture }
+import ./layout { Shell }
+
+view ItemScreen(number: Int) at "/items/{number}" in Shell {
+  live me = await Server.account.me()
+  live status = await Server.schedule.status()
+  live item = await Server.items.one(number)
+  live title = @item.description.title
+
+  <title>{@title}</title>
+  <hgroup><h1>{@title}</h1><p>"No. {number} · {@item.description.summary()}"</p></hgroup>
+  <div class="beside">
+    if @item.photo_version is some(version) {
+      <Zoomable label="Photograph" class="plate">
+        <img src="/photos/{number}?version={version}" alt={@title}/>
+      </Zoomable>
+    } else {
+      <ItemPicture item={@item}/>
+    }
+    <div class="stack">
+      if not @item.description.story.is_blank() { <p class="prose">{@item.description.story}</p> }
+      if @me.is_historian and not @status.phase.is_frozen { <ItemButtons item={@item}/> }
+    </div>
+  </div>
+}
+
+view ItemButtons(item: Item) {
+  live decision = calls.deciding_on(item.description)
+  var is_editing = false
+
+  action attach(file: File, number: Int) {
+    overlap if running
+
+    _ = await uploads.send(file, () => await Server.photos.set(number, file))
+  }
+
+  fn remove() {
+    question = "Remove {item.description.title}?"
+    if await dialog.confirm(
+      question,
+      detail: "It will go from everyone's ranking too.",
+      accept: "Remove it",
+      is_destructive: true,
+    ) {
+      await Server.items.remove(item.number, @decision.seen)
+      router.replace("/items")
+    }
+  }
+
+  <div class="row">
+    <button on.click={@is_editing = true}>"Edit"</button>
+    <uploads.FileButton
+      accept="image/*"
+      multiple={false}
+      on.files={for file in value { attach(file, item.number) }}
+    >
+      if item.photo_version is none { "Add a photograph" } else { "Replace the photograph" }
+    </uploads.FileButton>
+    <button class="ghost" on.click={await remove()}>"Remove"</button>
+  </div>
+  <uploads.UploadList/>
+  if @is_editing {
+    <EditItemDialog item={item} on.close={@is_editing = false}/>
+  }
+}
