@@ -46,6 +46,12 @@ img.picture { object-fit: cover }
 .plate { background: var(--paper) }
 .plate img { width: 100%; max-height: 75vh; object-fit: contain }
 .picture svg { width: 2.5rem; height: 2.5rem; stroke-width: 1 }
+.item-line { display: flex; flex: 1; flex-direction: row; gap: .75rem; align-items: center; min-width: 0 }
+.item-line .picture { flex: none; width: 2.75rem; aspect-ratio: 1 }
+.item-line svg { width: 1.35rem; height: 1.35rem; stroke-width: 1.5 }
+.item-line a { display: block; font-weight: 500; color: inherit; text-decoration: none }
+.item-line a:hover { text-decoration: underline }
+.rank { flex: none; min-width: 1.25rem; font: 600 1.2rem var(--font-heading); color: var(--primary-text); text-align: center }
 
 /* The tree */
 .beside { display: grid; grid-template-columns: repeat(auto-fit, minmax(min(20rem, 100%), 1fr)); gap: 1.5rem; align-items: start }

@@ -2,6 +2,8 @@
 // test the user themselves.
 import calls
 import server/backend { User }
+import server/private_rows
+import ../share/ranking { Ranking }
 import ../share/tree { Tree }
 import ./roles
 import ./state { Draw, Item, Place, State }
@@ -39,3 +41,12 @@ pub fn items(db: State, _viewer: Viewer) -> Map<Int, Item> { db.items.all().to_m
 pub fn item(db: State, _viewer: Viewer, number: Int) -> Item { db.item(number) }
 pub fn tree(db: State, _viewer: Viewer) -> Tree { db.tree() }
 pub fn draw(db: State, _viewer: Viewer) -> Draw? { db.draw() }
+
+// ## Secrets
+// main.stet claims that nothing else looks inside a private row.
+
+pub fn own_ranking(db: State, viewer: Viewer) -> Ranking? {
+  stored = try db.rankings.get(viewer.account)
+  own = try stored.read(private_rows.read_as(viewer.account))
+  own.filter(number => db.items.has(number))
+}

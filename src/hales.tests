@@ -13,6 +13,7 @@ import ./ancestry { Details }
 import ./items
 import ./people { invited }
 import ./places
+import ./rankings
 import ./schedule
 
 // Records the tree and four items, and returns the historian.
@@ -57,4 +58,8 @@ pub const week = 168h
 
 pub fn open_entries(historian: TestClient) {
   historian.send(Server.schedule.open(Clock.now() + week))
+}
+
+pub fn rank(relative: TestClient, wanted: [Int]) {
+  for item in wanted { relative.send(Server.rankings.add(item)) }
 }

@@ -10,6 +10,7 @@ import ./items
 import ./people
 import ./photos
 import ./places
+import ./rankings
 import ./reset
 import ./schedule
 import ./state { database }
@@ -30,6 +31,7 @@ pub fn add(edit router: backend.Router) {
   people.add_routes(edit router)
   photos.add_routes(edit router)
   places.add_routes(edit router)
+  rankings.add_routes(edit router)
   reset.add_routes(edit router)
   schedule.add_routes(edit router)
   router.stream("GET /photos/:number", photos.send)

@@ -23,6 +23,12 @@ fn account_rules(before: State, after: State, edit tx: saved_state.Tx) {
   })
 
   tx.guard_rule("nobody confirms another's descent", only_own_descent)
+
+  only_own_ranking = after.rankings.all_changes(before.rankings, (account, _, now) => {
+    account == tx.user_id and (now is none or now?.owner == account)
+  })
+
+  tx.guard_rule("nobody changes another's ranking", only_own_ranking)
 }
 
 fn recording_rules(before: State, after: State, edit tx: saved_state.Tx) {
@@ -39,8 +45,9 @@ fn recording_rules(before: State, after: State, edit tx: saved_state.Tx) {
     was?.confirmed_line is none and now?.confirmed_line is none
   })
 
+  same_rankings = after.rankings.all_changes(before.rankings, (_, _, _) => false)
   same_closing = after.draw()?.closes_at == before.draw()?.closes_at
-  is_frozen = same_tree and same_items and same_descents and same_closing
+  is_frozen = same_tree and same_items and same_descents and same_rankings and same_closing
   tx.guard_rule("everything freezes when entries close", is_frozen or not before.is_closed(tx.now))
   tx.guard_rule(
     "only the historian sets the closing time",

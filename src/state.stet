@@ -9,6 +9,7 @@ import server/private_rows { Private }
 import server/saved_state
 import server/store
 import ../share/catalog { Description }
+import ../share/ranking { Ranking }
 import ../share/tree { Line, Person, Tree }
 import ./roles { Role }
 
@@ -50,6 +51,7 @@ pub type State {
   pub last_person: Int = 0,
   pub items: store.Table<Int, Item> = store.Table(),  // by catalog number
   pub last_item: Int = 0,
+  pub rankings: store.Table<Text, Private<Ranking>> = store.Table(),  // by account
 
   // This has at most one row. It's a table so that a job can wait for its closing time.
   pub draws: store.Table<Int, Draw> = store.Table(),

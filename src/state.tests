@@ -97,3 +97,12 @@ test "the sealed seed never changes" {
     == rule
   expect broken_by("historian", before, db => db.draws.remove(the_draw)) == rule
 }
+
+test "a ranking is changed only by its owner, and only until entries close" {
+  anns = Private<Ranking>.new("ann", [1])
+  expect broken_by("ann", closing_in(1h), db => db.rankings.put("ann", anns)) is none
+  expect broken_by("historian", closing_in(1h), db => db.rankings.put("ann", anns))
+    == "nobody changes another's ranking"
+  expect broken_by("ann", closing_in(0h), db => db.rankings.put("ann", anns))
+    == "everything freezes when entries close"
+}

@@ -7,6 +7,7 @@ import ./item_screen
 import ./items_screen
 import ./layout { Layout }
 import ./people_screen
+import ./ranking_screen
 import ./reset_screens
 import ./sign_in { Welcome }
 import ./tree_screen

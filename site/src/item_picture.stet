@@ -11,6 +11,17 @@ pub view ItemPicture(item: Item) {
   }
 }
 
+// An item as a row of a list shows it.
+pub view ItemLine(item: Item) {
+  <div class="item-line">
+    <ItemPicture item={item}/>
+    <div>
+      <a href="/items/{item.number}">{item.description.title}</a>
+      <small class="muted">{item.description.summary()}</small>
+    </div>
+  </div>
+}
+
 view KindIcon(kind: Kind) {
   match kind {
     :letters => <Icon name={icons.mails}/>

@@ -11,6 +11,7 @@ import ../../src/schedule
 import ./item_form { EditItemDialog }
 import ./item_picture { ItemPicture }
 import ./layout { Shell }
+import ./ranking_screen { RankButton }
 
 view ItemScreen(number: Int) at "/items/{number}" in Shell {
   live me = await Server.account.me()
@@ -30,6 +31,7 @@ view ItemScreen(number: Int) at "/items/{number}" in Shell {
     }
     <div class="stack">
       if not @item.description.story.is_blank() { <p class="prose">{@item.description.story}</p> }
+      if @status.phase is :open and @me.confirmed_line is not none { <RankButton number={number}/> }
       if @me.is_historian and not @status.phase.is_frozen { <ItemButtons item={@item}/> }
     </div>
   </div>

@@ -39,6 +39,11 @@ pub view Shell(children: view()) in Layout {
           <a href="/tree" aria-current={current("tree")}><Icon name={icons.network}/>"Tree"</a>
           <a href="/items" aria-current={current("items")}><Icon name={icons.archive}/>"Items"</a>
         }
+        if @me.person is not none {
+          <a href="/ranking" aria-current={current("ranking")}>
+            <Icon name={icons.list_ordered}/>"Ranking"
+          </a>
+        }
         if @me.is_historian {
           <a href="/people" aria-current={current("people")}><Icon name={icons.users}/>"People"</a>
         }
