@@ -56,6 +56,14 @@ img.picture { object-fit: cover }
 /* The tree */
 .beside { display: grid; grid-template-columns: repeat(auto-fit, minmax(min(20rem, 100%), 1fr)); gap: 1.5rem; align-items: start }
 .outline { max-height: 75vh; padding: .5rem; border: 1px solid var(--border); border-radius: var(--radius); background: var(--card) }
+.outline-name { flex: 1; overflow: hidden; text-overflow: ellipsis }
+.trace { max-width: 30rem; padding: 0; list-style: none }
+.trace li { position: relative; display: flex; gap: 1rem; justify-content: space-between; margin: 0; padding: 0 0 .85rem 1.5rem }
+.trace li:last-child { padding-bottom: 0; color: var(--primary-text) }
+.trace li::before { content: ""; position: absolute; top: .45rem; left: 0; width: 9px; height: 9px; border-radius: 50%; background: var(--primary-text) }
+.trace li:not(:last-child)::after { content: ""; position: absolute; top: .7rem; left: 4px; height: 100%; border-left: 1px solid var(--primary-text) }
+.trace small { display: block; color: var(--muted-foreground) }
+.trace b { font: 600 1.05rem var(--font-heading); white-space: nowrap }
 .descent { display: flex; flex-wrap: wrap; gap: .5rem 1rem; align-items: center; justify-content: space-between; padding: .75rem 1rem; border-radius: var(--radius); background: var(--paper) }
 .descent p { font-family: var(--font-heading); font-size: 1.1rem }
 

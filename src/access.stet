@@ -4,7 +4,7 @@ import calls
 import server/backend { User }
 import server/private_rows
 import ../share/ranking { Ranking }
-import ../share/tree { Tree }
+import ../share/tree { Line, Tree }
 import ./roles
 import ./state { Draw, Item, Place, State }
 
@@ -40,6 +40,7 @@ pub fn items(db: State, _viewer: Viewer) -> Map<Int, Item> { db.items.all().to_m
 
 pub fn item(db: State, _viewer: Viewer, number: Int) -> Item { db.item(number) }
 pub fn tree(db: State, _viewer: Viewer) -> Tree { db.tree() }
+pub fn entrants(db: State, _viewer: Viewer) -> List<Line> { db.entrants() }
 pub fn draw(db: State, _viewer: Viewer) -> Draw? { db.draw() }
 
 // ## Secrets

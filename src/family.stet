@@ -1,11 +1,12 @@
-// The tree, as the family sees it.
+// The tree and who is taking part, from which the page works out everyone's chance.
 import server/backend { User }
-import ../share/tree { Tree }
+import ../share/tree { Line, Tree }
 import ./access
 import ./state { State }
 
-pub data Family { tree: Tree }
+pub data Family { tree: Tree, entrants: List<Line> }
 
 export query get(user: User, db: State) -> Family {
-  Family { tree: access.tree(db, access.viewer(db, user)) }
+  viewer = access.viewer(db, user)
+  Family { tree: access.tree(db, viewer), entrants: access.entrants(db, viewer) }
 }

@@ -63,3 +63,33 @@ pub fn open_entries(historian: TestClient) {
 pub fn rank(relative: TestClient, wanted: [Int]) {
   for item in wanted { relative.send(Server.rankings.add(item)) }
 }
+
+pub data Cousins {
+  historian: TestClient,
+  ann: TestClient,
+  bo: TestClient,
+  flo: TestClient,
+  gus: TestClient,
+  ed: TestClient,
+}
+
+// Three of Arthur's line enter, and one each of Rose's and Walter's. They all want the letters
+// most, and nobody wants the watch.
+pub fn enter_hales() -> Cousins {
+  historian = record_hales()
+  open_entries(historian)
+  Cousins {
+    historian,
+    ann: entrant("ann", [1, 2, 5]),
+    bo: entrant("bo", [1, 2, 6]),
+    flo: entrant("flo", [1, 2, 5, 10]),
+    gus: entrant("gus", [1, 3, 8, 11]),
+    ed: entrant("ed", [1, 4, 9]),
+  }
+}
+
+fn entrant(name: Str, line: Line) -> TestClient {
+  relative = cousin(name, line)
+  rank(relative, [1, 3, 2])
+  relative
+}

@@ -31,6 +31,7 @@ pub table Progress | label: Str {
   invited          | "Invited"
   placed           | "Descent not confirmed"
   confirmed        | "Descent confirmed"
+  entered          | "In the draw"
   disabled         | "Disabled"
 }
 
@@ -51,7 +52,8 @@ fn progress_of(db: State, member: members.Member) -> Progress {
   if member.disabled { return :disabled }
   if member.invited { return :invited }
   place = db.places.get(member.id) else return :unplaced
-  if place.confirmed_line is none { :placed } else { :confirmed }
+  if place.confirmed_line is none { return :placed }
+  if db.rankings.has(member.id) { :entered } else { :confirmed }
 }
 
 export query list(staff: Staff) -> List<Account> {

@@ -63,6 +63,23 @@ pub fn State.tree(self) -> Tree { Tree { people: @people.all().to_map() } }
 
 pub fn State.account_of(self, person: Int) -> Text? { @places.find(it => it.person, person)?.0 }
 
+// The lines of those who are taking part, which the whole family may know.
+pub fn State.entrants(self) -> List<Line> {
+  family_tree = @tree()
+  @rankings.all()
+    .keys()
+    .filter_map(account => line_of(family_tree, try @places.get(account)))
+    .sorted()
+}
+
+// If the historian has corrected the tree since someone confirmed, they stay in the draw, through
+// their line as it is now.
+fn line_of(family_tree: Tree, place: Place) -> Line? {
+  confirmed = try place.confirmed_line
+  lines = family_tree.lines_to(place.person)
+  if lines.has(confirmed) { confirmed } else { lines.first() }
+}
+
 pub fn State.item(self, number: Int) -> Item {
   @items.get(number) else fail calls.not_found("That item isn't in the catalog.")
 }

@@ -2,9 +2,10 @@
 import ../../src/account { Me }
 import ../../src/family
 import ../../src/schedule { Status }
-import ./descent { Descent, Introduction }
+import ./descent { Introduction }
 import ./historian_steps { HistorianSteps }
 import ./layout { Shell }
+import ./relative_steps { RelativeSteps }
 import ./schedule_forms { in_full }
 
 view Home() at "/" in Shell {
@@ -31,7 +32,7 @@ view FamilyHome(me: Me) {
   <p class="lead">{news(status)}</p>
   if not status.phase.is_frozen {
     if me.person is some(person) {
-      <Descent me={me} family_tree={everyone.tree} lines={everyone.tree.lines_to(person)}/>
+      <RelativeSteps me={me} person={person} everyone={everyone} status={status}/>
     }
     if me.is_historian { <HistorianSteps everyone={everyone} status={status}/> }
   }

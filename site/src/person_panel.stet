@@ -1,9 +1,10 @@
-// One person in the tree, with the historian's buttons.
+// One person in the tree, with their chance and the historian's buttons.
 import calls
 import widgets/dialog
 import ../../share/tree { Line, Person, Tree, end_of }
 import ../../src/ancestry
 import ../../src/family { Family }
+import ./chance_trace { ChanceTrace }
 import ./person_form { EditPersonDialog, NewPersonDialog }
 
 pub view PersonPanel(everyone: Family, line: Line, may_edit: Bool) {
@@ -12,6 +13,11 @@ pub view PersonPanel(everyone: Family, line: Line, may_edit: Bool) {
 
   <aside class="card stack">
     <hgroup><h2>{person.name}</h2><p>{person.years}</p></hgroup>
+    if line.size > 1 {
+      <ChanceTrace everyone={everyone} line={line}/>
+    } else {
+      <p class="muted">"Every chance begins here. Choose a descendant to trace theirs."</p>
+    }
     if may_edit {
       <PersonButtons family_tree={everyone.tree} number={number} person={person}/>
     }

@@ -1,6 +1,7 @@
 // The family tree, beside whoever is selected in it.
 import extra/tree_view
 import extra/viewers/trees
+import ../../share/chances { in_person, slices }
 import ../../share/tree { Line, end_of, line_key }
 import ../../src/account
 import ../../src/family { Family }
@@ -14,11 +15,18 @@ view TreeScreen(edit line: Text = "") at "/tree" in Shell {
   live status = await Server.schedule.status()
   live everyone = await Server.family.get()
   live lines = @everyone.tree.all_lines()
-  live selected = @lines.first_where(it => line_key(it) == @line) else @lines.first()
+  live selected = @lines.first_where(it => line_key(it) == @line)
+    else @lines.first_where(it => @me.confirmed_line == it)
+    else @lines.first()
   var is_starting = false
 
   <title>"The family tree"</title>
-  <h1>"The family tree"</h1>
+  <hgroup>
+    <h1>"The family tree"</h1>
+    <p>
+      "{@everyone.entrants.size.with_noun("relative is", "relatives are")} taking part. At each fork, the chance divides equally among the lines that have one."
+    </p>
+  </hgroup>
   if @selected is some(selected) {
     <div class="beside">
       <Outline
@@ -48,6 +56,7 @@ view TreeScreen(edit line: Text = "") at "/tree" in Shell {
 // Someone who descends through two lines has a row in each.
 view Outline(everyone: Family, lines: [Line], selected: Str, on.select: Text) {
   var closed = Set<Text>()
+  live odds = Map.of(slices(everyone.entrants), slice => (line_key(slice.line), slice.one_in))
   live keys = lines.map(line => line_key(line))
   live open = @keys.filter(key => not @closed.has(key))
   live content = trees.from_records(lines, line => row_for(everyone, line), parent_key)
@@ -60,7 +69,18 @@ view Outline(everyone: Family, lines: [Line], selected: Str, on.select: Text) {
     on.open: @closed = Set.of(lines.filter_map(parent_key).filter(key => not value.has(key))),
   )
 
-  <tree_view.Rows tree={@outline} label="Descendants" class="outline"/>
+  <tree_view.Rows tree={@outline} label="Descendants" class="outline">
+    view row(it) {
+      <tree_view.TreeRow tree={@outline} row={it}>
+        <span class="outline-name">{it.label}</span>
+        if @odds.get("{it.id}.{in_person}") is some(one_in) {
+          <span class="badge primary">"1 in {one_in}"</span>
+        } else if it.depth > 0 and @odds.get(it.id) is some(one_in) {
+          <small class="muted">"line has 1 in {one_in}"</small>
+        }
+      </tree_view.TreeRow>
+    }
+  </tree_view.Rows>
 }
 
 fn row_for(everyone: Family, line: Line) -> trees.Item {

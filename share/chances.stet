@@ -1,0 +1,62 @@
+// How chances divide along the tree. An entrant is given as the line that they enter through.
+import ./tree { Line }
+
+// Someone who takes part beside their own descendants counts as one more line at their fork. This
+// number stands for that line, and no person has it.
+pub const in_person = 0
+
+// The way from the shared ancestors to an entrant. No entrant's path is the start of another's.
+pub fn path_of(entrant: Line) -> Line { entrant + [in_person] }
+
+pub fn passes_through(path: [Int], line: [Int]) -> Bool {
+  line.size <= path.size and path[..line.size] == line
+}
+
+// The lines into which `line` forks, leaving out those with nobody taking part.
+pub fn lines_below(entrants: [Line], line: [Int]) -> List<Line> {
+  var below = Set<Line>()
+  for entrant in entrants {
+    if passes_through(entrant, line) { below.add(path_of(entrant)[..line.size + 1]) }
+  }
+
+  below.into_list().sorted()
+}
+
+// At a fork, the chance is divided so many `ways`, which leaves `line` with a chance of 1 in
+// `one_in`.
+pub data Share { line: Line, ways: Int, one_in: Int }
+
+// Follows a chance down from the shared ancestors, for as long as the path has someone taking part.
+pub fn trace_down(entrants: [Line], path: Line) -> List<Share> {
+  var shares = List<Share>(), one_in = 1
+  for depth in 1..path.size {
+    below = lines_below(entrants, path[..depth])
+    line: Line = path[..depth + 1]
+    if not below.has(line) { break }
+    one_in *= below.size
+    shares.push(Share { line, ways: below.size, one_in })
+  }
+
+  shares
+}
+
+// A line's part of the whole, which runs from 0 to 1.
+pub data Slice { line: Line, start: F64, one_in: Int }
+
+// Every line that has someone taking part, down to each entrant's own path.
+pub fn slices(entrants: [Line]) -> List<Slice> {
+  slices_below(entrants, Slice { line: [], start: 0.0, one_in: 1 })
+}
+
+fn slices_below(entrants: [Line], parent: Slice) -> List<Slice> {
+  below = lines_below(entrants, parent.line)
+  one_in = parent.one_in * below.size
+  var found = List<Slice>()
+  for index, line in below {
+    slice = Slice { line, start: parent.start + F64(index) / F64(one_in), one_in }
+    found.push(slice)
+    found.append(slices_below(entrants, slice))
+  }
+
+  found
+}

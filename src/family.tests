@@ -1,0 +1,65 @@
+import calls { Edit, Seen }
+import test_tabs { css }
+import server/scenarios { becomes_true }
+import ./ancestry { Details }
+import ./hales { enter_hales }
+import ./main { play }
+import ./people { id_of }
+import ./places
+import ./rankings
+
+test "a cousin traces their chance, which grows when a branch withdraws" with scenarios, test_tabs {
+  play(() => {
+    cousins = enter_hales()
+    tab = cousins.ann.open_tab("/")
+    expect tab.is_visible("Ann's chance of being drawn first is 1 in 12 (8.3%).")
+    expect tab.texts(css(".trace b")) == ["The whole", "1 in 3", "1 in 6", "1 in 12"]
+    expect tab.texts(css(".trace small"))[1] == "One of 3 lines taking part"
+
+    cousins.ed.send(Server.rankings.withdraw())
+    expect becomes_true(
+      15s,
+      () => tab.is_visible("Ann's chance of being drawn first is 1 in 8 (12.5%)."),
+    )
+  })
+}
+
+test "the tree gives a cousin with two lines a chance in only one" with scenarios, test_tabs {
+  play(() => {
+    tab = enter_hales().bo.open_tab("/tree")
+    expect tab.is_visible("Bo's chance of being drawn first is 1 in 6 (16.7%).")
+
+    // These are Ann, Flo, Bo, Gus and Ed.
+    expect tab.texts(css(".outline .badge")) == ["1 in 12", "1 in 12", "1 in 6", "1 in 3", "1 in 3"]
+    expect not tab.is_visible("Add a child")
+    tab.visit("/tree?line=1.2.7.11")
+    expect tab.has_text(css(".chance"), "Nobody in this line")
+      and tab.has_text(css(".chance"), "1 in 9")
+    tab.visit("/tree?line=1.2")
+    expect tab.is_visible("Those who descend from Arthur share a chance of 1 in 3 (33.3%).")
+  })
+}
+
+test "a cousin whose line is corrected stays in the draw, and is asked to check it"
+    with scenarios, test_tabs {
+  play(() => {
+    cousins = enter_hales()
+    bo = Details { name: "Bo", parent: "2" }
+    _ = cousins.historian.send(Server.ancestry.update(6, Edit.of(bo, Details {
+      ..bo,
+      parent: "4",
+    })))
+
+    expect cousins.ann.send(Server.family.get()).entrants.has([1, 4, 6])
+    expect cousins.bo.open_tab("/").has_text(css(".alert"), "has corrected your line")
+  })
+}
+
+test "someone whose place is taken back no longer takes part" with scenarios {
+  play(() => {
+    historian = enter_hales().historian
+    historian.send(Server.places.take_back(id_of(historian, "ed"), Seen.of(some(9))))
+    expect historian.send(Server.family.get()).entrants.map(line => tree.end_of(line))
+      == [5, 10, 6, 11]
+  })
+}
