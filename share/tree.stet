@@ -75,3 +75,6 @@ pub fn line_key(line: [Int]) -> Text { line.map(number => "{number}").join(".") 
 
 // Whoever a line leads to.
 pub fn end_of(line: [Int]) -> Int { line.last() else panic("a line is never empty") }
+
+// A line without its last step.
+pub fn above(line: [Int]) -> Line { line[..line.size - 1] }

@@ -31,6 +31,8 @@ test "the tree gives a cousin with two lines a chance in only one" with scenario
 
     // These are Ann, Flo, Bo, Gus and Ed.
     expect tab.texts(css(".outline .badge")) == ["1 in 12", "1 in 12", "1 in 6", "1 in 3", "1 in 3"]
+    expect tab.texts(css(".fan .entrant text")) == ["Ann", "Flo", "Bo", "Gus", "Ed"]
+    expect tab.texts(css(".fan .traced text")) == ["Arthur", "Bo"]
     expect not tab.is_visible("Add a child")
     tab.visit("/tree?line=1.2.7.11")
     expect tab.has_text(css(".chance"), "Nobody in this line")

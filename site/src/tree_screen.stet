@@ -2,10 +2,11 @@
 import extra/tree_view
 import extra/viewers/trees
 import ../../share/chances { in_person, slices }
-import ../../share/tree { Line, end_of, line_key }
+import ../../share/tree { Line, above, end_of, line_key }
 import ../../src/account
 import ../../src/family { Family }
 import ../../src/schedule
+import ./fan_chart { FanChart }
 import ./layout { Shell }
 import ./person_form { NewPersonDialog }
 import ./person_panel { PersonPanel }
@@ -28,6 +29,9 @@ view TreeScreen(edit line: Text = "") at "/tree" in Shell {
     </p>
   </hgroup>
   if @selected is some(selected) {
+    if not @everyone.entrants.is_empty() {
+      <FanChart everyone={@everyone} selected={selected} on.select={@line = value}/>
+    }
     <div class="beside">
       <Outline
         everyone={@everyone}
@@ -88,5 +92,5 @@ fn row_for(everyone: Family, line: Line) -> trees.Item {
 }
 
 fn parent_key(line: Line) -> Text? {
-  if line.size > 1 { line_key(line[..line.size - 1]) } else { none }
+  if line.size > 1 { line_key(above(line)) } else { none }
 }
