@@ -53,6 +53,7 @@ pub fn Tree.is_sound(self) -> Bool {
 }
 
 // Every line that leads to someone, beginning with those through their first parent.
+// allow(may-not-terminate): the server saves only sound trees, which have no loops.
 pub fn Tree.lines_to(self, number: Int) -> List<Line> {
   person = @people.get(number) else return []
   if person.parents.is_empty() { return [[number]] }

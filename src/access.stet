@@ -3,8 +3,10 @@
 import calls
 import server/backend { User }
 import server/private_rows
+import ../share/lottery { Entries }
 import ../share/ranking { Ranking }
-import ../share/tree { Line, Tree }
+import ../share/tree { Line, Tree, end_of }
+import ../share/turns { Turn }
 import ./roles
 import ./state { Draw, Item, Place, State }
 
@@ -42,12 +44,34 @@ pub fn item(db: State, _viewer: Viewer, number: Int) -> Item { db.item(number) }
 pub fn tree(db: State, _viewer: Viewer) -> Tree { db.tree() }
 pub fn entrants(db: State, _viewer: Viewer) -> List<Line> { db.entrants() }
 pub fn draw(db: State, _viewer: Viewer) -> Draw? { db.draw() }
+pub fn turns(db: State, _viewer: Viewer) -> List<Turn> { db.turns.all().values() }
 
 // ## Secrets
 // main.stet claims that nothing else looks inside a private row.
 
-pub fn own_ranking(db: State, viewer: Viewer) -> Ranking? {
-  stored = try db.rankings.get(viewer.account)
-  own = try stored.read(private_rows.read_as(viewer.account))
-  own.filter(number => db.items.has(number))
+pub fn own_ranking(db: State, viewer: Viewer) -> Ranking? { ranking_of(db, viewer.account) }
+
+pub data Unsealed { seed: Text, entries: Entries }
+
+// The seed and every entrant's ranking, for deciding who keeps what. Returns none until entries
+// have closed.
+pub fn unseal(db: State, now: Moment) -> Unsealed? {
+  claim result is none or db.is_closed(now)
+
+  if not db.is_closed(now) { return none }
+  sealed = (try db.draw()).seed
+  seed = sealed.read(private_rows.read_as(state.seed_owner)) else panic("the seed has one owner")
+  var entries: Entries = Map()
+  for line in db.entrants() {
+    account = db.account_of(end_of(line)) else panic("an entrant has a place")
+    entries[line] = ranking_of(db, account) else panic("an entrant has a ranking")
+  }
+
+  Unsealed { seed, entries }
+}
+
+fn ranking_of(db: State, account: Str) -> Ranking? {
+  stored = try db.rankings.get(account)
+  wanted = try stored.read(private_rows.read_as(account))
+  wanted.filter(number => db.items.has(number))
 }

@@ -5,11 +5,12 @@
 //                        │          └ 7 Cy ─┐
 //                        ├ 3 Rose ─── 8 Di ─┴─ 11 Gus
 //                        └ 4 Walter ─ 9 Ed
-import server/scenarios { TestClient }
+import server/scenarios { TestClient, becomes_true }
 import ../share/catalog { Description }
 import ../share/tree { Line, end_of }
 import ./account { signed_in }
 import ./ancestry { Details }
+import ./drawing { Record }
 import ./items
 import ./people { invited }
 import ./places
@@ -92,4 +93,26 @@ fn entrant(name: Str, line: Line) -> TestClient {
   relative = cousin(name, line)
   rank(relative, [1, 3, 2])
   relative
+}
+
+// Waits for the draw to be made.
+pub fn record_of(relative: TestClient) -> Record {
+  expect becomes_true(10s, () => relative.send(Server.drawing.record()) is not none)
+  relative.send(Server.drawing.record()) else panic("it has just been made")
+}
+
+pub data Drawn { name: Text, client: TestClient }
+
+// Returns the five entrants in the order that they're drawn. The first three keep the letters, the
+// portrait and the diary, and the other two are reserves.
+pub fn draw_hales() -> List<Drawn> {
+  Cousins { historian, ann, bo, flo, gus, ed } = enter_hales()
+  historian.send(Server.schedule.close_now())
+  var by_person = Map<Int?, Drawn>()
+  for client in [ann, bo, flo, gus, ed] {
+    me = client.send(Server.account.me())
+    by_person[me.person] = Drawn { name: me.name, client }
+  }
+
+  record_of(historian).turns.filter_map(turn => by_person.get(end_of(turn.line)))
 }

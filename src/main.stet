@@ -13,12 +13,16 @@ import server/http
 import server/private_rows
 import server/saved_state
 import ./access
+import ./drawing
 import ./people
 import ./routes
 import ./state { database }
 
 // Only these functions can look inside a ranking or the sealed seed.
-claim never uses private_rows.read_as except [access.own_ranking]
+claim never uses private_rows.read_as except [access.own_ranking, access.unseal]
+
+// No query reads the seed, or any ranking but its caller's.
+claim never uses access.unseal except [drawing.make]
 
 fn main() {
   system.private_file_modes()  // so that this machine's other users can't read what it saves

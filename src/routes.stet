@@ -5,12 +5,14 @@ import server/verbs { Verbs }
 import ./account
 import ./account_mail
 import ./ancestry
+import ./drawing
 import ./family
 import ./items
 import ./people
 import ./photos
 import ./places
 import ./rankings
+import ./register
 import ./reset
 import ./schedule
 import ./state { database }
@@ -26,16 +28,19 @@ pub fn config() -> http.Config {
 pub fn add(edit router: backend.Router) {
   account.add_routes(edit router)
   ancestry.add_routes(edit router)
+  drawing.add_routes(edit router)
   family.add_routes(edit router)
   items.add_routes(edit router)
   people.add_routes(edit router)
   photos.add_routes(edit router)
   places.add_routes(edit router)
   rankings.add_routes(edit router)
+  register.add_routes(edit router)
   reset.add_routes(edit router)
   schedule.add_routes(edit router)
   router.stream("GET /photos/:number", photos.send)
   backend.add_sign_out(edit router, database)
+  router.background(() => drawing.make_when_due())
   router.background(() => account_mail.send_codes(database))
   router.background(() => account_mail.send_links(database))
 }

@@ -62,4 +62,12 @@ fn draw_rules(before: State, after: State, edit tx: saved_state.Tx) {
   })
 
   tx.guard_rule("the sealed seed never changes", same_seed)
+
+  (was_made, is_made) = (before.draw()?.made, after.draw()?.made)
+  is_drawing = was_made is none and is_made is not none and before.is_closed(tx.now)
+  same_turns = after.turns.all_changes(before.turns, (_, _, _) => false)
+  tx.guard_rule(
+    "the draw is made once, after entries close",
+    is_drawing or (same_turns and is_made == was_made),
+  )
 }

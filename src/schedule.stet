@@ -74,6 +74,21 @@ export mutation move_closing(
   db.put_draw(Draw { ..draw, closes_at })
 }
 
+// Closing early would otherwise shut out someone who was relying on the date.
+export mutation close_now(_historian: Staff, edit db: State, edit tx: Tx) {
+  draw = open_draw(db, tx.now)
+  entered = db.entrants().size
+  if entered == 0 { fail calls.invalid("Nobody has entered yet.") }
+  missing: Int = Int(db.places.size()) - entered
+  if missing > 0 {
+    fail calls.invalid(
+      "Entries can't close early while {missing.with_noun("relative has", "relatives have")} yet to enter."
+    )
+  }
+
+  db.put_draw(Draw { ..draw, closes_at: tx.now })
+}
+
 fn check_ahead(closes_at: Moment, now: Moment) {
   if closes_at <= now {
     fail calls.invalid("That time has already passed.", field: "closes_at")

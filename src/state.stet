@@ -11,6 +11,7 @@ import server/store
 import ../share/catalog { Description }
 import ../share/ranking { Ranking }
 import ../share/tree { Line, Person, Tree }
+import ../share/turns { Turn }
 import ./roles { Role }
 
 // A form shows the message that follows each `where`.
@@ -41,7 +42,24 @@ pub data Made { at: Moment, seed: Text }
 // No account has this id, so the sealed seed is nobody's to read.
 pub const seed_owner = "the draw"
 
+pub data DrawIndexes { due: store.Due }
+
+pub DrawIndexes is store.Indexes<Int, Draw> {
+  fn add_keys(edit self, _key: Int, draw: Draw) {
+    if draw.made is none { @due.add(draw.closes_at) }
+  }
+}
+
 const the_draw = 1
+
+// People are given by their numbers in the tree. `keeper` is none once everyone who ranked the item
+// has declined it.
+pub data Custody {
+  keeper: Int?,
+  since: Moment,
+  is_accepted: Bool = false,
+  declined_by: List<Int> = [],
+}
 
 pub type State {
   pub names: store.Table<Text, UserName> = store.Table(),  // by account, as given on joining
@@ -54,7 +72,10 @@ pub type State {
   pub rankings: store.Table<Text, Private<Ranking>> = store.Table(),  // by account
 
   // This has at most one row. It's a table so that a job can wait for its closing time.
-  pub draws: store.Table<Int, Draw> = store.Table(),
+  pub draws: store.Table<Int, Draw, store.InMemory, DrawIndexes> = store.Table(),
+  pub turns: store.Table<Int, Turn> = store.Table(),  // in the order that they were drawn
+  // by item, so each has one keeper at most
+  pub custody: store.Table<Int, Custody> = store.Table(),
 }
 
 pub State is store.Tables
@@ -66,10 +87,9 @@ pub fn State.account_of(self, person: Int) -> Text? { @places.find(it => it.pers
 // The lines of those who are taking part, which the whole family may know.
 pub fn State.entrants(self) -> List<Line> {
   family_tree = @tree()
-  @rankings.all()
-    .keys()
-    .filter_map(account => line_of(family_tree, try @places.get(account)))
-    .sorted()
+  lines =
+    @rankings.all().keys().filter_map(account => line_of(family_tree, try @places.get(account)))
+  lines.sorted()
 }
 
 // If the historian has corrected the tree since someone confirmed, they stay in the draw, through

@@ -106,3 +106,26 @@ test "a ranking is changed only by its owner, and only until entries close" {
   expect broken_by("ann", closing_in(0h), db => db.rankings.put("ann", anns))
     == "everything freezes when entries close"
 }
+
+fn draw_for_ann(edit db: State) {
+  edit_draw(edit db, draw => draw.made = Made { at: Moment.epoch(), seed: "seed" })
+  db.turns.put(0, Turn { line: [1, 2], outcome: :won(1) })
+  db.custody.put(1, Custody { keeper: 2, since: Moment.epoch() })
+}
+
+// The closing time is still ahead, as it would be if the clock had been set back.
+fn drawn() -> State {
+  var db = closing_in(1h)
+  draw_for_ann(edit db)
+  db
+}
+
+test "the draw is made once, after entries close" {
+  rule = "the draw is made once, after entries close"
+  expect broken_by("", closing_in(0h), draw_for_ann) is none
+  expect broken_by("historian", closing_in(1ms), draw_for_ann) == rule
+  expect broken_by("historian", drawn(), db => edit_draw(edit db, draw => draw.made = none)) == rule
+  expect broken_by("historian", drawn(), db => db.turns.remove(0)) == rule
+  expect broken_by("historian", drawn(), db => db.items.remove(1))
+    == "everything freezes when entries close"
+}

@@ -8,6 +8,7 @@ import ./items_screen
 import ./layout { Layout }
 import ./people_screen
 import ./ranking_screen
+import ./register_screen
 import ./reset_screens
 import ./sign_in { Welcome }
 import ./tree_screen

@@ -3,7 +3,7 @@ import ../../src/family { Family }
 import ../../src/items
 import ../../src/people
 import ../../src/schedule { Status }
-import ./schedule_forms { ClosingForm, OpeningForm }
+import ./schedule_forms { CloseNowButton, ClosingForm, OpeningForm }
 import ./step { Step }
 
 pub view HistorianSteps(everyone: Family, status: Status) {
@@ -43,6 +43,7 @@ pub view HistorianSteps(everyone: Family, status: Status) {
       <Step number={4} title="Set the closing time" is_done={status.closes_at is not none}>
         if status.closes_at is some(closes_at) {
           <ClosingForm closes_at={closes_at}/>
+          if placed > 0 and everyone.entrants.size == placed { <CloseNowButton/> }
         } else {
           <OpeningForm/>
         }

@@ -36,3 +36,22 @@ pub view ClosingForm(closes_at: Moment) {
     <button>"Move the closing time"</button>
   </form>
 }
+
+pub view CloseNowButton() {
+  fn close() {
+    detail = "The tree and the rankings freeze, and the draw is made at once. Nobody can draw again, including you."
+    if await dialog.confirm(
+      "Close entries now?",
+      detail: detail,
+      accept: "Close and draw",
+      is_destructive: true,
+    ) {
+      await Server.schedule.close_now()
+    }
+  }
+
+  <div class="row">
+    <span>"Everyone with a place has entered."</span>
+    <button on.click={await close()}>"Close entries early"</button>
+  </div>
+}

@@ -14,6 +14,7 @@ pub view Welcome() {
       <p class="lead">
         "The family's letters, portraits and diaries need new keepers. Confirm your descent, say in private what you'd care for, and let a fair draw decide. Every branch has the same standing."
       </p>
+      <a href="/register">"Read the register of keepers"</a>
     </div>
     <SignInForm/>
   </main>

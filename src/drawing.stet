@@ -1,0 +1,38 @@
+// The draw is made by the server, when entries close. There's no call that makes it.
+import server/backend { User }
+import server/jobs
+import server/saved_state
+import ../share/lottery
+import ../share/tree { end_of }
+import ../share/turns { Turn }
+import ./access
+import ./state { Custody, Draw, Made, State, database }
+
+// If the server is down at the closing time, this makes the draw when it next starts.
+pub fn make_when_due() {
+  jobs.when_due(database, db => db.draws.times(it => it.due), make)
+}
+
+pub fn make(edit db: State, edit tx: saved_state.Tx, _key: Int) {
+  draw = db.draw() else return
+  if draw.made is not none { return }
+  sealed = access.unseal(db, tx.now) else return
+
+  for index, turn in lottery.draw(sealed.seed, sealed.entries) {
+    db.turns.put(index, turn)
+    if turn.outcome is :won(item) {
+      db.custody.put(item, Custody { keeper: end_of(turn.line), since: tx.now })
+    }
+  }
+
+  db.put_draw(Draw { ..draw, made: Made { at: tx.now, seed: sealed.seed } })
+}
+
+pub data Record { made_at: Moment, seed: Text, turns: List<Turn> }
+
+// Returns none until the draw has been made.
+export query record(user: User, db: State) -> Record? {
+  viewer = access.viewer(db, user)
+  made = try access.draw(db, viewer)?.made
+  Record { made_at: made.at, seed: made.seed, turns: access.turns(db, viewer) }
+}

@@ -1,0 +1,94 @@
+import test_tabs { css, open_tab }
+import server/scenarios { anonymous, becomes_true, kill, start, wait }
+import ../share/seal { seal_of }
+import ../share/turns { Outcome }
+import ./hales {
+  cousin, draw_hales, enter_hales, open_entries, rank, record_of, record_hales, week,
+}
+import ./main { play }
+import ./register
+import ./schedule
+
+test "the draw is made at the closing time, from the seed that was sealed" with scenarios {
+  play(() => {
+    historian = enter_hales().historian
+    published = historian.send(Server.schedule.status()).seal
+    wait(week - 10m)
+    expect historian.send(Server.drawing.record()) is none
+    expect anonymous().send(Server.register.get()) is none
+
+    wait(10m)
+    made = record_of(historian)
+    expect published == seal_of(made.seed)
+    expect made.turns.map(turn => turn.outcome)
+      == [Outcome.won(1), :won(3), :won(2), :reserve, :reserve]
+    expect made.turns[..3].map(turn => turn.line[1]).sorted() == [2, 3, 4]
+  })
+}
+
+test "a server that's down at the closing time draws when it starts, and never again"
+    with scenarios {
+  play(() => {
+    historian = enter_hales().historian
+    kill()
+    wait(week + 1h)
+    start([])
+    first = record_of(historian)
+    kill()
+    start([])
+    wait(1h)
+    expect open_entries(historian) fails e and e.message.contains("There's only one draw.")
+    expect historian.send(Server.schedule.close_now()) fails e
+      and e.message.contains("Entries have closed")
+    expect record_of(historian) == first
+  })
+}
+
+test "a crash or a failing disk while the draw is made doesn't change how it comes out"
+    with scenarios {
+  play(() => {
+    historian = enter_hales().historian
+    published = historian.send(Server.schedule.status()).seal
+    simulate(() => {
+      _ = historian.post_call(Server.schedule.close_now())
+      wait(2s)
+    })
+
+    wait(week)
+    made = record_of(historian)
+    expect published == seal_of(made.seed) and made.turns.size == 5
+    expect lottery.is_faithful(made.seed, made.turns.map(turn => turn.line), made.turns, Map())
+    expect anonymous().send(Server.register.get())?.entries.count(entry => entry.keeper is not none)
+      == 3
+  })
+}
+
+test "the historian can close early only once everyone with a place has entered" with scenarios {
+  play(() => {
+    historian = record_hales()
+    open_entries(historian)
+    expect historian.send(Server.schedule.close_now()) fails e
+      and e.message == "Nobody has entered yet."
+    (ann, bo) = (cousin("ann", [1, 2, 5]), cousin("bo", [1, 2, 6]))
+    rank(ann, [1])
+    expect historian.send(Server.schedule.close_now()) fails e
+      and e.message.contains("1 relative has yet to enter")
+    rank(bo, [1])
+    expect bo.send(Server.schedule.close_now()) fails e and e.kind is :forbidden
+    historian.send(Server.schedule.close_now())
+    expect record_of(bo).turns.size == 2
+  })
+}
+
+test "a visitor reads the register, which names whoever was drawn for each item"
+    with scenarios, test_tabs {
+  play(() => {
+    drawn = draw_hales()
+    tab = open_tab("/")
+    tab.click("Read the register of keepers")
+    expect tab.texts(css("td b"))
+      == ["War letters", "Edith's diary", "Oil portrait", "Pocket watch"]
+    expect tab.texts(css(".keeper")) == [drawn[0].name, drawn[2].name, drawn[1].name, "None"]
+    expect tab.texts(css(".standing"))[2..] == ["Awaiting acceptance", "Remains with the historian"]
+  })
+}

@@ -1,0 +1,40 @@
+// The register of keepers, which anyone can read.
+import fields
+import server/backend { User }
+import ./state { State }
+
+// `keeper` is none if nobody who ranked the item will have it, and it then stays with the
+// historian.
+pub data Entry {
+  key number: Int,
+  title: Text,
+  summary: Text,
+  keeper: Text?,
+  is_accepted: Bool,
+  since: Moment,
+  declined_by: List<Text>,
+}
+
+pub Entry is fields.Fields
+
+pub data Register { made_at: Moment, entries: List<Entry> }
+
+// Returns none until the draw has been made, so nothing is public before then.
+export query get(_user: User?, db: State) -> Register? by anyone {
+  made_at = try db.draw()?.made?.at
+  family_tree = db.tree()
+  entries = db.items.all().to_map().map((number, item) => {
+    custody = db.custody.get(number)
+    Entry {
+      number,
+      title: item.description.title,
+      summary: item.description.summary(),
+      keeper: custody?.keeper.map(person => family_tree.name_of(person)),
+      is_accepted: custody?.is_accepted == true,
+      since: custody?.since else made_at,
+      declined_by: (custody?.declined_by else []).map(person => family_tree.name_of(person)),
+    }
+  })
+
+  Register { made_at, entries }
+}
