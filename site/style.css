@@ -41,6 +41,7 @@ fieldset[name=code] { display: contents }
 .catalog h2 a::after { content: ""; position: absolute; inset: 0 }
 .catalog > li:hover { border-color: var(--primary) }
 .catalog p { font-size: .875rem }
+.catalog .whereabouts { margin-top: auto; padding-top: .5rem; border-top: 1px solid var(--border) }
 .picture { display: grid; place-items: center; width: 100%; aspect-ratio: 16 / 10; border-radius: 3px; background: var(--paper); color: var(--muted-foreground) }
 img.picture { object-fit: cover }
 .plate { background: var(--paper) }

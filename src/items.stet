@@ -7,22 +7,31 @@ import ./schedule
 import ./state { State }
 
 // `photo_version` is none if there's no photograph.
-pub data Item { key number: Int, description: Description, photo_version: Int? }
+pub data Item { key number: Int, description: Description, photo_version: Int?, keeper: Keeper? }
 
-fn Item.new(number: Int, saved: state.Item) -> Item {
+pub data Keeper { person: Int, name: Text, is_accepted: Bool }
+
+fn shown(db: State, number: Int, saved: state.Item) -> Item {
   Item {
     number,
     description: saved.description,
     photo_version: saved.photo.map(_ => saved.photo_version),
+    keeper: keeper_of(db, number),
   }
 }
 
+fn keeper_of(db: State, number: Int) -> Keeper? {
+  held = try db.custody.get(number)
+  person = try held.keeper
+  Keeper { person, name: (try db.people.get(person)).name, is_accepted: held.is_accepted }
+}
+
 export query list(user: User, db: State) -> List<Item> {
-  access.items(db, access.viewer(db, user)).map((number, saved) => Item(number, saved))
+  access.items(db, access.viewer(db, user)).map((number, saved) => shown(db, number, saved))
 }
 
 export query one(user: User, db: State, number: Int) -> Item {
-  Item(number, access.item(db, access.viewer(db, user), number))
+  shown(db, number, access.item(db, access.viewer(db, user), number))
 }
 
 // Returns the item's number, which no other item has had.

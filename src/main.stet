@@ -13,6 +13,7 @@ import server/http
 import server/private_rows
 import server/saved_state
 import ./access
+import ./custody
 import ./drawing
 import ./people
 import ./routes
@@ -22,7 +23,7 @@ import ./state { database }
 claim never uses private_rows.read_as except [access.own_ranking, access.unseal]
 
 // No query reads the seed, or any ranking but its caller's.
-claim never uses access.unseal except [drawing.make]
+claim never uses access.unseal except [drawing.make, custody.successor]
 
 fn main() {
   system.private_file_modes()  // so that this machine's other users can't read what it saves

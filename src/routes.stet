@@ -5,6 +5,7 @@ import server/verbs { Verbs }
 import ./account
 import ./account_mail
 import ./ancestry
+import ./custody
 import ./drawing
 import ./family
 import ./items
@@ -28,6 +29,7 @@ pub fn config() -> http.Config {
 pub fn add(edit router: backend.Router) {
   account.add_routes(edit router)
   ancestry.add_routes(edit router)
+  custody.add_routes(edit router)
   drawing.add_routes(edit router)
   family.add_routes(edit router)
   items.add_routes(edit router)

@@ -63,11 +63,36 @@ fn draw_rules(before: State, after: State, edit tx: saved_state.Tx) {
 
   tx.guard_rule("the sealed seed never changes", same_seed)
 
-  (was_made, is_made) = (before.draw()?.made, after.draw()?.made)
-  is_drawing = was_made is none and is_made is not none and before.is_closed(tx.now)
-  same_turns = after.turns.all_changes(before.turns, (_, _, _) => false)
+  same_record = after.turns.all_changes(before.turns, (_, _, _) => false)
+    and after.draw()?.made == before.draw()?.made
   tx.guard_rule(
     "the draw is made once, after entries close",
-    is_drawing or (same_turns and is_made == was_made),
+    same_record or is_drawing(before, after, tx.now),
   )
+}
+
+fn custody_rules(before: State, after: State, edit tx: saved_state.Tx) {
+  if is_drawing(before, after, tx.now) { return }
+
+  caller = before.places.get(tx.user_id)?.person
+  only_keeper = after.custody.all_changes(
+    before.custody,
+    (_, was, _) => caller is not none and was?.keeper == caller,
+  )
+  tx.guard_rule("only its keeper accepts or declines an item", only_keeper)
+
+  never_returns = after.custody.all_changes(before.custody, (_, was, now) => {
+    (some(earlier), some(later)) = (was, now) else return false
+    if later.keeper == earlier.keeper { return later.declined_by == earlier.declined_by }
+    decliner = earlier.keeper else return false
+    later.declined_by == earlier.declined_by + [decliner]
+      and not later.declined_by.any(person => later.keeper == person)
+  })
+
+  tx.guard_rule("an item never returns to someone who declined it", never_returns)
+}
+
+// Whether this is the one change that makes the draw.
+fn is_drawing(before: State, after: State, now: Moment) -> Bool {
+  before.draw()?.made is none and after.draw()?.made is not none and before.is_closed(now)
 }

@@ -134,5 +134,6 @@ pub State is saved_state.Stored {
     account_rules(before, after, edit tx)
     recording_rules(before, after, edit tx)
     draw_rules(before, after, edit tx)
+    custody_rules(before, after, edit tx)
   }
 }

@@ -129,3 +129,20 @@ test "the draw is made once, after entries close" {
   expect broken_by("historian", drawn(), db => db.items.remove(1))
     == "everything freezes when entries close"
 }
+
+test "only its keeper accepts or declines an item" {
+  passed_on = Custody { keeper: 3, since: Moment.epoch(), declined_by: [2] }
+  rule = "only its keeper accepts or declines an item"
+  expect broken_by("ann", drawn(), db => db.custody.put(1, passed_on)) is none
+  expect broken_by(each("historian", ""), drawn(), db => db.custody.put(1, passed_on)) == rule
+  expect broken_by("ann", drawn(), db => db.custody.put(2, passed_on)) == rule
+}
+
+test "an item never returns to someone who declined it" {
+  var before = drawn()
+  before.custody.put(1, Custody { keeper: 2, since: Moment.epoch(), declined_by: [3] })
+  declined_by: List<Int> = if each(true, false) { [3, 2] } else { [2] }
+  returned = Custody { keeper: 3, since: Moment.epoch(), declined_by }
+  expect broken_by("ann", before, db => db.custody.put(1, returned))
+    == "an item never returns to someone who declined it"
+}

@@ -4,6 +4,7 @@ import ../../src/family
 import ../../src/schedule { Status }
 import ./descent { Introduction }
 import ./historian_steps { HistorianSteps }
+import ./keeping { Keeping }
 import ./layout { Shell }
 import ./relative_steps { RelativeSteps }
 import ./schedule_forms { in_full }
@@ -30,6 +31,7 @@ view FamilyHome(me: Me) {
   status = @loaded_status else return
 
   <p class="lead">{news(status)}</p>
+  if status.phase is :drawn and me.person is some(person) { <Keeping person={person}/> }
   if not status.phase.is_frozen {
     if me.person is some(person) {
       <RelativeSteps me={me} person={person} everyone={everyone} status={status}/>

@@ -10,6 +10,7 @@ import ../../src/photos
 import ../../src/schedule
 import ./item_form { EditItemDialog }
 import ./item_picture { ItemPicture }
+import ./keeping { KeeperButtons, whereabouts }
 import ./layout { Shell }
 import ./ranking_screen { RankButton }
 
@@ -31,6 +32,14 @@ view ItemScreen(number: Int) at "/items/{number}" in Shell {
     }
     <div class="stack">
       if not @item.description.story.is_blank() { <p class="prose">{@item.description.story}</p> }
+      if @status.phase is :drawn {
+        <div class="card stack">
+          <h2>{whereabouts(@item)}</h2>
+          if @item.keeper is some(keeper) and @me.person == keeper.person {
+            <KeeperButtons item={@item}/>
+          }
+        </div>
+      }
       if @status.phase is :open and @me.confirmed_line is not none { <RankButton number={number}/> }
       if @me.is_historian and not @status.phase.is_frozen { <ItemButtons item={@item}/> }
     </div>

@@ -44,6 +44,7 @@ pub view Shell(children: view()) in Layout {
             <Icon name={icons.list_ordered}/>"Ranking"
           </a>
         }
+        <a href="/register"><Icon name={icons.book_marked}/>"Register"</a>
         if @me.is_historian {
           <a href="/people" aria-current={current("people")}><Icon name={icons.users}/>"People"</a>
         }

@@ -1,0 +1,26 @@
+// A keeper accepts or declines what they've been drawn for.
+import server/backend { Tx, User }
+import ../share/succession { next_keeper }
+import ./access
+import ./state { Custody, State }
+
+export mutation accept(user: User, edit db: State, edit tx: Tx, item: Int) {
+  held = access.own_custody(db, access.viewer(db, user), item)
+  if not held.is_accepted {
+    db.custody.put(item, Custody { ..held, is_accepted: true, since: tx.now })
+  }
+}
+
+// A keeper who has accepted can do this too, if they can no longer care for the item.
+export mutation decline(user: User, edit db: State, edit tx: Tx, item: Int) {
+  viewer = access.viewer(db, user)
+  declined_by = access.own_custody(db, viewer, item).declined_by + [viewer.own_place().person]
+  keeper = successor(db, tx.now, item, declined_by)
+  db.custody.put(item, Custody { keeper, since: tx.now, declined_by })
+}
+
+// This reads the rankings, and gives away only the one name.
+pub fn successor(db: State, now: Moment, item: Int, declined_by: [Int]) -> Int? {
+  sealed = access.unseal(db, now) else panic("nothing has a keeper until entries close")
+  next_keeper(db.turns.all().values(), sealed.entries, item, declined_by)
+}
