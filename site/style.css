@@ -17,6 +17,7 @@ h2 { font-size: 1.3rem }
 main { overflow-wrap: break-word }
 .lead { max-width: 42rem; font-size: 1.1rem; line-height: 1.6; color: var(--muted-foreground) }
 .prose { max-width: 42rem; white-space: pre-line; line-height: 1.6 }
+.reading { max-width: 46rem }
 .short { max-width: 36rem }
 .pair { display: grid; grid-template-columns: repeat(auto-fit, minmax(10rem, 1fr)); gap: 1rem; align-items: start }
 
@@ -75,3 +76,12 @@ img.picture { object-fit: cover }
 .step-mark { display: grid; place-items: center; width: 2rem; height: 2rem; border: 1px solid var(--input); border-radius: 50%; font-family: var(--font-heading) }
 .done > .step-mark { border-color: var(--primary); background: var(--primary); color: var(--primary-foreground) }
 .inline-form { display: flex; flex-flow: row wrap; gap: .75rem; align-items: end }
+
+/* The draw */
+.rules { max-width: 42rem }
+.rules dt { font: 600 1.15rem var(--font-heading); color: var(--foreground) }
+.rules dd { margin: .25rem 0 1.25rem; line-height: 1.6; color: var(--muted-foreground) }
+.fingerprint { display: block; margin-top: .5rem; padding: .75rem 1rem; background: var(--paper); overflow-wrap: anywhere }
+.round ol { margin: .5rem 0 1rem; padding: 0; list-style: none }
+.round li { display: grid; grid-template-columns: 2rem 1fr 1.3fr; gap: .75rem; align-items: center; margin: 0; padding-block: .6rem; border-top: 1px solid var(--border) }
+.round small { display: block; color: var(--muted-foreground) }

@@ -92,3 +92,38 @@ test "a visitor reads the register, which names whoever was drawn for each item"
     expect tab.texts(css(".standing"))[2..] == ["Awaiting acceptance", "Remains with the historian"]
   })
 }
+
+test "the rounds show who was drawn, from which branch, and for what" with scenarios, test_tabs {
+  play(() => {
+    (historian, ann, ed) = (record_hales(), cousin("ann", [1, 2, 5]), cousin("ed", [1, 4, 9]))
+    open_entries(historian)
+    rank(ann, [2, 4])
+    rank(ed, [3])
+    desk = historian.open_tab("/")
+    desk.click("Close entries early")
+    desk.click("Close and draw")
+    is_ann_first = record_of(ann).turns[0].line[1] == 2
+
+    tab = ed.open_tab("/draw")
+    expect tab.texts(css(".round h2")) == ["Round 1", "Round 2"]
+    rows = tab.texts(css(".round li:not(.muted) :is(.rank, .drawn, small, .outcome)")).join(", ")
+    (anns, eds) = ("Ann, Arthur's branch, Edith's diary", "Ed, Walter's branch, Oil portrait")
+    first_round = if is_ann_first { "1, {anns}, 2, {eds}" } else { "1, {eds}, 2, {anns}" }
+    expect rows == "{first_round}, 3, Ann, Arthur's branch, Pocket watch"
+  })
+}
+
+test "an entrant's browser checks the draw, and would notice another seal"
+    with scenarios, test_tabs {
+  play(() => {
+    cousins = enter_hales()
+    tab = cousins.flo.open_tab("/")
+    cousins.historian.send(Server.schedule.close_now())
+    expect becomes_true(15s, () => tab.is_visible("Check the draw"))
+    tab.click("Check the draw")
+    expect tab.texts(css(".checks .badge")) == ["True", "True", "True", "True"]
+
+    tab.store(:device, "seal", `"another"`)
+    expect tab.texts(css(".checks .badge")) == ["True", "Not true", "True", "True"]
+  })
+}

@@ -8,6 +8,7 @@ import ./keeping { Keeping }
 import ./layout { Shell }
 import ./relative_steps { RelativeSteps }
 import ./schedule_forms { in_full }
+import ./seal_note { SealNote }
 
 view Home() at "/" in Shell {
   live me = await Server.account.me()
@@ -31,12 +32,20 @@ view FamilyHome(me: Me) {
   status = @loaded_status else return
 
   <p class="lead">{news(status)}</p>
-  if status.phase is :drawn and me.person is some(person) { <Keeping person={person}/> }
+  if status.phase is :drawn {
+    <div class="row">
+      <a class="button" href="/draw">"See the rounds"</a>
+      <a class="button" href="/draw?part=checking">"Check the draw"</a>
+      <a class="button" href="/register">"Read the register"</a>
+    </div>
+    if me.person is some(person) { <Keeping person={person}/> }
+  }
   if not status.phase.is_frozen {
     if me.person is some(person) {
       <RelativeSteps me={me} person={person} everyone={everyone} status={status}/>
     }
     if me.is_historian { <HistorianSteps everyone={everyone} status={status}/> }
+    if status.seal is some(seal) { <SealNote seal={seal}/> }
   }
 }
 

@@ -38,6 +38,7 @@ pub view Shell(children: view()) in Layout {
         if @me.is_family {
           <a href="/tree" aria-current={current("tree")}><Icon name={icons.network}/>"Tree"</a>
           <a href="/items" aria-current={current("items")}><Icon name={icons.archive}/>"Items"</a>
+          <a href="/draw" aria-current={current("draw")}><Icon name={icons.scale}/>"Draw"</a>
         }
         if @me.person is not none {
           <a href="/ranking" aria-current={current("ranking")}>

@@ -1,0 +1,60 @@
+// The browser makes the draw over again from its seed, so that nobody has to take the server's
+// word.
+import icons { Icon }
+import ../../share/lottery { is_faithful }
+import ../../share/seal { seal_of }
+import ../../share/tree { end_of }
+import ../../src/account
+import ../../src/drawing { Record }
+import ../../src/family { Family }
+import ../../src/rankings
+import ./seal_note
+
+pub view DrawCheck(everyone: Family, record: Record, seal: Text) {
+  live is_order_right = is_faithful(record.seed, everyone.entrants, record.turns, Map())
+
+  remembered = seal_note.first_seen.value
+
+  <p>"Your browser has just worked these out for itself."</p>
+  <ul class="list checks">
+    <Check holds={seal_of(record.seed) == seal}>"The seed fits the seal."</Check>
+    if not remembered.is_empty() {
+      <Check holds={remembered == seal}>
+        "The seal is the one that this browser saw before the draw."
+      </Check>
+    }
+    <Check holds={@is_order_right}>"The seed draws the same people, in the same order."</Check>
+    <OwnCheck everyone={everyone} record={record}/>
+  </ul>
+  <p class="muted">
+    "Rankings are private, so only each entrant can check that they were given the right items."
+  </p>
+  <div>
+    <h3>"The seal, published when entries opened"</h3><code class="fingerprint">{seal}</code>
+  </div>
+  <div><h3>"The seed, revealed by the draw"</h3><code class="fingerprint">{record.seed}</code></div>
+}
+
+view OwnCheck(everyone: Family, record: Record) {
+  live me = Server.account.me()
+  live loaded_ranking = Server.rankings.mine()
+
+  some(some(wanted)) = @loaded_ranking else return
+  line = everyone.entrants.first_where(entrant => @me?.person == end_of(entrant)) else return
+  known = Map.of([line], own => (own, wanted))
+
+  <Check holds={is_faithful(record.seed, everyone.entrants, record.turns, known)}>
+    "Your own ranking was followed."
+  </Check>
+}
+
+view Check(holds: Bool, children: view()) {
+  <li>
+    <div>children()</div>
+    if holds {
+      <span class="badge success"><Icon name={icons.check}/>"True"</span>
+    } else {
+      <span class="badge danger"><Icon name={icons.x}/>"Not true"</span>
+    }
+  </li>
+}
