@@ -76,6 +76,7 @@ img.picture { object-fit: cover }
 .step-mark { display: grid; place-items: center; width: 2rem; height: 2rem; border: 1px solid var(--input); border-radius: 50%; font-family: var(--font-heading) }
 .done > .step-mark { border-color: var(--primary); background: var(--primary); color: var(--primary-foreground) }
 .inline-form { display: flex; flex-flow: row wrap; gap: .75rem; align-items: end }
+.inline-form .grow { flex: 1 1 14rem }
 
 /* The draw */
 .rules { max-width: 42rem }

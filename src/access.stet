@@ -8,7 +8,7 @@ import ../share/ranking { Ranking }
 import ../share/tree { Line, Tree, end_of }
 import ../share/turns { Turn }
 import ./roles
-import ./state { Custody, Draw, Item, Place, State }
+import ./state { CopyRequest, Custody, Draw, Item, Place, State }
 
 // Someone who may see the family's papers. Only `viewer` makes one, so a query can't skip the
 // check.
@@ -54,6 +54,31 @@ pub fn own_custody(db: State, viewer: Viewer, number: Int) -> Custody {
   }
 
   fail calls.forbidden("You aren't the keeper of that item.")
+}
+
+// The historian holds whatever has no keeper.
+pub fn Viewer.holds(self, db: State, number: Int) -> Bool {
+  if db.custody.get(number)?.keeper is some(keeper) {
+    @place?.person == keeper
+  } else {
+    @is_historian
+  }
+}
+
+// The viewer's own requests, and those for the items that they hold.
+pub fn copy_requests(db: State, viewer: Viewer) -> Map<(Int, Text), CopyRequest> {
+  var requests = db.copy_requests.all().to_map()
+  requests.retain(((number, asker), _) => asker == viewer.account or viewer.holds(db, number))
+  requests
+}
+
+pub fn request_to_answer(db: State, viewer: Viewer, number: Int, asker: Str) -> CopyRequest {
+  if not viewer.holds(db, number) {
+    fail calls.forbidden("Only whoever holds that item can answer.")
+  }
+
+  db.copy_requests.get((number, asker))
+    else fail calls.not_found("That request has been withdrawn.")
 }
 
 // ## Secrets

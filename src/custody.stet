@@ -17,6 +17,16 @@ export mutation decline(user: User, edit db: State, edit tx: Tx, item: Int) {
   declined_by = access.own_custody(db, viewer, item).declined_by + [viewer.own_place().person]
   keeper = successor(db, tx.now, item, declined_by)
   db.custody.put(item, Custody { keeper, since: tx.now, declined_by })
+  drop_settled_requests(edit db, item, keeper)
+}
+
+// Requests for a copy go on with the item, apart from the new keeper's own and those that the last
+// one answered.
+fn drop_settled_requests(edit db: State, item: Int, keeper: Int?) {
+  for key in db.copy_requests.all().under(item).keys() {
+    is_keepers = keeper is not none and db.places.get(key.1)?.person == keeper
+    if is_keepers or db.copy_requests.get(key)?.stage != :waiting { db.copy_requests.remove(key) }
+  }
 }
 
 // This reads the rankings, and gives away only the one name.

@@ -5,6 +5,7 @@ import server/verbs { Verbs }
 import ./account
 import ./account_mail
 import ./ancestry
+import ./copies
 import ./custody
 import ./drawing
 import ./family
@@ -29,6 +30,7 @@ pub fn config() -> http.Config {
 pub fn add(edit router: backend.Router) {
   account.add_routes(edit router)
   ancestry.add_routes(edit router)
+  copies.add_routes(edit router)
   custody.add_routes(edit router)
   drawing.add_routes(edit router)
   family.add_routes(edit router)

@@ -29,6 +29,12 @@ fn account_rules(before: State, after: State, edit tx: saved_state.Tx) {
   })
 
   tx.guard_rule("nobody changes another's ranking", only_own_ranking)
+
+  only_own_request = after.copy_requests.all_changes(
+    before.copy_requests,
+    ((_, asker), was, now) => { asker == tx.user_id or now is none or now?.note == was?.note },
+  )
+  tx.guard_rule("nobody asks for a copy in another's name", only_own_request)
 }
 
 fn recording_rules(before: State, after: State, edit tx: saved_state.Tx) {

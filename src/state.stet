@@ -61,6 +61,10 @@ pub data Custody {
   declined_by: List<Int> = [],
 }
 
+pub type Reply = Text where it.char_count() <= 1_000, "Keep the reply to 1,000 characters."
+pub type CopyStage = waiting | sent | refused
+pub data CopyRequest { note: Message, stage: CopyStage = :waiting, reply: Reply = "" }
+
 pub type State {
   pub names: store.Table<Text, UserName> = store.Table(),  // by account, as given on joining
   pub messages: store.Table<Text, Message> = store.Table(),  // to the historian, by account
@@ -76,6 +80,9 @@ pub type State {
   pub turns: store.Table<Int, Turn> = store.Table(),  // in the order that they were drawn
   // by item, so each has one keeper at most
   pub custody: store.Table<Int, Custody> = store.Table(),
+
+  // By the item, and the account that asked.
+  pub copy_requests: store.Table<(Int, Text), CopyRequest> = store.Table(),
 }
 
 pub State is store.Tables

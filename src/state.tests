@@ -146,3 +146,10 @@ test "an item never returns to someone who declined it" {
   expect broken_by("ann", before, db => db.custody.put(1, returned))
     == "an item never returns to someone who declined it"
 }
+
+test "nobody asks for a copy in another's name" {
+  request = CopyRequest { note: "Please" }
+  expect broken_by("bo", drawn(), db => db.copy_requests.put((1, "bo"), request)) is none
+  expect broken_by("ann", drawn(), db => db.copy_requests.put((1, "bo"), request))
+    == "nobody asks for a copy in another's name"
+}

@@ -2,6 +2,7 @@
 import ../../src/account { Me }
 import ../../src/family
 import ../../src/schedule { Status }
+import ./copy_requests { CopyRequests }
 import ./descent { Introduction }
 import ./historian_steps { HistorianSteps }
 import ./keeping { Keeping }
@@ -39,6 +40,7 @@ view FamilyHome(me: Me) {
       <a class="button" href="/register">"Read the register"</a>
     </div>
     if me.person is some(person) { <Keeping person={person}/> }
+    <CopyRequests/>
   }
   if not status.phase.is_frozen {
     if me.person is some(person) {

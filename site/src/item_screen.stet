@@ -4,10 +4,11 @@ import router
 import uploads
 import extra/zoomable { Zoomable }
 import widgets/dialog
-import ../../src/account
+import ../../src/account { Me }
 import ../../src/items { Item }
 import ../../src/photos
 import ../../src/schedule
+import ./copy_requests { AskForCopy }
 import ./item_form { EditItemDialog }
 import ./item_picture { ItemPicture }
 import ./keeping { KeeperButtons, whereabouts }
@@ -32,17 +33,21 @@ view ItemScreen(number: Int) at "/items/{number}" in Shell {
     }
     <div class="stack">
       if not @item.description.story.is_blank() { <p class="prose">{@item.description.story}</p> }
-      if @status.phase is :drawn {
-        <div class="card stack">
-          <h2>{whereabouts(@item)}</h2>
-          if @item.keeper is some(keeper) and @me.person == keeper.person {
-            <KeeperButtons item={@item}/>
-          }
-        </div>
-      }
+      if @status.phase is :drawn { <CustodyCard item={@item} me={@me}/> }
       if @status.phase is :open and @me.confirmed_line is not none { <RankButton number={number}/> }
       if @me.is_historian and not @status.phase.is_frozen { <ItemButtons item={@item}/> }
     </div>
+  </div>
+}
+
+view CustodyCard(item: Item, me: Me) {
+  <div class="card stack">
+    <h2>{whereabouts(item)}</h2>
+    if item.keeper is some(keeper) and me.person == keeper.person {
+      <KeeperButtons item={item}/>
+    } else if item.keeper is not none or not me.is_historian {
+      <AskForCopy number={item.number}/>
+    }
   </div>
 }
 

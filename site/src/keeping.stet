@@ -9,7 +9,7 @@ pub view Keeping(person: Int) {
 
   kept = (@catalog else return).filter(item => item.keeper?.person == person)
 
-  <section>
+  <section class="reading">
     <h2>"In your keeping"</h2>
     if kept.is_empty() {
       <p class="muted">

@@ -1,0 +1,86 @@
+// Any relative can ask for a copy of an item that they don't keep. It isn't only for those who
+// ranked it, or asking would give a ranking away.
+import calls { Seen }
+import server/backend { Tx, User }
+import ./access
+import ./account
+import ./state { CopyRequest, State }
+
+pub type Note = state.Message
+pub type Reply = state.Reply
+pub type Stage = state.CopyStage
+
+// `asker` is an account's id.
+pub data Request {
+  item: Int,
+  title: Text,
+  asker: Text,
+  asker_name: Text,
+  note: Text,
+  stage: Stage,
+  reply: Text,
+}
+
+pub data Requests { made: List<Request> = [], received: List<Request> = [] }
+
+fn shown(db: State, item: Int, asker: Str, saved: CopyRequest) -> Request {
+  CopyRequest { note, stage, reply } = saved
+  Request {
+    item,
+    title: db.item(item).description.title,
+    asker,
+    asker_name: account.name_of(db, asker),
+    note,
+    stage,
+    reply,
+  }
+}
+
+export query mine(user: User, db: State) -> Requests {
+  var requests = Requests {}
+  for key, saved in access.copy_requests(db, access.viewer(db, user)) {
+    request = shown(db, key.0, key.1, saved)
+    if request.asker == user.id {
+      requests.made.push(request)
+    } else {
+      requests.received.push(request)
+    }
+  }
+
+  requests
+}
+
+// Asking again replaces a request that has been answered.
+export mutation ask(user: User, edit db: State, edit tx: Tx, item: Int, note: Note) {
+  viewer = access.viewer(db, user)
+  _ = access.item(db, viewer, item)
+  if db.draw()?.made is none {
+    fail calls.invalid("You can ask for a copy once the draw has been made.")
+  }
+
+  if viewer.holds(db, item) { fail calls.invalid("You have the original.") }
+  if db.copy_requests.get((item, tx.user_id))?.stage == :waiting {
+    fail calls.invalid("You've already asked for a copy of this.")
+  }
+
+  db.copy_requests.put((item, tx.user_id), CopyRequest { note })
+}
+
+export mutation withdraw(user: User, edit db: State, edit tx: Tx, item: Int) {
+  _ = access.viewer(db, user)
+  db.copy_requests.remove((item, tx.user_id))
+}
+
+export mutation answer(
+  user: User,
+  edit db: State,
+  seen: Seen<Request>,
+  is_sent: Bool,
+  reply: Reply,
+) {
+  (item, asker) = (seen.value.item, seen.value.asker)
+  saved = access.request_to_answer(db, access.viewer(db, user), item, asker)
+  seen.check_unchanged(shown(db, item, asker, saved))
+  stage: Stage = if is_sent { :sent } else { :refused }
+  db.copy_requests.put((item, asker), CopyRequest { note: saved.note, stage, reply })
+}

@@ -1,0 +1,82 @@
+import test_tabs { css }
+import server/scenarios { TestClient, becomes_true }
+import ./account { joined, signed_in }
+import ./custody
+import ./hales { draw_hales, enter_hales }
+import ./main { play }
+import ./people { invited }
+
+fn received(holder: TestClient) -> List<Request> { holder.send(Server.copies.mine()).received }
+
+test "a latecomer asks for a copy, and sees the keeper's answer" with scenarios, test_tabs {
+  play(() => {
+    (drawn, (di, _)) = (draw_hales(), invited("di", person: 8))
+    tab = di.open_tab("/items/1")
+    tab.type("What sort of copy, and where to send it", "A scan, please.")
+    tab.click("Ask for a copy")
+    expect tab.is_visible("Waiting for an answer") and not tab.is_visible("Ask for a copy")
+
+    keeper = drawn[0].client.open_tab("/")
+    expect keeper.is_visible("Di asks for a copy of War letters")
+      and keeper.is_visible("A scan, please.")
+    (button, answer) =
+      each(("I've sent a copy", "Copy sent"), ("I can't make one", "No copy can be made"))
+    keeper.type("Reply to Di", "With love.")
+    keeper.click(button)
+    expect becomes_true(15s, () => tab.is_visible(answer)) and tab.texts(css("q")) == ["With love."]
+  })
+}
+
+test "no copy is asked for before the draw" with scenarios {
+  play(() => {
+    expect enter_hales().ann.send(Server.copies.ask(1, "Please")) fails e
+      and e.message.contains("once the draw")
+  })
+}
+
+test "a keeper, a stranger and someone who is already waiting can't ask" with scenarios {
+  play(() => {
+    (drawn, asking) = (draw_hales(), Server.copies.ask(1, "Please"))
+    expect drawn[0].client.send(asking) fails e and e.message == "You have the original."
+    expect joined("mal").send(asking) fails e and e.kind is :forbidden
+    drawn[4].client.send(asking)
+    expect drawn[4].client.send(asking) fails e and e.message.contains("already asked")
+
+    answering = Server.copies.answer(Seen.of(received(drawn[0].client)[0]), true, "")
+    drawn[4].client.send(Server.copies.withdraw(1))
+    expect drawn[0].client.send(answering) fails e
+      and e.message == "That request has been withdrawn."
+  })
+}
+
+test "a waiting request follows the item, and only its holder sees and answers it" with scenarios {
+  play(() => {
+    [first, second, third, _, last] =
+      draw_hales().map(drawn => drawn.client) else panic("five entered")
+    for asker in [second, third, last] {
+      asker.send(Server.copies.ask(1, asker.send(Server.account.me()).name))
+    }
+
+    (thirds, lasts) =
+      (third.send(Server.copies.mine()).made[0], last.send(Server.copies.mine()).made[0])
+    first.send(Server.copies.answer(Seen.of(thirds), true, "Between us."))
+    expect received(second).is_empty() and received(signed_in("historian")).is_empty()
+
+    first.send(Server.custody.decline(1))
+    expect received(first).is_empty() and received(second) == [lasts]
+    expect second.send(Server.copies.mine()).made.is_empty()
+    for other in [first, last, signed_in("historian")] {
+      expect other.send(Server.copies.answer(Seen.of(lasts), true, "")) fails e
+        and e.kind is :forbidden
+    }
+  })
+}
+
+test "the historian answers for an item that has no keeper" with scenarios {
+  play(() => {
+    (asker, historian) = (draw_hales()[0].client, signed_in("historian"))
+    asker.send(Server.copies.ask(4, "A photograph of the dial"))
+    historian.send(Server.copies.answer(Seen.of(received(historian)[0]), true, ""))
+    expect asker.send(Server.copies.mine()).made[0].stage is :sent
+  })
+}
