@@ -49,7 +49,7 @@ pub fn is_faithful(seed: Str, entrants: [Line], record: [Turn], known: Entries) 
   draw(seed, entries) == record
 }
 
-fn winnings(record: [Turn], line: Line) -> Ranking {
+pub fn winnings(record: [Turn], line: Line) -> Ranking {
   record.filter_map(turn => if turn.line == line and turn.outcome is :won(item) {
     item
   } else {

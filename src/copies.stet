@@ -4,6 +4,7 @@ import calls { Seen }
 import server/backend { Tx, User }
 import ./access
 import ./account
+import ./notices
 import ./state { CopyRequest, State }
 
 pub type Note = state.Message
@@ -53,7 +54,7 @@ export query mine(user: User, db: State) -> Requests {
 // Asking again replaces a request that has been answered.
 export mutation ask(user: User, edit db: State, edit tx: Tx, item: Int, note: Note) {
   viewer = access.viewer(db, user)
-  _ = access.item(db, viewer, item)
+  title = access.item(db, viewer, item).description.title
   if db.draw()?.made is none {
     fail calls.invalid("You can ask for a copy once the draw has been made.")
   }
@@ -64,6 +65,10 @@ export mutation ask(user: User, edit db: State, edit tx: Tx, item: Int, note: No
   }
 
   db.copy_requests.put((item, tx.user_id), CopyRequest { note })
+  match db.custody.get(item)?.keeper {
+    some(keeper) => notices.tell_person(db, edit tx, keeper, :copy_asked(title))
+    none => notices.tell_historians(edit tx, :copy_asked(title))
+  }
 }
 
 export mutation withdraw(user: User, edit db: State, edit tx: Tx, item: Int) {
@@ -74,6 +79,7 @@ export mutation withdraw(user: User, edit db: State, edit tx: Tx, item: Int) {
 export mutation answer(
   user: User,
   edit db: State,
+  edit tx: Tx,
   seen: Seen<Request>,
   is_sent: Bool,
   reply: Reply,
@@ -83,4 +89,5 @@ export mutation answer(
   seen.check_unchanged(shown(db, item, asker, saved))
   stage: Stage = if is_sent { :sent } else { :refused }
   db.copy_requests.put((item, asker), CopyRequest { note: saved.note, stage, reply })
+  notices.tell(edit tx, asker, :copy_answered(db.item(item).description.title))
 }

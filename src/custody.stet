@@ -2,6 +2,7 @@
 import server/backend { Tx, User }
 import ../share/succession { next_keeper }
 import ./access
+import ./notices
 import ./state { Custody, State }
 
 export mutation accept(user: User, edit db: State, edit tx: Tx, item: Int) {
@@ -18,6 +19,9 @@ export mutation decline(user: User, edit db: State, edit tx: Tx, item: Int) {
   keeper = successor(db, tx.now, item, declined_by)
   db.custody.put(item, Custody { keeper, since: tx.now, declined_by })
   drop_settled_requests(edit db, item, keeper)
+  if keeper is some(person) {
+    notices.tell_person(db, edit tx, person, :passed_to_you(db.item(item).description.title))
+  }
 }
 
 // Requests for a copy go on with the item, apart from the new keeper's own and those that the last

@@ -6,6 +6,7 @@ import ../share/lottery
 import ../share/tree { end_of }
 import ../share/turns { Turn }
 import ./access
+import ./notices
 import ./state { Custody, Draw, Made, State, database }
 
 // If the server is down at the closing time, this makes the draw when it next starts.
@@ -18,7 +19,8 @@ pub fn make(edit db: State, edit tx: saved_state.Tx, _key: Int) {
   if draw.made is not none { return }
   sealed = access.unseal(db, tx.now) else return
 
-  for index, turn in lottery.draw(sealed.seed, sealed.entries) {
+  drawn = lottery.draw(sealed.seed, sealed.entries)
+  for index, turn in drawn {
     db.turns.put(index, turn)
     if turn.outcome is :won(item) {
       db.custody.put(item, Custody { keeper: end_of(turn.line), since: tx.now })
@@ -26,6 +28,15 @@ pub fn make(edit db: State, edit tx: saved_state.Tx, _key: Int) {
   }
 
   db.put_draw(Draw { ..draw, made: Made { at: tx.now, seed: sealed.seed } })
+  announce(db, edit tx, drawn)
+}
+
+fn announce(db: State, edit tx: saved_state.Tx, drawn: [Turn]) {
+  for line in db.entrants() {
+    titles = lottery.winnings(drawn, line)
+      .filter_map(item => db.items.get(item).map(it => Text(it.description.title)))
+    notices.tell_person(db, edit tx, end_of(line), :drawn(titles))
+  }
 }
 
 pub data Record { made_at: Moment, seed: Text, turns: List<Turn> }

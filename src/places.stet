@@ -5,6 +5,7 @@ import server/backend { Staff, Tx, User }
 import ../share/tree { Line }
 import ./access
 import ./ancestry
+import ./notices
 import ./schedule
 import ./state { Place, State }
 
@@ -13,6 +14,7 @@ pub type Message = state.Message
 // For a newcomer to say who they are, or a relative to say what's wrong in the tree. It replaces
 // their last message.
 export mutation tell_historian(edit db: State, edit tx: Tx, message: Message) {
+  if not db.messages.has(tx.user_id) { notices.tell_historians(edit tx, :message_waiting) }
   db.messages.put(tx.user_id, message)
 }
 
@@ -30,6 +32,7 @@ export mutation give(_historian: Staff, edit db: State, edit tx: Tx, account: Te
   if tx.members.get(account) is none { fail calls.not_found("That account has been removed.") }
   place(edit db, account, person)
   db.messages.remove(account)
+  notices.tell(edit tx, account, :placed)
 }
 
 pub fn place(edit db: State, account: Str, person: Int) {

@@ -10,6 +10,7 @@ import ./custody
 import ./drawing
 import ./family
 import ./items
+import ./notices
 import ./people
 import ./photos
 import ./places
@@ -45,6 +46,7 @@ pub fn add(edit router: backend.Router) {
   router.stream("GET /photos/:number", photos.send)
   backend.add_sign_out(edit router, database)
   router.background(() => drawing.make_when_due())
+  router.background(() => notices.send_all())
   router.background(() => account_mail.send_codes(database))
   router.background(() => account_mail.send_links(database))
 }

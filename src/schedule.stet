@@ -6,6 +6,7 @@ import server/private_rows { Private }
 import ../share/phase { Phase }
 import ../share/seal { seal_of }
 import ./access
+import ./notices
 import ./state { Draw, State }
 
 // The closing time and the seal are none while the historian is preparing.
@@ -46,11 +47,9 @@ Opening is backend.Change {
     }
 
     check_ahead(@closes_at, tx.now)
-    db.put_draw(Draw {
-      closes_at: @closes_at,
-      seal: seal_of(@seed),
-      seed: Private(state.seed_owner, @seed),
-    })
+    seal = seal_of(@seed)
+    db.put_draw(Draw { closes_at: @closes_at, seal, seed: Private(state.seed_owner, @seed) })
+    notices.tell_family(db, edit tx, :entries_close(@closes_at, seal))
   }
 }
 
@@ -72,6 +71,7 @@ export mutation move_closing(
   }
 
   db.put_draw(Draw { ..draw, closes_at })
+  notices.tell_family(db, edit tx, :entries_close(closes_at, draw.seal))
 }
 
 // Closing early would otherwise shut out someone who was relying on the date.

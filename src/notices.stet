@@ -1,0 +1,105 @@
+// Mail about the draw, since most relatives will visit only once or twice. Each notice is saved in
+// the change that it's about, and sent afterward. None quotes a ranking or a private message.
+import error
+import json { Json }
+import smtp
+import time
+import server/jobs
+import server/mail
+import server/saved_state { Tx }
+import ./mail_settings { Mailer }
+import ./roles
+import ./state { State, database }
+
+pub type News =
+  | message_waiting
+  | placed
+  | entries_close(at: Moment, seal: Text)
+  | drawn(titles: List<Text>)
+  | passed_to_you(title: Text)
+  | copy_asked(title: Text)
+  | copy_answered(title: Text)
+
+data Notice { account: Text, news: News }
+
+News is Json
+Notice is Json { is_saved = true }
+
+data Outbox {}
+
+Outbox is jobs.Queue {
+  name = "notices"
+  Value = Notice
+}
+
+pub fn tell(edit tx: Tx, account: Str, news: News) {
+  Outbox {}.add(edit tx, "family", Notice { account, news })
+}
+
+pub fn tell_person(db: State, edit tx: Tx, person: Int, news: News) {
+  if db.account_of(person) is some(account) { tell(edit tx, account, news) }
+}
+
+pub fn tell_family(db: State, edit tx: Tx, news: News) {
+  for account in db.places.all().keys() { tell(edit tx, account, news) }
+}
+
+pub fn tell_historians(edit tx: Tx, news: News) {
+  historians = tx.members.list().items.filter(member => roles.is_historian(member.role))
+  for historian in historians { tell(edit tx, historian.id, news) }
+}
+
+// Returns a subject and a text.
+fn News.wording(self) -> (Text, Text) {
+  match self {
+    :message_waiting =>
+      ("A message for the historian", "Someone has written to you. It's on the People screen.")
+    :placed => (
+      "Your place in the family tree",
+      "The historian has given you your place. Please confirm your descent.",
+    )
+    :entries_close(at, seal) => (
+      "Entries close on {time.date(at)} (UTC)",
+      "Confirm your descent and rank what you'd care for before {at}. The site shows that in your own time.\n\nKeep this seal, to check the draw with afterward:\n{seal}",
+    )
+    :drawn(titles) if titles.is_empty() => (
+      "The draw has been made",
+      "You weren't drawn for an item, but you can ask any keeper for a copy.",
+    )
+    :drawn(titles) => (
+      "The draw has been made",
+      "Please accept or decline what you've been drawn for:\n\n{titles.join("\n")}",
+    )
+    :passed_to_you(title) => (
+      "An item has passed to you",
+      "“{title}” was declined, and you were the next person drawn. Please accept or decline it.",
+    )
+    :copy_asked(title) =>
+      ("A request for a copy", "A relative has asked you for a copy of “{title}”.")
+    :copy_answered(title) =>
+      ("An answer to your request", "Your request for a copy of “{title}” has been answered.")
+  }
+}
+
+// Sends notices until the server stops. account_mail.stet logs what's wrong with the settings.
+pub fn send_all() {
+  (mailer, site_url) = (mail_settings.mailer(), mail_settings.site_url()) catch _ { return }
+  Outbox {}.run_calls(database, :one_peer, job => send(mailer, site_url, job))
+}
+
+fn send(mailer: Mailer, site_url: Href, job: jobs.Job<Notice>) {
+  member = database.members().get(job.value.account) else return
+  if member.disabled { return }
+
+  address =
+    smtp.Address.parse_international(member.name) else fail jobs.give_up(error.other("bad address"))
+  (subject, text) = job.value.news.wording()
+  message = smtp.Mail {
+    sender: smtp.Mailbox { name: "The Family Papers Draw", address: mailer.sender },
+    to: [smtp.Mailbox { name: "", address }],
+    subject,
+    text: "{text}\n\n{site_url}\n",
+  }
+
+  jobs.require_sent(mail.try_send_smtp(mailer.relay, job.idempotency_key, message))
+}

@@ -1,0 +1,46 @@
+import calls { Seen }
+import server/scenarios { Checkpoint, checkpoint, last_as_reply, wait }
+import ./account { joined }
+import ./copies
+import ./custody
+import ./hales { draw_hales, open_entries, record_hales }
+import ./main { play }
+import ./people { id_of }
+import ./places
+import ./schedule
+
+fn latest_mail(name: Str, since: Checkpoint) -> Text {
+  wait(20s)
+  last_as_reply(since.outgoing_calls("MAIL {name.lower_ascii()}@example.com")).body
+}
+
+test "the historian hears of a newcomer, who hears of their place and is sent the seal"
+    with scenarios {
+  play(() => {
+    (historian, ann, since) = (record_hales(), joined("ann"), checkpoint())
+    ann.send(Server.places.tell_historian("I'm Ann."))
+    expect latest_mail("historian", since).contains("Someone has written to you.")
+    historian.send(Server.places.give(id_of(historian, "ann"), 5))
+    expect latest_mail("ann", since).contains("has given you your place")
+    open_entries(historian)
+    seal = ann.send(Server.schedule.status()).seal else panic("entries are open")
+    expect latest_mail("ann", since).contains(seal)
+  })
+}
+
+test "entrants hear what they were drawn for, what passes to them, and about copies"
+    with scenarios {
+  play(() => {
+    (since, drawn) = (checkpoint(), draw_hales())
+    expect latest_mail(drawn[1].name, since).contains("Oil portrait")
+    expect latest_mail(drawn[3].name, since).contains("You weren't drawn")
+    drawn[0].client.send(Server.custody.decline(1))
+    expect latest_mail(drawn[1].name, since).contains("“War letters” was declined")
+
+    drawn[3].client.send(Server.copies.ask(1, "Please"))
+    expect latest_mail(drawn[1].name, since).contains("asked you for a copy of “War letters”")
+    request = drawn[1].client.send(Server.copies.mine()).received[0]
+    drawn[1].client.send(Server.copies.answer(Seen.of(request), true, ""))
+    expect latest_mail(drawn[3].name, since).contains("has been answered")
+  })
+}
