@@ -48,6 +48,7 @@ pub fn slices(entrants: [Line]) -> List<Slice> {
   slices_below(entrants, Slice { line: [], start: 0.0, one_in: 1 })
 }
 
+// allow(may-not-terminate): each call goes one step further along an entrant's path.
 fn slices_below(entrants: [Line], parent: Slice) -> List<Slice> {
   below = lines_below(entrants, parent.line)
   one_in = parent.one_in * below.size

@@ -24,6 +24,7 @@ pub view FanChart(everyone: Family, selected: Line, on.select: Text) {
     for wedge in @all_wedges key (line_key(wedge.line), wedge.is_entrant) {
       name = everyone.tree.name_of(end_of(wedge.line))
       <g
+        role="presentation"
         class="branch-{(@branches.find(wedge.line[1]) else 0) % 6}"
         class.entrant={wedge.is_entrant}
         class.traced={

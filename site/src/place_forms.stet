@@ -9,6 +9,7 @@ import ./person_form { matching }
 
 pub view InviteDialog(free_places: [combobox.Option], on.close) {
   <dialog.Dialog aria-label="An invitation" on.close={on.close()}>
+    // allow(unchecked-edit): the fields start blank, and replace nothing.
     <form
       on.submit={
         await Server.people.invite(form)
@@ -30,6 +31,7 @@ pub view InviteDialog(free_places: [combobox.Option], on.close) {
 
 pub view PlaceDialog(account: Account, free_places: [combobox.Option], on.close) {
   <dialog.Dialog aria-label="Who is {account.name}?" on.close={on.close()}>
+    // allow(unchecked-edit): the fields start blank, and replace nothing.
     <form
       on.submit={
         await Server.places.give(account.id, form)

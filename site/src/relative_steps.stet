@@ -1,5 +1,5 @@
 // What a relative has to do before the draw.
-import ../../share/tree { end_of }
+import ../../share/tree { Line, end_of }
 import ../../src/account { Me }
 import ../../src/family { Family }
 import ../../src/rankings
@@ -14,7 +14,7 @@ pub view RelativeSteps(me: Me, person: Int, everyone: Family, status: Status) {
   own_ranking = @loaded_ranking else return
   ranked = own_ranking?.size else 0
   lines = everyone.tree.lines_to(person)
-  entry = everyone.entrants.first_where(line => end_of(line) == person)
+  entry: read Line? = everyone.entrants.first_where(line => end_of(line) == person)
 
   <ol class="steps">
     <Step
