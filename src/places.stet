@@ -63,7 +63,11 @@ export mutation take_back(
 ) {
   current = db.places.get(account) else return
   seen_person.check_unchanged(current.person)
-  if current.confirmed_line is not none { schedule.check_not_closed(db, tx.now) }
+  vacate(edit db, account, tx.now)
+}
+
+pub fn vacate(edit db: State, account: Str, now: Moment) {
+  if db.places.get(account)?.confirmed_line is not none { schedule.check_not_closed(db, now) }
   db.places.remove(account)
 }
 

@@ -1,104 +1,159 @@
 // The rules that every change has to follow, whichever mutation, job or sign-up makes it. If one is
-// broken, nothing is saved.
+// broken, nothing is saved. Those with a `proved require` are also proved of every change.
 part of state
 
-fn account_rules(before: State, after: State, edit tx: saved_state.Tx) {
-  is_historian = roles.is_historian(tx.role)
+pub State is saved_state.Stored {
+  keeps_members = true
+  keeps_jobs = true
+  keeps_files = true
+  staff_role = Role.historian.rank()  // The lowest rank for an export that takes `Staff`.
 
-  only_own_name = after.names.all_changes(before.names, (account, _, _) => account == tx.user_id)
-  tx.guard_rule("only the historian names someone else", only_own_name or is_historian)
+  fn rules(before: State, after: State, edit tx: saved_state.Tx) {
+    (caller, now, is_historian) = (tx.user_id, tx.now, roles.is_historian(tx.role))
+    is_the_draw = makes_the_draw(before, after, now)
 
-  only_own_message = after.messages.all_changes(before.messages, (account, _, message) => {
-    account == tx.user_id or (is_historian and message is none)
+    kept_records = tx.keeps_rule(
+      "only the historian records the tree, the items and the closing time",
+      is_historian or same_records(before, after),
+    )
+    proved require kept_records
+
+    kept_places = tx.keeps_rule(
+      "only the historian gives out places",
+      is_historian or same_places(before, after),
+    )
+    proved require kept_places
+
+    kept_entries = tx.keeps_rule(
+      "nobody confirms a descent or ranks for someone else",
+      only_own_entry(before, after, caller),
+    )
+    proved require kept_entries
+
+    kept_frozen = tx.keeps_rule(
+      "everything freezes when entries close",
+      not before.is_closed(now) or (same_records(before, after) and same_entries(before, after)),
+    )
+    proved require kept_frozen
+
+    kept_seed = tx.keeps_rule("the sealed seed never changes", same_seed(before, after))
+    proved require kept_seed
+
+    kept_draw = tx.keeps_rule(
+      "the draw is made once, after entries close",
+      is_the_draw or same_result(before, after),
+    )
+    proved require kept_draw
+
+    kept_keepers = tx.keeps_rule(
+      "only its keeper accepts or declines an item",
+      is_the_draw or only_own_custody(before, after, caller),
+    )
+    proved require kept_keepers
+
+    kept_declined = tx.keeps_rule(
+      "an item never returns to someone who declined it",
+      is_the_draw or never_returns(before, after),
+    )
+    proved require kept_declined
+
+    tx.guard_rule(
+      "everyone descends from the shared ancestors",
+      same_tree(before, after) or after.tree().is_sound(),
+    )
+    tx.guard_rule(
+      "only the historian names someone else",
+      is_historian or only_own_name(before, after, caller),
+    )
+    tx.guard_rule("nobody writes in another's name", only_own_words(before, after, caller))
+  }
+}
+
+fn makes_the_draw(before: State, after: State, now: Moment) -> Bool {
+  before.draw()?.made is none and after.draw()?.made is not none and before.is_closed(now)
+}
+
+// ## What a change leaves alone
+
+fn same_tree(before: State, after: State) -> Bool {
+  after.people.all_changes(before.people, (_, _, _) => false)
+}
+
+fn same_records(before: State, after: State) -> Bool {
+  same_tree(before, after)
+    and after.items.all_changes(before.items, (_, _, _) => false)
+    and after.draw()?.closes_at == before.draw()?.closes_at
+}
+
+fn same_places(before: State, after: State) -> Bool {
+  after.places.all_changes(before.places, (_, earlier, later) => earlier?.person == later?.person)
+}
+
+// A latecomer can still be given a place, to see the papers and ask for copies.
+fn same_entries(before: State, after: State) -> Bool {
+  same_descents = after.places.all_changes(before.places, (_, earlier, later) => {
+    earlier?.confirmed_line is none and later?.confirmed_line is none
   })
 
-  tx.guard_rule("nobody writes to the historian in another's name", only_own_message)
+  same_descents and after.rankings.all_changes(before.rankings, (_, _, _) => false)
+}
 
-  same_persons =
-    after.places.all_changes(before.places, (_, was, now) => was?.person == now?.person)
-  tx.guard_rule("only the historian gives out places", is_historian or same_persons)
+fn same_seed(before: State, after: State) -> Bool {
+  after.draws.all_changes(before.draws, (_, earlier, later) => {
+    sealed = earlier else return true
+    later is some(draw) and draw.seed == sealed.seed and draw.seal == sealed.seal
+  })
+}
 
-  only_own_descent = after.places.all_changes(before.places, (account, _, place) => {
-    account == tx.user_id or place?.confirmed_line is none
+fn same_result(before: State, after: State) -> Bool {
+  after.turns.all_changes(before.turns, (_, _, _) => false)
+    and after.draw()?.made == before.draw()?.made
+}
+
+// ## Whose rows it touches
+
+fn only_own_entry(before: State, after: State, caller: Str) -> Bool {
+  only_own_descent = after.places.all_changes(before.places, (account, _, later) => {
+    account == caller or later?.confirmed_line is none
   })
 
-  tx.guard_rule("nobody confirms another's descent", only_own_descent)
-
-  only_own_ranking = after.rankings.all_changes(before.rankings, (account, _, now) => {
-    account == tx.user_id and (now is none or now?.owner == account)
+  only_own_ranking = after.rankings.all_changes(before.rankings, (account, _, later) => {
+    account == caller and (later is none or later?.owner == account)
   })
 
-  tx.guard_rule("nobody changes another's ranking", only_own_ranking)
+  only_own_descent and only_own_ranking
+}
 
+fn only_own_name(before: State, after: State, caller: Str) -> Bool {
+  after.names.all_changes(before.names, (account, _, _) => account == caller)
+}
+
+fn only_own_words(before: State, after: State, caller: Str) -> Bool {
+  only_own_message = after.messages.all_changes(
+    before.messages,
+    (account, _, later) => account == caller or later is none,
+  )
   only_own_request = after.copy_requests.all_changes(
     before.copy_requests,
-    ((_, asker), was, now) => { asker == tx.user_id or now is none or now?.note == was?.note },
+    (key, earlier, later) => {
+      key.1 == caller or later is none or later?.note == earlier?.note
+    },
   )
-  tx.guard_rule("nobody asks for a copy in another's name", only_own_request)
+
+  only_own_message and only_own_request
 }
 
-fn recording_rules(before: State, after: State, edit tx: saved_state.Tx) {
-  same_tree = after.people.all_changes(before.people, (_, _, _) => false)
-  same_items = after.items.all_changes(before.items, (_, _, _) => false)
-  tx.guard_rule(
-    "only the historian records the tree and the items",
-    roles.is_historian(tx.role) or (same_tree and same_items),
-  )
-  tx.guard_rule("everyone descends from the shared ancestors", same_tree or after.tree().is_sound())
-
-  // A latecomer can still be given a place, to see the papers and ask for copies.
-  same_descents = after.places.all_changes(before.places, (_, was, now) => {
-    was?.confirmed_line is none and now?.confirmed_line is none
+fn only_own_custody(before: State, after: State, caller: Str) -> Bool {
+  after.custody.all_changes(before.custody, (_, earlier, _) => {
+    before.places.get(caller) is some(place) and earlier?.keeper == place.person
   })
-
-  same_rankings = after.rankings.all_changes(before.rankings, (_, _, _) => false)
-  same_closing = after.draw()?.closes_at == before.draw()?.closes_at
-  is_frozen = same_tree and same_items and same_descents and same_rankings and same_closing
-  tx.guard_rule("everything freezes when entries close", is_frozen or not before.is_closed(tx.now))
-  tx.guard_rule(
-    "only the historian sets the closing time",
-    roles.is_historian(tx.role) or same_closing,
-  )
 }
 
-fn draw_rules(before: State, after: State, edit tx: saved_state.Tx) {
-  same_seed = after.draws.all_changes(before.draws, (_, was, now) => {
-    sealed = was else return true
-    now is some(draw) and draw.seed == sealed.seed and draw.seal == sealed.seal
-  })
-
-  tx.guard_rule("the sealed seed never changes", same_seed)
-
-  same_record = after.turns.all_changes(before.turns, (_, _, _) => false)
-    and after.draw()?.made == before.draw()?.made
-  tx.guard_rule(
-    "the draw is made once, after entries close",
-    same_record or is_drawing(before, after, tx.now),
-  )
-}
-
-fn custody_rules(before: State, after: State, edit tx: saved_state.Tx) {
-  if is_drawing(before, after, tx.now) { return }
-
-  caller = before.places.get(tx.user_id)?.person
-  only_keeper = after.custody.all_changes(
-    before.custody,
-    (_, was, _) => caller is not none and was?.keeper == caller,
-  )
-  tx.guard_rule("only its keeper accepts or declines an item", only_keeper)
-
-  never_returns = after.custody.all_changes(before.custody, (_, was, now) => {
-    (some(earlier), some(later)) = (was, now) else return false
+fn never_returns(before: State, after: State) -> Bool {
+  after.custody.all_changes(before.custody, (_, old_row, new_row) => {
+    (some(earlier), some(later)) = (old_row, new_row) else return false
     if later.keeper == earlier.keeper { return later.declined_by == earlier.declined_by }
-    decliner = earlier.keeper else return false
-    later.declined_by == earlier.declined_by + [decliner]
-      and not later.declined_by.any(person => later.keeper == person)
+    if later.keeper is some(next) and later.declined_by.has(next) { return false }
+    earlier.keeper is some(decliner) and later.declined_by == earlier.declined_by + [decliner]
   })
-
-  tx.guard_rule("an item never returns to someone who declined it", never_returns)
-}
-
-// Whether this is the one change that makes the draw.
-fn is_drawing(before: State, after: State, now: Moment) -> Bool {
-  before.draw()?.made is none and after.draw()?.made is not none and before.is_closed(now)
 }

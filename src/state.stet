@@ -130,17 +130,3 @@ pub const store_options: saved_state.Options = saved_state.Options {
     top_role: Role.historian.rank(),
   },
 }
-
-pub State is saved_state.Stored {
-  keeps_members = true
-  keeps_jobs = true
-  keeps_files = true
-  staff_role = Role.historian.rank()  // The lowest rank for an export that takes `Staff`.
-
-  fn rules(before: State, after: State, edit tx: saved_state.Tx) {
-    account_rules(before, after, edit tx)
-    recording_rules(before, after, edit tx)
-    draw_rules(before, after, edit tx)
-    custody_rules(before, after, edit tx)
-  }
-}

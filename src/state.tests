@@ -21,14 +21,14 @@ test "only the historian records the tree and the items" {
   diary = Item { description: Description { title: "Diary" } }
   expect broken_by("historian", State {}, db => db.items.put(1, diary)) is none
   expect broken_by("ann", State {}, db => db.items.put(1, diary))
-    == "only the historian records the tree and the items"
+    == "only the historian records the tree, the items and the closing time"
 }
 
 test "everyone descends from the shared ancestors" {
   (edith, stray) = (Person { name: "Edith" }, Person { name: "Stray", parents: [9] })
   expect broken_by("historian", State {}, db => db.people.put(1, edith)) is none
   expect broken_by("ann", State {}, db => db.people.put(1, edith))
-    == "only the historian records the tree and the items"
+    == "only the historian records the tree, the items and the closing time"
   expect broken_by("historian", State {}, db => db.people.put(1, stray))
     == "everyone descends from the shared ancestors"
 }
@@ -36,7 +36,7 @@ test "everyone descends from the shared ancestors" {
 test "nobody writes to the historian in another's name" {
   expect broken_by("ann", State {}, db => db.messages.put("ann", "Hello")) is none
   expect broken_by(each("bo", "historian"), State {}, db => db.messages.put("ann", "Hello"))
-    == "nobody writes to the historian in another's name"
+    == "nobody writes in another's name"
 }
 
 test "the historian gives a place, and its holder confirms the descent" {
@@ -49,7 +49,7 @@ test "the historian gives a place, and its holder confirms the descent" {
   confirmed = Place { person: 2, confirmed_line: [1, 2] }
   expect broken_by("ann", before, db => db.places.put("ann", confirmed)) is none
   expect broken_by("historian", before, db => db.places.put("ann", confirmed))
-    == "nobody confirms another's descent"
+    == "nobody confirms a descent or ranks for someone else"
 }
 
 // Ann has confirmed her descent, and entries close this long after the time of each change.
@@ -83,7 +83,7 @@ test "everything freezes at the very moment that entries close" {
 
 test "only the historian sets the closing time" {
   expect broken_by("ann", closing_in(1h), db => edit_draw(edit db, draw => draw.closes_at += 1h))
-    == "only the historian sets the closing time"
+    == "only the historian records the tree, the items and the closing time"
 }
 
 test "the sealed seed never changes" {
@@ -102,7 +102,7 @@ test "a ranking is changed only by its owner, and only until entries close" {
   anns = Private<Ranking>.new("ann", [1])
   expect broken_by("ann", closing_in(1h), db => db.rankings.put("ann", anns)) is none
   expect broken_by("historian", closing_in(1h), db => db.rankings.put("ann", anns))
-    == "nobody changes another's ranking"
+    == "nobody confirms a descent or ranks for someone else"
   expect broken_by("ann", closing_in(0h), db => db.rankings.put("ann", anns))
     == "everything freezes when entries close"
 }
@@ -151,5 +151,5 @@ test "nobody asks for a copy in another's name" {
   request = CopyRequest { note: "Please" }
   expect broken_by("bo", drawn(), db => db.copy_requests.put((1, "bo"), request)) is none
   expect broken_by("ann", drawn(), db => db.copy_requests.put((1, "bo"), request))
-    == "nobody asks for a copy in another's name"
+    == "nobody writes in another's name"
 }
