@@ -8,33 +8,43 @@ import ./turns { Turn, next_drawn }
 pub type Entries = Map<Line, Ranking>
 
 pub fn draw(seed: Str, entries: Entries) -> List<Turn> {
-  var record = give_out_items(seed, entries)
-  add_reserves(seed, entries.keys(), edit record)
-  record
-}
+  claim gives_each_item_once(result)
+  claim follows_rankings(entries, result)
+  claim leaves_nothing_wanted(entries, result)
 
-// This goes on for as long as anyone wants an item that's left.
-fn give_out_items(seed: Str, entries: Entries) -> List<Turn> {
-  var record = List<Turn>(), hat = copy entries, given = Set<Int>()
-  while hat.any((_, wanted) => wanted.any(item => not given.has(item))) {
-    line = next_drawn(seed, hat.keys(), record)
-    wanted = hat.get(line) else panic("whoever is drawn was in the hat")
-    if wanted.first_where(item => not given.has(item)) is some(item) {
+  var record = List<Turn>(), hat = entries.keys(), given = Set<Int>()
+  while entries.any((_, wanted) => best_left(wanted, given) is not none) {
+    invariant every item: Int { given.has(item) == is_won_before(record, record.size, item) }
+    invariant gives_each_item_once(record)
+    invariant follows_rankings(entries, record)
+
+    line = next_drawn(seed, hat, record)
+    wanted = entries.get(line) else panic("only an entrant is drawn")
+    if best_left(wanted, given) is some(item) {
       given.add(item)
       record.push(Turn { line, outcome: :won(item) })
     } else {
-      _ = hat.swap_remove(line)
+      hat.retain(other => other != line)
       record.push(Turn { line, outcome: :passed })
     }
   }
 
+  add_reserves(seed, hat, edit record)
   record
+}
+
+fn best_left(wanted: Ranking, given: Set<Int>) -> Int? {
+  wanted.first_where(item => not given.has(item))
 }
 
 // Draws everyone who hasn't been drawn yet, so that a declined item never needs a second draw.
 fn add_reserves(seed: Str, entrants: [Line], edit record: List<Turn>) {
+  claim adds_only_reserves(old record, record)
+
   var waiting = entrants.filter(line => not record.any(turn => turn.line == line))
   while not waiting.is_empty() {
+    invariant adds_only_reserves(old record, record)
+
     line = next_drawn(seed, waiting, record)
     waiting.retain(other => other != line)
     record.push(Turn { line, outcome: :reserve })
@@ -55,4 +65,47 @@ pub fn winnings(record: [Turn], line: Line) -> Ranking {
   } else {
     none
   })
+}
+
+// ## What's proved
+
+spec fn is_won_before(record: [Turn], end: Int, item: Int) -> Bool {
+  any index in 0..record.size { index < end and record[index].outcome == :won(item) }
+}
+
+spec fn gives_each_item_once(record: [Turn]) -> Bool {
+  every index in 0..record.size {
+    if record[index].outcome is :won(item) { not is_won_before(record, index, item) }
+  }
+}
+
+// Each winner ranked their item, and all that they ranked above it had already gone. Nobody passes
+// while anything on their list is left.
+spec fn follows_rankings(entries: Entries, record: [Turn]) -> Bool {
+  every index in 0..record.size {
+    match record[index].outcome {
+      :won(item) => entries.get(record[index].line) is some(wanted)
+        and wanted.find(item) is some(rank)
+        and every higher in 0..rank { is_won_before(record, index, wanted[higher]) }
+      :passed => entries.get(record[index].line) is some(wanted)
+        and every item in wanted { is_won_before(record, index, item) }
+      :reserve => true
+    }
+  }
+}
+
+spec fn leaves_nothing_wanted(entries: Entries, record: [Turn]) -> Bool {
+  every _, wanted in entries {
+    every item in wanted { is_won_before(record, record.size, item) }
+  }
+}
+
+spec fn adds_only_reserves(shorter: [Turn], longer: [Turn]) -> Bool {
+  shorter.size <= longer.size and every index in 0..longer.size {
+    if index < shorter.size {
+      identical(longer[index], shorter[index])
+    } else {
+      longer[index].outcome is :reserve
+    }
+  }
 }

@@ -34,6 +34,12 @@ pub fn next_drawn(seed: Str, entrants: [Line], earlier: [Turn]) -> Line {
 
 // Lines that have had more turns sit out. Of the rest, the one with the lowest ticket is taken.
 fn choose_line(seed: Str, lines: [Line], earlier: [Turn]) -> Line? {
+  claim (result is none) == lines.is_empty()
+  claim if result is some(taken) {
+    lines.has(taken)
+      and every other in lines { turns_had(earlier, taken) <= turns_had(earlier, other) }
+  }
+
   number = turns_had(earlier, []) + 1
   lines.min_by(line => (turns_had(earlier, line), ticket(seed, number, line)))
 }
