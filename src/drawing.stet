@@ -1,9 +1,10 @@
 // The draw is made by the server, when entries close. There's no call that makes it.
+import json { Json }
 import server/backend { User }
 import server/jobs
 import server/saved_state
 import ../share/lottery
-import ../share/tree { end_of }
+import ../share/tree { Line, end_of }
 import ../share/turns { Turn }
 import ./access
 import ./notices
@@ -39,11 +40,19 @@ fn announce(db: State, edit tx: saved_state.Tx, drawn: [Turn]) {
   }
 }
 
-pub data Record { made_at: Moment, seed: Text, turns: List<Turn> }
+// All that it takes to check the draw. site/public/check_draw.py reads it as JSON.
+pub data Record { made_at: Moment, seed: Text, entrants: List<Line>, turns: List<Turn> }
+
+pub Record is Json
 
 // Returns none until the draw has been made.
 export query record(user: User, db: State) -> Record? {
   viewer = access.viewer(db, user)
   made = try access.draw(db, viewer)?.made
-  Record { made_at: made.at, seed: made.seed, turns: access.turns(db, viewer) }
+  Record {
+    made_at: made.at,
+    seed: made.seed,
+    entrants: access.entrants(db, viewer),
+    turns: access.turns(db, viewer),
+  }
 }

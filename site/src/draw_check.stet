@@ -1,17 +1,18 @@
 // The browser makes the draw over again from its seed, so that nobody has to take the server's
 // word.
+import browser
 import icons { Icon }
+import json
 import ../../share/lottery { is_faithful }
 import ../../share/seal { seal_of }
 import ../../share/tree { end_of }
 import ../../src/account
 import ../../src/drawing { Record }
-import ../../src/family { Family }
 import ../../src/rankings
 import ./seal_note
 
-pub view DrawCheck(everyone: Family, record: Record, seal: Text) {
-  live is_order_right = is_faithful(record.seed, everyone.entrants, record.turns, Map())
+pub view DrawCheck(record: Record, seal: Text) {
+  live is_order_right = is_faithful(record.seed, record.entrants, record.turns, Map())
 
   remembered = seal_note.first_seen.value
 
@@ -24,7 +25,7 @@ pub view DrawCheck(everyone: Family, record: Record, seal: Text) {
       </Check>
     }
     <Check holds={@is_order_right}>"The seed draws the same people, in the same order."</Check>
-    <OwnCheck everyone={everyone} record={record}/>
+    <OwnCheck record={record}/>
   </ul>
   <p class="muted">
     "Rankings are private, so only each entrant can check that they were given the right items."
@@ -33,17 +34,29 @@ pub view DrawCheck(everyone: Family, record: Record, seal: Text) {
     <h3>"The seal, published when entries opened"</h3><code class="fingerprint">{seal}</code>
   </div>
   <div><h3>"The seed, revealed by the draw"</h3><code class="fingerprint">{record.seed}</code></div>
+  <div class="stack">
+    <h3>"Without trusting this site"</h3>
+    <p class="muted">
+      "A short Python program makes the same check on your own computer. Give it the record, and the seal that you had before the draw."
+    </p>
+    <div class="row">
+      <button on.click={Files.download(File([json.encode(record)], "draw.json"))}>
+        "Download the record"
+      </button>
+      <a class="button" href="/check_draw.py" download="check_draw.py">"Download the program"</a>
+    </div>
+  </div>
 }
 
-view OwnCheck(everyone: Family, record: Record) {
+view OwnCheck(record: Record) {
   live me = Server.account.me()
   live loaded_ranking = Server.rankings.mine()
 
   some(some(wanted)) = @loaded_ranking else return
-  line = everyone.entrants.first_where(entrant => @me?.person == end_of(entrant)) else return
+  line = record.entrants.first_where(entrant => @me?.person == end_of(entrant)) else return
   known = Map.of([line], own => (own, wanted))
 
-  <Check holds={is_faithful(record.seed, everyone.entrants, record.turns, known)}>
+  <Check holds={is_faithful(record.seed, record.entrants, record.turns, known)}>
     "Your own ranking was followed."
   </Check>
 }
