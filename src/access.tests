@@ -1,46 +1,113 @@
 import server/access_test { Customer }
-import server/scenarios { anonymous }
-import server/two_worlds
+import server/scenarios
 import ./account { joined, signed_in }
-import ./hales { cousin, record_hales }
+import ./copies
+import ./custody
+import ./hales { cousin, open_entries, rank, record_hales, record_of }
+import ./items { gif, upload_of }
 import ./main { play }
 import ./people { invited }
+import ./photos
+import ./places
+import ./schedule
 
-// This fails if a user can see or change what's another's, or use what's the historian's. It finds
-// each export by itself.
-test "each route keeps users apart" with scenarios {
+// These two tests find each export by themselves. They fail if one relative can see or change
+// what's another's, or if anyone can use what isn't for them.
+
+test "while entries are open, each route keeps people to what's theirs" with scenarios {
   set_time_limit(5m)
-  access_test.run(play, set_up_users, [
-    :shared("/_calls/account/join"),
-    :shared("/_calls/reset/*"),
+  access_test.run(while_open, set_up_entrant, [
+    :shared(for_everyone),
+    :shared(for_the_family),
+    :untested("/_calls/custody/* /_calls/copies/* /_calls/drawing/* /_calls/register/*"),
   ])
 }
 
-// The test above lets a `:shared` route send anything. This one plays a scene twice, changing only
-// a secret, and fails if any route then sends an outsider something different.
-test "only the historian can tell what a member's email address is" with scenarios {
+test "after the draw, each route keeps people to what's theirs" with scenarios {
   set_time_limit(5m)
-  two_worlds.run(play, worlds => {
-    (historian, bo) = (record_hales(), cousin("bo", [1, 2, 6]))
-    _ = worlds.secretly_either(
-      owner: historian,
-      outsiders: [bo, anonymous()],
-      () => historian.post_call(Server.people.invite("ann@example.com", 5)),
-      () => historian.post_call(Server.people.invite("amy@example.com", 5)),
-    )
+  access_test.run(once_drawn, set_up_keeper, [
+    :shared(for_everyone),
+    :shared(for_the_family),
+    :shared_input("/_calls/copies/ask /_calls/copies/withdraw", "item"),
+    :untested("/_calls/rankings/* /_calls/places/confirm_descent except /_calls/rankings/mine"),
+  ])
+}
+
+const for_everyone = "/_calls/account/join /_calls/reset/* /_calls/register/get"
+
+const for_the_family = """
+  /_calls/family/get /_calls/items/list /_calls/items/one /photos/* /_calls/schedule/status
+  /_calls/drawing/record
+  """
+
+const for_the_historian = """
+  /_calls/ancestry/* /_calls/people/* /_calls/items/* /_calls/photos/* /_calls/schedule/*
+  /_calls/places/* except /_calls/items/list /_calls/items/one /_calls/schedule/status
+  /_calls/places/tell_historian /_calls/places/confirm_descent
+  """
+
+// What a newcomer may use comes after `except`, so that a route that's added later is refused too.
+const not_for_newcomers = """
+  /_calls/* /photos/* except /_calls/account/* /_calls/reset/* /_calls/session /_calls/sign_out
+  /_calls/register/get /_calls/places/tell_historian
+  """
+
+fn while_open(scene: fn()) {
+  play(() => {
+    historian = record_hales()
+    historian.send(Server.photos.set(1, upload_of(gif)))
+    open_entries(historian)
+    scene()
   })
 }
 
-// This is called for each of two users, on one server.
-fn set_up_users(name: Str) -> Customer {
-  (user, signed_out, historian) = (joined(name), joined("old-{name}"), signed_in("historian"))
+fn once_drawn(scene: fn()) {
+  while_open(() => {
+    for name in access_test.names { enter(name) }
+    historian = signed_in("historian")
+    historian.send(Server.schedule.close_now())
+    _ = record_of(historian)
+    scene()
+  })
+}
+
+// One of the test's two users is Ann, who wants item 1, and the other is Bo, who wants item 2.
+fn wish_of(name: Str) -> Int {
+  if name == access_test.names[0] { 1 } else { 2 }
+}
+
+fn enter(name: Str) {
+  rank(cousin(name, [1, 2, 4 + wish_of(name)]), [wish_of(name)])
+}
+
+fn set_up_entrant(name: Str) -> Customer {
+  enter(name)
+  with_others(name)
+}
+
+fn set_up_keeper(name: Str) -> Customer {
+  keeper = signed_in(name)
+  keeper.send(Server.custody.accept(wish_of(name)))
+  keeper.send(Server.copies.ask(4, "Post it to {name}"))
+  with_others(name)
+}
+
+fn with_others(name: Str) -> Customer {
+  (relative, historian, signed_out) =
+    (signed_in(name), signed_in("historian"), joined("old-{name}"))
+  relative.send(Server.places.tell_historian("This is {name}"))
+  expect relative.get("/photos/1").status() == 200
   expect signed_out.post("/_calls/sign_out", "").status() == 204
   (leaver, leaver_id) = invited("left-{name}", :historian)
   historian.send(Server.people.set_disabled(leaver_id, true))
   Customer {
-    people: [user],
-    staff: [copy historian],
-    staff_only: ["/_calls/ancestry/*", "/_calls/people/*", "/_calls/items/add"],
-    refused: [(signed_out, "/_calls/account/me"), (leaver, "/_calls/items/* /_calls/people/*")],
+    people: [relative],
+    staff: [historian],
+    staff_only: [for_the_historian],
+    refused: [
+      (signed_out, "/_calls/account/me"),
+      (joined("new-{name}"), not_for_newcomers),
+      (leaver, not_for_newcomers),
+    ],
   }
 }

@@ -1,0 +1,93 @@
+// Most of these play a scene twice, changing only a secret. They fail if any route then sends an
+// outsider something different.
+import calls { Seen }
+import test_tabs
+import server/scenarios { anonymous }
+import server/two_worlds
+import ../share/seal
+import ./copies
+import ./hales { cousin, enter_hales, open_entries, rank, record_hales, record_of }
+import ./items
+import ./main { play }
+import ./people
+import ./rankings
+import ./schedule
+
+test "nobody can tell what Ann has ranked, even by removing it from the catalog" with scenarios {
+  set_time_limit(5m)
+  two_worlds.run(play, worlds => {
+    (historian, ann, bo) = (record_hales(), cousin("ann", [1, 2, 5]), cousin("bo", [1, 2, 6]))
+    open_entries(historian)
+    rank(bo, [1])
+    _ = worlds.secretly_either(
+      owner: ann,
+      outsiders: [historian, bo, anonymous()],
+      () => ann.post_call(Server.rankings.add(2)),
+      () => ann.post_call(Server.rankings.add(1)),
+    )
+    historian.send(Server.items.remove(2, Seen.of(historian.send(Server.items.one(2)).description)))
+  })
+}
+
+test "after the draw, nobody can tell that Ann wanted what Bo was given" with scenarios {
+  set_time_limit(5m)
+  two_worlds.run(play, worlds => {
+    (historian, ann, bo) = (record_hales(), cousin("ann", [1, 2, 5]), cousin("bo", [1, 2, 6]))
+    open_entries(historian)
+    rank(ann, [1])
+    rank(bo, [2])
+    onlooker = cousin("cy", [1, 2, 7])
+    rank(onlooker, [3])
+
+    // Bo isn't an outsider, since he'd find out by declining.
+    _ = worlds.secretly(
+      owner: ann,
+      outsiders: [historian, onlooker, anonymous()],
+      () => ann.post_call(Server.rankings.add(2)),
+    )
+    historian.send(Server.schedule.close_now())
+    _ = record_of(ann)
+  })
+}
+
+test "only the asker and the keeper can tell that a copy was asked for" with scenarios {
+  set_time_limit(5m)
+  two_worlds.run(play, worlds => {
+    (historian, ann) = (record_hales(), cousin("ann", [1, 2, 5]))
+    open_entries(historian)
+    rank(ann, [1])
+    historian.send(Server.schedule.close_now())
+    _ = record_of(ann)
+    ((bo, _), (cy, _)) = (people.invited("bo", person: 6), people.invited("cy", person: 7))
+    _ = worlds.secretly(
+      owner: ann,
+      outsiders: [historian, cy],
+      () => bo.post_call(Server.copies.ask(1, "To 9 Mill Lane")),
+    )
+  })
+}
+
+test "only the historian can tell what a member's email address is" with scenarios {
+  set_time_limit(5m)
+  two_worlds.run(play, worlds => {
+    (historian, bo) = (record_hales(), cousin("bo", [1, 2, 6]))
+    _ = worlds.secretly_either(
+      owner: historian,
+      outsiders: [bo, anonymous()],
+      () => historian.post_call(Server.people.invite("ann@example.com", 5)),
+      () => historian.post_call(Server.people.invite("amy@example.com", 5)),
+    )
+  })
+}
+
+test "the historian's browser isn't sent the seed before the draw" with scenarios, test_tabs {
+  play(() => {
+    historian = enter_hales().historian
+    tab = historian.open_tab("/")
+    for screen in ["Tree", "Items", "Draw", "People", "Register"] { tab.click(screen) }
+    received = tab.received_text()
+    historian.send(Server.schedule.close_now())
+    seed = record_of(historian).seed
+    expect received.contains(seal.seal_of(seed)) and not received.contains(seed)
+  })
+}
