@@ -1,3 +1,4 @@
+import calls { Seen }
 import server/access_test { Customer }
 import server/scenarios
 import ./account { joined, signed_in }
@@ -19,7 +20,7 @@ test "while entries are open, each route keeps people to what's theirs" with sce
   access_test.run(while_open, set_up_entrant, [
     :shared(for_everyone),
     :shared(for_the_family),
-    :untested("/_calls/custody/* /_calls/copies/* /_calls/drawing/* /_calls/register/*"),
+    :untested(only_after_the_draw),
   ])
 }
 
@@ -29,9 +30,19 @@ test "after the draw, each route keeps people to what's theirs" with scenarios {
     :shared(for_everyone),
     :shared(for_the_family),
     :shared_input("/_calls/copies/ask /_calls/copies/withdraw", "item"),
-    :untested("/_calls/rankings/* /_calls/places/confirm_descent except /_calls/rankings/mine"),
+    :untested(only_before_the_draw),
   ])
 }
+
+// Each test leaves to the other the routes that can't work at its time.
+const only_after_the_draw =
+  "/_calls/custody/* /_calls/copies/* /_calls/drawing/* /_calls/register/*"
+
+const only_before_the_draw = """
+  /_calls/ancestry/* /_calls/items/* /_calls/photos/* /_calls/rankings/* /_calls/schedule/*
+  /_calls/places/confirm_descent except /_calls/items/list /_calls/items/one /_calls/rankings/mine
+  /_calls/schedule/status
+  """
 
 const for_everyone = "/_calls/account/join /_calls/reset/* /_calls/register/get"
 
@@ -86,10 +97,15 @@ fn set_up_entrant(name: Str) -> Customer {
 }
 
 fn set_up_keeper(name: Str) -> Customer {
-  keeper = signed_in(name)
+  (keeper, (asker, _)) = (signed_in(name), invited("asker-{name}", person: 6 + wish_of(name)))
+  customer = with_others(name)
   keeper.send(Server.custody.accept(wish_of(name)))
   keeper.send(Server.copies.ask(4, "Post it to {name}"))
-  with_others(name)
+  asker.send(Server.copies.ask(wish_of(name), "Dear {name}"))
+  keeper.send(
+    Server.copies.answer(Seen.of(keeper.send(Server.copies.mine()).received[0]), true, "")
+  )
+  customer
 }
 
 fn with_others(name: Str) -> Customer {
@@ -100,13 +116,15 @@ fn with_others(name: Str) -> Customer {
   expect signed_out.post("/_calls/sign_out", "").status() == 204
   (leaver, leaver_id) = invited("left-{name}", :historian)
   historian.send(Server.people.set_disabled(leaver_id, true))
+  newcomer = joined("new-{name}")
+  historian.send(Server.people.invite("guest-{name}@example.com", none))
   Customer {
     people: [relative],
     staff: [historian],
     staff_only: [for_the_historian],
     refused: [
       (signed_out, "/_calls/account/me"),
-      (joined("new-{name}"), not_for_newcomers),
+      (newcomer, not_for_newcomers),
       (leaver, not_for_newcomers),
     ],
   }
