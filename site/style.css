@@ -17,7 +17,12 @@ h2 { font-size: 1.3rem }
 main { overflow-wrap: break-word }
 .lead { max-width: 42rem; font-size: 1.1rem; line-height: 1.6; color: var(--muted-foreground) }
 .prose { max-width: 42rem; white-space: pre-line; line-height: 1.6 }
+td .badge { margin-inline-start: .5rem }
 .reading { max-width: 46rem }
+.flow > section { border-top: 1px solid var(--border) }
+blockquote.prose { padding-inline-start: .85rem; border-inline-start: 3px solid var(--border); color: var(--foreground) }
+[role=tabpanel] { padding-top: 1.5rem }
+input[role=combobox] { width: 100% }
 .short { max-width: 36rem }
 .pair { display: grid; grid-template-columns: repeat(auto-fit, minmax(10rem, 1fr)); gap: 1rem; align-items: start }
 
@@ -35,18 +40,18 @@ main { overflow-wrap: break-word }
 fieldset[name=code] { display: contents }
 
 /* Items */
-.catalog { display: grid; grid-template-columns: repeat(auto-fill, minmax(min(14rem, 45%), 1fr)); gap: 1rem; padding: 0; list-style: none }
+.catalog { display: grid; grid-template-columns: repeat(auto-fill, minmax(min(13rem, 45%), 1fr)); gap: 1rem; padding: 0; list-style: none }
 .catalog > li { position: relative; display: flex; flex-direction: column; gap: .35rem; margin: 0; padding: .75rem }
-.catalog h2 { margin-top: .4rem; font-size: 1.1rem; line-height: 1.3 }
+.catalog h2 { margin: .4rem 0 0; font-size: 1.1rem; line-height: 1.3 }
 .catalog h2 a { color: inherit; text-decoration: none }
 .catalog h2 a::after { content: ""; position: absolute; inset: 0 }
 .catalog > li:hover { border-color: var(--primary) }
-.catalog p { font-size: .875rem }
+.catalog p { margin: 0; font-size: .875rem }
 .catalog .whereabouts { margin-top: auto; padding-top: .5rem; border-top: 1px solid var(--border) }
-.picture { display: grid; place-items: center; width: 100%; aspect-ratio: 16 / 10; border-radius: 3px; background: var(--paper); color: var(--muted-foreground) }
+.picture { display: grid; place-items: center; width: 100%; aspect-ratio: 16 / 9; border-radius: 3px; background: var(--paper); color: var(--muted-foreground) }
 img.picture { object-fit: cover }
 .plate { background: var(--paper) }
-.plate img { width: 100%; max-height: 75vh; object-fit: contain }
+.plate img { width: 100%; min-height: 12rem; max-height: 75vh; object-fit: contain }
 .picture svg { width: 2.5rem; height: 2.5rem; stroke-width: 1 }
 .item-line { display: flex; flex: 1; flex-direction: row; gap: .75rem; align-items: center; min-width: 0 }
 .item-line .picture { flex: none; width: 2.75rem; aspect-ratio: 1 }
@@ -58,7 +63,9 @@ img.picture { object-fit: cover }
 /* The tree */
 .beside { display: grid; grid-template-columns: repeat(auto-fit, minmax(min(20rem, 100%), 1fr)); gap: 1.5rem; align-items: start }
 .outline { max-height: 75vh; padding: .5rem; border: 1px solid var(--border); border-radius: var(--radius); background: var(--card) }
+@media (max-width: 40rem) { .outline { max-height: 42vh } }
 .outline-name { flex: 1; overflow: hidden; text-overflow: ellipsis }
+.chance strong { white-space: nowrap }
 .trace { max-width: 30rem; padding: 0; list-style: none }
 .trace li { position: relative; display: flex; gap: 1rem; justify-content: space-between; margin: 0; padding: 0 0 .85rem 1.5rem }
 .trace li:last-child { padding-bottom: 0; color: var(--primary-text) }
@@ -67,16 +74,18 @@ img.picture { object-fit: cover }
 .trace small { display: block; color: var(--muted-foreground) }
 .trace b { font: 600 1.05rem var(--font-heading); white-space: nowrap }
 .descent { display: flex; flex-wrap: wrap; gap: .5rem 1rem; align-items: center; justify-content: space-between; padding: .75rem 1rem; border-radius: var(--radius); background: var(--paper) }
-.descent p { font-family: var(--font-heading); font-size: 1.1rem }
+.descent p { margin: 0; font-family: var(--font-heading); font-size: 1.1rem }
 
 /* Things to do */
-.steps { display: grid; gap: 1.75rem; max-width: 46rem; padding: 0; list-style: none }
+.steps { display: grid; margin-top: 1.75rem; gap: 1.75rem; max-width: 46rem; padding: 0; list-style: none }
 .steps > li { display: grid; grid-template-columns: auto minmax(0, 1fr); gap: 1rem; margin: 0; --gap: .5rem }
 .steps h3 { font-size: 1.15rem; line-height: 2rem }
 .step-mark { display: grid; place-items: center; width: 2rem; height: 2rem; border: 1px solid var(--input); border-radius: 50%; font-family: var(--font-heading) }
 .done > .step-mark { border-color: var(--primary); background: var(--primary); color: var(--primary-foreground) }
 .inline-form { display: flex; flex-flow: row wrap; gap: .75rem; align-items: end }
-.inline-form .grow { flex: 1 1 14rem }
+.inline-form > button { align-self: end }
+.kept > li { align-items: center }
+.kept .item-line { flex-basis: 14rem }
 
 /* The draw */
 .rules { max-width: 42rem }

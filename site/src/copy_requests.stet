@@ -46,7 +46,7 @@ pub view CopyRequests() {
     <section class="reading">
       <h2>"Copies you've asked for"</h2>
       for request in requests.made key request.item {
-        <article class="card stack request">
+        <article class="card stack">
           <h3><a href="/items/{request.item}">{request.title}</a></h3>
           <RequestMade request={request}/>
         </article>
@@ -70,20 +70,21 @@ view RequestMade(request: Request) {
 view RequestReceived(request: Request) {
   live decision = calls.deciding_on(request)
 
-  <article class="card stack request">
+  <article class="card stack">
     <h3>"{request.asker_name} asks for a copy of {request.title}"</h3>
     <blockquote class="prose">{request.note}</blockquote>
     if request.stage is :waiting {
-      <form class="inline-form" on.submit={await Server.copies.answer(@decision.seen, form)}>
-        <div class="grow">
-          <input
-            name="reply"
-            aria-label="Reply to {request.asker_name}"
-            placeholder="A reply, if you like"
-          />
+      <form on.submit={await Server.copies.answer(@decision.seen, form)}>
+        <textarea
+          name="reply"
+          rows="1"
+          aria-label="Reply to {request.asker_name}"
+          placeholder="A reply, if you like"
+        ></textarea>
+        <div class="row">
+          <button name="is_sent" value="true">"I've sent a copy"</button>
+          <button name="is_sent" value="false" class="ghost">"I can't make one"</button>
         </div>
-        <button name="is_sent" value="true">"I've sent a copy"</button>
-        <button name="is_sent" value="false" class="ghost">"I can't make one"</button>
       </form>
     } else {
       <div class="row"><Answer request={request}/></div>

@@ -1,4 +1,4 @@
-.fan { width: 100%; max-width: 50rem; height: auto; margin-inline: auto }
+.fan { width: 100%; max-width: 50rem; height: auto; margin-inline: auto; display: block }
 g { --strength: 16%; cursor: pointer }
 g.entrant { --strength: 32% }
 g:hover { --strength: 48% }

@@ -16,7 +16,7 @@ pub view HistorianSteps(everyone: Family, status: Status) {
   placed = all_accounts.count(account => account.person is not none)
   messages = all_accounts.count(account => account.message is not none)
 
-  <section>
+  <section class="reading">
     <h2>"Running the draw"</h2>
     <ol class="steps">
       <Step number={1} title="Record the tree" is_done={descendant_count > 0}>

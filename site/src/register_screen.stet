@@ -31,7 +31,7 @@ view RegisterScreen() at "/register" in Layout {
 view Entries(entries: List<Entry>) {
   live columns = [
     data_table.column("number", "No.", width: 72),
-    data_table.column("title", "Item", cell_class: "wrap"),
+    data_table.column("title", "Item", width: 340, cell_class: "wrap card-top"),
     data_table.column("keeper", "Keeper", cell_class: "wrap"),
     data_table.column("since", "Standing"),
   ]

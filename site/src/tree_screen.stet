@@ -33,12 +33,8 @@ view TreeScreen(edit line: Text = "") at "/tree" in Shell {
       <FanChart everyone={@everyone} selected={selected} on.select={@line = value}/>
     }
     <div class="beside">
-      <Outline
-        everyone={@everyone}
-        lines={@lines}
-        selected={line_key(selected)}
-        on.select={@line = value}
-      />
+      // The outline scrolls to its selection, so it isn't given one until someone has chosen.
+      <Outline everyone={@everyone} lines={@lines} selected={@line} on.select={@line = value}/>
       <PersonPanel
         everyone={@everyone}
         line={selected}
