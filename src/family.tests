@@ -35,6 +35,11 @@ test "the tree gives a cousin with two lines a chance in only one" with scenario
     expect tab.texts(css(".fan .traced text")) == ["Arthur", "Bo"]
     expect not tab.is_visible("Add a child")
     tab.visit("/tree?line=1.2.7.11")
+    expect tab.has_text(
+      css(".chance"),
+      "another line. Through this one, their chance would be 1 in 6 ",
+    )
+    tab.visit("/tree?line=1.2.7")
     expect tab.has_text(css(".chance"), "Nobody in this line")
       and tab.has_text(css(".chance"), "1 in 9")
     tab.visit("/tree?line=1.2")
@@ -63,5 +68,19 @@ test "someone whose place is taken back no longer takes part" with scenarios {
     historian.send(Server.places.take_back(id_of(historian, "ed"), Seen.of(some(9))))
     expect historian.send(Server.family.get()).entrants.map(line => tree.end_of(line))
       == [5, 10, 6, 11]
+  })
+}
+
+test "someone who is given a new place isn't told that they're in the draw until they confirm"
+    with scenarios, test_tabs {
+  play(() => {
+    cousins = enter_hales()
+    id = id_of(cousins.historian, "ed")
+    cousins.historian.send(Server.places.take_back(id, Seen.of(some(9))))
+    cousins.historian.send(Server.places.give(id, 8))
+    (tab, entered) = (cousins.ed.open_tab("/"), "You're in the draw, with 3 items ranked.")
+    expect not tab.has_text(css("main"), entered)
+    tab.click("Confirm Josiah and Edith › Rose › Di")
+    expect tab.has_text(css("main"), entered)
   })
 }

@@ -14,6 +14,7 @@ import ./state { State, database }
 pub type News =
   | message_waiting
   | placed
+  | unplaced
   | entries_close(at: Moment, seal: Text)
   | drawn(titles: List<Text>)
   | passed_to_you(title: Text)
@@ -58,9 +59,13 @@ fn News.wording(self) -> (Text, Text) {
       "Your place in the family tree",
       "The historian has given you your place. Please confirm your descent.",
     )
+    :unplaced => (
+      "Your place has been taken back",
+      "The historian has taken back your place in the tree, so you aren't in the draw. If that's a mistake, please write to her.",
+    )
     :entries_close(at, seal) => (
-      "Entries close on {time.date(at)} (UTC)",
-      "Confirm your descent and rank what you'd care for before {at}. The site shows that in your own time.\n\nKeep this seal, to check the draw with afterward:\n{seal}",
+      "The closing time for entries",
+      "Confirm your descent and rank what you'd care for before {time.format_http(at)}. The site shows that in your own time.\n\nKeep this seal, to check the draw with afterward:\n{seal}",
     )
     :drawn(titles) if titles.is_empty() => (
       "The draw has been made",

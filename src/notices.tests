@@ -25,6 +25,8 @@ test "the historian hears of a newcomer, who hears of their place and is sent th
     open_entries(historian)
     seal = ann.send(Server.schedule.status()).seal else panic("entries are open")
     expect latest_mail("ann", since).contains(seal)
+    historian.send(Server.places.take_back(id_of(historian, "ann"), Seen.of(some(5))))
+    expect latest_mail("ann", since).contains("you aren't in the draw")
   })
 }
 

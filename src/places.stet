@@ -64,6 +64,7 @@ export mutation take_back(
   current = db.places.get(account) else return
   seen_person.check_unchanged(current.person)
   vacate(edit db, account, tx.now)
+  notices.tell(edit tx, account, :unplaced)
 }
 
 pub fn vacate(edit db: State, account: Str, now: Moment) {

@@ -7,13 +7,16 @@ import ../../src/family { Family }
 pub view ChanceTrace(everyone: Family, line: Line) {
   name = everyone.tree.name_of(end_of(line))
   is_vacant = not everyone.entrants.any(entrant => passes_through(entrant, line))
-  entrants = if is_vacant { everyone.entrants + [line] } else { everyone.entrants }
+  others = everyone.entrants.filter(entrant => end_of(entrant) != end_of(line))
+  entrants = if is_vacant { others + [line] } else { everyone.entrants }
   shares = trace_down(entrants, path_of(line))
     .filter(share => end_of(share.line) != in_person or share.ways > 1)
   chance = in_words(shares.last()?.one_in else 1)
 
   <p class="chance">
-    if is_vacant {
+    if is_vacant and everyone.entrants.any(entrant => end_of(entrant) == end_of(line)) {
+      "{name} has entered through another line. Through this one, their chance would be {chance}."
+    } else if is_vacant {
       "Nobody in this line is taking part. If one did, their chance of being drawn first would be {chance}."
     } else if entrants.has(line) {
       "{name}'s chance of being drawn first is " <strong>{chance}</strong> "."

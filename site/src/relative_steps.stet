@@ -12,9 +12,12 @@ pub view RelativeSteps(me: Me, person: Int, everyone: Family, status: Status) {
   live loaded_ranking = Server.rankings.mine()
 
   own_ranking = @loaded_ranking else return
-  ranked = own_ranking?.size else 0
   lines = everyone.tree.lines_to(person)
   entry: read Line? = everyone.entrants.first_where(line => end_of(line) == person)
+
+  // A ranking outlasts a place that was taken back, but doesn't count until the new one is
+  // confirmed.
+  ranked = if entry is none { 0 } else { own_ranking?.size else 0 }
 
   <ol class="steps">
     <Step
