@@ -4,6 +4,7 @@
 - **How public is the register?** It's taken to mean that anyone can read it without signing in. It gives each item's title, kind and date, and the names of its keeper and of anyone who declined it. Descriptions, photographs and the tree stay in the family.
 - **A draw that can be checked says something about rankings.** No ranking is ever shown, but the order of the draw is. So the family can tell that the first person drawn got their first choice, and that someone who was passed over for an item hadn't ranked it. The ranking screen says so. Hiding the order would stop that, and would also stop anyone from checking the draw.
 - **Should a branch of one win in every round?** "The same standing" is taken at its word. A lone entrant has as many turns as twelve cousins share, for as long as their list lasts.
+- **Is the historian trusted with who is family?** Yes. Until entries close she can change the tree, or take back a place, which mails its holder. The whole family can see the tree and who is taking part.
 - **What if a keeper never answers, or dies?** Only a keeper can pass an item on, so it stays in their name. Letting the historian do it would let her overrule the draw.
 
 ## Rules that always hold
@@ -30,3 +31,22 @@ The draw, and after:
 - Each item has at most one keeper, and only that keeper can accept or decline it.
 - A declined item passes to the next person drawn who ranked it, and never returns to someone who declined it.
 - A request for a copy is seen only by whoever asked and whoever holds the item.
+
+## Other rules that people will notice
+- A newcomer doesn't pick themselves from the tree, since it has living people's parentage. They write to the historian, or she invites them straight to their place.
+- The tree has up to twelve generations, counting the shared ancestors. Those who married in aren't recorded.
+- Someone can't be removed from the tree while they have children in it, or an account.
+- Ranking an item enters you, and removing your last one withdraws you. The family sees who has entered.
+- A parent who enters counts as one line beside each child's line.
+- If the historian corrects your line after you've confirmed it, you stay in the draw through the corrected one, and are asked to check it.
+- An item that's removed from the catalog drops out of every ranking. Someone whose list is emptied that way still counts as an entrant, or the historian would learn what they had ranked.
+- Taking back a place takes its holder out of the draw. Their ranking counts again if they confirm another. Disabling an account only stops it from signing in.
+- The closing time can be put back freely, or brought forward with three days' notice. Entries can be closed at once only when everyone with a place has entered.
+- If nobody has entered by the closing time, the draw is empty, and still final.
+- If the person drawn has nothing left on their list, their line keeps its turn.
+- A declined item goes on down the record from the turn in which it was won, through the reserves, and then round to the beginning. That doesn't count as a turn, and the one who declined gets nothing in its place.
+- A keeper who has accepted can give the item up later, and it passes on in the same way.
+- An item with no keeper remains with the historian, who answers requests for copies of it.
+- Any relative can ask for a copy, whether or not they ranked the item. That includes one who is given a place after the draw.
+- When an item passes on, requests that are waiting go with it, and those that were answered are erased.
+- A photograph can be up to 8 MB. The family gets it as it was uploaded, including any location that the camera saved in it.

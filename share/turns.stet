@@ -50,7 +50,8 @@ fn ticket(seed: Str, turn_number: Int, line: Line) -> Text {
   codec.hex(sha256.sha256("{seed}/{turn_number}/{line_key(line)}"))
 }
 
-// The round of each turn. A round gives one turn to each branch at the tree's first fork.
+// The round that a turn of the record is in. A round gives one turn to each branch at the tree's
+// first fork.
 pub fn round_of(entrants: [Line], record: [Turn], index: Int) -> Int {
   turns_had(record[..index], branch_of(entrants, record[index].line)) + 1
 }

@@ -22,7 +22,7 @@ import ./state { database }
 // Only these functions can look inside a ranking or the sealed seed.
 claim never uses private_rows.read_as except [access.own_ranking, access.unseal]
 
-// No query reads the seed, or any ranking but its caller's.
+// No query reads the sealed seed, or any ranking but its caller's.
 claim never uses access.unseal except [drawing.make, custody.successor]
 
 fn main() {

@@ -2,7 +2,7 @@
 
     python3 check_draw.py draw.json SEAL
 
-draw.json is the record from the site. SEAL is the one that you were sent before the draw.
+draw.json is the record from the site. SEAL is the one that you had before the draw.
 """
 import hashlib
 import json
