@@ -1,6 +1,7 @@
 import test_tabs { open_tab }
 import server/scenarios { TestClient, anonymous, checkpoint }
 import ./account { mailed_code, signed_in }
+import ./hales { record_hales }
 import ./main { play }
 import ./people
 import ./reset
@@ -50,5 +51,18 @@ test "a historian can disable another, even the first, but not herself" with sce
     ann.send(Server.people.set_disabled(id_of(ann, "historian"), true))
     expect first.send(Server.people.list()) fails e and e.kind is :signed_out
     expect ann.send(Server.people.set_disabled(ann_id, true)) fails e and e.kind is :forbidden
+  })
+}
+
+test "only a historian invites, and withdrawing an invitation frees its place" with scenarios {
+  play(() => {
+    (historian, (ann, _)) = (record_hales(), invited("ann", person: 5))
+    inviting_bo = Server.people.invite("bo@example.com", 6)
+    expect ann.send(inviting_bo) fails e and e.kind is :forbidden
+
+    historian.send(Server.people.invite("mistyped@example.com", 6))
+    expect historian.send(inviting_bo) fails e and e.message == "Bo already has an account."
+    historian.send(Server.people.withdraw(id_of(historian, "mistyped")))
+    historian.send(inviting_bo)
   })
 }

@@ -116,6 +116,13 @@ pub fn State.put_draw(edit self, take draw: Draw) { @draws.put(the_draw, draw) }
 
 // Once the draw is made, entries stay closed even if the machine's clock is set back.
 pub fn State.is_closed(self, now: Moment) -> Bool {
+  // The rules and the mutations both call this, so no other proof would notice a mistake in it.
+  claim if @draws.row(the_draw) is some(saved) {
+    result != (now < saved.closes_at and saved.made is none)
+  } else {
+    not result
+  }
+
   @draw() is some(draw) and (draw.closes_at <= now or draw.made is not none)
 }
 
