@@ -75,6 +75,7 @@ test "a keeper declines though the reply is lost, and the next one accepts"
       "Remains with the historian",
     ]
     second.click("Register")
+    expect second.texts(css(".standing"))[..2] == ["Accepted", "Awaiting acceptance"]
     expect second.is_visible("Declined by {drawn[0].name}")
   })
 }
