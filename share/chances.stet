@@ -22,12 +22,14 @@ pub fn passes_through(path: [Int], line: [Int]) -> Bool {
 // The lines into which `line` forks, leaving out those with nobody taking part.
 pub fn lines_below(entrants: [Line], line: [Int]) -> List<Line> {
   claim every fork: Line { result.has(fork) == is_line_below(entrants, line, fork) }
+  claim result.is_empty() == every entrant in entrants { not passes_through(entrant, line) }
 
   // A line is listed once, however many entrants it has.
   claim result.all_distinct(fork => fork)
 
   var below = Set<Line>()
   for done, entrant in entrants {
+    invariant below.is_empty() == every other in entrants[..done] { not passes_through(other, line) }
     invariant every fork: Line {
       below.has(fork) == is_line_below(entrants[..done], line, fork)
     }

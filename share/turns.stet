@@ -2,7 +2,7 @@
 import codec
 import json { Json }
 import sha256
-import ./chances { lines_below, passes_through, path_of }
+import ./chances { in_person, lines_below, passes_through, path_of }
 import ./tree { Line, above, line_key }
 
 pub type Outcome =
@@ -19,16 +19,34 @@ pub Outcome is Json
 
 // How many turns have been used by those in a line.
 pub fn turns_had(earlier: [Turn], line: [Int]) -> Int {
+  claim result == turns_used(earlier, line)
+
   earlier.count(turn => turn.outcome is not :passed and passes_through(path_of(turn.line), line))
 }
 
 // Goes down from the shared ancestors, taking one line at each fork, until it reaches an entrant.
 pub fn next_drawn(seed: Str, entrants: [Line], earlier: [Turn]) -> Line {
   require not entrants.is_empty()
+  claim entrants.has(result)
+  claim every rival in entrants { goes_before(seed, earlier, result, rival) }
 
   var path: Line = []
   loop {
-    path = choose_line(seed, lines_below(entrants, path), earlier) else return above(path)
+    invariant any entrant in entrants { is_in_line(entrant, path) }
+    invariant every rival in entrants {
+      every depth in 0..path.size {
+        if passes_through(rival, path[..depth]) {
+          beats(seed, earlier, path[..depth + 1], line_at(rival, depth))
+        }
+      }
+    }
+
+    lines = lines_below(entrants, path)
+    path = choose_line(seed, lines, earlier) else {
+      prove every entrant in entrants { not passes_through(entrant, path) }
+      prove any entrant in entrants { path == entrant + [in_person] }
+      return above(path)
+    }
   }
 }
 
@@ -36,8 +54,7 @@ pub fn next_drawn(seed: Str, entrants: [Line], earlier: [Turn]) -> Line {
 fn choose_line(seed: Str, lines: [Line], earlier: [Turn]) -> Line? {
   claim (result is none) == lines.is_empty()
   claim if result is some(taken) {
-    lines.has(taken)
-      and every other in lines { turns_had(earlier, taken) <= turns_had(earlier, other) }
+    lines.has(taken) and every other in lines { beats(seed, earlier, taken, other) }
   }
 
   number = turns_had(earlier, []) + 1
@@ -60,4 +77,39 @@ pub fn round_of(entrants: [Line], record: [Turn], index: Int) -> Int {
 pub fn branch_of(entrants: [Line], entrant: Line) -> Line {
   chances.trace_down(entrants, path_of(entrant)).first_where(share => share.ways > 1)?.line
     else entrant
+}
+
+// ## What's proved
+
+// The line that an entrant is in, at the fork that comes after `depth` people.
+pub spec fn line_at(entrant: [Int], depth: Int) -> [Int] {
+  require 0 <= depth <= entrant.size
+
+  (entrant + [in_person])[..depth + 1]
+}
+
+spec fn is_in_line(entrant: [Int], line: [Int]) -> Bool {
+  line.size <= entrant.size + 1 and (entrant + [in_person])[..line.size] == line
+}
+
+pub spec fn turns_used(earlier: [Turn], line: [Int]) -> Int {
+  earlier.count(turn => turn.outcome is :won(_) | :reserve and is_in_line(turn.line, line))
+}
+
+// How many entrants a line has plays no part in this.
+spec fn beats(seed: Str, earlier: [Turn], ours: [Int], theirs: [Int]) -> Bool {
+  number = turns_used(earlier, []) + 1
+  turns_used(earlier, ours) <= turns_used(earlier, theirs)
+    and if turns_used(earlier, ours) == turns_used(earlier, theirs) {
+      ticket(seed, number, ours) <= ticket(seed, number, theirs)
+    }
+}
+
+// Whether the line of `drawn` beats that of `rival`, at every fork that they share.
+pub spec fn goes_before(seed: Str, earlier: [Turn], drawn: [Int], rival: [Int]) -> Bool {
+  every depth in 0..=drawn.size {
+    if passes_through(rival, drawn[..depth]) {
+      beats(seed, earlier, line_at(drawn, depth), line_at(rival, depth))
+    }
+  }
 }
