@@ -44,6 +44,33 @@ test "over many seeds, each entrant is drawn first as often as their trace says"
   }
 }
 
+test "over many seeds, three branches come in each order equally often, in each round afresh" {
+  set_time_limit(2m)
+  entries = all_wanting([[1, 2, 5], [1, 2, 6], [1, 2, 7], [1, 3], [1, 4]], [1, 2, 3, 4])
+  var counts = Map<List<Int>, Int>()
+  for seed in 0..3_600 {
+    counts.get_or_insert(draw("{seed}", entries)[..4].map(turn => turn.line[1]), 0) += 1
+  }
+
+  // The first round has six orders, and any of the three may begin the second. So each count should
+  // be near 200, with a standard deviation of 14.
+  expect counts.size == 18 and counts.all((_, count) => (count - 200).abs() < 42)
+}
+
+test "more cousins in a branch never change which branch is drawn" (
+  seed: Text,
+  descents: List<List<Child>>,
+) {
+  entrants = entrants_from(descents)
+  one_each = Set.of(entrants.map(line => line[..2].list())).into_list()
+  expect branches_drawn(seed, entrants) == branches_drawn(seed, one_each)
+}
+
+fn branches_drawn(seed: Str, entrants: [Line]) -> List<Int> {
+  record = draw(seed, all_wanting(entrants, [1, 2, 3, 4, 5, 6, 7]))
+  record.filter(turn => turn.outcome is :won(_)).map(turn => turn.line[1])
+}
+
 test "at no fork does a line win again while one with fewer wins still wants something" (
   seed: Text,
   descents: List<List<Child>>,

@@ -98,15 +98,27 @@ pub spec fn turns_used(earlier: [Turn], line: [Int]) -> Int {
 
 // How many entrants a line has plays no part in this.
 spec fn beats(seed: Str, earlier: [Turn], ours: [Int], theirs: [Int]) -> Bool {
-  number = turns_used(earlier, []) + 1
   turns_used(earlier, ours) <= turns_used(earlier, theirs)
     and if turns_used(earlier, ours) == turns_used(earlier, theirs) {
-      ticket(seed, number, ours) <= ticket(seed, number, theirs)
+      has_lower_ticket(seed, turns_used(earlier, []) + 1, ours, theirs)
     }
+}
+
+// The conditions only leave out a line that's too long to fit in memory.
+spec fn has_lower_ticket(seed: Str, number: Int, ours: [Int], theirs: [Int]) -> Bool {
+  opaque
+
+  if max(ours.size, theirs.size) <= Size.max_items() {
+    if ticket(seed, number, ours) returns our_ticket and ticket(seed, number, theirs) returns their_ticket {
+      our_ticket <= their_ticket
+    }
+  }
 }
 
 // Whether the line of `drawn` beats that of `rival`, at every fork that they share.
 pub spec fn goes_before(seed: Str, earlier: [Turn], drawn: [Int], rival: [Int]) -> Bool {
+  opaque
+
   every depth in 0..=drawn.size {
     if passes_through(rival, drawn[..depth]) {
       beats(seed, earlier, line_at(drawn, depth), line_at(rival, depth))
