@@ -8,16 +8,19 @@ import ./turns { Turn }
 pub fn next_keeper(record: [Turn], entries: Entries, item: Int, declined_by: [Int]) -> Int? {
   claim if result is some(next) {
     not declined_by.has(next)
-      and record.any(
-        turn => end_of(turn.line) == next and entries.get(turn.line)?.has(item) == true
-      )
+      and record.any(turn => turn.line.last() == next and entries.get(turn.line)?.has(item) == true)
+  }
+
+  // Nobody who is willing is passed over for someone who was drawn after them.
+  claim if result is some(next) {
+    any index, turn in record {
+      turn.line.last() == next and is_next_willing(record, entries, item, declined_by, index)
+    }
   }
 
   // An item isn't left without a keeper while anyone who ranked it is still willing.
   claim if result is none {
-    every turn in record {
-      entries.get(turn.line)?.has(item) != true or declined_by.has(end_of(turn.line))
-    }
+    every turn in record { not is_willing(entries, item, declined_by, turn) }
   }
 
   won_at = record.find_where(turn => turn.outcome == :won(item))
@@ -28,4 +31,41 @@ pub fn next_keeper(record: [Turn], entries: Entries, item: Int, declined_by: [In
   }
 
   none
+}
+
+// ## What's proved
+
+spec fn is_willing(entries: Entries, item: Int, declined_by: [Int], turn: Turn) -> Bool {
+  entries.get(turn.line)?.has(item) == true
+    and turn.line.last() is some(person)
+    and not declined_by.has(person)
+}
+
+// Whether the turn at `index` is the first with someone willing, from that in which `item` was won.
+spec fn is_next_willing(
+  record: [Turn],
+  entries: Entries,
+  item: Int,
+  declined_by: [Int],
+  index: Int,
+) -> Bool {
+  require 0 <= index < record.size
+
+  is_willing(entries, item, declined_by, record[index]) and any won in 0..record.size {
+    is_first_win(record, item, won) and every other, skipped in record {
+      if turns_after(record, won, other) < turns_after(record, won, index) {
+        not is_willing(entries, item, declined_by, skipped)
+      }
+    }
+  }
+}
+
+spec fn is_first_win(record: [Turn], item: Int, index: Int) -> Bool {
+  record.get(index)?.outcome == :won(item)
+    and every earlier in 0..index { record[earlier].outcome != :won(item) }
+}
+
+// How far `index` is after `start`, going round from the end of the record to its beginning.
+spec fn turns_after(record: [Turn], start: Int, index: Int) -> Int {
+  if index >= start { index - start } else { index + record.size - start }
 }
