@@ -22,6 +22,21 @@ pub fn make(edit db: State, edit tx: saved_state.Tx, _key: Int) {
 
   drawn = lottery.draw(sealed.seed, sealed.entries)
   for index, turn in drawn {
+    invariant every key: Int {
+      db.turns.row(key) == if 0 <= key < index { some(drawn[key]) } else { (old db).turns.row(key) }
+    }
+
+    invariant every done in 0..index {
+      if drawn[done].outcome is :won(item) {
+        db.custody.row(item) == Custody { keeper: drawn[done].line.last(), since: tx.now }
+      }
+    }
+
+    invariant every item: Int {
+      db.custody.row(item) == (old db).custody.row(item)
+        or any done in 0..index { drawn[done].outcome == :won(item) }
+    }
+
     db.turns.put(index, turn)
     if turn.outcome is :won(item) {
       db.custody.put(item, Custody { keeper: end_of(turn.line), since: tx.now })

@@ -19,11 +19,11 @@ import ./people
 import ./routes
 import ./state { database }
 
-// Only these functions can look inside a ranking or the sealed seed.
-claim never uses private_rows.read_as except [access.own_ranking, access.unseal]
+// Only these functions can look inside a ranking or the sealed seed. The rules send nobody anything.
+claim never uses private_rows.read_as except [access.own_ranking, access.unseal, state.State.rules]
 
 // No query reads the sealed seed, or any ranking but its caller's.
-claim never uses access.unseal except [drawing.make, custody.successor]
+claim never uses access.unseal except [drawing.make, custody.successor, state.State.rules]
 
 fn main() {
   system.private_file_modes()  // so that this machine's other users can't read what it saves

@@ -9,9 +9,12 @@ import server/private_rows { Private }
 import server/saved_state
 import server/store
 import ../share/catalog { Description }
+import ../share/lottery
 import ../share/ranking { Ranking }
+import ../share/seal { seal_of }
 import ../share/tree { Line, Person, Tree }
 import ../share/turns { Turn }
+import ./access
 import ./roles { Role }
 
 // A form shows the message that follows each `where`.

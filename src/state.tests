@@ -52,6 +52,9 @@ test "the historian gives a place, and its holder confirms the descent" {
     == "nobody confirms a descent or ranks for someone else"
 }
 
+// This draws person 2 before person 3, and 3 before 4, as check_draw.py's tickets do.
+const seed = "seed 2"
+
 // Ann has confirmed her descent, and entries close this long after the time of each change.
 fn closing_in(time_left: Duration) -> State {
   var db = State {}
@@ -61,8 +64,8 @@ fn closing_in(time_left: Duration) -> State {
   db.places.put("ann", Place { person: 2, confirmed_line: [1, 2] })
   db.put_draw(Draw {
     closes_at: Moment.epoch() + time_left,
-    seal: "seal",
-    seed: Private(seed_owner, "seed"),
+    seal: seal_of(seed),
+    seed: Private(seed_owner, seed),
   })
 
   db
@@ -98,6 +101,18 @@ test "the sealed seed never changes" {
   expect broken_by("historian", before, db => db.draws.remove(the_draw)) == rule
 }
 
+test "entries open with a seal that fits the seed" {
+  (sealed, expected) =
+    each<(Text, Text?)>((seed, none), ("luckier", "the seal fits the sealed seed"))
+  opened = Draw {
+    closes_at: Moment.epoch() + 1h,
+    seal: seal_of(seed),
+    seed: Private(seed_owner, sealed),
+  }
+
+  expect broken_by("historian", State {}, db => db.put_draw(opened)) == expected
+}
+
 test "a ranking is changed only by its owner, and only until entries close" {
   anns = Private<Ranking>.new("ann", [1])
   expect broken_by("ann", closing_in(1h), db => db.rankings.put("ann", anns)) is none
@@ -107,27 +122,80 @@ test "a ranking is changed only by its owner, and only until entries close" {
     == "everything freezes when entries close"
 }
 
+// Ann, Bo and Cy are persons 2, 3 and 4. They all want the diary, and nobody wants the watch.
+fn entered(time_left: Duration) -> State {
+  var db = closing_in(time_left)
+  db.items.put(2, Item { description: Description { title: "Watch" } })
+  for (account, person) in [("ann", 2), ("bo", 3), ("cy", 4)] {
+    db.people.put(person, Person { name: account, parents: [1] })
+    db.places.put(account, Place { person, confirmed_line: [1, person] })
+    db.rankings.put(account, Private<Ranking>.new(account, [1]))
+  }
+
+  db
+}
+
 fn draw_for_ann(edit db: State) {
-  edit_draw(edit db, draw => draw.made = Made { at: Moment.epoch(), seed: "seed" })
+  edit_draw(edit db, draw => draw.made = Made { at: Moment.epoch(), seed })
   db.turns.put(0, Turn { line: [1, 2], outcome: :won(1) })
+  db.turns.put(1, Turn { line: [1, 3], outcome: :reserve })
+  db.turns.put(2, Turn { line: [1, 4], outcome: :reserve })
   db.custody.put(1, Custody { keeper: 2, since: Moment.epoch() })
 }
 
 // The closing time is still ahead, as it would be if the clock had been set back.
 fn drawn() -> State {
-  var db = closing_in(1h)
+  var db = entered(1h)
   draw_for_ann(edit db)
   db
 }
 
 test "the draw is made once, after entries close" {
   rule = "the draw is made once, after entries close"
-  expect broken_by("", closing_in(0h), draw_for_ann) is none
-  expect broken_by("historian", closing_in(1ms), draw_for_ann) == rule
+  expect broken_by("", entered(0h), draw_for_ann) is none
+  expect broken_by("historian", entered(1ms), draw_for_ann) == rule
   expect broken_by("historian", drawn(), db => edit_draw(edit db, draw => draw.made = none)) == rule
   expect broken_by("historian", drawn(), db => db.turns.remove(0)) == rule
   expect broken_by("historian", drawn(), db => db.items.remove(1))
     == "everything freezes when entries close"
+}
+
+// Returns the rule that's broken if the change which makes the draw also makes this edit.
+fn broken_by_rigging(rig: fn(edit State)) -> Text? {
+  broken_by("", entered(0h), db => {
+    draw_for_ann(edit db)
+    rig(edit db)
+  })
+}
+
+test "the seed that's published is the one that was sealed" {
+  made = Made { at: Moment.epoch(), seed: "luckier" }
+  expect broken_by_rigging(db => edit_draw(edit db, draw => draw.made = made))
+    == "the seed that's published is the one that was sealed"
+}
+
+test "no turn of the draw is altered, left out or added" {
+  rule = "the record is the draw that the seed and the rankings give"
+  expect broken_by_rigging(db => db.turns.put(0, Turn { line: [1, 3], outcome: :won(1) })) == rule
+  expect broken_by_rigging(db => db.turns.put(0, Turn { line: [1, 2], outcome: :won(2) })) == rule
+  expect broken_by_rigging(db => db.turns.remove(2)) == rule
+  index = each(-1, 3)
+  expect broken_by_rigging(db => db.turns.put(index, Turn { line: [1, 2], outcome: :reserve }))
+    == rule
+}
+
+test "an item's first keeper is whoever won it, who has yet to accept it" {
+  (rule, anns) =
+    ("an item's first keeper is whoever won it", Custody { keeper: 2, since: Moment.epoch() })
+  for rigged in [
+    Custody { ..anns, keeper: 3 }, Custody { ..anns, keeper: none },
+    Custody { ..anns, is_accepted: true }, Custody { ..anns, declined_by: [3] },
+  ] {
+    expect broken_by_rigging(db => db.custody.put(1, rigged)) == rule
+  }
+
+  expect broken_by_rigging(db => db.custody.remove(1)) == rule
+  expect broken_by_rigging(db => db.custody.put(2, anns)) == rule
 }
 
 test "only its keeper accepts or declines an item" {
