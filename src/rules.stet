@@ -79,6 +79,12 @@ pub State is saved_state.Stored {
     )
     proved require kept_declined
 
+    kept_succession = tx.keeps_rule(
+      "a declined item passes to the next person drawn, who has yet to accept it",
+      is_the_draw or passes_to_next(before, after, now),
+    )
+    proved require kept_succession
+
     tx.guard_rule(
       "everyone descends from the shared ancestors",
       same_tree(before, after) or after.tree().is_sound(),
@@ -208,5 +214,15 @@ fn never_returns(before: State, after: State) -> Bool {
     if later.keeper == earlier.keeper { return later.declined_by == earlier.declined_by }
     if later.keeper is some(next) and later.declined_by.has(next) { return false }
     earlier.keeper is some(decliner) and later.declined_by == earlier.declined_by + [decliner]
+  })
+}
+
+fn passes_to_next(before: State, after: State, now: Moment) -> Bool {
+  after.custody.all_changes(before.custody, (item, old_row, new_row) => {
+    (some(earlier), some(later)) = (old_row, new_row) else return false
+    if later.keeper == earlier.keeper { return true }
+    sealed = access.unseal(before, now) else return false
+    due = next_keeper(before.turns.all().values(), sealed.entries, item, later.declined_by)
+    later.keeper == due and not later.is_accepted
   })
 }

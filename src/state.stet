@@ -12,6 +12,7 @@ import ../share/catalog { Description }
 import ../share/lottery
 import ../share/ranking { Ranking }
 import ../share/seal { seal_of }
+import ../share/succession { next_keeper }
 import ../share/tree { Line, Person, Tree }
 import ../share/turns { Turn }
 import ./access

@@ -215,6 +215,28 @@ test "an item never returns to someone who declined it" {
     == "an item never returns to someone who declined it"
 }
 
+test "a keeper who declines can't choose who is next, or accept for them" {
+  to_bo = Custody { keeper: 3, since: Moment.epoch(), declined_by: [2] }
+  rigged = each(
+    Custody { ..to_bo, keeper: 4 },
+    Custody { ..to_bo, keeper: none },
+    Custody { ..to_bo, is_accepted: true },
+  )
+  expect broken_by("ann", drawn(), db => db.custody.put(1, rigged))
+    == "a declined item passes to the next person drawn, who has yet to accept it"
+}
+
+test "a keeper may accept, and the last to decline leaves the item with nobody" {
+  var before = drawn()
+  cys = Custody { keeper: 4, since: Moment.epoch(), declined_by: [2, 3] }
+  before.custody.put(1, cys)
+  answered = each(
+    Custody { ..cys, is_accepted: true },
+    Custody { ..cys, keeper: none, declined_by: [2, 3, 4] },
+  )
+  expect broken_by("cy", before, db => db.custody.put(1, answered)) is none
+}
+
 test "nobody asks for a copy in another's name" {
   request = CopyRequest { note: "Please" }
   expect broken_by("bo", drawn(), db => db.copy_requests.put((1, "bo"), request)) is none
