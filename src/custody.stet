@@ -27,7 +27,19 @@ export mutation decline(user: User, edit db: State, edit tx: Tx, item: Int) {
 // Requests for a copy go on with the item, apart from the new keeper's own and those that the last
 // one answered.
 fn drop_settled_requests(edit db: State, item: Int, keeper: Int?) {
-  for key in db.copy_requests.all().under(item).keys() {
+  keys = db.copy_requests.all().under(item).keys()
+  for done, key in keys {
+    invariant every index in 0..done {
+      if db.copy_requests.row(keys[index]) is some(kept) { kept.stage is :waiting }
+    }
+    invariant every index in done..keys.size {
+      db.copy_requests.row(keys[index]) == (old db).copy_requests.row(keys[index])
+    }
+
+    invariant every other: (Int, Text) {
+      if (old db).copy_requests.row(other) is none { db.copy_requests.row(other) is none }
+    }
+
     is_keepers = keeper is not none and db.places.get(key.1)?.person == keeper
     if is_keepers or db.copy_requests.get(key)?.stage != :waiting { db.copy_requests.remove(key) }
   }

@@ -85,15 +85,38 @@ pub State is saved_state.Stored {
     )
     proved require kept_succession
 
+    kept_words =
+      tx.keeps_rule("nobody writes in another's name", only_own_words(before, after, caller))
+    proved require kept_words
+
+    kept_answers = tx.keeps_rule(
+      "only whoever holds an item answers a request for a copy",
+      only_holder_answers(before, after, caller, is_historian),
+    )
+    proved require kept_answers
+
+    kept_requests = tx.keeps_rule(
+      "a request is erased only by its asker, or once it's settled and the item passes on",
+      only_settled_erased(before, after, caller),
+    )
+    proved require kept_requests
+
+    kept_replies = tx.keeps_rule(
+      "an answered request doesn't pass on with the item",
+      is_the_draw or leaves_no_answers(before, after),
+    )
+    proved require kept_replies
+
+    kept_names = tx.keeps_rule(
+      "only the historian names someone else",
+      is_historian or only_own_name(before, after, caller),
+    )
+    proved require kept_names
+
     tx.guard_rule(
       "everyone descends from the shared ancestors",
       same_tree(before, after) or after.tree().is_sound(),
     )
-    tx.guard_rule(
-      "only the historian names someone else",
-      is_historian or only_own_name(before, after, caller),
-    )
-    tx.guard_rule("nobody writes in another's name", only_own_words(before, after, caller))
   }
 }
 
@@ -202,6 +225,8 @@ fn only_own_words(before: State, after: State, caller: Str) -> Bool {
   only_own_message and only_own_request
 }
 
+// ## Keepers
+
 fn only_own_custody(before: State, after: State, caller: Str) -> Bool {
   after.custody.all_changes(before.custody, (_, earlier, _) => {
     before.places.get(caller) is some(place) and earlier?.keeper == place.person
@@ -224,5 +249,39 @@ fn passes_to_next(before: State, after: State, now: Moment) -> Bool {
     sealed = access.unseal(before, now) else return false
     due = next_keeper(before.turns.all().values(), sealed.entries, item, later.declined_by)
     later.keeper == due and not later.is_accepted
+  })
+}
+
+// ## Requests for copies
+
+fn only_holder_answers(before: State, after: State, caller: Str, is_historian: Bool) -> Bool {
+  after.copy_requests.all_changes(before.copy_requests, (key, _, later) => {
+    request = later else return true
+    if request.stage is :waiting { return key.1 == caller and request.reply.is_empty() }
+    keeper = before.custody.get(key.0)?.keeper else return is_historian
+    before.places.get(caller)?.person == keeper
+  })
+}
+
+fn passes_on(before: State, after: State, item: Int) -> Bool {
+  after.custody.get(item)?.keeper != before.custody.get(item)?.keeper
+}
+
+// A request is settled if it has been answered, or if its asker now keeps the original.
+fn only_settled_erased(before: State, after: State, caller: Str) -> Bool {
+  after.copy_requests.all_changes(before.copy_requests, (key, earlier, later) => {
+    (item, asker) = key
+    if later is not none or asker == caller { return true }
+    has_original =
+      after.places.get(asker) is some(place) and after.custody.get(item)?.keeper == place.person
+    passes_on(before, after, item) and (earlier?.stage != :waiting or has_original)
+  })
+}
+
+// Otherwise whoever holds the item next could read the last keeper's replies.
+fn leaves_no_answers(before: State, after: State) -> Bool {
+  after.custody.all_changes(before.custody, (item, _, _) => {
+    not passes_on(before, after, item)
+      or after.copy_requests.all().under(item).values().all(request => request.stage is :waiting)
   })
 }
