@@ -55,6 +55,8 @@ pub fn Tree.is_sound(self) -> Bool {
 // Every line that leads to someone, beginning with those through their first parent.
 // allow(may-not-terminate): the server saves only sound trees, which have no loops.
 pub fn Tree.lines_to(self, number: Int) -> List<Line> {
+  claim every line in result { line.last() == number and @is_descent(line) }
+
   person = @people.get(number) else return []
   if person.parents.is_empty() { return [[number]] }
 
@@ -64,6 +66,16 @@ pub fn Tree.lines_to(self, number: Int) -> List<Line> {
   }
 
   lines
+}
+
+// Whether `line` begins with someone who has no parents, and goes from parent to child.
+pub spec fn Tree.is_descent(self, line: [Int]) -> Bool {
+  opaque
+
+  every step, number in line {
+    @people.get(number) is some(person)
+      and if step == 0 { person.parents.is_empty() } else { person.parents.has(line[step - 1]) }
+  }
 }
 
 // Every line in the tree, with parents before their children.

@@ -97,15 +97,33 @@ pub fn State.account_of(self, person: Int) -> Text? { @places.find(it => it.pers
 
 // The lines of those who are taking part, which the whole family may know.
 pub fn State.entrants(self) -> List<Line> {
+  claim every line in result {
+    any account: Text { @entry_of(account) == line }
+  }
+  claim every account: Text {
+    if @entry_of(account) is some(line) { result.has(line) }
+  }
+
   family_tree = @tree()
   lines =
     @rankings.all().keys().filter_map(account => line_of(family_tree, try @places.get(account)))
   lines.sorted()
 }
 
+// The one line through which an account takes part, if it does.
+pub spec fn State.entry_of(self, account: Text) -> Line? {
+  if @rankings.row(account) is none { return none }
+  line_of(@tree(), try @places.row(account))
+}
+
 // If the historian has corrected the tree since someone confirmed, they stay in the draw, through
 // their line as it is now.
 fn line_of(family_tree: Tree, place: Place) -> Line? {
+  spec own_lines = family_tree.lines_to(place.person)
+  claim (result is none) == (place.confirmed_line is none or own_lines.is_empty())
+  claim if result is some(line) { own_lines.has(line) }
+  claim if place.confirmed_line is some(chosen) and own_lines.has(chosen) { result == chosen }
+
   confirmed = try place.confirmed_line
   lines = family_tree.lines_to(place.person)
   if lines.has(confirmed) { confirmed } else { lines.first() }
