@@ -29,7 +29,8 @@ pub fn lines_below(entrants: [Line], line: [Int]) -> List<Line> {
 
   var below = Set<Line>()
   for done, entrant in entrants {
-    invariant below.is_empty() == every other in entrants[..done] { not passes_through(other, line) }
+    invariant below.is_empty()
+      == every other in entrants[..done] { not passes_through(other, line) }
     invariant every fork: Line {
       below.has(fork) == is_line_below(entrants[..done], line, fork)
     }

@@ -109,7 +109,8 @@ spec fn has_lower_ticket(seed: Str, number: Int, ours: [Int], theirs: [Int]) -> 
   opaque
 
   if max(ours.size, theirs.size) <= Size.max_items() {
-    if ticket(seed, number, ours) returns our_ticket and ticket(seed, number, theirs) returns their_ticket {
+    if ticket(seed, number, ours) returns our_ticket
+        and ticket(seed, number, theirs) returns their_ticket {
       our_ticket <= their_ticket
     }
   }

@@ -93,16 +93,20 @@ pub data Unsealed { seed: Text, entries: Entries }
 pub fn unseal(db: State, now: Moment) -> Unsealed? {
   claim (result is not none) == db.is_closed(now)
   claim if result is some(opened) {
-    db.draw() is some(saved) and saved.seed.read(private_rows.read_as(state.seed_owner)) == opened.seed
+    db.draw() is some(saved)
+      and saved.seed.read(private_rows.read_as(state.seed_owner)) == opened.seed
   }
 
   // Each entrant is in the draw with their own ranking, and nobody else is in it.
   claim if result is some(opened) {
     every line: Line { opened.entries.has(line) == db.entrants().has(line) }
   }
+
   claim if result is some(opened) {
     every line, wanted in opened.entries {
-      line.last() is some(person) and db.account_of(person) is some(account) and ranking_of(db, account) == wanted
+      line.last() is some(person)
+        and db.account_of(person) is some(account)
+        and ranking_of(db, account) == wanted
     }
   }
 
@@ -119,9 +123,12 @@ pub fn unseal(db: State, now: Moment) -> Unsealed? {
 }
 
 fn ranking_of(db: State, account: Str) -> Ranking? {
-  claim if db.rankings.row(account) is some(row) and row.read(private_rows.read_as(account)) is some(saved) {
+  claim if db.rankings.row(account) is some(row)
+      and row.read(private_rows.read_as(account)) is some(saved) {
     result == saved.filter(number => db.items.has(number))
-  } else { result is none }
+  } else {
+    result is none
+  }
 
   stored = try db.rankings.get(account)
   wanted = try stored.read(private_rows.read_as(account))

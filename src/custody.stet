@@ -32,6 +32,7 @@ fn drop_settled_requests(edit db: State, item: Int, keeper: Int?) {
     invariant every index in 0..done {
       if db.copy_requests.row(keys[index]) is some(kept) { kept.stage is :waiting }
     }
+
     invariant every index in done..keys.size {
       db.copy_requests.row(keys[index]) == (old db).copy_requests.row(keys[index])
     }

@@ -16,10 +16,12 @@ import ./access
 import ./custody
 import ./drawing
 import ./people
+import ./privacy
 import ./routes
 import ./state { database }
 
-// Only these functions can look inside a ranking or the sealed seed. The rules send nobody anything.
+// Only these functions can look inside a ranking or the sealed seed. The rules send nobody
+// anything.
 claim never uses private_rows.read_as except [access.own_ranking, access.unseal, state.State.rules]
 
 // No query reads the sealed seed, or any ranking but its caller's.

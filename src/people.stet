@@ -57,8 +57,12 @@ fn progress_of(db: State, member: members.Member) -> Progress {
 }
 
 export query list(staff: Staff) -> List<Account> {
-  db = database.state()
-  database.members().list().items.map(member => Account {
+  accounts(staff, database.state(), database.members().list().items)
+}
+
+// privacy.stet covers this and not `list`, so put any new logic here.
+pub fn accounts(staff: Staff, db: State, everyone: [members.Member]) -> List<Account> {
+  everyone.map(member => Account {
     id: member.id,
     name: account.name_of(db, member.id),
     email: member.name,

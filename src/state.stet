@@ -100,13 +100,21 @@ pub fn State.entrants(self) -> List<Line> {
   claim every line in result {
     any account: Text { @entry_of(account) == line }
   }
+
   claim every account: Text {
     if @entry_of(account) is some(line) { result.has(line) }
   }
 
   family_tree = @tree()
-  lines =
-    @rankings.all().keys().filter_map(account => line_of(family_tree, try @places.get(account)))
+
+  // This doesn't walk the rankings, since privacy.stet's proof couldn't follow that.
+  placed = @places.all().to_list().map(((account, place)) => (place, @rankings.has(account)))
+  lines = placed.filter_map(((place, has_ranked)) => if has_ranked {
+    line_of(family_tree, place)
+  } else {
+    none
+  })
+
   lines.sorted()
 }
 
