@@ -1,9 +1,10 @@
 // A keeper accepts or declines what they've been drawn for.
 import server/backend { Tx, User }
+import server/store { Table }
 import ../share/succession { next_keeper }
 import ./access
 import ./notices
-import ./state { Custody, State }
+import ./state { CopyRequest, Custody, State }
 
 export mutation accept(user: User, edit db: State, edit tx: Tx, item: Int) {
   held = access.own_custody(db, access.viewer(db, user), item)
@@ -16,33 +17,38 @@ export mutation accept(user: User, edit db: State, edit tx: Tx, item: Int) {
 export mutation decline(user: User, edit db: State, edit tx: Tx, item: Int) {
   viewer = access.viewer(db, user)
   declined_by = access.own_custody(db, viewer, item).declined_by + [viewer.own_place().person]
+  title = db.item(item).description.title
   keeper = successor(db, tx.now, item, declined_by)
   db.custody.put(item, Custody { keeper, since: tx.now, declined_by })
-  drop_settled_requests(edit db, item, keeper)
+  keepers_account = if keeper is some(person) { db.account_of(person) } else { none }
+  drop_settled_requests(edit db.copy_requests, item, keepers_account)
   if keeper is some(person) {
-    notices.tell_person(db, edit tx, person, :passed_to_you(db.item(item).description.title))
+    notices.tell_person(db, edit tx, person, :passed_to_you(title))
   }
 }
 
 // Requests for a copy go on with the item, apart from the new keeper's own and those that the last
 // one answered.
-fn drop_settled_requests(edit db: State, item: Int, keeper: Int?) {
-  keys = db.copy_requests.all().under(item).keys()
+fn drop_settled_requests(
+  edit requests: Table<(Int, Text), CopyRequest>,
+  item: Int,
+  keepers_account: Text?,
+) {
+  keys = requests.all().under(item).keys()
   for done, key in keys {
     invariant every index in 0..done {
-      if db.copy_requests.row(keys[index]) is some(kept) { kept.stage is :waiting }
+      if requests.row(keys[index]) is some(kept) { kept.stage is :waiting }
     }
 
     invariant every index in done..keys.size {
-      db.copy_requests.row(keys[index]) == (old db).copy_requests.row(keys[index])
+      requests.row(keys[index]) == (old requests).row(keys[index])
     }
 
     invariant every other: (Int, Text) {
-      if (old db).copy_requests.row(other) is none { db.copy_requests.row(other) is none }
+      if (old requests).row(other) is none { requests.row(other) is none }
     }
 
-    is_keepers = keeper is not none and db.places.get(key.1)?.person == keeper
-    if is_keepers or db.copy_requests.get(key)?.stage != :waiting { db.copy_requests.remove(key) }
+    if keepers_account == key.1 or requests.get(key)?.stage != :waiting { requests.remove(key) }
   }
 }
 

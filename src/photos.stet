@@ -17,9 +17,9 @@ export mutation set(
   After(NewPhoto { number, photo })
 }
 
-data NewPhoto { number: Int, photo: calls.Upload<8_000_000> }
+pub type NewPhoto { number: Int, photo: calls.Upload<8_000_000> }
 
-NewPhoto is backend_uploads.Change {
+pub NewPhoto is backend_uploads.Change {
   fn save(self, _historian: Staff, edit db: State, edit tx: Tx, file: SavedFile) {
     schedule.check_not_closed(db, tx.now)
     if not file.is_picture() {

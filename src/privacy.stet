@@ -3,21 +3,29 @@
 //
 // It doesn't cover mail, timing, or an export that isn't listed here. secrets.tests finds every
 // export by itself.
-import server/backend { Now, Staff, User }
+import calls { Edit, Seen }
+import server/backend { Now, Staff, Tx, User }
+import server/backend_uploads { SavedFile }
 import server/members { Member }
 import server/private_rows { Private }
+import ../share/catalog { Description }
 import ../share/ranking { Ranking }
+import ../share/tree { Line }
 import ./account
-import ./ancestry
+import ./ancestry { Details }
 import ./copies
+import ./custody
 import ./drawing
 import ./family
 import ./items
 import ./people
+import ./photos
+import ./places
 import ./rankings
 import ./register
+import ./roles { Role }
 import ./schedule
-import ./state { Draw, State }
+import ./state { Draw, Message, Reply, State }
 
 // What an entrant might have ranked instead: any items, in any order.
 pub data Secret { owner: Text, ranking: Ranking }
@@ -25,8 +33,8 @@ pub data Secret { owner: Text, ranking: Ranking }
 // The family may know who has entered, so this doesn't enter anyone.
 fn other_world(db: State, secret: Secret) -> State {
   var other = copy db
-  if db.rankings.has(secret.owner) {
-    other.rankings.put(secret.owner, Private(secret.owner, secret.ranking))
+  if db.rankings.get(secret.owner) is some(saved) {
+    other.rankings.put(secret.owner, Private(saved.owner, secret.ranking))
   }
 
   other
@@ -105,4 +113,221 @@ fn is_answered_alike(one: State, other: State, user: User, query: Query) -> Proo
 fn reads_alike<T, E>(one: State, other: State, read: fn(State) -> T fails E) -> ProofOnly<Bool> {
   (first, second) = (outcome(() => read(one)), outcome(() => read(other)))
   proof_only(identical(first, second))
+}
+
+// ## Mutations
+
+// Where a mutation starts from.
+pub data Trial { db: State, tx: Tx, secret: Secret }
+
+pub type RelativesMutation =
+  | tell_historian(Message)
+  | confirm_descent(Line)
+  | rank(item: Int)
+  | unrank(item: Int)
+  | move(item: Int, before: Int?)
+  | leave_draw
+  | accept(item: Int)
+  | ask(item: Int, note: Message)
+  | withdraw_request(item: Int)
+  | answer(Seen<copies.Request>, is_sent: Bool, reply: Reply)
+
+pub fn taking_part_reveals_no_ranking(
+  trial: Trial,
+  user: User,
+  mutation: RelativesMutation,
+) -> ProofOnly<Bool> fails nothing {
+  claim result
+
+  // The server always gives a mutation its caller's own transaction.
+  if user.id == trial.secret.owner or user.id != trial.tx.user_id { return proof_only(true) }
+  match mutation {
+    :tell_historian(message) =>
+      trial.writes_alike((db, tx) => places.tell_historian(edit db, edit tx, message))
+    :confirm_descent(line) =>
+      trial.writes_alike((db, tx) => places.confirm_descent(user, edit db, edit tx, line))
+    :rank(item) => trial.writes_alike((db, tx) => rankings.add(user, edit db, edit tx, item))
+    :unrank(item) => trial.writes_alike((db, tx) => rankings.remove(user, edit db, edit tx, item))
+    :move(item, before) =>
+      trial.writes_alike((db, tx) => rankings.move(user, edit db, edit tx, item, before))
+    :leave_draw => trial.writes_alike((db, tx) => rankings.withdraw(user, edit db, edit tx))
+    :accept(item) => trial.writes_alike((db, tx) => custody.accept(user, edit db, edit tx, item))
+    :ask(item, note) =>
+      trial.writes_alike((db, tx) => copies.ask(user, edit db, edit tx, item, note))
+    :withdraw_request(item) =>
+      trial.writes_alike((db, tx) => copies.withdraw(user, edit db, edit tx, item))
+    :answer(seen, is_sent, reply) =>
+      trial.writes_alike((db, tx) => copies.answer(user, edit db, edit tx, seen, is_sent, reply))
+  }
+}
+
+// The historian's mutations are in groups, since one proof of them all is too large.
+pub type RecordsMutation =
+  | add_person(Details)
+  | update_person(number: Int, change: Edit<Details>)
+  | remove_person(number: Int, seen: Seen<Text>)
+  | add_item(Description)
+  | update_item(number: Int, change: Edit<Description>)
+  | remove_item(number: Int, seen: Seen<Description>)
+  | set_photo(photos.NewPhoto, SavedFile)
+
+pub fn recording_reveals_no_ranking(
+  trial: Trial,
+  staff: Staff,
+  mutation: RecordsMutation,
+) -> ProofOnly<Bool> fails nothing {
+  claim result
+
+  match mutation {
+    :add_person(details) =>
+      trial.writes_alike((db, tx) => ancestry.add(staff, edit db, edit tx, details))
+    :update_person(number, change) =>
+      trial.writes_alike((db, tx) => ancestry.update(staff, edit db, edit tx, number, change))
+    :remove_person(number, seen) =>
+      trial.writes_alike((db, tx) => ancestry.remove(staff, edit db, edit tx, number, seen))
+    :add_item(description) =>
+      trial.writes_alike((db, tx) => items.add(staff, edit db, edit tx, description))
+    :update_item(number, change) =>
+      trial.writes_alike((db, tx) => items.update(staff, edit db, edit tx, number, change))
+    :remove_item(number, seen) =>
+      trial.writes_alike((db, tx) => items.remove(staff, edit db, edit tx, number, seen))
+    :set_photo(photo, file) =>
+      trial.writes_alike((db, tx) => photo.save(staff, edit db, edit tx, file))
+  }
+}
+
+pub type AccountsMutation =
+  | set_role(id: Text, role: Role)
+  | set_disabled(id: Text, is_disabled: Bool)
+
+pub fn managing_accounts_reveals_no_ranking(
+  trial: Trial,
+  staff: Staff,
+  mutation: AccountsMutation,
+) -> ProofOnly<Bool> fails nothing {
+  claim result
+
+  match mutation {
+    :set_role(id, role) =>
+      trial.writes_alike((db, tx) => people.set_role(staff, edit db, edit tx, id, role))
+    :set_disabled(id, is_disabled) =>
+      trial.writes_alike((db, tx) => people.set_disabled(staff, edit db, edit tx, id, is_disabled))
+  }
+}
+
+// Inviting someone is left out, since the prover can't tell that the library makes the same account
+// in both worlds.
+pub fn withdrawing_an_invitation_reveals_no_ranking(
+  trial: Trial,
+  staff: Staff,
+  id: Text,
+) -> ProofOnly<Bool> fails nothing {
+  claim result
+
+  trial.writes_alike((db, tx) => people.withdraw(staff, edit db, edit tx, id))
+}
+
+pub type PlacesMutation =
+  | dismiss_message(id: Text, seen: Seen<Text>)
+  | give_place(id: Text, person: Int)
+  | take_back_place(id: Text, seen: Seen<Int?>)
+
+pub fn giving_places_reveals_no_ranking(
+  trial: Trial,
+  staff: Staff,
+  mutation: PlacesMutation,
+) -> ProofOnly<Bool> fails nothing {
+  claim result
+
+  match mutation {
+    :dismiss_message(id, seen) =>
+      trial.writes_alike((db, _) => places.dismiss_message(staff, edit db, id, seen))
+    :give_place(id, person) =>
+      trial.writes_alike((db, tx) => places.give(staff, edit db, edit tx, id, person))
+    :take_back_place(id, seen) =>
+      trial.writes_alike((db, tx) => places.take_back(staff, edit db, edit tx, id, seen))
+  }
+}
+
+pub type ScheduleMutation =
+  | open(schedule.Opening)
+  | move_closing(seen: Seen<Moment>, closes_at: Moment)
+  | close_now
+
+pub fn scheduling_reveals_no_ranking(
+  trial: Trial,
+  staff: Staff,
+  mutation: ScheduleMutation,
+) -> ProofOnly<Bool> fails nothing {
+  claim result
+
+  match mutation {
+    :open(opening) => trial.writes_alike((db, tx) => opening.save(staff, edit db, edit tx))
+    :move_closing(seen, closes_at) => trial.writes_alike(
+      (db, tx) => schedule.move_closing(staff, edit db, edit tx, seen, closes_at)
+    )
+    :close_now => trial.writes_alike((db, tx) => schedule.close_now(staff, edit db, edit tx))
+  }
+}
+
+// Who a declined item goes to has to depend on the rankings. Nothing else about declining does.
+pub fn declining_reveals_only_the_next_keeper(
+  trial: Trial,
+  user: User,
+  item: Int,
+) -> ProofOnly<Bool> fails nothing {
+  claim result
+
+  (first, second) = trial.run((db, tx) => custody.decline(user, edit db, edit tx, item))
+  prove identical(first.outcome, second.outcome)
+  if first.db.custody.get(item)?.keeper != second.db.custody.get(item)?.keeper {
+    return proof_only(identical(first.outcome, second.outcome))
+  }
+
+  prove identical(first.db.custody, second.db.custody)
+  prove every key: (Int, Text) {
+    identical(first.db.copy_requests.row(key), second.db.copy_requests.row(key))
+  }
+
+  prove identical(first.db.copy_requests, second.db.copy_requests)
+  proof_only(end_alike(first, second, trial.secret.owner))
+}
+
+fn Trial.writes_alike<T: Owned, E>(
+  self,
+  write: fn(edit State, edit Tx) -> T fails E,
+) -> ProofOnly<Bool> {
+  (first, second) = @run(write)
+  proof_only(end_alike(first, second, @secret.owner))
+}
+
+data Ending<T, E> { outcome: Outcome<T, E>, db: State }
+
+fn Trial.run<T: Owned, E>(
+  self,
+  write: fn(edit State, edit Tx) -> T fails E,
+) -> (Ending<T, E>, Ending<T, E>) {
+  (@run_in(@db, write), @run_in(other_world(@db, @secret), write))
+}
+
+fn Trial.run_in<T, E>(
+  self,
+  world: State,
+  write: fn(edit State, edit Tx) -> T fails E,
+) -> Ending<T, E> {
+  var db = copy world, tx = copy @tx
+
+  // allow(lost-edit): this is a dry run, and the mail that it queues isn't compared.
+  ended = outcome(() => write(edit db, edit tx))
+  Ending { outcome: ended, db }
+}
+
+// The worlds still differ only in that ranking, so it hasn't been copied to where a later call
+// could find it.
+spec fn end_alike<T, E>(first: Ending<T, E>, second: Ending<T, E>, owner: Text) -> Bool {
+  (one, other) = (first.db, second.db)
+  identical(first.outcome, second.outcome)
+    and identical(one, State { ..other, rankings: one.rankings })
+    and one.rankings.differs_only_at(other.rankings, owner)
+    and one.rankings.row(owner)?.owner == other.rankings.row(owner)?.owner
 }

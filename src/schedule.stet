@@ -34,9 +34,9 @@ export mutation open(_historian: Staff, closes_at: Moment) -> After<Opening, ()>
   After(Opening { closes_at, seed: codec.hex(Random.bytes(32)) })
 }
 
-data Opening { closes_at: Moment, seed: Text }
+pub type Opening { closes_at: Moment, seed: Text }
 
-Opening is backend.Change {
+pub Opening is backend.Change {
   fn save(self, _historian: Staff, edit db: State, edit tx: Tx) {
     if db.draw() is not none {
       fail calls.invalid("Entries have already been opened. There's only one draw.")
