@@ -2,14 +2,16 @@
 // outsider something different.
 import calls { Seen }
 import test_tabs
-import server/scenarios { anonymous }
+import server/scenarios { Checkpoint, TestClient, anonymous, checkpoint, wait }
 import server/two_worlds
 import ../share/seal
 import ./copies
+import ./custody
 import ./hales { cousin, enter_hales, open_entries, rank, record_hales, record_of }
 import ./items
 import ./main { play }
 import ./people
+import ./places
 import ./rankings
 import ./schedule
 
@@ -47,6 +49,61 @@ test "after the draw, nobody can tell that Ann wanted what Bo was given" with sc
     )
     historian.send(Server.schedule.close_now())
     _ = record_of(ann)
+  })
+}
+
+test "nobody can tell what order Ann has ranked in" with scenarios {
+  set_time_limit(5m)
+  two_worlds.run(play, worlds => {
+    (historian, ann, bo) = (record_hales(), cousin("ann", [1, 2, 5]), cousin("bo", [1, 2, 6]))
+    open_entries(historian)
+    rank(ann, [1, 2])
+    rank(bo, [1, 2])
+    since = checkpoint()
+    _ = worlds.secretly(
+      owner: ann,
+      outsiders: [historian, bo, anonymous()],
+      () => ann.post_call(Server.rankings.move(2, 1)),
+    )
+    compare_mail(since, historian)
+  })
+}
+
+// Two worlds compare replies and not mail. So this has an outsider save a hash of everyone's mail
+// as their message to the historian, which they're then sent back.
+fn compare_mail(since: Checkpoint, outsider: TestClient) {
+  wait(20s)
+  mail = since.outgoing_calls("MAIL")
+    .map(sent => "{sent.header("to")} {sent.header("subject")} {sent.body}")
+  outsider.send(Server.places.tell_historian(seal.seal_of(mail.sorted().join("\n"))))
+}
+
+test "the draw and two declines show neither the order of Ann's other wishes, nor all that they were"
+    with scenarios {
+  set_time_limit(5m)
+  is_about_order = each(true, false)
+  two_worlds.run(play, worlds => {
+    (historian, ann, bo, cy) =
+      (record_hales(), cousin("ann", [1, 2, 5]), cousin("bo", [1, 2, 6]), cousin("cy", [1, 2, 7]))
+    open_entries(historian)
+    rank(ann, [1, 2, 3])
+    rank(bo, [2])
+    rank(cy, [3, 1])
+    since = checkpoint()
+
+    // By declining the portrait, Cy would find out whether Ann had ranked it, though not how high.
+    var outsiders: List<TestClient> = [historian, bo, anonymous()]
+    if is_about_order { outsiders.push(cy) }
+    secret = if is_about_order { Server.rankings.move(3, 2) } else { Server.rankings.remove(3) }
+    _ = worlds.secretly(owner: ann, outsiders: outsiders, () => ann.post_call(secret))
+    historian.send(Server.schedule.close_now())
+    _ = record_of(ann)
+
+    bo.send(Server.custody.decline(2))
+    ann.send(Server.custody.decline(1))
+    expect historian.send(Server.items.list()).filter_map(item => item.keeper?.name)
+      == ["Cy", "Ann", "Cy"]
+    compare_mail(since, historian)
   })
 }
 
