@@ -1,15 +1,16 @@
-import calls { Seen }
+import calls { ExportCall, Seen }
 import server/access_test { Customer }
 import server/scenarios
 import ./account { joined, signed_in }
 import ./copies
 import ./custody
-import ./hales { cousin, open_entries, rank, record_hales, record_of }
+import ./hales { open_entries, rank, record_hales, record_of }
 import ./items { gif, upload_of }
 import ./main { play }
-import ./people { invited }
+import ./people { id_of, invited }
 import ./photos
 import ./places
+import ./rankings
 import ./schedule
 
 // These two tests find each export by themselves. They fail if one relative can see or change
@@ -34,15 +35,69 @@ test "after the draw, each route keeps people to what's theirs" with scenarios {
   ])
 }
 
-// Each test leaves to the other the routes that can't work at its time.
-const only_after_the_draw =
-  "/_calls/custody/* /_calls/copies/* /_calls/drawing/* /_calls/register/*"
+// Each test leaves to the other the routes that can't work at its time. They're named one by one,
+// so that a route that's added later is tried by both.
+const only_after_the_draw = """
+  /_calls/custody/accept /_calls/custody/decline /_calls/copies/ask /_calls/copies/answer
+  """
 
 const only_before_the_draw = """
-  /_calls/ancestry/* /_calls/items/* /_calls/photos/* /_calls/rankings/* /_calls/schedule/*
-  /_calls/places/confirm_descent except /_calls/items/list /_calls/items/one /_calls/rankings/mine
-  /_calls/schedule/status
+  /_calls/places/confirm_descent /_calls/rankings/add /_calls/rankings/remove /_calls/rankings/move
+  /_calls/rankings/withdraw
   """
+
+test "no route is left out by both tests" with scenarios {
+  play(() => {
+    served = scenarios.served_routes().map(((_, path)) => path)
+    left_out = only_before_the_draw.words().list() + only_after_the_draw.words().list()
+    for path in left_out {
+      expect served.has(path) and left_out.count(other => other == path) == 1
+    }
+  })
+}
+
+test "while entries are open, nobody can use the routes that its test leaves out" with scenarios {
+  while_open(() => {
+    enter(access_test.names[0])
+    request = copies.Request {
+      item: 1,
+      title: "War letters",
+      asker: "",
+      asker_name: "",
+      note: "Please",
+      stage: :waiting,
+      reply: "",
+    }
+
+    expect_refused_to_all([
+      Server.custody.accept(1),
+      Server.custody.decline(1),
+      Server.copies.ask(1, "Please"),
+      Server.copies.answer(Seen.of(request), true, ""),
+    ])
+  })
+}
+
+test "after the draw, nobody can use the routes that its test leaves out" with scenarios {
+  once_drawn(() => {
+    expect_refused_to_all([
+      Server.places.confirm_descent([1, 2, 5]), Server.rankings.add(2), Server.rankings.remove(1),
+      Server.rankings.move(1, none), Server.rankings.withdraw(),
+    ])
+  })
+}
+
+fn expect_refused_to_all(requests: [ExportCall<()>]) {
+  (relative, historian, newcomer) =
+    (signed_in(access_test.names[0]), signed_in("historian"), joined("mal"))
+  for request in requests {
+    expect scenarios.anonymous().post_call(request).status() == 401
+    expect newcomer.send(request) fails e and e.kind is :forbidden
+    for member in [relative, historian] {
+      expect member.send(request) fails e and e.kind is :forbidden | :invalid | :not_found
+    }
+  }
+}
 
 const for_everyone = "/_calls/account/join /_calls/reset/* /_calls/register/get"
 
@@ -68,6 +123,14 @@ fn while_open(scene: fn()) {
     historian = record_hales()
     historian.send(Server.photos.set(1, upload_of(gif)))
     open_entries(historian)
+
+    // In a set-up, these would come before the people who have to be refused an invitation.
+    for name in access_test.names {
+      _ = invited(name, person: 4 + wish_of(name))
+      _ = invited("left-{name}", :historian)
+      _ = invited("asker-{name}")
+    }
+
     scene()
   })
 }
@@ -88,23 +151,30 @@ fn wish_of(name: Str) -> Int {
 }
 
 fn enter(name: Str) {
-  rank(cousin(name, [1, 2, 4 + wish_of(name)]), [wish_of(name)])
+  relative = signed_in(name)
+  relative.send(Server.places.confirm_descent([1, 2, 4 + wish_of(name)]))
+  rank(relative, [wish_of(name)])
 }
 
 fn set_up_entrant(name: Str) -> Customer {
+  customer = with_others(name)
   enter(name)
-  with_others(name)
+  customer
 }
 
 fn set_up_keeper(name: Str) -> Customer {
-  (keeper, (asker, _)) = (signed_in(name), invited("asker-{name}", person: 6 + wish_of(name)))
-  customer = with_others(name)
+  (customer, keeper, asker) = (with_others(name), signed_in(name), signed_in("asker-{name}"))
+  historian = signed_in("historian")
+  historian.send(Server.places.give(id_of(historian, "asker-{name}"), 6 + wish_of(name)))
+  historian.send(Server.people.invite("late-{name}@example.com", 8 + wish_of(name)))
   keeper.send(Server.custody.accept(wish_of(name)))
   keeper.send(Server.copies.ask(4, "Post it to {name}"))
-  asker.send(Server.copies.ask(wish_of(name), "Dear {name}"))
-  keeper.send(
-    Server.copies.answer(Seen.of(keeper.send(Server.copies.mine()).received[0]), true, "")
-  )
+  for is_sent in [false, true] {
+    asker.send(Server.copies.ask(wish_of(name), "Dear {name}"))
+    request = keeper.send(Server.copies.mine()).received[0]
+    keeper.send(Server.copies.answer(Seen.of(request), is_sent, ""))
+  }
+
   customer
 }
 
@@ -114,8 +184,8 @@ fn with_others(name: Str) -> Customer {
   relative.send(Server.places.tell_historian("This is {name}"))
   expect relative.get("/photos/1").status() == 200
   expect signed_out.post("/_calls/sign_out", "").status() == 204
-  (leaver, leaver_id) = invited("left-{name}", :historian)
-  historian.send(Server.people.set_disabled(leaver_id, true))
+  leaver = signed_in("left-{name}")
+  historian.send(Server.people.set_disabled(id_of(historian, "left-{name}"), true))
   newcomer = joined("new-{name}")
   historian.send(Server.people.invite("guest-{name}@example.com", none))
   Customer {
