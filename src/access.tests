@@ -1,5 +1,6 @@
 import calls { ExportCall, Seen }
 import server/access_test { Customer }
+import server/request_search
 import server/scenarios
 import ./account { joined, signed_in }
 import ./copies
@@ -97,6 +98,19 @@ fn expect_refused_to_all(requests: [ExportCall<()>]) {
       expect member.send(request) fails e and e.kind is :forbidden | :invalid | :not_found
     }
   }
+}
+
+// A proof says nothing about a call that panics, so these look for one. With the seed as their
+// parameter they'd try 128 each, which takes nearly an hour of processor time.
+
+test "while entries are open, no request panics or breaks a rule" with scenarios {
+  set_time_limit(5m)
+  request_search.run(while_open, request_search.Seed(each(0..4)), set_up_entrant)
+}
+
+test "after the draw, no request panics or breaks a rule" with scenarios {
+  set_time_limit(5m)
+  request_search.run(once_drawn, request_search.Seed(each(0..4)), set_up_keeper)
 }
 
 const for_everyone = "/_calls/account/join /_calls/reset/* /_calls/register/get"
