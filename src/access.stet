@@ -23,6 +23,13 @@ pub fn is_family(db: State, user: User) -> Bool {
 }
 
 pub fn viewer(db: State, user: User) -> Viewer {
+  claim succeeds == (db.places.row(user.id) is not none or user.role >= roles.Role.historian.rank())
+  claim if succeeds {
+    result.account == user.id
+      and result.place == db.places.row(user.id)
+      and result.is_historian == (user.role >= roles.Role.historian.rank())
+  }
+
   if not is_family(db, user) {
     fail calls.forbidden("This is for the family. The historian hasn't placed you in the tree yet.")
   }
@@ -67,6 +74,15 @@ pub fn Viewer.holds(self, db: State, number: Int) -> Bool {
 
 // The viewer's own requests, and those for the items that they hold.
 pub fn copy_requests(db: State, viewer: Viewer) -> Map<(Int, Text), CopyRequest> {
+  claim every key, _ in result {
+    key.1 == viewer.account
+      or if db.custody.row(key.0)?.keeper is some(keeper) {
+        viewer.place?.person == keeper
+      } else {
+        viewer.is_historian
+      }
+  }
+
   var requests = db.copy_requests.all().to_map()
   requests.retain(((number, asker), _) => asker == viewer.account or viewer.holds(db, number))
   requests

@@ -39,9 +39,12 @@ fn shown(db: State, item: Int, asker: Str, saved: CopyRequest) -> Request {
 
 export query mine(user: User, db: State) -> Requests {
   var requests = Requests {}
-  for key, saved in access.copy_requests(db, access.viewer(db, user)) {
+  viewer = access.viewer(db, user)
+  for key, saved in access.copy_requests(db, viewer) {
     request = shown(db, key.0, key.1, saved)
     if request.asker == user.id {
+      // A historian isn't waiting for a copy of an item that has since come back to her.
+      if saved.stage is :waiting and viewer.holds(db, key.0) { continue }
       requests.made.push(request)
     } else {
       requests.received.push(request)

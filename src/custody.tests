@@ -1,8 +1,10 @@
+import calls { ExportCall, Seen }
 import tasks
 import test_tabs { css }
-import server/scenarios { anonymous, becomes_true, wait }
+import server/scenarios { TestClient, anonymous, becomes_true, kill, start, wait }
 import ./account { signed_in }
-import ./hales { draw_hales, enter_hales }
+import ./copies
+import ./hales { Drawn, draw_hales, enter_hales }
 import ./main { play }
 import ./register { Entry }
 
@@ -78,4 +80,110 @@ test "a keeper declines though the reply is lost, and the next one accepts"
     expect second.texts(css(".standing"))[..2] == ["Accepted", "Awaiting acceptance"]
     expect second.is_visible("Declined by {drawn[0].name}")
   })
+}
+
+// ## A plain model of the letters
+// A server that refused everything would keep every rule, so this also says what has to be allowed.
+
+// The five cousins are numbered in the order that they were drawn. The historian comes last.
+type Member = Int where 0 <= it <= 5
+
+// Most steps are only for whoever holds the letters, so `none` stands for them.
+type Step =
+  | accept(Member?)
+  | decline(Member?)
+  | ask(Member)
+  | withdraw(Member)
+  | answer(Member?)
+  | restart
+
+type Steps = List<Step> where it.size <= 24
+
+// `requests` says, for each asker, whether they've been answered.
+data Model { holder: Int = 0, is_accepted: Bool = false, requests: Map<Int, Bool> = Map() }
+
+fn Model.take_step(edit self, clients: [TestClient], step: Step) {
+  match step {
+    :accept(member) => {
+      is_allowed = (member else @holder) == @holder and @holder < 5
+      expect is_taken(clients[member else @holder], Server.custody.accept(1)) == is_allowed
+      if is_allowed { @is_accepted = true }
+    }
+    :decline(member) => {
+      is_allowed = (member else @holder) == @holder and @holder < 5
+      expect is_taken(clients[member else @holder], Server.custody.decline(1)) == is_allowed
+      if not is_allowed { return }
+      next = @holder + 1
+      @requests.retain((asker, is_answered) => not is_answered and asker != next)
+      (@holder, @is_accepted) = (next, false)
+    }
+    :ask(member) => {
+      is_allowed = member != @holder and @requests.get(member) != false
+      expect is_taken(clients[member], Server.copies.ask(1, "{member}")) == is_allowed
+      if is_allowed { @requests[member] = false }
+    }
+    :withdraw(member) => {
+      clients[member].send(Server.copies.withdraw(1))
+      _ = @requests.swap_remove(member)
+    }
+    :answer(member) => {
+      asker = @requests.keys().min() else return
+      request = clients[asker].send(Server.copies.mine()).made[0]
+      answering = Server.copies.answer(Seen.of(request), true, "")
+      is_allowed = (member else @holder) == @holder
+      expect is_taken(clients[member else @holder], answering) == is_allowed
+      if is_allowed { @requests[asker] = true }
+    }
+    :restart => {
+      kill()
+      start([])
+    }
+  }
+}
+
+fn is_taken(client: TestClient, call: ExportCall<()>) -> Bool {
+  status = client.post_call(call).status()
+  expect status is 200 | 400 | 403
+  status == 200
+}
+
+fn Model.expect_shown(self, clients: [TestClient], names: [Text]) {
+  entry = letters()
+  expect entry.keeper == names.get(@holder) and entry.is_accepted == @is_accepted
+  expect entry.declined_by == names[..@holder]
+  for member, client in clients {
+    shown = client.send(Server.copies.mine())
+    var expected = List<(Text, Bool)>()
+    for asker, is_answered in @requests {
+      if member == asker or member == @holder { expected.push(("{asker}", is_answered)) }
+    }
+
+    expect (shown.made + shown.received)
+        .map(request => (request.note, request.stage is :sent))
+        .sorted()
+      == expected.sorted()
+  }
+}
+
+fn expect_as_modeled(steps: [Step]) {
+  play(() => {
+    drawn = draw_hales()
+    clients = drawn.map(cousin => cousin.client) + [signed_in("historian")]
+    var model = Model {}
+    for step in steps {
+      model.take_step(clients, step)
+      model.expect_shown(clients, drawn.map(cousin => cousin.name))
+    }
+  })
+}
+
+test "the register and the requests for copies agree with a plain model" (steps: Steps)
+    with scenarios {
+  set_time_limit(5m)
+  expect_as_modeled(steps)
+}
+
+test "the historian isn't left waiting for a copy of an item that comes back to her"
+    with scenarios {
+  expect_as_modeled([Step.ask(5)] + List.filled(5, Step.decline(none)))
 }
