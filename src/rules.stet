@@ -18,6 +18,10 @@ pub State is saved_state.Stored {
     )
     proved require kept_records
 
+    kept_numbers =
+      tx.keeps_rule("an item's number is never used again", only_new_numbers(before, after))
+    proved require kept_numbers
+
     kept_places = tx.keeps_rule(
       "only the historian gives out places",
       is_historian or same_places(before, after),
@@ -165,6 +169,15 @@ fn same_records(before: State, after: State) -> Bool {
   same_tree(before, after)
     and after.items.all_changes(before.items, (_, _, _) => false)
     and after.draw()?.closes_at == before.draw()?.closes_at
+}
+
+// A removed item's number stays in the saved rankings, so whoever ranked it could win an item that
+// took that number.
+fn only_new_numbers(before: State, after: State) -> Bool {
+  before.last_item <= after.last_item
+    and after.items.all_changes(before.items, (number, earlier, _) => {
+      earlier is not none or before.last_item < number <= after.last_item
+    })
 }
 
 fn same_places(before: State, after: State) -> Bool {

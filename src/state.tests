@@ -17,11 +17,23 @@ test "only the historian names someone else" {
     == "only the historian names someone else"
 }
 
+fn add_diary(edit db: State, number: Int, last_item: Int) {
+  db.items.put(number, Item { description: Description { title: "Diary" } })
+  db.last_item = last_item
+}
+
 test "only the historian records the tree and the items" {
-  diary = Item { description: Description { title: "Diary" } }
-  expect broken_by("historian", State {}, db => db.items.put(1, diary)) is none
-  expect broken_by("ann", State {}, db => db.items.put(1, diary))
+  expect broken_by("historian", State {}, db => add_diary(edit db, 1, 1)) is none
+  expect broken_by("ann", State {}, db => add_diary(edit db, 1, 1))
     == "only the historian records the tree, the items and the closing time"
+}
+
+test "an item's number is never used again" {
+  (before, rule) = (State { last_item: 2 }, "an item's number is never used again")
+  expect broken_by("historian", before, db => add_diary(edit db, 3, 3)) is none
+  expect broken_by("historian", before, db => add_diary(edit db, 2, 3)) == rule
+  expect broken_by("historian", before, db => add_diary(edit db, 3, 2)) == rule
+  expect broken_by("historian", before, db => db.last_item = 1) == rule
 }
 
 test "everyone descends from the shared ancestors" {
