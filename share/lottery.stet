@@ -15,6 +15,7 @@ pub fn draw(seed: Str, entries: Entries) -> List<Turn> {
   claim follows_seed(seed, entries, result)
   claim winning_lines_sit_out(entries, result)
   claim draws_everyone(entries, result)
+  claim reserves_come_last(result)
 
   var record = List<Turn>(), hat = entries.keys(), given = Set<Int>()
   while entries.any((_, wanted) => best_left(wanted, given) is not none) {
@@ -125,6 +126,13 @@ spec fn is_drawn(record: [Turn], entrant: Line) -> Bool {
 
 spec fn draws_everyone(entries: Entries, record: [Turn]) -> Bool {
   every entrant, _ in entries { is_drawn(record, entrant) }
+}
+
+// So nobody's turn is spent on being a reserve while there's still something to win.
+spec fn reserves_come_last(record: [Turn]) -> Bool {
+  every index in 1..record.size {
+    if record[index - 1].outcome is :reserve { record[index].outcome is :reserve }
+  }
 }
 
 spec fn is_in_hat(entries: Entries, earlier: [Turn], entrant: Line) -> Bool {
