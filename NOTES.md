@@ -26,11 +26,12 @@ Before the draw:
 
 The draw, and after:
 - The draw is made once, and not before entries close. Nobody can draw again or change its record.
+- The seed that's published is the one that was sealed, and the record is the draw that it gives.
 - At every fork, a line that has won sits out until the other lines there have had a turn.
 - Whoever is drawn gets the highest item on their list that's left. Nobody gets an item that they didn't rank.
-- Each item has at most one keeper, and only that keeper can accept or decline it.
+- Each item has at most one keeper. The first is whoever won it, and only its keeper can accept or decline it.
 - A declined item passes to the next person drawn who ranked it, and never returns to someone who declined it.
-- A request for a copy is seen only by whoever asked and whoever holds the item.
+- A request for a copy is seen only by whoever asked and whoever holds the item. Only the holder answers it, and only the asker withdraws it.
 
 ## Other rules that people will notice
 - A newcomer doesn't pick themselves from the tree, since it has living people's parentage. They write to the historian, or she invites them straight to their place.
@@ -48,5 +49,5 @@ The draw, and after:
 - A keeper who has accepted can give the item up later, and it passes on in the same way.
 - An item with no keeper remains with the historian, who answers requests for copies of it.
 - Any relative can ask for a copy, whether or not they ranked the item. That includes one who is given a place after the draw.
-- When an item passes on, requests that are waiting go with it, and those that were answered are erased.
+- When an item passes on, requests that are waiting go with it, and those that were answered are erased. So is the new keeper's own. If it comes back to the historian, her own is no longer shown to her as waiting.
 - A photograph can be up to 8 MB. The family gets it as it was uploaded, including any location that the camera saved in it.

@@ -15,24 +15,43 @@ Open http://127.0.0.1:8081 and sign in with those, as the historian. Mail is pri
 Whoever can read the server's disk can read the seed and the rankings, and whoever can read its mail can reset a password. So have someone with no stake in the draw run it.
 
 ## What's proved
-Of every change that the server can save (src/rules.stet):
-- Only a historian changes the tree, the items, the closing time or who has which place.
-- Nobody confirms a descent or changes a ranking for someone else.
+The proofs are about calls that return, and they trust Stet's store and sign-in.
+
+**Of every change that the server can save** (src/rules.stet). They don't cover rows that were put on its disk in some other way.
+- Only a historian changes the tree, the items, the closing time or who has which place. A removed item's number is never given to another.
+- Nobody confirms a descent, changes a ranking or writes a message for someone else. Only a historian renames someone else.
 - Once entries close, the tree, the items, the confirmed descents, the rankings and the closing time don't change.
-- The sealed seed and its seal never change. The draw isn't made before entries close, or twice, and its record never changes.
-- After the draw, only an item's keeper changes who keeps it, and it never returns to someone who declined it.
+- The seal fits the sealed seed, neither ever changes, and that's the seed which is published.
+- The draw isn't made before entries close, or twice. Its record is just what that seed and the entrants' rankings give, and never changes.
+- An item's first keeper is whoever won it in the record, and an item that nobody won has none.
+- Only its keeper accepts or declines an item. It then passes to the next person drawn who ranked it and hasn't declined it, and to nobody only if there's no such person. It never arrives already accepted.
+- Only whoever holds an item answers a request for a copy. Only the asker makes, rewords or withdraws one. When an item passes on, answered requests are erased, and no waiting one is, apart from the new keeper's own.
 
-Of the functions that decide (share/), for any seed and rankings. That the server hands them the right rows and saves their answers is only tested.
-- The draw gives no item twice. Each winner gets the highest item that's left on their list, nobody passes while something on theirs is left, and nothing that anyone ranked is left over.
-- Of the lines that are offered at a fork, the one taken has had the fewest turns. Finding those lines and counting their turns are only tested.
-- A declined item goes to someone who ranked it and hasn't declined it, if the record has such a person. That it's the *next* of them is only tested.
+**Of the draw** (share/), for any seed, entrants and rankings.
+- It gives no item twice. Each winner gets the highest item that's left on their list, nobody passes while something on theirs is left, and nothing that anyone ranked is left over.
+- Nobody wins while a line with fewer turns, at any fork above them, has someone who still wants something.
+- At each fork, a turn goes to the lowest ticket among the lines with the fewest turns. A line has one ticket, however many entrants it has. How a ticket is worked out is only tested.
+- Every entrant is drawn, and reserves come last.
+- A traced chance goes all the way down to its entrant, and at each fork is divided by the number of lines with someone taking part.
 
-The compiler checks that only two functions open a ranking or the sealed seed, and that the one which opens them all is used only to make the draw and to pass on a declined item.
+**Of who is in the draw** (src/state.stet, src/access.stet). It's given each account that has ranked and confirmed, with its own ranking less any removed items, and nobody else. Each enters through one line of descent, which is the one they confirmed if that's still found in the tree. That all of someone's lines are found is only tested.
+
+**Of privacy** (src/privacy.stet, src/access.stet).
+- Changing what an entrant has ranked, or its order, makes no difference to anyone else's reply or refusal, or to the rows that their call saves. The one exception is who a declined item goes to. The proof lists the queries and mutations by hand. It leaves out the draw itself, mail, inviting, joining, signing in, passwords and fetching a photograph. Nothing checks what timing gives away.
+- No query's reply depends on the sealed seed.
+- The list of requests for copies that's fetched for someone has only their own, and those for items that they hold. That no reply has any other is only tested.
+
+The compiler checks that only two functions and the rules open a ranking or the sealed seed. The one which opens them all is used only to make the draw, to pass on a declined item, and by the rules.
+
+## What's checked at run time
+That the tree has one top, no loops and at most twelve generations is checked at every change, and isn't proved.
 
 ## What's only tested
-- Chances divide equally, add up to the whole, and match how often each person is drawn first. Winning lines sit out, at every fork, through a whole draw.
-- No reply gives away a ranking, a request for a copy or an email address, and newcomers and visitors are kept out.
-- The tree has one top and no loops, and nobody writes in another's name. The server also checks these at every change.
+- Tickets and the seal are the SHA-256 that's described above. Over many seeds, each person is drawn first as often as their trace says, and branches come in each order equally often.
+- The fan's chances add up to the whole, and the numbering of rounds.
+- The draw does get made, and valid requests are accepted. Accepting, declining, requests for copies and the register are compared with a plain model.
+- The draw, declines and the mail give no more of a ranking away. No reply gives away a request for a copy or an email address.
+- Newcomers, visitors and disabled accounts are kept out. Every route is tried before the draw and after it, apart from nine that work only at one of those times, and have to refuse everyone at the other. Generated requests look for a panic.
 - The screens, the mail, crashes during the draw, lost replies and people acting at once. A script runs a draw of forty cousins and 150 items on the built server, and checks it with check_draw.py.
 
 ## The code
