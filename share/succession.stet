@@ -25,9 +25,26 @@ pub fn next_keeper(record: [Turn], entries: Entries, item: Int, declined_by: [In
 
   won_at = record.find_where(turn => turn.outcome == :won(item))
     else panic("only an item that was won can be declined")
-  for turn in record[won_at..] + record[..won_at] {
+  prove is_first_win(record, item, won_at)
+  for passed_over, turn in record[won_at..] + record[..won_at] {
+    invariant every index, skipped in record {
+      if turns_after(record, won_at, index) < passed_over {
+        not is_willing(entries, item, declined_by, skipped)
+      }
+    }
+
+    spec index = if won_at + passed_over < record.size {
+      won_at + passed_over
+    } else {
+      won_at + passed_over - record.size
+    }
+
+    prove identical(record[index], turn)
     person = end_of(turn.line)
-    if entries.get(turn.line)?.has(item) == true and not declined_by.has(person) { return person }
+    if entries.get(turn.line)?.has(item) == true and not declined_by.has(person) {
+      prove is_next_willing(record, entries, item, declined_by, index)
+      return person
+    }
   }
 
   none

@@ -34,18 +34,18 @@ fn drop_settled_requests(
   item: Int,
   keepers_account: Text?,
 ) {
+  claim every key: (Int, Text) {
+    saved = (old requests).row(key)
+    is_settled = key.0 == item and (keepers_account == key.1 or saved?.stage != :waiting)
+    if is_settled { requests.row(key) is none } else { requests.row(key) == saved }
+  }
+
   keys = requests.all().under(item).keys()
   for done, key in keys {
-    invariant every index in 0..done {
-      if requests.row(keys[index]) is some(kept) { kept.stage is :waiting }
-    }
-
-    invariant every index in done..keys.size {
-      requests.row(keys[index]) == (old requests).row(keys[index])
-    }
-
     invariant every other: (Int, Text) {
-      if (old requests).row(other) is none { requests.row(other) is none }
+      saved = (old requests).row(other)
+      is_dropped = keys[..done].has(other) and (keepers_account == other.1 or saved?.stage != :waiting)
+      if is_dropped { requests.row(other) is none } else { requests.row(other) == saved }
     }
 
     if keepers_account == key.1 or requests.get(key)?.stage != :waiting { requests.remove(key) }

@@ -289,7 +289,6 @@ pub fn declining_reveals_only_the_next_keeper(
     identical(first.db.copy_requests.row(key), second.db.copy_requests.row(key))
   }
 
-  prove identical(first.db.copy_requests, second.db.copy_requests)
   proof_only(end_alike(first, second, trial.secret.owner))
 }
 
@@ -327,7 +326,10 @@ fn Trial.run_in<T, E>(
 spec fn end_alike<T, E>(first: Ending<T, E>, second: Ending<T, E>, owner: Text) -> Bool {
   (one, other) = (first.db, second.db)
   identical(first.outcome, second.outcome)
-    and identical(one, State { ..other, rankings: one.rankings })
+    and identical(one, State { ..other, rankings: one.rankings, copy_requests: one.copy_requests })
+    and (every key: (Int, Text) {
+      identical(one.copy_requests.row(key), other.copy_requests.row(key))
+    })
     and one.rankings.differs_only_at(other.rankings, owner)
     and one.rankings.row(owner)?.owner == other.rankings.row(owner)?.owner
 }
