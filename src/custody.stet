@@ -44,7 +44,8 @@ fn drop_settled_requests(
   for done, key in keys {
     invariant every other: (Int, Text) {
       saved = (old requests).row(other)
-      is_dropped = keys[..done].has(other) and (keepers_account == other.1 or saved?.stage != :waiting)
+      is_dropped =
+        keys[..done].has(other) and (keepers_account == other.1 or saved?.stage != :waiting)
       if is_dropped { requests.row(other) is none } else { requests.row(other) == saved }
     }
 
