@@ -113,6 +113,23 @@ test "the rounds show who was drawn, from which branch, and for what" with scena
   })
 }
 
+test "the rounds are shown when the first fork is between a mother and her daughter"
+    with scenarios, test_tabs {
+  play(() => {
+    (historian, ann, flo) = (record_hales(), cousin("ann", [1, 2, 5]), cousin("flo", [1, 2, 5, 10]))
+    open_entries(historian)
+    rank(ann, [1, 2])
+    rank(flo, [3, 4])
+    historian.send(Server.schedule.close_now())
+    _ = record_of(ann)
+
+    tab = flo.open_tab("/draw")
+    expect tab.texts(css(".round h2")) == ["Round 1", "Round 2"]
+    expect tab.texts(css(".round small")).sorted()
+      == ["Ann's branch", "Ann's branch", "Flo's branch", "Flo's branch"]
+  })
+}
+
 test "an entrant's browser checks the draw, and would notice another seal"
     with scenarios, test_tabs {
   play(() => {
