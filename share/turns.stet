@@ -75,6 +75,9 @@ pub fn round_of(entrants: [Line], record: [Turn], index: Int) -> Int {
 
 // An entrant's line, as far as the first fork at which it has a rival.
 pub fn branch_of(entrants: [Line], entrant: Line) -> Line {
+  // A branch is named after whoever it ends with, who has to be the entrant or an ancestor.
+  claim passes_through(entrant, result) and result.is_empty() == entrant.is_empty()
+
   chances.trace_down(entrants, path_of(entrant)).first_where(share => share.ways > 1)?.line
     else entrant
 }
