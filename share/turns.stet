@@ -70,7 +70,7 @@ fn ticket(seed: Str, turn_number: Int, line: Line) -> Text {
 // The round that a turn of the record is in. A round gives one turn to each branch at the tree's
 // first fork.
 pub fn round_of(entrants: [Line], record: [Turn], index: Int) -> Int {
-  turns_had(record[..index], branch_of(entrants, record[index].line)) + 1
+  turns_had(record[..index], side_of_first_fork(entrants, record[index].line)) + 1
 }
 
 // An entrant's line, as far as the first fork at which it has a rival.
@@ -78,6 +78,11 @@ pub fn branch_of(entrants: [Line], entrant: Line) -> Line {
   // A branch is named after whoever it ends with, who has to be the entrant or an ancestor.
   claim passes_through(entrant, result) and result.is_empty() == entrant.is_empty()
 
+  entrant[..min(side_of_first_fork(entrants, entrant).size, entrant.size)]
+}
+
+// This ends with `in_person` if the entrant's first rivals are their own descendants.
+fn side_of_first_fork(entrants: [Line], entrant: Line) -> Line {
   chances.trace_down(entrants, path_of(entrant)).first_where(share => share.ways > 1)?.line
     else entrant
 }
