@@ -62,6 +62,20 @@ test "a cousin whose line is corrected stays in the draw, and is asked to check 
   })
 }
 
+test "a cousin with two lines stays on the side that he chose when that line is corrected"
+    with scenarios {
+  play(() => {
+    // Gus has entered through Di, his second parent. Her own turns out to be someone else.
+    historian = enter_hales().historian
+    branch = each(3, 4)
+    may = historian.send(Server.ancestry.add(Details { name: "May", parent: "{branch}" }))
+    di = historian.send(Server.ancestry.details(8))
+    corrected = Details { ..di, parent: "{may}" }
+    _ = historian.send(Server.ancestry.update(8, Edit.of(di, corrected)))
+    expect historian.send(Server.family.get()).entrants.has([1, branch, may, 8, 11])
+  })
+}
+
 test "someone whose place is taken back no longer takes part" with scenarios {
   play(() => {
     historian = enter_hales().historian
