@@ -91,3 +91,14 @@ pub fn end_of(line: [Int]) -> Int { line.last() else panic("a line is never empt
 
 // A line without its last step.
 pub fn above(line: [Int]) -> Line { line[..line.size - 1] }
+
+// Going up `chosen` from its end, `line` has its people for at least as far as `other` does.
+pub spec fn is_as_close(chosen: [Int], line: [Int], other: [Int]) -> Bool {
+  every start in 0..=chosen.size {
+    if has_all_from(other, chosen, start) { has_all_from(line, chosen, start) }
+  }
+}
+
+spec fn has_all_from(line: [Int], chosen: [Int], start: Int) -> Bool {
+  every step, person in chosen { step < start or line.has(person) }
+}

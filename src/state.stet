@@ -132,6 +132,11 @@ fn line_of(family_tree: Tree, place: Place) -> Line? {
   claim if result is some(line) { own_lines.has(line) }
   claim if place.confirmed_line is some(chosen) and own_lines.has(chosen) { result == chosen }
 
+  // A correction further up the tree doesn't move anyone to the other side of their family.
+  claim if result is some(line) and place.confirmed_line is some(chosen) {
+    every other in own_lines { tree.is_as_close(chosen, line, other) }
+  }
+
   confirmed = try place.confirmed_line
   lines = family_tree.lines_to(place.person)
   if lines.has(confirmed) { confirmed } else { lines.first() }
