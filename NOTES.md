@@ -39,7 +39,7 @@ The draw, and after:
 - Someone can't be removed from the tree while they have children in it, or an account.
 - Ranking an item enters you, and removing your last one withdraws you. The family sees who has entered.
 - A parent who enters counts as one line beside each child's line.
-- If the historian corrects your line after you've confirmed it, you stay in the draw through the corrected one, and are asked to check it.
+- If the historian corrects your line after you've confirmed it, you stay in the draw through the corrected one, and your home screen asks you to check it. If you have several, that's the one which keeps the nearest of the ancestors that you confirmed, or else your first parent's.
 - An item that's removed from the catalog drops out of every ranking. Someone whose list is emptied that way still counts as an entrant, or the historian would learn what they had ranked.
 - Taking back a place takes its holder out of the draw. Their ranking counts again if they confirm another. Disabling an account only stops it from signing in.
 - The closing time can be put back freely, or brought forward with three days' notice. Entries can be closed at once only when everyone with a place has entered.

@@ -92,6 +92,17 @@ pub fn end_of(line: [Int]) -> Int { line.last() else panic("a line is never empt
 // A line without its last step.
 pub fn above(line: [Int]) -> Line { line[..line.size - 1] }
 
+// The line that's most like `chosen`. A nearer ancestor counts for more than all those above them,
+// and a tie goes to the earlier line.
+pub fn closest_to(chosen: Line, lines: [Line]) -> Line? {
+  claim (result is none) == lines.is_empty()
+  claim if result is some(line) {
+    lines.has(line) and every other in lines { is_as_close(chosen, line, other) }
+  }
+
+  lines.min_by(line => chosen.reversed().map(person => not line.has(person)))
+}
+
 // Going up `chosen` from its end, `line` has its people for at least as far as `other` does.
 pub spec fn is_as_close(chosen: [Int], line: [Int], other: [Int]) -> Bool {
   every start in 0..=chosen.size {

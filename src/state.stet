@@ -139,7 +139,7 @@ fn line_of(family_tree: Tree, place: Place) -> Line? {
 
   confirmed = try place.confirmed_line
   lines = family_tree.lines_to(place.person)
-  if lines.has(confirmed) { confirmed } else { lines.first() }
+  if lines.has(confirmed) { confirmed } else { tree.closest_to(confirmed, lines) }
 }
 
 pub fn State.item(self, number: Int) -> Item {
