@@ -1,7 +1,7 @@
 import calls { Seen }
 import tasks
 import test_tabs { css }
-import server/scenarios { wait }
+import server/scenarios { TestClient, wait }
 import ./hales { cousin, open_entries, rank, record_hales, week }
 import ./items
 import ./main { play }
@@ -39,13 +39,29 @@ test "items that are added from several devices at once are all kept" with scena
   })
 }
 
+fn remove_from_catalog(historian: TestClient, item: Int) {
+  description = historian.send(Server.items.one(item)).description
+  historian.send(Server.items.remove(item, Seen.of(description)))
+}
+
 test "an item that's removed from the catalog leaves each ranking" with scenarios {
   play(() => {
     (historian, ann) = (record_hales(), cousin("ann", [1, 2, 5]))
     open_entries(historian)
     rank(ann, [3, 1, 2])
-    historian.send(Server.items.remove(1, Seen.of(historian.send(Server.items.one(1)).description)))
+    remove_from_catalog(historian, 1)
     expect ann.send(Server.rankings.mine()) is some([3, 2])
+  })
+}
+
+test "dragging an item that has just left the catalog doesn't withdraw its owner" with scenarios {
+  play(() => {
+    (historian, ann) = (record_hales(), cousin("ann", [1, 2, 5]))
+    open_entries(historian)
+    rank(ann, [1, 2])
+    for item in [1, 2] { remove_from_catalog(historian, item) }
+    ann.send(Server.rankings.move(2, 1))
+    expect ann.send(Server.rankings.mine()) is some([])
   })
 }
 
