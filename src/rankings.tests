@@ -6,6 +6,7 @@ import ./hales { cousin, open_entries, rank, record_hales, week }
 import ./items
 import ./main { play }
 import ./people { invited }
+import ./family
 
 test "a ranking is taken only from someone who has confirmed, while entries are open"
     with scenarios {
@@ -85,5 +86,50 @@ test "a relative adds, reorders and removes items, and then withdraws" with scen
     tab.click("Withdraw from the draw")
     tab.click("Withdraw")
     expect ann.send(Server.rankings.mine()) is none
+  })
+}
+
+// ## A plain model of who has entered, and for what
+
+type Number = Int where 1 <= it <= 2
+type Step = add(Number) | remove(Number) | move(Number) | withdraw | leave_catalog(Number)
+type Steps = List<Step> where it.size <= 12
+
+test "only withdrawing, or removing her own last item, takes Ann out of the draw" (steps: Steps)
+    with scenarios {
+  set_time_limit(5m)
+  play(() => {
+    (historian, ann) = (record_hales(), cousin("ann", [1, 2, 5]))
+    open_entries(historian)
+    rank(ann, [1])
+    var has_entered = true, wanted = Set<Int>.of([1]), gone = Set<Int>()
+    for step in steps {
+      match step {
+        :add(item) | :leave_catalog(item) if gone.has(item) => continue
+        :add(item) => {
+          rank(ann, [item])
+          wanted.add(item)
+          has_entered = true
+        }
+        :remove(item) => {
+          ann.send(Server.rankings.remove(item))
+          if wanted.size == 1 and wanted.has(item) { has_entered = false }
+          wanted.swap_remove(item)
+        }
+        :move(item) => ann.send(Server.rankings.move(item, none))
+        :withdraw => {
+          ann.send(Server.rankings.withdraw())
+          (has_entered, wanted) = (false, Set())
+        }
+        :leave_catalog(item) => {
+          remove_from_catalog(historian, item)
+          gone.add(item)
+          wanted.swap_remove(item)
+        }
+      }
+
+      expect historian.send(Server.family.get()).entrants.has([1, 2, 5]) == has_entered
+      expect Set.of(ann.send(Server.rankings.mine()) else []) == wanted
+    }
   })
 }
