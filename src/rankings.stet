@@ -22,11 +22,13 @@ export mutation add(user: User, edit db: State, edit tx: Tx, item: Int) {
 
 export mutation remove(user: User, edit db: State, edit tx: Tx, item: Int) {
   own = ranking_to_change(db, user, tx.now)
+  if not own.has(item) { return }
   save(edit db, tx.user_id, own.filter(other => other != item))
 }
 
 export mutation move(user: User, edit db: State, edit tx: Tx, item: Int, before: Int?) {
   var own = ranking_to_change(db, user, tx.now)
+  if not own.has(item) { return }
   move_before(edit own, item, before)
   save(edit db, tx.user_id, own)
 }
@@ -46,6 +48,7 @@ fn ranking_to_change(db: State, user: User, now: Moment) -> Ranking {
   access.own_ranking(db, viewer) else []
 }
 
+// An empty list withdraws its owner, so don't save one that only the historian has emptied.
 fn save(edit db: State, account: Str, own: Ranking) {
   if own.is_empty() {
     db.rankings.remove(account)
