@@ -1,6 +1,6 @@
 import calls { Seen }
 import server/scenarios { Checkpoint, checkpoint, last_as_reply, wait }
-import ./account { joined }
+import ./account { joined, signed_in }
 import ./copies
 import ./custody
 import ./hales { draw_hales, open_entries, record_hales }
@@ -12,6 +12,13 @@ import ./schedule
 fn latest_mail(name: Str, since: Checkpoint) -> Text {
   wait(20s)
   last_as_reply(since.outgoing_calls("MAIL {name.lower_ascii()}@example.com")).body
+}
+
+// The last mail to them that has this word in its subject, or else "".
+fn latest_about(name: Str, since: Checkpoint, word: Str) -> Text {
+  wait(20s)
+  sent = since.outgoing_calls("MAIL {name}@example.com")
+  sent.last_where(mail => mail.header("subject").contains(word))?.body else ""
 }
 
 test "the historian hears of a newcomer, who hears of their place and is sent the seal"
@@ -44,5 +51,27 @@ test "entrants hear what they were drawn for, what passes to them, and about cop
     request = drawn[1].client.send(Server.copies.mine()).received[0]
     drawn[1].client.send(Server.copies.answer(Seen.of(request), true, ""))
     expect latest_mail(drawn[3].name, since).contains("has been answered")
+  })
+}
+
+test "someone who is invited after entries open is sent the closing time and the seal"
+    with scenarios {
+  play(() => {
+    (historian, since) = (record_hales(), checkpoint())
+    open_entries(historian)
+    historian.send(Server.people.invite("ann@example.com", 5))
+    seal = historian.send(Server.schedule.status()).seal else panic("entries are open")
+    mail = latest_about("ann", since, "closing")
+    expect mail.contains("08 Mar 2027") and mail.contains(seal)
+  })
+}
+
+test "someone who is placed after the draw isn't asked to confirm their descent" with scenarios {
+  play(() => {
+    (_, historian, _, since) = (draw_hales(), signed_in("historian"), joined("di"), checkpoint())
+    historian.send(Server.places.give(id_of(historian, "di"), 8))
+    mail = latest_mail("di", since)
+    expect mail.contains("has given you your place") and not mail.contains("confirm")
+    expect latest_about("di", since, "closing").is_empty()
   })
 }
