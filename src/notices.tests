@@ -1,9 +1,9 @@
 import calls { Seen }
-import server/scenarios { Checkpoint, checkpoint, last_as_reply, wait }
+import server/scenarios { Checkpoint, TestClient, checkpoint, last_as_reply, wait }
 import ./account { joined, signed_in }
 import ./copies
 import ./custody
-import ./hales { draw_hales, open_entries, record_hales }
+import ./hales { draw_hales, open_entries, record_hales, week }
 import ./main { play }
 import ./people { id_of }
 import ./places
@@ -74,4 +74,46 @@ test "someone who is placed after the draw isn't asked to confirm their descent"
     expect mail.contains("has given you your place") and not mail.contains("confirm")
     expect latest_about("di", since, "closing").is_empty()
   })
+}
+
+// ## Whatever the historian does, in any order
+
+type Step = set_closing | invite | give | take_back
+type Steps = List<Step> where it.size <= 8
+
+test "Ann's latest mail has the closing time and the seal, if she has a place" (steps: Steps)
+    with scenarios {
+  set_time_limit(5m)
+  play(() => {
+    (historian, since) = (record_hales(), checkpoint())
+    historian.send(Server.people.invite("ann@example.com", none))
+    ann = id_of(historian, "ann")
+    var has_place = false, closes_at = Clock.now()
+    for step in steps {
+      match step {
+        :set_closing => {
+          closes_at += week
+          set_closing(historian, closes_at)
+        }
+        :invite => historian.send(Server.people.invite("ann@example.com", 5))
+        :give => historian.send(Server.places.give(ann, 5))
+        :take_back => historian.send(Server.places.take_back(ann, Seen.of(some(5))))
+      }
+
+      if step is :invite | :give | :take_back { has_place = step is not :take_back }
+      wait(1m)
+    }
+
+    if has_place and historian.send(Server.schedule.status()).seal is some(seal) {
+      mail = latest_about("ann", since, "closing")
+      expect mail.contains(time.format_http(closes_at)) and mail.contains(seal)
+    }
+  })
+}
+
+fn set_closing(historian: TestClient, closes_at: Moment) {
+  match historian.send(Server.schedule.status()).closes_at {
+    some(current) => historian.send(Server.schedule.move_closing(Seen.of(current), closes_at))
+    none => historian.send(Server.schedule.open(closes_at))
+  }
 }
