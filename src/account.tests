@@ -1,7 +1,8 @@
 // Scenes get their users from `joined`, `signed_in` and `join_by_form`, and from people.tests.
 import test_tabs { BrowserTab, open_tab }
 import server/scenarios {
-  Checkpoint, Reply, TestClient, anonymous, as_user, becomes_true, checkpoint, last_as_reply,
+  Checkpoint, OutgoingCall, Reply, TestClient, anonymous, as_user, becomes_true, checkpoint,
+  last_as_reply,
 }
 import ./main { play }
 import ./people { invited }
@@ -19,13 +20,17 @@ fn post_join(name: Str, code: Text?) -> Reply {
   anonymous().post_call(Server.account.join(name, "{name}@example.com", "a-password", code))
 }
 
-// Returns the code in the newest mail to them, which starts with that or with a link that ends in
+// Returns the newest code that they were sent. Its mail starts with it, or with a link that ends in
 // it.
 pub fn mailed_code(name: Str, since: Checkpoint) -> Text {
-  to_them: Text = "MAIL {name.lower_ascii()}@example.com"
-  expect becomes_true(20s, () => not since.outgoing_calls(to_them).is_empty())
-  line = copy last_as_reply(since.outgoing_calls(to_them)).body.lines()[0]
+  expect becomes_true(20s, () => not mails_with_codes(name, since).is_empty())
+  line = copy last_as_reply(mails_with_codes(name, since)).body.lines()[0]
   Text(line.cut('#').1 else line)
+}
+
+fn mails_with_codes(name: Str, since: Checkpoint) -> List<OutgoingCall> {
+  since.outgoing_calls("MAIL {name.lower_ascii()}@example.com")
+    .filter(mail => mail.body.contains("If you didn't expect this email"))
 }
 
 // The settings in `play` add the historian, who is `signed_in("historian")`.

@@ -57,7 +57,7 @@ fn News.wording(self) -> (Text, Text) {
       ("A message for the historian", "Someone has written to you. It's on the People screen.")
     :placed => (
       "Your place in the family tree",
-      "The historian has given you your place. Please confirm your descent.",
+      "The historian has given you your place, so you can now see the tree and the items.",
     )
     :unplaced => (
       "Your place has been taken back",

@@ -88,7 +88,7 @@ Invitation is backend.Change {
   fn save(self, staff: Staff, edit db: State, edit tx: Tx) {
     member = password_reset.invite(edit tx, @email, members.as_staff(staff), database)
     db.names.put(member.id, "Guest")
-    if @person is some(person) { places.place(edit db, member.id, person) }
+    if @person is some(person) { places.place(edit db, edit tx, member.id, person) }
   }
 }
 

@@ -30,12 +30,12 @@ export mutation dismiss_message(
 
 export mutation give(_historian: Staff, edit db: State, edit tx: Tx, account: Text, person: Int) {
   if tx.members.get(account) is none { fail calls.not_found("That account has been removed.") }
-  place(edit db, account, person)
+  place(edit db, edit tx, account, person)
   db.messages.remove(account)
   notices.tell(edit tx, account, :placed)
 }
 
-pub fn place(edit db: State, account: Str, person: Int) {
+pub fn place(edit db: State, edit tx: Tx, account: Str, person: Int) {
   found = ancestry.find(db, person)
   if found.parents.is_empty() {
     fail calls.invalid("Choose a descendant of the shared ancestors.")
@@ -51,6 +51,11 @@ pub fn place(edit db: State, account: Str, person: Int) {
   }
 
   db.places.insert(account, Place { person })
+
+  // The rest of the family was sent this when entries opened.
+  if db.draw() is some(draw) and not db.is_closed(tx.now) {
+    notices.tell(edit tx, account, :entries_close(draw.closes_at, draw.seal))
+  }
 }
 
 // For a place that was given by mistake. The account no longer takes part in the draw.
