@@ -1,9 +1,9 @@
 import calls { Seen }
-import server/scenarios { Checkpoint, TestClient, checkpoint, last_as_reply, wait }
+import server/scenarios { Checkpoint, TestClient, checkpoint, last_as_reply, set_peer, wait }
 import ./account { joined, signed_in }
 import ./copies
 import ./custody
-import ./hales { draw_hales, open_entries, record_hales, week }
+import ./hales { cousin, draw_hales, open_entries, record_hales, week }
 import ./main { play }
 import ./people { id_of }
 import ./places
@@ -73,6 +73,20 @@ test "someone who is placed after the draw isn't asked to confirm their descent"
     mail = latest_mail("di", since)
     expect mail.contains("has given you your place") and not mail.contains("confirm")
     expect latest_about("di", since, "closing").is_empty()
+  })
+}
+
+test "a closing time that was held up in the mail doesn't arrive after the one that replaced it"
+    with scenarios {
+  play(() => {
+    (historian, _, since) = (record_hales(), cousin("ann", [1, 2, 5]), checkpoint())
+    set_peer("smtp", :down)
+    set_closing(historian, Clock.now() + week * 4)
+    wait(30m)
+    set_peer("smtp", :ok)
+    set_closing(historian, Clock.now() + week)
+    wait(30m)
+    expect latest_about("ann", since, "closing").contains("08 Mar 2027")
   })
 }
 
