@@ -93,9 +93,11 @@ test "a closing time that was held up in the mail doesn't arrive after the one t
 // ## Whatever the historian does, in any order
 
 type Step = set_closing | invite | give | take_back
-type Steps = List<Step> where it.size <= 8
 
-test "Ann's latest mail has the closing time and the seal, if she has a place" (steps: Steps)
+// Each says whether the mail relay is down at the time.
+type Steps = List<(Step, Bool)> where it.size <= 8
+
+test "Ann's latest mail is right about her place, the closing time and the seal" (steps: Steps)
     with scenarios {
   set_time_limit(5m)
   play(() => {
@@ -103,7 +105,8 @@ test "Ann's latest mail has the closing time and the seal, if she has a place" (
     historian.send(Server.people.invite("ann@example.com", none))
     ann = id_of(historian, "ann")
     var has_place = false, closes_at = Clock.now()
-    for step in steps {
+    for (step, is_down) in steps {
+      if is_down { set_peer("smtp", :down, optional: true) }
       match step {
         :set_closing => {
           closes_at += week
@@ -115,10 +118,18 @@ test "Ann's latest mail has the closing time and the seal, if she has a place" (
       }
 
       if step is :invite | :give | :take_back { has_place = step is not :take_back }
-      wait(1m)
+      wait(if is_down { 10m } else { 5s })
+      set_peer("smtp", :ok)
     }
 
-    if has_place and historian.send(Server.schedule.status()).seal is some(seal) {
+    wait(20m)
+    if not has_place {
+      expect not latest_about("ann", since, "place").contains("has given you")
+      return
+    }
+
+    expect not latest_mail("ann", since).contains("taken back")
+    if historian.send(Server.schedule.status()).seal is some(seal) {
       mail = latest_about("ann", since, "closing")
       expect mail.contains(time.format_http(closes_at)) and mail.contains(seal)
     }
