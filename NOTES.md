@@ -43,6 +43,7 @@ The draw, and after:
 - An item that's removed from the catalog drops out of every ranking. Someone whose list is emptied that way still counts as an entrant, or the historian would learn what they had ranked.
 - Taking back a place takes its holder out of the draw. Their ranking counts again if they confirm another. Disabling an account only stops it from signing in.
 - The closing time can be put back freely, or brought forward with three days' notice. Entries can be closed at once only when everyone with a place has entered.
+- Everyone with a place is mailed the closing time and the seal: when entries open, when that time changes, or when they're placed. A delayed mail about a place or the closing time is dropped if it's no longer true.
 - If nobody has entered by the closing time, the draw is empty, and still final.
 - If the person drawn has nothing left on their list, their line keeps its turn.
 - A declined item goes on down the record from the turn in which it was won, through the reserves, and then round to the beginning. That doesn't count as a turn, and the one who declined gets nothing in its place.

@@ -86,6 +86,16 @@ fn News.wording(self) -> (Text, Text) {
   }
 }
 
+// A notice that has been held up could otherwise arrive after the one that replaces it.
+fn Notice.is_out_of_date(self, db: State) -> Bool {
+  match @news {
+    :placed => not db.places.has(@account)
+    :unplaced => db.places.has(@account)
+    :entries_close(at, _) => not db.places.has(@account) or db.draw()?.closes_at != at
+    :message_waiting | :drawn(_) | :passed_to_you(_) | :copy_asked(_) | :copy_answered(_) => false
+  }
+}
+
 // Sends notices until the server stops. account_mail.stet logs what's wrong with the settings.
 pub fn send_all() {
   (mailer, site_url) = (mail_settings.mailer(), mail_settings.site_url()) catch _ { return }
@@ -94,7 +104,7 @@ pub fn send_all() {
 
 fn send(mailer: Mailer, site_url: Href, job: jobs.Job<Notice>) {
   member = database.members().get(job.value.account) else return
-  if member.disabled { return }
+  if member.disabled or job.value.is_out_of_date(database.state()) { return }
 
   address =
     smtp.Address.parse_international(member.name) else fail jobs.give_up(error.other("bad address"))
