@@ -54,6 +54,14 @@ test "entrants hear what they were drawn for, what passes to them, and about cop
   })
 }
 
+test "the historian hears when the last willing keeper declines an item" with scenarios {
+  play(() => {
+    (drawn, since) = (draw_hales(), checkpoint())
+    for keeper in drawn { keeper.client.send(Server.custody.decline(1)) }
+    expect latest_about("historian", since, "come back").contains("“War letters” was declined")
+  })
+}
+
 test "someone who is invited after entries open is sent the closing time and the seal"
     with scenarios {
   play(() => {
