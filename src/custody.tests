@@ -1,7 +1,9 @@
 import calls { ExportCall, Seen }
 import tasks
 import test_tabs { css }
-import server/scenarios { TestClient, anonymous, becomes_true, kill, start, wait }
+import server/scenarios {
+  Checkpoint, TestClient, anonymous, becomes_true, checkpoint, kill, start, wait,
+}
 import ./account { signed_in }
 import ./copies
 import ./hales { Drawn, draw_hales, enter_hales }
@@ -110,10 +112,12 @@ fn Model.take_step(edit self, clients: [TestClient], step: Step) {
       if is_allowed { @is_accepted = true }
     }
     :decline(member) => {
+      since = checkpoint()
       is_allowed = (member else @holder) == @holder and @holder < 5
       expect is_taken(clients[member else @holder], Server.custody.decline(1)) == is_allowed
       if not is_allowed { return }
       next = @holder + 1
+      expect becomes_true(20s, () => is_told_of_decline(clients[next], since))
       @requests.retain((asker, is_answered) => not is_answered and asker != next)
       (@holder, @is_accepted) = (next, false)
     }
@@ -139,6 +143,12 @@ fn Model.take_step(edit self, clients: [TestClient], step: Step) {
       start([])
     }
   }
+}
+
+fn is_told_of_decline(client: TestClient, since: Checkpoint) -> Bool {
+  me = client.send(Server.account.me())
+  name: Text = if me.is_historian { "historian" } else { me.name.lower_ascii() }
+  since.outgoing_calls("MAIL {name}@example.com").any(mail => mail.body.contains("was declined"))
 }
 
 fn is_taken(client: TestClient, call: ExportCall<()>) -> Bool {
