@@ -22,8 +22,9 @@ export mutation decline(user: User, edit db: State, edit tx: Tx, item: Int) {
   db.custody.put(item, Custody { keeper, since: tx.now, declined_by })
   keepers_account = if keeper is some(person) { db.account_of(person) } else { none }
   drop_settled_requests(edit db.copy_requests, item, keepers_account)
-  if keeper is some(person) {
-    notices.tell_person(db, edit tx, person, :passed_to_you(title))
+  match keeper {
+    some(person) => notices.tell_person(db, edit tx, person, :passed_to_you(title))
+    none => notices.tell_historians(edit tx, :came_back(title))
   }
 }
 

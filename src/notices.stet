@@ -18,6 +18,7 @@ pub type News =
   | entries_close(at: Moment, seal: Text)
   | drawn(titles: List<Text>)
   | passed_to_you(title: Text)
+  | came_back(title: Text)
   | copy_asked(title: Text)
   | copy_answered(title: Text)
 
@@ -79,6 +80,10 @@ fn News.wording(self) -> (Text, Text) {
       "An item has passed to you",
       "“{title}” was declined, and you were the next person drawn. Please accept or decline it.",
     )
+    :came_back(title) => (
+      "An item has come back to you",
+      "“{title}” was declined, and there's nobody left to keep it. Any requests for copies of it are now yours to answer.",
+    )
     :copy_asked(title) =>
       ("A request for a copy", "A relative has asked you for a copy of “{title}”.")
     :copy_answered(title) =>
@@ -92,7 +97,8 @@ fn Notice.is_out_of_date(self, db: State) -> Bool {
     :placed => not db.places.has(@account)
     :unplaced => db.places.has(@account)
     :entries_close(at, _) => not db.places.has(@account) or db.draw()?.closes_at != at
-    :message_waiting | :drawn(_) | :passed_to_you(_) | :copy_asked(_) | :copy_answered(_) => false
+    :drawn(_) | :passed_to_you(_) | :came_back(_) => false
+    :message_waiting | :copy_asked(_) | :copy_answered(_) => false
   }
 }
 
