@@ -1,6 +1,6 @@
 import tasks
 import test_tabs { css }
-import server/scenarios { becomes_true }
+import server/scenarios { becomes_true, wait }
 import ./account { joined }
 import ./family
 import ./hales { cousin, record_hales }
@@ -83,6 +83,29 @@ test "a newcomer introduces herself, is given a place and confirms her descent"
     expect becomes_true(15s, () => ann.is_visible("Josiah and Edith › Arthur › Ann"))
     ann.click("Confirm Josiah and Edith › Arthur › Ann")
     expect becomes_true(15s, () => office.is_visible("Descent confirmed"))
+  })
+}
+
+test "a place isn't given on a message that has been corrected since the historian read it"
+    with scenarios, test_tabs {
+  play(() => {
+    (historian, ann) = (record_hales(), joined("ann"))
+    ann.send(Server.places.tell_historian("I'm Arthur's."))
+    office = historian.open_tab("/people")
+    office.click("Give ann a place")
+    office.type("Their place in the tree", "Ann, ch")
+    office.click(css("[role=option]", text: "Ann, child of Arthur"))
+
+    correction = "I mean his granddaughter."
+    ann.send(Server.places.tell_historian(correction))
+    wait(each(0s, 10s))  // so that her screen has or hasn't caught up
+    office.click("Give this place")
+    me = ann.send(Server.account.me())
+    expect me.person is none and me.message == correction
+
+    expect becomes_true(15s, () => office.has_text(css("dialog blockquote"), correction))
+    office.click("Give this place")
+    expect ann.send(Server.account.me()).person == 5
   })
 }
 
