@@ -5,7 +5,7 @@ import server/scenarios
 import ./account { joined, signed_in }
 import ./copies
 import ./custody
-import ./hales { open_entries, rank, record_hales, record_of }
+import ./hales { no_message, open_entries, rank, record_hales, record_of }
 import ./items { gif, upload_of }
 import ./main { play }
 import ./people { id_of, invited }
@@ -179,7 +179,7 @@ fn set_up_entrant(name: Str) -> Customer {
 fn set_up_keeper(name: Str) -> Customer {
   (customer, keeper, asker) = (with_others(name), signed_in(name), signed_in("asker-{name}"))
   historian = signed_in("historian")
-  historian.send(Server.places.give(id_of(historian, "asker-{name}"), 6 + wish_of(name)))
+  historian.send(Server.places.give(id_of(historian, "asker-{name}"), no_message, 6 + wish_of(name)))
   historian.send(Server.people.invite("late-{name}@example.com", 8 + wish_of(name)))
   keeper.send(Server.custody.accept(wish_of(name)))
   keeper.send(Server.copies.ask(4, "Post it to {name}"))

@@ -2,7 +2,7 @@ import calls { Edit, Seen }
 import test_tabs { css }
 import server/scenarios { becomes_true }
 import ./ancestry { Details }
-import ./hales { enter_hales }
+import ./hales { enter_hales, no_message }
 import ./main { play }
 import ./people { id_of }
 import ./places
@@ -91,7 +91,7 @@ test "someone who is given a new place isn't told that they're in the draw until
     cousins = enter_hales()
     id = id_of(cousins.historian, "ed")
     cousins.historian.send(Server.places.take_back(id, Seen.of(some(9))))
-    cousins.historian.send(Server.places.give(id, 8))
+    cousins.historian.send(Server.places.give(id, no_message, 8))
     (tab, entered) = (cousins.ed.open_tab("/"), "You're in the draw, with 3 items ranked.")
     expect not tab.has_text(css("main"), entered)
     tab.click("Confirm Josiah and Edith › Rose › Di")

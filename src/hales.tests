@@ -5,6 +5,7 @@
 //                        │          └ 7 Cy ─┐
 //                        ├ 3 Rose ─── 8 Di ─┴─ 11 Gus
 //                        └ 4 Walter ─ 9 Ed
+import calls { Seen }
 import server/scenarios { TestClient, becomes_true }
 import ../share/catalog { Description }
 import ../share/tree { Line, end_of }
@@ -54,6 +55,9 @@ pub fn cousin(name: Str, line: Line) -> TestClient {
   client.send(Server.places.confirm_descent(line))
   client
 }
+
+// For giving a place to someone who hasn't written to the historian.
+pub const no_message = Seen<Text?>.of(none)
 
 pub const week = 168h
 

@@ -3,7 +3,7 @@ import server/scenarios { Checkpoint, TestClient, checkpoint, last_as_reply, set
 import ./account { joined, signed_in }
 import ./copies
 import ./custody
-import ./hales { cousin, draw_hales, open_entries, record_hales, week }
+import ./hales { cousin, draw_hales, no_message, open_entries, record_hales, week }
 import ./main { play }
 import ./people { id_of }
 import ./places
@@ -27,7 +27,7 @@ test "the historian hears of a newcomer, who hears of their place and is sent th
     (historian, ann, since) = (record_hales(), joined("ann"), checkpoint())
     ann.send(Server.places.tell_historian("I'm Ann."))
     expect latest_mail("historian", since).contains("Someone has written to you.")
-    historian.send(Server.places.give(id_of(historian, "ann"), 5))
+    historian.send(Server.places.give(id_of(historian, "ann"), Seen<Text?>.of("I'm Ann."), 5))
     expect latest_mail("ann", since).contains("has given you your place")
     open_entries(historian)
     seal = ann.send(Server.schedule.status()).seal else panic("entries are open")
@@ -77,7 +77,7 @@ test "someone who is invited after entries open is sent the closing time and the
 test "someone who is placed after the draw isn't asked to confirm their descent" with scenarios {
   play(() => {
     (_, historian, _, since) = (draw_hales(), signed_in("historian"), joined("di"), checkpoint())
-    historian.send(Server.places.give(id_of(historian, "di"), 8))
+    historian.send(Server.places.give(id_of(historian, "di"), no_message, 8))
     mail = latest_mail("di", since)
     expect mail.contains("has given you your place") and not mail.contains("confirm")
     expect latest_about("di", since, "closing").is_empty()
@@ -121,7 +121,7 @@ test "Ann's latest mail is right about her place, the closing time and the seal"
           set_closing(historian, closes_at)
         }
         :invite => historian.send(Server.people.invite("ann@example.com", 5))
-        :give => historian.send(Server.places.give(ann, 5))
+        :give => historian.send(Server.places.give(ann, no_message, 5))
         :take_back => historian.send(Server.places.take_back(ann, Seen.of(some(5))))
       }
 

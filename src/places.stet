@@ -28,8 +28,17 @@ export mutation dismiss_message(
   db.messages.remove(account)
 }
 
-export mutation give(_historian: Staff, edit db: State, edit tx: Tx, account: Text, person: Int) {
+// This answers their message, if they've written, so that's erased.
+export mutation give(
+  _historian: Staff,
+  edit db: State,
+  edit tx: Tx,
+  account: Text,
+  seen_message: Seen<Text?>,
+  person: Int,
+) {
   if tx.members.get(account) is none { fail calls.not_found("That account has been removed.") }
+  seen_message.check_unchanged(db.messages.get(account))
   place(edit db, edit tx, account, person)
   db.messages.remove(account)
   notices.tell(edit tx, account, :placed)

@@ -3,7 +3,7 @@ import test_tabs { css }
 import server/scenarios { becomes_true, wait }
 import ./account { joined }
 import ./family
-import ./hales { cousin, record_hales }
+import ./hales { cousin, no_message, record_hales }
 import ./main { play }
 import ./people { id_of, invited }
 
@@ -12,12 +12,12 @@ test "a newcomer sees the family only while they have a place" with scenarios {
     (historian, ann) = (record_hales(), joined("ann"))
     id = id_of(historian, "ann")
     expect ann.send(Server.family.get()) fails e and e.kind is :forbidden
-    expect ann.send(Server.places.give(id, 5)) fails e and e.kind is :forbidden
+    expect ann.send(Server.places.give(id, no_message, 5)) fails e and e.kind is :forbidden
     expect ann.send(Server.places.confirm_descent([1, 2, 5])) fails e and e.kind is :forbidden
 
-    historian.send(Server.places.give(id, 5))
+    historian.send(Server.places.give(id, no_message, 5))
     expect ann.send(Server.family.get()).tree.people.size == 11
-    expect historian.send(Server.places.give(id, 6)) fails e
+    expect historian.send(Server.places.give(id, no_message, 6)) fails e
       and e.message.contains("already has a place")
 
     historian.send(Server.places.take_back(id, Seen.of(some(5))))
@@ -31,7 +31,8 @@ test "of three accounts that are given one place at once, one gets it" with scen
     names: List<Text> = ["ann", "annie", "anna"]
     for name in names { _ = joined(name) }
     ids = names.map(name => id_of(historian, name))
-    replies = tasks.map_index(3, i => historian.post_call(Server.places.give(ids[i], 5)))
+    replies =
+      tasks.map_index(3, i => historian.post_call(Server.places.give(ids[i], no_message, 5)))
     expect replies.count(reply => reply.status() == 200) == 1
     expect replies.count(reply => reply.contains("Ann already has an account.")) == 2
   })

@@ -229,7 +229,7 @@ pub fn withdrawing_an_invitation_reveals_no_ranking(
 
 pub type PlacesMutation =
   | dismiss_message(id: Text, seen: Seen<Text>)
-  | give_place(id: Text, person: Int)
+  | give_place(id: Text, seen: Seen<Text?>, person: Int)
   | take_back_place(id: Text, seen: Seen<Int?>)
 
 pub fn giving_places_reveals_no_ranking(
@@ -242,8 +242,8 @@ pub fn giving_places_reveals_no_ranking(
   match mutation {
     :dismiss_message(id, seen) =>
       trial.writes_alike((db, _) => places.dismiss_message(staff, edit db, id, seen))
-    :give_place(id, person) =>
-      trial.writes_alike((db, tx) => places.give(staff, edit db, edit tx, id, person))
+    :give_place(id, seen, person) =>
+      trial.writes_alike((db, tx) => places.give(staff, edit db, edit tx, id, seen, person))
     :take_back_place(id, seen) =>
       trial.writes_alike((db, tx) => places.take_back(staff, edit db, edit tx, id, seen))
   }

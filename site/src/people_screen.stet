@@ -25,7 +25,7 @@ view PeopleScreen() at "/people" in Shell {
   live table =
     data_table.table(@accounts, account => account.id, @columns, default_sort: "progress,name")
   var is_inviting = false
-  var placing: Account? = none
+  var placing: Text? = none  // an account's id
 
   <title>"People"</title>
   <header>
@@ -37,7 +37,7 @@ view PeopleScreen() at "/people" in Shell {
   </header>
   for account in @accounts {
     if account.message is some(message) {
-      <MessageCard account={account} message={message} on.place={@placing = account}/>
+      <MessageCard account={account} message={message} on.place={@placing = account.id}/>
     }
   }
   <DataTable table={@table} label="People">
@@ -50,7 +50,7 @@ view PeopleScreen() at "/people" in Shell {
         "progress" => <span class="status" class.warning={account.progress is :unplaced}>
           {account.progress.label}
         </span>
-        "actions" => <AccountMenu account={account} on.place={@placing = account}/>
+        "actions" => <AccountMenu account={account} on.place={@placing = account.id}/>
         else => "{account.email}"
       }
     }
@@ -58,8 +58,8 @@ view PeopleScreen() at "/people" in Shell {
   if @is_inviting {
     <InviteDialog free_places={@free_places} on.close={@is_inviting = false}/>
   }
-  if @placing is some(placing) {
-    <PlaceDialog account={placing} free_places={@free_places} on.close={@placing = none}/>
+  if @accounts.first_where(it => @placing == it.id) is some(account) {
+    <PlaceDialog account={account} free_places={@free_places} on.close={@placing = none}/>
   }
 }
 

@@ -1,4 +1,5 @@
 // The forms in which the historian gives someone their place in the tree.
+import calls
 import widgets/combobox
 import widgets/dialog
 import widgets/toasts
@@ -30,15 +31,18 @@ pub view InviteDialog(free_places: [combobox.Option], on.close) {
 }
 
 pub view PlaceDialog(account: Account, free_places: [combobox.Option], on.close) {
+  live decision = calls.deciding_on(account.message)
+
   <dialog.Dialog aria-label="Who is {account.name}?" on.close={on.close()}>
     // allow(unchecked-edit): the fields start blank, and replace nothing.
     <form
       on.submit={
-        await Server.places.give(account.id, form)
+        await Server.places.give(account.id, @decision.seen, form)
         on.close()
       }
     >
       <h2>"Who is {account.name}?"</h2>
+      if account.message is some(message) { <blockquote class="prose">{message}</blockquote> }
       <p class="muted">
         "Anyone can make an account, so be sure that {account.email} is your relative's address."
       </p>
