@@ -101,6 +101,9 @@ def run_draw():
     kept = {entry["number"] for entry in Browser().call("register/get")["entries"] if entry.get("keeper")}
     assert kept == set().union(*rankings)
 
+    first, *rest = record["turns"]
+    assert not passes_check(record | {"turns": [first | {"outcome": "reserve"}] + rest}, seal)
+
     record["turns"][:2] = reversed(record["turns"][:2])
     assert not passes_check(record, seal)
 
