@@ -36,6 +36,15 @@ def find_fault(record, seal):
     if sha256(record["seed"]) != seal:
         return "The seed doesn't fit the seal."
 
+    if len({line[-1] for line in record["entrants"]}) != len(record["entrants"]):
+        return "Someone entered twice."
+
+    outcomes = [turn["outcome"] for turn in record["turns"]]
+    while outcomes[-1:] == ["reserve"]:
+        outcomes.pop()
+    if "reserve" in outcomes or outcomes[-1:] == ["passed"]:
+        return "The reserves don't begin just after the last item was given."
+
     entrants = {path_of(line) for line in record["entrants"]}
     hat, drawn, given, turns_had, number = set(entrants), set(), set(), Counter(), 1
     for turn in record["turns"]:
