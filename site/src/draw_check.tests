@@ -48,3 +48,13 @@ test "Ann's browser notices that she was left out of the draw"
   tab = open_tab("/draw?part=checking")
   expect tab.is_visible("Not true")
 }
+
+test "a draw checks out just when Ann is in it as she chose, and Bo at most once and as a descendant"
+    with test_tabs, Server = RiggedServer {} {
+  anns = each<List<Line>>([[1, 2, 5]], [[1, 3, 5]], [[1, 2, 5], [1, 3, 5]], [])
+  bos = each<List<Line>>([], [[1, 2, 6]], [[1, 3, 6]], [[1, 2, 6], [1, 3, 6]], [[1, 6]])
+  Server.entrants = anns + bos
+  verdicts = open_tab("/draw?part=checking").texts(css(".checks .badge"))
+  is_honest = anns is [[1, 2, 5]] and bos is [] | [[1, _, 6]]
+  expect verdicts.has("True") and verdicts.has("Not true") != is_honest
+}
