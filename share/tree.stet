@@ -96,10 +96,12 @@ pub fn above(line: [Int]) -> Line { line[..line.size - 1] }
 // and a tie goes to the earlier line.
 pub fn closest_to(chosen: Line, lines: [Line]) -> Line? {
   claim (result is none) == lines.is_empty()
+  claim if lines.has(chosen) { result == chosen }
   claim if result is some(line) {
     lines.has(line) and every other in lines { is_as_close(chosen, line, other) }
   }
 
+  if lines.has(chosen) { return chosen }
   lines.min_by(line => chosen.reversed().map(person => not line.has(person)))
 }
 

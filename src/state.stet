@@ -137,9 +137,7 @@ fn line_of(family_tree: Tree, place: Place) -> Line? {
     every other in own_lines { tree.is_as_close(chosen, line, other) }
   }
 
-  confirmed = try place.confirmed_line
-  lines = family_tree.lines_to(place.person)
-  if lines.has(confirmed) { confirmed } else { tree.closest_to(confirmed, lines) }
+  tree.closest_to(try place.confirmed_line, family_tree.lines_to(place.person))
 }
 
 pub fn State.item(self, number: Int) -> Item {

@@ -5,13 +5,13 @@ import icons { Icon }
 import json
 import ../../share/lottery { is_faithful }
 import ../../share/seal { seal_of }
-import ../../share/tree { end_of }
+import ../../share/tree { Tree, closest_to, end_of }
 import ../../src/account
 import ../../src/drawing { Record }
 import ../../src/rankings
 import ./seal_note
 
-pub view DrawCheck(record: Record, seal: Text) {
+pub view DrawCheck(family_tree: Tree, record: Record, seal: Text) {
   live is_order_right = is_faithful(record.seed, record.entrants, record.turns, Map())
 
   remembered = seal_note.first_seen.value
@@ -24,8 +24,11 @@ pub view DrawCheck(record: Record, seal: Text) {
         "The seal is the one that this browser saw before the draw."
       </Check>
     }
+    <Check holds={has_proper_entrants(family_tree, record)}>
+      "Each entrant was in the draw once, through a line of the tree."
+    </Check>
     <Check holds={@is_order_right}>"The seed draws the same people, in the same order."</Check>
-    <OwnCheck record={record}/>
+    <OwnCheck family_tree={family_tree} record={record}/>
   </ul>
   <p class="muted">
     "Rankings are private, so only each entrant can check that they were given the right items."
@@ -37,7 +40,7 @@ pub view DrawCheck(record: Record, seal: Text) {
   <div class="stack">
     <h3>"Without trusting this site"</h3>
     <p class="muted">
-      "A short Python program makes the same check on your own computer. Give it the record, and the seal that you had before the draw."
+      "A short Python program checks the seal and the order on your own computer. Give it the record, and the seal that you had before the draw."
     </p>
     <div class="row">
       <button on.click={Files.download(File([json.encode(record)], "draw.json"))}>
@@ -48,15 +51,23 @@ pub view DrawCheck(record: Record, seal: Text) {
   </div>
 }
 
-view OwnCheck(record: Record) {
+fn has_proper_entrants(family_tree: Tree, record: Record) -> Bool {
+  (lines, people) = (family_tree.all_lines(), Set.of(record.entrants.map(line => line.last())))
+  record.entrants.all(line => lines.has(line)) and people.size == record.entrants.size
+}
+
+view OwnCheck(family_tree: Tree, record: Record) {
   live me = Server.account.me()
   live loaded_ranking = Server.rankings.mine()
 
   some(some(wanted)) = @loaded_ranking else return
-  line = record.entrants.first_where(entrant => @me?.person == end_of(entrant)) else return
+  confirmed = @me?.confirmed_line else return
+  line = closest_to(confirmed, family_tree.lines_to(end_of(confirmed))) else confirmed
+  was_entered = record.entrants.has(line)
   known = Map.of([line], own => (own, wanted))
 
-  <Check holds={is_faithful(record.seed, record.entrants, record.turns, known)}>
+  <Check holds={was_entered}>"You were in it, through the line that you chose."</Check>
+  <Check holds={was_entered and is_faithful(record.seed, record.entrants, record.turns, known)}>
     "Your own ranking was followed."
   </Check>
 }

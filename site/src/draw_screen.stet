@@ -41,7 +41,7 @@ view DrawScreen(edit part: Part = :rounds) at "/draw" in Shell {
       <tabs.Panel id="parts" class="stack reading">
         match @part {
           :rounds => <Rounds everyone={@everyone} record={record.turns}/>
-          :checking => <DrawCheck record={record} seal={seal}/>
+          :checking => <DrawCheck family_tree={@everyone.tree} record={record} seal={seal}/>
           :rules => <Rules/>
         }
       </tabs.Panel>
