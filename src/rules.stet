@@ -28,6 +28,12 @@ pub State is saved_state.Stored {
     )
     proved require kept_places
 
+    kept_people = tx.keeps_rule(
+      "nobody leaves the tree while an account has their place",
+      only_unplaced_removed(before, after),
+    )
+    proved require kept_people
+
     kept_entries = tx.keeps_rule(
       "nobody confirms a descent or ranks for someone else",
       only_own_entry(before, after, caller),
@@ -92,6 +98,13 @@ pub State is saved_state.Stored {
     kept_words =
       tx.keeps_rule("nobody writes in another's name", only_own_words(before, after, caller))
     proved require kept_words
+
+    kept_messages = tx.keeps_rule(
+      "only the historian erases a message",
+      is_historian
+        or after.messages.all_changes(before.messages, (_, _, later) => later is not none),
+    )
+    proved require kept_messages
 
     kept_answers = tx.keeps_rule(
       "only whoever holds an item answers a request for a copy",
@@ -184,6 +197,12 @@ fn same_places(before: State, after: State) -> Bool {
   after.places.all_changes(before.places, (_, earlier, later) => earlier?.person == later?.person)
 }
 
+fn only_unplaced_removed(before: State, after: State) -> Bool {
+  after.people.all_changes(before.people, (number, _, later) => {
+    later is not none or after.account_of(number) is none
+  })
+}
+
 // A latecomer can still be given a place, to see the papers and ask for copies.
 fn same_entries(before: State, after: State) -> Bool {
   same_descents = after.places.all_changes(before.places, (_, earlier, later) => {
@@ -208,8 +227,9 @@ fn same_result(before: State, after: State) -> Bool {
 // ## Whose rows it touches
 
 fn only_own_entry(before: State, after: State, caller: Str) -> Bool {
-  only_own_descent = after.places.all_changes(before.places, (account, _, later) => {
-    account == caller or later?.confirmed_line is none
+  only_own_descent = after.places.all_changes(before.places, (account, earlier, later) => {
+    is_unconfirmed = earlier?.confirmed_line is none and later?.confirmed_line is none
+    account == caller or later is none or is_unconfirmed
   })
 
   only_own_ranking = after.rankings.all_changes(before.rankings, (account, _, later) => {

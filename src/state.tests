@@ -51,6 +51,14 @@ test "nobody writes to the historian in another's name" {
     == "nobody writes in another's name"
 }
 
+test "only the historian erases someone's message to her" {
+  var before = State {}
+  before.messages.put("ann", "Hello")
+  expect broken_by("historian", before, db => db.messages.remove("ann")) is none
+  expect broken_by(each("bo", ""), before, db => db.messages.remove("ann"))
+    == "only the historian erases a message"
+}
+
 test "the historian gives a place, and its holder confirms the descent" {
   var before = State {}
   before.places.put("ann", Place { person: 2 })
@@ -145,6 +153,15 @@ fn entered(time_left: Duration) -> State {
   }
 
   db
+}
+
+test "while Ann has her place, nobody else can take her out of the draw" {
+  (other, unconfirmed) = (each("bo", "historian", ""), Place { person: 2 })
+  expect broken_by(other, entered(1h), db => db.places.put("ann", unconfirmed))
+    == "nobody confirms a descent or ranks for someone else"
+  expect broken_by("historian", entered(1h), db => db.people.remove(2))
+    == "nobody leaves the tree while an account has their place"
+  expect broken_by("historian", entered(1h), db => db.places.remove("ann")) is none
 }
 
 fn draw_for_ann(edit db: State) {
