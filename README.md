@@ -21,6 +21,7 @@ The proofs are about calls that return, and they trust Stet's store and sign-in.
 - Only a historian changes the tree, the items, the closing time or who has which place. A removed item's number is never given to another.
 - Nobody confirms a descent, changes a ranking or writes a message for someone else. Only a historian renames someone else, or erases a message.
 - While someone has their place, nobody else undoes their confirmation, and they can't be removed from the tree.
+- The closing time is brought forward only with three days' notice, or when there are as many entrants as places.
 - Once entries close, the tree, the items, the confirmed descents, the rankings and the closing time don't change.
 - The seal fits the sealed seed, neither ever changes, and that's the seed which is published.
 - The draw isn't made before entries close, or twice. Its record is just what that seed and the entrants' rankings give, and never changes.

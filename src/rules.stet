@@ -46,6 +46,12 @@ pub State is saved_state.Stored {
     )
     proved require kept_frozen
 
+    kept_notice = tx.keeps_rule(
+      "entries close sooner only with notice, or once everyone has entered",
+      shuts_nobody_out(before, after, now),
+    )
+    proved require kept_notice
+
     kept_seed = tx.keeps_rule("the sealed seed never changes", same_seed(before, after))
     proved require kept_seed
 
@@ -138,6 +144,13 @@ pub State is saved_state.Stored {
 }
 
 // ## The draw
+
+fn shuts_nobody_out(before: State, after: State, now: Moment) -> Bool {
+  (some(earlier), some(later)) = (before.draw(), after.draw()) else return true
+  later.closes_at >= earlier.closes_at
+    or later.closes_at >= now + 72h
+    or before.entrants().size >= before.places.size()
+}
 
 fn makes_the_draw(before: State, after: State, now: Moment) -> Bool {
   before.draw()?.made is none and after.draw()?.made is not none and before.is_closed(now)

@@ -164,6 +164,20 @@ test "while Ann has her place, nobody else can take her out of the draw" {
   expect broken_by("historian", entered(1h), db => db.places.remove("ann")) is none
 }
 
+test "entries close sooner only with three days' notice, or once everyone has entered" {
+  var before = entered(100h)
+  (notice, has_cy_entered) = (each(0h, 72h - 1ms, 72h, 200h), each(true, false))
+  if not has_cy_entered { before.rankings.remove("cy") }
+  closes_at = Moment.epoch() + notice
+  broken =
+    broken_by("historian", before, db => edit_draw(edit db, draw => draw.closes_at = closes_at))
+  if has_cy_entered or notice >= 72h {
+    expect broken is none
+  } else {
+    expect broken == "entries close sooner only with notice, or once everyone has entered"
+  }
+}
+
 fn draw_for_ann(edit db: State) {
   edit_draw(edit db, draw => draw.made = Made { at: Moment.epoch(), seed })
   db.turns.put(0, Turn { line: [1, 2], outcome: :won(1) })
