@@ -27,6 +27,10 @@ claim never uses private_rows.read_as except [access.own_ranking, access.unseal,
 // No query reads the sealed seed, or any ranking but its caller's.
 claim never uses access.unseal except [drawing.make, custody.successor, state.State.rules]
 
+// Anything else could use these to ask who has ranked what.
+claim never uses custody.successor except [custody.decline]
+claim never uses drawing.make except [drawing.make_when_due]
+
 fn main() {
   system.private_file_modes()  // so that this machine's other users can't read what it saves
   host = settings.host("HOST") else "127.0.0.1"
