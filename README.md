@@ -36,7 +36,7 @@ The proofs are about calls that return, and they trust Stet's store and sign-in.
 - Every entrant is drawn, and reserves come last.
 - A traced chance goes all the way down to its entrant, and at each fork is divided by the number of lines with someone taking part.
 
-**Of who is in the draw** (src/state.stet, src/access.stet). It's given each account that has ranked and confirmed, with its own ranking less any removed items, and nobody else. Each enters through one line of descent, which is the one they confirmed if that's still found in the tree. If it isn't, no other line of theirs keeps the confirmed ancestors for more generations up. That all of someone's lines are found is only tested.
+**Of who is in the draw** (src/state.stet, src/access.stet). It's given each account that has ranked and confirmed, with its own ranking less any removed items, and nobody else. Each enters through one line of descent, which is the one they confirmed if that's still in the tree. If it isn't, no other line of theirs keeps the confirmed ancestors for more generations up.
 
 **Of privacy** (src/privacy.stet, src/access.stet).
 - Changing what an entrant has ranked, or its order, makes no difference to anyone else's reply or refusal, or to the rows that their call saves. The one exception is who a declined item goes to. The proof lists the queries and mutations by hand. It leaves out the draw itself, mail, inviting, joining, signing in, passwords and fetching a photograph. Nothing checks what timing gives away.

@@ -56,13 +56,30 @@ pub fn Tree.is_sound(self) -> Bool {
 // allow(may-not-terminate): the server saves only sound trees, which have no loops.
 pub fn Tree.lines_to(self, number: Int) -> List<Line> {
   claim every line in result { line.last() == number and @is_descent(line) }
+  claim every line: Line {
+    if line.last() == number and @is_descent(line) { result.has(line) }
+  }
 
   person = @people.get(number) else return []
   if person.parents.is_empty() { return [[number]] }
 
   var lines = List<Line>()
-  for parent in person.parents {
+  for done, parent in person.parents {
+    invariant every start: Line {
+      if start.last() is some(last) and person.parents[..done].has(last) and @is_descent(start) {
+        any line in lines { line == start + [number] }
+      }
+    }
+
     for line in @lines_to(parent) { lines.push(line + [number]) }
+  }
+
+  prove every line: Line {
+    if line.last() == number and @is_descent(line) { lines.has(line) }
+  } by {
+    start = above(line)
+    prove @is_descent(start) and line == start + [number]
+    prove start.last() is some(last) and person.parents.has(last)
   }
 
   lines

@@ -179,7 +179,9 @@ fn set_up_entrant(name: Str) -> Customer {
 fn set_up_keeper(name: Str) -> Customer {
   (customer, keeper, asker) = (with_others(name), signed_in(name), signed_in("asker-{name}"))
   historian = signed_in("historian")
-  historian.send(Server.places.give(id_of(historian, "asker-{name}"), no_message, 6 + wish_of(name)))
+  historian.send(
+    Server.places.give(id_of(historian, "asker-{name}"), no_message, 6 + wish_of(name))
+  )
   historian.send(Server.people.invite("late-{name}@example.com", 8 + wish_of(name)))
   keeper.send(Server.custody.accept(wish_of(name)))
   keeper.send(Server.copies.ask(4, "Post it to {name}"))
