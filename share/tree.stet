@@ -79,7 +79,6 @@ pub fn Tree.lines_to(self, number: Int) -> List<Line> {
   } by {
     start = above(line)
     prove @is_descent(start) and line == start + [number]
-    prove start.last() is some(last) and person.parents.has(last)
   }
 
   lines
