@@ -104,7 +104,7 @@ view Ranked(ranked: [Item], has_entered: Bool) {
       </Sortable>
     }
     <small class="muted">
-      "Drag what you want most to the top. Each change is saved at once. Whenever you're drawn you get the highest item that's left. The family will see what you're given and when, and may guess a little from that."
+      "Drag what you want most to the top. Each change is saved at once. Whenever you're drawn you get the highest item that's left. The family, including the historian, will see what you're given and when, and if your list runs out. That can give away much of it, or all of a short one."
     </small>
     if has_entered {
       <div><button class="link" on.click={await withdraw()}>"Withdraw from the draw"</button></div>
