@@ -1,11 +1,14 @@
 # Notes
 
 ## Open questions
+Settle the first three before a real draw, since it can't be made again.
+- **Is the historian trusted not to steer the draw?** For now, yes, even if she enters it. She can take back the place of someone who has yet to enter, move a rival into a crowded branch, or add an item that only she ranks, and then close entries at once. Only the first of those mails anyone, and nobody has time to object. She can also disable a rival's account. The alternative is that entries can't close within three days of such a change, which is mailed to the family, or that she can't enter.
+- **May the record give rankings away?** No ranking is ever shown, but each turn is, to the historian too. The first person drawn got their first choice, and someone's wins come in the order that they ranked them. Someone with "nothing left on their list" ranked only items that had gone, which can be their whole ranking. Someone who is skipped for a declined item hadn't ranked it. The ranking screen warns that this can happen. Hiding the turns would stop most of it, and would also stop anyone from checking the draw.
+- **Is whoever runs the server trusted?** For now, yes. They can read the seed and the rankings, so with the historian they could try changes to the tree until the draw suits them, and it would pass every check. The alternative is to mix in a public random number that appears only after entries close.
 - **How public is the register?** It's taken to mean that anyone can read it without signing in. It gives each item's title, kind and date, and the names of its keeper and of anyone who declined it. Descriptions, photographs and the tree stay in the family.
-- **A draw that can be checked says something about rankings.** No ranking is ever shown, but the order of the draw is. So the family can tell that the first person drawn got their first choice, and that someone who was passed over for an item hadn't ranked it. The ranking screen says so. Hiding the order would stop that, and would also stop anyone from checking the draw.
 - **Should a branch of one win in every round?** "The same standing" is taken at its word. A lone entrant has as many turns as twelve cousins share, for as long as their list lasts.
-- **Is the historian trusted with who is family?** Yes. Until entries close she can change the tree, or take back a place, which mails its holder. The whole family can see the tree and who is taking part.
-- **What if a keeper never answers, or dies?** Only a keeper can pass an item on, so it stays in their name. Letting the historian do it would let her overrule the draw.
+- **What if a keeper never answers, dies or has been disabled?** Only a keeper can pass an item on, so it stays in their name. A disabled entrant can still win. Letting the historian pass it on would let her overrule the draw.
+- **Should asking for copies be limited?** Each request and each answer sends a mail. So a relative who asks and withdraws a hundred times mails the keeper a hundred times, until the historian disables them. A daily limit would stop that, but could refuse someone who wants a copy of everything.
 
 ## Rules that always hold
 Who may see and do what:
@@ -34,7 +37,7 @@ The draw, and after:
 - A request for a copy is seen only by whoever asked and whoever holds the item. Only the holder answers it, and only the asker withdraws it.
 
 ## Other rules that people will notice
-- A newcomer doesn't pick themselves from the tree, since it has living people's parentage. They write to the historian, or she invites them straight to their place.
+- A newcomer doesn't pick themselves from the tree, since it has living people's parentage. They write to the historian, or she invites them straight to their place. Giving a place erases their message, so she's stopped if it has just changed.
 - The tree has up to twelve generations, counting the shared ancestors. Those who married in aren't recorded.
 - Someone can't be removed from the tree while they have children in it, or an account.
 - Ranking an item enters you, and removing your last one withdraws you. The family sees who has entered.
@@ -48,7 +51,7 @@ The draw, and after:
 - If the person drawn has nothing left on their list, their line keeps its turn.
 - A declined item goes on down the record from the turn in which it was won, through the reserves, and then round to the beginning. That doesn't count as a turn, and the one who declined gets nothing in its place.
 - A keeper who has accepted can give the item up later, and it passes on in the same way.
-- An item with no keeper remains with the historian, who answers requests for copies of it.
+- An item with no keeper remains with the historian, who answers requests for copies of it. She's mailed if a declined one comes back to her.
 - Any relative can ask for a copy, whether or not they ranked the item. That includes one who is given a place after the draw.
 - When an item passes on, requests that are waiting go with it, and those that were answered are erased. So is the new keeper's own. If it comes back to the historian, her own is no longer shown to her as waiting.
 - A photograph can be up to 8 MB. The family gets it as it was uploaded, including any location that the camera saved in it.

@@ -51,10 +51,11 @@ That the tree has one top, no loops and at most twelve generations is checked at
 ## What's only tested
 - Tickets and the seal are the SHA-256 that's described above. Over many seeds, each person is drawn first as often as their trace says, and branches come in each order equally often.
 - The fan's chances add up to the whole, and the numbering of rounds.
-- The draw does get made, and valid requests are accepted. Accepting, declining, requests for copies and the register are compared with a plain model.
+- The draw does get made, and valid requests are accepted. Entering, withdrawing, accepting, declining, requests for copies and the register are compared with a plain model.
 - The draw, declines and the mail give no more of a ranking away. No reply gives away a request for a copy or an email address.
 - Newcomers, visitors and disabled accounts are kept out. Every route is tried before the draw and after it, apart from nine that work only at one of those times, and have to refuse everyone at the other. Generated requests look for a panic.
-- The screens, the mail, crashes during the draw, lost replies and people acting at once. A script runs a draw of forty cousins and 150 items on the built server, and checks it with check_draw.py.
+- The screens, the mail, a mail relay that fails, crashes during the draw, lost replies and people acting at once. A script runs a draw of forty cousins and 150 items on the built server, and checks it with check_draw.py.
+- The checks refuse a rigged draw. The page's is tried against a server that changes who is in it, and check_draw.py against every short record for a small family.
 
 ## The code
 - share/ has the tree, the chances and the draw, as plain functions that the server and the page both use.
