@@ -10,7 +10,7 @@ Open http://127.0.0.1:8081 and sign in with those, as the historian. Mail is pri
 1. When entries open, the server picks a secret *seed* and publishes its SHA-256, the *seal*. Relatives who have a place are mailed it, and each browser that's shown it keeps a copy.
 2. Each turn goes down from the shared ancestors. At a fork, lines that have had more turns sit out, and the one with the lowest *ticket* is taken. That's the SHA-256 of a text such as `SEED/3/1.4.9`, for turn 3 and the line through persons 1, 4 and 9.
 3. Whoever is reached gets the highest item that's left on their list. When nothing that anyone wants is left, those not yet drawn are drawn as reserves.
-4. The seed is then published. A relative's browser makes the draw again from it, and checks that each entrant was in it once, through a line of the tree. An entrant's also checks that they were in it, and that their ranking was followed. site/public/check_draw.py checks the order with no code from the site, but doesn't have the tree. Neither compares the register with the record, or checks where a declined item went.
+4. The seed is then published. A relative's browser makes the draw again from it, and checks that each entrant was in it once, through a line of the tree. An entrant's also checks that they were in it, and that their ranking was followed, going by the ranking and the line that the server has for them. site/public/check_draw.py checks the order with no code from the site, but doesn't have the tree. Neither compares the register with the record, or checks where a declined item went.
 
 Whoever can read the server's disk can read the seed and the rankings, and whoever can read its mail can reset a password. So have someone with no stake in the draw run it.
 
@@ -55,7 +55,7 @@ That the tree has one top, no loops and at most twelve generations is checked at
 - The draw, declines and the mail give no more of a ranking away. No reply gives away a request for a copy or an email address.
 - Newcomers, visitors and disabled accounts are kept out. Every route is tried before the draw and after it, apart from nine that work only at one of those times, and have to refuse everyone at the other. Generated requests look for a panic.
 - The screens, the mail, a mail relay that fails, crashes during the draw, lost replies and people acting at once. A script runs a draw of forty cousins and 150 items on the built server, and checks it with check_draw.py.
-- The checks refuse a rigged draw. The page's is tried against a server that changes who is in it, and check_draw.py against every short record for a small family.
+- The two checks of the draw. The page's is tried against a server that changes who is in the record, and check_draw.py against every short record for a small family.
 
 ## The code
 - share/ has the tree, the chances and the draw, as plain functions that the server and the page both use.
