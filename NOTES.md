@@ -1,27 +1,22 @@
 # Notes
 
 ## Open questions
-Settle the first three before a real draw, since it can't be made again.
 - **Is the historian trusted not to steer the draw?** For now, yes, even if she enters it. She can take back the place of someone who has yet to enter, move a rival into a crowded branch, or add an item that only she ranks, and then close entries at once. Only the first of those mails anyone, and nobody has time to object. She can also disable a rival's account. The alternative is that entries can't close within three days of such a change, which is mailed to the family, or that she can't enter.
-- **May the record give rankings away?** No ranking is ever shown, but each turn is, to the historian too. The first person drawn got their first choice, and someone's wins come in the order that they ranked them. Someone with "nothing left on their list" ranked only items that had gone, which can be their whole ranking. Someone who is skipped for a declined item hadn't ranked it. The ranking screen warns that this can happen. Hiding the turns would stop most of it, and would also stop anyone from checking the draw.
-- **Is whoever runs the server trusted?** For now, yes. They can read the seed and the rankings, so with the historian they could try changes to the tree until the draw suits them, and it would pass every check. The alternative is to mix in a public random number that appears only after entries close.
-- **How public is the register?** It's taken to mean that anyone can read it without signing in. It gives each item's title, kind and date, and the names of its keeper and of anyone who declined it. Descriptions, photographs and the tree stay in the family.
-- **Should a branch of one win in every round?** "The same standing" is taken at its word. A lone entrant has as many turns as twelve cousins share, for as long as their list lasts.
-- **What if a keeper never answers, dies or has been disabled?** Only a keeper can pass an item on, so it stays in their name. A disabled entrant can still win. Letting the historian pass it on would let her overrule the draw.
 - **Should asking for copies be limited?** Each request and each answer sends a mail. So a relative who asks and withdraws a hundred times mails the keeper a hundred times, until the historian disables them. A daily limit would stop that, but could refuse someone who wants a copy of everything.
 
 ## Rules that always hold
 Who may see and do what:
-- **A visitor** sees the register, and nothing else.
+- **A visitor** sees the register, and nothing else. It gives each item's title, kind and date, and the names of its keeper and of anyone who declined it.
 - **A newcomer** has an account but no place in the tree. They can also write to the historian.
 - **A relative** has been given a place in the tree. They see the tree, the items, who is taking part, everyone's chance and the record of the draw. They confirm their own descent, rank items, accept or decline what they're drawn for, and ask for copies.
 - **The historian** sees what a relative does, and everyone's email address. Only she records the tree and the items, gives out places and sets the closing time. She may take a place and enter like anyone else.
+- **Whoever runs the server** is trusted, as README.md says. They can read the seed and the rankings.
 
 Before the draw:
 - Everyone in the tree descends from the shared ancestors, and nobody is their own ancestor.
 - A place in the tree has at most one account, and an account has at most one place.
 - Nobody confirms a descent or changes a ranking for someone else.
-- Nobody is shown someone else's ranking, not even the historian.
+- Nobody is shown someone else's ranking, not even the historian. The draw's turns stay visible, though they can give away some or all of one, and the ranking screen warns of that.
 - Chances divide equally at each fork, among the lines that have someone taking part.
 - A cousin who descends through two lines enters once, through the line that they choose.
 - The seed that decides the draw is sealed when entries open. It never changes, and nobody is shown it before the draw.
@@ -30,9 +25,9 @@ Before the draw:
 The draw, and after:
 - The draw is made once, and not before entries close. Nobody can draw again or change its record.
 - The seed that's published is the one that was sealed, and the record is the draw that it gives.
-- At every fork, a line that has won sits out until the other lines there have had a turn.
+- At every fork, a line that has won sits out until the other lines there have had a turn. So a branch of one has a turn in every round, for as long as its list lasts.
 - Whoever is drawn gets the highest item on their list that's left. Nobody gets an item that they didn't rank.
-- Each item has at most one keeper. The first is whoever won it, and only its keeper can accept or decline it.
+- Each item has at most one keeper. The first is whoever won it, and only its keeper can accept or decline it. The historian never passes it on for them, even if they're silent or disabled. A time limit for silent keepers is for a later ticket.
 - A declined item passes to the next person drawn who ranked it, and never returns to someone who declined it.
 - A request for a copy is seen only by whoever asked and whoever holds the item. Only the holder answers it, and only the asker withdraws it.
 
@@ -54,4 +49,4 @@ The draw, and after:
 - An item with no keeper remains with the historian, who answers requests for copies of it. She's mailed if a declined one comes back to her.
 - Any relative can ask for a copy, whether or not they ranked the item. That includes one who is given a place after the draw.
 - When an item passes on, requests that are waiting go with it, and those that were answered are erased. So is the new keeper's own. If it comes back to the historian, her own is no longer shown to her as waiting.
-- A photograph can be up to 8 MB. The family gets it as it was uploaded, including any location that the camera saved in it.
+- A photograph can be up to 8 MB. The family gets it as it was uploaded, including any location that the camera saved in it. The historian is told so where she uploads one.
