@@ -81,6 +81,15 @@ test "a photograph has to be a picture, and only the family sees it" with scenar
   })
 }
 
+test "the historian is told that the family gets a photograph's location"
+    with scenarios, test_tabs {
+  play(() => {
+    tab = record_hales().open_tab("/items/1")
+    expect tab.is_visible("Add a photograph")
+    expect tab.has_text(css("main"), "with any location that's saved in it")
+  })
+}
+
 test "an item can't be changed or removed once entries close" with scenarios {
   play(() => {
     historian = record_hales()

@@ -85,6 +85,9 @@ view ItemButtons(item: Item) {
     </uploads.FileButton>
     <button class="ghost" on.click={await remove()}>"Remove"</button>
   </div>
+  <small class="muted">
+    "The family gets a photograph just as you upload it, with any location that's saved in it."
+  </small>
   <uploads.UploadList/>
   if @is_editing {
     <EditItemDialog item={item} on.close={@is_editing = false}/>
