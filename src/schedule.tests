@@ -27,6 +27,18 @@ test "entries open once, with something to draw for and time to enter" with scen
   })
 }
 
+test "entries open with at least three days to run" with scenarios {
+  play(() => {
+    historian = record_hales()
+    for time_to_run in [5s, 71h] {
+      expect historian.send(Server.schedule.open(Clock.now() + time_to_run)) fails e
+        and e.message.contains("at least three days")
+    }
+
+    historian.send(Server.schedule.open(Clock.now() + 72h))
+  })
+}
+
 test "the closing time can be put back, or brought forward with three days' notice" with scenarios {
   play(() => {
     historian = record_hales()
