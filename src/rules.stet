@@ -52,6 +52,10 @@ pub State is saved_state.Stored {
     )
     proved require kept_notice
 
+    kept_opening =
+      tx.keeps_rule("entries open with three days to run", leaves_time_to_enter(before, after, now))
+    proved require kept_opening
+
     kept_seed = tx.keeps_rule("the sealed seed never changes", same_seed(before, after))
     proved require kept_seed
 
@@ -150,6 +154,11 @@ fn shuts_nobody_out(before: State, after: State, now: Moment) -> Bool {
   later.closes_at >= earlier.closes_at
     or later.closes_at >= now + 72h
     or before.entrants().size >= before.places.size()
+}
+
+fn leaves_time_to_enter(before: State, after: State, now: Moment) -> Bool {
+  (none, some(opened)) = (before.draw(), after.draw()) else return true
+  opened.closes_at >= now + 72h
 }
 
 fn makes_the_draw(before: State, after: State, now: Moment) -> Bool {

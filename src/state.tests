@@ -125,11 +125,18 @@ test "entries open with a seal that fits the seed" {
   (sealed, expected) =
     each<(Text, Text?)>((seed, none), ("luckier", "the seal fits the sealed seed"))
   opened = Draw {
-    closes_at: Moment.epoch() + 1h,
+    closes_at: Moment.epoch() + 72h,
     seal: seal_of(seed),
     seed: Private(seed_owner, sealed),
   }
 
+  expect broken_by("historian", State {}, db => db.put_draw(opened)) == expected
+}
+
+test "entries open with three days to run" {
+  time_left = each(5s, 72h - 1ms, 72h)
+  opened = closing_in(time_left).draw() else panic("entries are open")
+  expected: Text? = if time_left == 72h { none } else { "entries open with three days to run" }
   expect broken_by("historian", State {}, db => db.put_draw(opened)) == expected
 }
 
