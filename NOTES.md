@@ -20,6 +20,7 @@ Before the draw:
 - Chances divide equally at each fork, among the lines that have someone taking part.
 - A cousin who descends through two lines enters once, through the line that they choose.
 - The seed that decides the draw is sealed when entries open. It never changes, and nobody is shown it before the draw.
+- Entries open with at least 72 hours to run.
 - Once entries close, the tree, the items, the confirmed descents, the rankings and the closing time never change.
 
 The draw, and after:

@@ -12,7 +12,8 @@ import ./state { Draw, State }
 // The closing time and the seal are none while the historian is preparing.
 pub data Status { phase: Phase, closes_at: Moment? = none, seal: Text? = none }
 
-// People plan around the closing time, so it can't be brought forward at less notice than this.
+// People plan around the closing time, so it can't be set or brought forward at less notice than
+// this.
 const least_notice = 72h
 
 export query status(user: User, db: State, now: Now) -> Status {
@@ -47,6 +48,10 @@ pub Opening is backend.Change {
     }
 
     check_ahead(@closes_at, tx.now)
+    if @closes_at < tx.now + least_notice {
+      fail calls.invalid("Give the family at least three days to enter.", field: "closes_at")
+    }
+
     seal = seal_of(@seed)
     db.put_draw(Draw { closes_at: @closes_at, seal, seed: Private(state.seed_owner, @seed) })
     notices.tell_family(db, edit tx, :entries_close(@closes_at, seal))
