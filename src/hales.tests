@@ -5,8 +5,9 @@
 //                        │          └ 7 Cy ─┐
 //                        ├ 3 Rose ─── 8 Di ─┴─ 11 Gus
 //                        └ 4 Walter ─ 9 Ed
-import calls { Seen }
-import server/scenarios { TestClient, becomes_true }
+import calls { Edit, Seen }
+import time
+import server/scenarios { TestClient, becomes_true, wait }
 import ../share/catalog { Description }
 import ../share/tree { Line, end_of }
 import ./account { signed_in }
@@ -119,4 +120,40 @@ pub fn draw_hales() -> List<Drawn> {
   }
 
   record_of(historian).turns.filter_map(turn => by_person.get(end_of(turn.line)))
+}
+
+// ## Ann, Bo, Cy and Di
+
+pub data Four { historian: TestClient, ann: TestClient, bo: TestClient, cy: TestClient, di: TestClient }
+
+// Arthur's three children and Rose's one have their places, and entries haven't opened.
+pub fn place_four() -> Four {
+  Four {
+    historian: record_hales(),
+    ann: cousin("ann", [1, 2, 5]),
+    bo: cousin("bo", [1, 2, 6]),
+    cy: cousin("cy", [1, 2, 7]),
+    di: cousin("di", [1, 3, 8]),
+  }
+}
+
+// They all rank the letters, and entries close at noon on 31 March.
+pub fn enter_four() -> Four {
+  four = place_four()
+  four.historian.send(Server.schedule.open(on("03-31T12:00")))
+  for relative in [four.ann, four.bo, four.cy, four.di] { rank(relative, [1]) }
+  four
+}
+
+// Scenes start on 1 March 2027.
+pub fn on(day_and_time: Str) -> Moment {
+  time.parse("2027-{day_and_time}:00Z") else panic("write it as in 03-31T12:00")
+}
+
+pub fn wait_until(at: Moment) { wait(at - Clock.now()) }
+
+pub fn move_under(historian: TestClient, person: Int, parent: Int) {
+  saved = historian.send(Server.ancestry.details(person))
+  moved = Details { ..saved, parent: "{parent}" }
+  _ = historian.send(Server.ancestry.update(person, Edit.of(saved, moved)))
 }
