@@ -56,6 +56,18 @@ pub State is saved_state.Stored {
       tx.keeps_rule("entries open with three days to run", leaves_time_to_enter(before, after, now))
     proved require kept_opening
 
+    kept_listed = tx.keeps_rule(
+      "while entries are open, each change to the tree, the items or the places is listed",
+      not before.is_open(now) or lists_each_change(before, after),
+    )
+    proved require kept_listed
+
+    kept_list = tx.keeps_rule(
+      "the list of changes is only added to, by a historian, in her own name and at the time",
+      only_adds_to_list(before, after, caller, now, is_historian),
+    )
+    proved require kept_list
+
     kept_seed = tx.keeps_rule("the sealed seed never changes", same_seed(before, after))
     proved require kept_seed
 
@@ -191,6 +203,57 @@ fn gives_items_to_winners(before: State, after: State, due: [Turn], now: Moment)
 
   winners_keep and after.custody.all_changes(before.custody, (item, _, _) => {
     due.any(turn => turn.outcome == :won(item))
+  })
+}
+
+// ## The list of changes
+
+fn lists_each_change(before: State, after: State) -> Bool {
+  lists_people = after.people.all_changes(before.people, (number, earlier, later) => {
+    newly_lists(before, after, :person(number, earlier, later))
+  })
+
+  lists_descriptions = after.items.all_changes(before.items, (number, earlier, later) => {
+    earlier?.description == later?.description
+      or newly_lists(before, after, :item(number, earlier?.description, later?.description))
+  })
+
+  lists_photographs = after.items.all_changes(before.items, (number, earlier, later) => {
+    item = later else return true
+    earlier?.photo == item.photo
+      or newly_lists(before, after, :photograph(number, item.description.title, item.photo_version))
+  })
+
+  lists_places = after.places.all_changes(before.places, (_, earlier, later) => {
+    if earlier?.person == later?.person { return true }
+    if earlier is some(lost) and not newly_lists(before, after, :place_taken_back(lost.person)) {
+      return false
+    }
+
+    given = later else return true
+    newly_lists(before, after, :place_given(given.person))
+  })
+
+  lists_people and lists_descriptions and lists_photographs and lists_places
+}
+
+fn newly_lists(before: State, after: State, change: Change) -> Bool {
+  not after.changes.all_changes(before.changes, (_, _, later) => later?.change != change)
+}
+
+fn only_adds_to_list(
+  before: State,
+  after: State,
+  caller: Str,
+  now: Moment,
+  is_historian: Bool,
+) -> Bool {
+  after.changes.all_changes(before.changes, (_, earlier, later) => {
+    is_historian
+      and earlier is none
+      and later is some(listed)
+      and listed.account == caller
+      and listed.at == now
   })
 }
 

@@ -69,6 +69,20 @@ pub type Reply = Text where it.char_count() <= 1_000, "Keep the reply to 1,000 c
 pub type CopyStage = waiting | sent | refused
 pub data CopyRequest { note: Message, stage: CopyStage = :waiting, reply: Reply = "" }
 
+// Something that the historian did while entries were open. People and items are given by their
+// numbers. One that's added has no `earlier`, and one that's removed has no `later`.
+pub type Change =
+  | person(number: Int, earlier: Person?, later: Person?)
+  | item(number: Int, earlier: Description?, later: Description?)
+  | photograph(item: Int, title: Text, version: Int)
+  | place_given(person: Int)
+  | place_taken_back(person: Int)
+  | disabled(person: Int)
+
+// `by` is the name of the account that made the change, and `labels` has those of the people that
+// it mentions. They're kept as they were, so that renaming someone doesn't reword the list.
+pub data Listed { at: Moment, account: Text, by: Text, change: Change, labels: Map<Int, Text> }
+
 pub type State {
   pub names: store.Table<Text, UserName> = store.Table(),  // by account, as given on joining
   pub messages: store.Table<Text, Message> = store.Table(),  // to the historian, by account
@@ -81,7 +95,8 @@ pub type State {
 
   // This has at most one row. It's a table so that a job can wait for its closing time.
   pub draws: store.Table<Int, Draw, store.InMemory, DrawIndexes> = store.Table(),
-  pub turns: store.Table<Int, Turn> = store.Table(),  // in the order that they were drawn
+  pub changes: store.Table<Int, Listed> = store.Table(),  // in the order that they were made
+  pub turns: store.Table<Int, Turn> = store.Table(),      // in the order that they were drawn
   // by item, so each has one keeper at most
   pub custody: store.Table<Int, Custody> = store.Table(),
 
@@ -158,6 +173,8 @@ pub fn State.is_closed(self, now: Moment) -> Bool {
 
   @draw() is some(draw) and (draw.closes_at <= now or draw.made is not none)
 }
+
+pub fn State.is_open(self, now: Moment) -> Bool { @draw() is not none and not @is_closed(now) }
 
 pub const database = saved_state.Database<State>.new()
 

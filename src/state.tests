@@ -1,5 +1,6 @@
 // These tests break each rule in `State.rules` on purpose. The mutations never do, so nothing else
 // would notice if a rule were weakened or removed.
+import server/attachments
 
 // Returns the rule that this edit of `before` breaks, if any. The account "historian" has that
 // role.
@@ -80,6 +81,7 @@ fn closing_in(time_left: Duration) -> State {
   var db = State {}
   db.people.put(1, Person { name: "Edith" })
   db.people.put(2, Person { name: "Ann", parents: [1] })
+  db.people.put(9, Person { name: "Ivy", parents: [1] })
   db.items.put(1, Item { description: Description { title: "Diary" } })
   db.places.put("ann", Place { person: 2, confirmed_line: [1, 2] })
   db.put_draw(Draw {
@@ -93,13 +95,116 @@ fn closing_in(time_left: Duration) -> State {
 
 fn edit_draw(edit db: State, change: fn(edit Draw)) { _ = db.draws.update(the_draw, change) }
 
+fn put_on_list(edit db: State, change: Change) {
+  listed = Listed { at: Moment.epoch(), account: "historian", by: "Hester", change, labels: Map() }
+  db.changes.put(db.changes.size(), listed)
+}
+
+type Act =
+  | add_person
+  | rename
+  | remove_person
+  | add_item
+  | retitle
+  | remove_item
+  | photograph
+  | give
+  | take_back
+
+// Makes an edit to a State from `closing_in`, and returns what has to be listed for it.
+fn do_act(edit db: State, act: Act) -> Change {
+  (diary, bible) = (Description { title: "Diary" }, Description { title: "Bible" })
+  (edie, hal) = (Person { name: "Edie" }, Person { name: "Hal", parents: [1] })
+  match act {
+    :add_person => {
+      db.people.put(8, hal)
+      :person(8, none, hal)
+    }
+    :rename => {
+      db.people.put(1, edie)
+      :person(1, Person { name: "Edith" }, edie)
+    }
+    :remove_person => {
+      db.people.remove(9)
+      :person(9, Person { name: "Ivy", parents: [1] }, none)
+    }
+    :add_item => {
+      add_diary(edit db, 2, 2)
+      :item(2, none, diary)
+    }
+    :retitle => {
+      db.items.put(1, Item { description: bible })
+      :item(1, diary, bible)
+    }
+    :remove_item => {
+      db.items.remove(1)
+      :item(1, diary, none)
+    }
+    :photograph => {
+      photo = SavedFile {
+        file: attachments.fake_file("GIF"),
+        name: "a.gif",
+        media_type: "image/gif",
+      }
+
+      db.items.put(1, Item { description: diary, photo, photo_version: 1 })
+      :photograph(1, "Diary", 1)
+    }
+    :give => {
+      db.places.put("ivy", Place { person: 9 })
+      :place_given(9)
+    }
+    :take_back => {
+      db.places.remove("ann")
+      :place_taken_back(2)
+    }
+  }
+}
+
+fn do_and_list(edit db: State, act: Act) {
+  change = do_act(edit db, act)
+  put_on_list(edit db, change)
+}
+
+test "while entries are open, each change is listed as what it was" {
+  (before, act) = (closing_in(100h), each(Act.all))
+  rule = "while entries are open, each change to the tree, the items or the places is listed"
+  expect broken_by("historian", before, db => do_and_list(edit db, act)) is none
+  expect broken_by("historian", before, db => _ = do_act(edit db, act)) == rule
+  expect broken_by("historian", before, db => {
+    _ = do_act(edit db, act)
+    put_on_list(edit db, :disabled(2))
+  }) == rule
+
+  // It isn't enough that the same change was listed once before.
+  var listed_before = copy before, undone = copy before
+  put_on_list(edit listed_before, do_act(edit undone, act))
+  expect broken_by("historian", listed_before, db => _ = do_act(edit db, act)) == rule
+}
+
+test "nobody alters or erases what's listed, backdates it, or lists it in another's name" {
+  rule = "the list of changes is only added to, by a historian, in her own name and at the time"
+  var before = closing_in(100h)
+  put_on_list(edit before, :disabled(2))
+  listed = before.changes.get(0) else panic("it has just been listed")
+  expect broken_by("historian", before, db => db.changes.put(1, listed)) is none
+  expect broken_by("historian", before, db => db.changes.remove(0)) == rule
+  expect broken_by("historian", before, db => db.changes.put(0, Listed { ..listed, by: "Bo" }))
+    == rule
+  backdated = Listed { ..listed, at: Moment.epoch() - 72h }
+  expect broken_by("historian", before, db => db.changes.put(1, backdated)) == rule
+  anns = Listed { ..listed, account: "ann" }
+  expect broken_by(each("historian", "ann"), before, db => db.changes.put(1, anns)) == rule
+}
+
 test "everything freezes at the very moment that entries close" {
   time_left = each(1ms, 0ms)
   before = closing_in(time_left)
   expected: Text? = if time_left == 0ms { "everything freezes when entries close" } else { none }
-  expect broken_by("historian", before, db => db.people.put(1, Person { name: "Edie" })) == expected
-  expect broken_by("historian", before, db => db.items.remove(1)) == expected
-  expect broken_by("historian", before, db => db.places.remove("ann")) == expected
+  for act in [Act.rename, :remove_item, :take_back] {
+    expect broken_by("historian", before, db => do_and_list(edit db, act)) == expected
+  }
+
   expect broken_by("historian", before, db => edit_draw(edit db, draw => draw.closes_at += 1h))
     == expected
 }
@@ -168,7 +273,7 @@ test "while Ann has her place, nobody else can take her out of the draw" {
     == "nobody confirms a descent or ranks for someone else"
   expect broken_by("historian", entered(1h), db => db.people.remove(2))
     == "nobody leaves the tree while an account has their place"
-  expect broken_by("historian", entered(1h), db => db.places.remove("ann")) is none
+  expect broken_by("historian", entered(100h), db => do_and_list(edit db, :take_back)) is none
 }
 
 test "entries close sooner only with three days' notice, or once everyone has entered" {
