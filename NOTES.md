@@ -8,7 +8,7 @@
 Who may see and do what:
 - **A visitor** sees the register, and nothing else. It gives each item's title, kind and date, and the names of its keeper and of anyone who declined it.
 - **A newcomer** has an account but no place in the tree. They can also write to the historian.
-- **A relative** has been given a place in the tree. They see the tree, the items, who is taking part, everyone's chance and the record of the draw. They confirm their own descent, rank items, accept or decline what they're drawn for, and ask for copies.
+- **A relative** has been given a place in the tree. They see the tree, the items, who is taking part, everyone's chance, the list of changes and the record of the draw. They confirm their own descent, rank items, accept or decline what they're drawn for, and ask for copies.
 - **The historian** sees what a relative does, and everyone's email address. Only she records the tree and the items, gives out places and sets the closing time. She may take a place and enter like anyone else.
 - **Whoever runs the server** is trusted, as README.md says. They can read the seed and the rankings.
 
@@ -21,6 +21,8 @@ Before the draw:
 - A cousin who descends through two lines enters once, through the line that they choose.
 - The seed that decides the draw is sealed when entries open. It never changes, and nobody is shown it before the draw.
 - Entries open with at least 72 hours to run.
+- While entries are open, these are *weighty changes*: editing or removing a person; adding, editing or removing an item, or setting its photograph; taking back a place, also by withdrawing an invitation; and disabling an account that has a place. A save that changes nothing isn't one.
+- Every weighty change is on the list of changes, and so is each person added and place given while entries were open. Nobody can alter or erase what's there. It has no email addresses, and stays after the draw.
 - Once entries close, the tree, the items, the confirmed descents, the rankings and the closing time never change.
 
 The draw, and after:
@@ -41,6 +43,8 @@ The draw, and after:
 - If the historian corrects your line after you've confirmed it, you stay in the draw through the corrected one, and your home screen asks you to check it. If you have several, that's the one which keeps the nearest of the ancestors that you confirmed, or else your first parent's.
 - An item that's removed from the catalog drops out of every ranking. Someone whose list is emptied that way still counts as an entrant, or the historian would learn what they had ranked.
 - Taking back a place takes its holder out of the draw. Their ranking counts again if they confirm another. Disabling an account only stops it from signing in.
+- The list of changes calls people by the names that they had at the time. If a historian's name has an @ in it, she's listed as "A historian". Enabling an account and changing a role aren't listed.
+- The list says that a photograph was added or replaced, and doesn't keep the old one, which may have been replaced to remove a location. Uploading the same file again changes nothing.
 - The closing time can be put back freely, or brought forward with three days' notice. Entries can be closed at once only when everyone with a place has entered.
 - Everyone with a place is mailed the closing time and the seal: when entries open, when that time changes, or when they're placed. A delayed mail about a place or the closing time is dropped if it's no longer true.
 - If nobody has entered by the closing time, the draw is empty, and still final.

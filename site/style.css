@@ -87,6 +87,11 @@ img.picture { object-fit: cover }
 .kept > li { align-items: center }
 .kept .item-line { flex-basis: 14rem }
 
+/* Changes */
+.change { padding-block: .35rem }
+.change b { font-weight: 500 }
+.change small { display: block; color: var(--muted-foreground); white-space: pre-line }
+
 /* The draw */
 .rules { max-width: 42rem }
 .rules dt { font: 600 1.15rem var(--font-heading); color: var(--foreground) }

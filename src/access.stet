@@ -8,7 +8,7 @@ import ../share/ranking { Ranking }
 import ../share/tree { Line, Tree, end_of }
 import ../share/turns { Turn }
 import ./roles
-import ./state { CopyRequest, Custody, Draw, Item, Place, State }
+import ./state { CopyRequest, Custody, Draw, Item, Listed, Place, State }
 
 // Someone who may see the family's papers. Only `viewer` makes one, so a query can't skip the
 // check.
@@ -52,6 +52,7 @@ pub fn tree(db: State, _viewer: Viewer) -> Tree { db.tree() }
 pub fn entrants(db: State, _viewer: Viewer) -> List<Line> { db.entrants() }
 pub fn draw(db: State, _viewer: Viewer) -> Draw? { db.draw() }
 pub fn turns(db: State, _viewer: Viewer) -> List<Turn> { db.turns.all().values() }
+pub fn changes(db: State, _viewer: Viewer) -> List<(Int, Listed)> { db.changes.all().to_list() }
 
 pub fn own_custody(db: State, viewer: Viewer, number: Int) -> Custody {
   if db.custody.get(number) is some(held)

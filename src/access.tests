@@ -117,7 +117,7 @@ const for_everyone = "/_calls/account/join /_calls/reset/* /_calls/register/get"
 
 const for_the_family = """
   /_calls/family/get /_calls/items/list /_calls/items/one /photos/* /_calls/schedule/status
-  /_calls/drawing/record
+  /_calls/drawing/record /_calls/changes/list
   """
 
 const for_the_historian = """

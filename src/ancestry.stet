@@ -2,6 +2,7 @@
 import calls { Edit, Seen }
 import server/backend { Staff, Tx }
 import ../share/tree { Name, Person, Years, max_generations }
+import ./changes
 import ./schedule
 import ./state { State }
 
@@ -31,7 +32,7 @@ export query details(_historian: Staff, db: State, number: Int) -> Details {
 export mutation add(_historian: Staff, edit db: State, edit tx: Tx, details: Details) -> Int {
   schedule.check_not_closed(db, tx.now)
   db.last_person += 1
-  save(edit db, db.last_person, details)
+  save(edit db, tx, db.last_person, details)
   db.last_person
 }
 
@@ -43,7 +44,7 @@ export mutation update(
   change: Edit<Details>,
 ) -> Details {
   schedule.check_not_closed(db, tx.now)
-  save(edit db, number, change.over(Details(find(db, number))))
+  save(edit db, tx, number, change.over(Details(find(db, number))))
   Details(find(db, number))
 }
 
@@ -65,6 +66,7 @@ export mutation remove(
     fail calls.invalid("{person.name} has an account. Take back their place first.")
   }
 
+  changes.record(edit db, tx, :person(number, person, none))
   db.people.remove(number)
 }
 
@@ -72,9 +74,15 @@ pub fn find(db: State, number: Int) -> Person {
   db.people.get(number) else fail calls.not_found("That person is no longer in the tree.")
 }
 
-fn save(edit db: State, number: Int, details: Details) {
+fn save(edit db: State, tx: Tx, number: Int, details: Details) {
   parents = chosen_parents(db, details)
-  db.people.put(number, Person { name: details.name, years: details.years, parents })
+  (earlier, person) =
+    (db.people.get(number), Person { name: details.name, years: details.years, parents })
+  if earlier != person {
+    changes.record(edit db, tx, :person(number, earlier, person))
+  }
+
+  db.people.put(number, person)
   if db.tree().is_sound() { return }
 
   if parents.is_empty() {

@@ -3,6 +3,7 @@ import calls { Edit, Seen }
 import server/backend { Staff, Tx, User }
 import ../share/catalog { Description }
 import ./access
+import ./changes
 import ./schedule
 import ./state { State }
 
@@ -43,6 +44,7 @@ export mutation add(
 ) -> Int {
   schedule.check_not_closed(db, tx.now)
   db.last_item += 1
+  changes.record(edit db, tx, :item(db.last_item, none, description))
   db.items.insert(db.last_item, state.Item { description })
   db.last_item
 }
@@ -57,6 +59,8 @@ export mutation update(
   schedule.check_not_closed(db, tx.now)
   saved = db.item(number)
   description = change.over(saved.description)
+  if description == saved.description { return description }
+  changes.record(edit db, tx, :item(number, saved.description, description))
   db.items.put(number, state.Item { ..saved, description })
   description
 }
@@ -71,6 +75,8 @@ export mutation remove(
   seen: Seen<Description>,
 ) {
   schedule.check_not_closed(db, tx.now)
-  seen.check_unchanged(db.item(number).description)
+  description = db.item(number).description
+  seen.check_unchanged(description)
+  changes.record(edit db, tx, :item(number, description, none))
   db.items.remove(number)
 }

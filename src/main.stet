@@ -10,6 +10,7 @@ import server/compression
 import server/config
 import server/earlier_pages
 import server/http
+import server/members
 import server/private_rows
 import server/saved_state
 import ./access
@@ -30,6 +31,9 @@ claim never uses access.unseal except [drawing.make, custody.successor, state.St
 // Anything else could use these to ask who has ranked what.
 claim never uses custody.successor except [custody.decline]
 claim never uses drawing.make except [drawing.make_when_due]
+
+// Only this puts it on the list of changes.
+claim never uses members.disable except [people.disable]
 
 fn main() {
   system.private_file_modes()  // so that this machine's other users can't read what it saves

@@ -9,6 +9,7 @@ import server/members
 import server/password_reset
 import ./account
 import ./account_mail
+import ./changes
 import ./places
 import ./roles { Role }
 import ./state { database, State }
@@ -96,7 +97,7 @@ Invitation is backend.Change {
 export mutation withdraw(staff: Staff, edit db: State, edit tx: Tx, id: Text) {
   members.withdraw_invitation(edit tx, id, members.as_staff(staff), database)
   db.names.remove(id)
-  places.vacate(edit db, id, tx.now)
+  places.vacate(edit db, tx, id)
 }
 
 export mutation set_role(staff: Staff, edit _db: State, edit tx: Tx, id: Text, role: Role) {
@@ -106,14 +107,30 @@ export mutation set_role(staff: Staff, edit _db: State, edit tx: Tx, id: Text, r
 // For someone who has left. They're signed out and can't sign in, and their rows stay.
 export mutation set_disabled(
   staff: Staff,
-  edit _db: State,
+  edit db: State,
   edit tx: Tx,
   id: Text,
   is_disabled: Bool,
 ) {
   if is_disabled {
-    members.disable(edit tx, id, members.as_staff(staff), database)
+    disable(staff, edit db, edit tx, id)
   } else {
     members.enable(edit tx, id, members.as_staff(staff), database)
+  }
+}
+
+// The rules can't see accounts, so main.stet claims that nothing else disables one.
+pub fn disable(staff: Staff, edit db: State, edit tx: Tx, id: Str) {
+  claim if succeeds and (old db).is_open(tx.now) and (old tx).members.get(id)?.disabled == false {
+    if (old db).places.row(id) is some(place) {
+      (old db).changes.row((old db).changes.size()) is none
+        and db.changes.row((old db).changes.size())?.change == :disabled(place.person)
+    }
+  }
+
+  was_enabled = tx.members.get(id)?.disabled == false
+  members.disable(edit tx, id, members.as_staff(staff), database)
+  if was_enabled and db.places.get(id) is some(place) {
+    changes.record(edit db, tx, :disabled(place.person))
   }
 }

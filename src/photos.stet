@@ -4,6 +4,7 @@ import server/backend { After, Request, Staff, Tx }
 import server/backend_uploads { SavedFile }
 import server/http
 import ./access
+import ./changes
 import ./schedule
 import ./state { database, State }
 
@@ -27,7 +28,10 @@ pub NewPhoto is backend_uploads.Change {
     }
 
     item = db.item(@number)
-    db.items.put(@number, state.Item { ..item, photo: file, photo_version: item.photo_version + 1 })
+    if item.photo?.file.sha256 == file.file.sha256 { return }
+    photo_version = item.photo_version + 1
+    changes.record(edit db, tx, :photograph(@number, item.description.title, photo_version))
+    db.items.put(@number, state.Item { ..item, photo: file, photo_version })
   }
 }
 

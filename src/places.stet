@@ -5,6 +5,7 @@ import server/backend { Staff, Tx, User }
 import ../share/tree { Line }
 import ./access
 import ./ancestry
+import ./changes
 import ./notices
 import ./schedule
 import ./state { Place, State }
@@ -59,6 +60,7 @@ pub fn place(edit db: State, edit tx: Tx, account: Str, person: Int) {
     fail calls.invalid("{found.name} already has an account.")
   }
 
+  changes.record(edit db, tx, :place_given(person))
   db.places.insert(account, Place { person })
 
   // The rest of the family was sent this when entries opened.
@@ -77,12 +79,14 @@ export mutation take_back(
 ) {
   current = db.places.get(account) else return
   seen_person.check_unchanged(current.person)
-  vacate(edit db, account, tx.now)
+  vacate(edit db, tx, account)
   notices.tell(edit tx, account, :unplaced)
 }
 
-pub fn vacate(edit db: State, account: Str, now: Moment) {
-  if db.places.get(account)?.confirmed_line is not none { schedule.check_not_closed(db, now) }
+pub fn vacate(edit db: State, tx: Tx, account: Str) {
+  current = db.places.get(account) else return
+  if current.confirmed_line is not none { schedule.check_not_closed(db, tx.now) }
+  changes.record(edit db, tx, :place_taken_back(current.person))
   db.places.remove(account)
 }
 

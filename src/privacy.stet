@@ -13,6 +13,7 @@ import ../share/ranking { Ranking }
 import ../share/tree { Line }
 import ./account
 import ./ancestry { Details }
+import ./changes
 import ./copies
 import ./custody
 import ./drawing
@@ -52,6 +53,7 @@ fn outcome<T, E>(call: fn() -> T fails E) -> Outcome<T, E> {
 pub type Query =
   | me
   | person(Staff, number: Int)
+  | changes
   | copies
   | record
   | family
@@ -98,6 +100,7 @@ fn is_answered_alike(one: State, other: State, user: User, query: Query) -> Proo
   match query {
     :me => reads_alike(one, other, db => account.me(user, db))
     :person(staff, number) => reads_alike(one, other, db => ancestry.details(staff, db, number))
+    :changes => reads_alike(one, other, db => changes.list(user, db))
     :copies => reads_alike(one, other, db => copies.mine(user, db))
     :record => reads_alike(one, other, db => drawing.record(user, db))
     :family => reads_alike(one, other, db => family.get(user, db))

@@ -5,6 +5,7 @@ import server/verbs { Verbs }
 import ./account
 import ./account_mail
 import ./ancestry
+import ./changes
 import ./copies
 import ./custody
 import ./drawing
@@ -30,6 +31,7 @@ pub fn config() -> http.Config {
 pub fn add(edit router: backend.Router) {
   account.add_routes(edit router)
   ancestry.add_routes(edit router)
+  changes.add_routes(edit router)
   copies.add_routes(edit router)
   custody.add_routes(edit router)
   drawing.add_routes(edit router)

@@ -2,6 +2,7 @@
 import calls { CallError }
 import site
 import ./account_screen
+import ./changes_screen
 import ./draw_screen
 import ./home_screen
 import ./item_screen
