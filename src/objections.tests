@@ -1,0 +1,95 @@
+// The family has three days to object to a weighty change.
+import calls { Edit, Seen }
+import server/scenarios { TestClient, checkpoint, wait }
+import ../share/catalog { Description }
+import ./account { signed_in }
+import ./ancestry { Details }
+import ./changes { listed_for }
+import ./hales { enter_four, move_under, no_message, on, place_four, rank, record_of, wait_until }
+import ./items
+import ./main { play }
+import ./people { id_of }
+import ./places
+import ./schedule
+
+fn close_now(historian: TestClient) { historian.send(Server.schedule.close_now()) }
+
+// Changes are saved a moment after the test has sent them.
+fn three_days_after_change(relative: TestClient, number: Int) -> Moment {
+  relative.send(Server.changes.list()).reversed()[number].at + 72h
+}
+
+test "after Di is moved, entries can't be closed for three days" with scenarios {
+  play(() => {
+    four = enter_four()
+    wait_until(on("03-10T12:00"))
+    move_under(four.historian, 8, 2)
+    for at in [Clock.now(), on("03-13T11:59")] {
+      wait_until(at)
+      expect close_now(four.historian) fails e and e.message.contains("13 Mar 2027 12:00")
+    }
+
+    wait_until(three_days_after_change(four.ann, 0))
+    close_now(four.historian)
+    expect record_of(four.di).entrants.has([1, 2, 8])
+  })
+}
+
+test "Cy can't be shut out by taking back his place" with scenarios {
+  play(() => {
+    four = place_four()
+    (historian, cy) = (four.historian, id_of(four.historian, "cy"))
+    historian.send(Server.schedule.open(on("03-31T12:00")))
+    for relative in [four.ann, four.bo, four.di] { rank(relative, [1]) }
+    historian.send(Server.places.take_back(cy, Seen.of(some(7))))
+    expect close_now(historian) fails e and e.message.contains("to object")
+
+    wait(1h)
+    historian.send(Server.places.give(cy, no_message, 7))
+    four.cy.send(Server.places.confirm_descent([1, 2, 7]))
+    rank(four.cy, [1])
+    allowed_at = three_days_after_change(four.cy, 0)
+    wait_until(allowed_at - 1s)
+    expect close_now(historian) fails e and e.message.contains("to object")
+    wait_until(allowed_at)
+    close_now(historian)
+    expect listed_for(four.cy) == ["Took back Cy's place", "Gave Cy a place"]
+  })
+}
+
+test "in the last three days, only people and places are added" with scenarios {
+  play(() => {
+    historian = enter_four().historian
+    wait_until(on("03-28T12:01"))
+    (since, adding) = (checkpoint(), Server.items.add(Description { title: "Bible" }))
+    expect historian.send(adding) fails e and e.message.contains("Put the closing time back first")
+    expect historian.send(Server.people.set_disabled(id_of(historian, "di"), true)) fails e
+      and e.message.contains("Put the closing time back first")
+    wait(2h)
+    expect listed_for(signed_in("di")).is_empty() and since.outgoing_calls("MAIL").is_empty()
+
+    ed = historian.send(Server.ancestry.add(Details { name: "Ed", years: "2001", parent: "4" }))
+    historian.send(Server.people.invite("ed@example.com", ed))
+    expect historian.send(Server.changes.list()).map(entry => entry.summary)
+      == ["Gave Ed (2001) a place", "Added Ed (2001) to the tree"]
+
+    historian.send(Server.schedule.move_closing(Seen.of(on("03-31T12:00")), on("04-02T12:00")))
+    expect historian.send(adding) == 5
+  })
+}
+
+test "entries close at once if everyone has entered, and nothing weighty has changed"
+    with scenarios {
+  play(() => {
+    four = place_four()
+    historian = four.historian
+    (watch, clock) =
+      (historian.send(Server.items.one(4)).description, Description { title: "Clock" })
+    _ = historian.send(Server.items.update(4, Edit.of(watch, clock)))
+    historian.send(Server.schedule.open(Clock.now() + 72h + 1s))  // It takes a moment to arrive.
+    for relative in [four.ann, four.bo, four.cy, four.di] { rank(relative, [1]) }
+    _ = historian.send(Server.items.update(4, Edit.of(clock, clock)))
+    close_now(historian)
+    expect record_of(four.ann).entrants.size == 4 and listed_for(four.ann).is_empty()
+  })
+}
