@@ -1,14 +1,15 @@
 // The family has three days to object to a weighty change.
-import calls { Edit, Seen }
+import calls { CallError, Edit, Seen }
 import server/scenarios { TestClient, checkpoint, wait }
 import ../share/catalog { Description }
 import ./account { signed_in }
 import ./ancestry { Details }
 import ./changes { listed_for }
 import ./hales { enter_four, move_under, no_message, on, place_four, rank, record_of, wait_until }
-import ./items
+import ./items { gif, upload_of }
 import ./main { play }
 import ./people { id_of }
+import ./photos
 import ./places
 import ./schedule
 
@@ -91,5 +92,109 @@ test "entries close at once if everyone has entered, and nothing weighty has cha
     _ = historian.send(Server.items.update(4, Edit.of(clock, clock)))
     close_now(historian)
     expect record_of(four.ann).entrants.size == 4 and listed_for(four.ann).is_empty()
+  })
+}
+
+// ## A plain model
+// A server that refused everything would keep the rules, so this also says what has to be allowed.
+
+type Weighty =
+  | move
+  | remove_person
+  | add_item
+  | retitle
+  | remove_item
+  | photograph
+  | uninvite
+  | disable
+
+// Each step takes a minute, so that none falls on the very moment when three days are up.
+type Days = Int where 1 <= it <= 4
+type Step = weighty(Weighty) | add_person | wait(Days) | close_in(Days) | close_now
+type Steps = List<Step> where it.size <= 10
+
+fn add_person(historian: TestClient) -> Int {
+  historian.send(Server.ancestry.add(Details { name: "Hal", parent: "4" }))
+}
+
+// Each of these is one weighty change, and leaves everyone who has a place in the draw.
+fn make_change(historian: TestClient, weighty: Weighty, step: Int) {
+  last = historian.send(Server.items.list()).last() else panic("there are more items than steps")
+  match weighty {
+    :move => move_under(historian, 8, add_person(historian))
+    :remove_person => historian.send(Server.ancestry.remove(add_person(historian), Seen.of("Hal")))
+    :add_item => _ = historian.send(Server.items.add(Description { title: "Bible" }))
+    :retitle => {
+      retitling = Edit.of(last.description, Description { title: "Bills {step}" })
+      _ = historian.send(Server.items.update(last.number, retitling))
+    }
+    :remove_item => historian.send(Server.items.remove(last.number, Seen.of(last.description)))
+    :photograph => historian.send(Server.photos.set(1, upload_of("{gif} {step}")))
+    :uninvite => historian.send(Server.people.withdraw(id_of(historian, "guest")))
+    :disable => {
+      for is_disabled in [false, true] {
+        historian.send(Server.people.set_disabled(id_of(historian, "di"), is_disabled))
+      }
+    }
+  }
+}
+
+fn is_taken(attempt: fn() fails CallError) -> Bool {
+  attempt() catch refusal {
+    expect refusal.kind is :invalid
+    return false
+  }
+
+  true
+}
+
+test "whatever the historian does, the family has three days to object, and no more is asked of her" (
+  steps: Steps,
+) with scenarios {
+  set_time_limit(5m)
+  play(() => {
+    four = place_four()
+    for _ in steps {
+      _ = four.historian.send(Server.items.add(Description { title: "Spare" }))
+    }
+
+    var closes_at = Clock.now() + 120h, objections_end = Clock.now(), has_guest = false
+    four.historian.send(Server.schedule.open(closes_at))
+    for relative in [four.ann, four.bo, four.cy, four.di] { rank(relative, [1]) }
+
+    for number, step in steps {
+      wait(1m)
+      (now, historian) = (Clock.now(), signed_in("historian"))
+      if now >= closes_at { break }
+      match step {
+        :weighty(weighty) => {
+          if weighty is :uninvite {
+            historian.send(Server.people.invite("guest@example.com", 9))
+            has_guest = true
+          }
+
+          is_allowed = closes_at >= now + 72h
+          expect is_taken(() => make_change(historian, weighty, number)) == is_allowed
+          if is_allowed { objections_end = now + 72h }
+          if is_allowed and weighty is :uninvite { has_guest = false }
+        }
+        :add_person => _ = add_person(historian)
+        :wait(days) => wait(24h * days, jumps: 4)
+        :close_in(days) => {
+          wanted = now + 24h * days + 30s
+          is_allowed = wanted >= closes_at or days >= 3
+          moving = Server.schedule.move_closing(Seen.of(closes_at), wanted)
+          expect is_taken(() => historian.send(moving)) == is_allowed
+          if is_allowed { closes_at = wanted }
+        }
+        :close_now => {
+          is_allowed = now >= objections_end and not has_guest
+          expect is_taken(() => close_now(historian)) == is_allowed
+          if is_allowed { closes_at = now }
+        }
+      }
+
+      expect historian.send(Server.schedule.status()).closes_at is some(at) and at >= objections_end
+    }
   })
 }

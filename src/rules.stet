@@ -68,6 +68,18 @@ pub State is saved_state.Stored {
     )
     proved require kept_list
 
+    kept_time_left = tx.keeps_rule(
+      "a weighty change leaves three days before entries close",
+      not before.is_open(now) or leaves_time_to_object(before, after, now),
+    )
+    proved require kept_time_left
+
+    kept_time_given = tx.keeps_rule(
+      "the closing time isn't brought within three days of a weighty change",
+      keeps_time_to_object(before, after),
+    )
+    proved require kept_time_given
+
     kept_seed = tx.keeps_rule("the sealed seed never changes", same_seed(before, after))
     proved require kept_seed
 
@@ -255,6 +267,35 @@ fn only_adds_to_list(
       and listed.account == caller
       and listed.at == now
   })
+}
+
+// Only the list shows that an account was disabled, so this goes by that as well as the rows.
+fn leaves_time_to_object(before: State, after: State, now: Moment) -> Bool {
+  is_light = after.people.all_old_rows(before.people, _ => false)
+    and after.items.all_changes(before.items, (_, _, _) => false)
+    and after.places.all_changes(
+      before.places,
+      (_, earlier, later) => earlier is none or earlier?.person == later?.person,
+    )
+    and after.changes.all_changes(
+      before.changes,
+      (_, _, later) => later is some(listed) and only_adds(listed.change),
+    )
+
+  is_light or (after.draw() is some(draw) and draw.closes_at >= now + 72h)
+}
+
+fn keeps_time_to_object(before: State, after: State) -> Bool {
+  (some(earlier), some(later)) = (before.draw(), after.draw()) else return true
+  later.closes_at >= earlier.closes_at or after.changes.all().values().all(listed => {
+    only_adds(listed.change) or later.closes_at >= listed.at + 72h
+  })
+}
+
+table only_adds(change: Change) -> Bool {
+  :person(_, none, _) => true
+  :place_given(_)     => true
+  else                => false
 }
 
 // ## What a change leaves alone

@@ -197,12 +197,50 @@ test "nobody alters or erases what's listed, backdates it, or lists it in anothe
   expect broken_by(each("historian", "ann"), before, db => db.changes.put(1, anns)) == rule
 }
 
+const time_left_rule = "a weighty change leaves three days before entries close"
+
+test "in the last three days, the historian only adds people and gives places" {
+  (time_left, act) = (each(1ms, 72h - 1ms, 72h), each(Act.all))
+  before = closing_in(time_left)
+  too_late: Text? = if time_left < 72h { time_left_rule } else { none }
+  expected: Text? = if act is :add_person | :give { none } else { too_late }
+  expect broken_by("historian", before, db => do_and_list(edit db, act)) == expected
+  expect broken_by("historian", before, db => put_on_list(edit db, :disabled(2))) == too_late
+}
+
+test "even once everyone has entered, entries don't close within three days of a weighty change" {
+  (change, ago) = (each(Change.disabled(2), :place_given(2)), each(72h, 72h - 1ms, 0h - 1h))
+  var before = entered(100h)
+  listed = Listed {
+    at: Moment.epoch() - ago,
+    account: "historian",
+    by: "Hester",
+    change,
+    labels: Map(),
+  }
+
+  before.changes.put(0, listed)
+  before.changes.put(1, Listed { ..listed, at: Moment.epoch() - 100h })
+  broken = broken_by(
+    "historian",
+    before,
+    db => edit_draw(edit db, draw => draw.closes_at = Moment.epoch()),
+  )
+  if change is :place_given(_) or ago == 72h {
+    expect broken is none
+  } else {
+    expect broken == "the closing time isn't brought within three days of a weighty change"
+  }
+}
+
 test "everything freezes at the very moment that entries close" {
   time_left = each(1ms, 0ms)
   before = closing_in(time_left)
   expected: Text? = if time_left == 0ms { "everything freezes when entries close" } else { none }
+  expect broken_by("historian", before, db => do_and_list(edit db, :add_person)) == expected
   for act in [Act.rename, :remove_item, :take_back] {
-    expect broken_by("historian", before, db => do_and_list(edit db, act)) == expected
+    expect broken_by("historian", before, db => do_and_list(edit db, act))
+      == (expected else time_left_rule)
   }
 
   expect broken_by("historian", before, db => edit_draw(edit db, draw => draw.closes_at += 1h))
