@@ -22,6 +22,7 @@ Before the draw:
 - The seed that decides the draw is sealed when entries open. It never changes, and nobody is shown it before the draw.
 - Entries open with at least 72 hours to run.
 - While entries are open, these are *weighty changes*: editing or removing a person; adding, editing or removing an item, or setting its photograph; taking back a place, also by withdrawing an invitation; and disabling an account that has a place. A save that changes nothing isn't one.
+- Entries never close less than 72 hours after a weighty change, by any route. Closing at once is refused until then, and says when it will be possible. With less than 72 hours left, a weighty change is refused until the closing time is put back. Adding a person or giving a place delays nothing.
 - Every weighty change is on the list of changes, and so is each person added and place given while entries were open. Nobody can alter or erase what's there. It has no email addresses, and stays after the draw.
 - Once entries close, the tree, the items, the confirmed descents, the rankings and the closing time never change.
 
@@ -45,7 +46,7 @@ The draw, and after:
 - Taking back a place takes its holder out of the draw. Their ranking counts again if they confirm another. Disabling an account only stops it from signing in.
 - The list of changes calls people by the names that they had at the time. If a historian's name has an @ in it, she's listed as "A historian". Enabling an account and changing a role aren't listed.
 - The list says that a photograph was added or replaced, and doesn't keep the old one, which may have been replaced to remove a location. Uploading the same file again changes nothing.
-- The closing time can be put back freely, or brought forward with three days' notice. Entries can be closed at once only when everyone with a place has entered.
+- The closing time can be put back freely, or brought forward with three days' notice. Entries can be closed at once only when everyone with a place has entered, and the last weighty change is three days old.
 - Everyone with a place is mailed the closing time and the seal: when entries open, when that time changes, or when they're placed. A delayed mail about a place or the closing time is dropped if it's no longer true.
 - If nobody has entered by the closing time, the draw is empty, and still final.
 - If the person drawn has nothing left on their list, their line keeps its turn.

@@ -1,5 +1,6 @@
 // The list of what the historian has changed while entries were open, so that the family can
 // object.
+import calls
 import fields
 import server/backend { Tx, User }
 import ./access
@@ -7,10 +8,27 @@ import ./account
 import ./change_wording
 import ./state { Change, Listed, State }
 
-// Lists a change, if entries are open. Call this before making it, while the people that it
+const time_to_object = 72h
+
+// Whether the family needs time to object to it.
+pub fn is_weighty(change: Change) -> Bool { change is not :person(_, none, _) | :place_given(_) }
+
+// The soonest that entries may close, or none if nothing weighty has changed.
+pub fn earliest_closing(db: State) -> Moment? {
+  weighty = db.changes.all().values().filter(listed => is_weighty(listed.change))
+  weighty.map(listed => listed.at + time_to_object).max()
+}
+
+// Lists a change, if entries are open, or refuses it if there's no time to object. Call this before making it, while the people that it
 // mentions still have the names that the family knows.
 pub fn record(edit db: State, tx: Tx, change: Change) {
-  if not db.is_open(tx.now) { return }
+  draw = db.draw() else return
+  if db.is_closed(tx.now) { return }
+  if is_weighty(change) and draw.closes_at < tx.now + time_to_object {
+    fail calls.invalid(
+      "The family needs three days to object to this, and entries close sooner than that. Put the closing time back first."
+    )
+  }
 
   // Someone who joins can give their address as their name.
   name = account.name_of(db, tx.user_id)

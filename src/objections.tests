@@ -1,6 +1,8 @@
 // The family has three days to object to a weighty change.
 import calls { CallError, Edit, Seen }
-import server/scenarios { TestClient, checkpoint, wait }
+import tasks
+import test_tabs
+import server/scenarios { TestClient, checkpoint, move_clock, wait }
 import ../share/catalog { Description }
 import ./account { signed_in }
 import ./ancestry { Details }
@@ -33,6 +35,44 @@ test "after Di is moved, entries can't be closed for three days" with scenarios 
     wait_until(three_days_after_change(four.ann, 0))
     close_now(four.historian)
     expect record_of(four.di).entrants.has([1, 2, 8])
+  })
+}
+
+test "the historian's desk says when entries can close" with scenarios, test_tabs {
+  play(() => {
+    historian = enter_four().historian
+    move_under(historian, 8, 2)
+    desk = historian.open_tab("/")
+    desk.click("Close entries early")
+    desk.click("Close and draw")
+    expect desk.screen().contains("entries can't close before Thu, 04 Mar 2027 09:00")
+  })
+}
+
+test "setting the server's clock back doesn't shorten the time to object" with scenarios {
+  play(() => {
+    historian = enter_four().historian
+    wait_until(on("03-10T12:00"))
+    move_under(historian, 8, 2)
+    move_clock(-48h)
+    _ = historian.send(Server.items.add(Description { title: "Bible" }))
+    sooner = Server.schedule.move_closing(Seen.of(on("03-31T12:00")), on("03-12T12:00"))
+    expect historian.send(sooner) fails e and e.message.contains("13 Mar 2027 12:00")
+  })
+}
+
+test "of a weighty change and closing at once that arrive together, only one is made"
+    with scenarios {
+  play(() => {
+    historian = enter_four().historian
+    disabling = Server.people.set_disabled(id_of(historian, "di"), true)
+    simulate(only: [], () => {
+      racing = [Server.schedule.close_now(), Server.photos.set(1, upload_of(gif)), disabling]
+      _ = tasks.map_index(3, index => historian.post_call(racing[index]))
+      is_open = historian.send(Server.schedule.status()).phase is :open
+      expect listed_for(historian).size == if is_open { 2 } else { 0 }
+      expect (historian.send(Server.items.one(1)).photo_version is not none) == is_open
+    })
   })
 }
 

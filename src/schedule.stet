@@ -1,11 +1,13 @@
 // When entries open and close.
 import calls { Seen }
 import codec
+import time
 import server/backend { After, Now, Staff, Tx, User }
 import server/private_rows { Private }
 import ../share/phase { Phase }
 import ../share/seal { seal_of }
 import ./access
+import ./changes
 import ./notices
 import ./state { Draw, State }
 
@@ -75,6 +77,7 @@ export mutation move_closing(
     )
   }
 
+  check_time_to_object(db, closes_at)
   db.put_draw(Draw { ..draw, closes_at })
   notices.tell_family(db, edit tx, :entries_close(closes_at, draw.seal))
 }
@@ -82,6 +85,7 @@ export mutation move_closing(
 // Closing early would otherwise shut out someone who was relying on the date.
 export mutation close_now(_historian: Staff, edit db: State, edit tx: Tx) {
   draw = open_draw(db, tx.now)
+  check_time_to_object(db, tx.now)
   entered = db.entrants().size
   if entered == 0 { fail calls.invalid("Nobody has entered yet.") }
   missing: Int = Int(db.places.size()) - entered
@@ -92,6 +96,16 @@ export mutation close_now(_historian: Staff, edit db: State, edit tx: Tx) {
   }
 
   db.put_draw(Draw { ..draw, closes_at: tx.now })
+}
+
+fn check_time_to_object(db: State, closes_at: Moment) {
+  earliest = changes.earliest_closing(db) else return
+  if closes_at >= earliest { return }
+
+  // Only whole seconds are shown, so this rounds up.
+  fail calls.invalid(
+    "The family has three days to object to the last change, so entries can't close before {time.format_http(earliest + 999ms)}."
+  )
 }
 
 fn check_ahead(closes_at: Moment, now: Moment) {
