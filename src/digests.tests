@@ -1,11 +1,12 @@
 import calls { Seen }
-import server/scenarios { Checkpoint, OutgoingCall, checkpoint, kill, start, wait }
+import server/scenarios { Checkpoint, OutgoingCall, checkpoint, kill, set_peer, start, wait }
 import ../share/catalog { Description }
 import ./account { joined }
-import ./hales { enter_four, on, wait_until }
+import ./hales { enter_four, no_message, on, wait_until }
 import ./items
 import ./main { play }
 import ./people { id_of }
+import ./places
 
 fn mail_about(word: Str, name: Str, since: Checkpoint) -> List<OutgoingCall> {
   since.outgoing_calls("MAIL {name}@example.com")
@@ -62,4 +63,83 @@ test "someone who is disabled while entries are open is told so" with scenarios 
     expect mail_about("disabled", "mal", since).size == 1
     expect digests_for("ann", since).any(mail => mail.body.contains("Disabled Di's account"))
   })
+}
+
+// ## Whatever happens, in any order
+
+type Minutes = Int where 1 <= it <= 90
+type Step = change | wait(Minutes) | restart | outage(Minutes) | unplace_cy | disable_di
+type Steps = List<Step> where it.size <= 12
+
+// An hour between mails and an hour to arrive leave no time to send one, so the second gives way.
+const time_to_send = 5s
+
+fn expect_everyone_told(steps: [Step]) {
+  play(() => {
+    (historian, since) = (enter_four().historian, checkpoint())
+    (cy, di) = (id_of(historian, "cy"), id_of(historian, "di"))
+    var added_at = Map<Text, Int>()
+    for number, step in steps {
+      match step {
+        :wait(minutes) => wait(1m * minutes)
+        :restart => {
+          kill()
+          start([])
+        }
+        :outage(_) => set_peer("smtp", :down, optional: true)
+        :unplace_cy => historian.send(Server.places.take_back(cy, Seen.of(some(7))))
+        :disable_di => historian.send(Server.people.set_disabled(di, true))
+        :change => {}
+      }
+
+      if step is :change | :outage(_) {
+        added_at["“Letter {number}”"] = checkpoint().at
+        _ = historian.send(Server.items.add(Description { title: "Letter {number}" }))
+      }
+
+      if step is :outage(minutes) {
+        wait(1m * minutes)
+        set_peer("smtp", :ok)
+      }
+    }
+
+    historian.send(Server.places.give(cy, no_message, 7))
+    wait(90m)
+    for name in ["ann", "cy", "di"] {
+      mails = digests_for(name, since)
+      may_be_late = steps.any(step => step is :outage(_) or (step is :unplace_cy and name == "cy"))
+      expect are_an_hour_apart(mails)
+      for title, at in added_at {
+        telling = mails.filter(mail => mail.body.contains(title))
+        expect telling.size == 1
+        expect may_be_late or Duration.from_ms(telling[0].at - at) <= 1h + time_to_send
+      }
+    }
+
+    expect digests_for("historian", since).is_empty()
+  })
+}
+
+test "everyone with a place hears of each change once, within the hour, and at most hourly" (
+  steps: Steps,
+) with scenarios {
+  set_time_limit(5m)
+  expect_everyone_told(steps)
+}
+
+test "changes that keep coming don't hold the mail back" with scenarios {
+  pause = each(7, 10, 59)
+  expect_everyone_told(List.filled_by(20, index => if index % 2 == 0 {
+    Step.change
+  } else {
+    :wait(pause)
+  }))
+}
+
+test "what an outage has held up doesn't arrive all at once, in several mails" with scenarios {
+  expect_everyone_told([Step.outage(90), :outage(90), :wait(15), :change])
+}
+
+test "Cy hears of what was changed while he had no place" with scenarios {
+  expect_everyone_told([Step.unplace_cy, :change, :wait(90)])
 }
