@@ -24,6 +24,8 @@ Before the draw:
 - While entries are open, these are *weighty changes*: editing or removing a person; adding, editing or removing an item, or setting its photograph; taking back a place, also by withdrawing an invitation; and disabling an account that has a place. A save that changes nothing isn't one.
 - Entries never close less than 72 hours after a weighty change, by any route. Closing at once is refused until then, and says when it will be possible. With less than 72 hours left, a weighty change is refused until the closing time is put back. Adding a person or giving a place delays nothing.
 - Every weighty change is on the list of changes, and so is each person added and place given while entries were open. Nobody can alter or erase what's there. It has no email addresses, and stays after the draw.
+- Everyone with a place is mailed about each weighty change within an hour, and nobody gets more than one such mail an hour. Someone who is disabled while entries are open is mailed that.
+- Neither the list of changes nor its mail depends on what anyone ranked.
 - Once entries close, the tree, the items, the confirmed descents, the rankings and the closing time never change.
 
 The draw, and after:
@@ -45,6 +47,8 @@ The draw, and after:
 - An item that's removed from the catalog drops out of every ranking. Someone whose list is emptied that way still counts as an entrant, or the historian would learn what they had ranked.
 - Taking back a place takes its holder out of the draw. Their ranking counts again if they confirm another. Disabling an account only stops it from signing in.
 - The list of changes calls people by the names that they had at the time. If a historian's name has an @ in it, she's listed as "A historian". Enabling an account and changing a role aren't listed.
+- Mail about weighty changes goes ten minutes after the first, or an hour after the last such mail. The hour between mails comes first, so a change that just misses one can be late by the moment that it takes to send. A mail outage delays it, and a crash while it's being sent can repeat it.
+- That mail also goes to a disabled account that has a place, and someone who is placed later is sent the changes that they missed. It leaves out items' stories.
 - The list says that a photograph was added or replaced, and doesn't keep the old one, which may have been replaced to remove a location. Uploading the same file again changes nothing.
 - The closing time can be put back freely, or brought forward with three days' notice. Entries can be closed at once only when everyone with a place has entered, and the last weighty change is three days old.
 - Everyone with a place is mailed the closing time and the seal: when entries open, when that time changes, or when they're placed. A delayed mail about a place or the closing time is dropped if it's no longer true.

@@ -32,7 +32,7 @@ export query details(_historian: Staff, db: State, number: Int) -> Details {
 export mutation add(_historian: Staff, edit db: State, edit tx: Tx, details: Details) -> Int {
   schedule.check_not_closed(db, tx.now)
   db.last_person += 1
-  save(edit db, tx, db.last_person, details)
+  save(edit db, edit tx, db.last_person, details)
   db.last_person
 }
 
@@ -44,7 +44,7 @@ export mutation update(
   change: Edit<Details>,
 ) -> Details {
   schedule.check_not_closed(db, tx.now)
-  save(edit db, tx, number, change.over(Details(find(db, number))))
+  save(edit db, edit tx, number, change.over(Details(find(db, number))))
   Details(find(db, number))
 }
 
@@ -66,7 +66,7 @@ export mutation remove(
     fail calls.invalid("{person.name} has an account. Take back their place first.")
   }
 
-  changes.record(edit db, tx, :person(number, person, none))
+  changes.record(edit db, edit tx, :person(number, person, none))
   db.people.remove(number)
 }
 
@@ -74,12 +74,12 @@ pub fn find(db: State, number: Int) -> Person {
   db.people.get(number) else fail calls.not_found("That person is no longer in the tree.")
 }
 
-fn save(edit db: State, tx: Tx, number: Int, details: Details) {
+fn save(edit db: State, edit tx: Tx, number: Int, details: Details) {
   parents = chosen_parents(db, details)
   (earlier, person) =
     (db.people.get(number), Person { name: details.name, years: details.years, parents })
   if earlier != person {
-    changes.record(edit db, tx, :person(number, earlier, person))
+    changes.record(edit db, edit tx, :person(number, earlier, person))
   }
 
   db.people.put(number, person)

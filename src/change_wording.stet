@@ -44,6 +44,16 @@ pub fn details(listed: Listed) -> List<Text> {
   }
 }
 
+// What a mail says of an edit. It leaves out an item's story, which may be long.
+pub fn edits(listed: Listed) -> List<Text> {
+  match listed.change {
+    :person(_, some(_), some(_)) => details(listed)
+    :item(_, some(earlier), some(later)) =>
+      compare(item_fields(earlier), item_fields(Description { ..later, story: earlier.story }))
+    else => []
+  }
+}
+
 // Each field's name and value.
 type Fields = List<(Text, Text)>
 

@@ -6,6 +6,7 @@ import server/backend { Tx, User }
 import ./access
 import ./account
 import ./change_wording
+import ./digests
 import ./state { Change, Listed, State }
 
 const time_to_object = 72h
@@ -21,7 +22,7 @@ pub fn earliest_closing(db: State) -> Moment? {
 
 // Lists a change, if entries are open, or refuses it if there's no time to object. Call this before making it, while the people that it
 // mentions still have the names that the family knows.
-pub fn record(edit db: State, tx: Tx, change: Change) {
+pub fn record(edit db: State, edit tx: Tx, change: Change) {
   draw = db.draw() else return
   if db.is_closed(tx.now) { return }
   if is_weighty(change) and draw.closes_at < tx.now + time_to_object {
@@ -41,6 +42,8 @@ pub fn record(edit db: State, tx: Tx, change: Change) {
     change,
     labels,
   })
+
+  if is_weighty(change) { digests.queue_for_family(db, edit tx) }
 }
 
 pub data Entry { key number: Int, at: Moment, by: Text, summary: Text, details: List<Text> }

@@ -1,8 +1,11 @@
-import calls { Seen }
-import server/scenarios { Checkpoint, OutgoingCall, checkpoint, kill, set_peer, start, wait }
+import calls { Edit, Seen }
+import server/scenarios {
+  Checkpoint, OutgoingCall, checkpoint, kill, last_as_reply, set_peer, start, wait,
+}
 import ../share/catalog { Description }
 import ./account { joined }
-import ./hales { enter_four, no_message, on, wait_until }
+import ./ancestry { Details }
+import ./hales { enter_four, move_under, no_message, on, wait_until }
 import ./items
 import ./main { play }
 import ./people { id_of }
@@ -48,6 +51,49 @@ test "thirty new items are mailed to everyone within the hour, in one mail or tw
         expect mails.count(mail => mail.body.contains("“Letter {number}”")) == 1
       }
     }
+  })
+}
+
+test "a mail gives an edit's old and new values, and leaves out a person who was added"
+    with scenarios {
+  play(() => {
+    historian = enter_four().historian
+    wait_until(on("03-10T12:00"))
+    (since, watch) = (checkpoint(), historian.send(Server.items.one(4)).description)
+    _ = historian.send(Server.ancestry.add(Details { name: "Hal", parent: "4" }))
+    move_under(historian, 8, 2)
+    _ = historian.send(Server.items.update(4, Edit.of(watch, Description {
+      ..watch,
+      title: "Clock",
+      story: "Gold",
+    })))
+
+    wait(1h)
+    expect last_as_reply(digests_for("di", since)).body.lines()[2..] == [
+      "Edited Di in the tree (The historian, Wed, 10 Mar 2027 12:00:00 GMT)",
+      "Parent: changed from “Rose” to “Arthur”",
+      "",
+      "Edited item 4, “Pocket watch” (The historian, Wed, 10 Mar 2027 12:00:00 GMT)",
+      "Title: changed from “Pocket watch” to “Clock”",
+      "",
+      "https://app.example/changes",
+    ]
+  })
+}
+
+test "a change that's made while a mail is on its way goes in the next one" with scenarios {
+  play(() => {
+    historian = enter_four().historian
+    wait(1h)
+    since = checkpoint()
+    set_peer("smtp", :slow(20s))
+    move_under(historian, 8, 2)
+    wait(gathering_time + 5s)
+    move_under(historian, 8, 4)
+    wait(2h)
+    mails = digests_for("ann", since)
+    expect mails.map(mail => mail.body.contains("Walter")) == [false, true]
+      and are_an_hour_apart(mails)
   })
 }
 

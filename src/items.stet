@@ -44,7 +44,7 @@ export mutation add(
 ) -> Int {
   schedule.check_not_closed(db, tx.now)
   db.last_item += 1
-  changes.record(edit db, tx, :item(db.last_item, none, description))
+  changes.record(edit db, edit tx, :item(db.last_item, none, description))
   db.items.insert(db.last_item, state.Item { description })
   db.last_item
 }
@@ -60,7 +60,7 @@ export mutation update(
   saved = db.item(number)
   description = change.over(saved.description)
   if description == saved.description { return description }
-  changes.record(edit db, tx, :item(number, saved.description, description))
+  changes.record(edit db, edit tx, :item(number, saved.description, description))
   db.items.put(number, state.Item { ..saved, description })
   description
 }
@@ -77,6 +77,6 @@ export mutation remove(
   schedule.check_not_closed(db, tx.now)
   description = db.item(number).description
   seen.check_unchanged(description)
-  changes.record(edit db, tx, :item(number, description, none))
+  changes.record(edit db, edit tx, :item(number, description, none))
   db.items.remove(number)
 }

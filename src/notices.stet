@@ -6,6 +6,7 @@ import smtp
 import time
 import server/jobs
 import server/mail
+import server/members { Member }
 import server/saved_state { Tx }
 import ./mail_settings { Mailer }
 import ./roles
@@ -15,6 +16,7 @@ pub type News =
   | message_waiting
   | placed
   | unplaced
+  | disabled
   | entries_close(at: Moment, seal: Text)
   | drawn(titles: List<Text>)
   | passed_to_you(title: Text)
@@ -64,6 +66,10 @@ fn News.wording(self) -> (Text, Text) {
       "Your place has been taken back",
       "The historian has taken back your place in the tree, so you aren't in the draw. If that's a mistake, please write to her.",
     )
+    :disabled => (
+      "Your account has been disabled",
+      "The historian has disabled your account, so you can't sign in. If you've entered the draw, you're still in it. If that's a mistake, please tell her before entries close.",
+    )
     :entries_close(at, seal) => (
       "The closing time for entries",
       "Confirm your descent and rank what you'd care for before {time.format_http(at)}. The site shows that in your own time.\n\nKeep this seal, to check the draw with afterward:\n{seal}",
@@ -98,7 +104,7 @@ fn Notice.is_out_of_date(self, db: State) -> Bool {
     :unplaced => db.places.has(@account)
     :entries_close(at, _) => not db.places.has(@account) or db.draw()?.closes_at != at
     :drawn(_) | :passed_to_you(_) | :came_back(_) => false
-    :message_waiting | :copy_asked(_) | :copy_answered(_) => false
+    :disabled | :message_waiting | :copy_asked(_) | :copy_answered(_) => false
   }
 }
 
@@ -110,17 +116,25 @@ pub fn send_all() {
 
 fn send(mailer: Mailer, site_url: Href, job: jobs.Job<Notice>) {
   member = database.members().get(job.value.account) else return
-  if member.disabled or job.value.is_out_of_date(database.state()) { return }
+  if job.value.is_out_of_date(database.state()) { return }
 
+  // A disabled account is told only that, and only while it's true.
+  if member.disabled != (job.value.news is :disabled) { return }
+
+  (subject, text) = job.value.news.wording()
+  send_mail(mailer, member, job.idempotency_key, subject, "{text}\n\n{site_url}\n")
+}
+
+// For a job's handler, since it's tried again if this fails.
+pub fn send_mail(mailer: Mailer, member: Member, key: Str, subject: Str, text: Str) {
   address =
     smtp.Address.parse_international(member.name) else fail jobs.give_up(error.other("bad address"))
-  (subject, text) = job.value.news.wording()
   message = smtp.Mail {
     sender: smtp.Mailbox { name: "The Family Papers Draw", address: mailer.sender },
     to: [smtp.Mailbox { name: "", address }],
     subject,
-    text: "{text}\n\n{site_url}\n",
+    text,
   }
 
-  jobs.require_sent(mail.try_send_smtp(mailer.relay, job.idempotency_key, message))
+  jobs.require_sent(mail.try_send_smtp(mailer.relay, key, message))
 }

@@ -10,6 +10,7 @@ import server/password_reset
 import ./account
 import ./account_mail
 import ./changes
+import ./notices
 import ./places
 import ./roles { Role }
 import ./state { database, State }
@@ -97,7 +98,7 @@ Invitation is backend.Change {
 export mutation withdraw(staff: Staff, edit db: State, edit tx: Tx, id: Text) {
   members.withdraw_invitation(edit tx, id, members.as_staff(staff), database)
   db.names.remove(id)
-  places.vacate(edit db, tx, id)
+  places.vacate(edit db, edit tx, id)
 }
 
 export mutation set_role(staff: Staff, edit _db: State, edit tx: Tx, id: Text, role: Role) {
@@ -130,7 +131,7 @@ pub fn disable(staff: Staff, edit db: State, edit tx: Tx, id: Str) {
 
   was_enabled = tx.members.get(id)?.disabled == false
   members.disable(edit tx, id, members.as_staff(staff), database)
-  if was_enabled and db.places.get(id) is some(place) {
-    changes.record(edit db, tx, :disabled(place.person))
-  }
+  if not was_enabled or not db.is_open(tx.now) { return }
+  if db.places.get(id) is some(place) { changes.record(edit db, edit tx, :disabled(place.person)) }
+  notices.tell(edit tx, id, :disabled)
 }

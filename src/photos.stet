@@ -30,7 +30,7 @@ pub NewPhoto is backend_uploads.Change {
     item = db.item(@number)
     if item.photo?.file.sha256 == file.file.sha256 { return }
     photo_version = item.photo_version + 1
-    changes.record(edit db, tx, :photograph(@number, item.description.title, photo_version))
+    changes.record(edit db, edit tx, :photograph(@number, item.description.title, photo_version))
     db.items.put(@number, state.Item { ..item, photo: file, photo_version })
   }
 }

@@ -6,6 +6,7 @@ import ../share/tree { Line }
 import ./access
 import ./ancestry
 import ./changes
+import ./digests
 import ./notices
 import ./schedule
 import ./state { Place, State }
@@ -60,12 +61,13 @@ pub fn place(edit db: State, edit tx: Tx, account: Str, person: Int) {
     fail calls.invalid("{found.name} already has an account.")
   }
 
-  changes.record(edit db, tx, :place_given(person))
+  changes.record(edit db, edit tx, :place_given(person))
   db.places.insert(account, Place { person })
 
-  // The rest of the family was sent this when entries opened.
+  // The rest of the family was sent these when entries opened, and after each weighty change.
   if db.draw() is some(draw) and not db.is_closed(tx.now) {
     notices.tell(edit tx, account, :entries_close(draw.closes_at, draw.seal))
+    digests.queue(edit tx, account)
   }
 }
 
@@ -79,14 +81,14 @@ export mutation take_back(
 ) {
   current = db.places.get(account) else return
   seen_person.check_unchanged(current.person)
-  vacate(edit db, tx, account)
+  vacate(edit db, edit tx, account)
   notices.tell(edit tx, account, :unplaced)
 }
 
-pub fn vacate(edit db: State, tx: Tx, account: Str) {
+pub fn vacate(edit db: State, edit tx: Tx, account: Str) {
   current = db.places.get(account) else return
   if current.confirmed_line is not none { schedule.check_not_closed(db, tx.now) }
-  changes.record(edit db, tx, :place_taken_back(current.person))
+  changes.record(edit db, edit tx, :place_taken_back(current.person))
   db.places.remove(account)
 }
 

@@ -8,6 +8,7 @@ import ./ancestry
 import ./changes
 import ./copies
 import ./custody
+import ./digests
 import ./drawing
 import ./family
 import ./items
@@ -48,6 +49,7 @@ pub fn add(edit router: backend.Router) {
   backend.add_sign_out(edit router, database)
   router.background(() => drawing.make_when_due())
   router.background(() => notices.send_all())
+  router.background(() => digests.send_all())
   router.background(() => account_mail.send_codes(database))
   router.background(() => account_mail.send_links(database))
 }

@@ -80,6 +80,12 @@ pub State is saved_state.Stored {
     )
     proved require kept_time_given
 
+    kept_mailed = tx.keeps_rule(
+      "nobody who is signed in can mark a change as mailed",
+      caller.is_empty() or after.mailed.all_changes(before.mailed, (_, _, _) => false),
+    )
+    proved require kept_mailed
+
     kept_seed = tx.keeps_rule("the sealed seed never changes", same_seed(before, after))
     proved require kept_seed
 

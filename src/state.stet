@@ -83,6 +83,9 @@ pub type Change =
 // it mentions. They're kept as they were, so that renaming someone doesn't reword the list.
 pub data Listed { at: Moment, account: Text, by: Text, change: Change, labels: Map<Int, Text> }
 
+// When an account was last mailed about weighty changes, and how many changes were listed by then.
+pub data Mailed { at: Moment, count: Int }
+
 pub type State {
   pub names: store.Table<Text, UserName> = store.Table(),  // by account, as given on joining
   pub messages: store.Table<Text, Message> = store.Table(),  // to the historian, by account
@@ -96,6 +99,7 @@ pub type State {
   // This has at most one row. It's a table so that a job can wait for its closing time.
   pub draws: store.Table<Int, Draw, store.InMemory, DrawIndexes> = store.Table(),
   pub changes: store.Table<Int, Listed> = store.Table(),  // in the order that they were made
+  pub mailed: store.Table<Text, Mailed> = store.Table(),  // by account
   pub turns: store.Table<Int, Turn> = store.Table(),      // in the order that they were drawn
   // by item, so each has one keeper at most
   pub custody: store.Table<Int, Custody> = store.Table(),

@@ -197,6 +197,12 @@ test "nobody alters or erases what's listed, backdates it, or lists it in anothe
   expect broken_by(each("historian", "ann"), before, db => db.changes.put(1, anns)) == rule
 }
 
+test "nobody who is signed in can mark a change as mailed" {
+  (mailed, rule) = (Mailed { at: Moment.epoch(), count: 1 }, "nobody who is signed in can mark a change as mailed")
+  expect broken_by("", State {}, db => db.mailed.put("ann", mailed)) is none
+  expect broken_by(each("historian", "ann"), State {}, db => db.mailed.put("ann", mailed)) == rule
+}
+
 const time_left_rule = "a weighty change leaves three days before entries close"
 
 test "in the last three days, the historian only adds people and gives places" {
