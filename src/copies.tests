@@ -1,10 +1,13 @@
 import test_tabs { css }
-import server/scenarios { TestClient, becomes_true }
+import server/scenarios { Checkpoint, TestClient, becomes_true, checkpoint, wait }
 import ./account { joined, signed_in }
 import ./custody
-import ./hales { draw_hales, enter_hales }
+import ./hales {
+  Four, draw_hales, enter_hales, open_entries, place_four, rank, record_of, wait_until,
+}
 import ./main { play }
 import ./people { invited }
+import ./schedule
 
 fn received(holder: TestClient) -> List<Request> { holder.send(Server.copies.mine()).received }
 
@@ -78,5 +81,48 @@ test "the historian answers for an item that has no keeper" with scenarios {
     asker.send(Server.copies.ask(4, "A photograph of the dial"))
     historian.send(Server.copies.answer(Seen.of(received(historian)[0]), true, ""))
     expect asker.send(Server.copies.mine()).made[0].stage is :sent
+  })
+}
+
+// ## Mail about requests
+
+// Ann is the only one who wants the letters, and nobody wants the watch.
+fn draw_letters_for_ann() -> Four {
+  four = place_four()
+  open_entries(four.historian)
+  rank(four.ann, [1])
+  for other in [four.bo, four.cy, four.di] { rank(other, [2]) }
+  four.historian.send(Server.schedule.close_now())
+  _ = record_of(four.ann)
+  four
+}
+
+fn times_asked(name: Str, since: Checkpoint) -> Int {
+  wait(20s)
+  since.outgoing_calls("MAIL {name}@example.com")
+    .count(mail => mail.header("subject") == "A request for a copy")
+}
+
+test "asking and withdrawing twenty times mails the keeper once" with scenarios {
+  play(() => {
+    (four, since, started_at) = (draw_letters_for_ann(), checkpoint(), Clock.now())
+    (asking, withdrawing) = (Server.copies.ask(1, "Please"), Server.copies.withdraw(1))
+    for _ in 0..20 {
+      four.bo.send(asking)
+      four.bo.send(withdrawing)
+      wait(3m)
+    }
+
+    four.bo.send(asking)
+    expect times_asked("ann", since) == 1
+    expect received(four.ann).map(request => (request.asker_name, request.stage))
+      == [("Bo", Stage.waiting)]
+    four.cy.send(asking)
+    expect times_asked("ann", since) == 2
+
+    wait_until(started_at + 25h)
+    four.bo.send(withdrawing)
+    four.bo.send(asking)
+    expect times_asked("ann", since) == 3
   })
 }
