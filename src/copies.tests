@@ -1,5 +1,5 @@
 import test_tabs { css }
-import server/scenarios { Checkpoint, TestClient, becomes_true, checkpoint, wait }
+import server/scenarios { Checkpoint, TestClient, becomes_true, checkpoint, kill, start, wait }
 import ./account { joined, signed_in }
 import ./custody
 import ./hales {
@@ -125,4 +125,82 @@ test "asking and withdrawing twenty times mails the keeper once" with scenarios 
     four.bo.send(asking)
     expect times_asked("ann", since) == 3
   })
+}
+
+// Five cousins hold the letters in turn, and then the historian does. The last two of them ask.
+type Asker = Int where 3 <= it <= 4
+type Hours = Int where 1 <= it <= 25
+type Step = ask_afresh(Asker) | withdraw(Asker) | answer(Asker) | decline | wait(Hours) | restart
+type Steps = List<Step> where it.size <= 24
+
+// `mailed` has the holder and the time of the last mail about each asker's unanswered request.
+data Model { holder: Int = 0, waiting: Set<Int> = Set(), mailed: Map<Int, (Int, Moment)> = Map() }
+
+// Returns whether the holder should be mailed about a request.
+fn Model.take_step(edit self, clients: [TestClient], step: Step) -> Bool {
+  match step {
+    :ask_afresh(asker) if asker != @holder => {
+      clients[asker].send(Server.copies.withdraw(1))
+      clients[asker].send(Server.copies.ask(1, "{asker}"))
+      @waiting.add(asker)
+      if @mailed.get(asker) is some((told, at)) and told == @holder and Clock.now() < at + 24h {
+        return false
+      }
+
+      @mailed[asker] = (@holder, Clock.now())
+      return true
+    }
+    :withdraw(asker) => {
+      clients[asker].send(Server.copies.withdraw(1))
+      @waiting.swap_remove(asker)
+    }
+    :answer(asker) if @waiting.has(asker) => {
+      request = clients[asker].send(Server.copies.mine()).made[0]
+      clients[@holder].send(Server.copies.answer(Seen.of(request), true, ""))
+      @waiting.swap_remove(asker)
+      _ = @mailed.swap_remove(asker)
+    }
+    :decline if @holder < 5 => {
+      clients[@holder].send(Server.custody.decline(1))
+      @holder += 1
+      @waiting.swap_remove(@holder)
+    }
+    :wait(hours) => wait(1h * hours, jumps: 4)
+    :restart => {
+      kill()
+      start([])
+    }
+    :ask_afresh(_) | :answer(_) | :decline => {}
+  }
+
+  false
+}
+
+fn expect_mail_as_modeled(steps: [Step]) {
+  play(() => {
+    drawn = draw_hales()
+    clients = drawn.map(cousin => cousin.client) + [signed_in("historian")]
+    names = drawn.map(cousin => cousin.name.lower_ascii()) + ["historian"]
+    var model = Model {}
+    for step in steps {
+      since = checkpoint()
+      is_mailed = model.take_step(clients, step)
+      expect times_asked(names[model.holder], since) == if is_mailed { 1 } else { 0 }
+      expect received(clients[model.holder]).count(it => it.stage is :waiting) == model.waiting.size
+    }
+  })
+}
+
+test "a holder is mailed about each request, unless they heard of it within a day" (steps: Steps)
+    with scenarios {
+  set_time_limit(5m)
+  expect_mail_as_modeled(steps)
+}
+
+test "each new holder hears of a request once, and the day runs from the last mail" with scenarios {
+  ask = Step.ask_afresh(3)
+  expect_mail_as_modeled([
+    ask, :restart, :wait(23), ask, :wait(1), ask, :answer(3), ask, :decline, ask, ask,
+    :decline, :decline, :decline, :decline, ask, ask,
+  ])
 }
