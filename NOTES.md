@@ -2,7 +2,6 @@
 
 ## Open questions
 - **Is the historian trusted not to steer the draw?** For now, yes, even if she enters it. She can take back the place of someone who has yet to enter, move a rival into a crowded branch, or add an item that only she ranks, and then close entries at once. Only the first of those mails anyone, and nobody has time to object. She can also disable a rival's account. The alternative is that entries can't close within three days of such a change, which is mailed to the family, or that she can't enter.
-- **Should asking for copies be limited?** Each request and each answer sends a mail. So a relative who asks and withdraws a hundred times mails the keeper a hundred times, until the historian disables them. A daily limit would stop that, but could refuse someone who wants a copy of everything.
 
 ## Rules that always hold
 Who may see and do what:
@@ -58,5 +57,6 @@ The draw, and after:
 - A keeper who has accepted can give the item up later, and it passes on in the same way.
 - An item with no keeper remains with the historian, who answers requests for copies of it. She's mailed if a declined one comes back to her.
 - Any relative can ask for a copy, whether or not they ranked the item. That includes one who is given a place after the draw.
+- If a waiting request for a copy is withdrawn and made again within 24 hours of the last mail about it, the same holder isn't mailed again. No request is refused for that. One that follows an answer, or finds a new holder, is mailed at once. The historians count as one holder.
 - When an item passes on, requests that are waiting go with it, and those that were answered are erased. So is the new keeper's own. If it comes back to the historian, her own is no longer shown to her as waiting.
 - A photograph can be up to 8 MB. The family gets it as it was uploaded, including any location that the camera saved in it. The historian is told so where she uploads one.

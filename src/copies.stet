@@ -5,7 +5,7 @@ import server/backend { Tx, User }
 import ./access
 import ./account
 import ./notices
-import ./state { CopyRequest, State }
+import ./state { CopyMail, CopyRequest, State }
 
 pub type Note = state.Message
 pub type Reply = state.Reply
@@ -68,8 +68,21 @@ export mutation ask(user: User, edit db: State, edit tx: Tx, item: Int, note: No
   }
 
   db.copy_requests.put((item, tx.user_id), CopyRequest { note })
-  match db.custody.get(item)?.keeper {
-    some(keeper) => notices.tell_person(db, edit tx, keeper, :copy_asked(title))
+  tell_holder(edit db, edit tx, item, title)
+}
+
+// Withdrawing a request and making it again mails the same holder at most once a day.
+fn tell_holder(edit db: State, edit tx: Tx, item: Int, title: Str) {
+  keeper = db.custody.get(item)?.keeper
+  if db.copy_mails.get((item, tx.user_id)) is some(last)
+      and last.keeper == keeper
+      and tx.now < last.at + 24h {
+    return
+  }
+
+  db.copy_mails.put((item, tx.user_id), CopyMail { at: tx.now, keeper })
+  match keeper {
+    some(person) => notices.tell_person(db, edit tx, person, :copy_asked(title))
     none => notices.tell_historians(edit tx, :copy_asked(title))
   }
 }
@@ -92,5 +105,6 @@ export mutation answer(
   seen.check_unchanged(shown(db, item, asker, saved))
   stage: Stage = if is_sent { :sent } else { :refused }
   db.copy_requests.put((item, asker), CopyRequest { note: saved.note, stage, reply })
+  db.copy_mails.remove((item, asker))
   notices.tell(edit tx, asker, :copy_answered(db.item(item).description.title))
 }

@@ -164,6 +164,12 @@ pub State is saved_state.Stored {
     )
     proved require kept_replies
 
+    kept_copy_mails = tx.keeps_rule(
+      "only the asker notes a mail about a request, and only an answer erases the note",
+      remembers_copy_mail(before, after, caller, now),
+    )
+    proved require kept_copy_mails
+
     kept_names = tx.keeps_rule(
       "only the historian names someone else",
       is_historian or only_own_name(before, after, caller),
@@ -448,5 +454,12 @@ fn leaves_no_answers(before: State, after: State) -> Bool {
   after.custody.all_changes(before.custody, (item, _, _) => {
     not passes_on(before, after, item)
       or after.copy_requests.all().under(item).values().all(request => request.stage is :waiting)
+  })
+}
+
+fn remembers_copy_mail(before: State, after: State, caller: Str, now: Moment) -> Bool {
+  after.copy_mails.all_changes(before.copy_mails, (key, _, later) => {
+    if later is some(mail) { return key.1 == caller and mail.at == now }
+    after.copy_requests.get(key) is some(request) and request.stage is not :waiting
   })
 }

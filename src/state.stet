@@ -69,6 +69,10 @@ pub type Reply = Text where it.char_count() <= 1_000, "Keep the reply to 1,000 c
 pub type CopyStage = waiting | sent | refused
 pub data CopyRequest { note: Message, stage: CopyStage = :waiting, reply: Reply = "" }
 
+// The last mail about a request that hasn't been answered. `keeper` is none if it went to the
+// historian.
+pub data CopyMail { at: Moment, keeper: Int? }
+
 // Something that the historian did while entries were open. People and items are given by their
 // numbers. One that's added has no `earlier`, and one that's removed has no `later`.
 pub type Change =
@@ -106,6 +110,9 @@ pub type State {
 
   // By the item, and the account that asked.
   pub copy_requests: store.Table<(Int, Text), CopyRequest> = store.Table(),
+
+  // These have the same keys, and outlast a request that's withdrawn.
+  pub copy_mails: store.Table<(Int, Text), CopyMail> = store.Table(),
 }
 
 pub State is store.Tables

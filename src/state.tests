@@ -198,7 +198,8 @@ test "nobody alters or erases what's listed, backdates it, or lists it in anothe
 }
 
 test "nobody who is signed in can mark a change as mailed" {
-  (mailed, rule) = (Mailed { at: Moment.epoch(), count: 1 }, "nobody who is signed in can mark a change as mailed")
+  (mailed, rule) =
+    (Mailed { at: Moment.epoch(), count: 1 }, "nobody who is signed in can mark a change as mailed")
   expect broken_by("", State {}, db => db.mailed.put("ann", mailed)) is none
   expect broken_by(each("historian", "ann"), State {}, db => db.mailed.put("ann", mailed)) == rule
 }
@@ -475,6 +476,28 @@ test "an asker doesn't write the reply, and a keeper doesn't reword or renew the
   reworded = CopyRequest { note: "Never mind", stage: :refused }
   expect broken_by("ann", asked(:waiting), db => db.copy_requests.put((1, "bo"), reworded))
     == "nobody writes in another's name"
+}
+
+test "only the asker notes a mail about a request, and only an answer erases the note" {
+  rule = "only the asker notes a mail about a request, and only an answer erases the note"
+  key: (Int, Text) = (1, "bo")
+  mail = CopyMail { at: Moment.epoch(), keeper: 2 }
+  var before = asked(:waiting)
+  expect broken_by("bo", before, db => db.copy_mails.put(key, mail)) is none
+  expect broken_by("cy", before, db => db.copy_mails.put(key, mail)) == rule
+  backdated = CopyMail { ..mail, at: Moment.epoch() - 24h }
+  expect broken_by("bo", before, db => db.copy_mails.put(key, backdated)) == rule
+
+  before.copy_mails.put(key, mail)
+  expect broken_by("bo", before, db => {
+    db.copy_requests.remove(key)
+    db.copy_mails.remove(key)
+  }) == rule
+
+  expect broken_by("ann", before, db => {
+    db.copy_requests.put(key, CopyRequest { note: "Please", stage: :sent })
+    db.copy_mails.remove(key)
+  }) is none
 }
 
 const erasing_rule =
