@@ -1,0 +1,122 @@
+// The record may be honest, and the register still give an item to someone else.
+import json
+import test_server { TestRequest, TestResponse, text_response }
+import test_tabs { css, open_tab }
+import ../../share/lottery { Entries }
+import ../../share/seal { seal_of }
+import ../../share/tree { Line, Person }
+import ../../src/drawing { Record }
+
+// This draws Di, and then Ann, Bo and Cy.
+const seed = "seed 4"
+
+table Cousin | label: Str | parent: Int | number: Int {
+  di         | "Di"       | 3           | 8
+  ann        | "Ann"      | 2           | 5
+  bo         | "Bo"       | 2           | 6
+  cy         | "Cy"       | 2           | 7
+}
+
+fn Cousin.line(self) -> Line { [1, @parent, @number] }
+
+// A line of the register.
+data Row { number: Int, title: Text, keeper: Cousin? = none, declined_by: List<Cousin> = [] }
+
+const letters = Row { number: 1, title: "Letters" }
+const diary = Row { number: 2, title: "Diary" }
+const portrait = Row { number: 3, title: "Portrait" }
+
+// Everyone has ranked just the letters, apart from any who are in `wishes`.
+type RiggedRegister {
+  reader: Cousin = :ann,
+  wishes: Map<Cousin, List<Int>> = Map(),
+  rows: List<Row> = [],
+}
+
+RiggedRegister is Server {
+  fn handle(edit self, request: TestRequest) -> TestResponse? {
+    entries: Entries = Map.of(Cousin.all, cousin => (cousin.line(), @wishes.get(cousin) else [1]))
+    record = Record {
+      made_at: Moment.epoch(),
+      seed,
+      entrants: entries.keys(),
+      turns: lottery.draw(seed, entries),
+    }
+
+    reply: Text = match request.path.cut('?').0 {
+      "/_calls/account/me" => json.fill(
+        `{"name": ?, "is_family": true, "is_historian": false, "person": ?, "confirmed_line": ?}`,
+        @reader.label,
+        @reader.number,
+        @reader.line(),
+      )
+      "/_calls/rankings/mine" => json.encode(entries.get(@reader.line()))
+      "/_calls/schedule/status" => json.fill(`{"phase": "drawn", "seal": ?}`, seal_of(seed))
+      "/_calls/family/get" =>
+        json.fill(`{"tree": {"people": ?}, "entrants": ?}`, people(), record.entrants)
+      "/_calls/drawing/record" => json.encode(record)
+      "/_calls/items/list" => "[{[letters, diary, portrait].map(as_item).join(",")}]"
+      "/_calls/register/get" => "\{\"made_at\": {json.encode(Moment.epoch())}, \"entries\": [{@rows.map(as_entry).join(",")}]}"
+      else => return none
+    }
+
+    TestResponse { ..text_response(200, reply), headers: [("content-type", "application/json")] }
+  }
+}
+
+fn people() -> List<(Int, Person)> {
+  elders: List<(Int, Person)> = [
+    (1, Person { name: "Edith" }),
+    (2, Person { name: "Arthur", parents: [1] }),
+    (3, Person { name: "Rose", parents: [1] }),
+  ]
+
+  elders + Cousin.all.map(it => (it.number, Person { name: it.label, parents: [it.parent] }))
+}
+
+fn as_item(row: Row) -> Text {
+  json.fill(`{"number": ?, "description": {"title": ?, "kind": "heirloom"}}`, row.number, row.title)
+}
+
+fn as_entry(row: Row) -> Text {
+  json.fill(
+    `{"number": ?, "title": ?, "summary": "Heirloom", "keeper": ?, "is_accepted": false, "since": ?, "declined_by": ?}`,
+    row.number,
+    row.title,
+    row.keeper.map(it => Text(it.label)),
+    Moment.epoch(),
+    row.declined_by.map(it => Text(it.label)),
+  )
+}
+
+// Returns the items that the reader's browser finds fault with.
+fn faulted() -> List<Text> {
+  tab = open_tab("/draw?part=checking")
+  (titles, verdicts) = (tab.texts(css(".checks .fault b")), tab.texts(css(".checks .badge")))
+  expect not verdicts.is_empty() and verdicts.all(verdict => verdict == "True") == titles.is_empty()
+  titles
+}
+
+test "a register that swaps two keepers, or gives away what nobody won, fails and names the items"
+    with test_tabs, Server = RiggedRegister {} {
+  Server.wishes = Map.of([Cousin.di], di => (di, [2].list()))
+  Server.reader = each(Cousin.all)
+  honest: List<Row> = [Row { ..letters, keeper: :ann }, Row { ..diary, keeper: :di }, portrait]
+  Server.rows = honest
+  expect faulted().is_empty()
+  Server.rows = [Row { ..letters, keeper: :di }, Row { ..diary, keeper: :ann }, portrait]
+  expect faulted() == ["No. 1, Letters", "No. 2, Diary"]
+  Server.rows = honest[..2] + [Row { ..portrait, keeper: :bo }]
+  expect faulted() == ["No. 3, Portrait"]
+}
+
+test "only Ann can tell that she was passed over, but anyone can tell that the order is wrong"
+    with test_tabs, Server = RiggedRegister {} {
+  Server.reader = each(Cousin.all)
+  Server.rows = [Row { ..letters, declined_by: [:di], keeper: :ann }, diary, portrait]
+  expect faulted().is_empty()
+  Server.rows = [Row { ..letters, declined_by: [:di], keeper: :bo }, diary, portrait]
+  expect faulted().has("No. 1, Letters") == (Server.reader is :ann)
+  Server.rows = [Row { ..letters, declined_by: [:di, :bo], keeper: :ann }, diary, portrait]
+  expect faulted() == ["No. 1, Letters"]
+}
