@@ -4,7 +4,9 @@ import test_server { TestRequest, TestResponse, text_response }
 import test_tabs { css, open_tab }
 import ../../share/lottery { Entries }
 import ../../share/seal { seal_of }
+import ../../share/succession { next_keeper }
 import ../../share/tree { Line, Person }
+import ../../share/turns { Turn }
 import ../../src/drawing { Record }
 
 // This draws Di, and then Ann, Bo and Cy.
@@ -119,4 +121,60 @@ test "only Ann can tell that she was passed over, but anyone can tell that the o
   expect faulted().has("No. 1, Letters") == (Server.reader is :ann)
   Server.rows = [Row { ..letters, declined_by: [:di, :bo], keeper: :ann }, diary, portrait]
   expect faulted() == ["No. 1, Letters"]
+}
+
+// ## Every edit of one line
+
+// Those who have declined an item, and its keeper.
+type History = (List<Int>, Int?)
+
+// Each history that an honest server could give item 1, whoever has ranked it besides `known`.
+fn honest_histories(record: [Turn], known: [Int]) -> List<History> {
+  winner = record.first_where(turn => turn.outcome == :won(1))?.line.last() else return [([], none)]
+  var histories = List<History>()
+  for choice in 0..16 {
+    entries: Entries = Map.of(Cousin.all, cousin => {
+      has_ranked = known.has(cousin.number) or (choice >> Int(cousin)) % 2 == 1
+      (cousin.line(), if has_ranked { [1].list() } else { [] })
+    })
+
+    var declined_by = List<Int>(), keeper: Int? = winner
+    histories.push((declined_by, keeper))
+    while keeper is some(person) {
+      declined_by.push(person)
+      keeper = next_keeper(record, entries, 1, declined_by)
+      histories.push((declined_by, keeper))
+    }
+  }
+
+  histories
+}
+
+test "Bo's browser passes just the lines that an honest server could have sent"
+    with test_tabs, Server = RiggedRegister { reader: :bo } {
+  set_time_limit(5m)
+  choices: List<Cousin?> = [none, :di, :ann, :bo, :cy]
+  declined_by = [each(choices), each(choices)].filter_map(cousin => cousin)
+  keeper = each(choices)
+  Server.rows = [Row { ..letters, declined_by, keeper }, diary, portrait]
+  record = lottery.draw(seed, Map.of(Cousin.all, cousin => (cousin.line(), [1].list())))
+  history: History = (declined_by.map(cousin => cousin.number), keeper?.number)
+  expect faulted().is_empty() == honest_histories(record, [Cousin.bo.number]).has(history)
+}
+
+test "a register can't hide an item, repeat one, add one or swap two titles"
+    with test_tabs, Server = RiggedRegister {} {
+  dis = Row { ..letters, keeper: :di }
+  (rows, expected) = each<(List<Row>, List<Text>)>(
+    ([diary, portrait], ["No. 1, Letters"]),
+    ([dis, diary], ["No. 3, Portrait"]),
+    ([dis, Row { ..dis, declined_by: [:di], keeper: :ann }, diary, portrait], ["No. 1, Letters"]),
+    ([dis, diary, portrait, Row { number: 4, title: "Watch" }], ["No. 4, Watch"]),
+    (
+      [Row { ..dis, title: "Diary" }, Row { ..diary, title: "Letters" }, portrait],
+      ["No. 1, Letters", "No. 2, Diary"],
+    ),
+  )
+  Server.rows = rows
+  expect faulted() == expected
 }
