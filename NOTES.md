@@ -34,6 +34,7 @@ The draw, and after:
 - Whoever is drawn gets the highest item on their list that's left. Nobody gets an item that they didn't rank.
 - Each item has at most one keeper. The first is whoever won it, and only its keeper can accept or decline it. The historian never passes it on for them, even if they're silent or disabled. A time limit for silent keepers is for a later ticket.
 - A declined item passes to the next person drawn who ranked it, and never returns to someone who declined it.
+- A relative's browser checks the register against the record, and a failure names the item. Each item's first keeper is its winner, and one that nobody won has none. Those who declined it, and then its keeper, come in the record's order of passing on, with nobody twice. An entrant's also checks that they weren't passed over for a declined item that they ranked.
 - A request for a copy is seen only by whoever asked and whoever holds the item. Only the holder answers it, and only the asker withdraws it.
 
 ## Other rules that people will notice

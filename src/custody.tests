@@ -28,6 +28,22 @@ test "the letters pass down the order of the draw, until nobody is left" with sc
   })
 }
 
+test "each relative's browser passes the register, as the letters go down the record and round"
+    with scenarios, test_tabs {
+  play(() => {
+    drawn = draw_hales()
+    for keeper in drawn {
+      keeper.client.send(Server.custody.decline(1))
+      if keeper.name != drawn[0].name { keeper.client.send(Server.custody.decline(3)) }
+      for reader in [drawn[0].client, drawn[3].client] {
+        tab = reader.open_tab("/draw?part=checking")
+        expect tab.texts(css(".checks .badge")) == List.filled(6, Text("True"))
+        tab.close()
+      }
+    }
+  })
+}
+
 test "nobody but its keeper accepts or declines an item" with scenarios {
   play(() => {
     drawn = draw_hales()

@@ -138,11 +138,12 @@ test "an entrant's browser checks the draw, and would notice another seal"
     cousins.historian.send(Server.schedule.close_now())
     expect becomes_true(15s, () => tab.is_visible("Check the draw"))
     tab.click("Check the draw")
-    expect tab.texts(css(".checks .badge")) == ["True", "True", "True", "True", "True", "True"]
+    expect tab.texts(css(".checks .badge")) == List.filled(7, Text("True"))
     tab.click("Download the record")
     expect json.decode<Record>(tab.downloads()[0].body) == record_of(cousins.flo)
 
     tab.store(:device, "seal", `"another"`)
-    expect tab.texts(css(".checks .badge")) == ["True", "Not true", "True", "True", "True", "True"]
+    expect tab.texts(css(".checks .badge"))
+      == ["True", "Not true", "True", "True", "True", "True", "True"]
   })
 }

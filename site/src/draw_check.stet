@@ -8,7 +8,10 @@ import ../../share/seal { seal_of }
 import ../../share/tree { Tree, closest_to, end_of }
 import ../../src/account
 import ../../src/drawing { Record }
+import ../../src/items
 import ../../src/rankings
+import ../../src/register
+import ./register_check { Evidence, findings }
 import ./seal_note
 
 pub view DrawCheck(family_tree: Tree, record: Record, seal: Text) {
@@ -29,9 +32,10 @@ pub view DrawCheck(family_tree: Tree, record: Record, seal: Text) {
     </Check>
     <Check holds={@is_order_right}>"The seed draws the same people, in the same order."</Check>
     <OwnCheck family_tree={family_tree} record={record}/>
+    <RegisterCheck family_tree={family_tree} record={record}/>
   </ul>
   <p class="muted">
-    "Rankings are private, so only each entrant can check that they were given the right items."
+    "Rankings are private, so only each entrant can check that they were given the right items, and weren't passed over for one that was declined."
   </p>
   <div>
     <h3>"The seal, published when entries opened"</h3><code class="fingerprint">{seal}</code>
@@ -70,6 +74,35 @@ view OwnCheck(family_tree: Tree, record: Record) {
   <Check holds={was_entered and is_faithful(record.seed, record.entrants, record.turns, known)}>
     "Your own ranking was followed."
   </Check>
+}
+
+view RegisterCheck(family_tree: Tree, record: Record) {
+  live me = Server.account.me()
+  live loaded_ranking = Server.rankings.mine()
+  live loaded_catalog = Server.items.list()
+  live loaded_register = Server.register.get()
+
+  if (@me, @loaded_ranking, @loaded_catalog, @loaded_register)
+      is (some(reader), some(wanted), some(catalog), some(published)) {
+    evidence = Evidence {
+      family_tree,
+      record: record.turns,
+      reader: reader.person,
+      wanted: wanted else [],
+    }
+    found = findings(evidence, catalog, published?.entries else [])
+    <Check holds={found.is_empty()}>
+      "Each item in the register went to its winner, and on down the record if it was declined."
+      for finding in found {
+        <small class="fault">
+          <b>"No. {finding.number}, {finding.title}"</b>": {finding.fault.reason}"
+        </small>
+      }
+    </Check>
+  } else {
+    // If this were left out, a server could pass by never sending the register.
+    <li><div>"The register hasn't been fetched."</div><span class="badge">"Not checked"</span></li>
+  }
 }
 
 view Check(holds: Bool, children: view()) {

@@ -49,6 +49,13 @@ test "Ann's browser notices that she was left out of the draw"
   expect tab.is_visible("Not true")
 }
 
+test "a server that won't send the register doesn't pass its check"
+    with test_tabs, Server = RiggedServer {} {
+  Server.entrants = [[1, 2, 5]]
+  verdicts = open_tab("/draw?part=checking").texts(css(".checks .badge"))
+  expect verdicts.filter(verdict => verdict != "True") == ["Not checked"]
+}
+
 test "a draw checks out just when Ann is in it as she chose, and Bo at most once and as a descendant"
     with test_tabs, Server = RiggedServer {} {
   anns = each<List<Line>>([[1, 2, 5]], [[1, 3, 5]], [[1, 2, 5], [1, 3, 5]], [])

@@ -2,11 +2,11 @@
 import json
 import test_server { TestRequest, TestResponse, text_response }
 import test_tabs { css, open_tab }
+import ../../share/catalog { Description }
 import ../../share/lottery { Entries }
 import ../../share/seal { seal_of }
 import ../../share/succession { next_keeper }
 import ../../share/tree { Line, Person }
-import ../../share/turns { Turn }
 import ../../src/drawing { Record }
 
 // This draws Di, and then Ann, Bo and Cy.
@@ -177,4 +177,66 @@ test "a register can't hide an item, repeat one, add one or swap two titles"
   )
   Server.rows = rows
   expect faulted() == expected
+}
+
+// ## Without the page
+
+type Name = ann | bo
+
+// Turns are given by who was drawn, and some are drawn twice.
+type Draws = List<Cousin> where 1 <= it.size <= 6
+
+test "with namesakes too, a line passes just when an honest server could have sent those names" (
+  draws: Draws,
+  won_at: u8,
+  names: [Name; 4],
+  reader: Cousin,
+  has_ranked: Bool,
+) {
+  record = List.filled_by(draws.size, index => Turn {
+    line: draws[index].line(),
+    outcome: if index == won_at % draws.size { :won(1) } else { :passed },
+  })
+
+  family_tree = Tree {
+    people: Map.of(Cousin.all, it => (it.number, Person { name: names[Int(it)].name })),
+  }
+
+  wanted: Ranking = if has_ranked { [1] } else { [2] }
+  evidence = Evidence { family_tree, record, reader: reader.number, wanted }
+  honest = honest_histories(record, if has_ranked { [reader.number] } else { [] })
+    .map(((declined_by, keeper)) => {
+      (
+        declined_by.map(person => family_tree.name_of(person)),
+        keeper.map(person => family_tree.name_of(person)),
+      )
+    })
+
+  catalog = [
+    Item {
+      number: 1,
+      description: Description { title: "Diary" },
+      photo_version: none,
+      keeper: none,
+    },
+  ]
+  keepers: List<Text?> = [none, "ann", "bo"]
+  for size in 0..=5 {
+    for choice in 0..(1 << size) {
+      declined_by = List.filled_by(size, index => Text(Name.all[(choice >> index) % 2].name))
+      for keeper in keepers {
+        entry = Entry {
+          number: 1,
+          title: "Diary",
+          summary: "Letters",
+          keeper,
+          is_accepted: false,
+          since: Moment.epoch(),
+          declined_by,
+        }
+
+        expect findings(evidence, catalog, [entry]).is_empty() == honest.has((declined_by, keeper))
+      }
+    }
+  }
 }
