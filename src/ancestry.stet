@@ -75,17 +75,14 @@ pub fn find(db: State, number: Int) -> Person {
 }
 
 fn save(edit db: State, edit tx: Tx, number: Int, details: Details) {
-  parents = chosen_parents(db, details)
-  (earlier, person) =
-    (db.people.get(number), Person { name: details.name, years: details.years, parents })
-  if earlier != person {
-    changes.record(edit db, edit tx, :person(number, earlier, person))
-  }
-
+  person = Person { name: details.name, years: details.years, parents: chosen_parents(db, details) }
+  earlier = db.people.get(number)
+  if earlier == person { return }
+  changes.record(edit db, edit tx, :person(number, earlier, person))
   db.people.put(number, person)
   if db.tree().is_sound() { return }
 
-  if parents.is_empty() {
+  if person.parents.is_empty() {
     fail calls.invalid(
       "The tree already has its shared ancestors, so everyone else needs a parent."
     )

@@ -1,20 +1,18 @@
 // How a listed change is put to the family.
+import server/store { Table }
 import ../share/catalog { Description }
-import ../share/tree { Person, Tree }
+import ../share/tree { Person }
 import ./state { Change, Listed }
 
 // What to call each person whom a change gives only by their number.
-pub fn labels_for(change: Change, family_tree: Tree) -> Map<Int, Text> {
+pub fn labels_for(change: Change, people: Table<Int, Person>) -> List<(Int, Text)> {
   mentioned: List<Int> = match change {
     :person(_, earlier, later) => (earlier?.parents else []) + (later?.parents else [])
     :place_given(person) | :place_taken_back(person) | :disabled(person) => [person]
     :item(_, _, _) | :photograph(_, _, _) => []
   }
 
-  Map.of(mentioned, number => {
-    person = family_tree.people.get(number) else panic("a parent or a place is in the tree")
-    (number, person.label())
-  })
+  mentioned.filter_map(number => (number, (try people.get(number)).label()))
 }
 
 pub fn summary(listed: Listed) -> Text {
@@ -37,8 +35,10 @@ pub fn summary(listed: Listed) -> Text {
 // The old and new values, with a line for each.
 pub fn details(listed: Listed) -> List<Text> {
   match listed.change {
-    :person(_, earlier, later) =>
-      compare(earlier.map(it => person_fields(listed, it)), later.map(it => person_fields(listed, it)))
+    :person(_, earlier, later) => compare(
+      earlier.map(it => person_fields(listed, it)),
+      later.map(it => person_fields(listed, it)),
+    )
     :item(_, earlier, later) => compare(earlier.map(item_fields), later.map(item_fields))
     :photograph(_, _, _) | :place_given(_) | :place_taken_back(_) | :disabled(_) => []
   }
@@ -73,8 +73,9 @@ fn item_fields(item: Description) -> Fields {
 
 // Without the number, moving someone from one Rose to another would look like no change.
 fn label_of(listed: Listed, person: Int) -> Text {
-  label = listed.labels.get(person) else panic("everyone who is mentioned has a label")
-  has_namesake = listed.labels.any((other, text) => other != person and text == label)
+  (_, label) = listed.labels.first_where(((number, _)) => number == person)
+    else panic("everyone who is mentioned has a label")
+  has_namesake = listed.labels.any(((other, text)) => other != person and text == label)
   if has_namesake { "{label}, no. {person}" } else { label }
 }
 

@@ -20,8 +20,8 @@ pub fn earliest_closing(db: State) -> Moment? {
   weighty.map(listed => listed.at + time_to_object).max()
 }
 
-// Lists a change, if entries are open, or refuses it if there's no time to object. Call this before making it, while the people that it
-// mentions still have the names that the family knows.
+// Lists a change, if entries are open, or refuses it if there's no time to object. Call this before
+// making it, while the people that it mentions still have the names that the family knows.
 pub fn record(edit db: State, edit tx: Tx, change: Change) {
   draw = db.draw() else return
   if db.is_closed(tx.now) { return }
@@ -34,7 +34,7 @@ pub fn record(edit db: State, edit tx: Tx, change: Change) {
   // Someone who joins can give their address as their name.
   name = account.name_of(db, tx.user_id)
   by: Text = if name.has('@') { "A historian" } else { name }
-  labels = change_wording.labels_for(change, db.tree())
+  labels = change_wording.labels_for(change, db.people)
   db.changes.insert(db.changes.size(), Listed {
     at: tx.now,
     account: tx.user_id,

@@ -124,7 +124,13 @@ pub fn draw_hales() -> List<Drawn> {
 
 // ## Ann, Bo, Cy and Di
 
-pub data Four { historian: TestClient, ann: TestClient, bo: TestClient, cy: TestClient, di: TestClient }
+pub data Four {
+  historian: TestClient,
+  ann: TestClient,
+  bo: TestClient,
+  cy: TestClient,
+  di: TestClient,
+}
 
 // Arthur's three children and Rose's one have their places, and entries haven't opened.
 pub fn place_four() -> Four {

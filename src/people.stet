@@ -132,6 +132,7 @@ pub fn disable(staff: Staff, edit db: State, edit tx: Tx, id: Str) {
   was_enabled = tx.members.get(id)?.disabled == false
   members.disable(edit tx, id, members.as_staff(staff), database)
   if not was_enabled or not db.is_open(tx.now) { return }
-  if db.places.get(id) is some(place) { changes.record(edit db, edit tx, :disabled(place.person)) }
   notices.tell(edit tx, id, :disabled)
+  place = db.places.get(id) else return
+  changes.record(edit db, edit tx, :disabled(place.person))
 }

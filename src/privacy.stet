@@ -1,8 +1,8 @@
 // Proves that nobody's reply depends on what someone else has ranked. Each proof calls the exports
 // themselves in two worlds, which differ only in one ranking. Nothing runs this code.
 //
-// It doesn't cover mail, timing, or an export that isn't listed here. secrets.tests finds every
-// export by itself.
+// Of the mail, it covers only what goes in a digest of changes. It doesn't cover timing, or an
+// export that isn't listed here. secrets.tests finds every export by itself.
 import calls { Edit, Seen }
 import server/backend { Now, Staff, Tx, User }
 import server/backend_uploads { SavedFile }
@@ -16,6 +16,7 @@ import ./ancestry { Details }
 import ./changes
 import ./copies
 import ./custody
+import ./digests
 import ./drawing
 import ./family
 import ./items
@@ -54,6 +55,7 @@ pub type Query =
   | me
   | person(Staff, number: Int)
   | changes
+  | digest(account: Text)
   | copies
   | record
   | family
@@ -101,6 +103,7 @@ fn is_answered_alike(one: State, other: State, user: User, query: Query) -> Proo
     :me => reads_alike(one, other, db => account.me(user, db))
     :person(staff, number) => reads_alike(one, other, db => ancestry.details(staff, db, number))
     :changes => reads_alike(one, other, db => changes.list(user, db))
+    :digest(account) => reads_alike(one, other, db => digests.untold(db, account))
     :copies => reads_alike(one, other, db => copies.mine(user, db))
     :record => reads_alike(one, other, db => drawing.record(user, db))
     :family => reads_alike(one, other, db => family.get(user, db))
@@ -166,8 +169,6 @@ pub fn taking_part_reveals_no_ranking(
 
 // The historian's mutations are in groups, since one proof of them all is too large.
 pub type RecordsMutation =
-  | add_person(Details)
-  | update_person(number: Int, change: Edit<Details>)
   | remove_person(number: Int, seen: Seen<Text>)
   | add_item(Description)
   | update_item(number: Int, change: Edit<Description>)
@@ -182,10 +183,6 @@ pub fn recording_reveals_no_ranking(
   claim result
 
   match mutation {
-    :add_person(details) =>
-      trial.writes_alike((db, tx) => ancestry.add(staff, edit db, edit tx, details))
-    :update_person(number, change) =>
-      trial.writes_alike((db, tx) => ancestry.update(staff, edit db, edit tx, number, change))
     :remove_person(number, seen) =>
       trial.writes_alike((db, tx) => ancestry.remove(staff, edit db, edit tx, number, seen))
     :add_item(description) =>
@@ -197,6 +194,39 @@ pub fn recording_reveals_no_ranking(
     :set_photo(photo, file) =>
       trial.writes_alike((db, tx) => photo.save(staff, edit db, edit tx, file))
   }
+}
+
+// These two are too large to prove in a group, or through `writes_alike`.
+pub fn adding_a_person_reveals_no_ranking(
+  trial: Trial,
+  staff: Staff,
+  details: Details,
+) -> ProofOnly<Bool> fails nothing {
+  claim result
+
+  (first, second) = trial.run((db, tx) => ancestry.add(staff, edit db, edit tx, details))
+  prove first.db.last_person == second.db.last_person
+  prove (first.outcome is :replied(_)) == (second.outcome is :replied(_))
+  prove identical(first.outcome, second.outcome)
+  prove identical(first.db.people, second.db.people)
+  prove identical(first.db.changes, second.db.changes)
+  proof_only(end_alike(first, second, trial.secret.owner))
+}
+
+pub fn editing_a_person_reveals_no_ranking(
+  trial: Trial,
+  staff: Staff,
+  number: Int,
+  change: Edit<Details>,
+) -> ProofOnly<Bool> fails nothing {
+  claim result
+
+  (first, second) = trial.run((db, tx) => ancestry.update(staff, edit db, edit tx, number, change))
+  prove (first.outcome is :replied(_)) == (second.outcome is :replied(_))
+  prove identical(first.outcome, second.outcome)
+  prove identical(first.db.people, second.db.people)
+  prove identical(first.db.changes, second.db.changes)
+  proof_only(end_alike(first, second, trial.secret.owner))
 }
 
 pub type AccountsMutation =

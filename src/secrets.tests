@@ -21,6 +21,7 @@ test "nobody can tell what Ann has ranked, even by removing it from the catalog"
     (historian, ann, bo) = (record_hales(), cousin("ann", [1, 2, 5]), cousin("bo", [1, 2, 6]))
     open_entries(historian)
     rank(bo, [1])
+    since = checkpoint()
     _ = worlds.secretly_either(
       owner: ann,
       outsiders: [historian, bo, anonymous()],
@@ -28,6 +29,10 @@ test "nobody can tell what Ann has ranked, even by removing it from the catalog"
       () => ann.post_call(Server.rankings.add(1)),
     )
     historian.send(Server.items.remove(2, Seen.of(historian.send(Server.items.one(2)).description)))
+    wait(11m)
+    expect since.outgoing_calls("MAIL bo@example.com")
+      .any(mail => mail.body.contains("Removed item 2"))
+    compare_mail(since, historian)
   })
 }
 

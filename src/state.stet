@@ -85,7 +85,7 @@ pub type Change =
 
 // `by` is the name of the account that made the change, and `labels` has those of the people that
 // it mentions. They're kept as they were, so that renaming someone doesn't reword the list.
-pub data Listed { at: Moment, account: Text, by: Text, change: Change, labels: Map<Int, Text> }
+pub data Listed { at: Moment, account: Text, by: Text, change: Change, labels: List<(Int, Text)> }
 
 // When an account was last mailed about weighty changes, and how many changes were listed by then.
 pub data Mailed { at: Moment, count: Int }

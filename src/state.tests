@@ -96,7 +96,7 @@ fn closing_in(time_left: Duration) -> State {
 fn edit_draw(edit db: State, change: fn(edit Draw)) { _ = db.draws.update(the_draw, change) }
 
 fn put_on_list(edit db: State, change: Change) {
-  listed = Listed { at: Moment.epoch(), account: "historian", by: "Hester", change, labels: Map() }
+  listed = Listed { at: Moment.epoch(), account: "historian", by: "Hester", change, labels: [] }
   db.changes.put(db.changes.size(), listed)
 }
 
@@ -223,7 +223,7 @@ test "even once everyone has entered, entries don't close within three days of a
     account: "historian",
     by: "Hester",
     change,
-    labels: Map(),
+    labels: [],
   }
 
   before.changes.put(0, listed)

@@ -39,7 +39,9 @@ pub view Shell(children: view()) in Layout {
           <a href="/tree" aria-current={current("tree")}><Icon name={icons.network}/>"Tree"</a>
           <a href="/items" aria-current={current("items")}><Icon name={icons.archive}/>"Items"</a>
           <a href="/draw" aria-current={current("draw")}><Icon name={icons.scale}/>"Draw"</a>
-          <a href="/changes" aria-current={current("changes")}><Icon name={icons.history}/>"Changes"</a>
+          <a href="/changes" aria-current={current("changes")}>
+            <Icon name={icons.history}/>"Changes"
+          </a>
         }
         if @me.person is not none {
           <a href="/ranking" aria-current={current("ranking")}>
