@@ -1,7 +1,10 @@
 # Notes
 
 ## Open questions
-- **Is the historian trusted not to steer the draw?** For now, yes, even if she enters it. She can take back the place of someone who has yet to enter, move a rival into a crowded branch, or add an item that only she ranks, and then close entries at once. Only the first of those mails anyone, and nobody has time to object. She can also disable a rival's account. The alternative is that entries can't close within three days of such a change, which is mailed to the family, or that she can't enter.
+- **Should entries wait for the mail about a change?** For now, no. The three days run from the change, so a long mail outage uses them up, though the list on the site has it at once.
+- **Should closing at once wait after a place is given, or after entries open?** For now, no, as the ticket says. So the historian can add invented cousins, enter as them and close at once, and the family sees that only on the list. She can also take back a place just before opening, which isn't listed, though its holder is mailed.
+- **Should the list keep a replaced photograph?** For now, no: it says only that one was added or replaced, since she may have replaced it to remove a location.
+- **Should answering be limited as asking is?** The screen lets a keeper answer a request once, but the server takes any number of answers, and mails the asker each time.
 
 ## Rules that always hold
 Who may see and do what:
@@ -45,11 +48,11 @@ The draw, and after:
 - A parent who enters counts as one line beside each child's line.
 - If the historian corrects your line after you've confirmed it, you stay in the draw through the corrected one, and your home screen asks you to check it. If you have several, that's the one which keeps the nearest of the ancestors that you confirmed, or else your first parent's.
 - An item that's removed from the catalog drops out of every ranking. Someone whose list is emptied that way still counts as an entrant, or the historian would learn what they had ranked.
-- Taking back a place takes its holder out of the draw. Their ranking counts again if they confirm another. Disabling an account only stops it from signing in.
+- Taking back a place takes its holder out of the draw. Their ranking counts again if they confirm another. Disabling an account stops it from signing in and from getting other notices, and leaves it in the draw.
 - The list of changes calls people by the names that they had at the time. If a historian's name has an @ in it, she's listed as "A historian". Enabling an account and changing a role aren't listed.
 - Mail about weighty changes goes ten minutes after the first, or an hour after the last such mail. The hour between mails comes first, so a change that just misses one can be late by the moment that it takes to send. A mail outage delays it, and a crash while it's being sent can repeat it.
 - That mail also goes to a disabled account that has a place, and someone who is placed later is sent the changes that they missed. It leaves out items' stories.
-- The list says that a photograph was added or replaced, and doesn't keep the old one, which may have been replaced to remove a location. Uploading the same file again changes nothing.
+- Uploading an item's photograph again, byte for byte, changes nothing.
 - The closing time can be put back freely, or brought forward with three days' notice. Entries can be closed at once only when everyone with a place has entered, and the last weighty change is three days old.
 - Everyone with a place is mailed the closing time and the seal: when entries open, when that time changes, or when they're placed. A delayed mail about a place or the closing time is dropped if it's no longer true.
 - If nobody has entered by the closing time, the draw is empty, and still final.

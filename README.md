@@ -1,6 +1,6 @@
 # The Family Papers Draw
 
-A lottery among cousins for the keeping of a family's letters, portraits and heirlooms. The historian records the tree and the items. Relatives confirm their descent, rank what they'd care for in private, and trace their chance down from the shared ancestors. When entries close, the server draws once and publishes a register of keepers, who accept or decline their items and answer requests for copies. One server holds one family's draw. NOTES.md has the rules.
+A lottery among cousins for the keeping of a family's letters, portraits and heirlooms. The historian records the tree and the items. Relatives confirm their descent, rank what they'd care for in private, and trace their chance down from the shared ancestors. While entries are open, they see what she changes, and have three days to object to a *weighty change*, such as moving someone or adding an item. When entries close, the server draws once and publishes a register of keepers, who accept or decline their items and answer requests for copies. One server holds one family's draw. NOTES.md has the rules.
 
     ADMIN_EMAIL=you@example.com ADMIN_PASSWORD=a-long-password stet run --watch
 
@@ -10,7 +10,8 @@ Open http://127.0.0.1:8081 and sign in with those, as the historian. Mail is pri
 1. When entries open, the server picks a secret *seed* and publishes its SHA-256, the *seal*. Relatives who have a place are mailed it, and each browser that's shown it keeps a copy.
 2. Each turn goes down from the shared ancestors. At a fork, lines that have had more turns sit out, and the one with the lowest *ticket* is taken. That's the SHA-256 of a text such as `SEED/3/1.4.9`, for turn 3 and the line through persons 1, 4 and 9.
 3. Whoever is reached gets the highest item that's left on their list. When nothing that anyone wants is left, those not yet drawn are drawn as reserves.
-4. The seed is then published. A relative's browser makes the draw again from it, and checks that each entrant was in it once, through a line of the tree. An entrant's also checks that they were in it, and that their ranking was followed, going by the ranking and the line that the server has for them. site/public/check_draw.py checks the order with no code from the site, but doesn't have the tree. Neither compares the register with the record, or checks where a declined item went.
+4. The seed is then published. A relative's browser makes the draw again from it, and checks that each entrant was in it once, through a line of the tree. An entrant's also checks that they were in it, and that their ranking was followed, going by the ranking and the line that the server has for them. site/public/check_draw.py checks the order with no code from the site, but doesn't have the tree or the register.
+5. The browser also checks that each item in the register went to its winner, and on down the record if it was declined, and an entrant's that they weren't passed over. It goes by the names that the register shows, so it can't tell namesakes apart. It takes the server's word that someone declined or accepted, and doesn't check the keepers that other screens show.
 
 Whoever can read the server's disk can read the seed and the rankings, and whoever can read its mail can reset a password. So have someone with no stake in the draw run it.
 
@@ -21,6 +22,9 @@ The proofs are about calls that return, and they trust Stet's store and sign-in.
 - Only a historian changes the tree, the items, the closing time or who has which place. A removed item's number is never given to another.
 - Nobody confirms a descent, changes a ranking or writes a message for someone else. Only a historian renames someone else, or erases a message.
 - While someone has their place, nobody else undoes their confirmation, and they can't be removed from the tree.
+- Entries open with at least 72 hours to run.
+- While entries are open, each change to a person, an item's description or photograph, or who has a place goes on the list of changes, with the old and new person or description. Only a historian adds to the list, under her own account and at the time, and nothing on it is altered or erased. Its wording, and the names that it gives, are only tested.
+- A weighty change is made only with 72 hours left, and the closing time is never then brought within 72 hours of it. The rules can't see accounts, so it's proved separately that the one function which disables an account lists that, if it has a place and entries are open.
 - The closing time is brought forward only with three days' notice, or when there are as many entrants as places.
 - Once entries close, the tree, the items, the confirmed descents, the rankings and the closing time don't change.
 - The seal fits the sealed seed, neither ever changes, and that's the seed which is published.
@@ -39,7 +43,7 @@ The proofs are about calls that return, and they trust Stet's store and sign-in.
 **Of who is in the draw** (src/state.stet, src/access.stet). It's given each account that has ranked and confirmed, with its own ranking less any removed items, and nobody else. Each enters through one line of descent, which is the one they confirmed if that's still in the tree. If it isn't, no other line of theirs keeps the confirmed ancestors for more generations up.
 
 **Of privacy** (src/privacy.stet, src/access.stet).
-- Changing what an entrant has ranked, or its order, makes no difference to anyone else's reply or refusal, or to the rows that their call saves. The one exception is who a declined item goes to. The proof lists the queries and mutations by hand. It leaves out the draw itself, mail, inviting, joining, signing in, passwords and fetching a photograph. Nothing checks what timing gives away.
+- Changing what an entrant has ranked, or its order, makes no difference to anyone else's reply or refusal, or to the rows that their call saves. The one exception is who a declined item goes to. The proof lists the queries and mutations by hand. It includes the list of changes, and which of them go in someone's mail. It leaves out the draw itself, other mail, inviting, joining, signing in, passwords and fetching a photograph. Nothing checks what timing gives away.
 - No query's reply depends on the sealed seed.
 - The list of requests for copies that's fetched for someone has only their own, and those for items that they hold. That no reply has any other is only tested.
 
@@ -51,15 +55,16 @@ That the tree has one top, no loops and at most twelve generations is checked at
 ## What's only tested
 - Tickets and the seal are the SHA-256 that's described above. Over many seeds, each person is drawn first as often as their trace says, and branches come in each order equally often.
 - The fan's chances add up to the whole, and the numbering of rounds.
-- The draw does get made, and valid requests are accepted. Entering, withdrawing, accepting, declining, requests for copies and the register are compared with a plain model.
+- Each weighty change is mailed to everyone with a place, within the hour and at most hourly, through restarts and outages. A repeated request for a copy mails its holder at most once a day. A save that changes nothing isn't listed.
+- The draw does get made, and valid requests are accepted. The time to object, entering, withdrawing, accepting, declining, requests for copies and the register are compared with a plain model.
 - The draw, declines and the mail give no more of a ranking away. No reply gives away a request for a copy or an email address.
 - Newcomers, visitors and disabled accounts are kept out. Every route is tried before the draw and after it, apart from nine that work only at one of those times, and have to refuse everyone at the other. Generated requests look for a panic.
 - The screens, the mail, a mail relay that fails, crashes during the draw, lost replies and people acting at once. A script runs a draw of forty cousins and 150 items on the built server, and checks it with check_draw.py.
-- The two checks of the draw. The page's is tried against a server that changes who is in the record, and check_draw.py against every short record for a small family.
+- The two checks of the draw. The page's is tried against a server that changes who is in the record or edits the register, and check_draw.py against every short record for a small family.
 
 ## The code
 - share/ has the tree, the chances and the draw, as plain functions that the server and the page both use.
-- src/ is the server. Start with state.stet, rules.stet and access.stet. The scenes in its .tests files share the family in hales.tests.
+- src/ is the server. Start with state.stet, rules.stet and access.stet. changes.stet keeps the list of changes, and digests.stet mails it. The scenes in its .tests files share the family in hales.tests.
 - site/ is the page. It uses Stet's data table, tree view, sortable list, zoomable picture, uploads, dialogs, menus, tabs, toasts and combobox. The fan is drawn by hand, since there's no part for charts. It isn't in a zoomable frame, because the tree below it has the same figures as text.
 
 ## Putting it online

@@ -98,6 +98,8 @@ def run_draw():
     record = wait_for(lambda: cousins[0].call("drawing/record"))
     assert len(record["entrants"]) == 40 and passes_check(record, seal)
 
+    assert len(cousins[0].call("changes/list")) == 40  # Each was given a place while entries were open.
+
     kept = {entry["number"] for entry in Browser().call("register/get")["entries"] if entry.get("keeper")}
     assert kept == set().union(*rankings)
 
