@@ -120,16 +120,20 @@ test "in the last three days, only people and places are added" with scenarios {
 }
 
 test "entries close at once if everyone has entered, and nothing weighty has changed"
-    with scenarios {
+    with scenarios, test_tabs {
   play(() => {
     four = place_four()
     historian = four.historian
-    (watch, clock) =
-      (historian.send(Server.items.one(4)).description, Description { title: "Clock" })
+    (watch, clock) = (
+      historian.send(Server.items.one(4)).description,
+      Description { title: "Clock", story: "Oil it.\nWind it. " },
+    )
     _ = historian.send(Server.items.update(4, Edit.of(watch, clock)))
     historian.send(Server.schedule.open(Clock.now() + 72h + 1s))  // It takes a moment to arrive.
     for relative in [four.ann, four.bo, four.cy, four.di] { rank(relative, [1]) }
-    _ = historian.send(Server.items.update(4, Edit.of(clock, clock)))
+    tab = historian.open_tab("/items/4")
+    tab.click("Edit")
+    tab.click("Save")
     close_now(historian)
     expect record_of(four.ann).entrants.size == 4 and listed_for(four.ann).is_empty()
   })
