@@ -102,6 +102,10 @@ export mutation answer(
 ) {
   (item, asker) = (seen.value.item, seen.value.asker)
   saved = access.request_to_answer(db, access.viewer(db, user), item, asker)
+  if saved.stage is not :waiting {
+    fail calls.invalid("That request has already been answered.")
+  }
+
   seen.check_unchanged(shown(db, item, asker, saved))
   stage: Stage = if is_sent { :sent } else { :refused }
   db.copy_requests.put((item, asker), CopyRequest { note: saved.note, stage, reply })

@@ -127,6 +127,24 @@ test "asking and withdrawing twenty times mails the keeper once" with scenarios 
   })
 }
 
+test "a second answer is refused and isn't mailed, but a new request can be answered"
+    with scenarios {
+  play(() => {
+    (four, since) = (draw_letters_for_ann(), checkpoint())
+    for answers in 1..=2 {
+      four.bo.send(Server.copies.ask(1, "Please"))
+      four.ann.send(Server.copies.answer(Seen.of(received(four.ann)[0]), true, "Here"))
+      again = Server.copies.answer(Seen.of(received(four.ann)[0]), false, "Or not")
+      expect four.ann.send(again) fails e and e.message == "That request has already been answered."
+      expect four.bo.send(Server.copies.mine()).made[0].reply == "Here"
+      wait(20s)
+      expect since.outgoing_calls("MAIL bo@example.com")
+          .count(mail => mail.header("subject") == "An answer to your request")
+        == answers
+    }
+  })
+}
+
 // Five cousins hold the letters in turn, and then the historian does. The last two of them ask.
 type Asker = Int where 3 <= it <= 4
 type Hours = Int where 1 <= it <= 25

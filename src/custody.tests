@@ -150,7 +150,7 @@ fn Model.take_step(edit self, clients: [TestClient], step: Step) {
       asker = @requests.keys().min() else return
       request = clients[asker].send(Server.copies.mine()).made[0]
       answering = Server.copies.answer(Seen.of(request), true, "")
-      is_allowed = (member else @holder) == @holder
+      is_allowed = (member else @holder) == @holder and @requests.get(asker) == false
       expect is_taken(clients[member else @holder], answering) == is_allowed
       if is_allowed { @requests[asker] = true }
     }

@@ -152,6 +152,10 @@ pub State is saved_state.Stored {
     )
     proved require kept_answers
 
+    kept_one_answer =
+      tx.keeps_rule("a request for a copy is answered once", answers_only_waiting(before, after))
+    proved require kept_one_answer
+
     kept_requests = tx.keeps_rule(
       "a request is erased only by its asker, or once it's settled and the item passes on",
       only_settled_erased(before, after, caller),
@@ -431,6 +435,12 @@ fn only_holder_answers(before: State, after: State, caller: Str, is_historian: B
     if request.stage is :waiting { return key.1 == caller and request.reply.is_empty() }
     keeper = before.custody.get(key.0)?.keeper else return is_historian
     before.places.get(caller)?.person == keeper
+  })
+}
+
+fn answers_only_waiting(before: State, after: State) -> Bool {
+  after.copy_requests.all_changes(before.copy_requests, (_, earlier, later) => {
+    later is none or later?.stage == :waiting or earlier?.stage == :waiting
   })
 }
 

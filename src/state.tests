@@ -465,6 +465,12 @@ test "only whoever holds an item answers a request for a copy" {
     == expected
 }
 
+test "a request for a copy is answered once" {
+  answered = CopyRequest { note: "Please", stage: each(:sent, :refused), reply: "Again" }
+  expect broken_by("ann", asked(:sent), db => db.copy_requests.put((1, "bo"), answered))
+    == "a request for a copy is answered once"
+}
+
 test "an asker doesn't write the reply, and a keeper doesn't reword or renew the request" {
   rule = "only whoever holds an item answers a request for a copy"
   again = CopyRequest { note: "Please" }
