@@ -86,6 +86,7 @@ img.picture { object-fit: cover }
 .inline-form > button { align-self: end }
 .kept > li { align-items: center }
 .kept .item-line { flex-basis: 14rem }
+.kept .deadline { flex-basis: 100% }
 
 /* Changes */
 .change { padding-block: .35rem }

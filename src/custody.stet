@@ -1,4 +1,5 @@
 // A keeper accepts or declines what they've been drawn for.
+import calls
 import server/backend { Tx, User }
 import server/store { Table }
 import ../share/succession { next_keeper }
@@ -8,6 +9,7 @@ import ./state { CopyRequest, Custody, State }
 
 export mutation accept(user: User, edit db: State, edit tx: Tx, item: Int) {
   held = access.own_custody(db, access.viewer(db, user), item)
+  check_in_time(db, held, tx.now)
   if not held.is_accepted {
     db.custody.put(item, Custody { ..held, is_accepted: true, since: tx.now })
   }
@@ -16,16 +18,22 @@ export mutation accept(user: User, edit db: State, edit tx: Tx, item: Int) {
 // A keeper who has accepted can do this too, if they can no longer care for the item.
 export mutation decline(user: User, edit db: State, edit tx: Tx, item: Int) {
   viewer = access.viewer(db, user)
-  declined_by = access.own_custody(db, viewer, item).declined_by + [viewer.own_place().person]
+  held = access.own_custody(db, viewer, item)
+  check_in_time(db, held, tx.now)
+  declined_by = held.declined_by + [viewer.own_place().person]
   title = db.item(item).description.title
   keeper = successor(db, tx.now, item, declined_by)
   db.custody.put(item, Custody { keeper, since: tx.now, declined_by })
   keepers_account = if keeper is some(person) { db.account_of(person) } else { none }
   drop_settled_requests(edit db.copy_requests, item, keepers_account)
   match keeper {
-    some(person) => notices.tell_person(db, edit tx, person, :passed_to_you(title))
+    some(_) => notices.tell_deadlines(db, edit tx, [item], :declined)
     none => notices.tell_historians(edit tx, :came_back(title))
   }
+}
+
+fn check_in_time(db: State, held: Custody, now: Moment) {
+  if db.is_overdue(held, now) { fail calls.invalid("Your 21 days to answer have run out.") }
 }
 
 // Requests for a copy go on with the item, apart from the new keeper's own and those that the last

@@ -49,9 +49,12 @@ pub fn make(edit db: State, edit tx: saved_state.Tx, _key: Int) {
 
 fn announce(db: State, edit tx: saved_state.Tx, drawn: [Turn]) {
   for line in db.entrants() {
-    titles = lottery.winnings(drawn, line)
-      .filter_map(item => db.items.get(item).map(it => Text(it.description.title)))
-    notices.tell_person(db, edit tx, end_of(line), :drawn(titles))
+    won = lottery.winnings(drawn, line)
+    if won.is_empty() {
+      notices.tell_person(db, edit tx, end_of(line), :drawn([]))
+    } else {
+      notices.tell_deadlines(db, edit tx, won, :drawn)
+    }
   }
 }
 

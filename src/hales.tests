@@ -6,9 +6,11 @@
 //                        ├ 3 Rose ─── 8 Di ─┴─ 11 Gus
 //                        └ 4 Walter ─ 9 Ed
 import calls { Edit, Seen }
+import json
 import time
-import server/scenarios { TestClient, becomes_true, wait }
+import server/scenarios { Checkpoint, TestClient, anonymous, becomes_true, stored_rows, wait }
 import ../share/catalog { Description }
+import ../share/lottery
 import ../share/tree { Line, end_of }
 import ./account { signed_in }
 import ./ancestry { Details }
@@ -17,6 +19,7 @@ import ./items
 import ./people { invited }
 import ./places
 import ./rankings
+import ./register { Entry }
 import ./schedule
 
 // Records the tree and four items, and returns the historian.
@@ -38,6 +41,11 @@ pub fn record_hales() -> TestClient {
     _ = historian.send(Server.ancestry.add(details))
   }
 
+  record_items(historian)
+  historian
+}
+
+fn record_items(historian: TestClient) {
   for description in [
     Description { title: "War letters", dates: "1916" },
     Description { title: "Edith's diary", kind: :diary },
@@ -46,8 +54,6 @@ pub fn record_hales() -> TestClient {
   ] {
     _ = historian.send(Server.items.add(description))
   }
-
-  historian
 }
 
 // Invites whoever is at the end of this line, and has them confirm it.
@@ -162,4 +168,63 @@ pub fn move_under(historian: TestClient, person: Int, parent: Int) {
   saved = historian.send(Server.ancestry.details(person))
   moved = Details { ..saved, parent: "{parent}" }
   _ = historian.send(Server.ancestry.update(person, Edit.of(saved, moved)))
+}
+
+// ## After the draw
+
+// The draw is made at noon on 31 March, and its order is Di, Ann, Bo, Cy. They've ranked just the
+// letters, unless it says otherwise. This peeks at the seed to see where each has to be in the
+// tree.
+pub fn draw_four(di_wants: [Int] = [1], ann_wants: [Int] = [1]) -> Four {
+  historian = signed_in("historian")
+  record_items(historian)
+  _ = historian.send(Server.ancestry.add(Details { name: "Josiah and Edith" }))
+  _ = historian.send(Server.ancestry.add(Details { name: "Arthur", parent: "1" }))
+  historian.send(Server.schedule.open(on("03-31T12:00")))
+  seed = json.decode<SavedDraw>(stored_rows("draws")[0].value).seed.row
+  entries = Map.of([3, 4, 5, 6], person => ([1, 2, person].list(), [1].list()))
+  order = lottery.draw(seed, entries).map(turn => end_of(turn.line))
+  names = ["Di", "Ann", "Bo", "Cy"]
+  for person in 3..=6 {
+    name = names[order.find(person) else panic("everyone is drawn")]
+    _ = historian.send(Server.ancestry.add(Details { name, parent: "2" }))
+  }
+
+  for index, wanted in [di_wants.list(), ann_wants.list(), [1].list(), [1].list()] {
+    rank(cousin(names[index].lower_ascii(), [1, 2, order[index]]), wanted)
+  }
+
+  wait_until(on("03-31T12:00"))
+  four = sign_in_four()
+  expect record_of(four.historian).turns[0].line == [1, 2, order[0]]
+  four
+}
+
+data SavedSeed { row: Text }
+data SavedDraw { seed: SavedSeed }
+
+SavedSeed is json.Json
+SavedDraw is json.Json
+
+// A session lasts 30 days, so a long scene has to do this again.
+pub fn sign_in_four() -> Four {
+  Four {
+    historian: signed_in("historian"),
+    ann: signed_in("ann"),
+    bo: signed_in("bo"),
+    cy: signed_in("cy"),
+    di: signed_in("di"),
+  }
+}
+
+// An item's line in the register, as a visitor sees it.
+pub fn registered(item: Int) -> Entry {
+  anonymous().send(Server.register.get())?.entries[item - 1] else panic("there's no draw yet")
+}
+
+// The text of each mail to them that has these words in its subject.
+pub fn mails_to(name: Str, since: Checkpoint, words: Str = "") -> List<Text> {
+  wait(20s)
+  sent = since.outgoing_calls("MAIL {name}@example.com")
+  sent.filter(mail => mail.header("subject").contains(words)).map(mail => mail.body)
 }

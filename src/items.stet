@@ -2,7 +2,7 @@
 import calls { Edit, Seen }
 import server/backend { Staff, Tx, User }
 import ../share/catalog { Description }
-import ./access
+import ./access { Viewer }
 import ./changes
 import ./schedule
 import ./state { State }
@@ -10,29 +10,33 @@ import ./state { State }
 // `photo_version` is none if there's no photograph.
 pub data Item { key number: Int, description: Description, photo_version: Int?, keeper: Keeper? }
 
-pub data Keeper { person: Int, name: Text, is_accepted: Bool }
+// `deadline` is only sent to the keeper, while they have yet to answer.
+pub data Keeper { person: Int, name: Text, is_accepted: Bool, deadline: Moment? }
 
-fn shown(db: State, number: Int, saved: state.Item) -> Item {
+fn shown(db: State, viewer: Viewer, number: Int, saved: state.Item) -> Item {
   Item {
     number,
     description: saved.description,
     photo_version: saved.photo.map(_ => saved.photo_version),
-    keeper: keeper_of(db, number),
+    keeper: keeper_of(db, viewer, number),
   }
 }
 
-fn keeper_of(db: State, number: Int) -> Keeper? {
+fn keeper_of(db: State, viewer: Viewer, number: Int) -> Keeper? {
   held = try db.custody.get(number)
   person = try held.keeper
-  Keeper { person, name: (try db.people.get(person)).name, is_accepted: held.is_accepted }
+  deadline = if viewer.place?.person == person { db.deadline(held) } else { none }
+  Keeper { person, name: (try db.people.get(person)).name, is_accepted: held.is_accepted, deadline }
 }
 
 export query list(user: User, db: State) -> List<Item> {
-  access.items(db, access.viewer(db, user)).map((number, saved) => shown(db, number, saved))
+  viewer = access.viewer(db, user)
+  access.items(db, viewer).map((number, saved) => shown(db, viewer, number, saved))
 }
 
 export query one(user: User, db: State, number: Int) -> Item {
-  shown(db, number, access.item(db, access.viewer(db, user), number))
+  viewer = access.viewer(db, user)
+  shown(db, viewer, number, access.item(db, viewer, number))
 }
 
 // Returns the item's number, which no other item has had.

@@ -20,6 +20,7 @@ import ./people
 import ./privacy
 import ./routes
 import ./state { database }
+import ./time_limit
 
 // Only these functions can look inside a ranking or the sealed seed. The rules send nobody
 // anything.
@@ -45,6 +46,7 @@ fn main() {
     // After a deploy, a returning visitor then downloads only what has changed in the scripts.
     earlier_pages.remember(edit page, database.upload_folder().path)
     people.add_first_historian()
+    time_limit.begin_at_first_start()
 
     // Up to four cores serve requests. They share what's provided above, and each has its own
     // copy of anything that's created inside this call (stet doc SERVICE.cores).

@@ -12,6 +12,14 @@ import ./mail_settings { Mailer }
 import ./roles
 import ./state { State, database }
 
+// Why a keeper is being told their deadline.
+pub table Occasion | subject: Str                | opening: Str {
+  drawn            | "The draw has been made"    | "This is what you've been drawn for:"
+  declined         | "An item has passed to you" | "This was declined, and you were the next person drawn:"
+}
+
+// `answer_by` has replaced `passed_to_you`, and `drawn` with any titles. An earlier version may
+// have left those waiting to be sent.
 pub type News =
   | message_waiting
   | placed
@@ -20,12 +28,14 @@ pub type News =
   | entries_close(at: Moment, seal: Text)
   | drawn(titles: List<Text>)
   | passed_to_you(title: Text)
+  | answer_by(deadline: Moment, items: List<Int>, occasion: Occasion)
   | came_back(title: Text)
   | copy_asked(title: Text)
   | copy_answered(title: Text)
 
 data Notice { account: Text, news: News }
 
+Occasion is Json
 News is Json
 Notice is Json { is_saved = true }
 
@@ -53,9 +63,26 @@ pub fn tell_historians(edit tx: Tx, news: News) {
   for historian in historians { tell(edit tx, historian.id, news) }
 }
 
+// Each keeper gets one mail for those of these items that have the same deadline.
+pub fn tell_deadlines(db: State, edit tx: Tx, items: [Int], occasion: Occasion) {
+  var together = Map<(Int, Moment), List<Int>>()
+  for item in items {
+    if db.custody.get(item) is some(held)
+        and held.keeper is some(keeper)
+        and db.deadline(held) is some(deadline) {
+      together.get_or_insert((keeper, deadline), []).push(item)
+    }
+  }
+
+  for key, due in together {
+    (keeper, deadline) = key
+    tell_person(db, edit tx, keeper, :answer_by(deadline, due, occasion))
+  }
+}
+
 // Returns a subject and a text.
-fn News.wording(self) -> (Text, Text) {
-  match self {
+fn Notice.wording(self, db: State) -> (Text, Text) {
+  match @news {
     :message_waiting =>
       ("A message for the historian", "Someone has written to you. It's on the People screen.")
     :placed => (
@@ -74,17 +101,21 @@ fn News.wording(self) -> (Text, Text) {
       "The closing time for entries",
       "Confirm your descent and rank what you'd care for before {time.format_http(at)}. The site shows that in your own time.\n\nKeep this seal, to check the draw with afterward:\n{seal}",
     )
-    :drawn(titles) if titles.is_empty() => (
+    :drawn(won) if won.is_empty() => (
       "The draw has been made",
       "You weren't drawn for an item, but you can ask any keeper for a copy.",
     )
-    :drawn(titles) => (
+    :drawn(won) => (
       "The draw has been made",
-      "Please accept or decline what you've been drawn for:\n\n{titles.join("\n")}",
+      "Please accept or decline what you've been drawn for:\n\n{won.join("\n")}",
     )
     :passed_to_you(title) => (
       "An item has passed to you",
       "“{title}” was declined, and you were the next person drawn. Please accept or decline it.",
+    )
+    :answer_by(deadline, items, occasion) => (
+      occasion.subject,
+      "{occasion.opening}\n\n{titles(db, @unanswered(db, items, deadline))}\n\nPlease accept or decline before {time.format_http(deadline)}. The site shows that in your own time. Whatever you haven't answered by then passes on.",
     )
     :came_back(title) => (
       "An item has come back to you",
@@ -97,12 +128,29 @@ fn News.wording(self) -> (Text, Text) {
   }
 }
 
+fn titles(db: State, items: [Int]) -> Text {
+  items
+    .map(item => {
+      Text(db.items.get(item)?.description.title else panic("the catalog is frozen"))
+    })
+    .join("\n")
+}
+
+// Those of the items that its reader still has to answer by this deadline.
+fn Notice.unanswered(self, db: State, items: [Int], deadline: Moment) -> List<Int> {
+  person = db.places.get(@account)?.person
+  items.filter(item => {
+    db.custody.get(item) is some(held) and held.keeper == person and db.deadline(held) == deadline
+  })
+}
+
 // A notice that has been held up could otherwise arrive after the one that replaces it.
-fn Notice.is_out_of_date(self, db: State) -> Bool {
+fn Notice.is_out_of_date(self, db: State, now: Moment) -> Bool {
   match @news {
     :placed => not db.places.has(@account)
     :unplaced => db.places.has(@account)
     :entries_close(at, _) => not db.places.has(@account) or db.draw()?.closes_at != at
+    :answer_by(deadline, items, _) => deadline <= now or @unanswered(db, items, deadline).is_empty()
     :drawn(_) | :passed_to_you(_) | :came_back(_) => false
     :disabled | :message_waiting | :copy_asked(_) | :copy_answered(_) => false
   }
@@ -116,12 +164,13 @@ pub fn send_all() {
 
 fn send(mailer: Mailer, site_url: Href, job: jobs.Job<Notice>) {
   member = database.members().get(job.value.account) else return
-  if job.value.is_out_of_date(database.state()) { return }
+  db = database.state()
+  if job.value.is_out_of_date(db, Clock.now()) { return }
 
   // A disabled account is told only that, and only while it's true.
   if member.disabled != (job.value.news is :disabled) { return }
 
-  (subject, text) = job.value.news.wording()
+  (subject, text) = job.value.wording(db)
   send_mail(mailer, member, job.idempotency_key, subject, "{text}\n\n{site_url}\n")
 }
 

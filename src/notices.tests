@@ -44,7 +44,8 @@ test "entrants hear what they were drawn for, what passes to them, and about cop
     expect latest_mail(drawn[1].name, since).contains("Oil portrait")
     expect latest_mail(drawn[3].name, since).contains("You weren't drawn")
     drawn[0].client.send(Server.custody.decline(1))
-    expect latest_mail(drawn[1].name, since).contains("“War letters” was declined")
+    expect latest_mail(drawn[1].name, since)
+      .contains("was declined, and you were the next person drawn:\n\nWar letters\n")
 
     drawn[3].client.send(Server.copies.ask(1, "Please"))
     expect latest_mail(drawn[1].name, since).contains("asked you for a copy of “War letters”")

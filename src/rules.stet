@@ -123,6 +123,19 @@ pub State is saved_state.Stored {
     )
     proved require kept_keepers
 
+    kept_in_time = tx.keeps_rule(
+      "a keeper answers only before their deadline",
+      is_the_draw or answers_in_time(before, after, now),
+    )
+    proved require kept_in_time
+
+    kept_limit = tx.keeps_rule(
+      "the time limit begins once, and isn't backdated",
+      after.limit_began_at == before.limit_began_at
+        or (before.limit_began_at is none and after.limit_began_at == now),
+    )
+    proved require kept_limit
+
     kept_declined = tx.keeps_rule(
       "an item never returns to someone who declined it",
       is_the_draw or never_returns(before, after),
@@ -406,6 +419,18 @@ fn only_own_custody(before: State, after: State, caller: Str) -> Bool {
   after.custody.all_changes(before.custody, (_, earlier, _) => {
     before.places.get(caller) is some(place) and earlier?.keeper == place.person
   })
+}
+
+// This doesn't use `State.deadline`, so that a mistake in that would break a rule.
+fn has_had_21_days(db: State, held: Custody, now: Moment) -> Bool {
+  not held.is_accepted
+    and now >= held.since + 24h * 21
+    and db.limit_began_at is some(began_at)
+    and now >= began_at + 24h * 21
+}
+
+fn answers_in_time(before: State, after: State, now: Moment) -> Bool {
+  after.custody.all_old_rows(before.custody, held => not has_had_21_days(before, held, now))
 }
 
 fn never_returns(before: State, after: State) -> Bool {

@@ -65,6 +65,8 @@ pub data Custody {
   declined_by: List<Int> = [],
 }
 
+pub const time_to_answer = 504h  // 21 days
+
 pub type Reply = Text where it.char_count() <= 1_000, "Keep the reply to 1,000 characters."
 pub type CopyStage = waiting | sent | refused
 pub data CopyRequest { note: Message, stage: CopyStage = :waiting, reply: Reply = "" }
@@ -107,6 +109,9 @@ pub type State {
   pub turns: store.Table<Int, Turn> = store.Table(),      // in the order that they were drawn
   // by item, so each has one keeper at most
   pub custody: store.Table<Int, Custody> = store.Table(),
+
+  // When a version that limits the time to answer first started. A draw may be older than that.
+  pub limit_began_at: Moment? = none,
 
   // By the item, and the account that asked.
   pub copy_requests: store.Table<(Int, Text), CopyRequest> = store.Table(),
@@ -186,6 +191,16 @@ pub fn State.is_closed(self, now: Moment) -> Bool {
 }
 
 pub fn State.is_open(self, now: Moment) -> Bool { @draw() is not none and not @is_closed(now) }
+
+// When the keeper's time runs out. Returns none if there's nothing to answer.
+pub fn State.deadline(self, held: Custody) -> Moment? {
+  if held.keeper is none or held.is_accepted { return none }
+  max(held.since, try @limit_began_at) + time_to_answer
+}
+
+pub fn State.is_overdue(self, held: Custody, now: Moment) -> Bool {
+  @deadline(held) is some(deadline) and deadline <= now
+}
 
 pub const database = saved_state.Database<State>.new()
 

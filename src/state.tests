@@ -406,6 +406,32 @@ test "only its keeper accepts or declines an item" {
   expect broken_by("ann", drawn(), db => db.custody.put(2, passed_on)) == rule
 }
 
+// Ann has had the diary for this long, and the time limit began long ago.
+fn unanswered_for(time: Duration) -> State {
+  var db = drawn()
+  db.custody.put(1, Custody { keeper: 2, since: Moment.epoch() - time })
+  db.limit_began_at = Moment.epoch() - 1_000h
+  db
+}
+
+test "a keeper answers only before their deadline" {
+  time = each(504h - 1ms, 504h)
+  answered = each(
+    Custody { keeper: 2, since: Moment.epoch(), is_accepted: true },
+    Custody { keeper: 3, since: Moment.epoch(), declined_by: [2] },
+  )
+  expected: Text? = if time == 504h { "a keeper answers only before their deadline" } else { none }
+  expect broken_by("ann", unanswered_for(time), db => db.custody.put(1, answered)) == expected
+}
+
+test "the time limit begins once, and isn't backdated" {
+  (now, rule) = (Moment.epoch(), "the time limit begins once, and isn't backdated")
+  expect broken_by("", drawn(), db => db.limit_began_at = now) is none
+  expect broken_by("", drawn(), db => db.limit_began_at = now - 1ms) == rule
+  moved = each<Moment?>(now, none)
+  expect broken_by("", unanswered_for(1h), db => db.limit_began_at = moved) == rule
+}
+
 test "an item never returns to someone who declined it" {
   var before = drawn()
   before.custody.put(1, Custody { keeper: 2, since: Moment.epoch(), declined_by: [3] })

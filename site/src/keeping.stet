@@ -1,4 +1,5 @@
 // What someone has been drawn for, and their buttons to accept or decline it.
+import locale
 import widgets/dialog
 import ../../src/custody
 import ../../src/items { Item }
@@ -58,7 +59,12 @@ pub view KeeperButtons(item: Item) {
       <button aria-label="Decline {@title}" on.click={await decline()}>"Decline"</button>
     }
   </span>
+  if item.keeper?.deadline is some(deadline) {
+    <small class="deadline">"Answer before {with_zone(deadline)}, or it passes on."</small>
+  }
 }
+
+pub fn with_zone(at: Moment) -> Text { locale.date_time(at, date_style: :long, time_style: :long) }
 
 // Says who has an item, once the draw has been made.
 pub fn whereabouts(item: Item) -> Text {
