@@ -1,4 +1,4 @@
-// Who gets an item that has been declined.
+// Who gets an item that has been declined. Letting it lapse counts as declining it here.
 import ./lottery { Entries }
 import ./tree { end_of }
 import ./turns { Turn }

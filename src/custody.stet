@@ -1,4 +1,4 @@
-// A keeper accepts or declines what they've been drawn for.
+// A keeper accepts or declines what they've been drawn for, or else it lapses.
 import calls
 import server/backend { Tx, User }
 import server/store { Table }
@@ -20,12 +20,10 @@ export mutation decline(user: User, edit db: State, edit tx: Tx, item: Int) {
   viewer = access.viewer(db, user)
   held = access.own_custody(db, viewer, item)
   check_in_time(db, held, tx.now)
-  declined_by = held.declined_by + [viewer.own_place().person]
+  former_keepers = held.former_keepers + [viewer.own_place().person]
   title = db.item(item).description.title
-  keeper = successor(db, tx.now, item, declined_by)
-  db.custody.put(item, Custody { keeper, since: tx.now, declined_by })
-  keepers_account = if keeper is some(person) { db.account_of(person) } else { none }
-  drop_settled_requests(edit db.copy_requests, item, keepers_account)
+  keeper = successor(db, tx.now, item, former_keepers)
+  pass_on(edit db, item, Custody { keeper, since: tx.now, former_keepers, lapsed: held.lapsed })
   match keeper {
     some(_) => notices.tell_deadlines(db, edit tx, [item], :declined)
     none => notices.tell_historians(edit tx, :came_back(title))
@@ -34,6 +32,43 @@ export mutation decline(user: User, edit db: State, edit tx: Tx, item: Int) {
 
 fn check_in_time(db: State, held: Custody, now: Moment) {
   if db.is_overdue(held, now) { fail calls.invalid("Your 21 days to answer have run out.") }
+}
+
+// Everything that's overdue lapses in one change, so whoever gets several items has one deadline.
+pub fn lapse_overdue(edit db: State, edit tx: Tx) {
+  overdue = db.custody.all().to_list().filter(((_, held)) => db.is_overdue(held, tx.now))
+  if overdue.is_empty() { return }
+  sealed = access.unseal(db, tx.now) else panic("nothing has a keeper until entries close")
+  record = db.turns.all().values()
+  for (item, held) in overdue {
+    silent = held.keeper else panic("only a keeper has a deadline")
+    (former_keepers, lapsed) = (held.former_keepers + [silent], held.lapsed + [silent])
+    keeper = next_keeper(record, sealed.entries, item, former_keepers)
+    pass_on(edit db, item, Custody { keeper, since: tx.now, former_keepers, lapsed })
+  }
+
+  announce_lapses(db, edit tx, overdue)
+}
+
+// `overdue` has each item's custody as it was before it lapsed.
+fn announce_lapses(db: State, edit tx: Tx, overdue: [(Int, Custody)]) {
+  var lost = Map<Int, List<Int>>()
+  for (item, held) in overdue {
+    if held.keeper is some(silent) { lost.get_or_insert(silent, []).push(item) }
+  }
+
+  for silent, items in lost { notices.tell_person(db, edit tx, silent, :lapsed(items)) }
+  items = overdue.map(((item, _)) => item)
+  notices.tell_deadlines(db, edit tx, items, :lapsed)
+  unclaimed = items.filter(item => db.custody.get(item)?.keeper is none)
+  if not unclaimed.is_empty() { notices.tell_historians(edit tx, :unclaimed(unclaimed)) }
+}
+
+fn pass_on(edit db: State, item: Int, next: Custody) {
+  db.custody.put(item, next)
+  db.set_alarm(next.since)
+  keepers_account = if next.keeper is some(person) { db.account_of(person) } else { none }
+  drop_settled_requests(edit db.copy_requests, item, keepers_account)
 }
 
 // Requests for a copy go on with the item, apart from the new keeper's own and those that the last
@@ -63,7 +98,7 @@ fn drop_settled_requests(
 }
 
 // This reads the rankings, and gives away only the one name.
-pub fn successor(db: State, now: Moment, item: Int, declined_by: [Int]) -> Int? {
+pub fn successor(db: State, now: Moment, item: Int, former_keepers: [Int]) -> Int? {
   sealed = access.unseal(db, now) else panic("nothing has a keeper until entries close")
-  next_keeper(db.turns.all().values(), sealed.entries, item, declined_by)
+  next_keeper(db.turns.all().values(), sealed.entries, item, former_keepers)
 }

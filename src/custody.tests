@@ -24,7 +24,8 @@ test "the letters pass down the order of the draw, until nobody is left" with sc
       keeper.client.send(Server.custody.decline(1))
     }
 
-    expect letters().keeper is none and letters().declined_by == drawn.map(keeper => keeper.name)
+    expect letters().keeper is none
+      and letters().former_keepers.map(it => it.name) == drawn.map(keeper => keeper.name)
   })
 }
 
@@ -96,7 +97,7 @@ test "a keeper declines though the reply is lost, and the next one accepts"
     ]
     second.click("Register")
     expect second.texts(css(".standing"))[..2] == ["Accepted", "Awaiting acceptance"]
-    expect second.is_visible("Declined by {drawn[0].name}")
+    expect second.is_visible("Passed on from {drawn[0].name} (declined)")
   })
 }
 
@@ -176,7 +177,7 @@ fn is_taken(client: TestClient, call: ExportCall<()>) -> Bool {
 fn Model.expect_shown(self, clients: [TestClient], names: [Text]) {
   entry = letters()
   expect entry.keeper == names.get(@holder) and entry.is_accepted == @is_accepted
-  expect entry.declined_by == names[..@holder]
+  expect entry.former_keepers.map(it => it.name) == names[..@holder]
   for member, client in clients {
     shown = client.send(Server.copies.mine())
     var expected = List<(Text, Bool)>()

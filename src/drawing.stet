@@ -44,6 +44,7 @@ pub fn make(edit db: State, edit tx: saved_state.Tx, _key: Int) {
   }
 
   db.put_draw(Draw { ..draw, made: Made { at: tx.now, seed: sealed.seed } })
+  db.set_alarm(tx.now)
   announce(db, edit tx, drawn)
 }
 

@@ -27,10 +27,11 @@ import ./time_limit
 claim never uses private_rows.read_as except [access.own_ranking, access.unseal, state.State.rules]
 
 // No query reads the sealed seed, or any ranking but its caller's.
-claim never uses access.unseal except [drawing.make, custody.successor, state.State.rules]
+claim never uses access.unseal except [drawing.make, custody.successor, custody.lapse_overdue, state.State.rules]
 
 // Anything else could use these to ask who has ranked what.
 claim never uses custody.successor except [custody.decline]
+claim never uses custody.lapse_overdue except [time_limit.watch_deadlines]
 claim never uses drawing.make except [drawing.make_when_due]
 
 // Only this puts it on the list of changes.

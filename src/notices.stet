@@ -16,6 +16,7 @@ import ./state { State, database }
 pub table Occasion | subject: Str                | opening: Str {
   drawn            | "The draw has been made"    | "This is what you've been drawn for:"
   declined         | "An item has passed to you" | "This was declined, and you were the next person drawn:"
+  lapsed | "An item has passed to you" | "This wasn't answered in time, and you were the next person drawn:"
 }
 
 // `answer_by` has replaced `passed_to_you`, and `drawn` with any titles. An earlier version may
@@ -29,7 +30,9 @@ pub type News =
   | drawn(titles: List<Text>)
   | passed_to_you(title: Text)
   | answer_by(deadline: Moment, items: List<Int>, occasion: Occasion)
+  | lapsed(items: List<Int>)
   | came_back(title: Text)
+  | unclaimed(items: List<Int>)
   | copy_asked(title: Text)
   | copy_answered(title: Text)
 
@@ -121,6 +124,14 @@ fn Notice.wording(self, db: State) -> (Text, Text) {
       "An item has come back to you",
       "“{title}” was declined, and there's nobody left to keep it. Any requests for copies of it are now yours to answer.",
     )
+    :lapsed(items) => (
+      "Your time to answer has run out",
+      "You didn't accept or decline within 21 days, so this has lapsed, and passed on:\n\n{titles(db, items)}\n\nYou can still ask for a copy.",
+    )
+    :unclaimed(items) => (
+      "An item has come back to you",
+      "This wasn't answered in time, and there's nobody left to keep it:\n\n{titles(db, items)}\n\nAny requests for copies are now yours to answer.",
+    )
     :copy_asked(title) =>
       ("A request for a copy", "A relative has asked you for a copy of “{title}”.")
     :copy_answered(title) =>
@@ -151,7 +162,7 @@ fn Notice.is_out_of_date(self, db: State, now: Moment) -> Bool {
     :unplaced => db.places.has(@account)
     :entries_close(at, _) => not db.places.has(@account) or db.draw()?.closes_at != at
     :answer_by(deadline, items, _) => deadline <= now or @unanswered(db, items, deadline).is_empty()
-    :drawn(_) | :passed_to_you(_) | :came_back(_) => false
+    :drawn(_) | :passed_to_you(_) | :came_back(_) | :lapsed(_) | :unclaimed(_) => false
     :disabled | :message_waiting | :copy_asked(_) | :copy_answered(_) => false
   }
 }

@@ -3,6 +3,9 @@ import fields
 import server/backend { User }
 import ./state { State }
 
+// Someone who declined an item, or else didn't answer.
+pub data FormerKeeper { name: Text, has_lapsed: Bool }
+
 // `keeper` is none if nobody who ranked the item will have it, and it then stays with the
 // historian.
 pub data Entry {
@@ -12,7 +15,7 @@ pub data Entry {
   keeper: Text?,
   is_accepted: Bool,
   since: Moment,
-  declined_by: List<Text>,
+  former_keepers: List<FormerKeeper>,
 }
 
 pub Entry is fields.Fields
@@ -32,7 +35,10 @@ export query get(_user: User?, db: State) -> Register? by anyone {
       keeper: custody?.keeper.map(person => family_tree.name_of(person)),
       is_accepted: custody?.is_accepted == true,
       since: custody?.since else made_at,
-      declined_by: (custody?.declined_by else []).map(person => family_tree.name_of(person)),
+      former_keepers: (custody?.former_keepers else []).map(person => FormerKeeper {
+        name: family_tree.name_of(person),
+        has_lapsed: custody?.lapsed.has(person) == true,
+      }),
     }
   })
 

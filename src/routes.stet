@@ -21,6 +21,7 @@ import ./register
 import ./reset
 import ./schedule
 import ./state { database }
+import ./time_limit
 
 pub fn config() -> http.Config {
   http.Config {
@@ -48,6 +49,7 @@ pub fn add(edit router: backend.Router) {
   router.stream("GET /photos/:number", photos.send)
   backend.add_sign_out(edit router, database)
   router.background(() => drawing.make_when_due())
+  router.background(() => time_limit.watch_deadlines())
   router.background(() => notices.send_all())
   router.background(() => digests.send_all())
   router.background(() => account_mail.send_codes(database))

@@ -118,14 +118,14 @@ pub State is saved_state.Stored {
     proved require kept_winners
 
     kept_keepers = tx.keeps_rule(
-      "only its keeper accepts or declines an item",
-      is_the_draw or only_own_custody(before, after, caller),
+      "only its keeper accepts or declines an item, until their 21 days are up",
+      is_the_draw or only_own_custody(before, after, caller, now),
     )
     proved require kept_keepers
 
     kept_in_time = tx.keeps_rule(
-      "a keeper answers only before their deadline",
-      is_the_draw or answers_in_time(before, after, now),
+      "an item that's overdue can only lapse, and no other is said to have",
+      is_the_draw or lapses_when_overdue(before, after, now),
     )
     proved require kept_in_time
 
@@ -137,13 +137,13 @@ pub State is saved_state.Stored {
     proved require kept_limit
 
     kept_declined = tx.keeps_rule(
-      "an item never returns to someone who declined it",
+      "an item never returns to an earlier keeper",
       is_the_draw or never_returns(before, after),
     )
     proved require kept_declined
 
     kept_succession = tx.keeps_rule(
-      "a declined item passes to the next person drawn, who has yet to accept it",
+      "an item passes to the next person drawn, whose 21 days start then",
       is_the_draw or passes_to_next(before, after, now),
     )
     proved require kept_succession
@@ -415,9 +415,11 @@ fn only_own_words(before: State, after: State, caller: Str) -> Bool {
 
 // ## Keepers
 
-fn only_own_custody(before: State, after: State, caller: Str) -> Bool {
+fn only_own_custody(before: State, after: State, caller: Str, now: Moment) -> Bool {
   after.custody.all_changes(before.custody, (_, earlier, _) => {
-    before.places.get(caller) is some(place) and earlier?.keeper == place.person
+    held = earlier else return false
+    has_had_21_days(before, held, now)
+      or (before.places.get(caller) is some(place) and held.keeper == place.person)
   })
 }
 
@@ -429,26 +431,37 @@ fn has_had_21_days(db: State, held: Custody, now: Moment) -> Bool {
     and now >= began_at + 24h * 21
 }
 
-fn answers_in_time(before: State, after: State, now: Moment) -> Bool {
-  after.custody.all_old_rows(before.custody, held => not has_had_21_days(before, held, now))
+fn lapses_when_overdue(before: State, after: State, now: Moment) -> Bool {
+  after.custody.all_changes(before.custody, (_, old_row, new_row) => {
+    (some(earlier), some(later)) = (old_row, new_row) else return false
+    if not has_had_21_days(before, earlier, now) { return later.lapsed == earlier.lapsed }
+    earlier.keeper is some(silent)
+      and later.keeper != silent
+      and later.lapsed == earlier.lapsed + [silent]
+  })
 }
 
 fn never_returns(before: State, after: State) -> Bool {
   after.custody.all_changes(before.custody, (_, old_row, new_row) => {
     (some(earlier), some(later)) = (old_row, new_row) else return false
-    if later.keeper == earlier.keeper { return later.declined_by == earlier.declined_by }
-    if later.keeper is some(next) and later.declined_by.has(next) { return false }
-    earlier.keeper is some(decliner) and later.declined_by == earlier.declined_by + [decliner]
+    if later.keeper == earlier.keeper { return later.former_keepers == earlier.former_keepers }
+    if later.keeper is some(next) and later.former_keepers.has(next) { return false }
+    earlier.keeper is some(last) and later.former_keepers == earlier.former_keepers + [last]
   })
 }
 
 fn passes_to_next(before: State, after: State, now: Moment) -> Bool {
+  if after.custody.all_changes(before.custody, (item, _, _) => not passes_on(before, after, item)) {
+    return true
+  }
+
+  sealed = access.unseal(before, now) else return false
+  record = before.turns.all().values()
   after.custody.all_changes(before.custody, (item, old_row, new_row) => {
     (some(earlier), some(later)) = (old_row, new_row) else return false
     if later.keeper == earlier.keeper { return true }
-    sealed = access.unseal(before, now) else return false
-    due = next_keeper(before.turns.all().values(), sealed.entries, item, later.declined_by)
-    later.keeper == due and not later.is_accepted
+    due = next_keeper(record, sealed.entries, item, later.former_keepers)
+    later.keeper == due and not later.is_accepted and later.since == now
   })
 }
 

@@ -57,15 +57,29 @@ pub DrawIndexes is store.Indexes<Int, Draw> {
 const the_draw = 1
 
 // People are given by their numbers in the tree. `keeper` is none once everyone who ranked the item
-// has declined it.
+// has declined it or let it lapse. `former_keepers` has them all in order, and `lapsed` has those
+// who didn't answer.
 pub data Custody {
   keeper: Int?,
   since: Moment,
   is_accepted: Bool = false,
-  declined_by: List<Int> = [],
+  former_keepers: List<Int> = [],
+  lapsed: List<Int> = [],
 }
 
+pub Custody is store.Row { former_keepers as "declined_by" }
+
 pub const time_to_answer = 504h  // 21 days
+
+// Wakes the server at a deadline. What's then due is worked out from the items, so an alarm that's
+// no longer needed does nothing.
+pub data Alarm {}
+
+pub data AlarmIndexes { due: store.Due }
+
+pub AlarmIndexes is store.Indexes<Moment, Alarm> {
+  fn add_keys(edit self, deadline: Moment, _alarm: Alarm) { @due.add(deadline) }
+}
 
 pub type Reply = Text where it.char_count() <= 1_000, "Keep the reply to 1,000 characters."
 pub type CopyStage = waiting | sent | refused
@@ -112,6 +126,8 @@ pub type State {
 
   // When a version that limits the time to answer first started. A draw may be older than that.
   pub limit_began_at: Moment? = none,
+  // by deadline
+  pub alarms: store.Table<Moment, Alarm, store.InMemory, AlarmIndexes> = store.Table(),
 
   // By the item, and the account that asked.
   pub copy_requests: store.Table<(Int, Text), CopyRequest> = store.Table(),
@@ -197,6 +213,9 @@ pub fn State.deadline(self, held: Custody) -> Moment? {
   if held.keeper is none or held.is_accepted { return none }
   max(held.since, try @limit_began_at) + time_to_answer
 }
+
+// Call this whenever anyone's 21 days start.
+pub fn State.set_alarm(edit self, now: Moment) { @alarms.put(now + time_to_answer, Alarm {}) }
 
 pub fn State.is_overdue(self, held: Custody, now: Moment) -> Bool {
   @deadline(held) is some(deadline) and deadline <= now

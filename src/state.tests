@@ -389,7 +389,7 @@ test "an item's first keeper is whoever won it, who has yet to accept it" {
     ("an item's first keeper is whoever won it", Custody { keeper: 2, since: Moment.epoch() })
   for rigged in [
     Custody { ..anns, keeper: 3 }, Custody { ..anns, keeper: none },
-    Custody { ..anns, is_accepted: true }, Custody { ..anns, declined_by: [3] },
+    Custody { ..anns, is_accepted: true }, Custody { ..anns, former_keepers: [3] },
   ] {
     expect broken_by_rigging(db => db.custody.put(1, rigged)) == rule
   }
@@ -399,8 +399,8 @@ test "an item's first keeper is whoever won it, who has yet to accept it" {
 }
 
 test "only its keeper accepts or declines an item" {
-  passed_on = Custody { keeper: 3, since: Moment.epoch(), declined_by: [2] }
-  rule = "only its keeper accepts or declines an item"
+  passed_on = Custody { keeper: 3, since: Moment.epoch(), former_keepers: [2] }
+  rule = keepers_rule
   expect broken_by("ann", drawn(), db => db.custody.put(1, passed_on)) is none
   expect broken_by(each("historian", ""), drawn(), db => db.custody.put(1, passed_on)) == rule
   expect broken_by("ann", drawn(), db => db.custody.put(2, passed_on)) == rule
@@ -414,13 +414,35 @@ fn unanswered_for(time: Duration) -> State {
   db
 }
 
+const overdue_rule = "an item that's overdue can only lapse, and no other is said to have"
+const keepers_rule = "only its keeper accepts or declines an item, until their 21 days are up"
+
+fn lapse(edit db: State) {
+  db.custody.put(1, Custody { keeper: 3, since: Moment.epoch(), former_keepers: [2], lapsed: [2] })
+}
+
+test "an item lapses only after its keeper's full 21 days, and never once it's accepted" {
+  caller = each("", "historian", "bo")
+  expect broken_by("", unanswered_for(504h), lapse) is none
+  expect broken_by(caller, unanswered_for(504h - 1ms), lapse) == keepers_rule
+  expect broken_by("ann", unanswered_for(504h - 1ms), lapse) == overdue_rule
+
+  var before = unanswered_for(900h)
+  before.limit_began_at = each<Moment?>(none, Moment.epoch() - 503h)
+  expect broken_by(caller, before, lapse) == keepers_rule
+
+  before = unanswered_for(900h)
+  _ = before.custody.update(1, held => held.is_accepted = true)
+  expect broken_by(caller, before, lapse) == keepers_rule
+}
+
 test "a keeper answers only before their deadline" {
   time = each(504h - 1ms, 504h)
   answered = each(
     Custody { keeper: 2, since: Moment.epoch(), is_accepted: true },
-    Custody { keeper: 3, since: Moment.epoch(), declined_by: [2] },
+    Custody { keeper: 3, since: Moment.epoch(), former_keepers: [2] },
   )
-  expected: Text? = if time == 504h { "a keeper answers only before their deadline" } else { none }
+  expected: Text? = if time == 504h { overdue_rule } else { none }
   expect broken_by("ann", unanswered_for(time), db => db.custody.put(1, answered)) == expected
 }
 
@@ -432,33 +454,34 @@ test "the time limit begins once, and isn't backdated" {
   expect broken_by("", unanswered_for(1h), db => db.limit_began_at = moved) == rule
 }
 
-test "an item never returns to someone who declined it" {
+test "an item never returns to an earlier keeper" {
   var before = drawn()
-  before.custody.put(1, Custody { keeper: 2, since: Moment.epoch(), declined_by: [3] })
-  declined_by: List<Int> = if each(true, false) { [3, 2] } else { [2] }
-  returned = Custody { keeper: 3, since: Moment.epoch(), declined_by }
+  before.custody.put(1, Custody { keeper: 2, since: Moment.epoch(), former_keepers: [3] })
+  former_keepers: List<Int> = if each(true, false) { [3, 2] } else { [2] }
+  returned = Custody { keeper: 3, since: Moment.epoch(), former_keepers }
   expect broken_by("ann", before, db => db.custody.put(1, returned))
-    == "an item never returns to someone who declined it"
+    == "an item never returns to an earlier keeper"
 }
 
-test "a keeper who declines can't choose who is next, or accept for them" {
-  to_bo = Custody { keeper: 3, since: Moment.epoch(), declined_by: [2] }
+test "a keeper who declines can't choose who is next, accept for them or shorten their time" {
+  to_bo = Custody { keeper: 3, since: Moment.epoch(), former_keepers: [2] }
   rigged = each(
     Custody { ..to_bo, keeper: 4 },
     Custody { ..to_bo, keeper: none },
     Custody { ..to_bo, is_accepted: true },
+    Custody { ..to_bo, since: Moment.epoch() - 1ms },
   )
   expect broken_by("ann", drawn(), db => db.custody.put(1, rigged))
-    == "a declined item passes to the next person drawn, who has yet to accept it"
+    == "an item passes to the next person drawn, whose 21 days start then"
 }
 
 test "a keeper may accept, and the last to decline leaves the item with nobody" {
   var before = drawn()
-  cys = Custody { keeper: 4, since: Moment.epoch(), declined_by: [2, 3] }
+  cys = Custody { keeper: 4, since: Moment.epoch(), former_keepers: [2, 3] }
   before.custody.put(1, cys)
   answered = each(
     Custody { ..cys, is_accepted: true },
-    Custody { ..cys, keeper: none, declined_by: [2, 3, 4] },
+    Custody { ..cys, keeper: none, former_keepers: [2, 3, 4] },
   )
   expect broken_by("cy", before, db => db.custody.put(1, answered)) is none
 }
@@ -548,7 +571,7 @@ test "while an item stays where it is, only the asker erases a request" {
 // Returns the rule that's broken if Ann erases these requests as she passes the diary on to Bo.
 fn broken_by_declining(before: State, erased: [(Int, Text)]) -> Text? {
   broken_by("ann", before, db => {
-    db.custody.put(1, Custody { keeper: 3, since: Moment.epoch(), declined_by: [2] })
+    db.custody.put(1, Custody { keeper: 3, since: Moment.epoch(), former_keepers: [2] })
     for key in erased { db.copy_requests.remove(key) }
   })
 }

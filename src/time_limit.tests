@@ -1,13 +1,22 @@
 import test_tabs { css }
-import server/scenarios { TestClient, checkpoint, wait }
+import time
+import server/scenarios { TestClient, anonymous, checkpoint, kill, start, wait }
 import ./account { signed_in }
+import ./copies
 import ./custody
-import ./hales { draw_four, mails_to, on, registered, wait_until }
+import ./hales { draw_four, mails_to, on, registered, sign_in_four, wait_until }
 import ./items
 import ./main { play }
 
 fn deadline_of(keeper: TestClient, item: Int) -> Moment {
   keeper.send(Server.items.one(item)).keeper?.deadline else panic("they have nothing to answer")
+}
+
+fn day_of(at: Moment) -> Text { "{time.date(at)}" }
+
+fn history_of(item: Int) -> List<Text> {
+  registered(item).former_keepers
+    .map(it => "{it.name} {if it.has_lapsed { "lapsed" } else { "declined" }}")
 }
 
 test "a keeper's home screen and mail give the deadline, with its time zone"
@@ -46,5 +55,69 @@ test "from the deadline, accepting and declining are refused" with scenarios {
     wait_until(deadline)
     expect di.send(answer) fails e and e.kind is :invalid | :forbidden
     expect not registered(1).is_accepted
+  })
+}
+
+test "an item that isn't answered lapses within a minute, and its requests go with it"
+    with scenarios {
+  play(() => {
+    four = draw_four()
+    four.cy.send(Server.copies.ask(1, "Please"))
+    wait_until(on("04-21T11:59"))
+    since = checkpoint()
+    expect registered(1).keeper == "Di"
+
+    wait_until(on("04-21T12:01"))
+    expect registered(1).keeper == "Ann" and history_of(1) == ["Di lapsed"]
+    expect deadline_of(four.ann, 1) == registered(1).since + 24h * 21
+    expect mails_to("di", since) is [mail]
+      and mail.contains("lapsed, and passed on:\n\nWar letters")
+    expect mails_to("ann", since) is [mail] and mail.contains("before Wed, 12 May 2027 12:00")
+    expect four.ann.send(Server.copies.mine()).received.map(it => it.asker_name) == ["Cy"]
+    expect four.di.send(Server.copies.mine()).received.is_empty()
+  })
+}
+
+test "the letters lapse down the record to the historian, and everyone's check passes"
+    with scenarios, test_tabs {
+  play(() => {
+    _ = draw_four()
+    wait_until(on("04-22T12:00"))
+    signed_in("ann").send(Server.custody.decline(1))
+    since = checkpoint()
+    for (day, keeper, next) in [("05-13", "Bo", some("Cy")), ("06-03", "Cy", none)] {
+      wait_until(on("{day}T11:59"))
+      expect registered(1).keeper == keeper
+      wait(2m)
+      expect registered(1).keeper == next
+    }
+
+    expect mails_to("historian", since) is [mail]
+      and mail.contains("nobody left to keep it:\n\nWar letters")
+    tab = anonymous().open_tab("/register")
+    expect tab.texts(css(".standing"))[0] == "Remains with the historian"
+    expect tab.texts(css(".former"))
+      == ["Passed on from Di (no answer), Ann (declined), Bo (no answer), Cy (no answer)"]
+    for name in ["historian", "di", "ann", "bo", "cy"] {
+      verdicts = signed_in(name).open_tab("/draw?part=checking").texts(css(".checks .badge"))
+      expect verdicts == List.filled(if name == "historian" { 4 } else { 6 }, Text("True"))
+    }
+  })
+}
+
+test "after a long outage an item lapses once, and its next keeper has the full time"
+    with scenarios {
+  play(() => {
+    _ = draw_four()
+    wait_until(on("04-10T12:00"))
+    since = checkpoint()
+    kill()
+    wait_until(on("06-01T12:00"))
+    start([])
+    wait_until(on("06-01T12:01"))
+    expect registered(1).keeper == "Ann" and history_of(1) == ["Di lapsed"]
+    expect day_of(deadline_of(signed_in("ann"), 1)) == "2027-06-22"
+    expect mails_to("di", since) is [mail] and mail.contains("has lapsed")
+    expect mails_to("bo", since).is_empty()
   })
 }

@@ -35,7 +35,7 @@ pub view DrawCheck(family_tree: Tree, record: Record, seal: Text) {
     <RegisterCheck family_tree={family_tree} record={record}/>
   </ul>
   <p class="muted">
-    "Rankings are private, so only each entrant can check that they were given the right items, and weren't passed over for one that was declined."
+    "Rankings are private, so only each entrant can check that they were given the right items, and weren't passed over for one that passed on."
   </p>
   <div>
     <h3>"The seal, published when entries opened"</h3><code class="fingerprint">{seal}</code>
@@ -92,7 +92,7 @@ view RegisterCheck(family_tree: Tree, record: Record) {
     }
     found = findings(evidence, catalog, published?.entries else [])
     <Check holds={found.is_empty()}>
-      "Each item in the register went to its winner, and on down the record if it was declined."
+      "Each item in the register went to its winner, and on down the record if it was declined or not answered."
       for finding in found {
         <small class="fault">
           <b>"No. {finding.number}, {finding.title}"</b>": {finding.fault.reason}"

@@ -75,5 +75,7 @@ view Rules() {
     <dd>
       "It skips those who didn't rank it. When the items run out, everyone else is drawn as a reserve, so there's never a second draw."
     </dd>
+    <dt>"A keeper has 21 days to answer"</dt>
+    <dd>"An item that they haven't accepted or declined by then passes on as a declined one does."</dd>
   </dl>
 }

@@ -47,14 +47,15 @@ pub fn findings(evidence: Evidence, catalog: [Item], entries: [Entry]) -> List<F
 
 // `won_at` is the turn in which the item was won.
 fn Evidence.fault_in(self, entry: Entry, won_at: Int?) -> Fault? {
-  var keepers = copy entry.declined_by
+  // It makes no difference whether they declined or didn't answer.
+  var keepers = entry.former_keepers.map(former => Text(former.name))
   if entry.keeper is some(keeper) { keepers.push(keeper) }
   start = won_at else return if keepers.is_empty() { none } else { :never_won }
   if keepers.is_empty() or keepers[0] != @name_of(@record[start].line.last()) {
     return :not_its_winner
   }
 
-  if entry.declined_by.is_empty() { return none }
+  if entry.former_keepers.is_empty() { return none }
 
   order = passing_order(@record, start)
   names = order.map(person => @name_of(person))

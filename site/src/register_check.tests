@@ -8,6 +8,7 @@ import ../../share/seal { seal_of }
 import ../../share/succession { next_keeper }
 import ../../share/tree { Line, Person }
 import ../../src/drawing { Record }
+import ../../src/register { FormerKeeper }
 
 // This draws Di, and then Ann, Bo and Cy.
 const seed = "seed 4"
@@ -21,8 +22,14 @@ table Cousin | label: Str | parent: Int | number: Int {
 
 fn Cousin.line(self) -> Line { [1, @parent, @number] }
 
-// A line of the register.
-data Row { number: Int, title: Text, keeper: Cousin? = none, declined_by: List<Cousin> = [] }
+// A line of the register. `lapsed` has those in `declined_by` who are said not to have answered.
+data Row {
+  number: Int,
+  title: Text,
+  keeper: Cousin? = none,
+  declined_by: List<Cousin> = [],
+  lapsed: List<Cousin> = [],
+}
 
 const letters = Row { number: 1, title: "Letters" }
 const diary = Row { number: 2, title: "Diary" }
@@ -82,12 +89,14 @@ fn as_item(row: Row) -> Text {
 
 fn as_entry(row: Row) -> Text {
   json.fill(
-    `{"number": ?, "title": ?, "summary": "Heirloom", "keeper": ?, "is_accepted": false, "since": ?, "declined_by": ?}`,
+    `{"number": ?, "title": ?, "summary": "Heirloom", "keeper": ?, "is_accepted": false, "since": ?, "former_keepers": ?}`,
     row.number,
     row.title,
     row.keeper.map(it => Text(it.label)),
     Moment.epoch(),
-    row.declined_by.map(it => Text(it.label)),
+    row.declined_by.map(it => {
+      json.fill_raw(`{"name": ?, "has_lapsed": ?}`, it.label, row.lapsed.has(it))
+    }),
   )
 }
 
@@ -120,6 +129,18 @@ test "only Ann can tell that she was passed over, but anyone can tell that the o
   Server.rows = [Row { ..letters, declined_by: [:di], keeper: :bo }, diary, portrait]
   expect faulted().has("No. 1, Letters") == (Server.reader is :ann)
   Server.rows = [Row { ..letters, declined_by: [:di, :bo], keeper: :ann }, diary, portrait]
+  expect faulted() == ["No. 1, Letters"]
+}
+
+test "Ann's check names the letters if only Di didn't answer, and Bo is the keeper"
+    with test_tabs, Server = RiggedRegister {} {
+  Server.rows = [
+    Row { ..letters, declined_by: [:di], lapsed: [:di], keeper: :ann },
+    diary,
+    portrait,
+  ]
+  expect faulted().is_empty()
+  Server.rows = [Row { ..letters, declined_by: [:di], lapsed: [:di], keeper: :bo }, diary, portrait]
   expect faulted() == ["No. 1, Letters"]
 }
 
@@ -192,6 +213,7 @@ test "with namesakes too, a line passes just when an honest server could have se
   names: [Name; 4],
   reader: Cousin,
   has_ranked: Bool,
+  has_lapsed: Bool,
 ) {
   record = List.filled_by(draws.size, index => Turn {
     line: draws[index].line(),
@@ -232,7 +254,7 @@ test "with namesakes too, a line passes just when an honest server could have se
           keeper,
           is_accepted: false,
           since: Moment.epoch(),
-          declined_by,
+          former_keepers: declined_by.map(name => FormerKeeper { name, has_lapsed }),
         }
 
         expect findings(evidence, catalog, [entry]).is_empty() == honest.has((declined_by, keeper))

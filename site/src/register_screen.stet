@@ -2,7 +2,7 @@
 // print.
 import locale
 import extra/data_table
-import ../../src/register { Entry }
+import ../../src/register { Entry, FormerKeeper }
 import ./layout { Layout }
 
 view RegisterScreen() at "/register" in Layout {
@@ -50,8 +50,8 @@ view Entries(entries: List<Entry>) {
         "title" => <div><b>{entry.title}</b><small>{entry.summary}</small></div>
         "keeper" => <div>
           <span class="keeper">{entry.keeper else "None"}</span>
-          if not entry.declined_by.is_empty() {
-            <small>"Declined by {locale.list(entry.declined_by)}"</small>
+          if not entry.former_keepers.is_empty() {
+            <small class="former">"Passed on from {entry.former_keepers.map(with_reason).join(", ")}"</small>
           }
         </div>
         else => <div>
@@ -61,6 +61,10 @@ view Entries(entries: List<Entry>) {
       }
     }
   </data_table.Table>
+}
+
+fn with_reason(former: FormerKeeper) -> Text {
+  "{former.name} ({if former.has_lapsed { "no answer" } else { "declined" }})"
 }
 
 fn standing(entry: Entry) -> Text {
