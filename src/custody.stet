@@ -36,7 +36,10 @@ fn check_in_time(db: State, held: Custody, now: Moment) {
 
 // Everything that's overdue lapses in one change, so whoever gets several items has one deadline.
 pub fn lapse_overdue(edit db: State, edit tx: Tx) {
-  overdue = db.custody.all().to_list().filter(((_, held)) => db.is_overdue(held, tx.now))
+  overdue = db.custody.all().to_list().filter(((_, held)) => {
+    db.is_overdue(held, tx.now) and not db.is_keeper_disabled(held, tx.members)
+  })
+
   if overdue.is_empty() { return }
   sealed = access.unseal(db, tx.now) else panic("nothing has a keeper until entries close")
   record = db.turns.all().values()

@@ -37,6 +37,9 @@ claim never uses drawing.make except [drawing.make_when_due]
 // Only this puts it on the list of changes.
 claim never uses members.disable except [people.disable]
 
+// Only this gives a keeper their 21 days afresh.
+claim never uses members.enable except [people.enable]
+
 fn main() {
   system.private_file_modes()  // so that this machine's other users can't read what it saves
   host = settings.host("HOST") else "127.0.0.1"

@@ -14,6 +14,7 @@ import ./notices
 import ./places
 import ./roles { Role }
 import ./state { database, State }
+import ./time_limit
 
 // If the role went to whoever joined first, a stranger could take over a new server. If no
 // historian can sign in, a new ADMIN_EMAIL adds another, who can then disable the old ones.
@@ -116,11 +117,25 @@ export mutation set_disabled(
   if is_disabled {
     disable(staff, edit db, edit tx, id)
   } else {
-    members.enable(edit tx, id, members.as_staff(staff), database)
+    enable(staff, edit db, edit tx, id)
   }
 }
 
-// The rules can't see accounts, so main.stet claims that nothing else disables one.
+// main.stet claims that nothing else enables an account, so a keeper's 21 days always start afresh.
+pub fn enable(staff: Staff, edit db: State, edit tx: Tx, id: Str) {
+  claim if succeeds and (old tx).members.get(id)?.disabled == true {
+    if (old db).places.row(id) is some(place) { db.enabled_at.row(place.person) == tx.now }
+  }
+
+  was_disabled = tx.members.get(id)?.disabled == true
+  members.enable(edit tx, id, members.as_staff(staff), database)
+  if was_disabled and db.places.get(id) is some(place) {
+    time_limit.start_afresh(edit db, edit tx, place.person)
+  }
+}
+
+// The rules can't see what an account was before a change, so main.stet claims that nothing else
+// disables one.
 pub fn disable(staff: Staff, edit db: State, edit tx: Tx, id: Str) {
   claim if succeeds and (old db).is_open(tx.now) and (old tx).members.get(id)?.disabled == false {
     if (old db).places.row(id) is some(place) {

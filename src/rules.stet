@@ -129,6 +129,21 @@ pub State is saved_state.Stored {
     )
     proved require kept_in_time
 
+    kept_disabled = tx.keeps_rule(
+      "nothing lapses while its keeper's account is disabled",
+      is_the_draw or spares_the_disabled(before, after, tx.members, now),
+    )
+    proved require kept_disabled
+
+    kept_fresh_start = tx.keeps_rule(
+      "only the historian starts someone's 21 days afresh, and they start then",
+      after.enabled_at.all_changes(
+        before.enabled_at,
+        (_, _, later) => is_historian and later == now,
+      ),
+    )
+    proved require kept_fresh_start
+
     kept_limit = tx.keeps_rule(
       "the time limit begins once, and isn't backdated",
       after.limit_began_at == before.limit_began_at
@@ -429,6 +444,8 @@ fn has_had_21_days(db: State, held: Custody, now: Moment) -> Bool {
     and now >= held.since + 24h * 21
     and db.limit_began_at is some(began_at)
     and now >= began_at + 24h * 21
+    and held.keeper is some(keeper)
+    and now >= (db.enabled_at.get(keeper) else held.since) + 24h * 21
 }
 
 fn lapses_when_overdue(before: State, after: State, now: Moment) -> Bool {
@@ -438,6 +455,19 @@ fn lapses_when_overdue(before: State, after: State, now: Moment) -> Bool {
     earlier.keeper is some(silent)
       and later.keeper != silent
       and later.lapsed == earlier.lapsed + [silent]
+  })
+}
+
+fn spares_the_disabled(
+  before: State,
+  after: State,
+  accounts: members.Members,
+  now: Moment,
+) -> Bool {
+  after.custody.all_old_rows(before.custody, held => {
+    if not has_had_21_days(before, held, now) { return true }
+    account = before.account_of(held.keeper else return true) else return true
+    accounts.get(account)?.disabled != true
   })
 }
 

@@ -126,6 +126,8 @@ pub type State {
 
   // When a version that limits the time to answer first started. A draw may be older than that.
   pub limit_began_at: Moment? = none,
+  // When each person's account was last enabled, after being disabled.
+  pub enabled_at: store.Table<Int, Moment> = store.Table(),
   // by deadline
   pub alarms: store.Table<Moment, Alarm, store.InMemory, AlarmIndexes> = store.Table(),
 
@@ -210,8 +212,9 @@ pub fn State.is_open(self, now: Moment) -> Bool { @draw() is not none and not @i
 
 // When the keeper's time runs out. Returns none if there's nothing to answer.
 pub fn State.deadline(self, held: Custody) -> Moment? {
-  if held.keeper is none or held.is_accepted { return none }
-  max(held.since, try @limit_began_at) + time_to_answer
+  if held.is_accepted { return none }
+  enabled_at = @enabled_at.get(try held.keeper) else held.since
+  max(max(held.since, enabled_at), try @limit_began_at) + time_to_answer
 }
 
 // Call this whenever anyone's 21 days start.
@@ -219,6 +222,12 @@ pub fn State.set_alarm(edit self, now: Moment) { @alarms.put(now + time_to_answe
 
 pub fn State.is_overdue(self, held: Custody, now: Moment) -> Bool {
   @deadline(held) is some(deadline) and deadline <= now
+}
+
+pub fn State.is_keeper_disabled(self, held: Custody, accounts: members.Members) -> Bool {
+  held.keeper is some(keeper)
+    and @account_of(keeper) is some(account)
+    and accounts.get(account)?.disabled == true
 }
 
 pub const database = saved_state.Database<State>.new()

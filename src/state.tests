@@ -436,6 +436,40 @@ test "an item lapses only after its keeper's full 21 days, and never once it's a
   expect broken_by(caller, before, lapse) == keepers_rule
 }
 
+test "nothing lapses while its keeper's account is disabled" {
+  var before = unanswered_for(504h), tx = saved_state.fake_tx("", Moment.epoch())
+  id = members.add_account(edit tx, "ann@example.com", members.no_password(), database)
+    .to_member().id
+  before.places.remove("ann")
+  before.places.put(id, Place { person: 2, confirmed_line: [1, 2] })
+  before.rankings.put(id, Private<Ranking>.new(id, [1]))
+  members.disable(edit tx, id, members.allowed_by_app(), database)
+  var after = copy before
+  lapse(edit after)
+  saved_state.run_rules(before, after, edit tx)
+  expect tx.broken_rule.map(rule => "{rule.text()}")
+    == "nothing lapses while its keeper's account is disabled"
+}
+
+test "after their account is enabled, a keeper has the full 21 days again" {
+  var before = unanswered_for(900h)
+  before.enabled_at.put(2, Moment.epoch() - 504h)
+  expect broken_by("", before, lapse) is none
+  before.enabled_at.put(2, Moment.epoch() - 504h + 1ms)
+  expect broken_by("", before, lapse) == keepers_rule
+}
+
+test "only the historian starts someone's 21 days afresh, and she can't backdate or undo that" {
+  (now, rule) =
+    (Moment.epoch(), "only the historian starts someone's 21 days afresh, and they start then")
+  var before = drawn()
+  before.enabled_at.put(2, now - 1h)
+  expect broken_by("historian", before, db => db.enabled_at.put(2, now)) is none
+  expect broken_by("ann", before, db => db.enabled_at.put(2, now)) == rule
+  expect broken_by("historian", before, db => db.enabled_at.put(2, now - 2h)) == rule
+  expect broken_by("historian", before, db => db.enabled_at.remove(2)) == rule
+}
+
 test "a keeper answers only before their deadline" {
   time = each(504h - 1ms, 504h)
   answered = each(

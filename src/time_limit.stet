@@ -3,7 +3,8 @@ import server/jobs
 import server/rules
 import server/saved_state { Tx }
 import ./custody
-import ./state { State, database }
+import ./notices
+import ./state { Custody, State, database }
 
 // Call this before serving. It changes nothing after the first start.
 pub fn begin_at_first_start() {
@@ -14,6 +15,17 @@ pub fn begin_at_first_start() {
 fn begin(edit db: State, edit tx: Tx) {
   if db.limit_began_at is not none { return }
   db.limit_began_at = tx.now
+}
+
+// For someone whose account has just been enabled.
+pub fn start_afresh(edit db: State, edit tx: Tx, person: Int) {
+  db.enabled_at.put(person, tx.now)
+  db.set_alarm(tx.now)
+  notices.tell_deadlines(db, edit tx, items_where(db, held => held.keeper == person), :enabled)
+}
+
+fn items_where(db: State, test: fn(Custody) -> Bool) -> List<Int> {
+  db.custody.all().to_list().filter(((_, held)) => test(held)).map(((item, _)) => item)
 }
 
 // If the server is down at a deadline, this catches up when it next starts.

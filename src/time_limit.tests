@@ -7,6 +7,7 @@ import ./custody
 import ./hales { draw_four, mails_to, on, registered, sign_in_four, wait_until }
 import ./items
 import ./main { play }
+import ./people { id_of }
 
 fn deadline_of(keeper: TestClient, item: Int) -> Moment {
   keeper.send(Server.items.one(item)).keeper?.deadline else panic("they have nothing to answer")
@@ -119,5 +120,46 @@ test "after a long outage an item lapses once, and its next keeper has the full 
     expect day_of(deadline_of(signed_in("ann"), 1)) == "2027-06-22"
     expect mails_to("di", since) is [mail] and mail.contains("has lapsed")
     expect mails_to("bo", since).is_empty()
+  })
+}
+
+fn set_disabled(name: Str, is_disabled: Bool) {
+  historian = signed_in("historian")
+  historian.send(Server.people.set_disabled(id_of(historian, name), is_disabled))
+}
+
+test "nothing lapses while its keeper is disabled, and enabling them starts the time afresh"
+    with scenarios {
+  play(() => {
+    _ = draw_four()
+    wait_until(on("04-20T12:00"))
+    set_disabled("di", true)
+    since = checkpoint()
+    wait_until(on("06-01T12:00"))
+    expect registered(1).keeper == "Di"
+    set_disabled("di", false)
+    deadline = deadline_of(signed_in("di"), 1)
+
+    wait_until(on("06-10T12:00"))
+    set_disabled("di", false)
+    expect deadline_of(signed_in("di"), 1) == deadline
+    expect mails_to("di", since) is [mail] and mail.contains("before Tue, 22 Jun 2027 12:00")
+    wait_until(on("06-22T11:59"))
+    expect registered(1).keeper == "Di"
+    wait(2m)
+    expect registered(1).keeper == "Ann"
+  })
+}
+
+test "an item waits for a next keeper who is disabled" with scenarios {
+  play(() => {
+    di = draw_four().di
+    set_disabled("ann", true)
+    di.send(Server.custody.decline(1))
+    wait_until(on("06-01T12:00"))
+    since = checkpoint()
+    set_disabled("ann", false)
+    expect registered(1).keeper == "Ann"
+    expect mails_to("ann", since) is [mail] and mail.contains("before Tue, 22 Jun 2027 12:00")
   })
 }
