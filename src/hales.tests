@@ -175,7 +175,7 @@ pub fn move_under(historian: TestClient, person: Int, parent: Int) {
 // The draw is made at noon on 31 March, and its order is Di, Ann, Bo, Cy. They've ranked just the
 // letters, unless it says otherwise. This peeks at the seed to see where each has to be in the
 // tree.
-pub fn draw_four(di_wants: [Int] = [1], ann_wants: [Int] = [1]) -> Four {
+pub fn draw_four(di_wants: [Int] = [1], ann_wants: [Int] = [1], bo_wants: [Int] = [1]) -> Four {
   historian = signed_in("historian")
   record_items(historian)
   _ = historian.send(Server.ancestry.add(Details { name: "Josiah and Edith" }))
@@ -190,7 +190,7 @@ pub fn draw_four(di_wants: [Int] = [1], ann_wants: [Int] = [1]) -> Four {
     _ = historian.send(Server.ancestry.add(Details { name, parent: "2" }))
   }
 
-  for index, wanted in [di_wants.list(), ann_wants.list(), [1].list(), [1].list()] {
+  for index, wanted in [di_wants.list(), ann_wants.list(), bo_wants.list(), [1].list()] {
     rank(cousin(names[index].lower_ascii(), [1, 2, order[index]]), wanted)
   }
 

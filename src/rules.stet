@@ -144,6 +144,15 @@ pub State is saved_state.Stored {
     )
     proved require kept_fresh_start
 
+    kept_alarms = tx.keeps_rule(
+      "an alarm isn't removed before its deadline",
+      after.alarms.all_changes(
+        before.alarms,
+        (deadline, _, later) => later is not none or deadline <= now,
+      ),
+    )
+    proved require kept_alarms
+
     kept_limit = tx.keeps_rule(
       "the time limit begins once, and isn't backdated",
       after.limit_began_at == before.limit_began_at

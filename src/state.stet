@@ -70,15 +70,18 @@ pub data Custody {
 pub Custody is store.Row { former_keepers as "declined_by" }
 
 pub const time_to_answer = 504h  // 21 days
+pub const time_after_reminder = 168h
 
-// Wakes the server at a deadline. What's then due is worked out from the items, so an alarm that's
-// no longer needed does nothing.
-pub data Alarm {}
+// Wakes the server for the reminder of a deadline, and again at the deadline. What's then due is
+// worked out from the items, so an alarm that's no longer needed does nothing.
+pub data Alarm { is_reminded: Bool = false }
 
 pub data AlarmIndexes { due: store.Due }
 
 pub AlarmIndexes is store.Indexes<Moment, Alarm> {
-  fn add_keys(edit self, deadline: Moment, _alarm: Alarm) { @due.add(deadline) }
+  fn add_keys(edit self, deadline: Moment, alarm: Alarm) {
+    @due.add(if alarm.is_reminded { deadline } else { deadline - time_after_reminder })
+  }
 }
 
 pub type Reply = Text where it.char_count() <= 1_000, "Keep the reply to 1,000 characters."

@@ -480,6 +480,15 @@ test "a keeper answers only before their deadline" {
   expect broken_by("ann", unanswered_for(time), db => db.custody.put(1, answered)) == expected
 }
 
+test "an alarm isn't removed before its deadline" {
+  (now, soon) = (Moment.epoch(), Moment.epoch() + 1ms)
+  var before = drawn()
+  for deadline in [now, soon] { before.alarms.put(deadline, Alarm {}) }
+  expect broken_by("", before, db => db.alarms.remove(now)) is none
+  expect broken_by("", before, db => db.alarms.remove(soon))
+    == "an alarm isn't removed before its deadline"
+}
+
 test "the time limit begins once, and isn't backdated" {
   (now, rule) = (Moment.epoch(), "the time limit begins once, and isn't backdated")
   expect broken_by("", drawn(), db => db.limit_began_at = now) is none

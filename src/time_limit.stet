@@ -4,7 +4,7 @@ import server/rules
 import server/saved_state { Tx }
 import ./custody
 import ./notices
-import ./state { Custody, State, database }
+import ./state { Alarm, Custody, State, database }
 
 // Call this before serving. It changes nothing after the first start.
 pub fn begin_at_first_start() {
@@ -34,7 +34,17 @@ pub fn watch_deadlines() {
 }
 
 fn ring(edit db: State, edit tx: Tx, deadline: Moment) {
-  if tx.now < deadline { return }
-  db.alarms.remove(deadline)
-  custody.lapse_overdue(edit db, edit tx)
+  if tx.now < deadline {
+    remind(edit db, edit tx, deadline)
+  } else {
+    db.alarms.remove(deadline)
+    custody.lapse_overdue(edit db, edit tx)
+  }
+}
+
+fn remind(edit db: State, edit tx: Tx, deadline: Moment) {
+  if db.alarms.get(deadline)?.is_reminded != false { return }
+  db.alarms.put(deadline, Alarm { is_reminded: true })
+  due = items_where(db, held => db.deadline(held) == deadline)
+  notices.tell_deadlines(db, edit tx, due, :reminder)
 }

@@ -1,6 +1,6 @@
 import test_tabs { css }
 import time
-import server/scenarios { TestClient, anonymous, checkpoint, kill, start, wait }
+import server/scenarios { TestClient, anonymous, checkpoint, kill, set_peer, start, wait }
 import ./account { signed_in }
 import ./copies
 import ./custody
@@ -161,5 +161,71 @@ test "an item waits for a next keeper who is disabled" with scenarios {
     set_disabled("ann", false)
     expect registered(1).keeper == "Ann"
     expect mails_to("ann", since) is [mail] and mail.contains("before Tue, 22 Jun 2027 12:00")
+  })
+}
+
+// ## Reminders
+
+test "a keeper is reminded once, after 14 days, even through restarts" with scenarios {
+  play(() => {
+    (since, _) = (checkpoint(), draw_four())
+    wait_until(on("04-14T11:59"))
+    expect mails_to("di", since, "reminder").is_empty()
+    wait(1m)
+    expect mails_to("di", since, "reminder") is [mail] and mail.contains("21 Apr 2027 12:00")
+    kill()
+    start([])
+    wait_until(on("04-22T12:00"))
+    expect mails_to("di", since, "reminder").size == 1
+      and mails_to("ann", since, "reminder").is_empty()
+  })
+}
+
+test "items that fall due together share a reminder, and a mail about lapsing" with scenarios {
+  play(() => {
+    di = draw_four(di_wants: [1, 2, 3]).di
+    wait_until(on("04-02T12:00"))
+    di.send(Server.custody.accept(1))
+    var since = checkpoint()
+    wait_until(on("04-14T12:01"))
+    both = "\n\nEdith's diary\nOil portrait\n\n"
+    expect mails_to("di", since) is [mail] and mail.contains("yet to answer for this:{both}")
+
+    since = checkpoint()
+    wait_until(on("04-21T12:01"))
+    expect mails_to("di", since) is [mail] and mail.contains("lapsed, and passed on:{both}")
+    expect mails_to("historian", since) is [mail] and mail.contains(both)
+    expect [1, 2, 3].map(item => registered(item).keeper) == [some(Text("Di")), none, none]
+  })
+}
+
+test "items that lapse from two keepers to a third fall due together" with scenarios {
+  play(() => {
+    _ = draw_four(ann_wants: [2], bo_wants: [1, 2])
+    wait_until(on("04-21T11:00"))
+    since = checkpoint()
+    wait_until(on("05-13T12:00"))
+    mails = mails_to("bo", since)
+    expect mails.size == 3 and mails.all(mail => mail.contains("War letters\nEdith's diary"))
+  })
+}
+
+test "a reminder that's held up is dropped once it's too late, or has been answered"
+    with scenarios {
+  has_accepted = each(true, false)
+  play(() => {
+    di = draw_four().di
+    wait_until(on("04-14T11:00"))
+    since = checkpoint()
+    set_peer("smtp", :down)
+    wait(2h)
+    if has_accepted { di.send(Server.custody.accept(1)) }
+    kill()
+    set_peer("smtp", :ok)
+    wait_until(on(if has_accepted { "04-15T12:00" } else { "04-21T12:00" }) + 1s)
+    start([])
+    wait(30m)
+    expect mails_to("di", since, "reminder").is_empty()
+    expect mails_to("di", since, "run out").size == if has_accepted { 0 } else { 1 }
   })
 }
