@@ -19,6 +19,7 @@ pub table Occasion | subject: Str                | opening: Str {
   lapsed | "An item has passed to you" | "This wasn't answered in time, and you were the next person drawn:"
   enabled | "A new deadline to answer" | "Your account has been enabled, so your 21 days to answer for this start afresh:"
   reminder | "A reminder to answer" | "You have yet to answer for this:"
+  new_limit | "A deadline to answer" | "Keepers now have 21 days to answer, and you have yet to answer for this:"
 }
 
 // `answer_by` has replaced `passed_to_you`, and `drawn` with any titles. An earlier version may

@@ -6,7 +6,8 @@ import ./custody
 import ./notices
 import ./state { Alarm, Custody, State, database }
 
-// Call this before serving. It changes nothing after the first start.
+// Anyone who was drawn before there was a limit gets their 21 days from now. Call this before
+// serving. It changes nothing after the first start.
 pub fn begin_at_first_start() {
   if database.state().limit_began_at is not none { return }
   database.change(rules.no_caller(), begin)
@@ -15,6 +16,8 @@ pub fn begin_at_first_start() {
 fn begin(edit db: State, edit tx: Tx) {
   if db.limit_began_at is not none { return }
   db.limit_began_at = tx.now
+  db.set_alarm(tx.now)
+  notices.tell_deadlines(db, edit tx, db.custody.all().keys(), :new_limit)
 }
 
 // For someone whose account has just been enabled.
