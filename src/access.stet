@@ -8,7 +8,7 @@ import ../share/ranking { Ranking }
 import ../share/tree { Line, Tree, end_of }
 import ../share/turns { Turn }
 import ./roles
-import ./state { CopyRequest, Custody, Draw, Item, Listed, Place, State }
+import ./state { CopyRequest, Custody, Draw, Item, Listed, Party, Place, State }
 
 // Someone who may see the family's papers. Only `viewer` makes one, so a query can't skip the
 // check.
@@ -62,6 +62,19 @@ pub fn own_custody(db: State, viewer: Viewer, number: Int) -> Custody {
   }
 
   fail calls.forbidden("You aren't the keeper of that item.")
+}
+
+pub fn Viewer.stands_for(self, party: Party) -> Bool {
+  match party {
+    :historian => @is_historian
+    :relative(person) => @place?.person == person
+  }
+}
+
+// Refuses anyone but the original's recipient.
+pub fn as_recipient(db: State, viewer: Viewer, number: Int) -> Party {
+  if db.recipient(number) is some(party) and viewer.stands_for(party) { return party }
+  fail calls.forbidden("That original isn't waiting to reach you.")
 }
 
 // The historian holds whatever has no keeper.

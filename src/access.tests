@@ -6,6 +6,7 @@ import ./account { joined, signed_in }
 import ./copies
 import ./custody
 import ./hales { no_message, open_entries, rank, record_hales, record_of }
+import ./handover
 import ./items { gif, upload_of }
 import ./main { play }
 import ./people { id_of, invited }
@@ -40,6 +41,7 @@ test "after the draw, each route keeps people to what's theirs" with scenarios {
 // so that a route that's added later is tried by both.
 const only_after_the_draw = """
   /_calls/custody/accept /_calls/custody/decline /_calls/copies/ask /_calls/copies/answer
+  /_calls/handover/confirm_arrival
   """
 
 const only_before_the_draw = """
@@ -73,6 +75,7 @@ test "while entries are open, nobody can use the routes that its test leaves out
     expect_refused_to_all([
       Server.custody.accept(1),
       Server.custody.decline(1),
+      Server.handover.confirm_arrival(1),
       Server.copies.ask(1, "Please"),
       Server.copies.answer(Seen.of(request), true, ""),
     ])

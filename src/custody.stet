@@ -12,6 +12,7 @@ export mutation accept(user: User, edit db: State, edit tx: Tx, item: Int) {
   check_in_time(db, held, tx.now)
   if not held.is_accepted {
     db.custody.put(item, Custody { ..held, is_accepted: true, since: tx.now })
+    notices.tell_senders(db, edit tx, [item])
   }
 }
 
@@ -28,6 +29,8 @@ export mutation decline(user: User, edit db: State, edit tx: Tx, item: Int) {
     some(_) => notices.tell_deadlines(db, edit tx, [item], :declined)
     none => notices.tell_historians(edit tx, :came_back(title))
   }
+
+  notices.tell_senders(db, edit tx, [item])
 }
 
 fn check_in_time(db: State, held: Custody, now: Moment) {
@@ -65,6 +68,7 @@ fn announce_lapses(db: State, edit tx: Tx, overdue: [(Int, Custody)]) {
   notices.tell_deadlines(db, edit tx, items, :lapsed)
   unclaimed = items.filter(item => db.custody.get(item)?.keeper is none)
   if not unclaimed.is_empty() { notices.tell_historians(edit tx, :unclaimed(unclaimed)) }
+  notices.tell_senders(db, edit tx, unclaimed)
 }
 
 fn pass_on(edit db: State, item: Int, next: Custody) {

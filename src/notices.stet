@@ -10,7 +10,7 @@ import server/members { Member }
 import server/saved_state { Tx }
 import ./mail_settings { Mailer }
 import ./roles
-import ./state { State, database }
+import ./state { Party, State, database }
 
 // Why a keeper is being told their deadline.
 pub table Occasion | subject: Str                | opening: Str {
@@ -36,6 +36,7 @@ pub type News =
   | lapsed(items: List<Int>)
   | came_back(title: Text)
   | unclaimed(items: List<Int>)
+  | to_send(items: List<Int>)
   | copy_asked(title: Text)
   | copy_answered(title: Text)
 
@@ -67,6 +68,23 @@ pub fn tell_family(db: State, edit tx: Tx, news: News) {
 pub fn tell_historians(edit tx: Tx, news: News) {
   historians = tx.members.list().items.filter(member => roles.is_historian(member.role))
   for historian in historians { tell(edit tx, historian.id, news) }
+}
+
+pub fn tell_party(db: State, edit tx: Tx, party: Party, news: News) {
+  match party {
+    :historian => tell_historians(edit tx, news)
+    :relative(person) => tell_person(db, edit tx, person, news)
+  }
+}
+
+// Each holder gets one mail for those of these originals that have a recipient.
+pub fn tell_senders(db: State, edit tx: Tx, items: [Int]) {
+  var by_holder = Map<Party, List<Int>>()
+  for item in items {
+    if db.recipient(item) is not none { by_holder.get_or_insert(db.holder(item), []).push(item) }
+  }
+
+  for holder, held in by_holder { tell_party(db, edit tx, holder, :to_send(held)) }
 }
 
 // Each keeper gets one mail for those of these items that have the same deadline.
@@ -135,6 +153,10 @@ fn Notice.wording(self, db: State) -> (Text, Text) {
       "An item has come back to you",
       "This wasn't answered in time, and there's nobody left to keep it:\n\n{titles(db, items)}\n\nAny requests for copies are now yours to answer.",
     )
+    :to_send(items) => (
+      "An original to send",
+      "There's now someone to send this to:\n\n{titles(db, items)}\n\nYour home screen says who, and has any note from them.",
+    )
     :copy_asked(title) =>
       ("A request for a copy", "A relative has asked you for a copy of “{title}”.")
     :copy_answered(title) =>
@@ -165,6 +187,7 @@ fn Notice.is_out_of_date(self, db: State, now: Moment) -> Bool {
     :unplaced => db.places.has(@account)
     :entries_close(at, _) => not db.places.has(@account) or db.draw()?.closes_at != at
     :answer_by(deadline, items, _) => deadline <= now or @unanswered(db, items, deadline).is_empty()
+    :to_send(items) => items.all(item => db.recipient(item) is none)
     :drawn(_) | :passed_to_you(_) | :came_back(_) | :lapsed(_) | :unclaimed(_) => false
     :disabled | :message_waiting | :copy_asked(_) | :copy_answered(_) => false
   }

@@ -7,13 +7,14 @@ import ./state { State }
 pub data FormerKeeper { name: Text, has_lapsed: Bool }
 
 // `keeper` is none if nobody who ranked the item will have it, and it then stays with the
-// historian.
+// historian. `is_in_place` says whether the original has reached the one or the other.
 pub data Entry {
   key number: Int,
   title: Text,
   summary: Text,
   keeper: Text?,
   is_accepted: Bool,
+  is_in_place: Bool,
   since: Moment,
   former_keepers: List<FormerKeeper>,
 }
@@ -28,13 +29,16 @@ export query get(_user: User?, db: State) -> Register? by anyone {
   family_tree = db.tree()
   entries = db.items.all().to_map().map((number, item) => {
     custody = db.custody.get(number)
+    is_in_place = db.is_in_place(number)
+    arrived_at = if is_in_place { db.arrivals.get(number)?.at } else { none }
     Entry {
       number,
       title: item.description.title,
       summary: item.description.summary(),
       keeper: custody?.keeper.map(person => family_tree.name_of(person)),
       is_accepted: custody?.is_accepted == true,
-      since: custody?.since else made_at,
+      is_in_place,
+      since: arrived_at else custody?.since else made_at,
       former_keepers: (custody?.former_keepers else []).map(person => FormerKeeper {
         name: family_tree.name_of(person),
         has_lapsed: custody?.lapsed.has(person) == true,

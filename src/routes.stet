@@ -11,6 +11,7 @@ import ./custody
 import ./digests
 import ./drawing
 import ./family
+import ./handover
 import ./items
 import ./notices
 import ./people
@@ -38,6 +39,7 @@ pub fn add(edit router: backend.Router) {
   custody.add_routes(edit router)
   drawing.add_routes(edit router)
   family.add_routes(edit router)
+  handover.add_routes(edit router)
   items.add_routes(edit router)
   people.add_routes(edit router)
   photos.add_routes(edit router)

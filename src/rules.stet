@@ -172,6 +172,12 @@ pub State is saved_state.Stored {
     )
     proved require kept_succession
 
+    kept_holders = tx.keeps_rule(
+      "an original changes hands only when its recipient confirms it",
+      only_recipient_confirms(before, after, caller, is_historian, now),
+    )
+    proved require kept_holders
+
     kept_words =
       tx.keeps_rule("nobody writes in another's name", only_own_words(before, after, caller))
     proved require kept_words
@@ -501,6 +507,36 @@ fn passes_to_next(before: State, after: State, now: Moment) -> Bool {
     if later.keeper == earlier.keeper { return true }
     due = next_keeper(record, sealed.entries, item, later.former_keepers)
     later.keeper == due and not later.is_accepted and later.since == now
+  })
+}
+
+// ## Handing over
+
+fn is_party(db: State, caller: Str, is_historian: Bool, party: Party) -> Bool {
+  :relative(person) = party else return is_historian
+  db.places.get(caller)?.person == person
+}
+
+// This doesn't use `State.recipient`, so that a mistake in that would break a rule.
+fn is_recipient(db: State, item: Int, party: Party) -> Bool {
+  held = db.custody.get(item) else return false
+  if party == (db.arrivals.get(item)?.holder else :historian) { return false }
+  :relative(person) = party else return held.keeper is none
+  held.keeper == person and held.is_accepted
+}
+
+fn only_recipient_confirms(
+  before: State,
+  after: State,
+  caller: Str,
+  is_historian: Bool,
+  now: Moment,
+) -> Bool {
+  after.arrivals.all_changes(before.arrivals, (item, _, later) => {
+    later is some(arrival)
+      and is_recipient(before, item, arrival.holder)
+      and is_party(before, caller, is_historian, arrival.holder)
+      and arrival.at == now
   })
 }
 

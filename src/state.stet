@@ -84,6 +84,12 @@ pub AlarmIndexes is store.Indexes<Moment, Alarm> {
   }
 }
 
+// One end of a handover. The historians count as one.
+pub type Party = historian | relative(person: Int)
+
+// Who last confirmed that an original had reached them.
+pub data Arrival { holder: Party, at: Moment }
+
 pub type Reply = Text where it.char_count() <= 1_000, "Keep the reply to 1,000 characters."
 pub type CopyStage = waiting | sent | refused
 pub data CopyRequest { note: Message, stage: CopyStage = :waiting, reply: Reply = "" }
@@ -133,6 +139,9 @@ pub type State {
   pub enabled_at: store.Table<Int, Moment> = store.Table(),
   // by deadline
   pub alarms: store.Table<Moment, Alarm, store.InMemory, AlarmIndexes> = store.Table(),
+
+  // By item, so each original has one holder. One that has no row has never left the historian.
+  pub arrivals: store.Table<Int, Arrival> = store.Table(),
 
   // By the item, and the account that asked.
   pub copy_requests: store.Table<(Int, Text), CopyRequest> = store.Table(),
@@ -231,6 +240,24 @@ pub fn State.is_keeper_disabled(self, held: Custody, accounts: members.Members) 
   held.keeper is some(keeper)
     and @account_of(keeper) is some(account)
     and accounts.get(account)?.disabled == true
+}
+
+// Whoever has an item's original.
+pub fn State.holder(self, item: Int) -> Party { @arrivals.get(item)?.holder else :historian }
+
+// Whether the original is with its keeper, or with the historian if it has none.
+pub fn State.is_in_place(self, item: Int) -> Bool { @holder(item) == @destination(item) }
+
+fn State.destination(self, item: Int) -> Party {
+  :relative(@custody.get(item)?.keeper else return :historian)
+}
+
+// Whoever the original is to be sent to. Returns none if it's in place, or its keeper has yet to
+// accept it.
+pub fn State.recipient(self, item: Int) -> Party? {
+  held = try @custody.get(item)
+  if @is_in_place(item) or (held.keeper is not none and not held.is_accepted) { return none }
+  @destination(item)
 }
 
 pub const database = saved_state.Database<State>.new()

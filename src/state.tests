@@ -529,6 +529,39 @@ test "a keeper may accept, and the last to decline leaves the item with nobody" 
   expect broken_by("cy", before, db => db.custody.put(1, answered)) is none
 }
 
+// Ann has accepted the diary, which is still with the historian.
+fn accepted() -> State {
+  var db = drawn()
+  db.custody.put(1, Custody { keeper: 2, since: Moment.epoch(), is_accepted: true })
+  db
+}
+
+fn arrive(edit db: State, holder: Party) {
+  db.arrivals.put(1, Arrival { holder, at: Moment.epoch() })
+}
+
+const holders_rule = "an original changes hands only when its recipient confirms it"
+
+test "only a keeper who has accepted confirms an arrival, for themselves, and that's final" {
+  expect broken_by("ann", accepted(), db => arrive(edit db, :relative(2))) is none
+  expect broken_by("ann", drawn(), db => arrive(edit db, :relative(2))) == holders_rule
+  (other, holder) = (each("bo", "historian", ""), each(Party.relative(2), :relative(3), :historian))
+  expect broken_by(other, accepted(), db => arrive(edit db, holder)) == holders_rule
+
+  var before = accepted()
+  before.arrivals.put(1, Arrival { holder: :relative(2), at: Moment.epoch() - 1h })
+  expect broken_by("ann", before, db => arrive(edit db, holder)) == holders_rule
+  expect broken_by("ann", before, db => db.arrivals.remove(1)) == holders_rule
+}
+
+test "only a historian confirms that an original with no keeper is back" {
+  var before = drawn()
+  before.custody.put(1, Custody { keeper: none, since: Moment.epoch(), former_keepers: [2, 3, 4] })
+  arrive(edit before, :relative(2))
+  expect broken_by("historian", before, db => arrive(edit db, :historian)) is none
+  expect broken_by("ann", before, db => arrive(edit db, :historian)) == holders_rule
+}
+
 test "nobody asks for a copy in another's name" {
   request = CopyRequest { note: "Please" }
   expect broken_by("bo", drawn(), db => db.copy_requests.put((1, "bo"), request)) is none

@@ -89,7 +89,7 @@ fn as_item(row: Row) -> Text {
 
 fn as_entry(row: Row) -> Text {
   json.fill(
-    `{"number": ?, "title": ?, "summary": "Heirloom", "keeper": ?, "is_accepted": false, "since": ?, "former_keepers": ?}`,
+    `{"number": ?, "title": ?, "summary": "Heirloom", "keeper": ?, "is_accepted": false, "is_in_place": false, "since": ?, "former_keepers": ?}`,
     row.number,
     row.title,
     row.keeper.map(it => Text(it.label)),
@@ -253,6 +253,7 @@ test "with namesakes too, a line passes just when an honest server could have se
           summary: "Letters",
           keeper,
           is_accepted: false,
+          is_in_place: false,
           since: Moment.epoch(),
           former_keepers: declined_by.map(name => FormerKeeper { name, has_lapsed }),
         }

@@ -68,6 +68,10 @@ fn with_reason(former: FormerKeeper) -> Text {
 }
 
 fn standing(entry: Entry) -> Text {
-  if entry.keeper is none { return "Remains with the historian" }
+  if entry.keeper is none {
+    return if entry.is_in_place { "Remains with the historian" } else { "Returning to the historian" }
+  }
+
+  if entry.is_in_place { return "Received" }
   if entry.is_accepted { "Accepted" } else { "Awaiting acceptance" }
 }
