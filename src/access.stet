@@ -77,6 +77,15 @@ pub fn as_recipient(db: State, viewer: Viewer, number: Int) -> Party {
   fail calls.forbidden("That original isn't waiting to reach you.")
 }
 
+// Returns the original's recipient, and refuses anyone but whoever has it.
+pub fn as_sender(db: State, viewer: Viewer, number: Int) -> Party {
+  if not viewer.stands_for(db.holder(number)) {
+    fail calls.forbidden("You don't have that original.")
+  }
+
+  db.recipient(number) else fail calls.invalid("There's nobody to send that to.")
+}
+
 // The historian holds whatever has no keeper.
 pub fn Viewer.holds(self, db: State, number: Int) -> Bool {
   if db.custody.get(number)?.keeper is some(keeper) {

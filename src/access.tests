@@ -6,7 +6,7 @@ import ./account { joined, signed_in }
 import ./copies
 import ./custody
 import ./hales { no_message, open_entries, rank, record_hales, record_of }
-import ./handover
+import ./handover { letters_for }
 import ./items { gif, upload_of }
 import ./main { play }
 import ./people { id_of, invited }
@@ -41,7 +41,7 @@ test "after the draw, each route keeps people to what's theirs" with scenarios {
 // so that a route that's added later is tried by both.
 const only_after_the_draw = """
   /_calls/custody/accept /_calls/custody/decline /_calls/copies/ask /_calls/copies/answer
-  /_calls/handover/confirm_arrival
+  /_calls/handover/confirm_arrival /_calls/handover/mark_sent /_calls/handover/take_back_mark
   """
 
 const only_before_the_draw = """
@@ -76,6 +76,8 @@ test "while entries are open, nobody can use the routes that its test leaves out
       Server.custody.accept(1),
       Server.custody.decline(1),
       Server.handover.confirm_arrival(1),
+      Server.handover.mark_sent(Seen.of(letters_for(5))),
+      Server.handover.take_back_mark(Seen.of(letters_for(5))),
       Server.copies.ask(1, "Please"),
       Server.copies.answer(Seen.of(request), true, ""),
     ])
@@ -187,6 +189,17 @@ fn set_up_keeper(name: Str) -> Customer {
   )
   historian.send(Server.people.invite("late-{name}@example.com", 8 + wish_of(name)))
   keeper.send(Server.custody.accept(wish_of(name)))
+  for is_sent in [true, false] {
+    parcel = Seen.of(keeper.send(Server.handover.mine()).awaited[0])
+    historian.send(
+      if is_sent {
+        Server.handover.mark_sent(parcel)
+      } else {
+        Server.handover.take_back_mark(parcel)
+      }
+    )
+  }
+
   keeper.send(Server.copies.ask(4, "Post it to {name}"))
   for is_sent in [false, true] {
     asker.send(Server.copies.ask(wish_of(name), "Dear {name}"))

@@ -21,6 +21,10 @@ export mutation decline(user: User, edit db: State, edit tx: Tx, item: Int) {
   viewer = access.viewer(db, user)
   held = access.own_custody(db, viewer, item)
   check_in_time(db, held, tx.now)
+  if db.delivery(item).mark is :sent {
+    fail calls.invalid("That's on its way to you. You can give it up once it has arrived.")
+  }
+
   former_keepers = held.former_keepers + [viewer.own_place().person]
   title = db.item(item).description.title
   keeper = successor(db, tx.now, item, former_keepers)
@@ -73,6 +77,7 @@ fn announce_lapses(db: State, edit tx: Tx, overdue: [(Int, Custody)]) {
 
 fn pass_on(edit db: State, item: Int, next: Custody) {
   db.custody.put(item, next)
+  db.deliveries.remove(item)
   db.set_alarm(next.since)
   keepers_account = if next.keeper is some(person) { db.account_of(person) } else { none }
   drop_settled_requests(edit db.copy_requests, item, keepers_account)

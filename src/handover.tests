@@ -1,4 +1,5 @@
 import calls { ExportCall, Seen }
+import tasks
 import test_tabs { css }
 import server/scenarios { TestClient, anonymous, checkpoint }
 import ./account { signed_in }
@@ -59,5 +60,74 @@ test "with no keeper left, an original is returning until any historian confirms
     expect mails_to("di", since, "to send").size == 1 and is_forbidden(signed_in("di"), confirming)
     invited("helper", :historian).0.send(confirming)
     expect standing_of_letters() == "Remains with the historian"
+  })
+}
+
+// ## Marking as sent
+
+// For trying a call that the screens wouldn't offer.
+pub fn letters_for(person: Int) -> Parcel {
+  Parcel {
+    item: 1,
+    title: "War letters",
+    to: :relative(person),
+    sender: "",
+    recipient: "",
+    is_sent: false,
+  }
+}
+
+fn parcel_from(sender: TestClient) -> Seen<Parcel> {
+  Seen.of(sender.send(Server.handover.mine()).to_send[0])
+}
+
+test "only the first mark is mailed, and a marked item can't be given up" with scenarios {
+  play(() => {
+    (Four { historian, di, .. }, since) = (draw_four(), checkpoint())
+    expect historian.send(Server.handover.mark_sent(Seen.of(letters_for(3)))) fails e
+      and e.message == "There's nobody to send that to."
+
+    di.send(Server.custody.accept(1))
+    historian.send(Server.handover.mark_sent(parcel_from(historian)))
+    historian.send(Server.handover.take_back_mark(parcel_from(historian)))
+    historian.send(Server.handover.mark_sent(parcel_from(historian)))
+    expect mails_to("di", since, "on its way").size == 1
+    expect di.send(Server.custody.decline(1)) fails e and e.message.contains("on its way")
+    expect is_forbidden(di, Server.handover.take_back_mark(parcel_from(historian)))
+
+    historian.send(Server.handover.take_back_mark(parcel_from(historian)))
+    di.send(Server.custody.decline(1))
+  })
+}
+
+test "a mark that was meant for the last keeper isn't taken for the next" with scenarios {
+  play(() => {
+    Four { historian, di, ann, .. } = draw_four()
+    di.send(Server.custody.accept(1))
+    marking = Server.handover.mark_sent(parcel_from(historian))
+    di.send(Server.custody.decline(1))
+    ann.send(Server.custody.accept(1))
+    expect historian.send(marking) fails e and e.code == "changed_elsewhere"
+    expect not parcel_from(historian).value.is_sent
+  })
+}
+
+test "if an item is marked and given up at the same time, just one of them happens" with scenarios {
+  play(() => {
+    Four { historian, di, .. } = draw_four()
+    di.send(Server.custody.accept(1))
+    marking = Server.handover.mark_sent(parcel_from(historian))
+    simulate(only: [], () => {
+      replies = tasks.map_index(2, index => {
+        if index == 0 {
+          historian.post_call(marking)
+        } else {
+          di.post_call(Server.custody.decline(1))
+        }
+      })
+
+      expect replies.map(reply => reply.status()).sorted() == [200, 400]
+      expect (registered(1).keeper == "Di") == (replies[0].status() == 200)
+    })
   })
 }

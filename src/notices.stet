@@ -37,6 +37,7 @@ pub type News =
   | came_back(title: Text)
   | unclaimed(items: List<Int>)
   | to_send(items: List<Int>)
+  | sent(title: Text)
   | copy_asked(title: Text)
   | copy_answered(title: Text)
 
@@ -157,6 +158,10 @@ fn Notice.wording(self, db: State) -> (Text, Text) {
       "An original to send",
       "There's now someone to send this to:\n\n{titles(db, items)}\n\nYour home screen says who, and has any note from them.",
     )
+    :sent(title) => (
+      "An original is on its way",
+      "“{title}” has been marked as sent to you. Your home screen has any note from the sender. Please confirm there when it arrives.",
+    )
     :copy_asked(title) =>
       ("A request for a copy", "A relative has asked you for a copy of “{title}”.")
     :copy_answered(title) =>
@@ -189,7 +194,7 @@ fn Notice.is_out_of_date(self, db: State, now: Moment) -> Bool {
     :answer_by(deadline, items, _) => deadline <= now or @unanswered(db, items, deadline).is_empty()
     :to_send(items) => items.all(item => db.recipient(item) is none)
     :drawn(_) | :passed_to_you(_) | :came_back(_) | :lapsed(_) | :unclaimed(_) => false
-    :disabled | :message_waiting | :copy_asked(_) | :copy_answered(_) => false
+    :disabled | :message_waiting | :sent(_) | :copy_asked(_) | :copy_answered(_) => false
   }
 }
 

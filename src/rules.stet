@@ -178,6 +178,24 @@ pub State is saved_state.Stored {
     )
     proved require kept_holders
 
+    kept_deliveries = tx.keeps_rule(
+      "a delivery lasts from when there's a recipient until the item arrives or passes on",
+      is_the_draw or deliveries_end_on_time(before, after),
+    )
+    proved require kept_deliveries
+
+    kept_marks = tx.keeps_rule(
+      "only whoever has an original marks it as sent, and the first mark is remembered",
+      only_holder_marks(before, after, caller, is_historian),
+    )
+    proved require kept_marks
+
+    kept_on_the_way = tx.keeps_rule(
+      "an item isn't given up while it's marked as sent",
+      is_the_draw or stays_while_sent(before, after),
+    )
+    proved require kept_on_the_way
+
     kept_words =
       tx.keeps_rule("nobody writes in another's name", only_own_words(before, after, caller))
     proved require kept_words
@@ -537,6 +555,41 @@ fn only_recipient_confirms(
       and is_recipient(before, item, arrival.holder)
       and is_party(before, caller, is_historian, arrival.holder)
       and arrival.at == now
+  })
+}
+
+fn deliveries_end_on_time(before: State, after: State) -> Bool {
+  erased_on_arrival =
+    after.arrivals.all_changes(before.arrivals, (item, _, _) => not after.deliveries.has(item))
+  erased_on_passing = after.custody.all_changes(before.custody, (item, _, _) => {
+    not passes_on(before, after, item) or not after.deliveries.has(item)
+  })
+
+  erased_on_arrival
+    and erased_on_passing
+    and after.deliveries.all_changes(before.deliveries, (item, _, later) => {
+      if later is not none {
+        return before.recipient(item) is some(party) and is_recipient(before, item, party)
+      }
+
+      passes_on(before, after, item) or after.holder(item) != before.holder(item)
+    })
+}
+
+fn only_holder_marks(before: State, after: State, caller: Str, is_historian: Bool) -> Bool {
+  after.deliveries.all_changes(before.deliveries, (item, _, later) => {
+    delivery = later else return true
+    delivery.mark == before.delivery(item).mark
+      or (is_party(before, caller, is_historian, before.holder(item))
+        and delivery.mark is not :unmarked)
+  })
+}
+
+fn stays_while_sent(before: State, after: State) -> Bool {
+  after.custody.all_changes(before.custody, (item, earlier, _) => {
+    earlier?.is_accepted != true
+      or not passes_on(before, after, item)
+      or before.delivery(item).mark is not :sent
   })
 }
 

@@ -90,6 +90,12 @@ pub type Party = historian | relative(person: Int)
 // Who last confirmed that an original had reached them.
 pub data Arrival { holder: Party, at: Moment }
 
+// Only the first mark is mailed, so one that's taken back is remembered.
+pub type Mark = unmarked | sent | taken_back
+
+// A handover that's under way.
+pub data Delivery { mark: Mark = :unmarked }
+
 pub type Reply = Text where it.char_count() <= 1_000, "Keep the reply to 1,000 characters."
 pub type CopyStage = waiting | sent | refused
 pub data CopyRequest { note: Message, stage: CopyStage = :waiting, reply: Reply = "" }
@@ -142,6 +148,9 @@ pub type State {
 
   // By item, so each original has one holder. One that has no row has never left the historian.
   pub arrivals: store.Table<Int, Arrival> = store.Table(),
+
+  // By item. A row is erased when the item arrives or passes on.
+  pub deliveries: store.Table<Int, Delivery> = store.Table(),
 
   // By the item, and the account that asked.
   pub copy_requests: store.Table<(Int, Text), CopyRequest> = store.Table(),
@@ -251,6 +260,8 @@ pub fn State.is_in_place(self, item: Int) -> Bool { @holder(item) == @destinatio
 fn State.destination(self, item: Int) -> Party {
   :relative(@custody.get(item)?.keeper else return :historian)
 }
+
+pub fn State.delivery(self, item: Int) -> Delivery { @deliveries.get(item) else Delivery {} }
 
 // Whoever the original is to be sent to. Returns none if it's in place, or its keeper has yet to
 // accept it.

@@ -562,6 +562,52 @@ test "only a historian confirms that an original with no keeper is back" {
   expect broken_by("ann", before, db => arrive(edit db, :historian)) == holders_rule
 }
 
+fn mark_as(edit db: State, mark: Mark) { db.deliveries.put(1, Delivery { mark }) }
+
+fn marked(mark: Mark) -> State {
+  var db = accepted()
+  mark_as(edit db, mark)
+  db
+}
+
+fn give_up(edit db: State) {
+  db.custody.put(1, Custody { keeper: 3, since: Moment.epoch(), former_keepers: [2] })
+}
+
+test "only whoever has an original marks it as sent, and the first mark is remembered" {
+  rule = "only whoever has an original marks it as sent, and the first mark is remembered"
+  expect broken_by("historian", accepted(), db => mark_as(edit db, :sent)) is none
+  expect broken_by(each("ann", "bo", ""), accepted(), db => mark_as(edit db, :sent)) == rule
+  expect broken_by("historian", marked(:sent), db => mark_as(edit db, :taken_back)) is none
+  expect broken_by("ann", marked(:sent), db => mark_as(edit db, :taken_back)) == rule
+  expect broken_by("historian", marked(:sent), db => mark_as(edit db, :unmarked)) == rule
+
+  var before = accepted()
+  arrive(edit before, :relative(3))
+  expect broken_by("bo", before, db => mark_as(edit db, :sent)) is none
+  expect broken_by("historian", before, db => mark_as(edit db, :sent)) == rule
+}
+
+test "a delivery needs a recipient, and is erased just when the item arrives or passes on" {
+  rule = "a delivery lasts from when there's a recipient until the item arrives or passes on"
+  before = marked(:taken_back)
+  expect broken_by("historian", drawn(), db => mark_as(edit db, :sent)) == rule
+  expect broken_by("historian", before, db => db.deliveries.remove(1)) == rule
+  (has_arrived, is_erased) = (each(true, false), each(true, false))
+  expected: Text? = if is_erased { none } else { rule }
+  expect broken_by("ann", before, db => {
+    if has_arrived { arrive(edit db, :relative(2)) } else { give_up(edit db) }
+    if is_erased { db.deliveries.remove(1) }
+  }) == expected
+}
+
+test "an item isn't given up while it's marked as sent" {
+  expect broken_by("ann", marked(:sent), db => {
+    give_up(edit db)
+    db.deliveries.remove(1)
+  }) == "an item isn't given up while it's marked as sent"
+}
+
 test "nobody asks for a copy in another's name" {
   request = CopyRequest { note: "Please" }
   expect broken_by("bo", drawn(), db => db.copy_requests.put((1, "bo"), request)) is none
