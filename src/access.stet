@@ -2,13 +2,13 @@
 // test the user themselves.
 import calls
 import server/backend { User }
-import server/private_rows
+import server/private_rows { Private }
 import ../share/lottery { Entries }
 import ../share/ranking { Ranking }
 import ../share/tree { Line, Tree, end_of }
 import ../share/turns { Turn }
 import ./roles
-import ./state { CopyRequest, Custody, Draw, Item, Listed, Party, Place, State }
+import ./state { CopyRequest, Custody, DeliveryNote, Draw, Item, Listed, Party, Place, State }
 
 // Someone who may see the family's papers. Only `viewer` makes one, so a query can't skip the
 // check.
@@ -124,6 +124,45 @@ pub fn request_to_answer(db: State, viewer: Viewer, number: Int, asker: Str) -> 
 // main.stet claims that nothing else looks inside a private row.
 
 pub fn own_ranking(db: State, viewer: Viewer) -> Ranking? { ranking_of(db, viewer.account) }
+
+pub data Notes { recipients: DeliveryNote = "", senders: DeliveryNote = "" }
+
+// An item's notes are blank to anyone but its recipient and whoever has its original.
+pub fn notes(db: State, viewer: Viewer, number: Int) -> Notes {
+  claim result == Notes {}
+    or has_original(db, viewer, number)
+    or awaits_original(db, viewer, number)
+
+  recipient = db.recipient(number) else return Notes {}
+  if not viewer.stands_for(recipient) and not viewer.stands_for(db.holder(number)) {
+    return Notes {}
+  }
+
+  delivery = db.delivery(number)
+  Notes {
+    recipients: open_note(delivery.recipients_note),
+    senders: open_note(delivery.senders_note),
+  }
+}
+
+fn open_note(stored: Private<DeliveryNote>?) -> DeliveryNote {
+  note = stored else return ""
+  note.read(private_rows.read_as(note.owner)) else panic("that's its owner")
+}
+
+spec fn has_original(db: State, viewer: Viewer, number: Int) -> Bool {
+  if db.arrivals.row(number)?.holder is some(:relative(person)) {
+    viewer.place?.person == person
+  } else {
+    viewer.is_historian
+  }
+}
+
+spec fn awaits_original(db: State, viewer: Viewer, number: Int) -> Bool {
+  held = db.custody.row(number) else return false
+  keeper = held.keeper else return viewer.is_historian
+  held.is_accepted and viewer.place?.person == keeper
+}
 
 pub data Unsealed { seed: Text, entries: Entries }
 

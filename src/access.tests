@@ -1,12 +1,12 @@
-import calls { ExportCall, Seen }
+import calls { Edit, ExportCall, Seen }
 import server/access_test { Customer }
 import server/request_search
-import server/scenarios
+import server/scenarios { TestClient }
 import ./account { joined, signed_in }
 import ./copies
 import ./custody
 import ./hales { no_message, open_entries, rank, record_hales, record_of }
-import ./handover { letters_for }
+import ./handover { Note, letters_for }
 import ./items { gif, upload_of }
 import ./main { play }
 import ./people { id_of, invited }
@@ -42,6 +42,7 @@ test "after the draw, each route keeps people to what's theirs" with scenarios {
 const only_after_the_draw = """
   /_calls/custody/accept /_calls/custody/decline /_calls/copies/ask /_calls/copies/answer
   /_calls/handover/confirm_arrival /_calls/handover/mark_sent /_calls/handover/take_back_mark
+  /_calls/handover/write_note
   """
 
 const only_before_the_draw = """
@@ -62,6 +63,7 @@ test "no route is left out by both tests" with scenarios {
 test "while entries are open, nobody can use the routes that its test leaves out" with scenarios {
   while_open(() => {
     enter(access_test.names[0])
+    newcomer = joined("mal")
     request = copies.Request {
       item: 1,
       title: "War letters",
@@ -72,30 +74,37 @@ test "while entries are open, nobody can use the routes that its test leaves out
       reply: "",
     }
 
-    expect_refused_to_all([
-      Server.custody.accept(1),
-      Server.custody.decline(1),
-      Server.handover.confirm_arrival(1),
-      Server.handover.mark_sent(Seen.of(letters_for(5))),
-      Server.handover.take_back_mark(Seen.of(letters_for(5))),
-      Server.copies.ask(1, "Please"),
-      Server.copies.answer(Seen.of(request), true, ""),
-    ])
+    writing = Server.handover.write_note(1, Edit<Note>.of("", "12 Mill Lane"))
+    expect_refused_to_all([writing], newcomer)
+    expect_refused_to_all(
+      [
+        Server.custody.accept(1),
+        Server.custody.decline(1),
+        Server.handover.confirm_arrival(1),
+        Server.handover.mark_sent(Seen.of(letters_for(5)), ""),
+        Server.handover.take_back_mark(Seen.of(letters_for(5))),
+        Server.copies.ask(1, "Please"),
+        Server.copies.answer(Seen.of(request), true, ""),
+      ],
+      newcomer,
+    )
   })
 }
 
 test "after the draw, nobody can use the routes that its test leaves out" with scenarios {
   once_drawn(() => {
-    expect_refused_to_all([
-      Server.places.confirm_descent([1, 2, 5]), Server.rankings.add(2), Server.rankings.remove(1),
-      Server.rankings.move(1, none), Server.rankings.withdraw(),
-    ])
+    expect_refused_to_all(
+      [
+        Server.places.confirm_descent([1, 2, 5]), Server.rankings.add(2), Server.rankings.remove(1),
+        Server.rankings.move(1, none), Server.rankings.withdraw(),
+      ],
+      joined("mal"),
+    )
   })
 }
 
-fn expect_refused_to_all(requests: [ExportCall<()>]) {
-  (relative, historian, newcomer) =
-    (signed_in(access_test.names[0]), signed_in("historian"), joined("mal"))
+fn expect_refused_to_all<T: Owned>(requests: [ExportCall<T>], newcomer: TestClient) {
+  (relative, historian) = (signed_in(access_test.names[0]), signed_in("historian"))
   for request in requests {
     expect scenarios.anonymous().post_call(request).status() == 401
     expect newcomer.send(request) fails e and e.kind is :forbidden
@@ -189,11 +198,12 @@ fn set_up_keeper(name: Str) -> Customer {
   )
   historian.send(Server.people.invite("late-{name}@example.com", 8 + wish_of(name)))
   keeper.send(Server.custody.accept(wish_of(name)))
+  _ = keeper.send(Server.handover.write_note(wish_of(name), Edit<Note>.of("", "{name}'s house")))
   for is_sent in [true, false] {
     parcel = Seen.of(keeper.send(Server.handover.mine()).awaited[0])
     historian.send(
       if is_sent {
-        Server.handover.mark_sent(parcel)
+        Server.handover.mark_sent(parcel, "Parcel for {name}")
       } else {
         Server.handover.take_back_mark(parcel)
       }

@@ -1,7 +1,9 @@
-import calls { ExportCall, Seen }
+import calls { Edit, ExportCall, Seen }
 import tasks
 import test_tabs { css }
-import server/scenarios { TestClient, anonymous, checkpoint }
+import server/scenarios {
+  TestClient, anonymous, checkpoint, count_files_containing, stored_rows, wait,
+}
 import ./account { signed_in }
 import ./custody
 import ./hales { Four, draw_four, mails_to, on, registered, wait_until }
@@ -74,6 +76,8 @@ pub fn letters_for(person: Int) -> Parcel {
     sender: "",
     recipient: "",
     is_sent: false,
+    recipients_note: "",
+    senders_note: "",
   }
 }
 
@@ -84,13 +88,13 @@ fn parcel_from(sender: TestClient) -> Seen<Parcel> {
 test "only the first mark is mailed, and a marked item can't be given up" with scenarios {
   play(() => {
     (Four { historian, di, .. }, since) = (draw_four(), checkpoint())
-    expect historian.send(Server.handover.mark_sent(Seen.of(letters_for(3)))) fails e
+    expect historian.send(Server.handover.mark_sent(Seen.of(letters_for(3)), "")) fails e
       and e.message == "There's nobody to send that to."
 
     di.send(Server.custody.accept(1))
-    historian.send(Server.handover.mark_sent(parcel_from(historian)))
+    historian.send(Server.handover.mark_sent(parcel_from(historian), ""))
     historian.send(Server.handover.take_back_mark(parcel_from(historian)))
-    historian.send(Server.handover.mark_sent(parcel_from(historian)))
+    historian.send(Server.handover.mark_sent(parcel_from(historian), ""))
     expect mails_to("di", since, "on its way").size == 1
     expect di.send(Server.custody.decline(1)) fails e and e.message.contains("on its way")
     expect is_forbidden(di, Server.handover.take_back_mark(parcel_from(historian)))
@@ -104,7 +108,7 @@ test "a mark that was meant for the last keeper isn't taken for the next" with s
   play(() => {
     Four { historian, di, ann, .. } = draw_four()
     di.send(Server.custody.accept(1))
-    marking = Server.handover.mark_sent(parcel_from(historian))
+    marking = Server.handover.mark_sent(parcel_from(historian), "")
     di.send(Server.custody.decline(1))
     ann.send(Server.custody.accept(1))
     expect historian.send(marking) fails e and e.code == "changed_elsewhere"
@@ -116,7 +120,7 @@ test "if an item is marked and given up at the same time, just one of them happe
   play(() => {
     Four { historian, di, .. } = draw_four()
     di.send(Server.custody.accept(1))
-    marking = Server.handover.mark_sent(parcel_from(historian))
+    marking = Server.handover.mark_sent(parcel_from(historian), "")
     simulate(only: [], () => {
       replies = tasks.map_index(2, index => {
         if index == 0 {
@@ -129,5 +133,53 @@ test "if an item is marked and given up at the same time, just one of them happe
       expect replies.map(reply => reply.status()).sorted() == [200, 400]
       expect (registered(1).keeper == "Di") == (replies[0].status() == 200)
     })
+  })
+}
+
+// ## Notes
+
+pub fn write_address(recipient: TestClient, address: Note) {
+  _ = recipient.send(Server.handover.write_note(1, Edit<Note>.of("", address)))
+}
+
+test "no note is mailed or logged, and both are erased when the item arrives or passes on"
+    with scenarios {
+  has_arrived = each(true, false)
+  play(() => {
+    (Four { historian, di, .. }, since) = (draw_four(), checkpoint())
+    di.send(Server.custody.accept(1))
+    write_address(di, "12 Mill Lane")
+    historian.send(Server.handover.mark_sent(parcel_from(historian), "Parcel 4471"))
+    expect mails_to("di", since, "on its way").size == 1
+    expect stored_rows("deliveries") is [row]
+      and row.value.contains("Mill Lane")
+      and row.value.contains("4471")
+
+    if has_arrived {
+      di.send(Server.handover.confirm_arrival(1))
+    } else {
+      historian.send(Server.handover.take_back_mark(parcel_from(historian)))
+      expect di.send(Server.handover.mine()).awaited[0].senders_note == ""
+      di.send(Server.custody.decline(1))
+    }
+
+    expect stored_rows("deliveries").is_empty()
+    wait(72h)
+    for note in ["12 Mill Lane", "Parcel 4471"] {
+      expect since.places_reached(note).is_empty() and count_files_containing(note) == 0
+    }
+  })
+}
+
+test "a note can have 1,000 characters, and no more" with scenarios {
+  (size, status) = each((1_000, 200), (1_001, 400))
+  play(() => {
+    Four { historian, di, .. } = draw_four()
+    di.send(Server.custody.accept(1))
+    (short, long) = ("XX", "é".repeat(size))
+    marking = historian.new_call(Server.handover.mark_sent(parcel_from(historian), "XX"))
+    expect historian.post(marking.path, marking.body.replace(short, long)).status() == status
+    writing = di.new_call(Server.handover.write_note(1, Edit<Note>.of("", "XX")))
+    expect di.post(writing.path, writing.body.replace(short, long)).status() == status
   })
 }

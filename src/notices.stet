@@ -37,7 +37,7 @@ pub type News =
   | came_back(title: Text)
   | unclaimed(items: List<Int>)
   | to_send(items: List<Int>)
-  | sent(title: Text)
+  | sent(item: Int)
   | copy_asked(title: Text)
   | copy_answered(title: Text)
 
@@ -158,9 +158,9 @@ fn Notice.wording(self, db: State) -> (Text, Text) {
       "An original to send",
       "There's now someone to send this to:\n\n{titles(db, items)}\n\nYour home screen says who, and has any note from them.",
     )
-    :sent(title) => (
+    :sent(item) => (
       "An original is on its way",
-      "“{title}” has been marked as sent to you. Your home screen has any note from the sender. Please confirm there when it arrives.",
+      "This has been marked as sent to you:\n\n{titles(db, [item])}\n\nYour home screen has any note from the sender. Please confirm there when it arrives.",
     )
     :copy_asked(title) =>
       ("A request for a copy", "A relative has asked you for a copy of “{title}”.")

@@ -190,6 +190,12 @@ pub State is saved_state.Stored {
     )
     proved require kept_marks
 
+    kept_notes = tx.keeps_rule(
+      "only the recipient and the sender write a handover's notes, each their own",
+      only_own_notes(before, after, caller, is_historian),
+    )
+    proved require kept_notes
+
     kept_on_the_way = tx.keeps_rule(
       "an item isn't given up while it's marked as sent",
       is_the_draw or stays_while_sent(before, after),
@@ -582,6 +588,17 @@ fn only_holder_marks(before: State, after: State, caller: Str, is_historian: Boo
     delivery.mark == before.delivery(item).mark
       or (is_party(before, caller, is_historian, before.holder(item))
         and delivery.mark is not :unmarked)
+  })
+}
+
+fn only_own_notes(before: State, after: State, caller: Str, is_historian: Bool) -> Bool {
+  after.deliveries.all_changes(before.deliveries, (item, _, new_row) => {
+    (earlier, later) = (before.delivery(item), new_row else return true)
+    from_sender = is_party(before, caller, is_historian, before.holder(item))
+    from_recipient =
+      before.recipient(item) is some(party) and is_party(before, caller, is_historian, party)
+    (from_sender or later.senders_note == earlier.senders_note)
+      and (from_recipient or later.recipients_note == earlier.recipients_note)
   })
 }
 

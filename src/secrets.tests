@@ -1,13 +1,14 @@
 // Most of these play a scene twice, changing only a secret. They fail if any route then sends an
 // outsider something different.
-import calls { Seen }
+import calls { Edit, Seen }
 import test_tabs
 import server/scenarios { Checkpoint, TestClient, anonymous, checkpoint, wait }
 import server/two_worlds
 import ../share/seal
 import ./copies
 import ./custody
-import ./hales { cousin, enter_hales, open_entries, rank, record_hales, record_of }
+import ./hales { Four, cousin, draw_four, enter_hales, open_entries, rank, record_hales, record_of }
+import ./handover { Note }
 import ./items
 import ./main { play }
 import ./people
@@ -126,6 +127,36 @@ test "only the asker and the keeper can tell that a copy was asked for" with sce
       outsiders: [historian, cy],
       () => bo.post_call(Server.copies.ask(1, "To 9 Mill Lane")),
     )
+  })
+}
+
+test "once Di has the original, only she and its next keeper can tell what their notes say"
+    with scenarios {
+  set_time_limit(5m)
+  is_senders = each(true, false)
+  two_worlds.run(play, worlds => {
+    Four { historian, ann, bo, di, .. } = draw_four()
+    di.send(Server.custody.accept(1))
+    di.send(Server.handover.confirm_arrival(1))
+    di.send(Server.custody.decline(1))
+    ann.send(Server.custody.accept(1))
+    since = checkpoint()
+    parcel = Seen.of(di.send(Server.handover.mine()).to_send[0])
+    _ = worlds.secretly_either(
+      owner: if is_senders { di } else { ann },
+      outsiders: [historian, bo, anonymous()],
+      () => if is_senders {
+        di.post_call(Server.handover.mark_sent(parcel, "Parcel 4471"))
+      } else {
+        ann.post_call(Server.handover.write_note(1, Edit<Note>.of("", "12 Mill Lane")))
+      },
+      () => if is_senders {
+        di.post_call(Server.handover.mark_sent(parcel, ""))
+      } else {
+        ann.post_call(Server.handover.write_note(1, Edit<Note>.of("", "")))
+      },
+    )
+    compare_mail(since, historian)
   })
 }
 

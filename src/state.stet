@@ -93,8 +93,14 @@ pub data Arrival { holder: Party, at: Moment }
 // Only the first mark is mailed, so one that's taken back is remembered.
 pub type Mark = unmarked | sent | taken_back
 
-// A handover that's under way.
-pub data Delivery { mark: Mark = :unmarked }
+pub type DeliveryNote = Text where it.char_count() <= 1_000, "Keep the note to 1,000 characters."
+
+// A handover that's under way. Each note is owned by the account that wrote it.
+pub data Delivery {
+  mark: Mark = :unmarked,
+  recipients_note: Private<DeliveryNote>? = none,
+  senders_note: Private<DeliveryNote>? = none,
+}
 
 pub type Reply = Text where it.char_count() <= 1_000, "Keep the reply to 1,000 characters."
 pub type CopyStage = waiting | sent | refused

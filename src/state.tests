@@ -601,6 +601,18 @@ test "a delivery needs a recipient, and is erased just when the item arrives or 
   }) == expected
 }
 
+test "only the recipient and the sender write a handover's notes, each their own" {
+  (caller, note) =
+    (each("ann", "bo", "historian", ""), Private<DeliveryNote>.new("ann", "12 Mill Lane"))
+  (author, delivery) = each(
+    ("ann", Delivery { recipients_note: note }),
+    ("historian", Delivery { senders_note: note }),
+  )
+  rule = "only the recipient and the sender write a handover's notes, each their own"
+  expected: Text? = if caller == author { none } else { rule }
+  expect broken_by(caller, accepted(), db => db.deliveries.put(1, delivery)) == expected
+}
+
 test "an item isn't given up while it's marked as sent" {
   expect broken_by("ann", marked(:sent), db => {
     give_up(edit db)
