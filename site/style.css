@@ -87,6 +87,7 @@ img.picture { object-fit: cover }
 .kept > li { align-items: center }
 .kept .item-line { flex-basis: 14rem }
 .kept .deadline { flex-basis: 100% }
+.parcel a { font: 600 1.1rem var(--font-heading); color: inherit }
 
 /* Changes */
 .change { padding-block: .35rem }

@@ -2,7 +2,7 @@ import calls { Edit, ExportCall, Seen }
 import tasks
 import test_tabs { css }
 import server/scenarios {
-  TestClient, anonymous, checkpoint, count_files_containing, stored_rows, wait,
+  TestClient, anonymous, becomes_true, checkpoint, count_files_containing, stored_rows, wait,
 }
 import ./account { signed_in }
 import ./custody
@@ -181,5 +181,71 @@ test "a note can have 1,000 characters, and no more" with scenarios {
     expect historian.post(marking.path, marking.body.replace(short, long)).status() == status
     writing = di.new_call(Server.handover.write_note(1, Edit<Note>.of("", "XX")))
     expect di.post(writing.path, writing.body.replace(short, long)).status() == status
+  })
+}
+
+// ## The screens
+
+test "the historian sends the letters to the address that Di gives, and Di confirms them"
+    with scenarios, test_tabs {
+  play(() => {
+    (four, since) = (draw_four(), checkpoint())
+    (desk, home) = (four.historian.open_tab("/"), four.di.open_tab("/"))
+    expect desk.count(css(".parcel")) == 0 and home.count(css(".parcel")) == 0
+    home.click("Accept War letters")
+    home.type("Delivery note for War letters", "12 Mill Lane")
+    home.click("Save the note for War letters")
+    expect becomes_true(15s, () => desk.is_visible("12 Mill Lane"))
+    for other in [four.ann, anonymous()] {
+      for address in ["/", "/items/1", "/register"] {
+        expect not other.open_tab(address).received_text().contains("Mill Lane")
+      }
+    }
+
+    for is_final in [false, true] {
+      desk.type("Note to go with War letters", "Parcel 4471")
+      desk.click("Mark War letters as sent")
+      if not is_final { desk.click("Take back the mark on War letters") }
+    }
+
+    expect mails_to("di", since, "on its way") is [mail] and not mail.contains("4471")
+    expect home.is_visible("Parcel 4471") and home.is_visible("On the way")
+    home.click("War letters has arrived")
+    home.click("Yes, it has arrived")
+    expect becomes_true(
+      15s,
+      () => desk.count(css(".parcel")) == 0 and home.count(css(".parcel")) == 0,
+    )
+  })
+}
+
+test "after giving the letters up, Di sends them to Ann without the historian"
+    with scenarios, test_tabs {
+  play(() => {
+    (four, since) = (give_up_after_arrival(), checkpoint())
+    home = four.di.open_tab("/")
+    expect home.count(css(".parcel")) == 0
+    four.ann.send(Server.custody.accept(1))
+    write_address(four.ann, "3 Quay Street")
+    expect mails_to("di", since, "to send").size == 1 and mails_to("historian", since).is_empty()
+    expect home.texts(css(".to-send h3")) == ["To Ann"] and home.is_visible("3 Quay Street")
+    expect not four.historian.open_tab("/").received_text().contains("Quay")
+    expect is_forbidden(four.historian, Server.handover.mark_sent(parcel_from(four.di), ""))
+
+    four.ann.send(Server.handover.confirm_arrival(1))
+    expect becomes_true(15s, () => home.count(css(".parcel")) == 0)
+  })
+}
+
+test "what someone has to send is grouped by recipient" with scenarios, test_tabs {
+  play(() => {
+    four = draw_four(di_wants: [1, 3], ann_wants: [2])
+    for (keeper, item) in [(four.di, 1), (four.ann, 2), (four.di, 3)] {
+      keeper.send(Server.custody.accept(item))
+    }
+
+    expect four.historian.open_tab("/").texts(css(".to-send h3, .to-send a"))
+      == ["To Ann", "Edith's diary", "To Di", "War letters", "Oil portrait"]
+    expect four.di.open_tab("/").texts(css(".awaited a")) == ["War letters", "Oil portrait"]
   })
 }

@@ -10,6 +10,8 @@ import ../share/ranking { Ranking }
 import ../share/seal { seal_of }
 import ../share/tree { Person }
 import ../share/turns { Turn }
+import ./account { signed_in }
+import ./handover
 import ./hales { mails_to, on, registered, wait_until }
 import ./main { usual_settings }
 import ./state { Draw, Item, Made, Place }
@@ -101,6 +103,9 @@ test "an earlier draw keeps its keepers, who have 21 days from the first start" 
       and registered(2).keeper == "Ann"
       and registered(2).is_accepted
     expect registered(3).former_keepers.map(it => (it.name, it.has_lapsed)) == [(Text("Bo"), false)]
+
+    to_send = signed_in("historian").send(Server.handover.mine()).to_send
+    expect to_send is [parcel] and parcel.title == "Diary" and parcel.recipient == "Ann"
 
     wait_until(on("06-05T12:00"))
     kill()

@@ -7,6 +7,7 @@ import ./descent { Introduction }
 import ./historian_steps { HistorianSteps }
 import ./keeping { Keeping }
 import ./layout { Shell }
+import ./parcels { Parcels }
 import ./relative_steps { RelativeSteps }
 import ./schedule_forms { in_full }
 import ./seal_note { SealNote }
@@ -40,6 +41,7 @@ view FamilyHome(me: Me) {
       <a class="button" href="/register">"Read the register"</a>
     </div>
     if me.person is some(person) { <Keeping person={person}/> }
+    <Parcels/>
     <CopyRequests/>
   }
   if not status.phase.is_frozen {
