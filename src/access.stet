@@ -86,8 +86,8 @@ pub fn as_sender(db: State, viewer: Viewer, number: Int) -> Party {
   db.recipient(number) else fail calls.invalid("There's nobody to send that to.")
 }
 
-// The historian holds whatever has no keeper.
-pub fn Viewer.holds(self, db: State, number: Int) -> Bool {
+// The historian keeps whatever has no keeper. Someone else may still have the original.
+pub fn Viewer.keeps(self, db: State, number: Int) -> Bool {
   if db.custody.get(number)?.keeper is some(keeper) {
     @place?.person == keeper
   } else {
@@ -95,7 +95,7 @@ pub fn Viewer.holds(self, db: State, number: Int) -> Bool {
   }
 }
 
-// The viewer's own requests, and those for the items that they hold.
+// The viewer's own requests, and those for the items that they keep.
 pub fn copy_requests(db: State, viewer: Viewer) -> Map<(Int, Text), CopyRequest> {
   claim every key, _ in result {
     key.1 == viewer.account
@@ -107,13 +107,13 @@ pub fn copy_requests(db: State, viewer: Viewer) -> Map<(Int, Text), CopyRequest>
   }
 
   var requests = db.copy_requests.all().to_map()
-  requests.retain(((number, asker), _) => asker == viewer.account or viewer.holds(db, number))
+  requests.retain(((number, asker), _) => asker == viewer.account or viewer.keeps(db, number))
   requests
 }
 
 pub fn request_to_answer(db: State, viewer: Viewer, number: Int, asker: Str) -> CopyRequest {
-  if not viewer.holds(db, number) {
-    fail calls.forbidden("Only whoever holds that item can answer.")
+  if not viewer.keeps(db, number) {
+    fail calls.forbidden("Only whoever keeps that item can answer.")
   }
 
   db.copy_requests.get((number, asker))

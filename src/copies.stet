@@ -11,7 +11,7 @@ pub type Note = state.Message
 pub type Reply = state.Reply
 pub type Stage = state.CopyStage
 
-// `asker` is an account's id.
+// `asker` is an account's id. `is_original_away` is true until it reaches whoever keeps it.
 pub data Request {
   item: Int,
   title: Text,
@@ -20,6 +20,7 @@ pub data Request {
   note: Text,
   stage: Stage,
   reply: Text,
+  is_original_away: Bool = false,
 }
 
 pub data Requests { made: List<Request> = [], received: List<Request> = [] }
@@ -34,6 +35,7 @@ fn shown(db: State, item: Int, asker: Str, saved: CopyRequest) -> Request {
     note,
     stage,
     reply,
+    is_original_away: not db.is_in_place(item),
   }
 }
 
@@ -44,7 +46,7 @@ export query mine(user: User, db: State) -> Requests {
     request = shown(db, key.0, key.1, saved)
     if request.asker == user.id {
       // A historian isn't waiting for a copy of an item that has since come back to her.
-      if saved.stage is :waiting and viewer.holds(db, key.0) { continue }
+      if saved.stage is :waiting and viewer.keeps(db, key.0) { continue }
       requests.made.push(request)
     } else {
       requests.received.push(request)
@@ -62,7 +64,7 @@ export mutation ask(user: User, edit db: State, edit tx: Tx, item: Int, note: No
     fail calls.invalid("You can ask for a copy once the draw has been made.")
   }
 
-  if viewer.holds(db, item) { fail calls.invalid("You have the original.") }
+  if viewer.keeps(db, item) { fail calls.invalid("That item is in your own keeping.") }
   if db.copy_requests.get((item, tx.user_id))?.stage == :waiting {
     fail calls.invalid("You've already asked for a copy of this.")
   }

@@ -40,7 +40,7 @@ test "no copy is asked for before the draw" with scenarios {
 test "a keeper, a stranger and someone who is already waiting can't ask" with scenarios {
   play(() => {
     (drawn, asking) = (draw_hales(), Server.copies.ask(1, "Please"))
-    expect drawn[0].client.send(asking) fails e and e.message == "You have the original."
+    expect drawn[0].client.send(asking) fails e and e.message == "That item is in your own keeping."
     expect joined("mal").send(asking) fails e and e.kind is :forbidden
     drawn[4].client.send(asking)
     expect drawn[4].client.send(asking) fails e and e.message.contains("already asked")

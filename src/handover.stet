@@ -29,6 +29,15 @@ pub fn name_of(db: State, party: Party) -> Text {
   db.people.get(person)?.name else panic("the tree is frozen")
 }
 
+// Where an original is, while it isn't in place.
+pub data Whereabouts { holder: Text, is_sent: Bool }
+
+// This is only for the family, so it takes a Viewer.
+pub fn whereabouts(db: State, _viewer: Viewer, item: Int) -> Whereabouts? {
+  if db.is_in_place(item) { return none }
+  Whereabouts { holder: name_of(db, db.holder(item)), is_sent: db.delivery(item).mark is :sent }
+}
+
 fn shown(db: State, viewer: Viewer, item: Int, to: Party) -> Parcel {
   notes = access.notes(db, viewer, item)
   Parcel {

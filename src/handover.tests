@@ -4,11 +4,13 @@ import test_tabs { css }
 import server/scenarios {
   TestClient, anonymous, becomes_true, checkpoint, count_files_containing, stored_rows, wait,
 }
-import ./account { signed_in }
+import ./account { joined, signed_in }
+import ./copies
 import ./custody
 import ./hales { Four, draw_four, mails_to, on, registered, wait_until }
 import ./main { play }
 import ./people { invited }
+import ./register
 
 fn standing_of_letters() -> Text { anonymous().open_tab("/register").texts(css(".standing"))[0] }
 
@@ -247,5 +249,38 @@ test "what someone has to send is grouped by recipient" with scenarios, test_tab
     expect four.historian.open_tab("/").texts(css(".to-send h3, .to-send a"))
       == ["To Ann", "Edith's diary", "To Di", "War letters", "Oil portrait"]
     expect four.di.open_tab("/").texts(css(".awaited a")) == ["War letters", "Oil portrait"]
+  })
+}
+
+test "only the family sees who has an original, and whether it's on its way"
+    with scenarios, test_tabs {
+  play(() => {
+    four = give_up_after_arrival()
+    four.ann.send(Server.custody.accept(1))
+    (outsiders, published) = ([anonymous(), joined("mal")], anonymous().send(Server.register.get()))
+    expect four.cy.open_tab("/register").texts(css(".original")) == ["The original is with Di."]
+    four.di.send(Server.handover.mark_sent(parcel_from(four.di), ""))
+    for (reader, address) in [(four.historian, "/register"), (four.cy, "/items/1")] {
+      expect reader.open_tab(address).is_visible("The original is on its way from Di.")
+    }
+
+    expect not four.ann.open_tab("/").is_visible("Give up War letters")
+    expect registered(1).original is none
+    for outsider in outsiders { expect outsider.send(Server.register.get()) == published }
+  })
+}
+
+test "a request for a copy goes to the keeper, and the asker sees that she has no original yet"
+    with scenarios, test_tabs {
+  play(() => {
+    four = give_up_after_arrival()
+    four.bo.send(Server.copies.ask(1, "Please"))
+    expect four.ann.send(Server.copies.mine()).received.size == 1
+    expect four.di.send(Server.copies.mine()).received.is_empty()
+    (home, warning) = (four.bo.open_tab("/"), "Whoever keeps it doesn't have the original yet.")
+    expect home.is_visible(warning)
+    four.ann.send(Server.custody.accept(1))
+    four.ann.send(Server.handover.confirm_arrival(1))
+    expect becomes_true(15s, () => not home.is_visible(warning))
   })
 }

@@ -4,11 +4,12 @@ import server/backend { Staff, Tx, User }
 import ../share/catalog { Description }
 import ./access { Viewer }
 import ./changes
+import ./handover { Whereabouts }
 import ./schedule
 import ./state { State }
 
-// `photo_version` is none if there's no photograph.
-pub data Item { key number: Int, description: Description, photo_version: Int?, keeper: Keeper? }
+// `photo_version` is none if there's no photograph, and `original` if that's where it belongs.
+pub data Item { key number: Int, description: Description, photo_version: Int?, keeper: Keeper?, original: Whereabouts? }
 
 // `deadline` is only sent to the keeper, while they have yet to answer.
 pub data Keeper { person: Int, name: Text, is_accepted: Bool, deadline: Moment? }
@@ -19,6 +20,7 @@ fn shown(db: State, viewer: Viewer, number: Int, saved: state.Item) -> Item {
     description: saved.description,
     photo_version: saved.photo.map(_ => saved.photo_version),
     keeper: keeper_of(db, viewer, number),
+    original: handover.whereabouts(db, viewer, number),
   }
 }
 

@@ -2,7 +2,7 @@
 import calls
 import ../../src/copies { Request, Stage }
 
-// On an item's own screen, for someone who doesn't hold it.
+// On an item's own screen, for someone who doesn't keep it.
 pub view AskForCopy(number: Int) {
   live requests = Server.copies.mine()
 
@@ -22,7 +22,7 @@ pub view AskForCopy(number: Int) {
           <textarea name="note" rows="3" required></textarea>
         </label>
       </div>
-      <small class="muted">"Only whoever holds the item reads this."</small>
+      <small class="muted">"Only whoever keeps the item reads this."</small>
       <div><button class="primary">"Ask for a copy"</button></div>
     </form>
   }
@@ -65,6 +65,9 @@ view RequestMade(request: Request) {
       </button>
     }
   </div>
+  if request.is_original_away {
+    <small class="muted">"Whoever keeps it doesn't have the original yet."</small>
+  }
 }
 
 view RequestReceived(request: Request) {

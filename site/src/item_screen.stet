@@ -11,7 +11,7 @@ import ../../src/schedule
 import ./copy_requests { AskForCopy }
 import ./item_form { EditItemDialog }
 import ./item_picture { ItemPicture }
-import ./keeping { KeeperButtons, whereabouts }
+import ./keeping { KeeperButtons, where_original_is, whereabouts }
 import ./layout { Shell }
 import ./ranking_screen { RankButton }
 
@@ -43,6 +43,7 @@ view ItemScreen(number: Int) at "/items/{number}" in Shell {
 view CustodyCard(item: Item, me: Me) {
   <div class="card stack">
     <h2>{whereabouts(item)}</h2>
+    if item.original is some(original) { <p class="muted">{where_original_is(original)}</p> }
     if item.keeper is some(keeper) and me.person == keeper.person {
       <KeeperButtons item={item}/>
     } else if item.keeper is not none or not me.is_historian {

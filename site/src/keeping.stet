@@ -2,6 +2,7 @@
 import locale
 import widgets/dialog
 import ../../src/custody
+import ../../src/handover { Whereabouts }
 import ../../src/items { Item }
 import ./item_picture { ItemLine }
 
@@ -44,10 +45,12 @@ pub view KeeperButtons(item: Item) {
 
   <span class="row">
     if item.keeper?.is_accepted == true {
-      <span class="badge success">"Accepted"</span>
-      <button class="ghost" aria-label="Give up {@title}" on.click={await decline()}>
-        "Give up"
-      </button>
+      <span class="badge success">if item.original is none { "Received" } else { "Accepted" }</span>
+      if item.original?.is_sent != true {
+        <button class="ghost" aria-label="Give up {@title}" on.click={await decline()}>
+          "Give up"
+        </button>
+      }
     } else {
       <button
         class="primary"
@@ -66,8 +69,19 @@ pub view KeeperButtons(item: Item) {
 
 pub fn with_zone(at: Moment) -> Text { locale.date_time(at, date_style: :long, time_style: :long) }
 
-// Says who has an item, once the draw has been made.
+// Says who keeps an item, once the draw has been made.
 pub fn whereabouts(item: Item) -> Text {
-  keeper = item.keeper else return "Remains with the historian"
+  keeper = item.keeper else {
+    return if item.original is none { "Remains with the historian" } else { "Returning to the historian" }
+  }
+
   if keeper.is_accepted { "Kept by {keeper.name}" } else { "Drawn for {keeper.name}" }
+}
+
+pub fn where_original_is(original: Whereabouts) -> Text {
+  if original.is_sent {
+    "The original is on its way from {original.holder}."
+  } else {
+    "The original is with {original.holder}."
+  }
 }

@@ -240,6 +240,7 @@ test "with namesakes too, a line passes just when an honest server could have se
       description: Description { title: "Diary" },
       photo_version: none,
       keeper: none,
+      original: none,
     },
   ]
   keepers: List<Text?> = [none, "ann", "bo"]
@@ -254,6 +255,7 @@ test "with namesakes too, a line passes just when an honest server could have se
           keeper,
           is_accepted: false,
           is_in_place: false,
+          original: none,
           since: Moment.epoch(),
           former_keepers: declined_by.map(name => FormerKeeper { name, has_lapsed }),
         }

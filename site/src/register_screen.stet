@@ -3,6 +3,7 @@
 import locale
 import extra/data_table
 import ../../src/register { Entry, FormerKeeper }
+import ./keeping { where_original_is }
 import ./layout { Layout }
 
 view RegisterScreen() at "/register" in Layout {
@@ -33,7 +34,7 @@ view Entries(entries: List<Entry>) {
     data_table.column("number", "No.", width: 72),
     data_table.column("title", "Item", width: 340, cell_class: "wrap card-top"),
     data_table.column("keeper", "Keeper", cell_class: "wrap"),
-    data_table.column("since", "Standing"),
+    data_table.column("since", "Standing", cell_class: "wrap"),
   ]
   live table = data_table.table(
     entries,
@@ -57,6 +58,7 @@ view Entries(entries: List<Entry>) {
         else => <div>
           <span class="standing">{standing(entry)}</span>
           <small>{locale.moment_date(entry.since)}</small>
+          if entry.original is some(original) { <small class="original">{where_original_is(original)}</small> }
         </div>
       }
     }
