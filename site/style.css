@@ -87,6 +87,8 @@ img.picture { object-fit: cover }
 .kept > li { align-items: center }
 .kept .item-line { flex-basis: 14rem }
 .kept .deadline { flex-basis: 100% }
+.parcel p { margin: 0 }
+.whats-left .stats { grid-template-columns: repeat(auto-fit, minmax(9rem, 1fr)); column-gap: 1.25rem }
 .parcel a { font: 600 1.1rem var(--font-heading); color: inherit }
 
 /* Changes */

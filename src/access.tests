@@ -136,7 +136,7 @@ const for_the_family = """
 
 const for_the_historian = """
   /_calls/ancestry/* /_calls/people/* /_calls/items/* /_calls/photos/* /_calls/schedule/*
-  /_calls/places/* except /_calls/items/list /_calls/items/one /_calls/schedule/status
+  /_calls/desk/* /_calls/places/* except /_calls/items/list /_calls/items/one /_calls/schedule/status
   /_calls/places/tell_historian /_calls/places/confirm_descent
   """
 

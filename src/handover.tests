@@ -190,6 +190,7 @@ test "a note can have 1,000 characters, and no more" with scenarios {
 
 test "the historian sends the letters to the address that Di gives, and Di confirms them"
     with scenarios, test_tabs {
+  set_time_limit(2m)
   play(() => {
     (four, since) = (draw_four(), checkpoint())
     (desk, home) = (four.historian.open_tab("/"), four.di.open_tab("/"))

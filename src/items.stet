@@ -9,7 +9,13 @@ import ./schedule
 import ./state { State }
 
 // `photo_version` is none if there's no photograph, and `original` if that's where it belongs.
-pub data Item { key number: Int, description: Description, photo_version: Int?, keeper: Keeper?, original: Whereabouts? }
+pub data Item {
+  key number: Int,
+  description: Description,
+  photo_version: Int?,
+  keeper: Keeper?,
+  original: Whereabouts?,
+}
 
 // `deadline` is only sent to the keeper, while they have yet to answer.
 pub data Keeper { person: Int, name: Text, is_accepted: Bool, deadline: Moment? }

@@ -25,13 +25,28 @@ import ./time_limit
 
 // Only these functions can look inside a ranking, the sealed seed or a handover's notes. The rules
 // send nobody anything.
-claim never uses private_rows.read_as except [access.own_ranking, access.unseal, access.notes, state.State.rules]
+claim never uses private_rows.read_as except [
+  access.own_ranking,
+  access.unseal,
+  access.notes,
+  state.State.rules,
+]
 
 // No query reads the sealed seed, or any ranking but its caller's.
-claim never uses access.unseal except [drawing.make, custody.successor, custody.lapse_overdue, state.State.rules]
+claim never uses access.unseal except [
+  drawing.make,
+  custody.successor,
+  custody.lapse_overdue,
+  state.State.rules,
+]
 
 // Only these calls read a handover's notes, so the jobs that write mail can't.
-claim never uses access.notes except [handover.mine, handover.write_note, handover.mark_sent, handover.take_back_mark]
+claim never uses access.notes except [
+  handover.mine,
+  handover.write_note,
+  handover.mark_sent,
+  handover.take_back_mark,
+]
 
 // Anything else could use these to ask who has ranked what.
 claim never uses custody.successor except [custody.decline]

@@ -16,10 +16,10 @@ import ./state { Party, State, database }
 pub table Occasion | subject: Str                | opening: Str {
   drawn            | "The draw has been made"    | "This is what you've been drawn for:"
   declined         | "An item has passed to you" | "This was declined, and you were the next person drawn:"
-  lapsed | "An item has passed to you" | "This wasn't answered in time, and you were the next person drawn:"
-  enabled | "A new deadline to answer" | "Your account has been enabled, so your 21 days to answer for this start afresh:"
-  reminder | "A reminder to answer" | "You have yet to answer for this:"
-  new_limit | "A deadline to answer" | "Keepers now have 21 days to answer, and you have yet to answer for this:"
+  lapsed           | "An item has passed to you" | "This wasn't answered in time, and you were the next person drawn:"
+  enabled          | "A new deadline to answer"  | "Your account has been enabled, so your 21 days to answer for this start afresh:"
+  reminder         | "A reminder to answer"      | "You have yet to answer for this:"
+  new_limit        | "A deadline to answer"      | "Keepers now have 21 days to answer, and you have yet to answer for this:"
 }
 
 // `answer_by` has replaced `passed_to_you`, and `drawn` with any titles. An earlier version may

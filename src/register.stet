@@ -31,7 +31,12 @@ pub data Register { made_at: Moment, entries: List<Entry> }
 export query get(user: User?, db: State) -> Register? by anyone {
   made_at = try db.draw()?.made?.at
   family_tree = db.tree()
-  viewer: access.Viewer? = if user is some(reader) and access.is_family(db, reader) { access.viewer(db, reader) } else { none }
+  viewer: access.Viewer? = if user is some(reader) and access.is_family(db, reader) {
+    access.viewer(db, reader)
+  } else {
+    none
+  }
+
   entries = db.items.all().to_map().map((number, item) => {
     custody = db.custody.get(number)
     is_in_place = db.is_in_place(number)
@@ -43,7 +48,11 @@ export query get(user: User?, db: State) -> Register? by anyone {
       keeper: custody?.keeper.map(person => family_tree.name_of(person)),
       is_accepted: custody?.is_accepted == true,
       is_in_place,
-      original: if viewer is some(relative) { handover.whereabouts(db, relative, number) } else { none },
+      original: if viewer is some(relative) {
+        handover.whereabouts(db, relative, number)
+      } else {
+        none
+      },
       since: arrived_at else custody?.since else made_at,
       former_keepers: (custody?.former_keepers else []).map(person => FormerKeeper {
         name: family_tree.name_of(person),

@@ -8,6 +8,7 @@ import ./ancestry
 import ./changes
 import ./copies
 import ./custody
+import ./desk
 import ./digests
 import ./drawing
 import ./family
@@ -37,6 +38,7 @@ pub fn add(edit router: backend.Router) {
   changes.add_routes(edit router)
   copies.add_routes(edit router)
   custody.add_routes(edit router)
+  desk.add_routes(edit router)
   drawing.add_routes(edit router)
   family.add_routes(edit router)
   handover.add_routes(edit router)

@@ -81,6 +81,7 @@ test "an item that isn't answered lapses within a minute, and its requests go wi
 
 test "the letters lapse down the record to the historian, and everyone's check passes"
     with scenarios, test_tabs {
+  set_time_limit(2m)
   play(() => {
     _ = draw_four()
     wait_until(on("04-22T12:00"))

@@ -76,6 +76,8 @@ view Rules() {
       "It skips those who didn't rank it. When the items run out, everyone else is drawn as a reserve, so there's never a second draw."
     </dd>
     <dt>"A keeper has 21 days to answer"</dt>
-    <dd>"An item that they haven't accepted or declined by then passes on as a declined one does."</dd>
+    <dd>
+      "An item that they haven't accepted or declined by then passes on as a declined one does."
+    </dd>
   </dl>
 }

@@ -11,6 +11,7 @@ import ./parcels { Parcels }
 import ./relative_steps { RelativeSteps }
 import ./schedule_forms { in_full }
 import ./seal_note { SealNote }
+import ./whats_left { WhatsLeft }
 
 view Home() at "/" in Shell {
   live me = await Server.account.me()
@@ -41,6 +42,7 @@ view FamilyHome(me: Me) {
       <a class="button" href="/register">"Read the register"</a>
     </div>
     if me.person is some(person) { <Keeping person={person}/> }
+    if me.is_historian { <WhatsLeft/> }
     <Parcels/>
     <CopyRequests/>
   }

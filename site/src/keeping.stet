@@ -45,7 +45,9 @@ pub view KeeperButtons(item: Item) {
 
   <span class="row">
     if item.keeper?.is_accepted == true {
-      <span class="badge success">if item.original is none { "Received" } else { "Accepted" }</span>
+      <span class="badge success">
+        if item.original is none { "Received" } else { "Accepted" }
+      </span>
       if item.original?.is_sent != true {
         <button class="ghost" aria-label="Give up {@title}" on.click={await decline()}>
           "Give up"
@@ -72,7 +74,11 @@ pub fn with_zone(at: Moment) -> Text { locale.date_time(at, date_style: :long, t
 // Says who keeps an item, once the draw has been made.
 pub fn whereabouts(item: Item) -> Text {
   keeper = item.keeper else {
-    return if item.original is none { "Remains with the historian" } else { "Returning to the historian" }
+    return if item.original is none {
+      "Remains with the historian"
+    } else {
+      "Returning to the historian"
+    }
   }
 
   if keeper.is_accepted { "Kept by {keeper.name}" } else { "Drawn for {keeper.name}" }

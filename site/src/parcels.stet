@@ -2,6 +2,7 @@
 import calls
 import editing { Draft }
 import widgets/dialog
+import widgets/toasts
 import ../../src/handover { Parcel, Party }
 
 pub view Parcels() {
@@ -44,7 +45,9 @@ view ParcelToSend(parcel: Parcel) {
       <blockquote class="prose">{parcel.recipients_note}</blockquote>
     }
     if parcel.is_sent {
-      if not parcel.senders_note.is_blank() { <p class="prose">"Your note: " <q>{parcel.senders_note}</q></p> }
+      if not parcel.senders_note.is_blank() {
+        <p class="prose">"Your note: " <q>{parcel.senders_note}</q></p>
+      }
       <div>
         <button
           class="ghost"
@@ -85,16 +88,34 @@ view AwaitedParcel(parcel: Parcel) {
   <article class="card stack parcel">
     <Heading parcel={parcel}/>
     <p class="muted">"From {parcel.sender}"</p>
-    if not parcel.senders_note.is_blank() { <blockquote class="prose">{parcel.senders_note}</blockquote> }
-    <form edits={edit @draft} key={parcel.item} on.submit={await Server.handover.write_note(parcel.item, form)}>
+    if not parcel.senders_note.is_blank() {
+      <blockquote class="prose">{parcel.senders_note}</blockquote>
+    }
+    <form
+      edits={edit @draft}
+      key={parcel.item}
+      on.submit={
+        await Server.handover.write_note(parcel.item, form)
+        toasts.show("Your note has been saved.")
+      }
+    >
       <label>
         "Delivery note, such as an address"
-        <textarea rows="2" aria-label="Delivery note for {parcel.title}" value={edit @draft} data-never-store=""></textarea>
+        <textarea
+          rows="2"
+          aria-label="Delivery note for {parcel.title}"
+          value={edit @draft}
+          data-never-store=""
+        ></textarea>
         <small>"Only you and {parcel.sender} see it."</small>
       </label>
       <div class="row">
         <button aria-label="Save the note for {parcel.title}">"Save the note"</button>
-        <button type="button" aria-label="{parcel.title} has arrived" on.click={await confirm_arrival()}>
+        <button
+          type="button"
+          aria-label="{parcel.title} has arrived"
+          on.click={await confirm_arrival()}
+        >
           "It has arrived"
         </button>
       </div>

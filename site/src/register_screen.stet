@@ -52,13 +52,17 @@ view Entries(entries: List<Entry>) {
         "keeper" => <div>
           <span class="keeper">{entry.keeper else "None"}</span>
           if not entry.former_keepers.is_empty() {
-            <small class="former">"Passed on from {entry.former_keepers.map(with_reason).join(", ")}"</small>
+            <small class="former">
+              "Passed on from {entry.former_keepers.map(with_reason).join(", ")}"
+            </small>
           }
         </div>
         else => <div>
           <span class="standing">{standing(entry)}</span>
           <small>{locale.moment_date(entry.since)}</small>
-          if entry.original is some(original) { <small class="original">{where_original_is(original)}</small> }
+          if entry.original is some(original) {
+            <small class="original">{where_original_is(original)}</small>
+          }
         </div>
       }
     }
@@ -71,7 +75,11 @@ fn with_reason(former: FormerKeeper) -> Text {
 
 fn standing(entry: Entry) -> Text {
   if entry.keeper is none {
-    return if entry.is_in_place { "Remains with the historian" } else { "Returning to the historian" }
+    return if entry.is_in_place {
+      "Remains with the historian"
+    } else {
+      "Returning to the historian"
+    }
   }
 
   if entry.is_in_place { return "Received" }
