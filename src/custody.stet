@@ -1,6 +1,7 @@
 // A keeper accepts or declines what they've been drawn for, or else it lapses.
 import calls
 import server/backend { Tx, User }
+import server/members { Members }
 import server/store { Table }
 import ../share/succession { next_keeper }
 import ./access
@@ -29,6 +30,7 @@ export mutation decline(user: User, edit db: State, edit tx: Tx, item: Int) {
   title = db.item(item).description.title
   keeper = successor(db, tx.now, item, former_keepers)
   pass_on(edit db, item, Custody { keeper, since: tx.now, former_keepers, lapsed: held.lapsed })
+  db.set_alarm(tx.now)
   match keeper {
     some(_) => notices.tell_deadlines(db, edit tx, [item], :declined)
     none => notices.tell_historians(edit tx, :came_back(title))
@@ -43,34 +45,114 @@ fn check_in_time(db: State, held: Custody, now: Moment) {
 
 // Everything that's overdue lapses in one change, so whoever gets several items has one deadline.
 pub fn lapse_overdue(edit db: State, edit tx: Tx) {
-  overdue = db.custody.all().to_list().filter(((_, held)) => {
-    db.is_overdue(held, tx.now) and not db.is_keeper_disabled(held, tx.members)
-  })
+  lapses = lapses_due(db, tx.members, tx.now)
+  if lapses.is_empty() { return }
+  pass_on_each(edit db, lapses)
+  db.set_alarm(tx.now)
+  announce_lapses(db, edit tx, lapses)
+}
 
-  if overdue.is_empty() { return }
-  sealed = access.unseal(db, tx.now) else panic("nothing has a keeper until entries close")
+// Returns the next custody of each item that's due to lapse.
+pub fn lapses_due(db: State, accounts: Members, now: Moment) -> Map<Int, Custody> {
+  claim every item, next in result {
+    is_due(db, accounts, now, item) and is_lapse(db, now, item, next)
+  }
+
+  var overdue = db.custody.all().to_map(), lapses = Map<Int, Custody>()
+  overdue.retain(
+    (_, held) => db.is_overdue(held, now) and not db.is_keeper_disabled(held, accounts)
+  )
+  if overdue.is_empty() { return lapses }
+  sealed = access.unseal(db, now) else panic("nothing has a keeper until entries close")
   record = db.turns.all().values()
-  for (item, held) in overdue {
+  for item, held in overdue {
+    invariant every done, next in lapses {
+      is_due(db, accounts, now, done) and is_lapse(db, now, done, next)
+    }
+
     silent = held.keeper else panic("only a keeper has a deadline")
     (former_keepers, lapsed) = (held.former_keepers + [silent], held.lapsed + [silent])
     keeper = next_keeper(record, sealed.entries, item, former_keepers)
-    pass_on(edit db, item, Custody { keeper, since: tx.now, former_keepers, lapsed })
+    lapse = Custody { keeper, since: now, former_keepers, lapsed }
+    prove is_due(db, accounts, now, item)
+    prove is_lapse(db, now, item, lapse)
+    lapses[item] = lapse
   }
 
-  announce_lapses(db, edit tx, overdue)
+  lapses
 }
 
-// `overdue` has each item's custody as it was before it lapsed.
-fn announce_lapses(db: State, edit tx: Tx, overdue: [(Int, Custody)]) {
+spec fn is_due(db: State, accounts: Members, now: Moment, item: Int) -> Bool {
+  db.custody.row(item) is some(held)
+    and db.is_overdue(held, now)
+    and not db.is_keeper_disabled(held, accounts)
+}
+
+spec fn is_lapse(db: State, now: Moment, item: Int, next: Custody) -> Bool {
+  db.custody.row(item) is some(held)
+    and held.keeper is some(silent)
+    and next.former_keepers == held.former_keepers + [silent]
+    and next.lapsed == held.lapsed + [silent]
+    and access.unseal(db, now) is some(sealed)
+    and next.keeper
+      == next_keeper(db.turns.all().values(), sealed.entries, item, next.former_keepers)
+    and next.keeper != silent
+    and (if next.keeper is some(keeper) { not next.former_keepers.has(keeper) })
+    and next.since == now
+    and not next.is_accepted
+}
+
+fn pass_on_each(edit db: State, passing: Map<Int, Custody>) {
+  claim every item: Int {
+    identical(db.custody.row(item), (old db).custody.row(item))
+      or db.copy_requests.all().under(item).values().all(request => request.stage is :waiting)
+  }
+
+  claim every key: (Int, Text) {
+    saved = (old db).copy_requests.row(key)
+    is_new_keeper =
+      db.places.row(key.1) is some(place) and db.custody.row(key.0)?.keeper == place.person
+    db.copy_requests.row(key) == saved
+      or (passing.has(key.0)
+        and db.copy_requests.row(key) is none
+        and (is_new_keeper or saved?.stage != :waiting))
+  }
+
+  for item, next in passing {
+    invariant every number: Int {
+      if passing.has(number) and not _rest.has(number) {
+        identical(db.custody.row(number), passing.get(number))
+      } else {
+        identical(db.custody.row(number), (old db).custody.row(number))
+      }
+    }
+
+    invariant every key: (Int, Text) {
+      saved = (old db).copy_requests.row(key)
+      is_new_keeper =
+        passing.get(key.0)?.keeper is some(keeper) and (old db).account_of(keeper) == key.1
+      if passing.has(key.0)
+          and not _rest.has(key.0)
+          and (is_new_keeper or saved?.stage != :waiting) {
+        db.copy_requests.row(key) is none
+      } else {
+        db.copy_requests.row(key) == saved
+      }
+    }
+
+    pass_on(edit db, item, next)
+  }
+}
+
+fn announce_lapses(db: State, edit tx: Tx, lapses: Map<Int, Custody>) {
   var lost = Map<Int, List<Int>>()
-  for (item, held) in overdue {
-    if held.keeper is some(silent) { lost.get_or_insert(silent, []).push(item) }
+  for item, next in lapses {
+    if next.lapsed.last() is some(silent) { lost.get_or_insert(silent, []).push(item) }
   }
 
   for silent, items in lost { notices.tell_person(db, edit tx, silent, :lapsed(items)) }
-  items = overdue.map(((item, _)) => item)
-  notices.tell_deadlines(db, edit tx, items, :lapsed)
-  unclaimed = items.filter(item => db.custody.get(item)?.keeper is none)
+  notices.tell_deadlines(db, edit tx, lapses.keys(), :lapsed)
+  unclaimed = lapses.keys().filter(item => db.custody.get(item)?.keeper is none)
   if not unclaimed.is_empty() { notices.tell_historians(edit tx, :unclaimed(unclaimed)) }
   notices.tell_senders(db, edit tx, unclaimed)
 }
@@ -78,7 +160,6 @@ fn announce_lapses(db: State, edit tx: Tx, overdue: [(Int, Custody)]) {
 fn pass_on(edit db: State, item: Int, next: Custody) {
   db.custody.put(item, next)
   db.deliveries.remove(item)
-  db.set_alarm(next.since)
   keepers_account = if next.keeper is some(person) { db.account_of(person) } else { none }
   drop_settled_requests(edit db.copy_requests, item, keepers_account)
 }

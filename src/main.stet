@@ -36,7 +36,7 @@ claim never uses private_rows.read_as except [
 claim never uses access.unseal except [
   drawing.make,
   custody.successor,
-  custody.lapse_overdue,
+  custody.lapses_due,
   state.State.rules,
 ]
 
@@ -50,7 +50,7 @@ claim never uses access.notes except [
 
 // Anything else could use these to ask who has ranked what.
 claim never uses custody.successor except [custody.decline]
-claim never uses custody.lapse_overdue except [time_limit.watch_deadlines]
+claim never uses custody.lapses_due except [time_limit.watch_deadlines]
 claim never uses drawing.make except [drawing.make_when_due]
 
 // Only this puts it on the list of changes.

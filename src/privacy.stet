@@ -6,7 +6,7 @@
 import calls { Edit, Seen }
 import server/backend { Now, Staff, Tx, User }
 import server/backend_uploads { SavedFile }
-import server/members { Member }
+import server/members { Member, Members }
 import server/private_rows { Private }
 import ../share/catalog { Description }
 import ../share/ranking { Ranking }
@@ -16,9 +16,11 @@ import ./ancestry { Details }
 import ./changes
 import ./copies
 import ./custody
+import ./desk
 import ./digests
 import ./drawing
 import ./family
+import ./handover { Note, Parcel }
 import ./items
 import ./people
 import ./photos
@@ -57,6 +59,8 @@ pub type Query =
   | changes
   | digest(account: Text)
   | copies
+  | desk(Staff, Members)
+  | parcels
   | record
   | family
   | items
@@ -105,6 +109,8 @@ fn is_answered_alike(one: State, other: State, user: User, query: Query) -> Proo
     :changes => reads_alike(one, other, db => changes.list(user, db))
     :digest(account) => reads_alike(one, other, db => digests.untold(db, account))
     :copies => reads_alike(one, other, db => copies.mine(user, db))
+    :desk(staff, accounts) => reads_alike(one, other, db => desk.rows(staff, db, accounts))
+    :parcels => reads_alike(one, other, db => handover.mine(user, db))
     :record => reads_alike(one, other, db => drawing.record(user, db))
     :family => reads_alike(one, other, db => family.get(user, db))
     :items => reads_alike(one, other, db => items.list(user, db))
@@ -164,6 +170,31 @@ pub fn taking_part_reveals_no_ranking(
       trial.writes_alike((db, tx) => copies.withdraw(user, edit db, edit tx, item))
     :answer(seen, is_sent, reply) =>
       trial.writes_alike((db, tx) => copies.answer(user, edit db, edit tx, seen, is_sent, reply))
+  }
+}
+
+pub type HandoverMutation =
+  | write_note(item: Int, change: Edit<Note>)
+  | mark_sent(Seen<Parcel>, note: Note)
+  | take_back_mark(Seen<Parcel>)
+  | confirm_arrival(item: Int)
+
+pub fn handing_over_reveals_no_ranking(
+  trial: Trial,
+  user: User,
+  mutation: HandoverMutation,
+) -> ProofOnly<Bool> fails nothing {
+  claim result
+
+  match mutation {
+    :write_note(item, change) =>
+      trial.writes_alike((db, tx) => handover.write_note(user, edit db, edit tx, item, change))
+    :mark_sent(seen, note) =>
+      trial.writes_alike((db, tx) => handover.mark_sent(user, edit db, edit tx, seen, note))
+    :take_back_mark(seen) =>
+      trial.writes_alike((db, _) => handover.take_back_mark(user, edit db, seen))
+    :confirm_arrival(item) =>
+      trial.writes_alike((db, tx) => handover.confirm_arrival(user, edit db, edit tx, item))
   }
 }
 
@@ -229,23 +260,43 @@ pub fn editing_a_person_reveals_no_ranking(
   proof_only(end_alike(first, second, trial.secret.owner))
 }
 
-pub type AccountsMutation =
-  | set_role(id: Text, role: Role)
-  | set_disabled(id: Text, is_disabled: Bool)
-
-pub fn managing_accounts_reveals_no_ranking(
+pub fn setting_a_role_reveals_no_ranking(
   trial: Trial,
   staff: Staff,
-  mutation: AccountsMutation,
+  id: Text,
+  role: Role,
 ) -> ProofOnly<Bool> fails nothing {
   claim result
 
-  match mutation {
-    :set_role(id, role) =>
-      trial.writes_alike((db, tx) => people.set_role(staff, edit db, edit tx, id, role))
-    :set_disabled(id, is_disabled) =>
-      trial.writes_alike((db, tx) => people.set_disabled(staff, edit db, edit tx, id, is_disabled))
-  }
+  trial.writes_alike((db, tx) => people.set_role(staff, edit db, edit tx, id, role))
+}
+
+pub fn disabling_an_account_reveals_no_ranking(
+  trial: Trial,
+  staff: Staff,
+  id: Text,
+) -> ProofOnly<Bool> fails nothing {
+  claim result
+
+  (first, second) = trial.run((db, tx) => people.set_disabled(staff, edit db, edit tx, id, true))
+  prove (first.outcome is :replied(_)) == (second.outcome is :replied(_))
+  prove identical(first.outcome, second.outcome)
+  prove identical(first.db.changes, second.db.changes)
+  proof_only(end_alike(first, second, trial.secret.owner))
+}
+
+pub fn enabling_an_account_reveals_no_ranking(
+  trial: Trial,
+  staff: Staff,
+  id: Text,
+) -> ProofOnly<Bool> fails nothing {
+  claim result
+
+  (first, second) = trial.run((db, tx) => people.set_disabled(staff, edit db, edit tx, id, false))
+  prove identical(first.outcome, second.outcome)
+  prove identical(first.db.enabled_at, second.db.enabled_at)
+  prove identical(first.db.alarms, second.db.alarms)
+  proof_only(end_alike(first, second, trial.secret.owner))
 }
 
 // Inviting someone is left out, since the prover can't tell that the library makes the same account
