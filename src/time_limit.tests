@@ -124,6 +124,29 @@ test "after a long outage an item lapses once, and its next keeper has the full 
   })
 }
 
+test "an answer that races the deadline is either kept or refused" with scenarios {
+  early_by = each(1ms, 20ms)
+  play(() => {
+    di = draw_four().di
+    wait_until(deadline_of(di, 1) - early_by)
+    simulate(only: [], () => {
+      is_kept = di.post_call(Server.custody.accept(1)).status() == 200
+      wait(2s)
+      expect registered(1).keeper == if is_kept { "Di" } else { "Ann" }
+    })
+  })
+}
+
+test "a crash or a failing disk at the deadline passes the item on just once" with scenarios {
+  set_time_limit(2m)
+  play(() => {
+    wait_until(deadline_of(draw_four().di, 1) - 1s)
+    simulate(() => wait(2s))
+    wait(2m)
+    expect registered(1).keeper == "Ann" and history_of(1) == ["Di lapsed"]
+  })
+}
+
 fn set_disabled(name: Str, is_disabled: Bool) {
   historian = signed_in("historian")
   historian.send(Server.people.set_disabled(id_of(historian, name), is_disabled))

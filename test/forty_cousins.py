@@ -83,6 +83,14 @@ def passes_check(record, seal):
     return subprocess.run([sys.executable, "check_draw.py", "draw.json", seal]).returncode == 0
 
 
+def hand_over(cousin, line):
+    for item in cousin.call("items/list"):
+        if (item.get("keeper") or {}).get("person") == line[-1]:
+            cousin.call("custody/accept", item=item["number"])
+    for parcel in cousin.call("handover/mine")["awaited"]:
+        cousin.call("handover/confirm_arrival", item=parcel["item"])
+
+
 def run_draw():
     wait_for(lambda: urllib.request.urlretrieve(f"{URL}/check_draw.py", "check_draw.py"))
     historian = Browser()
@@ -102,6 +110,11 @@ def run_draw():
 
     kept = {entry["number"] for entry in Browser().call("register/get")["entries"] if entry.get("keeper")}
     assert kept == set().union(*rankings)
+
+    with ThreadPoolExecutor(8) as pool:
+        list(pool.map(hand_over, cousins, lines))
+    for row in historian.call("desk/list"):
+        assert row["stage"] == ("received" if row["number"] in kept else "remaining")
 
     first, *rest = record["turns"]
     assert not passes_check(record | {"turns": [first | {"outcome": "reserve"}] + rest}, seal)
