@@ -1,6 +1,6 @@
 # The Family Papers Draw
 
-A lottery among cousins for the keeping of a family's letters, portraits and heirlooms. The historian records the tree and the items. Relatives confirm their descent, rank what they'd care for in private, and trace their chance down from the shared ancestors. While entries are open, they see what she changes, and have three days to object to a *weighty change*, such as moving someone or adding an item. When entries close, the server draws once and publishes a register of keepers, who accept or decline their items and answer requests for copies. One server holds one family's draw. NOTES.md has the rules.
+A lottery among cousins for the keeping of a family's letters, portraits and heirlooms. The historian records the tree and the items. Relatives confirm their descent, rank what they'd care for in private, and trace their chance down from the shared ancestors. While entries are open, they see what she changes, and have three days to object to a *weighty change*, such as moving someone or adding an item. When entries close, the server draws once and publishes a register of keepers, who have 21 days to accept or decline their items, and answer requests for copies. Each original is then followed until its keeper confirms that it has arrived. One server holds one family's draw. NOTES.md has the rules.
 
     ADMIN_EMAIL=you@example.com ADMIN_PASSWORD=a-long-password stet run --watch
 
@@ -11,7 +11,7 @@ Open http://127.0.0.1:8081 and sign in with those, as the historian. Mail is pri
 2. Each turn goes down from the shared ancestors. At a fork, lines that have had more turns sit out, and the one with the lowest *ticket* is taken. That's the SHA-256 of a text such as `SEED/3/1.4.9`, for turn 3 and the line through persons 1, 4 and 9.
 3. Whoever is reached gets the highest item that's left on their list. When nothing that anyone wants is left, those not yet drawn are drawn as reserves.
 4. The seed is then published. A relative's browser makes the draw again from it, and checks that each entrant was in it once, through a line of the tree. An entrant's also checks that they were in it, and that their ranking was followed, going by the ranking and the line that the server has for them. site/public/check_draw.py checks the order with no code from the site, but doesn't have the tree or the register.
-5. The browser also checks that each item in the register went to its winner, and on down the record if it was declined, and an entrant's that they weren't passed over. It goes by the names that the register shows, so it can't tell namesakes apart. It takes the server's word that someone declined or accepted, and doesn't check the keepers that other screens show.
+5. The browser also checks that each item in the register went to its winner, and on down the record if it was declined or not answered, and an entrant's that they weren't passed over. It goes by the names that the register shows, so it can't tell namesakes apart. It takes the server's word that someone declined, accepted or didn't answer, and doesn't check the keepers that other screens show.
 
 Whoever can read the server's disk can read the seed and the rankings, and whoever can read its mail can reset a password. So have someone with no stake in the draw run it.
 
@@ -30,8 +30,13 @@ The proofs are about calls that return, and they trust Stet's store and sign-in.
 - The seal fits the sealed seed, neither ever changes, and that's the seed which is published.
 - The draw isn't made before entries close, or twice. Its record is just what that seed and the entrants' rankings give, and never changes.
 - An item's first keeper is whoever won it in the record, and an item that nobody won has none.
-- Only its keeper accepts or declines an item. It then passes to the next person drawn who ranked it and hasn't declined it, and to nobody only if there's no such person. It never arrives already accepted.
-- Only whoever holds an item answers a request for a copy. Only the asker makes, rewords or withdraws one. When an item passes on, answered requests are erased, and no waiting one is, apart from the new keeper's own.
+- Only its keeper accepts or declines an item, and only before their deadline. The only other way to lose it is for it to *lapse*. That needs it to be unaccepted, with 21 days gone since it came to them, since their account was last enabled, and since this limit began. It can't happen while their account is disabled. That an overdue item does lapse is only tested.
+- An item that's declined or lapses passes to the next person drawn who ranked it and hasn't had it, and to nobody only if there's no such person. It's saved which of the two it was. The next keeper hasn't accepted it, and their 21 days start then.
+- The start of someone's 21 days is never backdated. It's proved separately that the one function which enables an account records when it did.
+- Each original has one holder. That changes only when its recipient confirms it, and they become the holder. The recipient is a keeper who has accepted, or a historian if there's no keeper left.
+- Only the holder marks an original as sent, or takes that back, and only while it has a recipient. An accepted item doesn't pass on while it's marked.
+- Only the recipient writes the delivery note, and only the holder the sender's. Both are erased from the rows when the item arrives or passes on.
+- Only an item's keeper, or a historian if it has none, answers a request for a copy, and only while it's waiting. Only the asker makes, rewords or withdraws one. When an item passes on, answered requests are erased, and no waiting one is, apart from the new keeper's own.
 
 **Of the draw** (share/), for any seed, entrants and rankings.
 - It gives no item twice. Each winner gets the highest item that's left on their list, nobody passes while something on theirs is left, and nothing that anyone ranked is left over.
@@ -43,11 +48,12 @@ The proofs are about calls that return, and they trust Stet's store and sign-in.
 **Of who is in the draw** (src/state.stet, src/access.stet). It's given each account that has ranked and confirmed, with its own ranking less any removed items, and nobody else. Each enters through one line of descent, which is the one they confirmed if that's still in the tree. If it isn't, no other line of theirs keeps the confirmed ancestors for more generations up.
 
 **Of privacy** (src/privacy.stet, src/access.stet).
-- Changing what an entrant has ranked, or its order, makes no difference to anyone else's reply or refusal, or to the rows that their call saves. The one exception is who a declined item goes to. The proof lists the queries and mutations by hand. It includes the list of changes, and which of them go in someone's mail. It leaves out the draw itself, other mail, inviting, joining, signing in, passwords and fetching a photograph. Nothing checks what timing gives away.
+- Changing what an entrant has ranked, or its order, makes no difference to anyone else's reply or refusal, or to the rows that their call saves. The one exception is who a declined item goes to. The proof lists the queries and mutations by hand. It includes the list of changes, and which of them go in someone's mail. It leaves out the draw itself, lapsing and reminders, other mail, inviting, joining, signing in, passwords and fetching a photograph. Nothing checks what timing gives away.
 - No query's reply depends on the sealed seed.
-- The list of requests for copies that's fetched for someone has only their own, and those for items that they hold. That no reply has any other is only tested.
+- The list of requests for copies that's fetched for someone has only their own, and those for items that they keep. That no reply has any other is only tested.
+- The one function that opens a handover's notes gives them only to the item's recipient and whoever has its original. The compiler checks that only the four calls which show or write notes use it. That those put a note in no mail, and no other person's reply, is only tested.
 
-The compiler checks that only two functions and the rules open a ranking or the sealed seed. The one which opens them all is used only to make the draw, to pass on a declined item, and by the rules.
+The compiler checks that only three functions and the rules open a ranking, the sealed seed or a note. The one which opens all the rankings is used only to make the draw, to pass on an item that's declined or lapses, and by the rules.
 
 ## What's checked at run time
 That the tree has one top, no loops and at most twelve generations is checked at every change, and isn't proved.
@@ -55,16 +61,18 @@ That the tree has one top, no loops and at most twelve generations is checked at
 ## What's only tested
 - Tickets and the seal are the SHA-256 that's described above. Over many seeds, each person is drawn first as often as their trace says, and branches come in each order equally often.
 - The fan's chances add up to the whole, and the numbering of rounds.
-- Each weighty change is mailed to everyone with a place, within the hour and at most hourly, through restarts and outages. A repeated request for a copy mails its holder at most once a day. A save that changes nothing isn't listed.
+- Each weighty change is mailed to everyone with a place, within the hour and at most hourly, through restarts and outages. A repeated request for a copy mails its keeper at most once a day. A save that changes nothing isn't listed.
 - The draw does get made, and valid requests are accepted. The time to object, entering, withdrawing, accepting, declining, requests for copies and the register are compared with a plain model.
+- An overdue item lapses within a minute, and once, through crashes and outages. Deadlines, reminders, handovers, the desk and their mail are compared with a plain model. Items that fall due together share their mail. A draw that was saved before the time limit keeps its keepers.
+- Visitors and newcomers aren't told who has an original. An erased note is gone from the server's files within three days, though not from a backup.
 - The draw, declines and the mail give no more of a ranking away. No reply gives away a request for a copy or an email address.
-- Newcomers, visitors and disabled accounts are kept out. Every route is tried before the draw and after it, apart from nine that work only at one of those times, and have to refuse everyone at the other. Generated requests look for a panic.
-- The screens, the mail, a mail relay that fails, crashes during the draw, lost replies and people acting at once. A script runs a draw of forty cousins and 150 items on the built server, and checks it with check_draw.py.
+- Newcomers, visitors and disabled accounts are kept out. Every route is tried before the draw and after it, apart from thirteen that work only at one of those times, and have to refuse everyone at the other. Generated requests look for a panic.
+- The screens, the mail, a mail relay that fails, crashes during the draw, lost replies and people acting at once. A script runs a draw of forty cousins and 150 items on the built server, checks it with check_draw.py, and hands everything over.
 - The two checks of the draw. The page's is tried against a server that changes who is in the record or edits the register, and check_draw.py against every short record for a small family.
 
 ## The code
 - share/ has the tree, the chances and the draw, as plain functions that the server and the page both use.
-- src/ is the server. Start with state.stet, rules.stet and access.stet. changes.stet keeps the list of changes, and digests.stet mails it. The scenes in its .tests files share the family in hales.tests.
+- src/ is the server. Start with state.stet, rules.stet and access.stet. changes.stet keeps the list of changes, and digests.stet mails it. After the draw, custody.stet says who keeps an item, time_limit.stet watches the deadlines, and handover.stet follows the originals. The scenes in its .tests files share the family in hales.tests.
 - site/ is the page. It uses Stet's data table, tree view, sortable list, zoomable picture, uploads, dialogs, menus, tabs, toasts and combobox. The fan is drawn by hand, since there's no part for charts. It isn't in a zoomable frame, because the tree below it has the same figures as text.
 
 ## Putting it online
