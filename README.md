@@ -66,7 +66,7 @@ That the tree has one top, no loops and at most twelve generations is checked at
 - An overdue item lapses within a minute, and once, through crashes and outages. Deadlines, reminders, handovers, the desk and their mail are compared with a plain model. Items that fall due together share their mail. A draw that was saved before the time limit keeps its keepers.
 - Visitors and newcomers aren't told who has an original. An erased note is gone from the server's files within three days, though not from a backup.
 - The draw, declines and the mail give no more of a ranking away. No reply gives away a request for a copy or an email address.
-- Newcomers, visitors and disabled accounts are kept out. Every route is tried before the draw and after it, apart from thirteen that work only at one of those times, and have to refuse everyone at the other. Generated requests look for a panic.
+- Newcomers, visitors and disabled accounts are kept out. Every route is tried before the draw and after it, apart from fifteen that work only at one of those times, and have to refuse everyone at the other. Generated requests look for a panic.
 - The screens, the mail, a mail relay that fails, crashes during the draw, lost replies and people acting at once. A script runs a draw of forty cousins and 150 items on the built server, checks it with check_draw.py, and hands everything over.
 - The two checks of the draw. The page's is tried against a server that changes who is in the record or edits the register, and check_draw.py against every short record for a small family.
 

@@ -2,6 +2,7 @@ import calls { Edit, ExportCall, Seen }
 import server/access_test { Customer }
 import server/request_search
 import server/scenarios { TestClient }
+import ../share/catalog { Description }
 import ./account { joined, signed_in }
 import ./copies
 import ./custody
@@ -47,7 +48,7 @@ const only_after_the_draw = """
 
 const only_before_the_draw = """
   /_calls/places/confirm_descent /_calls/rankings/add /_calls/rankings/remove /_calls/rankings/move
-  /_calls/rankings/withdraw
+  /_calls/rankings/withdraw /_calls/items/update /_calls/items/remove
   """
 
 test "no route is left out by both tests" with scenarios {
@@ -93,12 +94,20 @@ test "while entries are open, nobody can use the routes that its test leaves out
 
 test "after the draw, nobody can use the routes that its test leaves out" with scenarios {
   once_drawn(() => {
+    (letters, newcomer) =
+      (signed_in("historian").send(Server.items.one(1)).description, joined("mal"))
+    retitling = Edit.of(letters, Description { title: "Mine" })
+    expect_refused_to_all([Server.items.update(1, retitling)], newcomer)
     expect_refused_to_all(
       [
-        Server.places.confirm_descent([1, 2, 5]), Server.rankings.add(2), Server.rankings.remove(1),
-        Server.rankings.move(1, none), Server.rankings.withdraw(),
+        Server.items.remove(1, Seen.of(letters)),
+        Server.places.confirm_descent([1, 2, 5]),
+        Server.rankings.add(2),
+        Server.rankings.remove(1),
+        Server.rankings.move(1, none),
+        Server.rankings.withdraw(),
       ],
-      joined("mal"),
+      newcomer,
     )
   })
 }
@@ -150,6 +159,7 @@ fn while_open(scene: fn()) {
   play(() => {
     historian = record_hales()
     historian.send(Server.photos.set(1, upload_of(gif)))
+    for title in ["Locket", "Medal"] { _ = historian.send(Server.items.add(Description { title })) }
     open_entries(historian)
 
     // In a set-up, these would come before the people who have to be refused an invitation.
@@ -178,10 +188,13 @@ fn wish_of(name: Str) -> Int {
   if name == access_test.names[0] { 1 } else { 2 }
 }
 
+// Each also wants an item of their own to give up again.
+fn keepsake_of(name: Str) -> Int { 4 + wish_of(name) }
+
 fn enter(name: Str) {
   relative = signed_in(name)
   relative.send(Server.places.confirm_descent([1, 2, 4 + wish_of(name)]))
-  rank(relative, [wish_of(name)])
+  rank(relative, [wish_of(name), keepsake_of(name)])
 }
 
 fn set_up_entrant(name: Str) -> Customer {
@@ -199,17 +212,7 @@ fn set_up_keeper(name: Str) -> Customer {
   historian.send(Server.people.invite("late-{name}@example.com", 8 + wish_of(name)))
   keeper.send(Server.custody.accept(wish_of(name)))
   _ = keeper.send(Server.handover.write_note(wish_of(name), Edit<Note>.of("", "{name}'s house")))
-  for is_sent in [true, false] {
-    parcel = Seen.of(keeper.send(Server.handover.mine()).awaited[0])
-    historian.send(
-      if is_sent {
-        Server.handover.mark_sent(parcel, "Parcel for {name}")
-      } else {
-        Server.handover.take_back_mark(parcel)
-      }
-    )
-  }
-
+  send_back(keeper, keepsake_of(name), "Parcel from {name}")
   keeper.send(Server.copies.ask(4, "Post it to {name}"))
   for is_sent in [false, true] {
     asker.send(Server.copies.ask(wish_of(name), "Dear {name}"))
@@ -218,6 +221,23 @@ fn set_up_keeper(name: Str) -> Customer {
   }
 
   customer
+}
+
+// A relative only has something to send once they've received it and given it up.
+fn send_back(keeper: TestClient, item: Int, note: Note) {
+  keeper.send(Server.custody.accept(item))
+  keeper.send(Server.handover.confirm_arrival(item))
+  keeper.send(Server.custody.decline(item))
+  for is_sent in [true, false, true] {
+    parcel = Seen.of(keeper.send(Server.handover.mine()).to_send[0])
+    keeper.send(
+      if is_sent {
+        Server.handover.mark_sent(parcel, note)
+      } else {
+        Server.handover.take_back_mark(parcel)
+      }
+    )
+  }
 }
 
 fn with_others(name: Str) -> Customer {
