@@ -1,16 +1,16 @@
 # Notes
 
 ## Open questions
-- **Should the historian be mailed each time a keeper accepts?** For now, yes, since she has the original and there's now someone to send it to. That's one mail for each item.
-- **What if a keeper accepts and never confirms, or whoever has an original never sends it?** For now it stays on the desk, with no time limit, and nobody can confirm for them. The same goes for an account that stays disabled.
-- **Should the 21 days wait for the mail?** For now, no, as with entries. They run while the mail relay or the server is down.
+- **May the historian set a deadline that cuts a keeper's 21 days short?** For now, no. The ticket doesn't refuse such a time, but the rule that she can't hurry a lapse has to hold, and otherwise she could take an item from anyone at a minute's notice. She's told the earliest time that she can set. If a keeper's items have different deadlines, that's the end of the last 21 days.
+- **Should a keeper get notice when her date is brought forward?** For now, none is required. Once their 21 days are over, she can replace a date that's weeks away with one that's a minute away.
+- **Should setting the same time again mail a keeper who has had a new item since?** For now, yes, since that item's deadline changes. If no deadline changes, nobody is mailed.
 
 ## Rules that always hold
 Who may see and do what:
 - **A visitor** sees the register, and nothing else. It gives each item's title, kind, date and standing, and the names of its keeper and of anyone who declined it or didn't answer, in order, saying which.
 - **A newcomer** has an account but no place in the tree. They can also write to the historian.
 - **A relative** has been given a place in the tree. They see the tree, the items, who is taking part, everyone's chance, the list of changes, the record of the draw, who has each original and whether it's on its way. They confirm their own descent, rank items, accept or decline what they're drawn for, and ask for copies.
-- **The historian** sees what a relative does, and everyone's email address. Only she records the tree and the items, gives out places and sets the closing time. She may take a place and enter like anyone else. In a handover, the historians count as one.
+- **The historian** sees what a relative does, and everyone's email address. Only she records the tree and the items, gives out places, and sets the closing time or a keeper's deadline. She may take a place and enter like anyone else. In a handover, the historians count as one.
 - **Whoever runs the server** is trusted, as README.md says. They can read the seed and the rankings.
 
 Before the draw:
@@ -36,8 +36,12 @@ The draw, and after:
 - Whoever is drawn gets the highest item on their list that's left. Nobody gets an item that they didn't rank.
 - Each item has at most one keeper. The first is whoever won it, and only its keeper can accept or decline it.
 - A keeper loses an item only by declining it, giving it up, or leaving it unanswered for their full 21 days. The historian can't hurry that.
-- The 21 days run from when the item comes to them. From the deadline, accepting and declining are refused, and the item *lapses*, within a minute or once the server is back.
-- Nothing lapses while its keeper's account is disabled. Enabling it starts the 21 days afresh.
+- The 21 days run from when the item comes to them. Their *deadline* is the end of those, or a later date that the historian has set. From the deadline, accepting and declining are refused, and the item *lapses*, within a minute or once the server is back.
+- The historian's date covers everything that one keeper has yet to answer when she sets it. It changes no other keeper's deadline, doesn't pass on with an item, and doesn't cover one that reaches them later.
+- She can set it again until it has passed. She's refused, and told why, for a time that has passed or is more than 90 days away, and for a keeper who is disabled or has nothing to answer.
+- The deadline that a keeper is shown is the one that counts, through restarts too.
+- Nothing lapses while its keeper's account is disabled. Enabling it starts the 21 days afresh, and they have until the end of those or her date, whichever is later.
+- A lapse shows no more of anyone's ranking than a decline does.
 - An item that's declined or lapses passes to the next person drawn who ranked it, and never returns to an earlier keeper.
 - A relative's browser checks the register against the record, and a failure names the item. Each item's first keeper is its winner, and one that nobody won has none. Those who declined it or didn't answer, and then its keeper, come in the record's order of passing on, with nobody twice. An entrant's also checks that they weren't passed over for an item that they ranked.
 - A request for a copy is seen only by whoever asked and the item's keeper, or the historian if it has none. Only they answer it, once, and only the asker withdraws it.
@@ -67,10 +71,13 @@ Handing over:
 - If the person drawn has nothing left on their list, their line keeps its turn.
 - A declined item goes on down the record from the turn in which it was won, through the reserves, and then round to the beginning. That doesn't count as a turn, and the one who declined gets nothing in its place.
 - A keeper who has accepted can give the item up later, and it passes on in the same way. The register says that they declined it. If they have the original, it stays with them until its next recipient confirms it.
-- A keeper's home screen gives their deadline in their own time zone, and mail gives it in GMT. They're mailed it when an item comes to them or their account is enabled, and reminded once, after 14 days. A delayed mail leaves out what they no longer have to answer by that deadline, and is dropped if that's everything.
+- A keeper's home screen gives their deadline in their own time zone, and mail gives it in GMT. They're mailed it when an item comes to them, their account is enabled or the historian changes it. They're reminded once, seven days before it, unless it was already that close when she set it. No reminder comes for a deadline that was replaced. A delayed mail leaves out what they no longer have to answer by that deadline, and is dropped if that's everything.
+- Time to answer runs while the mail relay or the server is down.
+- The historian can't set a deadline for an item that's overdue, even in the moment before it lapses. A historian who is a keeper can set her own.
 - Items with the very same deadline share a reminder. Items that lapse together share one mail to whoever lost them, and one to whoever gets them, for whom they then have the same deadline.
 - In a draw that was made before there was a time limit, every original is with the historian. Anyone yet to answer has 21 days from this version's first start, and is mailed the deadline.
-- The holder is mailed when an original gets a recipient. The recipient is mailed the first time that it's marked as sent, even if the mark is then taken back. Taking it back erases the sender's note.
+- A handover has no time limit, and nobody can confirm for its recipient. It stays on the desk, as does an item whose keeper stays disabled.
+- The holder is mailed when an original gets a recipient, so the historian is mailed at each acceptance of one that she has. The recipient is mailed the first time that it's marked as sent, even if the mark is then taken back. Taking it back erases the sender's note.
 - On the historian's desk, an original that's returning to her counts as to be sent, or on the way.
 - A historian who is drawn for an item confirms its arrival like anyone else, and then has it as a relative.
 - An item with no keeper remains with the historian, who answers requests for copies of it. She's mailed if one that was declined or lapsed comes back to her.
