@@ -15,6 +15,7 @@ import ./photos
 import ./places
 import ./rankings
 import ./schedule
+import ./time_limit
 
 // These two tests find each export by themselves. They fail if one relative can see or change
 // what's another's, or if anyone can use what isn't for them.
@@ -43,7 +44,7 @@ test "after the draw, each route keeps people to what's theirs" with scenarios {
 const only_after_the_draw = """
   /_calls/custody/accept /_calls/custody/decline /_calls/copies/ask /_calls/copies/answer
   /_calls/handover/confirm_arrival /_calls/handover/mark_sent /_calls/handover/take_back_mark
-  /_calls/handover/write_note
+  /_calls/handover/write_note /_calls/time_limit/set_deadline
   """
 
 const only_before_the_draw = """
@@ -86,6 +87,7 @@ test "while entries are open, nobody can use the routes that its test leaves out
         Server.handover.take_back_mark(Seen.of(letters_for(5))),
         Server.copies.ask(1, "Please"),
         Server.copies.answer(Seen.of(request), true, ""),
+        Server.time_limit.set_deadline(5, Clock.now() + 720h),
       ],
       newcomer,
     )
@@ -145,7 +147,8 @@ const for_the_family = """
 
 const for_the_historian = """
   /_calls/ancestry/* /_calls/people/* /_calls/items/* /_calls/photos/* /_calls/schedule/*
-  /_calls/desk/* /_calls/places/* except /_calls/items/list /_calls/items/one /_calls/schedule/status
+  /_calls/desk/* /_calls/time_limit/* /_calls/places/*
+  except /_calls/items/list /_calls/items/one /_calls/schedule/status
   /_calls/places/tell_historian /_calls/places/confirm_descent
   """
 
@@ -159,7 +162,10 @@ fn while_open(scene: fn()) {
   play(() => {
     historian = record_hales()
     historian.send(Server.photos.set(1, upload_of(gif)))
-    for title in ["Locket", "Medal"] { _ = historian.send(Server.items.add(Description { title })) }
+    for title in ["Locket", "Medal", "Bible", "Map"] {
+      _ = historian.send(Server.items.add(Description { title }))
+    }
+
     open_entries(historian)
 
     // In a set-up, these would come before the people who have to be refused an invitation.
@@ -191,10 +197,13 @@ fn wish_of(name: Str) -> Int {
 // Each also wants an item of their own to give up again.
 fn keepsake_of(name: Str) -> Int { 4 + wish_of(name) }
 
+// And one that they leave unanswered, so that their deadline can be set.
+fn unanswered_of(name: Str) -> Int { 6 + wish_of(name) }
+
 fn enter(name: Str) {
   relative = signed_in(name)
   relative.send(Server.places.confirm_descent([1, 2, 4 + wish_of(name)]))
-  rank(relative, [wish_of(name), keepsake_of(name)])
+  rank(relative, [wish_of(name), keepsake_of(name), unanswered_of(name)])
 }
 
 fn set_up_entrant(name: Str) -> Customer {
@@ -220,6 +229,7 @@ fn set_up_keeper(name: Str) -> Customer {
     keeper.send(Server.copies.answer(Seen.of(request), is_sent, ""))
   }
 
+  historian.send(Server.time_limit.set_deadline(4 + wish_of(name), Clock.now() + 720h))
   customer
 }
 

@@ -40,7 +40,7 @@ export mutation decline(user: User, edit db: State, edit tx: Tx, item: Int) {
 }
 
 fn check_in_time(db: State, held: Custody, now: Moment) {
-  if db.is_overdue(held, now) { fail calls.invalid("Your 21 days to answer have run out.") }
+  if db.is_overdue(held, now) { fail calls.invalid("Your time to answer has run out.") }
 }
 
 // Everything that's overdue lapses in one change, so whoever gets several items has one deadline.

@@ -17,9 +17,10 @@ pub table Occasion | subject: Str                | opening: Str {
   drawn            | "The draw has been made"    | "This is what you've been drawn for:"
   declined         | "An item has passed to you" | "This was declined, and you were the next person drawn:"
   lapsed           | "An item has passed to you" | "This wasn't answered in time, and you were the next person drawn:"
-  enabled          | "A new deadline to answer"  | "Your account has been enabled, so your 21 days to answer for this start afresh:"
+  enabled          | "A new deadline to answer"  | "Your account has been enabled, so you have at least 21 days from then to answer for this:"
   reminder         | "A reminder to answer"      | "You have yet to answer for this:"
   new_limit        | "A deadline to answer"      | "Keepers now have 21 days to answer, and you have yet to answer for this:"
+  set_by_historian | "A new deadline to answer"  | "The historian has set a new deadline for you to answer for this:"
 }
 
 // `answer_by` has replaced `passed_to_you`, and `drawn` with any titles. An earlier version may
@@ -148,7 +149,7 @@ fn Notice.wording(self, db: State) -> (Text, Text) {
     )
     :lapsed(items) => (
       "Your time to answer has run out",
-      "You didn't accept or decline within 21 days, so this has lapsed, and passed on:\n\n{titles(db, items)}\n\nYou can still ask for a copy.",
+      "You didn't accept or decline by your deadline, so this has lapsed, and passed on:\n\n{titles(db, items)}\n\nYou can still ask for a copy.",
     )
     :unclaimed(items) => (
       "An item has come back to you",

@@ -50,6 +50,7 @@ pub fn add(edit router: backend.Router) {
   register.add_routes(edit router)
   reset.add_routes(edit router)
   schedule.add_routes(edit router)
+  time_limit.add_routes(edit router)
   router.stream("GET /photos/:number", photos.send)
   backend.add_sign_out(edit router, database)
   router.background(() => drawing.make_when_due())

@@ -118,10 +118,22 @@ pub State is saved_state.Stored {
     proved require kept_winners
 
     kept_keepers = tx.keeps_rule(
-      "only its keeper accepts or declines an item, until their 21 days are up",
+      "only its keeper accepts or declines an item, until their time is up",
       is_the_draw or only_own_custody(before, after, caller, now),
     )
     proved require kept_keepers
+
+    kept_dates = tx.keeps_rule(
+      "only the historian sets a deadline, and it doesn't pass on with the item",
+      is_the_draw or only_historian_extends(before, after, is_historian),
+    )
+    proved require kept_dates
+
+    kept_date_limits = tx.keeps_rule(
+      "a deadline is set within 90 days, for an enabled keeper with time left, who keeps their 21 days",
+      is_the_draw or extends_within_limits(before, after, tx.members, now),
+    )
+    proved require kept_date_limits
 
     kept_in_time = tx.keeps_rule(
       "an item that's overdue can only lapse, and no other is said to have",
@@ -470,14 +482,19 @@ fn only_own_words(before: State, after: State, caller: Str) -> Bool {
 // ## Keepers
 
 fn only_own_custody(before: State, after: State, caller: Str, now: Moment) -> Bool {
-  after.custody.all_changes(before.custody, (_, earlier, _) => {
+  after.custody.all_changes(before.custody, (_, earlier, later) => {
     held = earlier else return false
-    has_had_21_days(before, held, now)
+    is_out_of_time(before, held, now)
+      or later == Custody { ..held, extended_to: later?.extended_to }
       or (before.places.get(caller) is some(place) and held.keeper == place.person)
   })
 }
 
 // This doesn't use `State.deadline`, so that a mistake in that would break a rule.
+fn is_out_of_time(db: State, held: Custody, now: Moment) -> Bool {
+  has_had_21_days(db, held, now) and now >= (held.extended_to else now)
+}
+
 fn has_had_21_days(db: State, held: Custody, now: Moment) -> Bool {
   not held.is_accepted
     and now >= held.since + 24h * 21
@@ -487,10 +504,35 @@ fn has_had_21_days(db: State, held: Custody, now: Moment) -> Bool {
     and now >= (db.enabled_at.get(keeper) else held.since) + 24h * 21
 }
 
+fn only_historian_extends(before: State, after: State, is_historian: Bool) -> Bool {
+  after.custody.all_changes(before.custody, (_, old_row, new_row) => {
+    (some(earlier), some(later)) = (old_row, new_row) else return false
+    if later.keeper != earlier.keeper { return later.extended_to is none }
+    is_historian or later.extended_to == earlier.extended_to
+  })
+}
+
+fn extends_within_limits(
+  before: State,
+  after: State,
+  accounts: members.Members,
+  now: Moment,
+) -> Bool {
+  after.custody.all_changes(before.custody, (_, old_row, new_row) => {
+    (some(earlier), some(later)) = (old_row, new_row) else return false
+    if later.keeper != earlier.keeper or later.extended_to == earlier.extended_to { return true }
+    later.extended_to is some(deadline)
+      and now < deadline <= now + 24h * 90
+      and has_had_21_days(before, earlier, deadline)
+      and not is_out_of_time(before, earlier, now)
+      and not before.is_keeper_disabled(earlier, accounts)
+  })
+}
+
 fn lapses_when_overdue(before: State, after: State, now: Moment) -> Bool {
   after.custody.all_changes(before.custody, (_, old_row, new_row) => {
     (some(earlier), some(later)) = (old_row, new_row) else return false
-    if not has_had_21_days(before, earlier, now) { return later.lapsed == earlier.lapsed }
+    if not is_out_of_time(before, earlier, now) { return later.lapsed == earlier.lapsed }
     earlier.keeper is some(silent)
       and later.keeper != silent
       and later.lapsed == earlier.lapsed + [silent]
@@ -504,7 +546,7 @@ fn spares_the_disabled(
   now: Moment,
 ) -> Bool {
   after.custody.all_old_rows(before.custody, held => {
-    if not has_had_21_days(before, held, now) { return true }
+    if not is_out_of_time(before, held, now) { return true }
     account = before.account_of(held.keeper else return true) else return true
     accounts.get(account)?.disabled != true
   })

@@ -58,13 +58,14 @@ const the_draw = 1
 
 // People are given by their numbers in the tree. `keeper` is none once everyone who ranked the item
 // has declined it or let it lapse. `former_keepers` has them all in order, and `lapsed` has those
-// who didn't answer.
+// who didn't answer. `extended_to` is the date that the historian last set for this keeper.
 pub data Custody {
   keeper: Int?,
   since: Moment,
   is_accepted: Bool = false,
   former_keepers: List<Int> = [],
   lapsed: List<Int> = [],
+  extended_to: Moment? = none,
 }
 
 pub Custody is store.Row { former_keepers as "declined_by" }
@@ -239,6 +240,11 @@ pub fn State.is_open(self, now: Moment) -> Bool { @draw() is not none and not @i
 
 // When the keeper's time runs out. Returns none if there's nothing to answer.
 pub fn State.deadline(self, held: Custody) -> Moment? {
+  usual = try @end_of_21_days(held)
+  max(usual, held.extended_to else usual)
+}
+
+pub fn State.end_of_21_days(self, held: Custody) -> Moment? {
   if held.is_accepted { return none }
   enabled_at = @enabled_at.get(try held.keeper) else held.since
   max(max(held.since, enabled_at), try @limit_began_at) + time_to_answer
@@ -252,9 +258,11 @@ pub fn State.is_overdue(self, held: Custody, now: Moment) -> Bool {
 }
 
 pub fn State.is_keeper_disabled(self, held: Custody, accounts: members.Members) -> Bool {
-  held.keeper is some(keeper)
-    and @account_of(keeper) is some(account)
-    and accounts.get(account)?.disabled == true
+  held.keeper is some(keeper) and @is_disabled(keeper, accounts)
+}
+
+pub fn State.is_disabled(self, person: Int, accounts: members.Members) -> Bool {
+  @account_of(person) is some(account) and accounts.get(account)?.disabled == true
 }
 
 // Whoever has an item's original.

@@ -415,7 +415,7 @@ fn unanswered_for(time: Duration) -> State {
 }
 
 const overdue_rule = "an item that's overdue can only lapse, and no other is said to have"
-const keepers_rule = "only its keeper accepts or declines an item, until their 21 days are up"
+const keepers_rule = "only its keeper accepts or declines an item, until their time is up"
 
 fn lapse(edit db: State) {
   db.custody.put(1, Custody { keeper: 3, since: Moment.epoch(), former_keepers: [2], lapsed: [2] })
@@ -436,8 +436,10 @@ test "an item lapses only after its keeper's full 21 days, and never once it's a
   expect broken_by(caller, before, lapse) == keepers_rule
 }
 
-test "nothing lapses while its keeper's account is disabled" {
-  var before = unanswered_for(504h), tx = saved_state.fake_tx("", Moment.epoch())
+// Like `broken_by` for the historian, when Ann's account is disabled.
+fn broken_while_disabled(take start: State, make_edit: fn(edit State)) -> Text? {
+  var before = start
+  var tx = saved_state.fake_tx("historian", Moment.epoch(), Role.historian.rank())
   id = members.add_account(edit tx, "ann@example.com", members.no_password(), database)
     .to_member().id
   before.places.remove("ann")
@@ -445,9 +447,13 @@ test "nothing lapses while its keeper's account is disabled" {
   before.rankings.put(id, Private<Ranking>.new(id, [1]))
   members.disable(edit tx, id, members.allowed_by_app(), database)
   var after = copy before
-  lapse(edit after)
+  make_edit(edit after)
   saved_state.run_rules(before, after, edit tx)
-  expect tx.broken_rule.map(rule => "{rule.text()}")
+  tx.broken_rule.map(rule => "{rule.text()}")
+}
+
+test "nothing lapses while its keeper's account is disabled" {
+  expect broken_while_disabled(unanswered_for(504h), lapse)
     == "nothing lapses while its keeper's account is disabled"
 }
 
@@ -478,6 +484,69 @@ test "a keeper answers only before their deadline" {
   )
   expected: Text? = if time == 504h { overdue_rule } else { none }
   expect broken_by("ann", unanswered_for(time), db => db.custody.put(1, answered)) == expected
+}
+
+fn extend(edit db: State, time_left: Duration) {
+  _ = db.custody.update(1, held => held.extended_to = Moment.epoch() + time_left)
+}
+
+// Ann's 21 days are long over, and the historian's date is this far away.
+fn extended_by(time_left: Duration) -> State {
+  var db = unanswered_for(900h)
+  extend(edit db, time_left)
+  db
+}
+
+test "an item lapses at the historian's date, and can be answered until then" {
+  expect broken_by("", extended_by(0ms), lapse) is none
+  expect broken_by(each("", "historian"), extended_by(1ms), lapse) == keepers_rule
+
+  expect broken_by("ann", extended_by(1ms), give_up) is none
+  expect broken_by("ann", extended_by(0ms), give_up) == overdue_rule
+
+  var enabled = extended_by(0ms)
+  enabled.enabled_at.put(2, Moment.epoch() - 503h)
+  expect broken_by("", enabled, lapse) == keepers_rule
+}
+
+test "only the historian sets a deadline, and it doesn't pass on with the item" {
+  rule = "only the historian sets a deadline, and it doesn't pass on with the item"
+  expect broken_by("historian", extended_by(1h), db => extend(edit db, 2h)) is none
+  expect broken_by(each("ann", "bo", ""), extended_by(1h), db => extend(edit db, 2h)) == rule
+  expect broken_by("ann", extended_by(1h), db => {
+    give_up(edit db)
+    extend(edit db, 1h)
+  }) == rule
+}
+
+test "in setting a deadline, the historian doesn't answer for the keeper" {
+  expect broken_by("historian", extended_by(1h), db => {
+    extend(edit db, 2h)
+    _ = db.custody.update(1, held => held.is_accepted = true)
+  }) == keepers_rule
+}
+
+test "a deadline is set within its limits, and never cuts the 21 days short" {
+  rule = "a deadline is set within 90 days, for an enabled keeper with time left, who keeps their 21 days"
+  for (before, time_left, is_allowed) in [
+    (unanswered_for(4h), 500h, true),
+    (unanswered_for(4h), 500h - 1ms, false),
+    (unanswered_for(4h), 2_160h, true),
+    (unanswered_for(4h), 2_160h + 1ms, false),
+    (unanswered_for(504h), 1h, false),
+    (extended_by(1h), 1ms, true),
+    (extended_by(1h), 0ms, false),
+    (extended_by(0ms), 1h, false),
+    (accepted(), 900h, false),
+  ] {
+    expected: Text? = if is_allowed { none } else { rule }
+    expect broken_by("historian", before, db => extend(edit db, time_left)) == expected
+  }
+
+  expect broken_while_disabled(extended_by(1h), db => extend(edit db, 2h)) == rule
+  expect broken_by("historian", extended_by(1h), db => {
+    _ = db.custody.update(1, held => held.extended_to = none)
+  }) == rule
 }
 
 test "an alarm isn't removed before its deadline" {

@@ -1,4 +1,8 @@
-// A keeper has 21 days to accept or decline. `State.deadline` says when those end.
+// A keeper has 21 days to accept or decline, unless the historian gives them longer.
+// `State.deadline` says when their time ends.
+import calls
+import time
+import server/backend { Staff }
 import server/jobs
 import server/rules
 import server/saved_state { Tx }
@@ -25,6 +29,64 @@ pub fn start_afresh(edit db: State, edit tx: Tx, person: Int) {
   db.enabled_at.put(person, tx.now)
   db.set_alarm(tx.now)
   notices.tell_deadlines(db, edit tx, items_where(db, held => held.keeper == person), :enabled)
+}
+
+const furthest_deadline = 2_160h  // 90 days
+
+// Covers everything that this person has yet to answer.
+export mutation set_deadline(
+  _historian: Staff,
+  edit db: State,
+  edit tx: Tx,
+  keeper: Int,
+  deadline: Moment,
+) {
+  if db.is_disabled(keeper, tx.members) {
+    fail calls.invalid("Their account is disabled, so they have no deadline.", field: "keeper")
+  }
+
+  // An overdue item is about to lapse, and it's too late to stop that.
+  items = items_where(
+    db,
+    held => held.keeper == keeper and db.deadline(held) is some(current) and current > tx.now,
+  )
+  if items.is_empty() {
+    fail calls.invalid("They have nothing to answer.", field: "keeper")
+  }
+
+  check_time(db, items, deadline, tx.now)
+
+  is_news = items.any(item => db.deadline(custody_of(db, item)) != deadline)
+  for item in items {
+    db.custody.put(item, Custody { ..custody_of(db, item), extended_to: deadline })
+  }
+
+  if not is_news { return }
+  if not db.alarms.has(deadline) { db.alarms.put(deadline, Alarm {}) }
+  notices.tell_deadlines(db, edit tx, items, :set_by_historian)
+}
+
+fn check_time(db: State, items: [Int], deadline: Moment, now: Moment) {
+  if deadline <= now {
+    fail calls.invalid("That time has already passed.", field: "deadline")
+  }
+
+  if deadline > now + furthest_deadline {
+    fail calls.invalid("That's more than 90 days away.", field: "deadline")
+  }
+
+  earliest = items.filter_map(item => db.end_of_21_days(custody_of(db, item))).max() else return
+  if deadline >= earliest { return }
+
+  // Only whole seconds are shown, so this rounds up.
+  fail calls.invalid(
+    "A keeper has a full 21 days for each item, so their deadline can't be before {time.format_http(earliest + 999ms)}.",
+    field: "deadline",
+  )
+}
+
+fn custody_of(db: State, item: Int) -> Custody {
+  db.custody.get(item) else panic("it has a keeper")
 }
 
 fn items_where(db: State, test: fn(Custody) -> Bool) -> List<Int> {

@@ -8,6 +8,7 @@ import ./hales { draw_four, mails_to, on, registered, sign_in_four, wait_until }
 import ./items
 import ./main { play }
 import ./people { id_of }
+import ./time_limit
 
 fn deadline_of(keeper: TestClient, item: Int) -> Moment {
   keeper.send(Server.items.one(item)).keeper?.deadline else panic("they have nothing to answer")
@@ -100,11 +101,15 @@ test "the letters lapse down the record to the historian, and everyone's check p
     expect tab.texts(css(".standing"))[0] == "Remains with the historian"
     expect tab.texts(css(".former"))
       == ["Passed on from Di (no answer), Ann (declined), Bo (no answer), Cy (no answer)"]
-    for name in ["historian", "di", "ann", "bo", "cy"] {
-      verdicts = signed_in(name).open_tab("/draw?part=checking").texts(css(".checks .badge"))
-      expect verdicts == List.filled(if name == "historian" { 4 } else { 6 }, Text("True"))
-    }
+    expect_checks_to_pass()
   })
+}
+
+fn expect_checks_to_pass() {
+  for name in ["historian", "di", "ann", "bo", "cy"] {
+    verdicts = signed_in(name).open_tab("/draw?part=checking").texts(css(".checks .badge"))
+    expect verdicts == List.filled(if name == "historian" { 4 } else { 6 }, Text("True"))
+  }
 }
 
 test "after a long outage an item lapses once, and its next keeper has the full time"
@@ -251,5 +256,173 @@ test "a reminder that's held up is dropped once it's too late, or has been answe
     wait(30m)
     expect mails_to("di", since, "reminder").is_empty()
     expect mails_to("di", since, "run out").size == if has_accepted { 0 } else { 1 }
+  })
+}
+
+// ## A deadline that the historian sets
+
+fn person_of(name: Str) -> Int {
+  everyone = signed_in("historian").send(Server.people.list())
+  everyone.first_where(it => it.email == "{name}@example.com")?.person else panic("no place")
+}
+
+// Returns why the historian was refused, if she was.
+fn refusal_for(name: Str, deadline: Moment) -> Text? {
+  signed_in("historian").send(Server.time_limit.set_deadline(person_of(name), deadline)) catch e {
+    expect e.kind is :invalid
+    return e.message
+  }
+
+  none
+}
+
+fn set_on(day: Str, name: Str, deadline: Str) {
+  wait_until(on("{day}T12:00"))
+  expect refusal_for(name, on("{deadline}T12:00")) is none
+}
+
+test "a date that's set counts through a restart, and the item then lapses as any other does"
+    with scenarios, test_tabs {
+  set_time_limit(2m)
+  play(() => {
+    _ = draw_four()
+    set_on("04-10", "di", "05-10")
+    wait_until(on("05-01T12:00"))
+    kill()
+    start([])
+    wait_until(on("05-10T11:59"))
+    di = signed_in("di")
+    expect registered(1).keeper == "Di" and deadline_of(di, 1) == on("05-10T12:00")
+    wait_until(on("05-10T12:00"))
+    expect di.send(Server.custody.accept(1)) fails e and e.kind is :invalid | :forbidden
+
+    wait_until(on("05-10T12:01"))
+    expect registered(1).keeper == "Ann" and history_of(1) == ["Di lapsed"]
+    expect day_of(deadline_of(signed_in("ann"), 1)) == "2027-05-31"
+    expect anonymous().open_tab("/register").texts(css(".former"))
+      == ["Passed on from Di (no answer)"]
+    expect_checks_to_pass()
+  })
+}
+
+test "only a historian sets a deadline, within 90 days, for someone with something to answer"
+    with scenarios {
+  play(() => {
+    four = draw_four()
+    setting = Server.time_limit.set_deadline(person_of("di"), on("05-10T12:00"))
+    wait_until(on("04-10T12:00"))
+    since = checkpoint()
+    for relative in [four.di, four.ann] {
+      expect relative.send(setting) fails e and e.kind is :forbidden
+    }
+
+    expect anonymous().post_call(setting).status() == 401
+    expect refusal_for("ann", on("05-10T12:00")) == "They have nothing to answer."
+    expect refusal_for("di", on("04-09T12:00")) == "That time has already passed."
+    expect refusal_for("di", on("07-09T12:01")) == "That's more than 90 days away."
+    expect day_of(deadline_of(four.di, 1)) == "2027-04-21" and mails_to("di", since).is_empty()
+
+    expect refusal_for("di", on("07-09T12:00")) is none
+    expect deadline_of(four.di, 1) == on("07-09T12:00")
+    four.di.send(Server.custody.accept(1))
+    expect refusal_for("di", on("07-01T12:00")) == "They have nothing to answer."
+  })
+}
+
+test "her date is for one keeper, and doesn't pass on with the item" with scenarios {
+  play(() => {
+    four = draw_four(ann_wants: [2, 1])
+    set_on("04-10", "di", "06-30")
+    wait_until(on("04-21T11:59"))
+    expect registered(2).keeper == "Ann"
+    wait_until(on("04-21T12:01"))
+    expect history_of(2) == ["Ann lapsed"] and registered(1).keeper == "Di"
+
+    wait_until(on("04-25T12:00"))
+    four.di.send(Server.custody.decline(1))
+    expect deadline_of(four.ann, 1) == registered(1).since + 24h * 21
+    wait_until(on("05-16T11:59"))
+    expect registered(1).keeper == "Ann"
+    wait_until(on("05-16T12:01"))
+    expect registered(1).keeper == "Bo"
+  })
+}
+
+test "her date doesn't cover an item that comes later, unless she sets it again" with scenarios {
+  is_set_again = each(true, false)
+  play(() => {
+    four = draw_four(ann_wants: [2, 1])
+    set_on("04-10", "ann", "06-30")
+    four.di.send(Server.custody.decline(1))
+    expect day_of(deadline_of(four.ann, 1)) == "2027-05-01"
+    if is_set_again {
+      wait(1m)
+      since = checkpoint()
+      set_on("04-11", "ann", "06-30")
+      expect mails_to("ann", since) is [mail] and mail.contains("War letters\nEdith's diary")
+    }
+
+    wait_until(on("05-01T12:01"))
+    expect registered(1).keeper == if is_set_again { "Ann" } else { "Bo" }
+    expect registered(2).keeper == "Ann"
+  })
+}
+
+test "she can bring her date forward, but can't cut short the 21 days for any item" with scenarios {
+  play(() => {
+    four = draw_four(ann_wants: [2, 1])
+    wait_until(on("04-10T12:00"))
+    four.di.send(Server.custody.decline(1))
+    full_time = deadline_of(four.ann, 1)
+    set_on("04-11", "ann", "06-30")
+    for too_soon in [on("04-11T12:05"), on("04-25T12:00"), full_time - 1ms] {
+      expect refusal_for("ann", too_soon) is some(why)
+        and why.contains("can't be before Sat, 01 May 2027 12:00")
+    }
+
+    expect refusal_for("ann", full_time) is none
+    wait_until(on("05-01T11:59"))
+    expect [1, 2].all(item => registered(item).keeper == "Ann")
+    wait_until(on("05-01T12:01"))
+    expect history_of(1) == ["Di declined", "Ann lapsed"] and history_of(2) == ["Ann lapsed"]
+  })
+}
+
+test "a keeper who is enabled again has until her date or the end of 21 days, whichever is later"
+    with scenarios {
+  (enabled_on, last_day, in_mail) = each(("05-02", "06-30", "30 Jun"), ("07-05", "07-26", "26 Jul"))
+  play(() => {
+    _ = draw_four()
+    set_on("04-10", "di", "06-30")
+    wait_until(on("05-01T12:00"))
+    set_disabled("di", true)
+    expect refusal_for("di", on("07-10T12:00"))
+      == "Their account is disabled, so they have no deadline."
+
+    wait_until(on("{enabled_on}T12:00"))
+    since = checkpoint()
+    set_disabled("di", false)
+    expect "{deadline_of(signed_in("di"), 1)}".starts_with("2027-{last_day}T12:00")
+    expect mails_to("di", since) is [mail] and mail.contains("{in_mail} 2027 12:00")
+    wait_until(on("{last_day}T11:59"))
+    expect registered(1).keeper == "Di" and mails_to("di", since, "reminder").size == 1
+    wait_until(on("{last_day}T12:01"))
+    expect registered(1).keeper == "Ann"
+  })
+}
+
+test "a new date that races the deadline is either kept or refused" with scenarios {
+  early_by = each(0ms, 1ms, 20ms)
+  play(() => {
+    historian = draw_four().historian
+    set_on("04-10", "di", "04-24")
+    setting = Server.time_limit.set_deadline(person_of("di"), on("05-10T12:00"))
+    wait_until(on("04-24T12:00") - early_by)
+    simulate(only: [], () => {
+      status = historian.post_call(setting).status()
+      expect status == 400 or (status == 200 and early_by > 0ms)
+      wait(2s)
+      expect registered(1).keeper == if status == 200 { "Di" } else { "Ann" }
+    })
   })
 }
