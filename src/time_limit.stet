@@ -55,15 +55,23 @@ export mutation set_deadline(
   }
 
   check_time(db, items, deadline, tx.now)
+  set_alarm_at(edit db, edit tx, deadline)
 
   is_news = items.any(item => db.deadline(custody_of(db, item)) != deadline)
   for item in items {
     db.custody.put(item, Custody { ..custody_of(db, item), extended_to: deadline })
   }
 
-  if not is_news { return }
+  if is_news {
+    notices.tell_deadlines(db, edit tx, items, :set_by_historian)
+  }
+}
+
+// Call this before giving anyone the deadline. If it's too close for a reminder, this uses that up,
+// so that it goes only to those who had the same deadline already.
+fn set_alarm_at(edit db: State, edit tx: Tx, deadline: Moment) {
   if not db.alarms.has(deadline) { db.alarms.put(deadline, Alarm {}) }
-  notices.tell_deadlines(db, edit tx, items, :set_by_historian)
+  if deadline <= tx.now + state.time_after_reminder { remind(edit db, edit tx, deadline) }
 }
 
 fn check_time(db: State, items: [Int], deadline: Moment, now: Moment) {

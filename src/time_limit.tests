@@ -426,3 +426,86 @@ test "a new date that races the deadline is either kept or refused" with scenari
     })
   })
 }
+
+test "each new date is mailed once, with a reminder unless it's within seven days" with scenarios {
+  play(() => {
+    _ = draw_four()
+    wait_until(on("04-20T11:00"))
+    var since = checkpoint()
+    set_on("04-20", "di", "04-24")
+    wait_until(on("04-23T11:00"))
+    expect mails_to("di", since) is [mail] and mail.contains("before Sat, 24 Apr 2027 12:00:00")
+
+    since = checkpoint()
+    set_on("04-23", "di", "05-01")
+    expect refusal_for("di", on("05-01T12:00")) is none
+    wait_until(on("04-24T11:59"))
+    expect mails_to("di", since) is [mail] and mail.contains("before Sat, 01 May 2027 12:00:00")
+    wait_until(on("04-24T12:00"))
+    expect mails_to("di", since, "reminder") is [mail] and mail.contains("01 May 2027 12:00:00")
+
+    expect refusal_for("di", on("05-01T12:00")) is none
+    wait_until(on("05-01T11:59"))
+    expect mails_to("di", since).size == 2 and registered(1).keeper == "Di"
+  })
+}
+
+test "one mail, one reminder and one lapse cover all that a keeper has yet to answer"
+    with scenarios {
+  play(() => {
+    (start_of_draw, di) = (checkpoint(), draw_four(di_wants: [1, 2, 3]).di)
+    both = "\n\nEdith's diary\nOil portrait\n\n"
+    wait_until(on("04-02T12:00"))
+    di.send(Server.custody.accept(1))
+    wait_until(on("04-14T12:01"))
+    expect mails_to("di", start_of_draw, "reminder") is [mail] and mail.contains(both)
+
+    var since = checkpoint()
+    set_on("04-18", "di", "04-30")
+    wait_until(on("04-23T11:59"))
+    expect mails_to("di", since) is [mail]
+      and mail.contains("for you to answer for this:{both}")
+      and mail.contains("before Fri, 30 Apr 2027 12:00:00")
+
+    since = checkpoint()
+    wait_until(on("04-23T12:00"))
+    expect mails_to("di", since) is [mail] and mail.contains("yet to answer for this:{both}")
+
+    since = checkpoint()
+    wait_until(on("04-30T12:01"))
+    expect mails_to("di", since) is [mail] and mail.contains("lapsed, and passed on:{both}")
+    expect [1, 2, 3].map(item => registered(item).keeper) == [some(Text("Di")), none, none]
+  })
+}
+
+test "a keeper who is given another's date doesn't repeat their reminder, or take it away"
+    with scenarios {
+  (delay, reminders) = each((-1m, 1), (0ms, 0), (24h, 0))
+  play(() => {
+    (since, historian) = (checkpoint(), draw_four(ann_wants: [2]).historian)
+    set_on("04-10", "di", "04-25")
+    setting = Server.time_limit.set_deadline(person_of("ann"), on("04-25T12:00"))
+    wait_until(on("04-18T12:00") + delay)
+    historian.send(setting)
+    wait_until(on("04-25T12:01"))
+    for (name, count) in [("di", 1), ("ann", reminders)] {
+      expect mails_to(name, since, "reminder").count(mail => mail.contains("25 Apr")) == count
+    }
+
+    expect history_of(1) == ["Di lapsed"] and history_of(2) == ["Ann lapsed"]
+  })
+}
+
+test "mail that's held up gives only the date that counts" with scenarios {
+  play(() => {
+    _ = draw_four()
+    wait_until(on("04-14T11:00"))
+    since = checkpoint()
+    set_peer("smtp", :down)
+    wait(2h)
+    for deadline in ["05-10", "05-20"] { expect refusal_for("di", on("{deadline}T12:00")) is none }
+    set_peer("smtp", :ok)
+    wait_until(on("05-13T11:59"))
+    expect mails_to("di", since) is [mail] and mail.contains("before Thu, 20 May 2027 12:00:00")
+  })
+}
