@@ -19,6 +19,7 @@ pub data Row {
   title: Text,
   stage: Stage,
   keeper: Text?,
+  keepers_number: Int?,  // in the tree
   holder: Text,
   deadline: Moment?,
 }
@@ -36,6 +37,7 @@ pub fn rows(_historian: Staff, db: State, accounts: Members) -> List<Row> {
       title: item.description.title,
       stage: stage_of(db, number),
       keeper: custody?.keeper.map(person => handover.name_of(db, :relative(person))),
+      keepers_number: custody?.keeper,
       holder: handover.name_of(db, db.holder(number)),
       deadline: if custody is some(held) and not db.is_keeper_disabled(held, accounts) {
         db.deadline(held)

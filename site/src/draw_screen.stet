@@ -77,7 +77,7 @@ view Rules() {
     </dd>
     <dt>"A keeper has 21 days to answer"</dt>
     <dd>
-      "An item that they haven't accepted or declined by then passes on as a declined one does."
+      "An item that they haven't accepted or declined by then passes on as a declined one does. The historian can give them longer, but never less."
     </dd>
   </dl>
 }

@@ -42,7 +42,7 @@ view FamilyHome(me: Me) {
       <a class="button" href="/register">"Read the register"</a>
     </div>
     if me.person is some(person) { <Keeping person={person}/> }
-    if me.is_historian { <WhatsLeft/> }
+    if me.is_historian { <WhatsLeft family_tree={everyone.tree}/> }
     <Parcels/>
     <CopyRequests/>
   }

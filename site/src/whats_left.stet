@@ -1,9 +1,12 @@
 // The historian's count and list of the items at each stage, after the draw.
 import extra/data_table
+import ../../share/tree { Tree }
 import ../../src/desk { Row, Stage }
+import ./deadline_form { DeadlineForm }
 import ./keeping { with_zone }
+import ./person_form { options_for }
 
-pub view WhatsLeft() {
+pub view WhatsLeft(family_tree: Tree) {
   live loaded = Server.desk.list()
   live columns = [
     data_table.column("title", "Item", sortable: false, cell_class: "wrap card-top"),
@@ -52,6 +55,10 @@ pub view WhatsLeft() {
       view subtotal(_group, _field) {}
     </data_table.GroupedTable>
   </section>
+  keepers = family_tree.people.keys().filter(person => {
+    rows.any(row => row.stage is :awaiting_answer and row.keepers_number == person)
+  })
+  if not keepers.is_empty() { <DeadlineForm keepers={options_for(family_tree, keepers)}/> }
 }
 
 fn progress(row: Row) -> Text {
