@@ -7,8 +7,10 @@ import ./custody
 import ./desk { Stage }
 import ./hales { draw_four, registered }
 import ./handover { Note, letters_for }
+import ./items
 import ./main { play }
 import ./people { id_of }
+import ./time_limit { person_of }
 
 // People are numbered in the order that they keep the letters.
 const names = ["di", "ann", "bo", "cy", "historian"]
@@ -18,8 +20,18 @@ type Member = Int where 0 <= it <= historian
 
 type Act = accept | decline | write_note | mark | take_back | confirm
 
+type Weeks = Int where 0 <= it <= 5
+
 // An act with no Member is done by whoever it's meant for.
-type Step = act(Act) | act_as(Act, Member) | week | disable_keeper | enable_keeper | restart
+type Step =
+  | act(Act)
+  | act_as(Act, Member)
+  | week
+  | set_deadline(from_now: Weeks)
+  | disable_keeper
+  | enable_keeper
+  | restart
+
 type Steps = List<Step> where it.size <= 20
 
 data Model {
@@ -28,6 +40,7 @@ data Model {
   is_accepted: Bool = false,
   is_disabled: Bool = false,  // the keeper's account
   weeks: Int = 0,
+  weeks_to_her_date: Int = 0,
   lapses: List<Bool> = [],
   is_sent: Bool = false,
   was_sent: Bool = false,
@@ -40,6 +53,8 @@ fn Model.has_recipient(self) -> Bool {
 }
 
 fn Model.is_waiting(self) -> Bool { @keeper != historian and not @is_accepted }
+
+fn Model.weeks_left(self) -> Int { max(3 - @weeks, @weeks_to_her_date) }
 
 fn Model.allows(self, act: Act, member: Int) -> Bool {
   match act {
@@ -111,10 +126,24 @@ fn Model.take_step(edit self, step: Step) {
     :act_as(act, member) => @try_act(act, member)
     :week => {
       wait(168h + 1m, jumps: 4)
+      @weeks_to_her_date -= 1
       if @is_disabled or not @is_waiting() { return }
       @weeks += 1
-      if @weeks == 2 { @mail.push((@keeper, "A reminder to answer")) }
-      if @weeks == 3 { @pass_on(true) }
+      if @weeks_left() == 1 { @mail.push((@keeper, "A reminder to answer")) }
+      if @weeks_left() == 0 { @pass_on(true) }
+    }
+    :set_deadline(from_now) => {
+      if @keeper == historian { return }
+      (staff, keeper) = (signed_in("historian"), person_of(names[@keeper]))
+
+      // The server times a change to the millisecond, so a week from this is exactly seven days.
+      now = Moment.epoch() + Duration.from_ms(Clock.now().ms())
+      is_set = is_taken(staff, Server.time_limit.set_deadline(keeper, now + 168h * from_now))
+      expect is_set
+        == (@is_waiting() and not @is_disabled and from_now > 0 and @weeks + from_now >= 3)
+      if not is_set { return }
+      @weeks_to_her_date = from_now
+      @mail.push((@keeper, "A new deadline to answer"))
     }
     :disable_keeper | :enable_keeper => {
       if @keeper == historian { return }
@@ -149,6 +178,10 @@ fn Model.expect_shown(self) {
   row = signed_in("historian").send(Server.desk.list())[0]
   expect row.stage == @stage() and row.holder.lower_ascii().ends_with(names[@holder])
   expect (row.deadline is not none) == (@is_waiting() and not @is_disabled)
+  if row.deadline is some(deadline) {
+    expect (deadline - Clock.now()).ms().ceil_div(168h.ms()) == @weeks_left()
+    expect signed_in(names[@keeper]).send(Server.items.one(1)).keeper?.deadline == deadline
+  }
 
   for member, name in names {
     if @is_disabled and member == @keeper { continue }
@@ -210,4 +243,15 @@ test "the letters go to Di, on to Bo, and back to the historian with a note each
       + silence
       + delivery
   )
+}
+
+test "Di's date is put back and brought forward, and Ann's is outlasted by her fresh 21 days"
+    with scenarios {
+  set_time_limit(2m)
+  for_di: List<Step> = [
+    :set_deadline(2), :set_deadline(5), :week, :week, :week, :restart, :set_deadline(1), :week,
+  ]
+  for_ann: List<Step> = [:set_deadline(5), :disable_keeper, :week, :enable_keeper, :week]
+  afresh: List<Step> = [:disable_keeper, :week, :set_deadline(4), :enable_keeper]
+  expect_as_modeled(for_di + for_ann + afresh + [:week, :week, :week])
 }

@@ -1,3 +1,4 @@
+import tasks
 import test_tabs { css }
 import time
 import server/scenarios { TestClient, anonymous, checkpoint, kill, set_peer, start, wait }
@@ -261,7 +262,7 @@ test "a reminder that's held up is dropped once it's too late, or has been answe
 
 // ## A deadline that the historian sets
 
-fn person_of(name: Str) -> Int {
+pub fn person_of(name: Str) -> Int {
   everyone = signed_in("historian").send(Server.people.list())
   everyone.first_where(it => it.email == "{name}@example.com")?.person else panic("no place")
 }
@@ -507,5 +508,45 @@ test "mail that's held up gives only the date that counts" with scenarios {
     set_peer("smtp", :ok)
     wait_until(on("05-13T11:59"))
     expect mails_to("di", since) is [mail] and mail.contains("before Thu, 20 May 2027 12:00:00")
+  })
+}
+
+test "dates that are set while the keeper declines leave the next keeper with 21 days"
+    with scenarios {
+  play(() => {
+    (four, di) = (draw_four(di_wants: [1, 2]), person_of("di"))
+    dates = [on("05-10T12:00"), on("05-20T12:00")]
+    simulate(only: [], () => {
+      statuses = tasks.map_index(3, index => match dates.get(index) {
+        some(date) => four.historian.post_call(Server.time_limit.set_deadline(di, date)).status()
+        none => four.di.post_call(Server.custody.decline(1)).status()
+      })
+
+      expect statuses == [200, 200, 200] and dates.has(deadline_of(four.di, 2))
+      expect deadline_of(four.ann, 1) == registered(1).since + 24h * 21
+    })
+  })
+}
+
+test "through a crash or a failing disk as a date is set, the deadline that's shown counts"
+    with scenarios {
+  set_time_limit(2m)
+  play(() => {
+    historian = draw_four().historian
+    setting = Server.time_limit.set_deadline(person_of("di"), on("04-24T12:00"))
+    wait_until(on("04-20T12:00"))
+    var is_confirmed = false
+    simulate(() => {
+      historian.send(setting) catch _ { return }
+      is_confirmed = true
+    })
+
+    wait(2m)
+    shown = deadline_of(signed_in("di"), 1)
+    expect shown == on("04-24T12:00") or (not is_confirmed and day_of(shown) == "2027-04-21")
+    wait_until(shown - 1m)
+    expect registered(1).keeper == "Di"
+    wait(2m)
+    expect registered(1).keeper == "Ann"
   })
 }

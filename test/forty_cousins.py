@@ -11,6 +11,7 @@ import urllib.error
 import urllib.request
 import uuid
 from concurrent.futures import ThreadPoolExecutor
+from datetime import datetime, timedelta, timezone
 
 URL, PASSWORD, ITEMS = os.environ["URL"], "a-long-password", 150
 COUSINS_BY_BRANCH = [12, 1, 9, 18]
@@ -83,6 +84,22 @@ def passes_check(record, seal):
     return subprocess.run([sys.executable, "check_draw.py", "draw.json", seal]).returncode == 0
 
 
+def set_deadlines(historian):
+    """Gives every keeper a different date, all at once."""
+
+    def set_deadline(keeper):
+        historian.call("time_limit/set_deadline", keeper=keeper, deadline=dates[keeper].isoformat())
+
+    start = datetime.now(timezone.utc).replace(microsecond=0) + timedelta(days=30)
+    keepers = {row["keepers_number"] for row in historian.call("desk/list") if row.get("keeper")}
+    dates = {keeper: start + timedelta(hours=keeper) for keeper in keepers}
+    with ThreadPoolExecutor(8) as pool:
+        list(pool.map(set_deadline, keepers))
+    for row in historian.call("desk/list"):
+        if row.get("keeper"):
+            assert datetime.fromisoformat(row["deadline"].replace("Z", "+00:00")) == dates[row["keepers_number"]]
+
+
 def hand_over(cousin, line):
     for item in cousin.call("items/list"):
         if (item.get("keeper") or {}).get("person") == line[-1]:
@@ -111,6 +128,7 @@ def run_draw():
     kept = {entry["number"] for entry in Browser().call("register/get")["entries"] if entry.get("keeper")}
     assert kept == set().union(*rankings)
 
+    set_deadlines(historian)
     with ThreadPoolExecutor(8) as pool:
         list(pool.map(hand_over, cousins, lines))
     for row in historian.call("desk/list"):
