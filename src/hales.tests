@@ -173,9 +173,17 @@ pub fn move_under(historian: TestClient, person: Int, parent: Int) {
 // ## After the draw
 
 // The draw is made at noon on 31 March, and its order is Di, Ann, Bo, Cy. They've ranked just the
-// letters, unless it says otherwise. This peeks at the seed to see where each has to be in the
-// tree.
+// letters, unless it says otherwise.
 pub fn draw_four(di_wants: [Int] = [1], ann_wants: [Int] = [1], bo_wants: [Int] = [1]) -> Four {
+  di = enter_in_order(di_wants, ann_wants, bo_wants)
+  wait_until(on("03-31T12:00"))
+  four = sign_in_four()
+  expect record_of(four.historian).turns[0].line == [1, 2, di]
+  four
+}
+
+// Returns Di's number. This peeks at the seed to see where each has to be in the tree.
+pub fn enter_in_order(di_wants: [Int], ann_wants: [Int], bo_wants: [Int]) -> Int {
   historian = signed_in("historian")
   record_items(historian)
   _ = historian.send(Server.ancestry.add(Details { name: "Josiah and Edith" }))
@@ -194,10 +202,7 @@ pub fn draw_four(di_wants: [Int] = [1], ann_wants: [Int] = [1], bo_wants: [Int] 
     rank(cousin(names[index].lower_ascii(), [1, 2, order[index]]), wanted)
   }
 
-  wait_until(on("03-31T12:00"))
-  four = sign_in_four()
-  expect record_of(four.historian).turns[0].line == [1, 2, order[0]]
-  four
+  order[0]
 }
 
 data SavedSeed { row: Text }

@@ -15,6 +15,7 @@ import ./people
 import ./places
 import ./rankings
 import ./schedule
+import ./time_limit
 
 test "nobody can tell what Ann has ranked, even by removing it from the catalog" with scenarios {
   set_time_limit(5m)
@@ -87,7 +88,25 @@ fn compare_mail(since: Checkpoint, outsider: TestClient) {
 test "the draw and two declines show neither the order of Ann's other wishes, nor all that they were"
     with scenarios {
   set_time_limit(5m)
-  is_about_order = each(true, false)
+  expect_anns_wishes_hidden(each(true, false), (ann, bo, _) => {
+    bo.send(Server.custody.decline(2))
+    ann.send(Server.custody.decline(1))
+  })
+}
+
+test "two lapses show no more of Ann's other wishes than those declines do" with scenarios {
+  set_time_limit(5m)
+  expect_anns_wishes_hidden(each(true, false), (_, _, cy) => {
+    cy.send(Server.custody.accept(3))
+    wait(24h * 21 + 1m)
+  })
+}
+
+// `pass_on` is given Ann, Bo and Cy, and has the letters leave Ann and the diary leave Bo.
+fn expect_anns_wishes_hidden(
+  is_about_order: Bool,
+  pass_on: concurrent fn(TestClient, TestClient, TestClient),
+) {
   two_worlds.run(play, worlds => {
     (historian, ann, bo, cy) =
       (record_hales(), cousin("ann", [1, 2, 5]), cousin("bo", [1, 2, 6]), cousin("cy", [1, 2, 7]))
@@ -105,10 +124,39 @@ test "the draw and two declines show neither the order of Ann's other wishes, no
     historian.send(Server.schedule.close_now())
     _ = record_of(ann)
 
-    bo.send(Server.custody.decline(2))
-    ann.send(Server.custody.decline(1))
+    pass_on(ann, bo, cy)
     expect historian.send(Server.items.list()).filter_map(item => item.keeper?.name)
       == ["Cy", "Ann", "Cy"]
+    compare_mail(since, historian)
+  })
+}
+
+test "neither a decline nor a lapse shows who would come after the next keeper" with scenarios {
+  set_time_limit(5m)
+  is_declined = each(true, false)
+  two_worlds.run(play, worlds => {
+    _ = hales.enter_in_order([1], [1], [2])
+    Four { historian, bo, cy, di, .. } = hales.sign_in_four()
+    since = checkpoint()
+
+    // Ann isn't an outsider, since she'd find out by declining. Her mail is still compared.
+    _ = worlds.secretly(
+      owner: bo,
+      outsiders: [historian, cy, di, anonymous()],
+      () => bo.post_call(Server.rankings.add(1)),
+    )
+    historian.send(Server.schedule.close_now())
+    _ = record_of(di)
+    if is_declined {
+      di.send(Server.custody.decline(1))
+      bo.send(Server.custody.decline(2))
+    } else {
+      wait(24h * 21 + 1m)
+    }
+
+    expect historian.send(Server.items.list()).filter_map(item => item.keeper?.name) == ["Ann"]
+    ann = historian.send(Server.items.one(1)).keeper?.person else panic("she has the letters")
+    historian.send(Server.time_limit.set_deadline(ann, hales.on("05-20T12:00")))
     compare_mail(since, historian)
   })
 }
