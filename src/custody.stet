@@ -29,7 +29,8 @@ export mutation decline(user: User, edit db: State, edit tx: Tx, item: Int) {
   former_keepers = held.former_keepers + [viewer.own_place().person]
   title = db.item(item).description.title
   keeper = successor(db, tx.now, item, former_keepers)
-  pass_on(edit db, item, Custody { keeper, since: tx.now, former_keepers, lapsed: held.lapsed })
+  next = Custody { keeper, since: tx.now, former_keepers, lapsed: held.lapsed, extended_to: none }
+  pass_on(edit db, item, next)
   db.set_alarm(tx.now)
   match keeper {
     some(_) => notices.tell_deadlines(db, edit tx, [item], :declined)
@@ -45,6 +46,29 @@ fn check_in_time(db: State, held: Custody, now: Moment) {
 
 // Everything that's overdue lapses in one change, so whoever gets several items has one deadline.
 pub fn lapse_overdue(edit db: State, edit tx: Tx) {
+  claim every item: Int {
+    if is_due(old db, (old tx).members, tx.now, item) {
+      db.custody.row(item) is some(next)
+        and is_lapse(old db, tx.now, item, next)
+        and db.deliveries.row(item) is none
+    } else {
+      identical(db.custody.row(item), (old db).custody.row(item))
+        and identical(db.deliveries.row(item), (old db).deliveries.row(item))
+    }
+  }
+
+  claim every key: (Int, Text) {
+    saved = (old db).copy_requests.row(key)
+    is_new_keeper =
+      db.custody.row(key.0)?.keeper is some(keeper) and (old db).account_of(keeper) == key.1
+    if is_due(old db, (old tx).members, tx.now, key.0)
+        and (is_new_keeper or saved?.stage != :waiting) {
+      db.copy_requests.row(key) is none
+    } else {
+      db.copy_requests.row(key) == saved
+    }
+  }
+
   lapses = lapses_due(db, tx.members, tx.now)
   if lapses.is_empty() { return }
   pass_on_each(edit db, lapses)
@@ -58,6 +82,10 @@ pub fn lapses_due(db: State, accounts: Members, now: Moment) -> Map<Int, Custody
     is_due(db, accounts, now, item) and is_lapse(db, now, item, next)
   }
 
+  claim every item: Int {
+    if is_due(db, accounts, now, item) { result.has(item) }
+  }
+
   var overdue = db.custody.all().to_map(), lapses = Map<Int, Custody>()
   overdue.retain(
     (_, held) => db.is_overdue(held, now) and not db.is_keeper_disabled(held, accounts)
@@ -69,6 +97,8 @@ pub fn lapses_due(db: State, accounts: Members, now: Moment) -> Map<Int, Custody
     invariant every done, next in lapses {
       is_due(db, accounts, now, done) and is_lapse(db, now, done, next)
     }
+
+    invariant every number, _ in overdue { _rest.has(number) or lapses.has(number) }
 
     silent = held.keeper else panic("only a keeper has a deadline")
     (former_keepers, lapsed) = (held.former_keepers + [silent], held.lapsed + [silent])
@@ -100,6 +130,7 @@ spec fn is_lapse(db: State, now: Moment, item: Int, next: Custody) -> Bool {
     and (if next.keeper is some(keeper) { not next.former_keepers.has(keeper) })
     and next.since == now
     and not next.is_accepted
+    and next.extended_to is none
 }
 
 fn pass_on_each(edit db: State, passing: Map<Int, Custody>) {
@@ -124,6 +155,14 @@ fn pass_on_each(edit db: State, passing: Map<Int, Custody>) {
         identical(db.custody.row(number), passing.get(number))
       } else {
         identical(db.custody.row(number), (old db).custody.row(number))
+      }
+    }
+
+    invariant every number: Int {
+      if passing.has(number) and not _rest.has(number) {
+        db.deliveries.row(number) is none
+      } else {
+        identical(db.deliveries.row(number), (old db).deliveries.row(number))
       }
     }
 

@@ -29,7 +29,8 @@ import ./rankings
 import ./register
 import ./roles { Role }
 import ./schedule
-import ./state { Draw, Message, Reply, State }
+import ./state { Custody, Draw, Message, Reply, State }
+import ./time_limit
 
 // What an entrant might have ranked instead: any items, in any order.
 pub data Secret { owner: Text, ranking: Ranking }
@@ -354,6 +355,26 @@ pub fn scheduling_reveals_no_ranking(
   }
 }
 
+pub fn setting_a_deadline_reveals_no_ranking(
+  trial: Trial,
+  staff: Staff,
+  keeper: Int,
+  deadline: Moment,
+) -> ProofOnly<Bool> fails nothing {
+  claim result
+
+  (first, second) =
+    trial.run((db, tx) => time_limit.set_deadline(staff, edit db, edit tx, keeper, deadline))
+  prove (first.outcome is :replied(_)) == (second.outcome is :replied(_))
+  prove identical(first.outcome, second.outcome)
+  prove identical(first.db.alarms, second.db.alarms)
+  prove every item: Int { first.db.custody.row(item) == second.db.custody.row(item) }
+  proof_only(
+    identical(first.outcome, second.outcome)
+      and have_same_rows(first.db, second.db, trial.secret.owner)
+  )
+}
+
 // Who a declined item goes to has to depend on the rankings. Nothing else about declining does.
 pub fn declining_reveals_only_the_next_keeper(
   trial: Trial,
@@ -374,6 +395,61 @@ pub fn declining_reveals_only_the_next_keeper(
   }
 
   proof_only(end_alike(first, second, trial.secret.owner))
+}
+
+// The same goes for lapsing, and the rules give an item to the same person either way.
+pub fn lapsing_reveals_only_the_next_keepers(trial: Trial) -> ProofOnly<Bool> fails nothing {
+  claim result
+
+  (accounts, now) = (trial.tx.members, trial.tx.now)
+  var one = copy trial.db, other = other_world(trial.db, trial.secret)
+  (ours, theirs) =
+    (custody.lapses_due(one, accounts, now), custody.lapses_due(other, accounts, now))
+  prove every item: Int { ours.has(item) == theirs.has(item) }
+  prove every item, _ in ours { theirs.has(item) }
+  prove every item, _ in theirs { ours.has(item) }
+  prove ours.is_empty() == theirs.is_empty()
+
+  var our_tx = copy trial.tx, their_tx = copy trial.tx
+
+  // allow(lost-edit): this is a dry run, and the mail that it queues isn't compared.
+  custody.lapse_overdue(edit one, edit our_tx)
+
+  // allow(lost-edit): so is this.
+  custody.lapse_overdue(edit other, edit their_tx)
+  prove identical(one.alarms, other.alarms)
+  prove lapse_alike(one, other)
+  prove every item: Int {
+    identical(one.deliveries.row(item), other.deliveries.row(item))
+  }
+
+  prove if have_same_keepers(one, other) {
+    every key: (Int, Text) {
+      identical(one.copy_requests.row(key), other.copy_requests.row(key))
+    }
+  }
+
+  proof_only(
+    lapse_alike(one, other)
+      and (not have_same_keepers(one, other) or have_same_rows(one, other, trial.secret.owner))
+  )
+}
+
+// Each item's custody is the same, apart from who keeps it now.
+spec fn lapse_alike(one: State, other: State) -> Bool {
+  every item: Int {
+    if one.custody.row(item) is some(ours) {
+      other.custody.row(item) is some(theirs) and ours == Custody { ..theirs, keeper: ours.keeper }
+    } else {
+      other.custody.row(item) is none
+    }
+  }
+}
+
+spec fn have_same_keepers(one: State, other: State) -> Bool {
+  every item: Int {
+    one.custody.row(item)?.keeper == other.custody.row(item)?.keeper
+  }
 }
 
 fn Trial.writes_alike<T: Owned, E>(
@@ -411,6 +487,26 @@ spec fn end_alike<T, E>(first: Ending<T, E>, second: Ending<T, E>, owner: Text) 
   (one, other) = (first.db, second.db)
   identical(first.outcome, second.outcome)
     and identical(one, State { ..other, rankings: one.rankings, copy_requests: one.copy_requests })
+    and (every key: (Int, Text) {
+      identical(one.copy_requests.row(key), other.copy_requests.row(key))
+    })
+    and one.rankings.differs_only_at(other.rankings, owner)
+    and one.rankings.row(owner)?.owner == other.rankings.row(owner)?.owner
+}
+
+// For a change that goes through several items, whose tables the prover knows only by their rows.
+spec fn have_same_rows(one: State, other: State, owner: Text) -> Bool {
+  identical(one, State {
+    ..other,
+    rankings: one.rankings,
+    copy_requests: one.copy_requests,
+    custody: one.custody,
+    deliveries: one.deliveries,
+  })
+    and (every item: Int { one.custody.row(item) == other.custody.row(item) })
+    and (every item: Int {
+      identical(one.deliveries.row(item), other.deliveries.row(item))
+    })
     and (every key: (Int, Text) {
       identical(one.copy_requests.row(key), other.copy_requests.row(key))
     })

@@ -41,15 +41,28 @@ export mutation set_deadline(
   keeper: Int,
   deadline: Moment,
 ) {
+  claim if succeeds {
+    every item: Int {
+      if (old db).custody.row(item) is some(held)
+          and held.keeper == keeper
+          and not held.is_accepted
+          and not (old db).is_overdue(held, tx.now) {
+        db.custody.row(item) is some(extended) and db.deadline(extended) == deadline
+      }
+    }
+  }
+
+  claim every item: Int {
+    if (old db).custody.row(item) is some(held) and held.keeper != keeper {
+      db.custody.row(item) == held and db.deadline(held) == (old db).deadline(held)
+    }
+  }
+
   if db.is_disabled(keeper, tx.members) {
     fail calls.invalid("Their account is disabled, so they have no deadline.", field: "keeper")
   }
 
-  // An overdue item is about to lapse, and it's too late to stop that.
-  items = items_where(
-    db,
-    held => held.keeper == keeper and db.deadline(held) is some(current) and current > tx.now,
-  )
+  items = items_to_answer(db, keeper, tx.now)
   if items.is_empty() {
     fail calls.invalid("They have nothing to answer.", field: "keeper")
   }
@@ -58,13 +71,36 @@ export mutation set_deadline(
   set_alarm_at(edit db, edit tx, deadline)
 
   is_news = items.any(item => db.deadline(custody_of(db, item)) != deadline)
-  for item in items {
+  for done, item in items {
+    invariant every number: Int {
+      saved = (old db).custody.row(number)
+      if items[..done].has(number) {
+        saved is some(held) and db.custody.row(number) == Custody { ..held, extended_to: deadline }
+      } else {
+        identical(db.custody.row(number), saved)
+      }
+    }
+
     db.custody.put(item, Custody { ..custody_of(db, item), extended_to: deadline })
   }
 
   if is_news {
     notices.tell_deadlines(db, edit tx, items, :set_by_historian)
   }
+}
+
+fn items_to_answer(db: State, keeper: Int, now: Moment) -> List<Int> {
+  claim every item: Int {
+    result.has(item)
+      == (db.custody.row(item) is some(held) and has_to_answer(db, keeper, held, now))
+  }
+
+  items_where(db, held => has_to_answer(db, keeper, held, now))
+}
+
+// An overdue item is about to lapse, and it's too late to stop that.
+fn has_to_answer(db: State, keeper: Int, held: Custody, now: Moment) -> Bool {
+  held.keeper == keeper and db.deadline(held) is some(deadline) and deadline > now
 }
 
 // Call this before giving anyone the deadline. If it's too close for a reminder, this uses that up,
@@ -75,6 +111,13 @@ fn set_alarm_at(edit db: State, edit tx: Tx, deadline: Moment) {
 }
 
 fn check_time(db: State, items: [Int], deadline: Moment, now: Moment) {
+  claim succeeds
+    == (now < deadline <= now + 24h * 90 and every item in items {
+      if db.custody.row(item) is some(held) and db.end_of_21_days(held) is some(end) {
+        end <= deadline
+      }
+    })
+
   if deadline <= now {
     fail calls.invalid("That time has already passed.", field: "deadline")
   }

@@ -19,6 +19,7 @@ pub view DeadlineForm(keepers: [combobox.Option]) {
     <p class="muted">
       "If a keeper needs longer than their 21 days, set a time up to 90 days from now, in your own time zone. It covers everything that they have yet to answer, and they're mailed it."
     </p>
+    // allow(unchecked-edit): the fields start blank, and the desk above shows each deadline as it is.
     <form
       on.submit={
         await set(form)

@@ -55,10 +55,14 @@ pub view WhatsLeft(family_tree: Tree) {
       view subtotal(_group, _field) {}
     </data_table.GroupedTable>
   </section>
+
   keepers = family_tree.people.keys().filter(person => {
     rows.any(row => row.stage is :awaiting_answer and row.keepers_number == person)
   })
-  if not keepers.is_empty() { <DeadlineForm keepers={options_for(family_tree, keepers)}/> }
+
+  if not keepers.is_empty() {
+    <DeadlineForm keepers={options_for(family_tree, keepers)}/>
+  }
 }
 
 fn progress(row: Row) -> Text {
