@@ -366,9 +366,7 @@ pub fn setting_a_deadline_reveals_no_ranking(
   (first, second) =
     trial.run((db, tx) => time_limit.set_deadline(staff, edit db, edit tx, keeper, deadline))
   prove (first.outcome is :replied(_)) == (second.outcome is :replied(_))
-  prove identical(first.outcome, second.outcome)
   prove identical(first.db.alarms, second.db.alarms)
-  prove every item: Int { first.db.custody.row(item) == second.db.custody.row(item) }
   proof_only(
     identical(first.outcome, second.outcome)
       and have_same_rows(first.db, second.db, trial.secret.owner)
@@ -406,8 +404,6 @@ pub fn lapsing_reveals_only_the_next_keepers(trial: Trial) -> ProofOnly<Bool> fa
   (ours, theirs) =
     (custody.lapses_due(one, accounts, now), custody.lapses_due(other, accounts, now))
   prove every item: Int { ours.has(item) == theirs.has(item) }
-  prove every item, _ in ours { theirs.has(item) }
-  prove every item, _ in theirs { ours.has(item) }
   prove ours.is_empty() == theirs.is_empty()
 
   var our_tx = copy trial.tx, their_tx = copy trial.tx
