@@ -1,6 +1,6 @@
 # The Family Papers Draw
 
-A lottery among cousins for the keeping of a family's letters, portraits and heirlooms. The historian records the tree and the items. Relatives confirm their descent, rank what they'd care for in private, and trace their chance down from the shared ancestors. While entries are open, they see what she changes, and have three days to object to a *weighty change*, such as moving someone or adding an item. When entries close, the server draws once and publishes a register of keepers, who have 21 days to accept or decline their items, and answer requests for copies. Each original is then followed until its keeper confirms that it has arrived. One server holds one family's draw. NOTES.md has the rules.
+A lottery among cousins for the keeping of a family's letters, portraits and heirlooms. The historian records the tree and the items. Relatives confirm their descent, rank what they'd care for in private, and trace their chance down from the shared ancestors. While entries are open, they see what she changes, and have three days to object to a *weighty change*, such as moving someone or adding an item. When entries close, the server draws once and publishes a register of keepers, who have 21 days to accept or decline their items, and answer requests for copies. From her desk, the historian can give a keeper a later date to answer by. Each original is then followed until its keeper confirms that it has arrived. One server holds one family's draw. NOTES.md has the rules.
 
     ADMIN_EMAIL=you@example.com ADMIN_PASSWORD=a-long-password stet run --watch
 
@@ -30,7 +30,9 @@ The proofs are about calls that return, and they trust Stet's store and sign-in.
 - The seal fits the sealed seed, neither ever changes, and that's the seed which is published.
 - The draw isn't made before entries close, or twice. Its record is just what that seed and the entrants' rankings give, and never changes.
 - An item's first keeper is whoever won it in the record, and an item that nobody won has none.
-- Only its keeper accepts or declines an item, and only before their deadline. The only other way to lose it is for it to *lapse*. That needs it to be unaccepted, with 21 days gone since it came to them, since their account was last enabled, and since this limit began. It can't happen while their account is disabled. That an overdue item does lapse is only tested.
+- Only its keeper accepts or declines an item, and only before their deadline. The only other way to lose it is for it to *lapse*. That needs it to be unaccepted, with 21 days gone since it came to them, since their account was last enabled, and since this limit began, and any date that the historian set to have come. It can't happen while their account is disabled. It's proved separately that the function which lapses items takes every one that's due. That it's run on time is only tested.
+- Only a historian sets a deadline. It's in the future, at most 90 days away and no sooner than the end of the keeper's 21 days, and it's for an unanswered item that isn't overdue, whose keeper isn't disabled. It doesn't pass on with the item. It's proved separately that the call which sets one gives it to everything that the chosen keeper can still answer, and changes no other keeper's.
+- The function that gives the screens and the mail a deadline agrees with these rules about when time is up. That they show its answer is only tested.
 - An item that's declined or lapses passes to the next person drawn who ranked it and hasn't had it, and to nobody only if there's no such person. It's saved which of the two it was. The next keeper hasn't accepted it, and their 21 days start then.
 - The start of someone's 21 days is never backdated. It's proved separately that the one function which enables an account records when it did.
 - Each original has one holder. That changes only when its recipient confirms it, and they become the holder. The recipient is a keeper who has accepted, or a historian if there's no keeper left.
@@ -48,7 +50,8 @@ The proofs are about calls that return, and they trust Stet's store and sign-in.
 **Of who is in the draw** (src/state.stet, src/access.stet). It's given each account that has ranked and confirmed, with its own ranking less any removed items, and nobody else. Each enters through one line of descent, which is the one they confirmed if that's still in the tree. If it isn't, no other line of theirs keeps the confirmed ancestors for more generations up.
 
 **Of privacy** (src/privacy.stet, src/access.stet).
-- Changing what an entrant has ranked, or its order, makes no difference to anyone else's reply or refusal, or to the rows that their call saves. The one exception is who a declined item goes to. The proof lists the queries and mutations by hand. It includes the list of changes, and which of them go in someone's mail. It leaves out the draw itself, lapsing and reminders, other mail, inviting, joining, signing in, passwords and fetching a photograph. Nothing checks what timing gives away.
+- Changing what an entrant has ranked, or its order, makes no difference to anyone else's reply or refusal, or to the rows that their call saves. The one exception is who a declined item goes to. The proof lists the queries and mutations by hand. It includes the list of changes, and which of them go in someone's mail. It leaves out the draw itself, reminders, other mail, inviting, joining, signing in, passwords and fetching a photograph. Nothing checks what timing gives away.
+- A lapse has the same one exception. A ranking makes no difference to which items lapse, and if they go to the same people, none to any row that's saved. Each goes to whoever a decline would have given it to. Its mail is only tested.
 - No query's reply depends on the sealed seed.
 - The list of requests for copies that's fetched for someone has only their own, and those for items that they keep. That no reply has any other is only tested.
 - The one function that opens a handover's notes gives them only to the item's recipient and whoever has its original. The compiler checks that only the four calls which show or write notes use it. That those put a note in no mail, and no other person's reply, is only tested.
@@ -63,16 +66,16 @@ That the tree has one top, no loops and at most twelve generations is checked at
 - The fan's chances add up to the whole, and the numbering of rounds.
 - Each weighty change is mailed to everyone with a place, within the hour and at most hourly, through restarts and outages. A repeated request for a copy mails its keeper at most once a day. A save that changes nothing isn't listed.
 - The draw does get made, and valid requests are accepted. The time to object, entering, withdrawing, accepting, declining, requests for copies and the register are compared with a plain model.
-- An overdue item lapses within a minute, and once, through crashes and outages. Deadlines, reminders, handovers, the desk and their mail are compared with a plain model. Items that fall due together share their mail. A draw that was saved before the time limit keeps its keepers.
+- An overdue item lapses within a minute, and once, through crashes and outages. Deadlines, including those that the historian sets, reminders, handovers, the desk and their mail are compared with a plain model. The deadline that's shown is still the one that counts after a restart, or a crash while it's being set. Items that fall due together share their mail. A draw that was saved before the time limit keeps its keepers.
 - Visitors and newcomers aren't told who has an original. An erased note is gone from the server's files within three days, though not from a backup.
-- The draw, declines and the mail give no more of a ranking away. No reply gives away a request for a copy or an email address.
-- Newcomers, visitors and disabled accounts are kept out. Every route is tried before the draw and after it, apart from fifteen that work only at one of those times, and have to refuse everyone at the other. Generated requests look for a panic.
-- The screens, the mail, a mail relay that fails, crashes during the draw, lost replies and people acting at once. A script runs a draw of forty cousins and 150 items on the built server, checks it with check_draw.py, and hands everything over.
+- The draw, declines, lapses and the mail give no more of a ranking away. No reply gives away a request for a copy or an email address.
+- Newcomers, visitors and disabled accounts are kept out. Every route is tried before the draw and after it, apart from sixteen that work only at one of those times, and have to refuse everyone at the other. Generated requests look for a panic.
+- The screens, the mail, a mail relay that fails, crashes during the draw, lost replies and people acting at once. A script runs a draw of forty cousins and 150 items on the built server, checks it with check_draw.py, sets every keeper's deadline, and hands everything over.
 - The two checks of the draw. The page's is tried against a server that changes who is in the record or edits the register, and check_draw.py against every short record for a small family.
 
 ## The code
 - share/ has the tree, the chances and the draw, as plain functions that the server and the page both use.
-- src/ is the server. Start with state.stet, rules.stet and access.stet. changes.stet keeps the list of changes, and digests.stet mails it. After the draw, custody.stet says who keeps an item, time_limit.stet watches the deadlines, and handover.stet follows the originals. The scenes in its .tests files share the family in hales.tests.
+- src/ is the server. Start with state.stet, rules.stet and access.stet. changes.stet keeps the list of changes, and digests.stet mails it. After the draw, custody.stet says who keeps an item, time_limit.stet sets and watches the deadlines, and handover.stet follows the originals. The scenes in its .tests files share the family in hales.tests.
 - site/ is the page. It uses Stet's data table, tree view, sortable list, zoomable picture, uploads, dialogs, menus, tabs, toasts and combobox. The fan is drawn by hand, since there's no part for charts. It isn't in a zoomable frame, because the tree below it has the same figures as text.
 
 ## Putting it online
