@@ -16,47 +16,56 @@ Open http://127.0.0.1:8081 and sign in with those, as the historian. Mail is pri
 Whoever can read the server's disk can read the seed and the rankings, and whoever can read its mail can reset a password. So have someone with no stake in the draw run it.
 
 ## What's proved
-The proofs are about calls that return, and they trust Stet's store and sign-in.
+The proofs are about what the server saves and answers. They cover calls that return, and trust Stet's store and sign-in, including who is a historian. They don't cover rows that were put on the disk in some other way. What the screens show, that mail is sent, and that the draw and lapses happen on time are only tested.
 
-**Of every change that the server can save** (src/rules.stet). They don't cover rows that were put on its disk in some other way.
+**Before the draw** (src/rules.stet, which every saved change has to pass).
 - Only a historian changes the tree, the items, the closing time or who has which place. A removed item's number is never given to another.
 - Nobody confirms a descent, changes a ranking or writes a message for someone else. Only a historian renames someone else, or erases a message.
 - While someone has their place, nobody else undoes their confirmation, and they can't be removed from the tree.
-- Entries open with at least 72 hours to run.
-- While entries are open, each change to a person, an item's description or photograph, or who has a place goes on the list of changes, with the old and new person or description. Only a historian adds to the list, under her own account and at the time, and nothing on it is altered or erased. Its wording, and the names that it gives, are only tested.
-- A weighty change is made only with 72 hours left, and the closing time is never then brought within 72 hours of it. The rules can't see accounts, so it's proved separately that the one function which disables an account lists that, if it has a place and entries are open.
-- The closing time is brought forward only with three days' notice, or when there are as many entrants as places.
+- Entries open with at least 72 hours to run. If the closing time is brought forward, it's still at least 72 hours away, unless everyone with a place has entered. Then entries can close at once, even if they've only just opened.
+- While entries are open, each change to a person, an item, its photograph or who has a place goes on the list of changes. So does disabling an account that has a place (src/people.stet). The list keeps the old and new details of a person or an item.
+- Only a historian adds to that list, under her own account and with the true time. Nothing on it is altered or erased. Its wording, and the names that it gives, are only tested.
+- Entries never close within 72 hours of a weighty change.
 - Once entries close, the tree, the items, the confirmed descents, the rankings and the closing time don't change.
-- The seal fits the sealed seed, neither ever changes, and that's the seed which is published.
-- The draw isn't made before entries close, or twice. Its record is just what that seed and the entrants' rankings give, and never changes.
-- An item's first keeper is whoever won it in the record, and an item that nobody won has none.
-- Only its keeper accepts or declines an item, and only before their deadline. The only other way to lose it is for it to *lapse*. That needs it to be unaccepted, with 21 days gone since it came to them, since their account was last enabled, and since this limit began, and any date that the historian set to have come. It can't happen while their account is disabled. It's proved separately that the function which lapses items takes every one that's due. That it's run on time is only tested.
-- Only a historian sets a deadline. It's in the future, at most 90 days away and no sooner than the end of the keeper's 21 days, and it's for an unanswered item that isn't overdue, whose keeper isn't disabled. It doesn't pass on with the item. It's proved separately that the call which sets one gives it to everything that the chosen keeper can still answer, and changes no other keeper's.
-- The function that gives the screens and the mail a deadline agrees with these rules about when time is up. That they show its answer is only tested.
-- An item that's declined or lapses passes to the next person drawn who ranked it and hasn't had it, and to nobody only if there's no such person. It's saved which of the two it was. The next keeper hasn't accepted it, and their 21 days start then.
-- The start of someone's 21 days is never backdated. It's proved separately that the one function which enables an account records when it did.
-- Each original has one holder. That changes only when its recipient confirms it, and they become the holder. The recipient is a keeper who has accepted, or a historian if there's no keeper left.
-- Only the holder marks an original as sent, or takes that back, and only while it has a recipient. An accepted item doesn't pass on while it's marked.
-- Only the recipient writes the delivery note, and only the holder the sender's. Both are erased from the rows when the item arrives or passes on.
-- Only an item's keeper, or a historian if it has none, answers a request for a copy, and only while it's waiting. Only the asker makes, rewords or withdraws one. When an item passes on, answered requests are erased, and no waiting one is, apart from the new keeper's own.
 
-**Of the draw** (share/), for any seed, entrants and rankings.
-- It gives no item twice. Each winner gets the highest item that's left on their list, nobody passes while something on theirs is left, and nothing that anyone ranked is left over.
+**The draw** (src/rules.stet, src/state.stet, src/access.stet and share/), for any seed, entrants and rankings.
+- The seal fits the seed, neither ever changes, and that's the seed which is published.
+- The draw isn't made before entries close, or twice. Its record is just what the seed and the entrants' rankings give, and never changes.
+- Everyone who has confirmed their descent and ranked is in it, and nobody else. Each has their own ranking, less any items that were removed.
+- Each enters through one line: the one that they confirmed, if that's still in the tree. If it isn't, they get a line that keeps the ancestors whom they confirmed for as many generations up as any does.
+- No item is given twice. Each winner gets the highest item that's left on their list, nobody passes while something on theirs is left, and nothing that anyone ranked is left over.
 - Nobody wins while a line with fewer turns, at any fork above them, has someone who still wants something.
 - At each fork, a turn goes to the lowest ticket among the lines with the fewest turns. A line has one ticket, however many entrants it has. How a ticket is worked out is only tested.
 - Every entrant is drawn, and reserves come last.
-- A traced chance goes all the way down to its entrant, and at each fork is divided by the number of lines with someone taking part.
+- A traced chance goes all the way down to its entrant, and at each fork is divided by the number of lines with someone taking part. That it's their real chance of being drawn first is only tested.
 
-**Of who is in the draw** (src/state.stet, src/access.stet). It's given each account that has ranked and confirmed, with its own ranking less any removed items, and nobody else. Each enters through one line of descent, which is the one they confirmed if that's still in the tree. If it isn't, no other line of theirs keeps the confirmed ancestors for more generations up.
+**Keepers and deadlines** (src/rules.stet, src/custody.stet, src/time_limit.stet).
+- An item's first keeper is whoever won it in the record, and an item that nobody won has none.
+- Only its keeper accepts or declines an item, and only before their deadline. One who has accepted can give it up later.
+- The only other way to lose an item is for it to *lapse*, unanswered. It can't lapse before the end of the keeper's 21 days, before the latest date that the historian set for it, or while their account is disabled. When the server lapses items, it takes every one that's due.
+- The 21 days start when the item comes to its keeper, and afresh when their account is enabled. In a draw that's older than the time limit, they start when the limit did. Nobody else can backdate that start. That the keeper's own actions don't move it is only tested.
+- Only a historian sets a deadline. It's in the future, at most 90 days away, and no sooner than the end of the keeper's 21 days. The keeper isn't disabled, and the item is unanswered and not yet overdue. Within those limits she can bring her own date forward, with no notice.
+- Her date covers everything that the chosen keeper can still answer. It changes no other keeper's deadline, and doesn't pass on with an item.
+- The deadline that's worked out for the screens and the mail is the one that these rules go by.
+- An item that's declined or lapses passes to the next person drawn who ranked it and hasn't had it. They have yet to accept it. It's left with no keeper only if there's no such person. It's saved whether it was declined or lapsed.
 
-**Of privacy** (src/privacy.stet, src/access.stet).
-- Changing what an entrant has ranked, or its order, makes no difference to anyone else's reply or refusal, or to the rows that their call saves. The one exception is who a declined item goes to. The proof lists the queries and mutations by hand. It includes the list of changes, and which of them go in someone's mail. It leaves out the draw itself, reminders, other mail, inviting, joining, signing in, passwords and fetching a photograph. Nothing checks what timing gives away.
-- A lapse has the same one exception. A ranking makes no difference to which items lapse, and if they go to the same people, none to any row that's saved. Each goes to whoever a decline would have given it to. Its mail is only tested.
-- No query's reply depends on the sealed seed.
-- The list of requests for copies that's fetched for someone has only their own, and those for items that they keep. That no reply has any other is only tested.
-- The one function that opens a handover's notes gives them only to the item's recipient and whoever has its original. The compiler checks that only the four calls which show or write notes use it. That those put a note in no mail, and no other person's reply, is only tested.
+**Handovers and copies** (src/rules.stet). Here the historians count as one, so any of them can act for the rest.
+- Each original has one *holder*. That changes only when its *recipient* confirms that it has arrived, and they become the holder. The recipient is a keeper who has accepted, or the historian if there's no keeper left.
+- Only the holder marks an original as sent, or takes that back, and only while it has a recipient. An accepted item doesn't pass on while it's marked.
+- Only the recipient writes the delivery note, and only the holder writes the sender's note. Both are erased from the saved rows when the item arrives or passes on.
+- Only an item's keeper, or the historian if it has none, answers a request for a copy, and only while it's waiting. Only the asker makes, rewords or withdraws one.
+- When an item passes on, its answered requests are erased. Waiting ones are kept, apart from the new keeper's own.
 
-The compiler checks that only three functions and the rules open a ranking, the sealed seed or a note. The one which opens all the rankings is used only to make the draw, to pass on an item that's declined or lapses, and by the rules.
+**Privacy** (src/privacy.stet, src/access.stet).
+- What an entrant has ranked makes no difference to what anyone else is told by the server, or to what their actions save. There are two exceptions: **the draw's record, which can give away some or all of a ranking,** and who a declined or lapsed item goes to. The family also sees who has entered.
+- A ranking makes no difference to which items lapse, and each goes to whoever a decline would have given it to.
+- Until the draw publishes the seed, nothing that a screen fetches depends on it, apart from the seal.
+- The list of requests for copies that's fetched for someone has only their own, and those for items that they keep. That no other reply gives one away is only tested.
+- A handover's notes are opened only for its recipient and its holder. That they then reach no mail, and nobody else's reply, is only tested.
+
+The proofs about rankings and the seed go through a list of calls that's kept by hand. It leaves out inviting, joining, signing in, passwords and fetching a photograph. Of the mail, it covers only which changes go in someone's mail about changes. Nothing checks what timing gives away.
+
+The compiler also checks that only three functions and the rules open a ranking, the sealed seed or a note. Everyone's rankings are opened only to make the draw, to pass an item on, and by the rules. Notes are opened only by the four calls that show or write them.
 
 ## What's checked at run time
 That the tree has one top, no loops and at most twelve generations is checked at every change, and isn't proved.
