@@ -22,7 +22,7 @@ The proofs are about what the server saves and answers. They cover calls that re
 - Only a historian changes the tree, the items, the closing time or who has which place. A removed item's number is never given to another.
 - Nobody confirms a descent, changes a ranking or writes a message for someone else. Only a historian renames someone else, or erases a message.
 - While someone has their place, nobody else undoes their confirmation, and they can't be removed from the tree.
-- Entries open with at least 72 hours to run. If the closing time is brought forward, it's still at least 72 hours away, unless everyone with a place has entered. Then entries can close at once, even if they've only just opened.
+- Entries open with at least 72 hours to run. If the closing time is brought forward, it's still at least 72 hours away, unless there are as many entrants as places. Then entries can close at once, even if they've only just opened.
 - While entries are open, each change to a person, an item, its photograph or who has a place goes on the list of changes. So does disabling an account that has a place (src/people.stet). The list keeps the old and new details of a person or an item.
 - Only a historian adds to that list, under her own account and with the true time. Nothing on it is altered or erased. Its wording, and the names that it gives, are only tested.
 - Entries never close within 72 hours of a weighty change.
@@ -42,9 +42,9 @@ The proofs are about what the server saves and answers. They cover calls that re
 **Keepers and deadlines** (src/rules.stet, src/custody.stet, src/time_limit.stet).
 - An item's first keeper is whoever won it in the record, and an item that nobody won has none.
 - Only its keeper accepts or declines an item, and only before their deadline. One who has accepted can give it up later.
-- The only other way to lose an item is for it to *lapse*, unanswered. It can't lapse before the end of the keeper's 21 days, before the latest date that the historian set for it, or while their account is disabled. When the server lapses items, it takes every one that's due.
+- The only other way to lose an item is for it to *lapse*, unanswered. It can't lapse before the end of the keeper's 21 days, before the date that the historian last set for it, or while their account is disabled. When the server lapses items, it takes every one that's due.
 - The 21 days start when the item comes to its keeper, and afresh when their account is enabled. In a draw that's older than the time limit, they start when the limit did. Nobody else can backdate that start. That the keeper's own actions don't move it is only tested.
-- Only a historian sets a deadline. It's in the future, at most 90 days away, and no sooner than the end of the keeper's 21 days. The keeper isn't disabled, and the item is unanswered and not yet overdue. Within those limits she can bring her own date forward, with no notice.
+- Only a historian sets a deadline. It's in the future, at most 90 days away, and no sooner than the end of the keeper's 21 days. The keeper isn't disabled, and the item is unanswered and not yet overdue. Within those limits she can bring her date forward, with no notice.
 - Her date covers everything that the chosen keeper can still answer. It changes no other keeper's deadline, and doesn't pass on with an item.
 - The deadline that's worked out for the screens and the mail is the one that these rules go by.
 - An item that's declined or lapses passes to the next person drawn who ranked it and hasn't had it. They have yet to accept it. It's left with no keeper only if there's no such person. It's saved whether it was declined or lapsed.
