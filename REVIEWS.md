@@ -17,7 +17,7 @@ Two bugs, both in mail that's lost. None was found in the draw, the deadlines, t
 - *What it did.* She was mailed twice that she had been disabled, and never the new time, or that she could sign in again. Ann won the letters on 10 March. On 20 March, eleven days before the only closing time that Di was sent, her ranking was refused.
 
 ### For the owner to decide
-1. **Should a keeper get notice when her date is brought forward?** This is open in NOTES.md, and I tried it. Di had been given until 25 June. At noon on 22 April the historian set 12:01, and a minute later the letters were Ann's for good. The register says that Di didn't answer. A keeper who is ill or abroad can't act on that mail, and a historian who is next in the record would get the item herself.
+1. **Should a keeper get notice when her date is brought forward?** This is open in NOTES.md, and I tried it. Di had been given until 25 June. At noon on 22 April the historian set 12:01, and a minute later Di had lost the letters for good. The register says that Di didn't answer. A keeper who is ill or abroad can't act on that mail, and a historian who is next in the record would get the item herself.
 2. **Should disabling a relative before entries open be listed and mailed?** Di had a place and had confirmed it. The historian disabled her, and then opened entries. Di got no mail at all, the list of changes was empty, and the draw was made without her. A moment later, the same act would have been a weighty change.
 
 ### What I tried
