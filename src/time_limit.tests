@@ -389,6 +389,50 @@ test "she can bring her date forward, but can't cut short the 21 days for any it
   })
 }
 
+test "a deadline isn't brought forward to less than seven days away" with scenarios {
+  play(() => {
+    _ = draw_four()
+    set_on("04-10", "di", "06-30")
+    wait_until(on("05-01T12:00"))
+    since = checkpoint()
+    for too_soon in [on("05-01T12:01"), on("05-08T11:59")] {
+      expect refusal_for("di", too_soon) is some(why)
+        and why.contains("can't be before Sat, 08 May 2027 12:00")
+    }
+
+    expect mails_to("di", since).is_empty() and deadline_of(signed_in("di"), 1) == on("06-30T12:00")
+    expect refusal_for("di", on("05-09T12:00")) is none
+    expect mails_to("di", since) is [mail] and mail.contains("before Sun, 09 May 2027 12:00:00")
+  })
+}
+
+test "a deadline that's within seven days can only be kept or put back" with scenarios {
+  play(() => {
+    _ = draw_four()
+    set_on("04-10", "di", "05-10")
+    wait_until(on("05-06T12:00"))
+    since = checkpoint()
+    expect refusal_for("di", on("05-09T12:00")) is some(why)
+      and why.contains("can't be before Mon, 10 May 2027 12:00:00")
+    expect refusal_for("di", on("05-10T12:00")) is none and mails_to("di", since).is_empty()
+    expect refusal_for("di", on("05-11T12:00")) is none
+    expect deadline_of(signed_in("di"), 1) == on("05-11T12:00")
+  })
+}
+
+test "putting one item's deadline back doesn't bring another's within seven days" with scenarios {
+  play(() => {
+    di = draw_four(ann_wants: [2, 1]).di
+    set_on("04-10", "ann", "06-30")
+    di.send(Server.custody.decline(1))
+    wait_until(on("04-29T12:00"))
+    expect day_of(deadline_of(signed_in("ann"), 1)) == "2027-05-01"
+    expect refusal_for("ann", on("05-03T12:00")) is some(why)
+      and why.contains("can't be before Thu, 06 May 2027 12:00")
+    expect refusal_for("ann", on("05-06T12:01")) is none
+  })
+}
+
 test "a keeper who is enabled again has until her date or the end of 21 days, whichever is later"
     with scenarios {
   (enabled_on, last_day, in_mail) = each(("05-02", "06-30", "30 Jun"), ("07-05", "07-26", "26 Jul"))
