@@ -135,6 +135,12 @@ pub State is saved_state.Stored {
     )
     proved require kept_date_limits
 
+    kept_week = tx.keeps_rule(
+      "a keeper's deadline is never brought forward to less than seven days away",
+      is_the_draw or leaves_a_week_to_answer(before, after, now),
+    )
+    proved require kept_week
+
     kept_in_time = tx.keeps_rule(
       "an item that's overdue can only lapse, and no other is said to have",
       is_the_draw or lapses_when_overdue(before, after, now),
@@ -526,6 +532,17 @@ fn extends_within_limits(
       and has_had_21_days(before, earlier, deadline)
       and not is_out_of_time(before, earlier, now)
       and not before.is_keeper_disabled(earlier, accounts)
+  })
+}
+
+// If a keeper's time now ends within a week, it would have ended by then anyway.
+fn leaves_a_week_to_answer(before: State, after: State, now: Moment) -> Bool {
+  after.custody.all_changes(before.custody, (_, old_row, new_row) => {
+    (some(earlier), some(later)) = (old_row, new_row) else return false
+    deadline = after.deadline(later) else return true
+    later.keeper != earlier.keeper
+      or deadline >= now + 24h * 7
+      or is_out_of_time(before, earlier, deadline)
   })
 }
 

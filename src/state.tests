@@ -534,7 +534,7 @@ test "a deadline is set within its limits, and never cuts the 21 days short" {
     (unanswered_for(4h), 2_160h, true),
     (unanswered_for(4h), 2_160h + 1ms, false),
     (unanswered_for(504h), 1h, false),
-    (extended_by(1h), 1ms, true),
+    (extended_by(1ms), 2ms, true),
     (extended_by(1h), 0ms, false),
     (extended_by(0ms), 1h, false),
     (accepted(), 900h, false),
@@ -547,6 +547,21 @@ test "a deadline is set within its limits, and never cuts the 21 days short" {
   expect broken_by("historian", extended_by(1h), db => {
     _ = db.custody.update(1, held => held.extended_to = none)
   }) == rule
+}
+
+test "a deadline is brought forward only with seven days' notice, and put back with none" {
+  rule = "a keeper's deadline is never brought forward to less than seven days away"
+  for (old_time_left, time_left, is_allowed) in [
+    (900h, 168h, true),
+    (900h, 168h - 1ms, false),
+    (1h, 1ms, false),
+    (96h, 96h - 1ms, false),
+    (96h, 96h + 1ms, true),
+  ] {
+    expected: Text? = if is_allowed { none } else { rule }
+    expect broken_by("historian", extended_by(old_time_left), db => extend(edit db, time_left))
+      == expected
+  }
 }
 
 test "an alarm isn't removed before its deadline" {
