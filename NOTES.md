@@ -1,9 +1,7 @@
 # Notes
 
 ## Open questions
-- **May the historian set a deadline that cuts a keeper's 21 days short?** For now, no. The ticket doesn't refuse such a time, but the rule that she can't hurry a lapse has to hold, and otherwise she could take an item from anyone at a minute's notice. She's told the earliest time that she can set. If a keeper's items have different deadlines, that's the end of the last 21 days.
-- **Should a keeper get notice when her date is brought forward?** For now, none is required. Once their 21 days are over, she can replace a date that's weeks away with one that's a minute away.
-- **Should setting the same time again mail a keeper who has had a new item since?** For now, yes, since that item's deadline changes. If no deadline changes, nobody is mailed.
+None.
 
 ## Rules that always hold
 Who may see and do what:
@@ -39,6 +37,7 @@ The draw, and after:
 - The 21 days run from when the item comes to them. Their *deadline* is the end of those, or a later date that the historian has set. From the deadline, accepting and declining are refused, and the item *lapses*, within a minute or once the server is back.
 - The historian's date covers everything that one keeper has yet to answer when she sets it. It changes no other keeper's deadline, doesn't pass on with an item, and doesn't cover one that reaches them later.
 - She can set it again until it has passed. She's refused, and told why, for a time that has passed or is more than 90 days away, and for a keeper who is disabled or has nothing to answer.
+- A keeper's deadline is never brought forward to less than seven days away, or to before the end of their 21 days, for any item that her date covers. She's refused, and told the earliest time that she can set. A deadline can be put back however near it is.
 - The deadline that a keeper is shown is the one that counts, through restarts too.
 - Nothing lapses while its keeper's account is disabled. Enabling it starts the 21 days afresh, and they have until the end of those or her date, whichever is later.
 - A lapse shows no more of anyone's ranking than a decline does.
@@ -73,6 +72,7 @@ Handing over:
 - A keeper who has accepted can give the item up later, and it passes on in the same way. The register says that they declined it. If they have the original, it stays with them until its next recipient confirms it.
 - A keeper's home screen gives their deadline in their own time zone, and mail gives it in GMT. They're mailed it when an item comes to them, their account is enabled or the historian changes it. They're reminded once, seven days before it, unless it was already that close when she set it. No reminder comes for a deadline that was replaced. A delayed mail leaves out what they no longer have to answer by that deadline, and is dropped if that's everything.
 - Time to answer runs while the mail relay or the server is down.
+- Setting the same time again mails a keeper only if that changes a deadline, as when they've had a new item since.
 - The historian can't set a deadline for an item that's overdue, even in the moment before it lapses. A historian who is a keeper can set her own.
 - Items with the very same deadline share a reminder. Items that lapse together share one mail to whoever lost them, and one to whoever gets them, for whom they then have the same deadline.
 - In a draw that was made before there was a time limit, every original is with the historian. Anyone yet to answer has 21 days from this version's first start, and is mailed the deadline.

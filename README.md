@@ -44,7 +44,8 @@ The proofs are about what the server saves and answers. They cover calls that re
 - Only its keeper accepts or declines an item, and only before their deadline. One who has accepted can give it up later.
 - The only other way to lose an item is for it to *lapse*, unanswered. It can't lapse before the end of the keeper's 21 days, before the date that the historian last set for it, or while their account is disabled. When the server lapses items, it takes every one that's due.
 - The 21 days start when the item comes to its keeper, and afresh when their account is enabled. In a draw that's older than the time limit, they start when the limit did. Nobody else can backdate that start. That the keeper's own actions don't move it is only tested.
-- Only a historian sets a deadline. It's in the future, at most 90 days away, and no sooner than the end of the keeper's 21 days. The keeper isn't disabled, and the item is unanswered and not yet overdue. Within those limits she can bring her date forward, with no notice.
+- Only a historian sets a deadline. It's in the future, at most 90 days away, and no sooner than the end of the keeper's 21 days. The keeper isn't disabled, and the item is unanswered and not yet overdue.
+- A keeper's deadline is never brought forward to less than seven days away. The earliest time that a refusal gives is only tested.
 - Her date covers everything that the chosen keeper can still answer. It changes no other keeper's deadline, and doesn't pass on with an item.
 - The deadline that's worked out for the screens and the mail is the one that these rules go by.
 - An item that's declined or lapses passes to the next person drawn who ranked it and hasn't had it. They have yet to accept it. It's left with no keeper only if there's no such person. It's saved whether it was declined or lapsed.

@@ -137,6 +137,7 @@ fn Model.take_step(edit self, step: Step) {
       (staff, keeper) = (signed_in("historian"), person_of(names[@keeper]))
 
       // The server times a change to the millisecond, so a week from this is exactly seven days.
+      // That's just enough notice to bring a deadline forward.
       now = Moment.epoch() + Duration.from_ms(Clock.now().ms())
       is_set = is_taken(staff, Server.time_limit.set_deadline(keeper, now + 168h * from_now))
       expect is_set

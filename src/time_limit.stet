@@ -32,6 +32,7 @@ pub fn start_afresh(edit db: State, edit tx: Tx, person: Int) {
 }
 
 const furthest_deadline = 2_160h  // 90 days
+const least_notice = 168h         // of a deadline that's brought forward
 
 // Covers everything that this person has yet to answer.
 export mutation set_deadline(
@@ -113,8 +114,10 @@ fn set_alarm_at(edit db: State, edit tx: Tx, deadline: Moment) {
 fn check_time(db: State, items: [Int], deadline: Moment, now: Moment) {
   claim succeeds
     == (now < deadline <= now + 24h * 90 and every item in items {
-      if db.custody.row(item) is some(held) and db.end_of_21_days(held) is some(end) {
-        end <= deadline
+      if db.custody.row(item) is some(held)
+          and db.end_of_21_days(held) is some(end)
+          and db.deadline(held) is some(current) {
+        end <= deadline and (current <= deadline or now + 24h * 7 <= deadline)
       }
     })
 
@@ -126,14 +129,20 @@ fn check_time(db: State, items: [Int], deadline: Moment, now: Moment) {
     fail calls.invalid("That's more than 90 days away.", field: "deadline")
   }
 
-  earliest = items.filter_map(item => db.end_of_21_days(custody_of(db, item))).max() else return
+  earliest =
+    items.filter_map(item => earliest_deadline(db, custody_of(db, item), now)).max() else return
   if deadline >= earliest { return }
 
   // Only whole seconds are shown, so this rounds up.
   fail calls.invalid(
-    "A keeper has a full 21 days for each item, so their deadline can't be before {time.format_http(earliest + 999ms)}.",
+    "A keeper has a full 21 days for each item, and seven days' notice of an earlier date, so their deadline can't be before {time.format_http(earliest + 999ms)}.",
     field: "deadline",
   )
+}
+
+// Returns none if there's nothing to answer.
+fn earliest_deadline(db: State, held: Custody, now: Moment) -> Moment? {
+  max(try db.end_of_21_days(held), min(try db.deadline(held), now + least_notice))
 }
 
 fn custody_of(db: State, item: Int) -> Custody {

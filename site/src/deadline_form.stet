@@ -17,7 +17,7 @@ pub view DeadlineForm(keepers: [combobox.Option]) {
   <section class="reading">
     <h2>"A keeper's deadline"</h2>
     <p class="muted">
-      "If a keeper needs longer than their 21 days, set a time up to 90 days from now, in your own time zone. It covers everything that they have yet to answer, and they're mailed it."
+      "If a keeper needs longer than their 21 days, set a time up to 90 days from now, in your own time zone. It covers everything that they have yet to answer, and they're mailed it. If you bring a deadline forward, it has to be at least seven days away."
     </p>
     // allow(unchecked-edit): the fields start blank, and the desk above shows each deadline as it is.
     <form
