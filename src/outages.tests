@@ -1,9 +1,13 @@
 // Mail gets through in the end, however long the relay is down, and whatever it refuses.
 import calls { Seen }
-import server/scenarios { Behavior, checkpoint, kill, set_peer, set_peer_behavior, start, wait }
+import server/scenarios {
+  Behavior, Checkpoint, checkpoint, kill, set_peer, set_peer_behavior, start, wait,
+}
+import ../share/catalog { Description }
 import ./copies
 import ./custody
 import ./hales { draw_four, enter_four, mails_to, move_under, on, wait_until }
+import ./items
 import ./main { play }
 import ./schedule
 import ./time_limit { person_of }
@@ -61,4 +65,80 @@ test "Ann hears her deadlines through a long outage and a full mailbox, which de
     wait_until(on("04-13T11:59"))
     expect mails_to("ann", since) is [mail] and mail.contains("before Mon, 10 May 2027 12:00:00")
   })
+}
+
+// ## Whatever is wrong with the relay, for however long
+
+table Refusal    | code: Int {
+  try_later      | 450
+  no_such_user   | 550
+  mailbox_full   | 552
+  taken_for_spam | 554
+}
+
+type Trouble = down | silent | refuses_all(Refusal) | refuses_di(Refusal)
+type Days = Int where 1 <= it <= 60
+
+// A new item and a new closing time are mailed by different queues.
+fn expect_mail_to_outlast(trouble: Trouble, days: Int, restarts: Bool) {
+  play(() => {
+    historian = enter_four().historian
+    wait(1m)
+    since = checkpoint()
+    match trouble {
+      :down => set_peer("smtp", :down)
+      :silent => set_peer("smtp", :stall)
+      :refuses_all(refusal) => set_peer("smtp", :status(refusal.code))
+      :refuses_di(refusal) => refuse_mail_to("di", refusal.code)
+    }
+
+    historian.send(Server.schedule.move_closing(Seen.of(on("03-31T12:00")), on("12-31T12:00")))
+    _ = historian.send(Server.items.add(Description { title: "Bible" }))
+    wait(11m)
+    if trouble is :refuses_di(_) {
+      for name in ["ann", "bo", "cy"] { expect_both_mails(name, since) }
+    }
+
+    for day in 0..days {
+      morning = checkpoint()
+      if restarts and day == days / 2 {
+        kill()
+        start([])
+      }
+
+      wait(24h, jumps: 4)
+      if trouble is :refuses_di(_) { expect morning.outgoing_calls("RCPT di@").size >= 2 }
+    }
+
+    set_peer("smtp", :ok)
+    wait(57m)
+    for name in ["ann", "bo", "cy", "di"] { expect_both_mails(name, since) }
+  })
+}
+
+fn expect_both_mails(name: Str, since: Checkpoint) {
+  expect mails_to(name, since, "Changes") is [mail] and mail.contains("“Bible”")
+  expect mails_to(name, since, "closing") is [mail] and mail.contains("31 Dec 2027 12:00:00")
+}
+
+test "everyone has each mail once, within an hour of the relay taking it" (
+  trouble: Trouble,
+  days: Days,
+  restarts: Bool,
+) with scenarios {
+  set_time_limit(5m)
+  expect_mail_to_outlast(trouble, days, restarts)
+}
+
+test "each kind of trouble can last for over a week" with scenarios {
+  set_time_limit(2m)
+  trouble = each(
+    Trouble.down,
+    :silent,
+    :refuses_all(:try_later),
+    :refuses_all(:taken_for_spam),
+    :refuses_di(:no_such_user),
+    :refuses_di(:mailbox_full),
+  )
+  expect_mail_to_outlast(trouble, 8, false)
 }
