@@ -51,6 +51,10 @@ Handing over:
 - Only the holder marks an original as sent, or takes the mark back, and only while it has a recipient. An item can't be given up while it's marked.
 - The recipient can write a delivery note, and the holder a note with the mark, each of up to 1,000 characters. Only those two ever see them, and no mail quotes them. Both are erased when the item arrives or passes on.
 
+Mail, apart from invitations, codes to join and password resets:
+- However long the relay is down, waiting mail goes within an hour of its return, unless it's no longer true.
+- A mail that the relay refuses is tried again at least daily, for at least a week, and holds up nobody else's.
+
 ## Other rules that people will notice
 - A newcomer doesn't pick themselves from the tree, since it has living people's parentage. They write to the historian, or she invites them straight to their place. Giving a place erases their message, so she's stopped if it has just changed.
 - The tree has up to twelve generations, counting the shared ancestors. Those who married in aren't recorded.
@@ -65,7 +69,8 @@ Handing over:
 - That mail also goes to a disabled account that has a place, and someone who is placed later is sent the changes that they missed. It leaves out items' stories.
 - Uploading an item's photograph again, byte for byte, changes nothing. The list of changes keeps no replaced photograph.
 - The closing time can be put back freely, or brought forward with three days' notice. Entries can be closed at once only when everyone with a place has entered, and the last weighty change is three days old.
-- Everyone with a place is mailed the closing time and the seal: when entries open, when that time changes, or when they're placed. A delayed mail about a place or the closing time is dropped if it's no longer true.
+- Everyone with a place is mailed the closing time and the seal: when entries open, when that time changes, or when they're placed. A delayed mail about a place or the closing time is dropped if it's no longer true. One that's delayed past the closing time says that entries have closed.
+- A refused mail is tried about every ten minutes, for as long as it's true, even if the address doesn't exist. Invitations, codes to join and password resets are given up after three days at most, or once they're refused.
 - If nobody has entered by the closing time, the draw is empty, and still final.
 - If the person drawn has nothing left on their list, their line keeps its turn.
 - A declined item goes on down the record from the turn in which it was won, through the reserves, and then round to the beginning. That doesn't count as a turn, and the one who declined gets nothing in its place.

@@ -38,7 +38,13 @@ pub fn untold(db: State, account: Str) -> List<Listed> {
 // Sends them until the server stops. account_mail.stet logs what's wrong with the settings.
 pub fn send_all() {
   (mailer, site_url) = (mail_settings.mailer(), mail_settings.site_url()) catch _ { return }
-  Digests {}.run(database, :one_peer, job => send(mailer, site_url, job), save)
+  Digests {}.run(
+    database,
+    :one_peer,
+    job => send(mailer, site_url, job),
+    save,
+    options: notices.until_sent,
+  )
 }
 
 // Returns how long the list was, or none if there was nothing to send. A disabled account is sent

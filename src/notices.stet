@@ -107,7 +107,7 @@ pub fn tell_deadlines(db: State, edit tx: Tx, items: [Int], occasion: Occasion) 
 }
 
 // Returns a subject and a text.
-fn Notice.wording(self, db: State) -> (Text, Text) {
+fn Notice.wording(self, db: State, now: Moment) -> (Text, Text) {
   match @news {
     :message_waiting =>
       ("A message for the historian", "Someone has written to you. It's on the People screen.")
@@ -125,7 +125,7 @@ fn Notice.wording(self, db: State) -> (Text, Text) {
     )
     :entries_close(at, seal) => (
       "The closing time for entries",
-      "Confirm your descent and rank what you'd care for before {time.format_http(at)}. The site shows that in your own time.\n\nKeep this seal, to check the draw with afterward:\n{seal}",
+      "{closing_time(at, now)}\n\nKeep this seal, to check the draw with afterward:\n{seal}",
     )
     :drawn(won) if won.is_empty() => (
       "The draw has been made",
@@ -170,6 +170,12 @@ fn Notice.wording(self, db: State) -> (Text, Text) {
   }
 }
 
+// An outage can hold a mail until entries have closed.
+fn closing_time(at: Moment, now: Moment) -> Text {
+  if at <= now { return "Entries closed at {time.format_http(at)}." }
+  "Confirm your descent and rank what you'd care for before {time.format_http(at)}. The site shows that in your own time."
+}
+
 fn titles(db: State, items: [Int]) -> Text {
   items
     .map(item => {
@@ -199,21 +205,24 @@ fn Notice.is_out_of_date(self, db: State, now: Moment) -> Bool {
   }
 }
 
+// A relay words a full mailbox as it does a bad address, so even a refused mail is tried again.
+pub const until_sent = jobs.Options { give_up: :not_ever }
+
 // Sends notices until the server stops. account_mail.stet logs what's wrong with the settings.
 pub fn send_all() {
   (mailer, site_url) = (mail_settings.mailer(), mail_settings.site_url()) catch _ { return }
-  Outbox {}.run_calls(database, :one_peer, job => send(mailer, site_url, job))
+  Outbox {}.run_calls(database, :one_peer, job => send(mailer, site_url, job), options: until_sent)
 }
 
 fn send(mailer: Mailer, site_url: Href, job: jobs.Job<Notice>) {
   member = database.members().get(job.value.account) else return
-  db = database.state()
-  if job.value.is_out_of_date(db, Clock.now()) { return }
+  (db, now) = (database.state(), Clock.now())
+  if job.value.is_out_of_date(db, now) { return }
 
   // A disabled account is told only that, and only while it's true.
   if member.disabled != (job.value.news is :disabled) { return }
 
-  (subject, text) = job.value.wording(db)
+  (subject, text) = job.value.wording(db, now)
   send_mail(mailer, member, job.idempotency_key, subject, "{text}\n\n{site_url}\n")
 }
 

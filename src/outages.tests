@@ -6,9 +6,11 @@ import server/scenarios {
 import ../share/catalog { Description }
 import ./copies
 import ./custody
-import ./hales { draw_four, enter_four, mails_to, move_under, on, wait_until }
+import ./hales { draw_four, enter_four, mails_to, move_under, no_message, on, wait_until }
 import ./items
 import ./main { play }
+import ./people { id_of }
+import ./places
 import ./schedule
 import ./time_limit { person_of }
 
@@ -67,6 +69,24 @@ test "Ann hears her deadlines through a long outage and a full mailbox, which de
   })
 }
 
+test "a closing time that's held up until it has passed doesn't ask anyone to enter"
+    with scenarios {
+  play(() => {
+    historian = enter_four().historian
+    wait_until(on("03-10T12:00"))
+    since = checkpoint()
+    set_peer("smtp", :down)
+    historian.send(Server.schedule.move_closing(Seen.of(on("03-31T12:00")), on("03-15T12:00")))
+    wait_until(on("03-20T12:00"))
+    set_peer("smtp", :ok)
+    wait(59m)
+    seal = historian.send(Server.schedule.status()).seal else panic("entries have opened")
+    expect mails_to("di", since, "closing") is [mail]
+      and mail.starts_with("Entries closed at Mon, 15 Mar 2027 12:00:00 GMT.\n")
+      and mail.contains(seal)
+  })
+}
+
 // ## Whatever is wrong with the relay, for however long
 
 table Refusal    | code: Int {
@@ -76,6 +96,7 @@ table Refusal    | code: Int {
   taken_for_spam | 554
 }
 
+// A relay that's `silent` takes each mail, and never says so.
 type Trouble = down | silent | refuses_all(Refusal) | refuses_di(Refusal)
 type Days = Int where 1 <= it <= 60
 
@@ -96,7 +117,7 @@ fn expect_mail_to_outlast(trouble: Trouble, days: Int, restarts: Bool) {
     _ = historian.send(Server.items.add(Description { title: "Bible" }))
     wait(11m)
     if trouble is :refuses_di(_) {
-      for name in ["ann", "bo", "cy"] { expect_both_mails(name, since) }
+      for name in ["ann", "bo", "cy"] { expect_both_mails(name, since, trouble) }
     }
 
     for day in 0..days {
@@ -112,13 +133,21 @@ fn expect_mail_to_outlast(trouble: Trouble, days: Int, restarts: Bool) {
 
     set_peer("smtp", :ok)
     wait(57m)
-    for name in ["ann", "bo", "cy", "di"] { expect_both_mails(name, since) }
+    for name in ["ann", "bo", "cy", "di"] { expect_both_mails(name, since, trouble) }
   })
 }
 
-fn expect_both_mails(name: Str, since: Checkpoint) {
-  expect mails_to(name, since, "Changes") is [mail] and mail.contains("“Bible”")
-  expect mails_to(name, since, "closing") is [mail] and mail.contains("31 Dec 2027 12:00:00")
+fn expect_both_mails(name: Str, since: Checkpoint, trouble: Trouble) {
+  wait(20s)
+  sent = since.outgoing_calls("MAIL {name}@example.com")
+  for (subject, words) in [("Changes", "“Bible”"), ("closing", "31 Dec 2027 12:00:00")] {
+    arrivals = sent.filter(mail => mail.header("subject").contains(subject))
+    expect arrivals.all(mail => mail.body.contains(words))
+
+    // Nobody can tell whether a silent relay has a mail, so it's repeated under the same id.
+    expect Set.of(arrivals.map(mail => mail.header("message-id"))).size == 1
+    expect arrivals.size == 1 or trouble is :silent
+  }
 }
 
 test "everyone has each mail once, within an hour of the relay taking it" (
@@ -141,4 +170,28 @@ test "each kind of trouble can last for over a week" with scenarios {
     :refuses_di(:mailbox_full),
   )
   expect_mail_to_outlast(trouble, 8, false)
+}
+
+test "a heap of mail that's refused holds up nobody else's" with scenarios {
+  set_time_limit(2m)
+  code = each(421, 450, 452, 550, 552, 554)
+  play(() => {
+    historian = enter_four().historian
+    wait(1m)
+    refuse_mail_to("di", code)
+    di = id_of(historian, "di")
+    for _ in 0..100 {
+      historian.send(Server.places.take_back(di, Seen.of(some(8))))
+      historian.send(Server.places.give(di, no_message, 8))
+    }
+
+    var closes_at = on("03-31T12:00")
+    for pause in [1s, 1m, 7m, 3h, 50h] {
+      wait(pause)
+      since = checkpoint()
+      historian.send(Server.schedule.move_closing(Seen.of(closes_at), closes_at + 1h))
+      closes_at += 1h
+      expect mails_to("ann", since, "closing").size == 1
+    }
+  })
 }
