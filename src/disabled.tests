@@ -1,7 +1,7 @@
 // Someone who is disabled can't sign in, so mail is all that they know of the draw.
 import calls { Seen }
-import server/scenarios { checkpoint, set_peer, wait }
-import ./hales { enter_four, mails_to, on, wait_until }
+import server/scenarios { TestClient, checkpoint, set_peer, wait }
+import ./hales { enter_four, mails_to, no_message, on, wait_until }
 import ./main { play }
 import ./people { id_of }
 import ./places
@@ -28,4 +28,93 @@ test "Di is disabled and loses her place, and her last mail says that she's out 
     expect mails_to("di", since, "taken back").size == 1
     expect mails.count(mail => mail.contains("you're still in it")) == if is_down { 0 } else { 1 }
   })
+}
+
+test "a slow mail that says she's in the draw doesn't arrive after the one that says she's out"
+    with scenarios {
+  play(() => {
+    historian = enter_four().historian
+    wait(1m)
+    (di, since) = (id_of(historian, "di"), checkpoint())
+    set_peer("smtp", :slow(20s))
+    historian.send(Server.people.set_disabled(di, true))
+    wait(5s)
+    set_peer("smtp", :ok)
+    historian.send(Server.places.take_back(di, Seen.of(some(8))))
+    wait(1m)
+    expect mails_to("di", since).map(says_has_place) == [some(true), some(false)]
+  })
+}
+
+// ## Whatever the historian does to Di, in any order
+
+type Step = disable | enable | take_back | give | relay_down | relay_up
+type Steps = List<Step> where it.size <= 12
+
+// She never confirms her descent again, so she's out of the draw once she has lost her place.
+data Standing {
+  has_place: Bool = true,
+  is_in_draw: Bool = true,
+  is_disabled: Bool = false,
+  is_relay_up: Bool = true,
+}
+
+// Whether a mail tells its reader that they have a place, or none if it doesn't say.
+fn says_has_place(mail: Str) -> Bool? {
+  if mail.contains("you aren't in the draw") { return false }
+  if ["still in it", "given you your place", "Confirm your descent"].any(it => mail.contains(it)) {
+    return true
+  }
+
+  none
+}
+
+fn Standing.take_step(edit self, step: Step, historian: TestClient) {
+  di = id_of(historian, "di")
+  match step {
+    :disable | :enable => {
+      @is_disabled = step is :disable
+      historian.send(Server.people.set_disabled(di, @is_disabled))
+    }
+    :take_back => {
+      (@has_place, @is_in_draw) = (false, false)
+      historian.send(Server.places.take_back(di, Seen.of(some(8))))
+    }
+    :give => {
+      @has_place = true
+      historian.send(Server.places.give(di, no_message, 8))
+    }
+    :relay_down | :relay_up => {
+      @is_relay_up = step is :relay_up
+      set_peer("smtp", if @is_relay_up { :ok } else { :down }, optional: true)
+    }
+  }
+}
+
+fn expect_di_kept_informed(steps: [Step]) {
+  play(() => {
+    (start, historian) = (checkpoint(), enter_four().historian)
+    wait(1m)
+    var standing = Standing {}
+    for step in steps.list() + [:relay_up] {
+      since = checkpoint()
+      standing.take_step(step, historian)
+      wait(15m)
+
+      // No mail is wrong when it comes, and what she last heard is how things stand.
+      for mail in mails_to("di", since) {
+        expect says_has_place(mail) != some(not standing.has_place)
+        expect standing.is_in_draw or not mail.contains("still in it")
+      }
+
+      if not standing.is_relay_up { continue }
+      expect mails_to("di", start).filter_map(says_has_place).last() == standing.has_place
+    }
+  })
+}
+
+test "Di's mail is right about her place, whether or not she's disabled" (steps: Steps)
+    with scenarios {
+  set_time_limit(5m)
+  expect_di_kept_informed(steps)
 }
