@@ -30,7 +30,7 @@ test "Di is disabled and loses her place, and her last mail says that she's out 
   })
 }
 
-test "a slow mail that says she's in the draw doesn't arrive after the one that says she's out"
+test "the mail that says she's out waits for a slow one that says she's in, so it comes last"
     with scenarios {
   play(() => {
     historian = enter_four().historian
@@ -41,7 +41,8 @@ test "a slow mail that says she's in the draw doesn't arrive after the one that 
     wait(5s)
     set_peer("smtp", :ok)
     historian.send(Server.places.take_back(di, Seen.of(some(8))))
-    wait(1m)
+    wait(10s)
+    expect since.outgoing_calls("MAIL di@example.com").size == 1
     expect mails_to("di", since).map(says_has_place) == [some(true), some(false)]
   })
 }

@@ -10,7 +10,7 @@ import server/members { Member }
 import server/saved_state { Tx }
 import ./mail_settings { Mailer }
 import ./roles
-import ./state { Party, State, database }
+import ./state { Party, Place, State, database }
 
 // Why a keeper is being told their deadline.
 pub table Occasion | subject: Str                | opening: Str {
@@ -56,7 +56,7 @@ Outbox is jobs.Queue {
 }
 
 pub fn tell(edit tx: Tx, account: Str, news: News) {
-  Outbox {}.add(edit tx, "family", Notice { account, news })
+  Outbox {}.add(edit tx, account, Notice { account, news })
 }
 
 pub fn tell_person(db: State, edit tx: Tx, person: Int, news: News) {
@@ -107,10 +107,14 @@ pub fn tell_deadlines(db: State, edit tx: Tx, items: [Int], occasion: Occasion) 
 }
 
 // Returns a subject and a text.
-fn Notice.wording(self, db: State, now: Moment) -> (Text, Text) {
+fn Notice.wording(self, db: State, now: Moment, is_disabled: Bool) -> (Text, Text) {
   match @news {
     :message_waiting =>
       ("A message for the historian", "Someone has written to you. It's on the People screen.")
+    :placed if is_disabled => (
+      "Your place in the family tree",
+      "The historian has given you your place. You can see the tree and the items once your account is enabled.",
+    )
     :placed => (
       "Your place in the family tree",
       "The historian has given you your place, so you can now see the tree and the items.",
@@ -121,7 +125,7 @@ fn Notice.wording(self, db: State, now: Moment) -> (Text, Text) {
     )
     :disabled => (
       "Your account has been disabled",
-      "The historian has disabled your account, so you can't sign in. If you've entered the draw, you're still in it. If that's a mistake, please tell her before entries close.",
+      "The historian has disabled your account, so you can't sign in. {standing(db.places.get(@account))} If that's a mistake, please tell her before entries close.",
     )
     :entries_close(at, seal) => (
       "The closing time for entries",
@@ -170,6 +174,12 @@ fn Notice.wording(self, db: State, now: Moment) -> (Text, Text) {
   }
 }
 
+fn standing(place: Place?) -> Text {
+  held = place else return "You have no place in the tree, so you aren't in the draw."
+  if held.confirmed_line is none { return "You have yet to confirm your descent." }
+  "If you've entered the draw, you're still in it."
+}
+
 // An outage can hold a mail until entries have closed.
 fn closing_time(at: Moment, now: Moment) -> Text {
   if at <= now { return "Entries closed at {time.format_http(at)}." }
@@ -205,8 +215,16 @@ fn Notice.is_out_of_date(self, db: State, now: Moment) -> Bool {
   }
 }
 
-// A relay words a full mailbox as it does a bad address, so even a refused mail is tried again.
-pub const until_sent = jobs.Options { give_up: :not_ever }
+// Someone who is disabled can't sign in to see where they stand, so they have to be mailed it.
+table is_for(news: News, is_disabled: Bool) -> Bool {
+  :placed or :unplaced | _ => true
+  :disabled | _ => is_disabled
+  _ | _ => not is_disabled
+}
+
+// A relay words a full mailbox as it does a bad address, so even a refused mail is tried again. Each
+// account's mails go one at a time, so that a slow one isn't overtaken by what replaces it.
+pub const until_sent = jobs.Options { give_up: :not_ever, max_concurrent_per_owner: 1 }
 
 // Sends notices until the server stops. account_mail.stet logs what's wrong with the settings.
 pub fn send_all() {
@@ -218,11 +236,8 @@ fn send(mailer: Mailer, site_url: Href, job: jobs.Job<Notice>) {
   member = database.members().get(job.value.account) else return
   (db, now) = (database.state(), Clock.now())
   if job.value.is_out_of_date(db, now) { return }
-
-  // A disabled account is told only that, and only while it's true.
-  if member.disabled != (job.value.news is :disabled) { return }
-
-  (subject, text) = job.value.wording(db, now)
+  if not is_for(job.value.news, member.disabled) { return }
+  (subject, text) = job.value.wording(db, now, member.disabled)
   send_mail(mailer, member, job.idempotency_key, subject, "{text}\n\n{site_url}\n")
 }
 
