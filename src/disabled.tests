@@ -5,6 +5,7 @@ import ./hales { enter_four, mails_to, no_message, on, wait_until }
 import ./main { play }
 import ./people { id_of }
 import ./places
+import ./schedule
 
 test "Di is disabled and loses her place, and her last mail says that she's out of the draw"
     with scenarios {
@@ -44,6 +45,30 @@ test "the mail that says she's out waits for a slow one that says she's in, so i
     wait(10s)
     expect since.outgoing_calls("MAIL di@example.com").size == 1
     expect mails_to("di", since).map(says_has_place) == [some(true), some(false)]
+  })
+}
+
+test "Di is mailed a closing time that's set while she's disabled, and again when she's enabled"
+    with scenarios {
+  play(() => {
+    historian = enter_four().historian
+    di = id_of(historian, "di")
+    wait_until(on("03-05T12:00"))
+    historian.send(Server.people.set_disabled(di, true))
+    wait_until(on("03-05T12:01"))
+    var since = checkpoint()
+    historian.send(Server.schedule.move_closing(Seen.of(on("03-31T12:00")), on("03-10T12:00")))
+    expect mails_to("di", since) is [mail] and mail.contains("before Wed, 10 Mar 2027 12:00:00")
+
+    wait_until(on("03-05T12:30"))
+    since = checkpoint()
+    historian.send(Server.people.set_disabled(di, false))
+    expect mails_to("di", since) is [mail]
+      and mail.contains("you can sign in again")
+      and mail.contains("before Wed, 10 Mar 2027 12:00:00")
+    historian.send(Server.people.set_disabled(di, false))
+    wait(2h)
+    expect since.outgoing_calls("MAIL").size == 1
   })
 }
 
