@@ -1,5 +1,6 @@
 // Someone who is disabled can't sign in, so mail is all that they know of the draw.
 import calls { Seen }
+import time
 import server/scenarios { TestClient, checkpoint, set_peer, wait }
 import ./hales { enter_four, mails_to, no_message, on, wait_until }
 import ./main { play }
@@ -74,7 +75,7 @@ test "Di is mailed a closing time that's set while she's disabled, and again whe
 
 // ## Whatever the historian does to Di, in any order
 
-type Step = disable | enable | take_back | give | relay_down | relay_up
+type Step = disable | enable | take_back | give | move_closing | relay_down | relay_up
 type Steps = List<Step> where it.size <= 12
 
 // She never confirms her descent again, so she's out of the draw once she has lost her place.
@@ -83,6 +84,8 @@ data Standing {
   is_in_draw: Bool = true,
   is_disabled: Bool = false,
   is_relay_up: Bool = true,
+  closes_at: Moment = on("03-31T12:00"),
+  is_owed_welcome: Bool = false,  // She has been enabled, and has yet to be told.
 }
 
 // Whether a mail tells its reader that they have a place, or none if it doesn't say.
@@ -95,10 +98,13 @@ fn says_has_place(mail: Str) -> Bool? {
   none
 }
 
+fn gives_closing_time(mail: Str) -> Bool { mail.contains("rank what you'd care for before") }
+
 fn Standing.take_step(edit self, step: Step, historian: TestClient) {
   di = id_of(historian, "di")
   match step {
     :disable | :enable => {
+      if @is_disabled and step is :enable { @is_owed_welcome = @has_place }
       @is_disabled = step is :disable
       historian.send(Server.people.set_disabled(di, @is_disabled))
     }
@@ -109,6 +115,10 @@ fn Standing.take_step(edit self, step: Step, historian: TestClient) {
     :give => {
       @has_place = true
       historian.send(Server.places.give(di, no_message, 8))
+    }
+    :move_closing => {
+      historian.send(Server.schedule.move_closing(Seen.of(@closes_at), @closes_at - 24h))
+      @closes_at -= 24h
     }
     :relay_down | :relay_up => {
       @is_relay_up = step is :relay_up
@@ -127,20 +137,38 @@ fn expect_di_kept_informed(steps: [Step]) {
       standing.take_step(step, historian)
       wait(15m)
 
-      // No mail is wrong when it comes, and what she last heard is how things stand.
-      for mail in mails_to("di", since) {
+      // No mail is wrong when it comes.
+      (arrived, closing) = (mails_to("di", since), time.format_http(standing.closes_at))
+      for mail in arrived {
         expect says_has_place(mail) != some(not standing.has_place)
         expect standing.is_in_draw or not mail.contains("still in it")
+        expect mail.contains(closing) or not gives_closing_time(mail)
       }
 
+      // What she last heard is how things stand.
       if not standing.is_relay_up { continue }
-      expect mails_to("di", start).filter_map(says_has_place).last() == standing.has_place
+      heard = mails_to("di", start)
+      expect heard.filter_map(says_has_place).last() == standing.has_place
+      if standing.has_place {
+        expect heard.last_where(gives_closing_time) is some(mail) and mail.contains(closing)
+      }
+
+      is_welcomed = standing.is_owed_welcome and standing.has_place and not standing.is_disabled
+      expect arrived.count(mail => mail.contains("sign in again") and mail.contains(closing))
+        == if is_welcomed { 1 } else { 0 }
+      standing.is_owed_welcome = false
     }
   })
 }
 
-test "Di's mail is right about her place, whether or not she's disabled" (steps: Steps)
-    with scenarios {
+test "Di's mail is right about her place and the closing time, whether or not she's disabled" (
+  steps: Steps,
+) with scenarios {
   set_time_limit(5m)
   expect_di_kept_informed(steps)
+}
+
+test "after an outage, she's told once that she can sign in, with the closing time as it is then"
+    with scenarios {
+  expect_di_kept_informed([Step.relay_down, :disable, :enable, :disable, :enable, :move_closing])
 }
