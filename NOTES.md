@@ -55,6 +55,7 @@ Mail, apart from invitations, codes to join and password resets:
 - However long the relay is down, waiting mail goes within an hour of its return, unless it's no longer true.
 - A mail that the relay refuses is tried again at least daily, for at least a week, and holds up nobody else's.
 - Someone who is given a place, or whose place is taken back, is mailed that, disabled or not. The second says that they're out of the draw. While they have no place, no mail tells them that they're in it.
+- Everyone with a place is mailed the closing time, disabled or not. If they're enabled while entries are open, they get one mail saying that they can sign in again, with the closing time.
 
 ## Other rules that people will notice
 - A newcomer doesn't pick themselves from the tree, since it has living people's parentage. They write to the historian, or she invites them straight to their place. Giving a place erases their message, so she's stopped if it has just changed.
@@ -64,7 +65,7 @@ Mail, apart from invitations, codes to join and password resets:
 - A parent who enters counts as one line beside each child's line.
 - If the historian corrects your line after you've confirmed it, you stay in the draw through the corrected one, and your home screen asks you to check it. If you have several, that's the one which keeps the nearest of the ancestors that you confirmed, or else your first parent's.
 - An item that's removed from the catalog drops out of every ranking. Someone whose list is emptied that way still counts as an entrant, or the historian would learn what they had ranked.
-- Taking back a place takes its holder out of the draw. Their ranking counts again if they confirm another. Disabling an account stops it from signing in, and leaves it in the draw. It's then mailed only that, its place and weighty changes.
+- Taking back a place takes its holder out of the draw. Their ranking counts again if they confirm another. Disabling an account stops it from signing in, and leaves it in the draw. It's then mailed only about that, its place, the closing time and weighty changes. Someone with no place isn't mailed when they're enabled.
 - The list of changes calls people by the names that they had at the time. If a historian's name has an @ in it, she's listed as "A historian". Enabling an account and changing a role aren't listed.
 - Mail about weighty changes goes ten minutes after the first, or an hour after the last such mail. The hour between mails comes first, so a change that just misses one can be late by the moment that it takes to send. A mail outage delays it, and a crash while it's being sent can repeat it.
 - That mail also goes to a disabled account that has a place, and someone who is placed later is sent the changes that they missed. It leaves out items' stories.

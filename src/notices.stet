@@ -30,6 +30,7 @@ pub type News =
   | placed
   | unplaced
   | disabled
+  | enabled(at: Moment)
   | entries_close(at: Moment, seal: Text)
   | drawn(titles: List<Text>)
   | passed_to_you(title: Text)
@@ -127,6 +128,10 @@ fn Notice.wording(self, db: State, now: Moment, is_disabled: Bool) -> (Text, Tex
       "Your account has been disabled",
       "The historian has disabled your account, so you can't sign in. {standing(db.places.get(@account))} If that's a mistake, please tell her before entries close.",
     )
+    :enabled(_) => (
+      "You can sign in again",
+      "The historian has enabled your account, so you can sign in again.\n\n{closing_time(closes_at(db), now)}",
+    )
     :entries_close(at, seal) => (
       "The closing time for entries",
       "{closing_time(at, now)}\n\nKeep this seal, to check the draw with afterward:\n{seal}",
@@ -180,6 +185,8 @@ fn standing(place: Place?) -> Text {
   "If you've entered the draw, you're still in it."
 }
 
+fn closes_at(db: State) -> Moment { db.draw()?.closes_at else panic("entries have opened") }
+
 // An outage can hold a mail until entries have closed.
 fn closing_time(at: Moment, now: Moment) -> Text {
   if at <= now { return "Entries closed at {time.format_http(at)}." }
@@ -207,6 +214,8 @@ fn Notice.is_out_of_date(self, db: State, now: Moment) -> Bool {
   match @news {
     :placed => not db.places.has(@account)
     :unplaced => db.places.has(@account)
+    :enabled(at) =>
+      db.places.get(@account) is not some(place) or db.enabled_at.get(place.person) != at
     :entries_close(at, _) => not db.places.has(@account) or db.draw()?.closes_at != at
     :answer_by(deadline, items, _) => deadline <= now or @unanswered(db, items, deadline).is_empty()
     :to_send(items) => items.all(item => db.recipient(item) is none)
@@ -217,13 +226,13 @@ fn Notice.is_out_of_date(self, db: State, now: Moment) -> Bool {
 
 // Someone who is disabled can't sign in to see where they stand, so they have to be mailed it.
 table is_for(news: News, is_disabled: Bool) -> Bool {
-  :placed or :unplaced | _ => true
-  :disabled | _ => is_disabled
-  _ | _ => not is_disabled
+  :placed or :unplaced or :entries_close(_, _) | _ => true
+  :disabled | _                                    => is_disabled
+  _         | _                                    => not is_disabled
 }
 
-// A relay words a full mailbox as it does a bad address, so even a refused mail is tried again. Each
-// account's mails go one at a time, so that a slow one isn't overtaken by what replaces it.
+// A relay words a full mailbox as it does a bad address, so even a refused mail is tried again.
+// Each account's mails go one at a time, so that a slow one isn't overtaken by what replaces it.
 pub const until_sent = jobs.Options { give_up: :not_ever, max_concurrent_per_owner: 1 }
 
 // Sends notices until the server stops. account_mail.stet logs what's wrong with the settings.

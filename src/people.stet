@@ -131,6 +131,7 @@ pub fn enable(staff: Staff, edit db: State, edit tx: Tx, id: Str) {
   members.enable(edit tx, id, members.as_staff(staff), database)
   if was_disabled and db.places.get(id) is some(place) {
     time_limit.start_afresh(edit db, edit tx, place.person)
+    if db.is_open(tx.now) { notices.tell(edit tx, id, :enabled(tx.now)) }
   }
 }
 
