@@ -1,0 +1,75 @@
+import random
+import test_tabs { BrowserTab, css }
+import server/scenarios { TestClient, becomes_true }
+import ./hales { enter_four, on, wait_until }
+import ./items
+import ./main { play }
+
+// A gray JPEG of noise, which is the hardest kind to make small. Its Huffman tables have one code,
+// so each byte of its data is one coefficient, and it has a byte for each pixel.
+fn jpeg(blocks_across: u16, blocks_down: u16, seed: Int) -> List<u8> {
+  var file: List<u8> = [0xFF, 0xD8, 0xFF, 0xDB, 0, 67, 0, 8], rng = random.new(seed)
+  file.grow_by(63, 1)
+  file.extend([0xFF, 0xC0, 0, 11, 8])
+  for blocks in [blocks_down, blocks_across] { file.put_be16(blocks * 8) }
+  file.extend([1, 1, 0x11, 0])
+  for table_id in [u8(0x00), 0x10] {
+    file.extend([0xFF, 0xC4, 0, 20, table_id, 1])
+    file.grow_by(15, 0)
+    file.push(7)
+  }
+
+  file.extend([0xFF, 0xDA, 0, 8, 1, 1, 0, 0, 63, 0])
+  var brightness = 0
+  for _ in 0..Int(blocks_across) * Int(blocks_down) {
+    step = 64 + rng.below(64)
+    file.push(u8(if brightness > 0 { 127 - step } else { step }))
+    brightness += if brightness > 0 { -step } else { step }
+    for _ in 0..63 { file.push(u8(rng.below(128))) }
+  }
+
+  file + [0xFF, 0xD9]
+}
+
+fn upload_on_screen(historian: TestClient, item: Int, photo: [u8]) {
+  tab = historian.open_tab("/items/{item}")
+  tab.add_file("photo.jpg", "image/jpeg", photo)
+  tab.type(css("input[type=file]"), "photo.jpg")
+  expect becomes_true(30s, () => tab.count(css(".uploads li")) == 0)
+  tab.close()
+}
+
+// The address of each picture on a screen, in the order of the catalog.
+fn pictures_on(tab: BrowserTab) -> List<Text> {
+  addresses = [1, 2, 3, 4].filter_map(item => {
+    picture = css(`img[src^="/photos/` + "{item}" + `"]`)
+    if tab.count(picture) == 0 { none } else { tab.attribute(picture, "src") }
+  })
+
+  expect addresses.size == tab.count(css("img"))
+  addresses
+}
+
+fn fetch(client: TestClient, address: Str) -> List<u8> {
+  reply = client.get(address)
+  expect reply.status() == 200
+  reply.bytes()
+}
+
+test "lists show three large photographs in 150 KB, and an item's own screen has the original"
+    with scenarios, test_tabs {
+  set_time_limit(3m)
+  photos = [1, 2, 3].map(seed => jpeg(280, 220, seed))
+  play(() => {
+    four = enter_four()
+    wait_until(on("03-05T12:00"))
+    for index, photo in photos { upload_on_screen(four.historian, index + 1, photo) }
+    for screen in ["/items", "/ranking"] {
+      pictures = pictures_on(four.di.open_tab(screen))
+      expect pictures.size == 3
+      expect pictures.sum(address => Int(fetch(four.di, address).size)) <= 150_000
+    }
+
+    expect pictures_on(four.di.open_tab("/items/1")) is [own] and fetch(four.di, own) == photos[0]
+  })
+}
