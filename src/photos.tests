@@ -1,9 +1,10 @@
 import random
 import test_tabs { BrowserTab, css }
-import server/scenarios { TestClient, becomes_true }
-import ./hales { enter_four, on, wait_until }
-import ./items
+import server/scenarios { TestClient, becomes_true, wait }
+import ./hales { enter_four, on, open_entries, place_four, rank, record_of, wait_until, week }
+import ./items { gif, upload_of }
 import ./main { play }
+import ./photos
 
 // A gray JPEG of noise, which is the hardest kind to make small. Its Huffman tables have one code,
 // so each byte of its data is one coefficient, and it has a byte for each pixel.
@@ -71,5 +72,36 @@ test "lists show three large photographs in 150 KB, and an item's own screen has
     }
 
     expect pictures_on(four.di.open_tab("/items/1")) is [own] and fetch(four.di, own) == photos[0]
+  })
+}
+
+test "no screen but an item's own fetches a picture of over 50 KB, however it was uploaded"
+    with scenarios, test_tabs {
+  set_time_limit(3m)
+  (is_drawn, is_historian) = (each(false, true), each(false, true))
+  play(() => {
+    four = place_four()
+    upload_on_screen(four.historian, 1, jpeg(60, 60, 1))
+    four.historian.send(Server.photos.set(2, upload_of(gif + "x".repeat(50_000))))
+    open_entries(four.historian)
+    rank(four.di, [1, 2])
+    if is_drawn {
+      wait(week)
+      _ = record_of(four.di)
+    }
+
+    viewer = if is_historian { four.historian } else { four.di }
+    (tab, screens) =
+      (viewer.open_tab("/"), "/ /items /ranking /tree /draw /register /changes /people")
+    var shown = 0
+    for screen in screens.words() {
+      tab.visit(screen)
+      for address in pictures_on(tab) {
+        expect fetch(viewer, address).size <= 50_000
+        shown += 1
+      }
+    }
+
+    expect shown > 0
   })
 }
