@@ -28,3 +28,6 @@ pub data Description {
 pub fn Description.summary(self) -> Text {
   if @dates.is_blank() { @kind.label } else { "{@kind.label}, {@dates}" }
 }
+
+// A list shows an item's photograph by a copy of at most this size.
+pub const max_small_copy_bytes = 50_000

@@ -8,7 +8,7 @@ import ./copies
 import ./custody
 import ./hales { no_message, open_entries, rank, record_hales, record_of }
 import ./handover { Note, letters_for }
-import ./items { gif, upload_of }
+import ./items { gif, small_copy_of, upload_of }
 import ./main { play }
 import ./people { id_of, invited }
 import ./photos
@@ -161,7 +161,7 @@ const not_for_newcomers = """
 fn while_open(scene: fn()) {
   play(() => {
     historian = record_hales()
-    historian.send(Server.photos.set(1, upload_of(gif)))
+    historian.send(Server.photos.set(1, upload_of(gif), small_copy_of(gif)))
     for title in ["Locket", "Medal", "Bible", "Map"] {
       _ = historian.send(Server.items.add(Description { title }))
     }
@@ -254,7 +254,7 @@ fn with_others(name: Str) -> Customer {
   (relative, historian, signed_out) =
     (signed_in(name), signed_in("historian"), joined("old-{name}"))
   relative.send(Server.places.tell_historian("This is {name}"))
-  expect relative.get("/photos/1").status() == 200
+  for picture in ["/photos/1", "/photos/1/small"] { expect relative.get(picture).status() == 200 }
   expect signed_out.post("/_calls/sign_out", "").status() == 204
   leaver = signed_in("left-{name}")
   historian.send(Server.people.set_disabled(id_of(historian, "left-{name}"), true))

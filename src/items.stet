@@ -13,6 +13,7 @@ pub data Item {
   key number: Int,
   description: Description,
   photo_version: Int?,
+  has_small_copy: Bool = false,
   keeper: Keeper?,
   original: Whereabouts?,
 }
@@ -25,6 +26,7 @@ fn shown(db: State, viewer: Viewer, number: Int, saved: state.Item) -> Item {
     number,
     description: saved.description,
     photo_version: saved.photo.map(_ => saved.photo_version),
+    has_small_copy: saved.small_copy is not none,
     keeper: keeper_of(db, viewer, number),
     original: handover.whereabouts(db, viewer, number),
   }

@@ -57,6 +57,14 @@ test "the historian corrects one item and removes another, whose number isn't us
   })
 }
 
+pub fn small_copy_of(contents: Str) -> calls.Upload<50_000> {
+  calls.Upload {
+    client_file_name: "small.gif",
+    client_content_type: "image/gif",
+    bytes: concat([contents]),
+  }
+}
+
 pub fn upload_of(contents: Str) -> calls.Upload<8_000_000> {
   calls.Upload {
     client_file_name: "a.gif",

@@ -1,10 +1,60 @@
+import calls { ExportCall }
 import random
 import test_tabs { BrowserTab, css }
-import server/scenarios { TestClient, becomes_true, wait }
-import ./hales { enter_four, on, open_entries, place_four, rank, record_of, wait_until, week }
-import ./items { gif, upload_of }
+import server/scenarios { TestClient, anonymous, becomes_true, wait }
+import ./account { joined, signed_in }
+import ./hales {
+  enter_four, on, open_entries, place_four, rank, record_hales, record_of, wait_until, week,
+}
+import ./items { gif, small_copy_of, upload_of }
 import ./main { play }
 import ./photos
+
+fn setting(photo: Str, small_copy: Str) -> ExportCall<()> {
+  Server.photos.set(1, upload_of("{gif} {photo}"), small_copy_of("{gif} {small_copy}"))
+}
+
+test "a small copy is as private as its photograph, and changes only with it" with scenarios {
+  play(() => {
+    four = enter_four()
+    (historian, small) = (four.historian, "/photos/1/small")
+    historian.send(setting("front", "small front"))
+    expect joined("mal").get(small).status() == 403 and anonymous().get(small).status() == 401
+
+    historian.send(setting("front", "forged"))
+    expect four.di.get(small).contains("small front")
+    historian.send(Server.photos.set(1, upload_of("{gif} back")))
+    historian.send(setting("back", "forged"))
+    expect four.di.get(small).status() == 404
+    expect not four.di.send(Server.items.one(1)).has_small_copy
+
+    historian.send(setting("side", "small side"))
+    wait_until(on("03-31T12:00"))
+    for photo in ["side", "top"] {
+      expect signed_in("historian").send(setting(photo, "forged")) fails e
+        and e.message.contains("Entries have closed")
+    }
+
+    di = signed_in("di")
+    expect di.get("/photos/1").contains("{gif} side") and di.get(small).contains("small side")
+  })
+}
+
+test "a small copy has to be a picture, of at most 50 KB" with scenarios {
+  play(() => {
+    historian = record_hales()
+    for (small_copy, why) in [(Text("<script>"), "a picture"), (gif.pad_end(50_001), "too large")] {
+      refused = Server.photos.set(1, upload_of(gif), small_copy_of(small_copy))
+      expect historian.send(refused) fails e and e.kind is :invalid and e.message.contains(why)
+    }
+
+    expect historian.get("/photos/1").status() == 404
+    historian.send(Server.photos.set(1, upload_of(gif), small_copy_of(gif.pad_end(50_000))))
+    expect fetch(historian, "/photos/1/small").size == 50_000
+  })
+}
+
+// ## The screens
 
 // A gray JPEG of noise, which is the hardest kind to make small. Its Huffman tables have one code,
 // so each byte of its data is one coefficient, and it has a byte for each pixel.

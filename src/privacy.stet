@@ -205,7 +205,7 @@ pub type RecordsMutation =
   | add_item(Description)
   | update_item(number: Int, change: Edit<Description>)
   | remove_item(number: Int, seen: Seen<Description>)
-  | set_photo(photos.NewPhoto, SavedFile)
+  | set_photo(photos.NewPhoto, List<SavedFile>)
 
 pub fn recording_reveals_no_ranking(
   trial: Trial,
@@ -223,8 +223,8 @@ pub fn recording_reveals_no_ranking(
       trial.writes_alike((db, tx) => items.update(staff, edit db, edit tx, number, change))
     :remove_item(number, seen) =>
       trial.writes_alike((db, tx) => items.remove(staff, edit db, edit tx, number, seen))
-    :set_photo(photo, file) =>
-      trial.writes_alike((db, tx) => photo.save(staff, edit db, edit tx, file))
+    :set_photo(photo, files) =>
+      trial.writes_alike((db, tx) => photo.save(staff, edit db, edit tx, files))
   }
 }
 

@@ -52,6 +52,7 @@ pub fn add(edit router: backend.Router) {
   schedule.add_routes(edit router)
   time_limit.add_routes(edit router)
   router.stream("GET /photos/:number", photos.send)
+  router.stream("GET /photos/:number/small", photos.send_small_copy)
   backend.add_sign_out(edit router, database)
   router.background(() => drawing.make_when_due())
   router.background(() => time_limit.watch_deadlines())

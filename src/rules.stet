@@ -22,6 +22,12 @@ pub State is saved_state.Stored {
       tx.keeps_rule("an item's number is never used again", only_new_numbers(before, after))
     proved require kept_numbers
 
+    kept_small_copies = tx.keeps_rule(
+      "a small copy changes only when its photograph does",
+      small_copies_follow_photos(before, after),
+    )
+    proved require kept_small_copies
+
     kept_places = tx.keeps_rule(
       "only the historian gives out places",
       is_historian or same_places(before, after),
@@ -418,6 +424,13 @@ fn only_new_numbers(before: State, after: State) -> Bool {
     and after.items.all_changes(before.items, (number, earlier, _) => {
       earlier is not none or before.last_item < number <= after.last_item
     })
+}
+
+// Only the photograph goes on the list of changes, so its copy could otherwise be swapped unseen.
+fn small_copies_follow_photos(before: State, after: State) -> Bool {
+  after.items.all_changes(before.items, (_, earlier, later) => {
+    earlier?.small_copy == later?.small_copy or earlier?.photo != later?.photo
+  })
 }
 
 fn same_places(before: State, after: State) -> Bool {

@@ -22,8 +22,14 @@ import ./roles { Role }
 pub type UserName = Text
   where not it.is_blank() and it.char_count() <= 100, "Enter a name of up to 100 characters."
 
-// `photo_version` goes in the photograph's address, so that an open page notices a new one.
-pub data Item { description: Description, photo: SavedFile? = none, photo_version: Int = 0 }
+// `photo_version` goes in the photograph's address, so that an open page notices a new one. Lists
+// show `small_copy`, which a photograph may not have.
+pub data Item {
+  description: Description,
+  photo: SavedFile? = none,
+  photo_version: Int = 0,
+  small_copy: SavedFile? = none,
+}
 
 pub type Message = Text
   where not it.is_blank() and it.char_count() <= 1_000, "Write a message of up to 1,000 characters."

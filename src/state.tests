@@ -100,6 +100,21 @@ fn put_on_list(edit db: State, change: Change) {
   db.changes.put(db.changes.size(), listed)
 }
 
+fn picture(contents: Str) -> SavedFile {
+  SavedFile { file: attachments.fake_file(contents), name: "a.gif", media_type: "image/gif" }
+}
+
+test "a small copy changes only when its photograph does" {
+  (description, photo) = (Description { title: "Diary" }, picture("Diary"))
+  var before = State { last_item: 1 }
+  before.items.put(1, Item { description, photo, small_copy: picture("diary") })
+  small_copy = each<SavedFile?>(picture("bills"), none)
+  replaced = Item { description, photo: picture("Bills"), small_copy }
+  expect broken_by("historian", before, db => db.items.put(1, replaced)) is none
+  expect broken_by("historian", before, db => db.items.put(1, Item { ..replaced, photo }))
+    == "a small copy changes only when its photograph does"
+}
+
 type Act =
   | add_person
   | rename
@@ -141,13 +156,7 @@ fn do_act(edit db: State, act: Act) -> Change {
       :item(1, diary, none)
     }
     :photograph => {
-      photo = SavedFile {
-        file: attachments.fake_file("GIF"),
-        name: "a.gif",
-        media_type: "image/gif",
-      }
-
-      db.items.put(1, Item { description: diary, photo, photo_version: 1 })
+      db.items.put(1, Item { description: diary, photo: picture("GIF"), photo_version: 1 })
       :photograph(1, "Diary", 1)
     }
     :give => {
