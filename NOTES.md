@@ -24,6 +24,7 @@ Before the draw:
 - Entries never close less than 72 hours after a weighty change, by any route. Closing at once is refused until then, and says when it will be possible. With less than 72 hours left, a weighty change is refused until the closing time is put back. Adding a person, giving a place or opening entries delays nothing, and entries don't wait for mail.
 - Every weighty change is on the list of changes, and so is each person added and place given while entries were open. Nobody can alter or erase what's there. It has no email addresses, and stays after the draw.
 - Everyone with a place is mailed about each weighty change within an hour, and nobody gets more than one such mail an hour. Someone who is disabled while entries are open is mailed that.
+- No list of items fetches a full-size photograph. It shows a *small copy* of at most 50 KB, or the drawing of the item's kind if there's none. Only the family sees a small copy, and it changes only when its photograph does.
 - Neither the list of changes nor its mail depends on what anyone ranked.
 - Once entries close, the tree, the items, the confirmed descents, the rankings and the closing time never change.
 
@@ -91,4 +92,5 @@ Mail, apart from invitations, codes to join and password resets:
 - Any relative can ask for a copy, whether or not they ranked the item. That includes one who is given a place after the draw. They're shown if whoever answers doesn't have the original yet.
 - If a waiting request for a copy is withdrawn and made again within 24 hours of the last mail about it, the same keeper isn't mailed again. No request is refused for that. One that follows an answer, or finds a new keeper, is mailed at once. For an item that has none, the historians count as one keeper.
 - When an item passes on, requests that are waiting go with it, and those that were answered are erased. So is the new keeper's own. If it comes back to the historian, her own is no longer shown to her as waiting.
-- A photograph can be up to 8 MB. The family gets it as it was uploaded, including any location that the camera saved in it. The historian is told so where she uploads one.
+- A photograph can be up to 8 MB. The item's own screen shows it as it was uploaded, including any location that the camera saved in it. The historian is told so where she uploads one.
+- The historian's browser makes the small copy as she uploads a photograph. One that it can't read has none, and nor does one from before there were small copies. Uploading the same file again doesn't add one.

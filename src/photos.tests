@@ -3,6 +3,7 @@ import random
 import test_tabs { BrowserTab, css }
 import server/scenarios { TestClient, anonymous, becomes_true, wait }
 import ./account { joined, signed_in }
+import ./changes
 import ./hales {
   enter_four, on, open_entries, place_four, rank, record_hales, record_of, wait_until, week,
 }
@@ -122,6 +123,44 @@ test "lists show three large photographs in 150 KB, and an item's own screen has
     }
 
     expect pictures_on(four.di.open_tab("/items/1")) is [own] and fetch(four.di, own) == photos[0]
+  })
+}
+
+test "a new photograph is one change, which an open Ranking shows, and the same one again is none"
+    with scenarios, test_tabs {
+  set_time_limit(2m)
+  play(() => {
+    four = enter_four()
+    upload_on_screen(four.historian, 1, jpeg(80, 60, 1))
+    wait_until(on("03-10T12:00"))
+    ranking = four.di.open_tab("/ranking")
+    [first] = pictures_on(ranking) else panic("the letters have a picture")
+    old_picture = fetch(four.di, first)
+    for _ in 0..2 {
+      upload_on_screen(four.historian, 1, jpeg(80, 60, 2))
+      expect becomes_true(15s, () => pictures_on(ranking) == ["/photos/1/small?version=2"])
+      expect fetch(four.di, "/photos/1/small?version=2") != old_picture
+      expect four.di.send(Server.changes.list()).map(entry => entry.summary) == [
+        "Replaced the photograph of item 1, “War letters”",
+        "Added a photograph of item 1, “War letters”",
+      ]
+    }
+  })
+}
+
+test "a photograph of any shape gets a small copy, and one that can't be read is kept without"
+    with scenarios, test_tabs {
+  set_time_limit(2m)
+  play(() => {
+    historian = record_hales()
+    photos = [jpeg(1, 1, 1), jpeg(2_000, 1, 2), jpeg(1, 2_000, 3), concat([gif])]
+    for index, photo in photos {
+      upload_on_screen(historian, index + 1, photo)
+      expect fetch(historian, "/photos/{index + 1}") == photo
+    }
+
+    expect historian.send(Server.items.list()).map(item => item.has_small_copy)
+      == [true, true, true, false]
   })
 }
 

@@ -2,10 +2,10 @@ import icons { Icon }
 import ../../share/catalog { Kind }
 import ../../src/items { Item }
 
-// An item's photograph, or else a drawing of its kind.
+// The small copy of an item's photograph, or else a drawing of its kind.
 pub view ItemPicture(item: Item) {
-  if item.photo_version is some(version) {
-    <img class="picture" src="/photos/{item.number}?version={version}" alt="" loading="lazy"/>
+  if item.has_small_copy and item.photo_version is some(version) {
+    <img class="picture" src="/photos/{item.number}/small?version={version}" alt="" loading="lazy"/>
   } else {
     <div class="picture"><KindIcon kind={item.description.kind}/></div>
   }

@@ -14,6 +14,7 @@ import ./item_picture { ItemPicture }
 import ./keeping { KeeperButtons, where_original_is, whereabouts }
 import ./layout { Shell }
 import ./ranking_screen { RankButton }
+import ./small_copy { small_copy_of }
 
 view ItemScreen(number: Int) at "/items/{number}" in Shell {
   live me = await Server.account.me()
@@ -59,7 +60,10 @@ view ItemButtons(item: Item) {
   action attach(file: File, number: Int) {
     overlap if running
 
-    _ = await uploads.send(file, () => await Server.photos.set(number, file))
+    _ = await uploads.send(file, () => {
+      small_copy = await small_copy_of(file)
+      await Server.photos.set(number, file, small_copy)
+    })
   }
 
   fn remove() {
