@@ -1,4 +1,7 @@
-// A draw that was saved before there was a time limit, or any handing over.
+// A draw that was saved before there was a time limit, any handing over, or small copies.
+import test_tabs { css }
+import server/attachments
+import server/backend_uploads { SavedFile }
 import server/members
 import server/private_rows { Private }
 import server/rules
@@ -13,8 +16,9 @@ import ../share/turns { Turn }
 import ./account { signed_in }
 import ./handover
 import ./hales { mails_to, on, registered, wait_until }
+import ./items { gif }
 import ./main { usual_settings }
-import ./state { Draw, Item, Made, Place }
+import ./state { Draw, Made, Place }
 
 // These are as that version declared them, less the tables that are empty here.
 data EarlierCustody {
@@ -24,10 +28,12 @@ data EarlierCustody {
   declined_by: List<Int> = [],
 }
 
+data EarlierItem { description: Description, photo: SavedFile? = none, photo_version: Int = 0 }
+
 type EarlierState {
   places: store.Table<Text, Place> = store.Table(),
   people: store.Table<Int, Person> = store.Table(),
-  items: store.Table<Int, Item> = store.Table(),
+  items: store.Table<Int, EarlierItem> = store.Table(),
   rankings: store.Table<Text, Private<Ranking>> = store.Table(),
   draws: store.Table<Int, Draw> = store.Table(),
   turns: store.Table<Int, Turn> = store.Table(),
@@ -38,6 +44,7 @@ EarlierState is store.Tables
 
 EarlierState is saved_state.Stored {
   keeps_members = true
+  keeps_files = true
 
   fn rules(_before: EarlierState, _after: EarlierState, edit _tx: Tx) {}
 }
@@ -62,7 +69,7 @@ fn save_draw(edit db: EarlierState, edit tx: Tx, password: members.PasswordHash)
     members.confirm_address(edit tx, id, email, members.allowed_by_app(), earlier_database)
     db.people.put(person, Person { name, parents: [1] })
     db.places.put(id, Place { person, confirmed_line: [1, person] })
-    db.items.put(item, Item { description: Description { title } })
+    db.items.put(item, EarlierItem { description: Description { title } })
     db.rankings.put(id, Private<Ranking>.new(id, if item == 1 { [1] } else { [1, item] }))
     db.turns.put(turn, Turn { line: [1, person], outcome: :won(item) })
   }
@@ -72,10 +79,32 @@ fn save_draw(edit db: EarlierState, edit tx: Tx, password: members.PasswordHash)
   db.custody.put(3, EarlierCustody { keeper: none, since: at, declined_by: [4] })
 }
 
+fn save_photograph() {
+  var unread: List<u8>? = concat([gif])
+  folder = earlier_database.upload_folder()
+  attachments.create(
+    rules.no_caller(),
+    "historian",
+    folder,
+    100,
+    () => unread.take(),
+    earlier_database,
+    (db, _, file) => {
+      photo = SavedFile { file, name: "a.gif", media_type: "image/gif" }
+      db.items.put(1, EarlierItem {
+        description: Description { title: "Letters" },
+        photo,
+        photo_version: 1,
+      })
+    },
+  )
+}
+
 fn earlier_main() {
   with saved_state.Store = earlier_database.open(state.store_options) {
     password = members.hash_password("a-password", earlier_database)
     earlier_database.change(rules.no_caller(), (db, tx) => save_draw(edit db, edit tx, password))
+    save_photograph()
   }
 }
 
@@ -117,5 +146,18 @@ test "an earlier draw keeps its keepers, who have 21 days from the first start" 
     expect registered(1).keeper == "Di" and mails_to("di", since, "reminder").size == 1
     wait_until(on("06-22T12:01"))
     expect registered(1).keeper == "Ann"
+  })
+}
+
+test "an earlier photograph stays on its item's screen, and lists draw the item's kind"
+    with scenarios, test_tabs {
+  play_upgraded(_ => {
+    di = signed_in("di")
+    tab = di.open_tab("/items/1")
+    expect tab.attribute(css("img"), "src") is some(address) and di.get(address).contains(gif)
+    for (screen, drawings) in [("/", 1), ("/items", 3), ("/ranking", 1)] {
+      tab.visit(screen)
+      expect tab.count(css("img")) == 0 and tab.count(css(".picture svg")) == drawings
+    }
   })
 }

@@ -22,12 +22,28 @@ class Browser:
         self.opener = urllib.request.build_opener(urllib.request.HTTPCookieProcessor())
 
     def call(self, export, **arguments):
-        headers = {"content-type": "application/json", "origin": URL, "idempotency-key": str(uuid.uuid4())}
-        request = urllib.request.Request(f"{URL}/_calls/{export}", json.dumps(arguments).encode(), headers)
+        return self.post(export, "application/json", json.dumps(arguments).encode())
+
+    def post(self, export, content_type, body):
+        headers = {"content-type": content_type, "origin": URL, "idempotency-key": str(uuid.uuid4())}
+        request = urllib.request.Request(f"{URL}/_calls/{export}", body, headers)
         try:
             return json.loads(self.opener.open(request, timeout=30).read() or "null")
         except urllib.error.HTTPError as refusal:
             raise AssertionError(f"{export} was refused: {refusal.read()}")
+
+    def upload(self, export, files, **arguments):
+        boundary, counts = uuid.uuid4().hex, {name: 1 for name in files}
+        parts = [('name="arguments"', json.dumps(arguments | counts).encode())]
+        parts += [(f'name="{name}"; filename="a.gif"', contents) for name, contents in files.items()]
+        body = b"".join(
+            f"--{boundary}\r\ncontent-disposition: form-data; {label}\r\n\r\n".encode() + contents + b"\r\n"
+            for label, contents in parts
+        )
+        self.post(export, f"multipart/form-data; boundary={boundary}", body + f"--{boundary}--\r\n".encode())
+
+    def get(self, path):
+        return self.opener.open(URL + path, timeout=30).read()
 
 
 def wait_for(find):
@@ -57,6 +73,16 @@ def record_family(historian):
         parents = [add("Parent", grandparent) for _ in range(3)]
         cousins += parents[:1] + [add("Cousin", parents[index % 3]) for index in range(count - 1)]
     return cousins
+
+
+def photograph_items(historian):
+    """Gives each item a small copy of the largest size, and the first a photograph of the largest."""
+    for number in range(1, ITEMS + 1):
+        photo = f"GIF89a {number}".encode().ljust(8_000_000 if number == 1 else 100_000)
+        small_copy = f"GIF89a small {number}".encode().ljust(50_000)
+        historian.upload("photos/set", {"photo": photo, "small_copy": small_copy}, number=number)
+        assert historian.get(f"/photos/{number}") == photo
+        assert historian.get(f"/photos/{number}/small") == small_copy
 
 
 def enter(historian, line):
@@ -113,6 +139,7 @@ def run_draw():
     historian = Browser()
     historian.call("account/sign_in", email="historian@example.com", password=PASSWORD)
     lines = record_family(historian)
+    photograph_items(historian)
     historian.call("schedule/open", closes_at="2200-01-01T00:00:00Z")
     seal = historian.call("schedule/status")["seal"]
     cousins = [enter(historian, line) for line in lines]
