@@ -429,7 +429,8 @@ fn only_new_numbers(before: State, after: State) -> Bool {
 // Only the photograph goes on the list of changes, so its copy could otherwise be swapped unseen.
 fn small_copies_follow_photos(before: State, after: State) -> Bool {
   after.items.all_changes(before.items, (_, earlier, later) => {
-    earlier?.small_copy == later?.small_copy or earlier?.photo != later?.photo
+    item = later else return true
+    earlier?.small_copy == item.small_copy or earlier?.photo != item.photo
   })
 }
 
