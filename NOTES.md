@@ -24,7 +24,6 @@ Before the draw:
 - Entries never close less than 72 hours after a weighty change, by any route. Closing at once is refused until then, and says when it will be possible. With less than 72 hours left, a weighty change is refused until the closing time is put back. Adding a person, giving a place or opening entries delays nothing, and entries don't wait for mail.
 - Every weighty change is on the list of changes, and so is each person added and place given while entries were open. Nobody can alter or erase what's there. It has no email addresses, and stays after the draw.
 - Everyone with a place is mailed about each weighty change within an hour, and nobody gets more than one such mail an hour. Someone who is disabled while entries are open is mailed that.
-- No list of items fetches a full-size photograph. It shows a *small copy* of at most 50 KB, or the drawing of the item's kind if there's none. Only the family sees a small copy, and it changes only when its photograph does.
 - Neither the list of changes nor its mail depends on what anyone ranked.
 - Once entries close, the tree, the items, the confirmed descents, the rankings and the closing time never change.
 
@@ -52,10 +51,15 @@ Handing over:
 - Only the holder marks an original as sent, or takes the mark back, and only while it has a recipient. An item can't be given up while it's marked.
 - The recipient can write a delivery note, and the holder a note with the mark, each of up to 1,000 characters. Only those two ever see them, and no mail quotes them. Both are erased when the item arrives or passes on.
 
+Photographs:
+- No list of items fetches a full-size photograph. It shows a *small copy* of at most 50 KB, or the drawing of the item's kind if there's none.
+- Only the family sees a small copy, and it changes only when its photograph does.
+
 Mail, apart from invitations, codes to join and password resets:
 - However long the relay is down, waiting mail goes within an hour of its return, unless it's no longer true.
 - A mail that the relay refuses is tried again at least daily, for at least a week, and holds up nobody else's.
-- Someone who is given a place, or whose place is taken back, is mailed that, disabled or not. The second says that they're out of the draw. While they have no place, no mail tells them that they're in it.
+- Neither an outage nor being disabled loses anyone the mail about their place or the closing time.
+- Someone whose place is taken back is mailed that they're out of the draw, disabled or not. While they have no place, no mail tells them that they're in it.
 - Everyone with a place is mailed the closing time, disabled or not. If they're enabled while entries are open, they get one mail saying that they can sign in again, with the closing time.
 
 ## Other rules that people will notice

@@ -25,6 +25,7 @@ The proofs are about what the server saves and answers. They cover calls that re
 - Entries open with at least 72 hours to run. If the closing time is brought forward, it's still at least 72 hours away, unless there are as many entrants as places. Then entries can close at once, even if they've only just opened.
 - While entries are open, each change to a person, an item, its photograph or who has a place goes on the list of changes. So does disabling an account that has a place (src/people.stet). The list keeps the old and new details of a person or an item.
 - Only a historian adds to that list, under her own account and with the true time. Nothing on it is altered or erased. Its wording, and the names that it gives, are only tested.
+- The small copy of a photograph that lists show changes only when the photograph does.
 - Entries never close within 72 hours of a weighty change.
 - Once entries close, the tree, the items, the confirmed descents, the rankings and the closing time don't change.
 
@@ -64,7 +65,7 @@ The proofs are about what the server saves and answers. They cover calls that re
 - The list of requests for copies that's fetched for someone has only their own, and those for items that they keep. That no other reply gives one away is only tested.
 - A handover's notes are opened only for its recipient and its holder. That they then reach no mail, and nobody else's reply, is only tested.
 
-The proofs about rankings and the seed go through a list of calls that's kept by hand. It leaves out inviting, joining, signing in, passwords and fetching a photograph. Of the mail, it covers only which changes go in someone's mail about changes. Nothing checks what timing gives away.
+The proofs about rankings and the seed go through a list of calls that's kept by hand. It leaves out inviting, joining, signing in, passwords and fetching a photograph or its small copy. Of the mail, it covers only which changes go in someone's mail about changes. Nothing checks what timing gives away.
 
 The compiler also checks that only three functions and the rules open a ranking, the sealed seed or a note. Everyone's rankings are opened only to make the draw, to pass an item on, and by the rules. Notes are opened only by the four calls that show or write them.
 
@@ -75,13 +76,23 @@ That the tree has one top, no loops and at most twelve generations is checked at
 - Tickets and the seal are the SHA-256 that's described above. Over many seeds, each person is drawn first as often as their trace says, and branches come in each order equally often.
 - The fan's chances add up to the whole, and the numbering of rounds.
 - Each weighty change is mailed to everyone with a place, within the hour and at most hourly, through restarts and outages. A repeated request for a copy mails its keeper at most once a day. A save that changes nothing isn't listed.
+- Waiting mail goes within an hour of the relay's return, after outages of up to 60 days. A refused mail is tried daily, and holds up nobody else's. Whatever is done to a relative's account and place, their mail is right about their place and the closing time.
+- Lists show only small copies, of at most 50 KB, and only the family can fetch one.
 - The draw does get made, and valid requests are accepted. The time to object, entering, withdrawing, accepting, declining, requests for copies and the register are compared with a plain model.
 - An overdue item lapses within a minute, and once, through crashes and outages. Deadlines, including those that the historian sets, reminders, handovers, the desk and their mail are compared with a plain model. The deadline that's shown is still the one that counts after a restart, or a crash while it's being set. Items that fall due together share their mail. A draw that was saved before the time limit keeps its keepers.
 - Visitors and newcomers aren't told who has an original. An erased note is gone from the server's files within three days, though not from a backup.
 - The draw, declines, lapses and the mail give no more of a ranking away. No reply gives away a request for a copy or an email address.
 - Newcomers, visitors and disabled accounts are kept out. Every route is tried before the draw and after it, apart from sixteen that work only at one of those times, and have to refuse everyone at the other. Generated requests look for a panic.
-- The screens, the mail, a mail relay that fails, crashes during the draw, lost replies and people acting at once. A script runs a draw of forty cousins and 150 items on the built server, checks it with check_draw.py, sets every keeper's deadline, and hands everything over.
+- The screens, the mail, a mail relay that fails, crashes during the draw, lost replies and people acting at once. A script runs a draw of forty cousins and 150 photographed items on the built server, checks it with check_draw.py, sets every keeper's deadline, and hands everything over.
 - The two checks of the draw. The page's is tried against a server that changes who is in the record or edits the register, and check_draw.py against every short record for a small family.
+
+## Limits
+- A request for a copy outlasts its asker's place. If that's taken back, the keeper still sees it as a relative's request.
+- A historian who was invited without a place is listed as "Guest", in the list of changes and its mail.
+- A branch can be added at the last minute. That's listed, but not mailed, and doesn't delay the closing.
+- Disabling someone before entries open, or after they close, isn't listed or mailed.
+- Time to answer runs while the server is down.
+- The historian's browser makes each photograph's small copy, and the server can't check that it shows the same thing.
 
 ## The code
 - share/ has the tree, the chances and the draw, as plain functions that the server and the page both use.
