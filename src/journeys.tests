@@ -136,12 +136,17 @@ fn Model.take_step(edit self, step: Step) {
       if @keeper == historian { return }
       (staff, keeper) = (signed_in("historian"), person_of(names[@keeper]))
 
-      // The server times a change to the millisecond, so a week from this is exactly seven days.
-      // That's just enough notice to bring a deadline forward.
-      now = Moment.epoch() + Duration.from_ms(Clock.now().ms())
-      is_set = is_taken(staff, Server.time_limit.set_deadline(keeper, now + 168h * from_now))
+      // This is just short of whole weeks, so one week is under seven days however long the call
+      // takes to arrive.
+      deadline = Clock.now() + 168h * from_now - 1ms
+      is_set = is_taken(staff, Server.time_limit.set_deadline(keeper, deadline))
+      has_notice = from_now > 1 or from_now >= @weeks_left()
       expect is_set
-        == (@is_waiting() and not @is_disabled and from_now > 0 and @weeks + from_now >= 3)
+        == (@is_waiting()
+          and not @is_disabled
+          and from_now > 0
+          and @weeks + from_now >= 3
+          and has_notice)
       if not is_set { return }
       @weeks_to_her_date = from_now
       @mail.push((@keeper, "A new deadline to answer"))
@@ -250,7 +255,8 @@ test "Di's date is put back and brought forward, and Ann's is outlasted by her f
     with scenarios {
   set_time_limit(2m)
   for_di: List<Step> = [
-    :set_deadline(2), :set_deadline(5), :week, :week, :week, :restart, :set_deadline(1), :week,
+    :set_deadline(2), :set_deadline(5), :week, :week, :restart, :set_deadline(2), :set_deadline(1),
+    :week, :set_deadline(1), :week,
   ]
   for_ann: List<Step> = [:set_deadline(5), :disable_keeper, :week, :enable_keeper, :week]
   afresh: List<Step> = [:disable_keeper, :week, :set_deadline(4), :enable_keeper]
