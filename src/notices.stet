@@ -226,9 +226,10 @@ fn Notice.is_out_of_date(self, db: State, now: Moment) -> Bool {
 
 // Someone who is disabled can't sign in to see where they stand, so they have to be mailed it.
 table is_for(news: News, is_disabled: Bool) -> Bool {
-  :placed or :unplaced or :entries_close(_, _) | _ => true
-  :disabled | _                                    => is_disabled
-  _         | _                                    => not is_disabled
+  :placed or :unplaced | _ => true
+  :entries_close(_, _) | _ => true
+  :disabled            | _ => is_disabled
+  _                    | _ => not is_disabled
 }
 
 // A relay words a full mailbox as it does a bad address, so even a refused mail is tried again.
