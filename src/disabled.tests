@@ -2,6 +2,7 @@
 import calls { Seen }
 import time
 import server/scenarios { TestClient, checkpoint, set_peer, wait }
+import ./account { joined }
 import ./hales { enter_four, mails_to, no_message, on, wait_until }
 import ./main { play }
 import ./people { id_of }
@@ -70,6 +71,35 @@ test "Di is mailed a closing time that's set while she's disabled, and again whe
     historian.send(Server.people.set_disabled(di, false))
     wait(2h)
     expect since.outgoing_calls("MAIL").size == 1
+  })
+}
+
+test "Ed is disabled, placed, enabled and disabled again, and each mail says where he stands"
+    with scenarios {
+  play(() => {
+    (historian, _) = (enter_four().historian, joined("ed"))
+    (ed, since) = (id_of(historian, "ed"), checkpoint())
+    for call in [
+      Server.people.set_disabled(ed, true),
+      Server.places.give(ed, no_message, 9),
+      Server.people.set_disabled(ed, false),
+      Server.people.set_disabled(ed, true),
+    ] {
+      historian.send(call)
+      wait(1m)
+    }
+
+    mails = mails_to("ed", since)
+    seal = historian.send(Server.schedule.status()).seal else panic("entries are open")
+    closing = "before Wed, 31 Mar 2027 12:00:00 GMT"
+    expect mails.size == 5
+    expect mails[0].contains("You have no place in the tree, so you aren't in the draw.")
+    expect mails[1..3].any(mail => mail.contains(closing) and mail.contains(seal))
+    expect mails[1..3].any(
+      mail => mail.contains("You can see the tree and the items once your account is enabled.")
+    )
+    expect mails[3].contains("you can sign in again") and mails[3].contains(closing)
+    expect mails[4].contains("You have yet to confirm your descent.")
   })
 }
 

@@ -1,9 +1,10 @@
 import test_tabs { css, open_tab }
-import server/scenarios { anonymous, becomes_true, kill, start, wait }
+import server/scenarios { anonymous, becomes_true, checkpoint, kill, start, wait }
 import ../share/seal { seal_of }
 import ../share/turns { Outcome }
 import ./hales {
-  cousin, draw_hales, enter_hales, open_entries, rank, record_of, record_hales, week,
+  cousin, draw_hales, enter_hales, on, open_entries, place_four, rank, record_of, record_hales,
+  sign_in_four, wait_until, week,
 }
 import ./main { play }
 import ./register
@@ -90,6 +91,24 @@ test "a visitor reads the register, which names whoever was drawn for each item"
       == ["War letters", "Edith's diary", "Oil portrait", "Pocket watch"]
     expect tab.texts(css(".keeper")) == [drawn[0].name, drawn[2].name, drawn[1].name, "None"]
     expect tab.texts(css(".standing"))[2..] == ["Awaiting acceptance", "Remains with the historian"]
+  })
+}
+
+test "if nobody enters, the draw is empty and final, and nobody is mailed about it"
+    with scenarios, test_tabs {
+  play(() => {
+    place_four().historian.send(Server.schedule.open(on("03-31T12:00")))
+    wait_until(on("03-31T11:00"))
+    since = checkpoint()
+    wait_until(on("03-31T12:01"))
+    four = sign_in_four()
+    expect four.ann.open_tab("/draw")
+      .is_visible("Nobody entered, so every item remains with the historian.")
+    expect open_tab("/register").texts(css(".standing"))
+      == List.filled(4, Text("Remains with the historian"))
+    expect four.historian.open_tab("/").texts(css(".stats dd")) == ["0", "0", "0", "0", "4"]
+    expect rank(four.ann, [1]) fails e and e.message.contains("Entries have closed")
+    expect since.outgoing_calls("MAIL").is_empty()
   })
 }
 

@@ -9,8 +9,9 @@ import ./copies
 import ./custody
 import ./hales { Four, draw_four, mails_to, on, registered, wait_until }
 import ./main { play }
-import ./people { invited }
+import ./people { id_of, invited }
 import ./register
+import ./time_limit { person_of }
 
 fn standing_of_letters() -> Text { anonymous().open_tab("/register").texts(css(".standing"))[0] }
 
@@ -237,6 +238,29 @@ test "after giving the letters up, Di sends them to Ann without the historian"
 
     four.ann.send(Server.handover.confirm_arrival(1))
     expect becomes_true(15s, () => home.count(css(".parcel")) == 0)
+  })
+}
+
+test "a historian who is a keeper sets her own deadline, and then has the original as a relative"
+    with scenarios, test_tabs {
+  play(() => {
+    Four { historian, ann, di, .. } = draw_four()
+    historian.send(Server.people.set_role(id_of(historian, "di"), :historian))
+    wait_until(on("04-10T12:00"))
+    since = checkpoint()
+    di.send(Server.time_limit.set_deadline(person_of("di"), on("05-10T12:00")))
+    expect mails_to("di", since) is [mail] and mail.contains("before Mon, 10 May 2027 12:00:00")
+
+    di.send(Server.custody.accept(1))
+    home = di.open_tab("/")
+    expect home.is_visible("To send") and home.texts(css(".to-send a")) == ["War letters"]
+    expect home.is_visible("Waiting for") and home.texts(css(".awaited a")) == ["War letters"]
+
+    di.send(Server.handover.confirm_arrival(1))
+    di.send(Server.custody.decline(1))
+    ann.send(Server.custody.accept(1))
+    expect di.open_tab("/").texts(css(".to-send h3, .to-send a")) == ["To Ann", "War letters"]
+    expect historian.send(Server.handover.mine()).to_send.is_empty()
   })
 }
 

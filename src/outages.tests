@@ -87,6 +87,41 @@ test "a closing time that's held up until it has passed doesn't ask anyone to en
   })
 }
 
+test "after twenty days with no relay and a restart, everyone has just the mail that's still due"
+    with scenarios {
+  play(() => {
+    four = draw_four(di_wants: [1, 2, 3])
+    wait_until(on("04-01T12:00"))
+    since = checkpoint()
+    set_peer("smtp", :down)
+    for item in [2, 1] { four.di.send(Server.custody.decline(item)) }
+    four.cy.send(Server.copies.ask(4, "Please"))
+    wait_until(on("04-21T13:00"))
+    kill()
+    set_peer("smtp", :ok)
+    start([])
+    wait(58m)
+
+    historians = mails_to("historian", since)
+    expect historians.size == 3
+    for words in [
+      "“Edith's diary” was declined, and there's nobody left to keep it.",
+      "This wasn't answered in time, and there's nobody left to keep it:\n\nOil portrait\n",
+      "A relative has asked you for a copy of “Pocket watch”.",
+    ] {
+      expect historians.any(mail => mail.contains(words))
+    }
+
+    expect mails_to("di", since) is [mail] and mail.contains("passed on:\n\nOil portrait\n")
+    expect mails_to("ann", since).size == 2
+    for subject in ["passed to you", "reminder"] {
+      expect mails_to("ann", since, subject) is [mail]
+        and mail.contains("War letters")
+        and mail.contains("before Thu, 22 Apr 2027 12:00")
+    }
+  })
+}
+
 // ## Whatever is wrong with the relay, for however long
 
 table Refusal    | code: Int {

@@ -1,7 +1,7 @@
 import test_tabs { open_tab }
-import server/scenarios { TestClient, anonymous, checkpoint }
+import server/scenarios { TestClient, anonymous, checkpoint, wait }
 import ./account { mailed_code, signed_in }
-import ./hales { record_hales }
+import ./hales { enter_four, mails_to, record_hales }
 import ./main { play }
 import ./people
 import ./reset
@@ -64,5 +64,21 @@ test "only a historian invites, and withdrawing an invitation frees its place" w
     expect historian.send(inviting_bo) fails e and e.message == "Bo already has an account."
     historian.send(Server.people.withdraw(id_of(historian, "mistyped")))
     historian.send(inviting_bo)
+  })
+}
+
+test "withdrawing Ed's invitation ends his link, and mails the family but not him" with scenarios {
+  play(() => {
+    (historian, before_inviting) = (enter_four().historian, checkpoint())
+    historian.send(Server.people.invite("ed@example.com", 9))
+    code = mailed_code("ed", before_inviting)
+    wait(1h)
+    since = checkpoint()
+    historian.send(Server.people.withdraw(id_of(historian, "ed")))
+    wait(2h)
+    expect mails_to("ed", since).is_empty()
+    expect mails_to("ann", since) is [mail] and mail.contains("Took back Ed's place")
+    expect anonymous().send(Server.reset.set_password(code, "a-password")) fails e
+      and e.message == "This link has been used or has expired."
   })
 }

@@ -55,6 +55,17 @@ test "a small copy has to be a picture, of at most 50 KB" with scenarios {
   })
 }
 
+test "a photograph can have 8,000,000 bytes, and no more" with scenarios {
+  set_time_limit(3m)
+  play(() => {
+    (historian, largest) = (record_hales(), gif.pad_end(8_000_000))
+    historian.send(Server.photos.set(1, upload_of(largest)))
+    expect historian.send(Server.photos.set(1, upload_of(largest + "x"))) fails e
+      and e.message == "That file is too large."
+    expect fetch(historian, "/photos/1") == largest.bytes
+  })
+}
+
 // ## The screens
 
 // A gray JPEG of noise, which is the hardest kind to make small. Its Huffman tables have one code,

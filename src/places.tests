@@ -1,9 +1,9 @@
 import tasks
 import test_tabs { css }
-import server/scenarios { becomes_true, wait }
+import server/scenarios { becomes_true, checkpoint, wait }
 import ./account { joined }
 import ./family
-import ./hales { cousin, no_message, record_hales }
+import ./hales { Four, cousin, enter_four, mails_to, no_message, record_hales }
 import ./main { play }
 import ./people { id_of, invited }
 
@@ -60,6 +60,26 @@ test "a cousin confirms one of their own lines, and no other" with scenarios {
 
     gus.send(Server.places.confirm_descent([1, 3, 8, 11]))
     expect gus.send(Server.account.me()).confirmed_line is some([1, 3, 8, 11])
+  })
+}
+
+test "a message is mailed only if none is waiting, and is dismissed only as it was last written"
+    with scenarios {
+  play(() => {
+    Four { historian, ann, .. } = enter_four()
+    wait(1m)
+    (id, since) = (id_of(historian, "ann"), checkpoint())
+    ann.send(Server.places.tell_historian("One"))
+    ann.send(Server.places.tell_historian("Two"))
+    expect mails_to("historian", since).size == 1
+    expect historian.send(Server.places.dismiss_message(id, Seen.of("One"))) fails e
+      and e.code == "changed_elsewhere"
+    expect ann.send(Server.account.me()).message == "Two"
+
+    historian.send(Server.places.dismiss_message(id, Seen.of("Two")))
+    expect ann.send(Server.account.me()).message is none and mails_to("ann", since).is_empty()
+    ann.send(Server.places.tell_historian("Three"))
+    expect mails_to("historian", since).size == 2
   })
 }
 
