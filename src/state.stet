@@ -1,6 +1,8 @@
 // What the server saves. Rows are held in memory, and each change is synced to a log on disk before
 // the reply is sent. rules.stet says how they may change.
 part rules
+part rules/records, rules/entries, rules/objections, rules/draw, rules/keepers
+part rules/deadlines, rules/handovers, rules/words, rules/copies
 
 import calls
 import server/backend_uploads { SavedFile }
