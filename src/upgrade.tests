@@ -1,7 +1,10 @@
-// A draw that was saved before there was a time limit, any handing over, or small copies.
+// A draw that was saved before there was a time limit, any handing over, or small copies, and
+// mail that earlier versions left waiting.
+import json { Json }
 import test_tabs { css }
 import server/attachments
 import server/backend_uploads { SavedFile }
+import server/jobs
 import server/members
 import server/private_rows { Private }
 import server/rules
@@ -44,12 +47,32 @@ EarlierState is store.Tables
 
 EarlierState is saved_state.Stored {
   keeps_members = true
+  keeps_jobs = true
   keeps_files = true
 
   fn rules(_before: EarlierState, _after: EarlierState, edit _tx: Tx) {}
 }
 
 const earlier_database = saved_state.Database<EarlierState>.new()
+
+// These are the kinds of notice that are no longer made.
+type EarlierNews =
+  | drawn(titles: List<Text>)
+  | passed_to_you(title: Text)
+  | came_back(title: Text)
+  | unclaimed(items: List<Int>)
+
+data EarlierNotice { account: Text, news: EarlierNews }
+
+EarlierNews is Json
+EarlierNotice is Json { is_saved = true }
+
+data EarlierOutbox {}
+
+EarlierOutbox is jobs.Queue {
+  name = "notices"
+  Value = EarlierNotice
+}
 
 // Di won the letters and hasn't answered. Ann won the diary and accepted it, and Bo declined the
 // portrait.
@@ -100,11 +123,24 @@ fn save_photograph() {
   )
 }
 
+// Bo has one of each kind, whatever sense that makes.
+fn save_mail(edit db: EarlierState, edit tx: Tx) {
+  (account, _) =
+    db.places.all().to_list().first_where(((_, place)) => place.person == 4) else panic("he's 4")
+  for news in [
+    EarlierNews.drawn([]), :drawn(["Letters", "Diary"]), :passed_to_you("Diary"),
+    :came_back("Portrait"), :unclaimed([1, 3]),
+  ] {
+    EarlierOutbox {}.add(edit tx, account, EarlierNotice { account, news })
+  }
+}
+
 fn earlier_main() {
   with saved_state.Store = earlier_database.open(state.store_options) {
     password = members.hash_password("a-password", earlier_database)
     earlier_database.change(rules.no_caller(), (db, tx) => save_draw(edit db, edit tx, password))
     save_photograph()
+    earlier_database.change(rules.no_caller(), save_mail)
   }
 }
 
@@ -159,5 +195,37 @@ test "an earlier photograph stays on its item's screen, and lists draw the item'
       tab.visit(screen)
       expect tab.count(css("img")) == 0 and tab.count(css(".picture svg")) == drawings
     }
+  })
+}
+
+test "each kind of mail that an earlier version left waiting is sent, in its own words"
+    with scenarios {
+  play_upgraded(since => {
+    for (subject, words) in [
+      (
+        "The draw has been made",
+        "You weren't drawn for an item, but you can ask any keeper for a copy.",
+      ),
+      (
+        "The draw has been made",
+        "Please accept or decline what you've been drawn for:\n\nLetters\nDiary",
+      ),
+      (
+        "An item has passed to you",
+        "“Diary” was declined, and you were the next person drawn. Please accept or decline it.",
+      ),
+      (
+        "An item has come back to you",
+        "“Portrait” was declined, and there's nobody left to keep it. Any requests for copies of it are now yours to answer.",
+      ),
+      (
+        "An item has come back to you",
+        "This wasn't answered in time, and there's nobody left to keep it:\n\nLetters\nPortrait\n\nAny requests for copies are now yours to answer.",
+      ),
+    ] {
+      expect mails_to("bo", since, subject).has("{words}\n\nhttps://app.example\n")
+    }
+
+    expect mails_to("bo", since).size == 5
   })
 }
