@@ -7,7 +7,7 @@ import server/saved_state { Tx }
 import ./change_wording
 import ./changes
 import ./mail_settings { Mailer }
-import ./notices
+import ./mailing
 import ./state { Listed, Mailed, State, database }
 
 // Changes tend to come several at a time, so the first waits this long for the others.
@@ -43,7 +43,7 @@ pub fn send_all() {
     :one_peer,
     job => send(mailer, site_url, job),
     save,
-    options: notices.until_sent,
+    options: mailing.until_sent,
   )
 }
 
@@ -65,7 +65,7 @@ fn send(mailer: Mailer, site_url: Href, job: jobs.Job<Text>) -> Int? {
 
   // A later try may have more changes in it, and mustn't be hidden as a repeat.
   key = "{job.idempotency_key}-{count}"
-  notices.send_mail(mailer, member, key, "Changes before the draw", "{wording(news)}\n\n{link}\n")
+  mailing.send(mailer, member, key, "Changes before the draw", "{wording(news)}\n\n{link}\n")
   count
 }
 

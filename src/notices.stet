@@ -1,14 +1,11 @@
 // Mail about the draw, since most relatives will visit only once or twice. Each notice is saved in
 // the change that it's about, and sent afterward. None quotes a ranking or a private message.
-import error
 import json { Json }
-import smtp
 import time
 import server/jobs
-import server/mail
-import server/members { Member }
 import server/saved_state { Tx }
 import ./mail_settings { Mailer }
+import ./mailing
 import ./roles
 import ./state { Party, Place, State, database }
 
@@ -232,14 +229,15 @@ table is_for(news: News, is_disabled: Bool) -> Bool {
   _                    | _ => not is_disabled
 }
 
-// A relay words a full mailbox as it does a bad address, so even a refused mail is tried again.
-// Each account's mails go one at a time, so that a slow one isn't overtaken by what replaces it.
-pub const until_sent = jobs.Options { give_up: :not_ever, max_concurrent_per_owner: 1 }
-
 // Sends notices until the server stops. account_mail.stet logs what's wrong with the settings.
 pub fn send_all() {
   (mailer, site_url) = (mail_settings.mailer(), mail_settings.site_url()) catch _ { return }
-  Outbox {}.run_calls(database, :one_peer, job => send(mailer, site_url, job), options: until_sent)
+  Outbox {}.run_calls(
+    database,
+    :one_peer,
+    job => send(mailer, site_url, job),
+    options: mailing.until_sent,
+  )
 }
 
 fn send(mailer: Mailer, site_url: Href, job: jobs.Job<Notice>) {
@@ -248,19 +246,5 @@ fn send(mailer: Mailer, site_url: Href, job: jobs.Job<Notice>) {
   if job.value.is_out_of_date(db, now) { return }
   if not is_for(job.value.news, member.disabled) { return }
   (subject, text) = job.value.wording(db, now, member.disabled)
-  send_mail(mailer, member, job.idempotency_key, subject, "{text}\n\n{site_url}\n")
-}
-
-// For a job's handler, since it's tried again if this fails.
-pub fn send_mail(mailer: Mailer, member: Member, key: Str, subject: Str, text: Str) {
-  address =
-    smtp.Address.parse_international(member.name) else fail jobs.give_up(error.other("bad address"))
-  message = smtp.Mail {
-    sender: smtp.Mailbox { name: "The Family Papers Draw", address: mailer.sender },
-    to: [smtp.Mailbox { name: "", address }],
-    subject,
-    text,
-  }
-
-  jobs.require_sent(mail.try_send_smtp(mailer.relay, key, message))
+  mailing.send(mailer, member, job.idempotency_key, subject, "{text}\n\n{site_url}\n")
 }
