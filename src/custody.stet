@@ -27,14 +27,13 @@ export mutation decline(user: User, edit db: State, edit tx: Tx, item: Int) {
   }
 
   former_keepers = held.former_keepers + [viewer.own_place().person]
-  title = db.item(item).description.title
   keeper = successor(db, tx.now, item, former_keepers)
   next = Custody { keeper, since: tx.now, former_keepers, lapsed: held.lapsed, extended_to: none }
   pass_on(edit db, item, next)
   db.set_alarm(tx.now)
   match keeper {
     some(_) => notices.tell_deadlines(db, edit tx, [item], :declined)
-    none => notices.tell_historians(edit tx, :came_back(title))
+    none => notices.tell_historians(edit tx, :no_keeper_left([item], :declined))
   }
 
   notices.tell_senders(db, edit tx, [item])
@@ -192,7 +191,10 @@ fn announce_lapses(db: State, edit tx: Tx, lapses: Map<Int, Custody>) {
   for silent, items in lost { notices.tell_person(db, edit tx, silent, :lapsed(items)) }
   notices.tell_deadlines(db, edit tx, lapses.keys(), :lapsed)
   unclaimed = lapses.keys().filter(item => db.custody.get(item)?.keeper is none)
-  if not unclaimed.is_empty() { notices.tell_historians(edit tx, :unclaimed(unclaimed)) }
+  if not unclaimed.is_empty() {
+    notices.tell_historians(edit tx, :no_keeper_left(unclaimed, :lapsed))
+  }
+
   notices.tell_senders(db, edit tx, unclaimed)
 }
 

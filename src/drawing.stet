@@ -52,7 +52,7 @@ fn announce(db: State, edit tx: saved_state.Tx, drawn: [Turn]) {
   for line in db.entrants() {
     won = lottery.winnings(drawn, line)
     if won.is_empty() {
-      notices.tell_person(db, edit tx, end_of(line), :drawn([]))
+      notices.tell_person(db, edit tx, end_of(line), :not_drawn)
     } else {
       notices.tell_deadlines(db, edit tx, won, :drawn)
     }

@@ -1,4 +1,5 @@
 import calls { Seen }
+import time
 import server/scenarios { Checkpoint, TestClient, checkpoint, last_as_reply, set_peer, wait }
 import ./account { joined, signed_in }
 import ./copies
