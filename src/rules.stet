@@ -25,5 +25,9 @@ pub State is saved_state.Stored {
     rules_for_handovers(before, after, edit tx, is_the_draw)
     rules_for_words(before, after, edit tx)
     rules_for_copies(before, after, edit tx, is_the_draw)
+
+    // A function hands its helpers' `proved require` lines on to its callers only if it has one of
+    // its own. This is what has them proved of each change, and not of any two States.
+    proved require true
   }
 }
