@@ -4,6 +4,7 @@ import server/scenarios {
   Checkpoint, OutgoingCall, Reply, TestClient, anonymous, as_user, becomes_true, checkpoint,
   last_as_reply,
 }
+import ./inbox { inbox_of }
 import ./main { play }
 import ./people { invited }
 
@@ -29,8 +30,7 @@ pub fn mailed_code(name: Str, since: Checkpoint) -> Text {
 }
 
 fn mails_with_codes(name: Str, since: Checkpoint) -> List<OutgoingCall> {
-  since.outgoing_calls("MAIL {name.lower_ascii()}@example.com")
-    .filter(mail => mail.body.contains("If you didn't expect this email"))
+  inbox_of(name, since).filter(mail => mail.body.contains("If you didn't expect this email"))
 }
 
 // The settings in `play` add the historian, who is `signed_in("historian")`.

@@ -1,10 +1,11 @@
 import test_tabs { css }
-import server/scenarios { Checkpoint, TestClient, becomes_true, checkpoint, kill, start, wait }
+import server/scenarios { TestClient, becomes_true, checkpoint, kill, start, wait }
 import ./account { joined, signed_in }
 import ./custody
 import ./hales {
   Four, draw_hales, enter_hales, open_entries, place_four, rank, record_of, wait_until,
 }
+import ./inbox { mails_to }
 import ./main { play }
 import ./people { invited }
 import ./schedule
@@ -97,11 +98,7 @@ fn draw_letters_for_ann() -> Four {
   four
 }
 
-fn times_asked(name: Str, since: Checkpoint) -> Int {
-  wait(20s)
-  since.outgoing_calls("MAIL {name}@example.com")
-    .count(mail => mail.header("subject") == "A request for a copy")
-}
+const asked = "A request for a copy"
 
 test "asking and withdrawing twenty times mails the keeper once" with scenarios {
   play(() => {
@@ -114,16 +111,16 @@ test "asking and withdrawing twenty times mails the keeper once" with scenarios 
     }
 
     four.bo.send(asking)
-    expect times_asked("ann", since) == 1
+    expect mails_to("ann", since, asked).size == 1
     expect received(four.ann).map(request => (request.asker_name, request.stage))
       == [("Bo", Stage.waiting)]
     four.cy.send(asking)
-    expect times_asked("ann", since) == 2
+    expect mails_to("ann", since, asked).size == 2
 
     wait_until(started_at + 25h)
     four.bo.send(withdrawing)
     four.bo.send(asking)
-    expect times_asked("ann", since) == 3
+    expect mails_to("ann", since, asked).size == 3
   })
 }
 
@@ -137,10 +134,7 @@ test "a second answer is refused and isn't mailed, but a new request can be answ
       again = Server.copies.answer(Seen.of(received(four.ann)[0]), false, "Or not")
       expect four.ann.send(again) fails e and e.message == "That request has already been answered."
       expect four.bo.send(Server.copies.mine()).made[0].reply == "Here"
-      wait(20s)
-      expect since.outgoing_calls("MAIL bo@example.com")
-          .count(mail => mail.header("subject") == "An answer to your request")
-        == answers
+      expect mails_to("bo", since, "An answer to your request").size == answers
     }
   })
 }
@@ -203,7 +197,7 @@ fn expect_mail_as_modeled(steps: [Step]) {
     for step in steps {
       since = checkpoint()
       is_mailed = model.take_step(clients, step)
-      expect times_asked(names[model.holder], since) == if is_mailed { 1 } else { 0 }
+      expect mails_to(names[model.holder], since, asked).size == if is_mailed { 1 } else { 0 }
       expect received(clients[model.holder]).count(it => it.stage is :waiting) == model.waiting.size
     }
   })

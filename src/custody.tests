@@ -1,12 +1,11 @@
 import calls { ExportCall, Seen }
 import tasks
 import test_tabs { css }
-import server/scenarios {
-  Checkpoint, TestClient, anonymous, becomes_true, checkpoint, kill, start, wait,
-}
+import server/scenarios { TestClient, anonymous, checkpoint, kill, start, wait }
 import ./account { signed_in }
 import ./copies
 import ./hales { Drawn, draw_hales, enter_hales }
+import ./inbox { mails_to }
 import ./main { play }
 import ./register { Entry }
 
@@ -121,7 +120,7 @@ type Steps = List<Step> where it.size <= 24
 // `requests` says, for each asker, whether they've been answered.
 data Model { holder: Int = 0, is_accepted: Bool = false, requests: Map<Int, Bool> = Map() }
 
-fn Model.take_step(edit self, clients: [TestClient], step: Step) {
+fn Model.take_step(edit self, clients: [TestClient], names: [Text], step: Step) {
   match step {
     :accept(member) => {
       is_allowed = (member else @holder) == @holder and @holder < 5
@@ -134,7 +133,8 @@ fn Model.take_step(edit self, clients: [TestClient], step: Step) {
       expect is_taken(clients[member else @holder], Server.custody.decline(1)) == is_allowed
       if not is_allowed { return }
       next = @holder + 1
-      expect becomes_true(20s, () => is_told_of_decline(clients[next], since))
+      expect mails_to(names.get(next) else "historian", since)
+        .any(mail => mail.contains("was declined"))
       @requests.retain((asker, is_answered) => not is_answered and asker != next)
       (@holder, @is_accepted) = (next, false)
     }
@@ -160,12 +160,6 @@ fn Model.take_step(edit self, clients: [TestClient], step: Step) {
       start([])
     }
   }
-}
-
-fn is_told_of_decline(client: TestClient, since: Checkpoint) -> Bool {
-  me = client.send(Server.account.me())
-  name: Text = if me.is_historian { "historian" } else { me.name.lower_ascii() }
-  since.outgoing_calls("MAIL {name}@example.com").any(mail => mail.body.contains("was declined"))
 }
 
 fn is_taken(client: TestClient, call: ExportCall<()>) -> Bool {
@@ -196,10 +190,11 @@ fn expect_as_modeled(steps: [Step]) {
   play(() => {
     drawn = draw_hales()
     clients = drawn.map(cousin => cousin.client) + [signed_in("historian")]
+    names = drawn.map(cousin => cousin.name)
     var model = Model {}
     for step in steps {
-      model.take_step(clients, step)
-      model.expect_shown(clients, drawn.map(cousin => cousin.name))
+      model.take_step(clients, names, step)
+      model.expect_shown(clients, names)
     }
   })
 }

@@ -1,9 +1,10 @@
-import calls { Seen }
+import calls
 import test_tabs { BrowserTab, css }
 import server/scenarios { becomes_true, checkpoint }
 import ./account { signed_in }
 import ./custody
-import ./hales { draw_four, mails_to, on, registered, wait_until }
+import ./hales { draw_four, on, registered, wait_until }
+import ./inbox { mails_to }
 import ./main { play }
 import ./people { id_of }
 

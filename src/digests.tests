@@ -6,18 +6,14 @@ import ../share/catalog { Description }
 import ./account { joined }
 import ./ancestry { Details }
 import ./hales { enter_four, move_under, no_message, on, wait_until }
+import ./inbox { inbox_of }
 import ./items
 import ./main { play }
 import ./people { id_of }
 import ./places
 
-fn mail_about(word: Str, name: Str, since: Checkpoint) -> List<OutgoingCall> {
-  since.outgoing_calls("MAIL {name}@example.com")
-    .filter(mail => mail.header("subject").contains(word))
-}
-
 fn digests_for(name: Str, since: Checkpoint) -> List<OutgoingCall> {
-  mail_about("Changes", name, since)
+  inbox_of(name, since, "Changes")
 }
 
 fn are_an_hour_apart(mails: [OutgoingCall]) -> Bool {
@@ -105,8 +101,8 @@ test "someone who is disabled while entries are open is told so" with scenarios 
     }
 
     wait(1h)
-    expect mail_about("disabled", "di", since).size == 1
-    expect mail_about("disabled", "mal", since).size == 1
+    expect inbox_of("di", since, "disabled").size == 1
+    expect inbox_of("mal", since, "disabled").size == 1
     expect digests_for("ann", since).any(mail => mail.body.contains("Disabled Di's account"))
   })
 }

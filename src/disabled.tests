@@ -3,7 +3,8 @@ import calls { Seen }
 import time
 import server/scenarios { TestClient, checkpoint, set_peer, wait }
 import ./account { joined }
-import ./hales { enter_four, mails_to, no_message, on, wait_until }
+import ./hales { enter_four, no_message, on, wait_until }
+import ./inbox { inbox_of, mails_to }
 import ./main { play }
 import ./people { id_of }
 import ./places
@@ -45,7 +46,7 @@ test "the mail that says she's out waits for a slow one that says she's in, so i
     set_peer("smtp", :ok)
     historian.send(Server.places.take_back(di, Seen.of(some(8))))
     wait(10s)
-    expect since.outgoing_calls("MAIL di@example.com").size == 1
+    expect inbox_of("di", since).size == 1
     expect mails_to("di", since).map(says_has_place) == [some(true), some(false)]
   })
 }

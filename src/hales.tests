@@ -8,7 +8,7 @@
 import calls { Edit, Seen }
 import json
 import time
-import server/scenarios { Checkpoint, TestClient, anonymous, becomes_true, stored_rows, wait }
+import server/scenarios { TestClient, anonymous, becomes_true, stored_rows, wait }
 import ../share/catalog { Description }
 import ../share/lottery
 import ../share/tree { Line, end_of }
@@ -225,11 +225,4 @@ pub fn sign_in_four() -> Four {
 // An item's line in the register, as a visitor sees it.
 pub fn registered(item: Int) -> Entry {
   anonymous().send(Server.register.get())?.entries[item - 1] else panic("there's no draw yet")
-}
-
-// The text of each mail to them that has these words in its subject.
-pub fn mails_to(name: Str, since: Checkpoint, words: Str = "") -> List<Text> {
-  wait(20s)
-  sent = since.outgoing_calls("MAIL {name}@example.com")
-  sent.filter(mail => mail.header("subject").contains(words)).map(mail => mail.body)
 }

@@ -7,7 +7,8 @@ import server/scenarios {
 import ./account { joined, signed_in }
 import ./copies
 import ./custody
-import ./hales { Four, draw_four, mails_to, on, registered, wait_until }
+import ./hales { Four, draw_four, on, registered, wait_until }
+import ./inbox { mails_to }
 import ./main { play }
 import ./people { id_of, invited }
 import ./register

@@ -7,6 +7,7 @@ import ./custody
 import ./desk { Stage }
 import ./hales { draw_four, registered }
 import ./handover { Note, letters_for }
+import ./inbox { inbox_of, wait_for_mail }
 import ./items
 import ./main { play }
 import ./people { id_of }
@@ -204,21 +205,19 @@ fn Model.expect_shown(self) {
 fn expect_as_modeled(steps: [Step]) {
   play(() => {
     _ = draw_four()
-    wait(20s)
+    wait_for_mail()
     var model = Model {}
     for step in steps {
       since = checkpoint()
       model.mail.clear()
       model.take_step(step)
-      wait(20s)
+      wait_for_mail()
       model.expect_shown()
       for member, name in names {
         due = model.mail.filter(
           ((to, _)) => to == member and not (model.is_disabled and to == model.keeper)
         )
-        expect since.outgoing_calls("MAIL {name}@example.com")
-            .map(mail => mail.header("subject"))
-            .sorted()
+        expect inbox_of(name, since).map(mail => mail.header("subject")).sorted()
           == due.map(((_, subject)) => subject).sorted()
       }
     }

@@ -1,26 +1,15 @@
 import calls { Seen }
 import time
-import server/scenarios { Checkpoint, TestClient, checkpoint, last_as_reply, set_peer, wait }
+import server/scenarios { TestClient, checkpoint, set_peer, wait }
 import ./account { joined, signed_in }
 import ./copies
 import ./custody
 import ./hales { cousin, draw_hales, no_message, open_entries, record_hales, week }
+import ./inbox { latest_mail, mails_to }
 import ./main { play }
 import ./people { id_of }
 import ./places
 import ./schedule
-
-fn latest_mail(name: Str, since: Checkpoint) -> Text {
-  wait(20s)
-  last_as_reply(since.outgoing_calls("MAIL {name.lower_ascii()}@example.com")).body
-}
-
-// The last mail to them that has this word in its subject, or else "".
-fn latest_about(name: Str, since: Checkpoint, word: Str) -> Text {
-  wait(20s)
-  sent = since.outgoing_calls("MAIL {name}@example.com")
-  sent.last_where(mail => mail.header("subject").contains(word))?.body else ""
-}
 
 test "the historian hears of a newcomer, who hears of their place and is sent the seal"
     with scenarios {
@@ -60,7 +49,7 @@ test "the historian hears when the last willing keeper declines an item" with sc
   play(() => {
     (drawn, since) = (draw_hales(), checkpoint())
     for keeper in drawn { keeper.client.send(Server.custody.decline(1)) }
-    expect latest_about("historian", since, "come back").contains("“War letters” was declined")
+    expect latest_mail("historian", since, "come back").contains("“War letters” was declined")
   })
 }
 
@@ -71,7 +60,7 @@ test "someone who is invited after entries open is sent the closing time and the
     open_entries(historian)
     historian.send(Server.people.invite("ann@example.com", 5))
     seal = historian.send(Server.schedule.status()).seal else panic("entries are open")
-    mail = latest_about("ann", since, "closing")
+    mail = latest_mail("ann", since, "closing")
     expect mail.contains("08 Mar 2027") and mail.contains(seal)
   })
 }
@@ -82,7 +71,7 @@ test "someone who is placed after the draw isn't asked to confirm their descent"
     historian.send(Server.places.give(id_of(historian, "di"), no_message, 8))
     mail = latest_mail("di", since)
     expect mail.contains("has given you your place") and not mail.contains("confirm")
-    expect latest_about("di", since, "closing").is_empty()
+    expect mails_to("di", since, "closing").is_empty()
   })
 }
 
@@ -96,7 +85,7 @@ test "a closing time that was held up in the mail doesn't arrive after the one t
     set_peer("smtp", :ok)
     set_closing(historian, Clock.now() + week)
     wait(30m)
-    expect latest_about("ann", since, "closing").contains("08 Mar 2027")
+    expect latest_mail("ann", since, "closing").contains("08 Mar 2027")
   })
 }
 
@@ -134,13 +123,13 @@ test "Ann's latest mail is right about her place, the closing time and the seal"
 
     wait(20m)
     if not has_place {
-      expect not latest_about("ann", since, "place").contains("has given you")
+      expect mails_to("ann", since, "place").last()?.contains("has given you") != true
       return
     }
 
     expect not latest_mail("ann", since).contains("taken back")
     if historian.send(Server.schedule.status()).seal is some(seal) {
-      mail = latest_about("ann", since, "closing")
+      mail = latest_mail("ann", since, "closing")
       expect mail.contains(time.format_http(closes_at)) and mail.contains(seal)
     }
   })

@@ -6,7 +6,8 @@ import server/scenarios {
 import ../share/catalog { Description }
 import ./copies
 import ./custody
-import ./hales { draw_four, enter_four, mails_to, move_under, no_message, on, wait_until }
+import ./hales { draw_four, enter_four, move_under, no_message, on, wait_until }
+import ./inbox { inbox_of, mails_to, wait_for_mail }
 import ./items
 import ./main { play }
 import ./people { id_of }
@@ -173,10 +174,9 @@ fn expect_mail_to_outlast(trouble: Trouble, days: Int, restarts: Bool) {
 }
 
 fn expect_both_mails(name: Str, since: Checkpoint, trouble: Trouble) {
-  wait(20s)
-  sent = since.outgoing_calls("MAIL {name}@example.com")
+  wait_for_mail()
   for (subject, words) in [("Changes", "“Bible”"), ("closing", "31 Dec 2027 12:00:00")] {
-    arrivals = sent.filter(mail => mail.header("subject").contains(subject))
+    arrivals = inbox_of(name, since, subject)
     expect arrivals.all(mail => mail.body.contains(words))
 
     // Nobody can tell whether a silent relay has a mail, so it's repeated under the same id.

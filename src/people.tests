@@ -1,7 +1,8 @@
 import test_tabs { open_tab }
 import server/scenarios { TestClient, anonymous, checkpoint, wait }
 import ./account { mailed_code, signed_in }
-import ./hales { enter_four, mails_to, record_hales }
+import ./hales { enter_four, record_hales }
+import ./inbox { mails_to }
 import ./main { play }
 import ./people
 import ./reset

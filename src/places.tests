@@ -3,7 +3,8 @@ import test_tabs { css }
 import server/scenarios { becomes_true, checkpoint, wait }
 import ./account { joined }
 import ./family
-import ./hales { Four, cousin, enter_four, mails_to, no_message, record_hales }
+import ./hales { Four, cousin, enter_four, no_message, record_hales }
+import ./inbox { mails_to }
 import ./main { play }
 import ./people { id_of, invited }
 

@@ -9,6 +9,7 @@ import ./copies
 import ./custody
 import ./hales { Four, cousin, draw_four, enter_hales, open_entries, rank, record_hales, record_of }
 import ./handover { Note }
+import ./inbox { inbox_of, wait_for_mail }
 import ./items
 import ./main { play }
 import ./people
@@ -32,8 +33,7 @@ test "nobody can tell what Ann has ranked, even by removing it from the catalog"
     )
     historian.send(Server.items.remove(2, Seen.of(historian.send(Server.items.one(2)).description)))
     wait(11m)
-    expect since.outgoing_calls("MAIL bo@example.com")
-      .any(mail => mail.body.contains("Removed item 2"))
+    expect inbox_of("bo", since).any(mail => mail.body.contains("Removed item 2"))
     compare_mail(since, historian)
   })
 }
@@ -79,7 +79,7 @@ test "nobody can tell what order Ann has ranked in" with scenarios {
 // Two worlds compare replies and not mail. So this has an outsider save a hash of everyone's mail
 // as their message to the historian, which they're then sent back.
 fn compare_mail(since: Checkpoint, outsider: TestClient) {
-  wait(20s)
+  wait_for_mail()
   mail = since.outgoing_calls("MAIL")
     .map(sent => "{sent.header("to")} {sent.header("subject")} {sent.body}")
   outsider.send(Server.places.tell_historian(seal.seal_of(mail.sorted().join("\n"))))

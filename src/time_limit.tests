@@ -5,7 +5,8 @@ import server/scenarios { TestClient, anonymous, checkpoint, kill, set_peer, sta
 import ./account { signed_in }
 import ./copies
 import ./custody
-import ./hales { draw_four, mails_to, on, registered, sign_in_four, wait_until }
+import ./hales { draw_four, on, registered, wait_until }
+import ./inbox { mails_to }
 import ./items
 import ./main { play }
 import ./people { id_of }

@@ -18,7 +18,8 @@ import ../share/tree { Person }
 import ../share/turns { Turn }
 import ./account { signed_in }
 import ./handover
-import ./hales { mails_to, on, registered, wait_until }
+import ./hales { on, registered, wait_until }
+import ./inbox { mails_to }
 import ./items { gif }
 import ./main { usual_settings }
 import ./state { Draw, Made, Place }
