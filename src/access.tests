@@ -6,12 +6,13 @@ import ../share/catalog { Description }
 import ./account { joined, signed_in }
 import ./copies
 import ./custody
-import ./hales { no_message, open_entries, rank, record_hales, record_of }
-import ./handover { Note, letters_for }
-import ./items { gif, small_copy_of, upload_of }
+import ./hales { letters_for, no_message, open_entries, rank, record_hales, record_of }
+import ./handover { Note }
+import ./items
 import ./main { play }
 import ./people { id_of, invited }
 import ./photos
+import ./pictures { gif, upload_of }
 import ./places
 import ./rankings
 import ./schedule
@@ -161,7 +162,7 @@ const not_for_newcomers = """
 fn while_open(scene: fn()) {
   play(() => {
     historian = record_hales()
-    historian.send(Server.photos.set(1, upload_of(gif), small_copy_of(gif)))
+    historian.send(Server.photos.set(1, upload_of(gif), upload_of(gif)))
     for title in ["Locket", "Medal", "Bible", "Map"] {
       _ = historian.send(Server.items.add(Description { title }))
     }

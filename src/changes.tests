@@ -1,24 +1,19 @@
 import calls { Edit, Seen }
 import test_tabs { css }
-import server/scenarios { TestClient, anonymous, checkpoint, kill, start, wait }
+import server/scenarios { anonymous, checkpoint, kill, start, wait }
 import ../share/catalog { Description }
 import ./account { joined, mailed_code, signed_in }
 import ./ancestry { Details }
 import ./hales {
-  enter_four, move_under, no_message, on, open_entries, place_four, record_of, wait_until,
+  enter_four, listed_for, move_under, no_message, on, open_entries, place_four, record_of,
+  wait_until,
 }
-import ./items { gif, upload_of }
+import ./items
 import ./main { play }
 import ./people { id_of }
 import ./photos
+import ./pictures { gif, upload_of }
 import ./places
-
-// Each entry's summary and details, with the oldest first.
-pub fn listed_for(relative: TestClient) -> List<Text> {
-  relative.send(Server.changes.list())
-    .reversed()
-    .map(entry => ([entry.summary] + entry.details).join(" | "))
-}
 
 test "Ann can see that Di has been moved into her branch" with scenarios, test_tabs {
   play(() => {

@@ -1,30 +1,24 @@
-import calls { ExportCall, Seen }
+import calls { Seen }
 import tasks
 import test_tabs { css }
-import server/scenarios { TestClient, anonymous, checkpoint, kill, start, wait }
+import server/scenarios { TestClient, checkpoint, kill, start, wait }
 import ./account { signed_in }
 import ./copies
-import ./hales { Drawn, draw_hales, enter_hales }
+import ./hales { Drawn, draw_hales, enter_hales, is_taken, registered }
 import ./inbox { mails_to }
 import ./main { play }
-import ./register { Entry }
-
-// The register's entry for the letters.
-fn letters() -> Entry {
-  anonymous().send(Server.register.get())?.entries[0] else panic("there's no draw yet")
-}
 
 test "the letters pass down the order of the draw, until nobody is left" with scenarios {
   play(() => {
     drawn = draw_hales()
     for keeper in drawn {
-      expect letters().keeper == keeper.name and not letters().is_accepted
+      expect registered(1).keeper == keeper.name and not registered(1).is_accepted
       keeper.client.send(Server.custody.accept(1))
       keeper.client.send(Server.custody.decline(1))
     }
 
-    expect letters().keeper is none
-      and letters().former_keepers.map(it => it.name) == drawn.map(keeper => keeper.name)
+    expect registered(1).keeper is none
+      and registered(1).former_keepers.map(it => it.name) == drawn.map(keeper => keeper.name)
   })
 }
 
@@ -68,7 +62,7 @@ test "an item that's declined and accepted from several devices at once passes o
     simulate(only: [], () => {
       racing = [Server.custody.decline(1), Server.custody.accept(1), Server.custody.decline(1)]
       _ = tasks.map_index(3, index => drawn[0].client.post_call(racing[index]))
-      expect letters().keeper == drawn[1].name and not letters().is_accepted
+      expect registered(1).keeper == drawn[1].name and not registered(1).is_accepted
     })
   })
 }
@@ -124,13 +118,15 @@ fn Model.take_step(edit self, clients: [TestClient], names: [Text], step: Step) 
   match step {
     :accept(member) => {
       is_allowed = (member else @holder) == @holder and @holder < 5
-      expect is_taken(clients[member else @holder], Server.custody.accept(1)) == is_allowed
+      expect is_taken(() => clients[member else @holder].send(Server.custody.accept(1)))
+        == is_allowed
       if is_allowed { @is_accepted = true }
     }
     :decline(member) => {
       since = checkpoint()
       is_allowed = (member else @holder) == @holder and @holder < 5
-      expect is_taken(clients[member else @holder], Server.custody.decline(1)) == is_allowed
+      expect is_taken(() => clients[member else @holder].send(Server.custody.decline(1)))
+        == is_allowed
       if not is_allowed { return }
       next = @holder + 1
       expect mails_to(names.get(next) else "historian", since)
@@ -140,7 +136,7 @@ fn Model.take_step(edit self, clients: [TestClient], names: [Text], step: Step) 
     }
     :ask(member) => {
       is_allowed = member != @holder and @requests.get(member) != false
-      expect is_taken(clients[member], Server.copies.ask(1, "{member}")) == is_allowed
+      expect is_taken(() => clients[member].send(Server.copies.ask(1, "{member}"))) == is_allowed
       if is_allowed { @requests[member] = false }
     }
     :withdraw(member) => {
@@ -152,7 +148,7 @@ fn Model.take_step(edit self, clients: [TestClient], names: [Text], step: Step) 
       request = clients[asker].send(Server.copies.mine()).made[0]
       answering = Server.copies.answer(Seen.of(request), true, "")
       is_allowed = (member else @holder) == @holder and @requests.get(asker) == false
-      expect is_taken(clients[member else @holder], answering) == is_allowed
+      expect is_taken(() => clients[member else @holder].send(answering)) == is_allowed
       if is_allowed { @requests[asker] = true }
     }
     :restart => {
@@ -162,14 +158,8 @@ fn Model.take_step(edit self, clients: [TestClient], names: [Text], step: Step) 
   }
 }
 
-fn is_taken(client: TestClient, call: ExportCall<()>) -> Bool {
-  status = client.post_call(call).status()
-  expect status is 200 | 400 | 403
-  status == 200
-}
-
 fn Model.expect_shown(self, clients: [TestClient], names: [Text]) {
-  entry = letters()
+  entry = registered(1)
   expect entry.keeper == names.get(@holder) and entry.is_accepted == @is_accepted
   expect entry.former_keepers.map(it => it.name) == names[..@holder]
   for member, client in clients {

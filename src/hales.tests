@@ -1,11 +1,13 @@
 // The family that the scenes share. Its branches differ in size, and two of its cousins married.
+// The helpers for what they do and see come last. Those for their accounts are in account.tests and
+// people.tests, for their mail in inbox.tests, and for photographs in pictures.tests.
 //
 //     1 Josiah and Edith ┬ 2 Arthur ┬ 5 Ann ── 10 Flo
 //                        │          ├ 6 Bo
 //                        │          └ 7 Cy ─┐
 //                        ├ 3 Rose ─── 8 Di ─┴─ 11 Gus
 //                        └ 4 Walter ─ 9 Ed
-import calls { Edit, Seen }
+import calls { CallError, Edit, Seen }
 import json
 import time
 import server/scenarios { TestClient, anonymous, becomes_true, stored_rows, wait }
@@ -14,7 +16,9 @@ import ../share/lottery
 import ../share/tree { Line, end_of }
 import ./account { signed_in }
 import ./ancestry { Details }
+import ./changes
 import ./drawing { Record }
+import ./handover { Parcel }
 import ./items
 import ./people { invited }
 import ./places
@@ -63,18 +67,7 @@ pub fn cousin(name: Str, line: Line) -> TestClient {
   client
 }
 
-// For giving a place to someone who hasn't written to the historian.
-pub const no_message = Seen<Text?>.of(none)
-
-pub const week = 168h
-
-pub fn open_entries(historian: TestClient) {
-  historian.send(Server.schedule.open(Clock.now() + week))
-}
-
-pub fn rank(relative: TestClient, wanted: [Int]) {
-  for item in wanted { relative.send(Server.rankings.add(item)) }
-}
+// ## Five entrants, from three branches
 
 pub data Cousins {
   historian: TestClient,
@@ -104,12 +97,6 @@ fn entrant(name: Str, line: Line) -> TestClient {
   relative = cousin(name, line)
   rank(relative, [1, 3, 2])
   relative
-}
-
-// Waits for the draw to be made.
-pub fn record_of(relative: TestClient) -> Record {
-  expect becomes_true(10s, () => relative.send(Server.drawing.record()) is not none)
-  relative.send(Server.drawing.record()) else panic("it has just been made")
 }
 
 pub data Drawn { name: Text, client: TestClient }
@@ -155,19 +142,6 @@ pub fn enter_four() -> Four {
   four.historian.send(Server.schedule.open(on("03-31T12:00")))
   for relative in [four.ann, four.bo, four.cy, four.di] { rank(relative, [1]) }
   four
-}
-
-// Scenes start on 1 March 2027.
-pub fn on(day_and_time: Str) -> Moment {
-  time.parse("2027-{day_and_time}:00Z") else panic("write it as in 03-31T12:00")
-}
-
-pub fn wait_until(at: Moment) { wait(at - Clock.now()) }
-
-pub fn move_under(historian: TestClient, person: Int, parent: Int) {
-  saved = historian.send(Server.ancestry.details(person))
-  moved = Details { ..saved, parent: "{parent}" }
-  _ = historian.send(Server.ancestry.update(person, Edit.of(saved, moved)))
 }
 
 // ## After the draw
@@ -220,6 +194,83 @@ pub fn sign_in_four() -> Four {
     cy: signed_in("cy"),
     di: signed_in("di"),
   }
+}
+
+// ## Time
+
+pub const week = 168h
+
+// Scenes start on 1 March 2027.
+pub fn on(day_and_time: Str) -> Moment {
+  time.parse("2027-{day_and_time}:00Z") else panic("write it as in 03-31T12:00")
+}
+
+pub fn wait_until(at: Moment) { wait(at - Clock.now()) }
+
+// ## What they do
+
+// For giving a place to someone who hasn't written to the historian.
+pub const no_message = Seen<Text?>.of(none)
+
+pub fn open_entries(historian: TestClient) {
+  historian.send(Server.schedule.open(Clock.now() + week))
+}
+
+// Opens entries, if they aren't open yet.
+pub fn set_closing(historian: TestClient, closes_at: Moment) {
+  match historian.send(Server.schedule.status()).closes_at {
+    some(current) => historian.send(Server.schedule.move_closing(Seen.of(current), closes_at))
+    none => historian.send(Server.schedule.open(closes_at))
+  }
+}
+
+pub fn rank(relative: TestClient, wanted: [Int]) {
+  for item in wanted { relative.send(Server.rankings.add(item)) }
+}
+
+pub fn move_under(historian: TestClient, person: Int, parent: Int) {
+  saved = historian.send(Server.ancestry.details(person))
+  moved = Details { ..saved, parent: "{parent}" }
+  _ = historian.send(Server.ancestry.update(person, Edit.of(saved, moved)))
+}
+
+// For trying a call that the screens wouldn't offer.
+pub fn letters_for(person: Int) -> Parcel {
+  Parcel {
+    item: 1,
+    title: "War letters",
+    to: :relative(person),
+    sender: "",
+    recipient: "",
+    is_sent: false,
+    recipients_note: "",
+    senders_note: "",
+  }
+}
+
+// Whether the server did what was asked. If not, it has to have refused with one of these statuses.
+pub fn is_taken<T>(attempt: fn() -> T fails CallError, refusals: [Int] = [400, 403]) -> Bool {
+  _ = attempt() catch refusal {
+    expect refusal.status is some(status) and refusals.has(status)
+    return false
+  }
+
+  true
+}
+
+// ## What they see
+
+// Each entry's summary and details, with the oldest first.
+pub fn listed_for(relative: TestClient) -> List<Text> {
+  relative.send(Server.changes.list())
+    .reversed()
+    .map(entry => ([entry.summary] + entry.details).join(" | "))
+}
+
+// Waits for the draw to be made.
+pub fn record_of(relative: TestClient) -> Record {
+  expect becomes_true(10s, () => relative.send(Server.drawing.record()) is not none)
+  relative.send(Server.drawing.record()) else panic("it has just been made")
 }
 
 // An item's line in the register, as a visitor sees it.

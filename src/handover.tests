@@ -7,12 +7,12 @@ import server/scenarios {
 import ./account { joined, signed_in }
 import ./copies
 import ./custody
-import ./hales { Four, draw_four, on, registered, wait_until }
+import ./hales { Four, draw_four, letters_for, on, registered, wait_until }
 import ./inbox { mails_to }
 import ./main { play }
-import ./people { id_of, invited }
+import ./people { id_of, invited, person_of }
 import ./register
-import ./time_limit { person_of }
+import ./time_limit
 
 fn standing_of_letters() -> Text { anonymous().open_tab("/register").texts(css(".standing"))[0] }
 
@@ -71,20 +71,6 @@ test "with no keeper left, an original is returning until any historian confirms
 
 // ## Marking as sent
 
-// For trying a call that the screens wouldn't offer.
-pub fn letters_for(person: Int) -> Parcel {
-  Parcel {
-    item: 1,
-    title: "War letters",
-    to: :relative(person),
-    sender: "",
-    recipient: "",
-    is_sent: false,
-    recipients_note: "",
-    senders_note: "",
-  }
-}
-
 fn parcel_from(sender: TestClient) -> Seen<Parcel> {
   Seen.of(sender.send(Server.handover.mine()).to_send[0])
 }
@@ -142,7 +128,7 @@ test "if an item is marked and given up at the same time, just one of them happe
 
 // ## Notes
 
-pub fn write_address(recipient: TestClient, address: Note) {
+fn write_address(recipient: TestClient, address: Note) {
   _ = recipient.send(Server.handover.write_note(1, Edit<Note>.of("", address)))
 }
 

@@ -4,6 +4,7 @@ import ./account { joined, signed_in }
 import ./hales { cousin, open_entries, record_hales, week }
 import ./main { play }
 import ./photos
+import ./pictures { gif, upload_of }
 
 test "an item is recorded once, even if it's sent again after the server is killed" with scenarios {
   play(() => {
@@ -56,24 +57,6 @@ test "the historian corrects one item and removes another, whose number isn't us
     expect historian.send(Server.items.add(Description { title: "Bible" })) == 5
   })
 }
-
-pub fn small_copy_of(contents: Str) -> calls.Upload<50_000> {
-  calls.Upload {
-    client_file_name: "small.gif",
-    client_content_type: "image/gif",
-    bytes: concat([contents]),
-  }
-}
-
-pub fn upload_of(contents: Str) -> calls.Upload<8_000_000> {
-  calls.Upload {
-    client_file_name: "a.gif",
-    client_content_type: "image/gif",
-    bytes: concat([contents]),
-  }
-}
-
-pub const gif = "GIF89a and then a picture"
 
 test "a photograph has to be a picture, and only the family sees it" with scenarios {
   play(() => {

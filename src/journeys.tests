@@ -1,17 +1,17 @@
 // A plain model of where the letters go, written from the ticket. A server that refused everything
 // would keep every rule, so this also says what has to be allowed, shown and mailed.
-import calls { Edit, ExportCall, Seen }
-import server/scenarios { TestClient, checkpoint, kill, start, wait }
+import calls { Edit, Seen }
+import server/scenarios { checkpoint, kill, start, wait }
 import ./account { signed_in }
 import ./custody
 import ./desk { Stage }
-import ./hales { draw_four, registered }
-import ./handover { Note, letters_for }
+import ./hales { draw_four, is_taken, letters_for, registered }
+import ./handover { Note }
 import ./inbox { inbox_of, wait_for_mail }
 import ./items
 import ./main { play }
-import ./people { id_of }
-import ./time_limit { person_of }
+import ./people { id_of, person_of }
+import ./time_limit
 
 // People are numbered in the order that they keep the letters.
 const names = ["di", "ann", "bo", "cy", "historian"]
@@ -96,25 +96,20 @@ fn Model.pass_on(edit self, has_lapsed: Bool) {
   if @has_recipient() { @mail.push((@holder, "An original to send")) }
 }
 
-fn is_taken<T: Owned>(client: TestClient, call: ExportCall<T>) -> Bool {
-  status = client.post_call(call).status()
-  expect status is 200 | 400 | 403
-  status == 200
-}
-
 fn Model.try_act(edit self, act: Act, member: Int) {
   if @is_disabled and member == @keeper { return }
   to_send = signed_in(names[if @is_disabled and @holder == @keeper { historian } else { @holder }])
     .send(Server.handover.mine()).to_send
   (client, parcel) = (signed_in(names[member]), Seen.of(to_send.first() else letters_for(3)))
   is_done = match act {
-    :accept => is_taken(client, Server.custody.accept(1))
-    :decline => is_taken(client, Server.custody.decline(1))
-    :write_note =>
-      is_taken(client, Server.handover.write_note(1, Edit<Note>.of(@address, "Address {@keeper}")))
-    :mark => is_taken(client, Server.handover.mark_sent(parcel, "Parcel"))
-    :take_back => is_taken(client, Server.handover.take_back_mark(parcel))
-    :confirm => is_taken(client, Server.handover.confirm_arrival(1))
+    :accept => is_taken(() => client.send(Server.custody.accept(1)))
+    :decline => is_taken(() => client.send(Server.custody.decline(1)))
+    :write_note => is_taken(
+      () => client.send(Server.handover.write_note(1, Edit<Note>.of(@address, "Address {@keeper}")))
+    )
+    :mark => is_taken(() => client.send(Server.handover.mark_sent(parcel, "Parcel")))
+    :take_back => is_taken(() => client.send(Server.handover.take_back_mark(parcel)))
+    :confirm => is_taken(() => client.send(Server.handover.confirm_arrival(1)))
   }
 
   expect is_done == @allows(act, member)
@@ -140,7 +135,7 @@ fn Model.take_step(edit self, step: Step) {
       // This is just short of whole weeks, so one week is under seven days however long the call
       // takes to arrive.
       deadline = Clock.now() + 168h * from_now - 1ms
-      is_set = is_taken(staff, Server.time_limit.set_deadline(keeper, deadline))
+      is_set = is_taken(() => staff.send(Server.time_limit.set_deadline(keeper, deadline)))
       has_notice = from_now > 1 or from_now >= @weeks_left()
       expect is_set
         == (@is_waiting()

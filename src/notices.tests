@@ -1,10 +1,10 @@
 import calls { Seen }
 import time
-import server/scenarios { TestClient, checkpoint, set_peer, wait }
+import server/scenarios { checkpoint, set_peer, wait }
 import ./account { joined, signed_in }
 import ./copies
 import ./custody
-import ./hales { cousin, draw_hales, no_message, open_entries, record_hales, week }
+import ./hales { cousin, draw_hales, no_message, open_entries, record_hales, set_closing, week }
 import ./inbox { latest_mail, mails_to }
 import ./main { play }
 import ./people { id_of }
@@ -133,11 +133,4 @@ test "Ann's latest mail is right about her place, the closing time and the seal"
       expect mail.contains(time.format_http(closes_at)) and mail.contains(seal)
     }
   })
-}
-
-fn set_closing(historian: TestClient, closes_at: Moment) {
-  match historian.send(Server.schedule.status()).closes_at {
-    some(current) => historian.send(Server.schedule.move_closing(Seen.of(current), closes_at))
-    none => historian.send(Server.schedule.open(closes_at))
-  }
 }

@@ -1,17 +1,21 @@
 // The family has three days to object to a weighty change.
-import calls { CallError, Edit, Seen }
+import calls { Edit, Seen }
 import tasks
 import test_tabs
 import server/scenarios { TestClient, checkpoint, move_clock, wait }
 import ../share/catalog { Description }
 import ./account { signed_in }
 import ./ancestry { Details }
-import ./changes { listed_for }
-import ./hales { enter_four, move_under, no_message, on, place_four, rank, record_of, wait_until }
-import ./items { gif, upload_of }
+import ./changes
+import ./hales {
+  enter_four, is_taken, listed_for, move_under, no_message, on, place_four, rank, record_of,
+  wait_until,
+}
+import ./items
 import ./main { play }
 import ./people { id_of }
 import ./photos
+import ./pictures { gif, upload_of }
 import ./places
 import ./schedule
 
@@ -183,15 +187,6 @@ fn make_change(historian: TestClient, weighty: Weighty, step: Int) {
   }
 }
 
-fn is_taken(attempt: fn() fails CallError) -> Bool {
-  attempt() catch refusal {
-    expect refusal.kind is :invalid
-    return false
-  }
-
-  true
-}
-
 test "whatever the historian does, the family has three days to object, and no more is asked of her" (
   steps: Steps,
 ) with scenarios {
@@ -218,7 +213,8 @@ test "whatever the historian does, the family has three days to object, and no m
           }
 
           is_allowed = closes_at >= now + 72h
-          expect is_taken(() => make_change(historian, weighty, number)) == is_allowed
+          expect is_taken(() => make_change(historian, weighty, number), refusals: [400])
+            == is_allowed
           if is_allowed { objections_end = now + 72h }
           if is_allowed and weighty is :uninvite { has_guest = false }
         }
@@ -228,12 +224,12 @@ test "whatever the historian does, the family has three days to object, and no m
           wanted = now + 24h * days + 30s
           is_allowed = wanted >= closes_at or days >= 3
           moving = Server.schedule.move_closing(Seen.of(closes_at), wanted)
-          expect is_taken(() => historian.send(moving)) == is_allowed
+          expect is_taken(() => historian.send(moving), refusals: [400]) == is_allowed
           if is_allowed { closes_at = wanted }
         }
         :close_now => {
           is_allowed = now >= objections_end and not has_guest
-          expect is_taken(() => close_now(historian)) == is_allowed
+          expect is_taken(() => close_now(historian), refusals: [400]) == is_allowed
           if is_allowed { closes_at = now }
         }
       }

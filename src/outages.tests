@@ -10,10 +10,10 @@ import ./hales { draw_four, enter_four, move_under, no_message, on, wait_until }
 import ./inbox { inbox_of, mails_to, wait_for_mail }
 import ./items
 import ./main { play }
-import ./people { id_of }
+import ./people { id_of, person_of }
 import ./places
 import ./schedule
-import ./time_limit { person_of }
+import ./time_limit
 
 // The relay gives this answer for their address, and takes everyone else's mail.
 fn refuse_mail_to(name: Str, code: Int) {

@@ -18,9 +18,16 @@ pub fn invited(name: Str, role: Role = :member, person: Int? = none) -> (TestCli
   (signed_in(name), id)
 }
 
-pub fn id_of(staff: TestClient, name: Str) -> Text {
-  everyone = staff.send(Server.people.list())
-  copy (everyone.first_where(it => it.email == "{name}@example.com") else panic("not listed")).id
+pub fn id_of(staff: TestClient, name: Str) -> Text { copy account_of(staff, name).id }
+
+// Their number in the tree.
+pub fn person_of(name: Str) -> Int {
+  account_of(signed_in("historian"), name).person else panic("they have no place")
+}
+
+fn account_of(staff: TestClient, name: Str) -> Account {
+  staff.send(Server.people.list()).first_where(it => it.email == "{name}@example.com")
+    else panic("they aren't listed")
 }
 
 test "the historian invites a helper, promotes and demotes them, and disables them"

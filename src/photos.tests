@@ -7,12 +7,13 @@ import ./changes
 import ./hales {
   enter_four, on, open_entries, place_four, rank, record_hales, record_of, wait_until, week,
 }
-import ./items { gif, small_copy_of, upload_of }
+import ./items
 import ./main { play }
 import ./photos
+import ./pictures { gif, upload_of }
 
 fn setting(photo: Str, small_copy: Str) -> ExportCall<()> {
-  Server.photos.set(1, upload_of("{gif} {photo}"), small_copy_of("{gif} {small_copy}"))
+  Server.photos.set(1, upload_of("{gif} {photo}"), upload_of("{gif} {small_copy}"))
 }
 
 test "a small copy is as private as its photograph, and changes only with it" with scenarios {
@@ -45,12 +46,12 @@ test "a small copy has to be a picture, of at most 50 KB" with scenarios {
   play(() => {
     historian = record_hales()
     for (small_copy, why) in [(Text("<script>"), "a picture"), (gif.pad_end(50_001), "too large")] {
-      refused = Server.photos.set(1, upload_of(gif), small_copy_of(small_copy))
+      refused = Server.photos.set(1, upload_of(gif), upload_of(small_copy))
       expect historian.send(refused) fails e and e.kind is :invalid and e.message.contains(why)
     }
 
     expect historian.get("/photos/1").status() == 404
-    historian.send(Server.photos.set(1, upload_of(gif), small_copy_of(gif.pad_end(50_000))))
+    historian.send(Server.photos.set(1, upload_of(gif), upload_of(gif.pad_end(50_000))))
     expect fetch(historian, "/photos/1/small").size == 50_000
   })
 }

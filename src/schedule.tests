@@ -1,19 +1,14 @@
 import calls { Edit }
 import test_tabs { css }
-import server/scenarios { TestClient, wait }
+import server/scenarios { wait }
 import ../share/catalog { Description }
 import ./account { signed_in }
 import ./ancestry { Details }
-import ./hales { cousin, open_entries, record_hales, week }
+import ./hales { cousin, open_entries, record_hales, set_closing, week }
 import ./items
 import ./main { play }
 import ./people { id_of, invited }
 import ./places
-
-fn move_to(historian: TestClient, closes_at: Moment) {
-  current = historian.send(Server.schedule.status()).closes_at else panic("entries are open")
-  historian.send(Server.schedule.move_closing(Seen.of(current), closes_at))
-}
 
 test "entries open once, with something to draw for and time to enter" with scenarios {
   play(() => {
@@ -44,11 +39,11 @@ test "the closing time can be put back, or brought forward with three days' noti
     historian = record_hales()
     open_entries(historian)
     seal = historian.send(Server.schedule.status()).seal
-    expect move_to(historian, Clock.now() + 71h) fails e
+    expect set_closing(historian, Clock.now() + 71h) fails e
       and e.message.contains("three days' notice")
-    move_to(historian, Clock.now() + 73h)
+    set_closing(historian, Clock.now() + 73h)
     wait(72h)
-    move_to(historian, Clock.now() + 2h)
+    set_closing(historian, Clock.now() + 2h)
     expect historian.send(Server.schedule.status()).seal == seal
   })
 }
@@ -75,7 +70,7 @@ test "the tree, the items, the descents and the closing time freeze when entries
     expect historian.send(
       Server.places.take_back(id_of(historian, "gus"), Seen.of(some(11)))
     ) fails e and e.message.contains(closed)
-    expect move_to(historian, Clock.now() + week) fails e and e.message.contains(closed)
+    expect set_closing(historian, Clock.now() + week) fails e and e.message.contains(closed)
 
     (_, latecomer) = invited("bo", person: 6)
     historian.send(Server.places.take_back(latecomer, Seen.of(some(6))))

@@ -9,7 +9,7 @@ import ./hales { draw_four, on, registered, wait_until }
 import ./inbox { mails_to }
 import ./items
 import ./main { play }
-import ./people { id_of }
+import ./people { id_of, person_of }
 import ./time_limit
 
 fn deadline_of(keeper: TestClient, item: Int) -> Moment {
@@ -262,11 +262,6 @@ test "a reminder that's held up is dropped once it's too late, or has been answe
 }
 
 // ## A deadline that the historian sets
-
-pub fn person_of(name: Str) -> Int {
-  everyone = signed_in("historian").send(Server.people.list())
-  everyone.first_where(it => it.email == "{name}@example.com")?.person else panic("no place")
-}
 
 // Returns why the historian was refused, if she was.
 fn refusal_for(name: Str, deadline: Moment) -> Text? {

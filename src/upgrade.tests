@@ -20,8 +20,8 @@ import ./account { signed_in }
 import ./handover
 import ./hales { on, registered, wait_until }
 import ./inbox { mails_to }
-import ./items { gif }
 import ./main { usual_settings }
+import ./pictures { gif }
 import ./state { Draw, Made, Place }
 
 // These are as that version declared them, less the tables that are empty here.
