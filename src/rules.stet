@@ -20,14 +20,20 @@ pub State is saved_state.Stored {
     rules_for_entries(before, after, edit tx)
     rules_for_objections(before, after, edit tx)
     rules_for_draw(before, after, edit tx, is_the_draw)
+
+    // This rule of the draw's stays here, since a function hands its helpers' `proved require`
+    // lines on to its callers only if it has one of its own. Without one, none of the rules is
+    // proved.
+    kept_draw = tx.keeps_rule(
+      "the draw is made once, after entries close",
+      is_the_draw or same_result(before, after),
+    )
+    proved require kept_draw
+
     rules_for_keepers(before, after, edit tx, is_the_draw)
     rules_for_deadlines(before, after, edit tx, is_the_draw)
     rules_for_handovers(before, after, edit tx, is_the_draw)
     rules_for_words(before, after, edit tx)
     rules_for_copies(before, after, edit tx, is_the_draw)
-
-    // A function hands its helpers' `proved require` lines on to its callers only if it has one of
-    // its own. This is what has them proved of each change, and not of any two States.
-    proved require true
   }
 }

@@ -1,4 +1,4 @@
-// The sealed seed, and the one draw that it gives.
+// The sealed seed, and the draw that it gives. The rule that it's made once is in `State.rules`.
 part of state
 
 fn rules_for_draw(before: State, after: State, edit tx: saved_state.Tx, is_the_draw: Bool) {
@@ -7,12 +7,6 @@ fn rules_for_draw(before: State, after: State, edit tx: saved_state.Tx, is_the_d
 
   kept_seal = tx.keeps_rule("the seal fits the sealed seed", seals_its_seed(before, after))
   proved require kept_seal
-
-  kept_draw = tx.keeps_rule(
-    "the draw is made once, after entries close",
-    is_the_draw or same_result(before, after),
-  )
-  proved require kept_draw
 
   kept_published = tx.keeps_rule(
     "the seed that's published is the one that was sealed",
