@@ -1,35 +1,35 @@
-// Who gets an item that has been declined. Letting it lapse counts as declining it here.
+// Who gets an item that has been declined, or has lapsed.
 import ./lottery { Entries }
 import ./tree { end_of }
 import ./turns { Turn }
 
-// Returns the next person drawn who ranked the item and hasn't declined it. The search begins at
+// Returns the next person drawn who ranked the item and hasn't had it. The search begins at
 // the turn in which it was won, and from the end of the record goes round to the beginning.
-pub fn next_keeper(record: [Turn], entries: Entries, item: Int, declined_by: [Int]) -> Int? {
+pub fn next_keeper(record: [Turn], entries: Entries, item: Int, former_keepers: [Int]) -> Int? {
   claim if result is some(next) {
-    not declined_by.has(next)
+    not former_keepers.has(next)
       and record.any(turn => turn.line.last() == next and entries.get(turn.line)?.has(item) == true)
   }
 
   // Nobody who is willing is passed over for someone who was drawn after them.
   claim if result is some(next) {
     any index, turn in record {
-      turn.line.last() == next and is_next_willing(record, entries, item, declined_by, index)
+      turn.line.last() == next and is_next_willing(record, entries, item, former_keepers, index)
     }
   }
 
   // An item isn't left without a keeper while anyone who ranked it is still willing.
   claim if result is none {
-    every turn in record { not is_willing(entries, item, declined_by, turn) }
+    every turn in record { not is_willing(entries, item, former_keepers, turn) }
   }
 
   won_at = record.find_where(turn => turn.outcome == :won(item))
-    else panic("only an item that was won can be declined")
+    else panic("only an item that was won can pass on")
   prove is_first_win(record, item, won_at)
   for passed_over, turn in record[won_at..] + record[..won_at] {
     invariant every index, skipped in record {
       if turns_after(record, won_at, index) < passed_over {
-        not is_willing(entries, item, declined_by, skipped)
+        not is_willing(entries, item, former_keepers, skipped)
       }
     }
 
@@ -41,8 +41,8 @@ pub fn next_keeper(record: [Turn], entries: Entries, item: Int, declined_by: [In
 
     prove identical(record[index], turn)
     person = end_of(turn.line)
-    if entries.get(turn.line)?.has(item) == true and not declined_by.has(person) {
-      prove is_next_willing(record, entries, item, declined_by, index)
+    if entries.get(turn.line)?.has(item) == true and not former_keepers.has(person) {
+      prove is_next_willing(record, entries, item, former_keepers, index)
       return person
     }
   }
@@ -52,10 +52,10 @@ pub fn next_keeper(record: [Turn], entries: Entries, item: Int, declined_by: [In
 
 // ## What's proved
 
-spec fn is_willing(entries: Entries, item: Int, declined_by: [Int], turn: Turn) -> Bool {
+spec fn is_willing(entries: Entries, item: Int, former_keepers: [Int], turn: Turn) -> Bool {
   entries.get(turn.line)?.has(item) == true
     and turn.line.last() is some(person)
-    and not declined_by.has(person)
+    and not former_keepers.has(person)
 }
 
 // Whether the turn at `index` is the first with someone willing, from that in which `item` was won.
@@ -63,15 +63,15 @@ spec fn is_next_willing(
   record: [Turn],
   entries: Entries,
   item: Int,
-  declined_by: [Int],
+  former_keepers: [Int],
   index: Int,
 ) -> Bool {
   require 0 <= index < record.size
 
-  is_willing(entries, item, declined_by, record[index]) and any won in 0..record.size {
+  is_willing(entries, item, former_keepers, record[index]) and any won in 0..record.size {
     is_first_win(record, item, won) and every other, skipped in record {
       if turns_after(record, won, other) < turns_after(record, won, index) {
-        not is_willing(entries, item, declined_by, skipped)
+        not is_willing(entries, item, former_keepers, skipped)
       }
     }
   }

@@ -70,11 +70,12 @@ export mutation ask(user: User, edit db: State, edit tx: Tx, item: Int, note: No
   }
 
   db.copy_requests.put((item, tx.user_id), CopyRequest { note })
-  tell_holder(edit db, edit tx, item, title)
+  tell_keeper(edit db, edit tx, item, title)
 }
 
-// Withdrawing a request and making it again mails the same holder at most once a day.
-fn tell_holder(edit db: State, edit tx: Tx, item: Int, title: Str) {
+// Withdrawing a request and making it again mails the same keeper at most once a day. The
+// historian stands in for an item that has none.
+fn tell_keeper(edit db: State, edit tx: Tx, item: Int, title: Str) {
   keeper = db.custody.get(item)?.keeper
   if db.copy_mails.get((item, tx.user_id)) is some(last)
       and last.keeper == keeper

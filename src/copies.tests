@@ -10,7 +10,7 @@ import ./main { play }
 import ./people { invited }
 import ./schedule
 
-fn received(holder: TestClient) -> List<Request> { holder.send(Server.copies.mine()).received }
+fn received(keeper: TestClient) -> List<Request> { keeper.send(Server.copies.mine()).received }
 
 test "a latecomer asks for a copy, and sees the keeper's answer" with scenarios, test_tabs {
   play(() => {
@@ -53,7 +53,7 @@ test "a keeper, a stranger and someone who is already waiting can't ask" with sc
   })
 }
 
-test "a waiting request follows the item, and only its holder sees and answers it" with scenarios {
+test "a waiting request follows the item, and only its keeper sees and answers it" with scenarios {
   play(() => {
     [first, second, third, _, last] =
       draw_hales().map(drawn => drawn.client) else panic("five entered")
@@ -139,27 +139,27 @@ test "a second answer is refused and isn't mailed, but a new request can be answ
   })
 }
 
-// Five cousins hold the letters in turn, and then the historian does. The last two of them ask.
+// Five cousins keep the letters in turn, and then the historian does. The last two of them ask.
 type Asker = Int where 3 <= it <= 4
 type Hours = Int where 1 <= it <= 25
 type Step = ask_afresh(Asker) | withdraw(Asker) | answer(Asker) | decline | wait(Hours) | restart
 type Steps = List<Step> where it.size <= 24
 
-// `mailed` has the holder and the time of the last mail about each asker's unanswered request.
-data Model { holder: Int = 0, waiting: Set<Int> = Set(), mailed: Map<Int, (Int, Moment)> = Map() }
+// `mailed` has the keeper and the time of the last mail about each asker's unanswered request.
+data Model { keeper: Int = 0, waiting: Set<Int> = Set(), mailed: Map<Int, (Int, Moment)> = Map() }
 
-// Returns whether the holder should be mailed about a request.
+// Returns whether the keeper should be mailed about a request.
 fn Model.take_step(edit self, clients: [TestClient], step: Step) -> Bool {
   match step {
-    :ask_afresh(asker) if asker != @holder => {
+    :ask_afresh(asker) if asker != @keeper => {
       clients[asker].send(Server.copies.withdraw(1))
       clients[asker].send(Server.copies.ask(1, "{asker}"))
       @waiting.add(asker)
-      if @mailed.get(asker) is some((told, at)) and told == @holder and Clock.now() < at + 24h {
+      if @mailed.get(asker) is some((told, at)) and told == @keeper and Clock.now() < at + 24h {
         return false
       }
 
-      @mailed[asker] = (@holder, Clock.now())
+      @mailed[asker] = (@keeper, Clock.now())
       return true
     }
     :withdraw(asker) => {
@@ -168,14 +168,14 @@ fn Model.take_step(edit self, clients: [TestClient], step: Step) -> Bool {
     }
     :answer(asker) if @waiting.has(asker) => {
       request = clients[asker].send(Server.copies.mine()).made[0]
-      clients[@holder].send(Server.copies.answer(Seen.of(request), true, ""))
+      clients[@keeper].send(Server.copies.answer(Seen.of(request), true, ""))
       @waiting.swap_remove(asker)
       _ = @mailed.swap_remove(asker)
     }
-    :decline if @holder < 5 => {
-      clients[@holder].send(Server.custody.decline(1))
-      @holder += 1
-      @waiting.swap_remove(@holder)
+    :decline if @keeper < 5 => {
+      clients[@keeper].send(Server.custody.decline(1))
+      @keeper += 1
+      @waiting.swap_remove(@keeper)
     }
     :wait(hours) => wait(1h * hours, jumps: 4)
     :restart => {
@@ -197,19 +197,19 @@ fn expect_mail_as_modeled(steps: [Step]) {
     for step in steps {
       since = checkpoint()
       is_mailed = model.take_step(clients, step)
-      expect mails_to(names[model.holder], since, asked).size == if is_mailed { 1 } else { 0 }
-      expect received(clients[model.holder]).count(it => it.stage is :waiting) == model.waiting.size
+      expect mails_to(names[model.keeper], since, asked).size == if is_mailed { 1 } else { 0 }
+      expect received(clients[model.keeper]).count(it => it.stage is :waiting) == model.waiting.size
     }
   })
 }
 
-test "a holder is mailed about each request, unless they heard of it within a day" (steps: Steps)
+test "a keeper is mailed about each request, unless they heard of it within a day" (steps: Steps)
     with scenarios {
   set_time_limit(5m)
   expect_mail_as_modeled(steps)
 }
 
-test "each new holder hears of a request once, and the day runs from the last mail" with scenarios {
+test "each new keeper hears of a request once, and the day runs from the last mail" with scenarios {
   ask = Step.ask_afresh(3)
   expect_mail_as_modeled([
     ask, :restart, :wait(23), ask, :wait(1), ask, :answer(3), ask, :decline, ask, ask,

@@ -100,7 +100,7 @@ test "a keeper declines though the reply is lost, and the next one accepts"
 // The five cousins are numbered in the order that they were drawn. The historian comes last.
 type Member = Int where 0 <= it <= 5
 
-// Most steps are only for whoever holds the letters, so `none` stands for them.
+// Most steps are only for whoever keeps the letters, so `none` stands for them.
 type Step =
   | accept(Member?)
   | decline(Member?)
@@ -112,30 +112,30 @@ type Step =
 type Steps = List<Step> where it.size <= 24
 
 // `requests` says, for each asker, whether they've been answered.
-data Model { holder: Int = 0, is_accepted: Bool = false, requests: Map<Int, Bool> = Map() }
+data Model { keeper: Int = 0, is_accepted: Bool = false, requests: Map<Int, Bool> = Map() }
 
 fn Model.take_step(edit self, clients: [TestClient], names: [Text], step: Step) {
   match step {
     :accept(member) => {
-      is_allowed = (member else @holder) == @holder and @holder < 5
-      expect is_taken(() => clients[member else @holder].send(Server.custody.accept(1)))
+      is_allowed = (member else @keeper) == @keeper and @keeper < 5
+      expect is_taken(() => clients[member else @keeper].send(Server.custody.accept(1)))
         == is_allowed
       if is_allowed { @is_accepted = true }
     }
     :decline(member) => {
       since = checkpoint()
-      is_allowed = (member else @holder) == @holder and @holder < 5
-      expect is_taken(() => clients[member else @holder].send(Server.custody.decline(1)))
+      is_allowed = (member else @keeper) == @keeper and @keeper < 5
+      expect is_taken(() => clients[member else @keeper].send(Server.custody.decline(1)))
         == is_allowed
       if not is_allowed { return }
-      next = @holder + 1
+      next = @keeper + 1
       expect mails_to(names.get(next) else "historian", since)
         .any(mail => mail.contains("was declined"))
       @requests.retain((asker, is_answered) => not is_answered and asker != next)
-      (@holder, @is_accepted) = (next, false)
+      (@keeper, @is_accepted) = (next, false)
     }
     :ask(member) => {
-      is_allowed = member != @holder and @requests.get(member) != false
+      is_allowed = member != @keeper and @requests.get(member) != false
       expect is_taken(() => clients[member].send(Server.copies.ask(1, "{member}"))) == is_allowed
       if is_allowed { @requests[member] = false }
     }
@@ -147,8 +147,8 @@ fn Model.take_step(edit self, clients: [TestClient], names: [Text], step: Step) 
       asker = @requests.keys().min() else return
       request = clients[asker].send(Server.copies.mine()).made[0]
       answering = Server.copies.answer(Seen.of(request), true, "")
-      is_allowed = (member else @holder) == @holder and @requests.get(asker) == false
-      expect is_taken(() => clients[member else @holder].send(answering)) == is_allowed
+      is_allowed = (member else @keeper) == @keeper and @requests.get(asker) == false
+      expect is_taken(() => clients[member else @keeper].send(answering)) == is_allowed
       if is_allowed { @requests[asker] = true }
     }
     :restart => {
@@ -160,13 +160,13 @@ fn Model.take_step(edit self, clients: [TestClient], names: [Text], step: Step) 
 
 fn Model.expect_shown(self, clients: [TestClient], names: [Text]) {
   entry = registered(1)
-  expect entry.keeper == names.get(@holder) and entry.is_accepted == @is_accepted
-  expect entry.former_keepers.map(it => it.name) == names[..@holder]
+  expect entry.keeper == names.get(@keeper) and entry.is_accepted == @is_accepted
+  expect entry.former_keepers.map(it => it.name) == names[..@keeper]
   for member, client in clients {
     shown = client.send(Server.copies.mine())
     var expected = List<(Text, Bool)>()
     for asker, is_answered in @requests {
-      if member == asker or member == @holder { expected.push(("{asker}", is_answered)) }
+      if member == asker or member == @keeper { expected.push(("{asker}", is_answered)) }
     }
 
     expect (shown.made + shown.received)

@@ -16,7 +16,7 @@ pub data Status { phase: Phase, closes_at: Moment? = none, seal: Text? = none }
 
 // People plan around the closing time, so it can't be set or brought forward at less notice than
 // this.
-const least_notice = 72h
+const notice_of_closing = 72h
 
 export query status(user: User, db: State, now: Now) -> Status {
   draw = access.draw(db, access.viewer(db, user)) else return Status { phase: :preparing }
@@ -50,7 +50,7 @@ pub Opening is backend.Change {
     }
 
     check_ahead(@closes_at, tx.now)
-    if @closes_at < tx.now + least_notice {
+    if @closes_at < tx.now + notice_of_closing {
       fail calls.invalid("Give the family at least three days to enter.", field: "closes_at")
     }
 
@@ -70,7 +70,7 @@ export mutation move_closing(
   draw = open_draw(db, tx.now)
   seen.check_unchanged(draw.closes_at)
   check_ahead(closes_at, tx.now)
-  if closes_at < draw.closes_at and closes_at < tx.now + least_notice {
+  if closes_at < draw.closes_at and closes_at < tx.now + notice_of_closing {
     fail calls.invalid(
       "To close sooner, give the family at least three days' notice.",
       field: "closes_at",

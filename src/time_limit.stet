@@ -31,8 +31,8 @@ pub fn start_afresh(edit db: State, edit tx: Tx, person: Int) {
   notices.tell_deadlines(db, edit tx, items_where(db, held => held.keeper == person), :enabled)
 }
 
-const furthest_deadline = 2_160h  // 90 days
-const least_notice = 168h         // of a deadline that's brought forward
+const furthest_deadline = 2_160h         // 90 days
+const notice_of_earlier_deadline = 168h  // 7 days
 
 // Covers everything that this person has yet to answer.
 export mutation set_deadline(
@@ -142,7 +142,7 @@ fn check_time(db: State, items: [Int], deadline: Moment, now: Moment) {
 
 // Returns none if there's nothing to answer.
 fn earliest_deadline(db: State, held: Custody, now: Moment) -> Moment? {
-  max(try db.end_of_21_days(held), min(try db.deadline(held), now + least_notice))
+  max(try db.end_of_21_days(held), min(try db.deadline(held), now + notice_of_earlier_deadline))
 }
 
 fn custody_of(db: State, item: Int) -> Custody {

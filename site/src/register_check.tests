@@ -22,12 +22,12 @@ table Cousin | label: Str | parent: Int | number: Int {
 
 fn Cousin.line(self) -> Line { [1, @parent, @number] }
 
-// A line of the register. `lapsed` has those in `declined_by` who are said not to have answered.
+// A line of the register. `lapsed` has those in `former_keepers` who are said not to have answered.
 data Row {
   number: Int,
   title: Text,
   keeper: Cousin? = none,
-  declined_by: List<Cousin> = [],
+  former_keepers: List<Cousin> = [],
   lapsed: List<Cousin> = [],
 }
 
@@ -94,7 +94,7 @@ fn as_entry(row: Row) -> Text {
     row.title,
     row.keeper.map(it => Text(it.label)),
     Moment.epoch(),
-    row.declined_by.map(it => {
+    row.former_keepers.map(it => {
       json.fill_raw(`{"name": ?, "has_lapsed": ?}`, it.label, row.lapsed.has(it))
     }),
   )
@@ -124,23 +124,27 @@ test "a register that swaps two keepers, or gives away what nobody won, fails an
 test "only Ann can tell that she was passed over, but anyone can tell that the order is wrong"
     with test_tabs, Server = RiggedRegister {} {
   Server.reader = each(Cousin.all)
-  Server.rows = [Row { ..letters, declined_by: [:di], keeper: :ann }, diary, portrait]
+  Server.rows = [Row { ..letters, former_keepers: [:di], keeper: :ann }, diary, portrait]
   expect faulted().is_empty()
-  Server.rows = [Row { ..letters, declined_by: [:di], keeper: :bo }, diary, portrait]
+  Server.rows = [Row { ..letters, former_keepers: [:di], keeper: :bo }, diary, portrait]
   expect faulted().has("No. 1, Letters") == (Server.reader is :ann)
-  Server.rows = [Row { ..letters, declined_by: [:di, :bo], keeper: :ann }, diary, portrait]
+  Server.rows = [Row { ..letters, former_keepers: [:di, :bo], keeper: :ann }, diary, portrait]
   expect faulted() == ["No. 1, Letters"]
 }
 
 test "Ann's check names the letters if only Di didn't answer, and Bo is the keeper"
     with test_tabs, Server = RiggedRegister {} {
   Server.rows = [
-    Row { ..letters, declined_by: [:di], lapsed: [:di], keeper: :ann },
+    Row { ..letters, former_keepers: [:di], lapsed: [:di], keeper: :ann },
     diary,
     portrait,
   ]
   expect faulted().is_empty()
-  Server.rows = [Row { ..letters, declined_by: [:di], lapsed: [:di], keeper: :bo }, diary, portrait]
+  Server.rows = [
+    Row { ..letters, former_keepers: [:di], lapsed: [:di], keeper: :bo },
+    diary,
+    portrait,
+  ]
   expect faulted() == ["No. 1, Letters"]
 }
 
@@ -159,12 +163,12 @@ fn honest_histories(record: [Turn], known: [Int]) -> List<History> {
       (cousin.line(), if has_ranked { [1].list() } else { [] })
     })
 
-    var declined_by = List<Int>(), keeper: Int? = winner
-    histories.push((declined_by, keeper))
+    var former_keepers = List<Int>(), keeper: Int? = winner
+    histories.push((former_keepers, keeper))
     while keeper is some(person) {
-      declined_by.push(person)
-      keeper = next_keeper(record, entries, 1, declined_by)
-      histories.push((declined_by, keeper))
+      former_keepers.push(person)
+      keeper = next_keeper(record, entries, 1, former_keepers)
+      histories.push((former_keepers, keeper))
     }
   }
 
@@ -175,11 +179,11 @@ test "Bo's browser passes just the lines that an honest server could have sent"
     with test_tabs, Server = RiggedRegister { reader: :bo } {
   set_time_limit(5m)
   choices: List<Cousin?> = [none, :di, :ann, :bo, :cy]
-  declined_by = [each(choices), each(choices)].filter_map(cousin => cousin)
+  former_keepers = [each(choices), each(choices)].filter_map(cousin => cousin)
   keeper = each(choices)
-  Server.rows = [Row { ..letters, declined_by, keeper }, diary, portrait]
+  Server.rows = [Row { ..letters, former_keepers, keeper }, diary, portrait]
   record = lottery.draw(seed, Map.of(Cousin.all, cousin => (cousin.line(), [1].list())))
-  history: History = (declined_by.map(cousin => cousin.number), keeper?.number)
+  history: History = (former_keepers.map(cousin => cousin.number), keeper?.number)
   expect faulted().is_empty() == honest_histories(record, [Cousin.bo.number]).has(history)
 }
 
@@ -189,7 +193,10 @@ test "a register can't hide an item, repeat one, add one or swap two titles"
   (rows, expected) = each<(List<Row>, List<Text>)>(
     ([diary, portrait], ["No. 1, Letters"]),
     ([dis, diary], ["No. 3, Portrait"]),
-    ([dis, Row { ..dis, declined_by: [:di], keeper: :ann }, diary, portrait], ["No. 1, Letters"]),
+    (
+      [dis, Row { ..dis, former_keepers: [:di], keeper: :ann }, diary, portrait],
+      ["No. 1, Letters"],
+    ),
     ([dis, diary, portrait, Row { number: 4, title: "Watch" }], ["No. 4, Watch"]),
     (
       [Row { ..dis, title: "Diary" }, Row { ..diary, title: "Letters" }, portrait],
@@ -227,9 +234,9 @@ test "with namesakes too, a line passes just when an honest server could have se
   wanted: Ranking = if has_ranked { [1] } else { [2] }
   evidence = Evidence { family_tree, record, reader: reader.number, wanted }
   honest = honest_histories(record, if has_ranked { [reader.number] } else { [] })
-    .map(((declined_by, keeper)) => {
+    .map(((former_keepers, keeper)) => {
       (
-        declined_by.map(person => family_tree.name_of(person)),
+        former_keepers.map(person => family_tree.name_of(person)),
         keeper.map(person => family_tree.name_of(person)),
       )
     })
@@ -246,7 +253,7 @@ test "with namesakes too, a line passes just when an honest server could have se
   keepers: List<Text?> = [none, "ann", "bo"]
   for size in 0..=5 {
     for choice in 0..(1 << size) {
-      declined_by = List.filled_by(size, index => Text(Name.all[(choice >> index) % 2].name))
+      former_keepers = List.filled_by(size, index => Text(Name.all[(choice >> index) % 2].name))
       for keeper in keepers {
         entry = Entry {
           number: 1,
@@ -257,10 +264,11 @@ test "with namesakes too, a line passes just when an honest server could have se
           is_in_place: false,
           original: none,
           since: Moment.epoch(),
-          former_keepers: declined_by.map(name => FormerKeeper { name, has_lapsed }),
+          former_keepers: former_keepers.map(name => FormerKeeper { name, has_lapsed }),
         }
 
-        expect findings(evidence, catalog, [entry]).is_empty() == honest.has((declined_by, keeper))
+        expect findings(evidence, catalog, [entry]).is_empty()
+          == honest.has((former_keepers, keeper))
       }
     }
   }

@@ -5,8 +5,8 @@ fn rules_for_copies(before: State, after: State, edit tx: saved_state.Tx, is_the
   (caller, now, is_historian) = (tx.user_id, tx.now, roles.is_historian(tx.role))
 
   kept_answers = tx.keeps_rule(
-    "only whoever holds an item answers a request for a copy",
-    only_holder_answers(before, after, caller, is_historian),
+    "only whoever keeps an item answers a request for a copy",
+    only_keeper_answers(before, after, caller, is_historian),
   )
   proved require kept_answers
 
@@ -33,7 +33,7 @@ fn rules_for_copies(before: State, after: State, edit tx: saved_state.Tx, is_the
   proved require kept_copy_mails
 }
 
-fn only_holder_answers(before: State, after: State, caller: Str, is_historian: Bool) -> Bool {
+fn only_keeper_answers(before: State, after: State, caller: Str, is_historian: Bool) -> Bool {
   after.copy_requests.all_changes(before.copy_requests, (key, _, later) => {
     request = later else return true
     if request.stage is :waiting { return key.1 == caller and request.reply.is_empty() }
@@ -48,18 +48,18 @@ fn answers_only_waiting(before: State, after: State) -> Bool {
   })
 }
 
-// A request is settled if it has been answered, or if its asker now keeps the original.
+// A request is settled if it has been answered, or if its asker is now the keeper.
 fn only_settled_erased(before: State, after: State, caller: Str) -> Bool {
   after.copy_requests.all_changes(before.copy_requests, (key, earlier, later) => {
     (item, asker) = key
     if later is not none or asker == caller { return true }
-    has_original =
+    is_keeper =
       after.places.get(asker) is some(place) and after.custody.get(item)?.keeper == place.person
-    passes_on(before, after, item) and (earlier?.stage != :waiting or has_original)
+    passes_on(before, after, item) and (earlier?.stage != :waiting or is_keeper)
   })
 }
 
-// Otherwise whoever holds the item next could read the last keeper's replies.
+// Otherwise whoever keeps the item next could read the last keeper's replies.
 fn leaves_no_answers(before: State, after: State) -> Bool {
   after.custody.all_changes(before.custody, (item, _, _) => {
     not passes_on(before, after, item)

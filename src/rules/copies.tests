@@ -9,12 +9,12 @@ fn asked(stage: CopyStage) -> State {
   db
 }
 
-test "only whoever holds an item answers a request for a copy" {
-  rule = "only whoever holds an item answers a request for a copy"
-  ((item, holder), caller) =
+test "only whoever keeps an item answers a request for a copy" {
+  rule = "only whoever keeps an item answers a request for a copy"
+  ((item, keeper), caller) =
     (each((1, "ann"), (2, "historian")), each("ann", "bo", "cy", "historian", ""))
   answered = CopyRequest { note: "Please", stage: each(:sent, :refused), reply: "With love" }
-  expected: Text? = if caller == holder { none } else { rule }
+  expected: Text? = if caller == keeper { none } else { rule }
   expect broken_by(caller, asked(:waiting), db => db.copy_requests.put((item, "bo"), answered))
     == expected
 }
@@ -26,7 +26,7 @@ test "a request for a copy is answered once" {
 }
 
 test "an asker doesn't write the reply, and a keeper doesn't reword or renew the request" {
-  rule = "only whoever holds an item answers a request for a copy"
+  rule = "only whoever keeps an item answers a request for a copy"
   again = CopyRequest { note: "Please" }
   expect broken_by("bo", asked(:refused), db => db.copy_requests.put((1, "bo"), again)) is none
   expect broken_by("ann", asked(:refused), db => db.copy_requests.put((1, "bo"), again)) == rule
