@@ -5,8 +5,10 @@ import server/members { Members }
 import server/store { Table }
 import ../share/succession { next_keeper }
 import ./access
+import ./news { Loss }
 import ./notices
 import ./state { CopyRequest, Custody, State }
+import ./time_limit
 
 export mutation accept(user: User, edit db: State, edit tx: Tx, item: Int) {
   held = access.own_custody(db, access.viewer(db, user), item)
@@ -30,13 +32,7 @@ export mutation decline(user: User, edit db: State, edit tx: Tx, item: Int) {
   keeper = successor(db, tx.now, item, former_keepers)
   next = Custody { keeper, since: tx.now, former_keepers, lapsed: held.lapsed, extended_to: none }
   pass_on(edit db, item, next)
-  db.set_alarm(tx.now)
-  match keeper {
-    some(_) => notices.tell_deadlines(db, edit tx, [item], :declined)
-    none => notices.tell_historians(edit tx, :no_keeper_left([item], :declined))
-  }
-
-  notices.tell_senders(db, edit tx, [item])
+  announce(edit db, edit tx, [item], :declined)
 }
 
 fn check_in_time(db: State, held: Custody, now: Moment) {
@@ -71,8 +67,7 @@ pub fn lapse_overdue(edit db: State, edit tx: Tx) {
   lapses = lapses_due(db, tx.members, tx.now)
   if lapses.is_empty() { return }
   pass_on_each(edit db, lapses)
-  db.set_alarm(tx.now)
-  announce_lapses(db, edit tx, lapses)
+  announce(edit db, edit tx, lapses.keys(), :lapsed)
 }
 
 // Returns the next custody of each item that's due to lapse.
@@ -182,20 +177,16 @@ fn pass_on_each(edit db: State, passing: Map<Int, Custody>) {
   }
 }
 
-fn announce_lapses(db: State, edit tx: Tx, lapses: Map<Int, Custody>) {
-  var lost = Map<Int, List<Int>>()
-  for item, next in lapses {
-    if next.lapsed.last() is some(silent) { lost.get_or_insert(silent, []).push(item) }
+// Starts the next keepers' 21 days, and mails everyone who has to know that these have passed on.
+fn announce(edit db: State, edit tx: Tx, items: [Int], loss: Loss) {
+  if loss is :lapsed { notices.tell_lapsed(db, edit tx, items) }
+  time_limit.start_21_days(edit db, edit tx, items, loss.occasion)
+  unkept = items.filter(item => db.custody.get(item)?.keeper is none)
+  if not unkept.is_empty() {
+    notices.tell_historians(edit tx, :no_keeper_left(unkept, loss))
   }
 
-  for silent, items in lost { notices.tell_person(db, edit tx, silent, :lapsed(items)) }
-  notices.tell_deadlines(db, edit tx, lapses.keys(), :lapsed)
-  unclaimed = lapses.keys().filter(item => db.custody.get(item)?.keeper is none)
-  if not unclaimed.is_empty() {
-    notices.tell_historians(edit tx, :no_keeper_left(unclaimed, :lapsed))
-  }
-
-  notices.tell_senders(db, edit tx, unclaimed)
+  notices.tell_senders(db, edit tx, unkept)
 }
 
 fn pass_on(edit db: State, item: Int, next: Custody) {

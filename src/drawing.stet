@@ -9,6 +9,7 @@ import ../share/turns { Turn }
 import ./access
 import ./notices
 import ./state { Custody, Draw, Made, State, database }
+import ./time_limit
 
 // If the server is down at the closing time, this makes the draw when it next starts.
 pub fn make_when_due() {
@@ -44,19 +45,18 @@ pub fn make(edit db: State, edit tx: saved_state.Tx, _key: Int) {
   }
 
   db.put_draw(Draw { ..draw, made: Made { at: tx.now, seed: sealed.seed } })
-  db.set_alarm(tx.now)
-  announce(db, edit tx, drawn)
+  announce(edit db, edit tx, drawn)
 }
 
-fn announce(db: State, edit tx: saved_state.Tx, drawn: [Turn]) {
+fn announce(edit db: State, edit tx: saved_state.Tx, drawn: [Turn]) {
+  var all_won = List<Int>()
   for line in db.entrants() {
     won = lottery.winnings(drawn, line)
-    if won.is_empty() {
-      notices.tell_person(db, edit tx, end_of(line), :not_drawn)
-    } else {
-      notices.tell_deadlines(db, edit tx, won, :drawn)
-    }
+    if won.is_empty() { notices.tell_person(db, edit tx, end_of(line), :not_drawn) }
+    all_won.extend(won)
   }
+
+  time_limit.start_21_days(edit db, edit tx, all_won, :drawn)
 }
 
 // All that it takes to check the draw. site/public/check_draw.py reads it as JSON.

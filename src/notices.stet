@@ -71,6 +71,18 @@ pub fn tell_deadlines(db: State, edit tx: Tx, items: [Int], occasion: Occasion) 
   }
 }
 
+// Each former keeper gets one mail for those of these items that have just lapsed from them.
+pub fn tell_lapsed(db: State, edit tx: Tx, items: [Int]) {
+  var lost = Map<Int, List<Int>>()
+  for item in items {
+    if db.custody.get(item)?.lapsed.last() is some(silent) {
+      lost.get_or_insert(silent, []).push(item)
+    }
+  }
+
+  for silent, lapsed in lost { tell_person(db, edit tx, silent, :lapsed(lapsed)) }
+}
+
 // Sends notices until the server stops. account_mail.stet logs what's wrong with the settings.
 pub fn send_all() {
   (mailer, site_url) = (mail_settings.mailer(), mail_settings.site_url()) catch _ { return }

@@ -1,7 +1,6 @@
 // When entries open and close.
 import calls { Seen }
 import codec
-import time
 import server/backend { After, Now, Staff, Tx, User }
 import server/private_rows { Private }
 import ../share/phase { Phase }
@@ -10,6 +9,7 @@ import ./access
 import ./changes
 import ./notices
 import ./state { Draw, State }
+import ./times
 
 // The closing time and the seal are none while the historian is preparing.
 pub data Status { phase: Phase, closes_at: Moment? = none, seal: Text? = none }
@@ -102,9 +102,8 @@ fn check_time_to_object(db: State, closes_at: Moment) {
   earliest = changes.earliest_closing(db) else return
   if closes_at >= earliest { return }
 
-  // Only whole seconds are shown, so this rounds up.
   fail calls.invalid(
-    "The family has three days to object to the last change, so entries can't close before {time.format_http(earliest + 999ms)}."
+    "The family has three days to object to the last change, so entries can't close before {times.rounded_up(earliest)}."
   )
 }
 

@@ -258,9 +258,6 @@ pub fn State.end_of_21_days(self, held: Custody) -> Moment? {
   max(max(held.since, enabled_at), try @limit_began_at) + time_to_answer
 }
 
-// Call this whenever anyone's 21 days start.
-pub fn State.set_alarm(edit self, now: Moment) { @alarms.put(now + time_to_answer, Alarm {}) }
-
 pub fn State.is_overdue(self, held: Custody, now: Moment) -> Bool {
   // The deadline that's shown and mailed is the one that the rules go by.
   claim result == is_out_of_time(self, held, now)

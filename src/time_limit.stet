@@ -1,14 +1,24 @@
 // A keeper has 21 days to accept or decline, unless the historian gives them longer.
 // `State.deadline` says when their time ends.
 import calls
-import time
 import server/backend { Staff }
 import server/jobs
 import server/rules
 import server/saved_state { Tx }
 import ./custody
+import ./news { Occasion }
 import ./notices
 import ./state { Alarm, Custody, State, database }
+import ./times
+
+// ## The 21 days
+
+// Call this whenever anyone's 21 days start, once their items are saved. It mails them their
+// deadline, and has the server wake for it.
+pub fn start_21_days(edit db: State, edit tx: Tx, items: [Int], occasion: Occasion) {
+  set_alarm(edit db, tx.now + state.time_to_answer)
+  notices.tell_deadlines(db, edit tx, items, occasion)
+}
 
 // Anyone who was drawn before there was a limit gets their 21 days from now. Call this before
 // serving. It changes nothing after the first start.
@@ -20,16 +30,16 @@ pub fn begin_at_first_start() {
 fn begin(edit db: State, edit tx: Tx) {
   if db.limit_began_at is not none { return }
   db.limit_began_at = tx.now
-  db.set_alarm(tx.now)
-  notices.tell_deadlines(db, edit tx, db.custody.all().keys(), :new_limit)
+  start_21_days(edit db, edit tx, db.custody.all().keys(), :new_limit)
 }
 
 // For someone whose account has just been enabled.
 pub fn start_afresh(edit db: State, edit tx: Tx, person: Int) {
   db.enabled_at.put(person, tx.now)
-  db.set_alarm(tx.now)
-  notices.tell_deadlines(db, edit tx, items_where(db, held => held.keeper == person), :enabled)
+  start_21_days(edit db, edit tx, items_where(db, held => held.keeper == person), :enabled)
 }
+
+// ## The historian's date
 
 const furthest_deadline = 2_160h         // 90 days
 const notice_of_earlier_deadline = 168h  // 7 days
@@ -69,7 +79,11 @@ export mutation set_deadline(
   }
 
   check_time(db, items, deadline, tx.now)
-  set_alarm_at(edit db, edit tx, deadline)
+  set_alarm(edit db, deadline)
+
+  // If it's too close for a reminder, use that up before this keeper has the deadline. It then goes
+  // only to those who had the same one already.
+  if deadline <= tx.now + state.time_after_reminder { remind(edit db, edit tx, deadline) }
 
   is_news = items.any(item => db.deadline(custody_of(db, item)) != deadline)
   for done, item in items {
@@ -104,13 +118,6 @@ fn has_to_answer(db: State, keeper: Int, held: Custody, now: Moment) -> Bool {
   held.keeper == keeper and db.deadline(held) is some(deadline) and deadline > now
 }
 
-// Call this before giving anyone the deadline. If it's too close for a reminder, this uses that up,
-// so that it goes only to those who had the same deadline already.
-fn set_alarm_at(edit db: State, edit tx: Tx, deadline: Moment) {
-  if not db.alarms.has(deadline) { db.alarms.put(deadline, Alarm {}) }
-  if deadline <= tx.now + state.time_after_reminder { remind(edit db, edit tx, deadline) }
-}
-
 fn check_time(db: State, items: [Int], deadline: Moment, now: Moment) {
   claim succeeds
     == (now < deadline <= now + 24h * 90 and every item in items {
@@ -133,9 +140,8 @@ fn check_time(db: State, items: [Int], deadline: Moment, now: Moment) {
     items.filter_map(item => earliest_deadline(db, custody_of(db, item), now)).max() else return
   if deadline >= earliest { return }
 
-  // Only whole seconds are shown, so this rounds up.
   fail calls.invalid(
-    "A keeper has a full 21 days for each item, and seven days' notice of an earlier date, so their deadline can't be before {time.format_http(earliest + 999ms)}.",
+    "A keeper has a full 21 days for each item, and seven days' notice of an earlier date, so their deadline can't be before {times.rounded_up(earliest)}.",
     field: "deadline",
   )
 }
@@ -151,6 +157,13 @@ fn custody_of(db: State, item: Int) -> Custody {
 
 fn items_where(db: State, test: fn(Custody) -> Bool) -> List<Int> {
   db.custody.all().to_list().filter(((_, held)) => test(held)).map(((item, _)) => item)
+}
+
+// ## Alarms
+
+// Keepers with the same deadline share an alarm, so one that has already reminded them is kept.
+fn set_alarm(edit db: State, deadline: Moment) {
+  if not db.alarms.has(deadline) { db.alarms.put(deadline, Alarm {}) }
 }
 
 // If the server is down at a deadline, this catches up when it next starts.
