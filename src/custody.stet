@@ -2,7 +2,6 @@
 import calls
 import server/backend { Tx, User }
 import server/members { Members }
-import server/store { Table }
 import ../share/succession { next_keeper }
 import ./access
 import ./news { Loss }
@@ -31,6 +30,9 @@ export mutation decline(user: User, edit db: State, edit tx: Tx, item: Int) {
   former_keepers = held.former_keepers + [viewer.own_place().person]
   keeper = successor(db, tx.now, item, former_keepers)
   next = Custody { keeper, since: tx.now, former_keepers, lapsed: held.lapsed, extended_to: none }
+
+  // This isn't a `pass_on_each` of one item, since privacy.stet's proof would know less after a
+  // loop.
   pass_on(edit db, item, next)
   announce(edit db, edit tx, [item], :declined)
 }
@@ -38,6 +40,14 @@ export mutation decline(user: User, edit db: State, edit tx: Tx, item: Int) {
 fn check_in_time(db: State, held: Custody, now: Moment) {
   if db.is_overdue(held, now) { fail calls.invalid("Your time to answer has run out.") }
 }
+
+// This reads the rankings, and gives away only the one name.
+pub fn successor(db: State, now: Moment, item: Int, former_keepers: [Int]) -> Int? {
+  sealed = access.unseal(db, now) else panic("nothing has a keeper until entries close")
+  next_keeper(db.turns.all().values(), sealed.entries, item, former_keepers)
+}
+
+// ## Lapsing
 
 // Everything that's overdue lapses in one change, so whoever gets several items has one deadline.
 pub fn lapse_overdue(edit db: State, edit tx: Tx) {
@@ -53,15 +63,9 @@ pub fn lapse_overdue(edit db: State, edit tx: Tx) {
   }
 
   claim every key: (Int, Text) {
-    saved = (old db).copy_requests.row(key)
-    is_new_keeper =
-      db.custody.row(key.0)?.keeper is some(keeper) and (old db).account_of(keeper) == key.1
-    if is_due(old db, (old tx).members, tx.now, key.0)
-        and (is_new_keeper or saved?.stage != :waiting) {
-      db.copy_requests.row(key) is none
-    } else {
-      db.copy_requests.row(key) == saved
-    }
+    has_lapsed = is_due(old db, (old tx).members, tx.now, key.0)
+    db.copy_requests.row(key)
+      == request_left(old db, key, has_lapsed, db.custody.row(key.0)?.keeper)
   }
 
   lapses = lapses_due(db, tx.members, tx.now)
@@ -106,6 +110,61 @@ pub fn lapses_due(db: State, accounts: Members, now: Moment) -> Map<Int, Custody
   lapses
 }
 
+// ## Passing items on
+
+fn pass_on(edit db: State, item: Int, next: Custody) {
+  db.custody.put(item, next)
+  db.deliveries.remove(item)
+  drop_settled_requests(edit db, item, next.keeper)
+}
+
+fn pass_on_each(edit db: State, passing: Map<Int, Custody>) {
+  claim have_passed_on(old db, db, passing, SpecMap())
+
+  // This follows, but the proof that no answered request passes on needs it said of a walk.
+  claim every item: Int {
+    identical(db.custody.row(item), (old db).custody.row(item))
+      or db.copy_requests.all().under(item).values().all(request => request.stage is :waiting)
+  }
+
+  for item, next in passing {
+    invariant have_passed_on(old db, db, passing, _rest)
+
+    pass_on(edit db, item, next)
+  }
+}
+
+fn drop_settled_requests(edit db: State, item: Int, keeper: Int?) {
+  claim every key: (Int, Text) {
+    db.copy_requests.row(key) == request_left(old db, key, key.0 == item, keeper)
+  }
+
+  keys = db.copy_requests.all().under(item).keys()
+  for done, key in keys {
+    invariant every other: (Int, Text) {
+      db.copy_requests.row(other) == request_left(old db, other, keys[..done].has(other), keeper)
+    }
+
+    is_answered = db.copy_requests.get(key)?.stage != :waiting
+    is_keepers_own = db.places.get(key.1) is some(place) and keeper == place.person
+    if is_answered or is_keepers_own { db.copy_requests.remove(key) }
+  }
+}
+
+// Starts the next keepers' 21 days, and mails everyone who has to know that these have passed on.
+fn announce(edit db: State, edit tx: Tx, items: [Int], loss: Loss) {
+  if loss is :lapsed { notices.tell_lapsed(db, edit tx, items) }
+  time_limit.start_21_days(edit db, edit tx, items, loss.occasion)
+  unkept = items.filter(item => db.custody.get(item)?.keeper is none)
+  if not unkept.is_empty() {
+    notices.tell_historians(edit tx, :no_keeper_left(unkept, loss))
+  }
+
+  notices.tell_senders(db, edit tx, unkept)
+}
+
+// ## What's proved
+
 spec fn is_due(db: State, accounts: Members, now: Moment, item: Int) -> Bool {
   db.custody.row(item) is some(held)
     and db.is_overdue(held, now)
@@ -127,103 +186,37 @@ spec fn is_lapse(db: State, now: Moment, item: Int, next: Custody) -> Bool {
     and next.extended_to is none
 }
 
-fn pass_on_each(edit db: State, passing: Map<Int, Custody>) {
-  claim every item: Int {
-    identical(db.custody.row(item), (old db).custody.row(item))
-      or db.copy_requests.all().under(item).values().all(request => request.stage is :waiting)
-  }
-
-  claim every key: (Int, Text) {
-    saved = (old db).copy_requests.row(key)
-    is_new_keeper =
-      db.places.row(key.1) is some(place) and db.custody.row(key.0)?.keeper == place.person
-    db.copy_requests.row(key) == saved
-      or (passing.has(key.0)
-        and db.copy_requests.row(key) is none
-        and (is_new_keeper or saved?.stage != :waiting))
-  }
-
-  for item, next in passing {
-    invariant every number: Int {
-      if passing.has(number) and not _rest.has(number) {
-        identical(db.custody.row(number), passing.get(number))
-      } else {
-        identical(db.custody.row(number), (old db).custody.row(number))
-      }
-    }
-
-    invariant every number: Int {
-      if passing.has(number) and not _rest.has(number) {
-        db.deliveries.row(number) is none
-      } else {
-        identical(db.deliveries.row(number), (old db).deliveries.row(number))
-      }
-    }
-
-    invariant every key: (Int, Text) {
-      saved = (old db).copy_requests.row(key)
-      is_new_keeper =
-        passing.get(key.0)?.keeper is some(keeper) and (old db).account_of(keeper) == key.1
-      if passing.has(key.0)
-          and not _rest.has(key.0)
-          and (is_new_keeper or saved?.stage != :waiting) {
-        db.copy_requests.row(key) is none
-      } else {
-        db.copy_requests.row(key) == saved
-      }
-    }
-
-    pass_on(edit db, item, next)
-  }
+// What's left of a request for a copy. It goes on with its item, unless the last keeper answered
+// it, or it's the new keeper's own.
+spec fn request_left(
+  before: State,
+  key: (Int, Text),
+  has_passed_on: Bool,
+  keeper: Int?,
+) -> CopyRequest? {
+  saved = before.copy_requests.row(key)
+  is_new_keepers = before.places.row(key.1) is some(place) and keeper == place.person
+  if has_passed_on and (is_new_keepers or saved?.stage != :waiting) { none } else { saved }
 }
 
-// Starts the next keepers' 21 days, and mails everyone who has to know that these have passed on.
-fn announce(edit db: State, edit tx: Tx, items: [Int], loss: Loss) {
-  if loss is :lapsed { notices.tell_lapsed(db, edit tx, items) }
-  time_limit.start_21_days(edit db, edit tx, items, loss.occasion)
-  unkept = items.filter(item => db.custody.get(item)?.keeper is none)
-  if not unkept.is_empty() {
-    notices.tell_historians(edit tx, :no_keeper_left(unkept, loss))
-  }
-
-  notices.tell_senders(db, edit tx, unkept)
-}
-
-fn pass_on(edit db: State, item: Int, next: Custody) {
-  db.custody.put(item, next)
-  db.deliveries.remove(item)
-  keepers_account = if next.keeper is some(person) { db.account_of(person) } else { none }
-  drop_settled_requests(edit db.copy_requests, item, keepers_account)
-}
-
-// Requests for a copy go on with the item, apart from the new keeper's own and those that the last
-// one answered.
-fn drop_settled_requests(
-  edit requests: Table<(Int, Text), CopyRequest>,
-  item: Int,
-  keepers_account: Text?,
-) {
-  claim every key: (Int, Text) {
-    saved = (old requests).row(key)
-    is_settled = key.0 == item and (keepers_account == key.1 or saved?.stage != :waiting)
-    if is_settled { requests.row(key) is none } else { requests.row(key) == saved }
-  }
-
-  keys = requests.all().under(item).keys()
-  for done, key in keys {
-    invariant every other: (Int, Text) {
-      saved = (old requests).row(other)
-      is_dropped =
-        keys[..done].has(other) and (keepers_account == other.1 or saved?.stage != :waiting)
-      if is_dropped { requests.row(other) is none } else { requests.row(other) == saved }
+// Whether just these items have passed on, apart from those that are still to come.
+spec fn have_passed_on(
+  before: State,
+  after: State,
+  passing: Map<Int, Custody>,
+  to_come: SpecMap<Int, Custody>,
+) -> Bool {
+  has_custody = every item: Int {
+    if passing.has(item) and not to_come.has(item) {
+      identical(after.custody.row(item), passing.get(item)) and after.deliveries.row(item) is none
+    } else {
+      identical(after.custody.row(item), before.custody.row(item))
+        and identical(after.deliveries.row(item), before.deliveries.row(item))
     }
-
-    if keepers_account == key.1 or requests.get(key)?.stage != :waiting { requests.remove(key) }
   }
-}
 
-// This reads the rankings, and gives away only the one name.
-pub fn successor(db: State, now: Moment, item: Int, former_keepers: [Int]) -> Int? {
-  sealed = access.unseal(db, now) else panic("nothing has a keeper until entries close")
-  next_keeper(db.turns.all().values(), sealed.entries, item, former_keepers)
+  has_custody and every key: (Int, Text) {
+    is_done = passing.has(key.0) and not to_come.has(key.0)
+    after.copy_requests.row(key) == request_left(before, key, is_done, passing.get(key.0)?.keeper)
+  }
 }

@@ -413,6 +413,10 @@ pub fn lapsing_reveals_only_the_next_keepers(trial: Trial) -> ProofOnly<Bool> fa
 
   // allow(lost-edit): so is this.
   custody.lapse_overdue(edit other, edit their_tx)
+  prove if ours.is_empty() {
+    identical(one.alarms, trial.db.alarms) and identical(other.alarms, trial.db.alarms)
+  }
+
   prove identical(one.alarms, other.alarms)
   prove lapse_alike(one, other)
   prove every item: Int {
