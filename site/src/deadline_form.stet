@@ -2,9 +2,9 @@
 import widgets/combobox
 import widgets/toasts
 import ../../src/time_limit
-import ./keeping { with_zone }
 import ./layout { Field }
-import ./person_form { matching }
+import ./person_options { matching }
+import ./wording { with_zone }
 
 pub view DeadlineForm(keepers: [combobox.Option]) {
   var search = ""

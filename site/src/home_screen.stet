@@ -9,9 +9,9 @@ import ./keeping { Keeping }
 import ./layout { Shell }
 import ./parcels { Parcels }
 import ./relative_steps { RelativeSteps }
-import ./schedule_forms { in_full }
 import ./seal_note { SealNote }
 import ./whats_left { WhatsLeft }
+import ./wording { in_full }
 
 view Home() at "/" in Shell {
   live me = await Server.account.me()

@@ -11,10 +11,11 @@ import ../../src/schedule
 import ./copy_requests { AskForCopy }
 import ./item_form { EditItemDialog }
 import ./item_picture { ItemPicture }
-import ./keeping { KeeperButtons, where_original_is, whereabouts }
+import ./keeping { KeeperButtons }
 import ./layout { Shell }
 import ./ranking_screen { RankButton }
 import ./small_copy { small_copy_of }
+import ./wording { where_original_is, whereabouts }
 
 view ItemScreen(number: Int) at "/items/{number}" in Shell {
   live me = await Server.account.me()

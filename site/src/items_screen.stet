@@ -4,8 +4,8 @@ import ../../src/items { Item }
 import ../../src/schedule
 import ./item_form { NewItemDialog }
 import ./item_picture { ItemPicture }
-import ./keeping { whereabouts }
 import ./layout { Shell }
+import ./wording { whereabouts }
 
 view ItemsScreen() at "/items" in Shell {
   live me = await Server.account.me()

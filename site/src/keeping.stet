@@ -1,10 +1,9 @@
 // What someone has been drawn for, and their buttons to accept or decline it.
-import locale
 import widgets/dialog
 import ../../src/custody
-import ../../src/handover { Whereabouts }
 import ../../src/items { Item }
 import ./item_picture { ItemLine }
+import ./wording { with_zone }
 
 pub view Keeping(person: Int) {
   live catalog = Server.items.list()
@@ -66,28 +65,5 @@ pub view KeeperButtons(item: Item) {
   </span>
   if item.keeper?.deadline is some(deadline) {
     <small class="deadline">"Answer before {with_zone(deadline)}, or it passes on."</small>
-  }
-}
-
-pub fn with_zone(at: Moment) -> Text { locale.date_time(at, date_style: :long, time_style: :long) }
-
-// Says who keeps an item, once the draw has been made.
-pub fn whereabouts(item: Item) -> Text {
-  keeper = item.keeper else {
-    return if item.original is none {
-      "Remains with the historian"
-    } else {
-      "Returning to the historian"
-    }
-  }
-
-  if keeper.is_accepted { "Kept by {keeper.name}" } else { "Drawn for {keeper.name}" }
-}
-
-pub fn where_original_is(original: Whereabouts) -> Text {
-  if original.is_sent {
-    "The original is on its way from {original.holder}."
-  } else {
-    "The original is with {original.holder}."
   }
 }

@@ -6,7 +6,7 @@ import ../../src/people { Account }
 import ../../src/places
 import ./account_menu { AccountMenu }
 import ./layout { Shell }
-import ./person_form { options_for }
+import ./person_options { options_for }
 import ./place_forms { InviteDialog, PlaceDialog }
 
 view PeopleScreen() at "/people" in Shell {

@@ -1,11 +1,11 @@
 // The forms in which the historian records someone in the tree.
 import editing { Draft }
-import text_search
 import widgets/combobox
 import widgets/dialog
 import ../../share/tree { Name, Tree, Years }
 import ../../src/ancestry { Details }
 import ./layout { Field }
+import ./person_options { matching, options_for }
 
 pub view NewPersonDialog(title: Str, parent: Int?, on.close) {
   fn add(name: Name, years: Years) {
@@ -95,17 +95,4 @@ view ParentField(label: Str, choices: [combobox.Option], saved: Text?, edit pare
       />
     </label>
   </div>
-}
-
-// Each label has a parent's name too, since cousins are often named after the same grandparent.
-pub fn options_for(family_tree: Tree, numbers: [Int]) -> List<combobox.Option> {
-  numbers.filter_map(number => {
-    person = try family_tree.people.get(number)
-    parentage = person.parents.first().map(parent => ", child of {family_tree.name_of(parent)}")
-    combobox.Option { value: "{number}", label: "{person.label()}{parentage else ""}" }
-  })
-}
-
-pub fn matching(options: [combobox.Option], search: Str) -> List<combobox.Option> {
-  options.filter(option => text_search.contains(option.label, search))
 }

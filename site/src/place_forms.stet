@@ -6,7 +6,7 @@ import widgets/toasts
 import ../../src/people { Account }
 import ../../src/places
 import ./layout { Field }
-import ./person_form { matching }
+import ./person_options { matching }
 
 pub view InviteDialog(free_places: [combobox.Option], on.close) {
   <dialog.Dialog aria-label="An invitation" on.close={on.close()}>

@@ -3,8 +3,8 @@
 import locale
 import extra/data_table
 import ../../src/register { Entry, FormerKeeper }
-import ./keeping { where_original_is }
 import ./layout { Layout }
+import ./wording { standing, where_original_is }
 
 view RegisterScreen() at "/register" in Layout {
   live published = await Server.register.get()
@@ -71,17 +71,4 @@ view Entries(entries: List<Entry>) {
 
 fn with_reason(former: FormerKeeper) -> Text {
   "{former.name} ({if former.has_lapsed { "no answer" } else { "declined" }})"
-}
-
-fn standing(entry: Entry) -> Text {
-  if entry.keeper is none {
-    return if entry.is_in_place {
-      "Remains with the historian"
-    } else {
-      "Returning to the historian"
-    }
-  }
-
-  if entry.is_in_place { return "Received" }
-  if entry.is_accepted { "Accepted" } else { "Awaiting acceptance" }
 }

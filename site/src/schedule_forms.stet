@@ -1,12 +1,9 @@
 // Where the historian opens entries, and changes when they close.
 import calls
-import locale
 import widgets/dialog
 import ../../src/schedule
 import ./layout { Field }
-
-// In the reader's own time zone.
-pub fn in_full(at: Moment) -> Text { locale.date_time(at, date_style: :full) }
+import ./wording { in_full }
 
 pub view OpeningForm() {
   fn open(closes_at: Moment) {

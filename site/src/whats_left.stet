@@ -3,8 +3,8 @@ import extra/data_table
 import ../../share/tree { Tree }
 import ../../src/desk { Row, Stage }
 import ./deadline_form { DeadlineForm }
-import ./keeping { with_zone }
-import ./person_form { options_for }
+import ./person_options { options_for }
+import ./wording { with_zone }
 
 pub view WhatsLeft(family_tree: Tree) {
   live loaded = Server.desk.list()
