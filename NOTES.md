@@ -5,15 +5,15 @@ Who may see and do what:
 - **A visitor** sees only the register. It gives each item's title, kind, date and standing, and names its keeper and, in order, anyone who declined it or didn't answer, saying which.
 - **A newcomer** has an account but no place in the tree. They can also write to the historian.
 - **A relative** has a place. They see the tree, the items, who is taking part, everyone's chance, the list of changes, the record of the draw, and where each original is. Only they confirm their own descent and change their own ranking.
-- **The historian** sees what a relative does, and everyone's email address. Only she records the tree and the items, gives out places, and sets the closing time or a keeper's deadline. She may take a place and enter like anyone else. For handovers and copies, the historians count as one.
+- **The historian** sees what a relative does, and everyone's email address. Only she records the tree and the items, gives out places, erases messages, and sets the closing time or a keeper's deadline. She may take a place and enter like anyone else. For handovers and copies, the historians count as one.
 - **Rankings are private,** even from the historian. Only the draw's record and who an item passes to may give some of one away, and the ranking screen warns of that. A lapse shows no more than a decline does.
 
 Before the draw:
-- Everyone in the tree descends from the shared ancestors, and nobody is their own ancestor. A place has at most one account, and an account has at most one place.
+- Everyone in the tree descends from the shared ancestors, and nobody is their own ancestor. A place has at most one account, and an account has at most one place. A removed item's number is never given to another.
 - Entries open with at least 72 hours to run. The closing time can be put back freely, but brought forward only with 72 hours' notice, unless everyone with a place has entered. Then entries can be closed at once.
 - While entries are open, these are *weighty changes*: editing or removing a person; adding, editing or removing an item, or setting its photograph; taking back a place, also by withdrawing an invitation; and disabling an account that has a place. A save that changes nothing isn't one.
 - Entries never close within 72 hours of a weighty change, and nothing else delays them, not even mail. Closing sooner is refused with the earliest time. With less than 72 hours left, a weighty change is refused until the closing time is put back.
-- The list of changes has every weighty change, and each person added and place given while entries were open. Nobody can alter or erase it, it has no email addresses, and it stays after the draw.
+- The list of changes has every weighty change, and each person added and place given while entries were open. Each entry says who made it and when, with the old and new details. Nobody can alter or erase the list, it has no email addresses, and it stays after the draw.
 - Once entries close, the tree, the items, the confirmed descents, the rankings and the closing time never change.
 
 The draw:
@@ -24,8 +24,8 @@ The draw:
 
 Keepers:
 - Each item has at most one *keeper*, who is at first its winner. Only the keeper accepts or declines it. They lose it only by declining it, giving it up later, or letting it *lapse*. It then passes to the next person drawn who ranked it, and never back to an earlier keeper.
-- A keeper's *deadline* is 21 days after the item came to them or their account was last enabled, or the historian's date if that's later. The one that they're shown is the one that counts. From then on their answer is refused, and the item lapses within a minute, or once the server is back. Nothing lapses while its keeper is disabled.
-- The historian's date covers all that one keeper can still answer when she sets it, and nothing else. It doesn't pass on with an item. It's in the future and at most 90 days away, never cuts the 21 days short, and never brings a deadline forward to less than seven days away. She can set it again until it has passed, but not for a keeper who is disabled. A refusal says why, and gives the earliest time if hers is too soon.
+- A keeper's *deadline* is 21 days after the item came to them or their account was last enabled, or the historian's date if that's later. The one that they're shown is the one that counts, even if their mail is delayed. From then on their answer is refused, and the item lapses within a minute, or once the server is back. Nothing lapses while its keeper is disabled.
+- The historian's date covers all that one keeper can still answer when she sets it, and nothing else. It doesn't pass on with an item. It's in the future and at most 90 days away, never cuts the 21 days short, and never brings a deadline forward to less than seven days away. She can set it again until it has passed, but not for a keeper who is disabled or has nothing left to answer. A refusal says why, and gives the earliest time if hers is too soon.
 - A request for a copy is seen only by whoever asked and the item's keeper, or the historian if it has none. Only the keeper, or then the historian, answers it, once. Only the asker withdraws it.
 
 Originals and photographs:
