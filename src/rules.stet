@@ -1,8 +1,7 @@
 // The rules that every change has to follow, whichever mutation, job or sign-up makes it. If one is
 // broken, nothing is saved. Those with a `proved require` are also proved of every change.
 //
-// Each subject has a file in rules/, with its rules and then their helpers. Its tests are beside
-// it.
+// Each subject has a file in rules/, with its rules and their helpers, and its tests beside it.
 part of state
 
 pub State is saved_state.Stored {
